@@ -1,0 +1,20 @@
+# Notes
+
+## Open questions
+SPEC.md is silent on these. Each gives the answer that the package takes.
+- **Who names a fused symbol?** The sequence does, and a pair always fuses into the same symbol. A
+  caller can't make two pairs fuse into one symbol, as some tokenizers do with `ab c` and `a bc`.
+- **What does a barrier inside a fused symbol do?** It's refused, and the caller may split the
+  symbol first. Splitting it for them would undo their work silently.
+- **Which pair is the commonest in a tie?** The one with the lower left symbol, and then the lower
+  right one, so that the answer doesn't depend on the edits that led there.
+
+## Rules that must always hold
+1. A pair's count is what I'd get by counting it from left to right without overlaps, even in a
+   long run of one symbol.
+2. Nothing fuses across a barrier.
+3. The symbols' ranges cover my input exactly and in order, and each symbol stands for the items in
+   its range.
+4. No pair occurs more often than the one that I'm told is the commonest.
+5. Splitting a fusion gives me back the two symbols that went into it.
+6. A call that's refused changes nothing.
