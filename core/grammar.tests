@@ -1,0 +1,26 @@
+test "items are numbered as they first appear" {
+  (grammar, symbols) = Grammar<u8>.of("banana".bytes)
+  expect symbols.map(symbol => Int(symbol)) == [0, 1, 2, 1, 2, 1]
+  expect grammar.size() == 3
+  expect grammar.symbol_of('n') == Symbol(2) and grammar.symbol_of('x') is none
+  expect grammar.meaning(2) == :item('n')
+}
+
+test "a pair always fuses into the same symbol" {
+  var grammar = Grammar<u8>.of("ban".bytes).0
+  expect grammar.fuse(Pair { left: 1, right: 2 }) == Symbol(3)
+  expect grammar.fuse(Pair { left: 0, right: 3 }) == Symbol(4)
+  expect grammar.fuse(Pair { left: 1, right: 2 }) == Symbol(3)
+  expect grammar.size() == 5
+  expect grammar.meaning(4) == :fused(Pair { left: 0, right: 3 })
+  expect grammar.width(4) == 3 and grammar.expand(4) == "ban".bytes
+}
+
+test "a deeply nested symbol expands without overflowing the stack" {
+  var grammar = Grammar<u8>.of("a".bytes).0, symbol = Symbol(0)
+  for _ in 0..200_000 {
+    symbol = grammar.fuse(Pair { left: symbol, right: 0 }) else panic("there are numbers left")
+  }
+
+  expect grammar.expand(symbol) == List.filled(200_001, u8('a'))
+}

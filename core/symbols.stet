@@ -1,0 +1,7 @@
+// A symbol stands for one item of the input, or for a fused pair of symbols. A sequence numbers its
+// symbols from 0: first the input's distinct items as they appear, and then each pair as it's first
+// fused. So a symbol only has a meaning in the sequence that it came from.
+pub type Symbol = distinct u32
+
+// Two neighboring symbols.
+pub data Pair { left: Symbol, right: Symbol }
