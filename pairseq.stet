@@ -2,3 +2,129 @@
 // be fused without scanning, while original positions stay addressable.
 
 pub module
+
+import ./core/grammar { Grammar }
+import ./core/layout { Layout }
+import ./core/symbols
+
+pub type Symbol = symbols.Symbol
+pub type Pair = symbols.Pair
+pub type Meaning<T> = grammar.Meaning<T>
+
+// A symbol in its place. It covers the input from `start` up to, but not including, `end`.
+pub data Piece { symbol: Symbol, start: Size, end: Size }
+
+// Positions, symbols and pairs are numbered in 32 bits, which halves the memory that they need.
+pub const max_input_size = (1 << 31) - 1
+
+// Why a call was refused. A call that's refused changes nothing.
+pub table Refusal | message: Str {
+  input_too_long  | "the input has more than max_input_size items"
+  out_of_symbols  | "all 2^32 symbols have been used"
+  out_of_range    | "the position is outside the input"
+  no_neighbor     | "the last symbol has no neighbor to fuse with"
+  not_fused       | "the symbol is a single item, so it can't be split"
+}
+
+Refusal is Shown {
+  fn text(self) -> Text { @message }
+}
+
+// Every position that a method takes or returns is a position in the original input.
+pub type Sequence<T: Key + Copy + Owned> {
+  // The number of symbols that there are now.
+  pub readonly size: Size,
+  grammar: Grammar<T>,
+  layout: Layout,
+  // Each piece's symbol is at the position where it starts.
+  symbols: List<Symbol>,
+}
+
+// Returns a sequence that has one symbol for each item.
+pub fn Sequence.new(input: [T]) -> Sequence<T> fails Refusal {
+  if input.size > max_input_size { fail :input_too_long }
+
+  (grammar, symbols) = Grammar<T>.of(input)
+  Sequence { size: input.size, grammar, layout: Layout.new(input.size), symbols }
+}
+
+pub fn Sequence.input_size(self) -> Size { @layout.input_size }
+
+// Returns the piece that covers a position, or none if that's outside the input. A piece's
+// neighbors are at `piece.start - 1` and `piece.end`.
+pub fn Sequence.piece_at(self, position: Int) -> Piece? {
+  if not 0 <= position < @input_size() { return none }
+
+  start = @layout.start_of(position)
+  Piece { symbol: @symbols[start], start, end: @layout.end_of(position) }
+}
+
+// Returns all the pieces, from left to right.
+pub fn Sequence.pieces(self) -> List<Piece> {
+  var pieces = List<Piece>(), position = 0
+  while @piece_at(position) is some(piece) {
+    pieces.push(piece)
+    position = piece.end
+  }
+
+  pieces
+}
+
+// Returns the number of symbols that have a meaning, whether or not they're still in the sequence.
+pub fn Sequence.alphabet_size(self) -> Size { @grammar.size() }
+
+// Returns an item's symbol, or none if the input didn't have that item.
+pub fn Sequence.symbol_of(self, item: T) -> Symbol? { @grammar.symbol_of(item) }
+
+// Returns the item that a symbol stands for, or the pair that was fused into it.
+pub fn Sequence.meaning(self, symbol: Symbol) -> Meaning<T> {
+  require Int(symbol) < @alphabet_size()
+
+  @grammar.meaning(symbol)
+}
+
+// Returns all the items that a symbol stands for.
+pub fn Sequence.expand(self, symbol: Symbol) -> List<T> {
+  require Int(symbol) < @alphabet_size()
+
+  @grammar.expand(symbol)
+}
+
+// Fuses the piece that covers a position with the next one, and returns the new piece.
+pub fn Sequence.fuse_at(edit self, position: Int) -> ignorable Piece fails Refusal {
+  left = @piece_at(position) else fail :out_of_range
+  right = @piece_at(left.end) else fail :no_neighbor
+  symbol = @grammar.fuse(Pair { left: left.symbol, right: right.symbol }) else fail :out_of_symbols
+
+  fused = Piece { symbol, start: left.start, end: right.end }
+  @fuse(fused, left.end)
+  fused
+}
+
+// Splits the piece that covers a position into the two that were fused to make it, and returns
+// them.
+pub fn Sequence.split_at(edit self, position: Int) -> ignorable (Piece, Piece) fails Refusal {
+  whole = @piece_at(position) else fail :out_of_range
+  parts = @grammar.parts(whole.symbol) else fail :not_fused
+  seam = whole.start + @grammar.width(parts.left)
+
+  left = Piece { symbol: parts.left, start: whole.start, end: seam }
+  right = Piece { symbol: parts.right, start: seam, end: whole.end }
+  @split(left, right)
+  (left, right)
+}
+
+// Puts a piece in place of the two that meet at a seam.
+fn Sequence.fuse(edit self, fused: Piece, seam: Size) {
+  @layout.join(seam)
+  @symbols[fused.start] = fused.symbol
+  @size -= 1
+}
+
+// Puts two pieces in place of the one that covers them both.
+fn Sequence.split(edit self, left: Piece, right: Piece) {
+  @layout.cut(right.start)
+  @symbols[left.start] = left.symbol
+  @symbols[right.start] = right.symbol
+  @size += 1
+}

@@ -1,0 +1,44 @@
+// Divides the input into the ranges that the current symbols cover. Boundary n lies just before the
+// item at position n. A seam is a boundary between two ranges.
+import ./position_set { PositionSet }
+
+pub type Layout {
+  pub readonly input_size: Size,
+  // The boundaries where a range starts or ends.
+  edges: PositionSet,
+}
+
+// Returns a layout in which each item has a range of its own.
+pub fn Layout.new(input_size: Size) -> Layout {
+  var edges = PositionSet.new(input_size)
+  for boundary in 0..input_size + 1 { edges.add(boundary) }
+  Layout { input_size, edges }
+}
+
+// Returns the start of the range that has this position.
+pub fn Layout.start_of(self, position: Size) -> Size {
+  require position < @input_size
+
+  @edges.before(position + 1) else panic("the input's start is an edge")
+}
+
+// Returns the end of the range that has this position.
+pub fn Layout.end_of(self, position: Size) -> Size {
+  require position < @input_size
+
+  @edges.after(position) else panic("the input's end is an edge")
+}
+
+// Makes one range of the two that meet at a seam.
+pub fn Layout.join(edit self, seam: Size) {
+  require 0 < seam < @input_size
+
+  @edges.remove(seam)
+}
+
+// Makes two ranges of the one that a boundary is inside.
+pub fn Layout.cut(edit self, boundary: Size) {
+  require 0 < boundary < @input_size
+
+  @edges.add(boundary)
+}

@@ -1,0 +1,55 @@
+fn letters(text: Str) -> Sequence<u8> { Sequence<u8>.new(text.bytes) }
+
+// Returns each symbol's letters, with spaces between the symbols.
+fn spelled(sequence: Sequence<u8>) -> Text {
+  sequence.pieces().map(piece => sequence.expand(piece.symbol).utf8_lossy()).join(" ")
+}
+
+test "a fused symbol is found at each of its original positions" {
+  var sequence = letters("banana")
+  sequence.fuse_at(1)
+  fused = sequence.fuse_at(2)
+  expect spelled(sequence) == "b ana n a"
+  expect (fused.start, fused.end) == (1, 4)
+  expect sequence.piece_at(each(1..4)) == fused
+  expect sequence.size == 4 and sequence.input_size() == 6
+}
+
+test "a split undoes one fusion, whatever was fused since" {
+  var sequence = letters("abcde")
+  for position in [1, 3, 0] { sequence.fuse_at(position) }
+  expect spelled(sequence) == "abc de"
+  sequence.split_at(2)
+  expect spelled(sequence) == "a bc de"
+  sequence.split_at(1)
+  expect spelled(sequence) == "a b c de"
+}
+
+test "a position outside the input is refused" {
+  var sequence = letters("ab")
+  position = each(Int.min_value(), -1, 2, Int.max_value())
+  expect sequence.piece_at(position) is none
+  expect sequence.fuse_at(position) fails :out_of_range
+  expect sequence.split_at(position) fails :out_of_range
+}
+
+test "the last symbol can't fuse, and an item can't split" {
+  var sequence = letters("ab")
+  expect sequence.fuse_at(1) fails :no_neighbor
+  expect sequence.split_at(0) fails :not_fused
+  expect spelled(sequence) == "a b" and sequence.alphabet_size() == 2
+}
+
+test "an empty input has no pieces" {
+  sequence = letters("")
+  expect sequence.size == 0 and sequence.pieces().is_empty() and sequence.piece_at(0) is none
+}
+
+test "the items can be words" {
+  var sequence = Sequence<Text>.new(["to", "be", "or"])
+  be = sequence.symbol_of("be") else panic("it's in the input")
+  expect sequence.meaning(be) == :item("be") and sequence.symbol_of("not") is none
+  fused = sequence.fuse_at(0).symbol
+  expect sequence.meaning(fused) is :fused(pair) and pair.right == be
+  expect sequence.expand(fused) == ["to", "be"]
+}
