@@ -1,0 +1,88 @@
+// Makes the same calls on a sequence and on the model, and compares all that a caller can see.
+import pairseq { Sequence, Symbol }
+import random
+import ./model { Model, Tree }
+
+type Step = fuse_at(Int) | split_at(Int)
+
+fn tree_of(sequence: Sequence<u8>, symbol: Symbol) -> Tree {
+  match sequence.meaning(symbol) {
+    :item(item) => :leaf(item)
+    :fused(pair) => :node(tree_of(sequence, pair.left), tree_of(sequence, pair.right))
+  }
+}
+
+// Takes a step in the sequence, and fails if it's refused.
+fn take_step(edit sequence: Sequence<u8>, step: Step) {
+  match step {
+    :fuse_at(position) => _ = sequence.fuse_at(position)
+    :split_at(position) => _ = sequence.split_at(position)
+  }
+}
+
+fn take_step_in_both(edit sequence: Sequence<u8>, edit model: Model, step: Step) {
+  is_allowed = match step {
+    :fuse_at(position) => model.fuse_at(position)
+    :split_at(position) => model.split_at(position)
+  }
+
+  if is_allowed {
+    take_step(edit sequence, step)
+  } else {
+    alphabet_size = sequence.alphabet_size()
+    expect take_step(edit sequence, step) fails _
+    expect sequence.alphabet_size() == alphabet_size
+  }
+}
+
+fn expect_same_pieces(sequence: Sequence<u8>, model: Model, input: [u8]) {
+  pieces = sequence.pieces()
+  expect pieces.map(piece => tree_of(sequence, piece.symbol)) == model.trees
+  expect sequence.size == pieces.size
+
+  var covered = 0
+  for piece in pieces {
+    expect piece.start == covered
+    expect sequence.expand(piece.symbol) == input[piece.start..piece.end]
+    for position in piece.start..piece.end { expect sequence.piece_at(position) == piece }
+    covered = piece.end
+  }
+
+  expect covered == input.size
+}
+
+fn expect_agreement(input: [u8], steps: [Step]) {
+  var sequence = Sequence<u8>.new(input), model = Model.new(input)
+  for step in steps {
+    take_step_in_both(edit sequence, edit model, step)
+    expect_same_pieces(sequence, model, input)
+  }
+}
+
+// Returns runs of a few short phrases, so that fused symbols form runs too.
+fn repetitive_input(edit rng: random.Rng, size: Size) -> List<u8> {
+  phrases = ["a", "a", "b", "c", "ab", "aab"]
+  var input = List<u8>()
+  while input.size < size { input.extend(phrases[rng.below(6)].repeat(1 + rng.below(9))) }
+  input.truncate(size)
+  input
+}
+
+// Its position may be just outside the input.
+fn random_step(edit rng: random.Rng, input_size: Size) -> Step {
+  position = rng.below(input_size + 3) - 1
+  match rng.below(2) {
+    0 => :fuse_at(position)
+    else => :split_at(position)
+  }
+}
+
+test "random edits of a repetitive input agree with the model" (seed: u64) {
+  var rng = random.new(seed)
+  input = repetitive_input(edit rng, rng.below(30))
+  expect_agreement(input, List.filled_by(40, _ => random_step(edit rng, input.size)))
+}
+
+test "any edits of any input agree with the model" (input: List<u8>, steps: List<Step>) {
+  expect_agreement(input, steps)
+}

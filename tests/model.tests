@@ -1,0 +1,46 @@
+// A slow and obvious sequence, written from SPEC.md. It shares no code with the package.
+
+// A symbol is the whole tree of its fusions.
+pub type Tree = leaf(u8) | node(Tree, Tree)
+
+pub fn Tree.items(self) -> List<u8> {
+  match self {
+    :leaf(item) => [item]
+    :node(left, right) => left.items() + right.items()
+  }
+}
+
+pub data Model { trees: List<Tree> }
+
+pub fn Model.new(input: [u8]) -> Model { Model { trees: input.map(item => Tree.leaf(item)) } }
+
+// Returns the original position where a tree starts.
+pub fn Model.start(self, index: Int) -> Int { @trees[..index].sum(tree => tree.items().size) }
+
+// Returns the index of the tree that covers an original position.
+pub fn Model.index_at(self, position: Int) -> Int? {
+  for index in 0..@trees.size {
+    if @start(index) <= position < @start(index + 1) { return index }
+  }
+
+  none
+}
+
+fn Model.can_fuse(self, index: Int) -> Bool { index + 1 < @trees.size }
+
+// Each of these edits returns false if it isn't allowed.
+pub fn Model.fuse_at(edit self, position: Int) -> Bool {
+  index = @index_at(position) else return false
+  if not @can_fuse(index) { return false }
+
+  right = @trees.remove(index + 1)
+  @trees[index] = :node(@trees[index], right)
+  true
+}
+
+pub fn Model.split_at(edit self, position: Int) -> Bool {
+  index = @index_at(position) else return false
+  :node(left, right) = @trees[index] else return false
+  @trees = @trees[..index] + [left, right] + @trees[index + 1..]
+  true
+}
