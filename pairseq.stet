@@ -23,6 +23,8 @@ pub table Refusal | message: Str {
   out_of_symbols  | "all 2^32 symbols have been used"
   out_of_range    | "the position is outside the input"
   no_neighbor     | "the last symbol has no neighbor to fuse with"
+  barrier         | "there's a barrier between the two symbols"
+  inside_symbol   | "a barrier can't go inside a fused symbol, so split that first"
   not_fused       | "the symbol is a single item, so it can't be split"
 }
 
@@ -94,6 +96,7 @@ pub fn Sequence.expand(self, symbol: Symbol) -> List<T> {
 pub fn Sequence.fuse_at(edit self, position: Int) -> ignorable Piece fails Refusal {
   left = @piece_at(position) else fail :out_of_range
   right = @piece_at(left.end) else fail :no_neighbor
+  if @has_barrier(left.end) { fail :barrier }
   symbol = @grammar.fuse(Pair { left: left.symbol, right: right.symbol }) else fail :out_of_symbols
 
   fused = Piece { symbol, start: left.start, end: right.end }
@@ -112,6 +115,26 @@ pub fn Sequence.split_at(edit self, position: Int) -> ignorable (Piece, Piece) f
   right = Piece { symbol: parts.right, start: seam, end: whole.end }
   @split(left, right)
   (left, right)
+}
+
+// Returns true if there's a barrier just before this position.
+pub fn Sequence.has_barrier(self, position: Int) -> Bool { @layout.has_barrier(position) }
+
+// Puts a barrier just before a position, unless there's one already. The two symbols beside it are
+// no longer a pair. It may be at either end of the input, where it has no effect.
+pub fn Sequence.add_barrier(edit self, position: Int) fails Refusal {
+  if not 0 <= position <= @input_size() { fail :out_of_range }
+  if not @layout.is_edge(position) { fail :inside_symbol }
+
+  @layout.add_barrier(position)
+}
+
+// Removes the barrier just before a position, and returns false if there wasn't one.
+pub fn Sequence.remove_barrier(edit self, position: Int) -> ignorable Bool {
+  if not @has_barrier(position) { return false }
+
+  @layout.remove_barrier(position)
+  true
 }
 
 // Puts a piece in place of the two that meet at a seam.

@@ -45,6 +45,25 @@ test "an empty input has no pieces" {
   expect sequence.size == 0 and sequence.pieces().is_empty() and sequence.piece_at(0) is none
 }
 
+test "nothing fuses across a barrier until it's removed" {
+  var sequence = letters("abcd")
+  sequence.add_barrier(2)
+  sequence.fuse_at(0)
+  expect sequence.fuse_at(0) fails :barrier
+  expect sequence.remove_barrier(2) and not sequence.remove_barrier(2)
+  sequence.fuse_at(0)
+  expect spelled(sequence) == "abc d"
+}
+
+test "a barrier can't go inside a symbol, or outside the input" {
+  var sequence = letters("abc")
+  sequence.fuse_at(0)
+  expect sequence.add_barrier(1) fails :inside_symbol
+  expect sequence.add_barrier(each(-1, 4)) fails :out_of_range
+  expect sequence.add_barrier(each(0, 2, 3)) succeeds
+  expect not sequence.has_barrier(1)
+}
+
 test "the items can be words" {
   var sequence = Sequence<Text>.new(["to", "be", "or"])
   be = sequence.symbol_of("be") else panic("it's in the input")

@@ -1,18 +1,21 @@
-// Divides the input into the ranges that the current symbols cover. Boundary n lies just before the
-// item at position n. A seam is a boundary between two ranges.
+// Divides the input into the ranges that the current symbols cover, and keeps the barriers between
+// them. Boundary n lies just before the item at position n. A seam is a boundary between two
+// ranges.
+import bitset { BitSet }
 import ./position_set { PositionSet }
 
 pub type Layout {
   pub readonly input_size: Size,
   // The boundaries where a range starts or ends.
   edges: PositionSet,
+  barriers: BitSet,
 }
 
 // Returns a layout in which each item has a range of its own.
 pub fn Layout.new(input_size: Size) -> Layout {
   var edges = PositionSet.new(input_size)
   for boundary in 0..input_size + 1 { edges.add(boundary) }
-  Layout { input_size, edges }
+  Layout { input_size, edges, barriers: BitSet.new() }
 }
 
 // Returns the start of the range that has this position.
@@ -29,9 +32,21 @@ pub fn Layout.end_of(self, position: Size) -> Size {
   @edges.after(position) else panic("the input's end is an edge")
 }
 
+// Returns true if a range starts or ends at this boundary.
+pub fn Layout.is_edge(self, boundary: Int) -> Bool {
+  0 <= boundary <= @input_size and @edges.has(boundary)
+}
+
+pub fn Layout.has_barrier(self, boundary: Int) -> Bool { @barriers.has(boundary) }
+
+// Returns true if two ranges meet at this boundary, with no barrier between them.
+pub fn Layout.is_open_seam(self, boundary: Int) -> Bool {
+  0 < boundary < @input_size and @is_edge(boundary) and not @has_barrier(boundary)
+}
+
 // Makes one range of the two that meet at a seam.
 pub fn Layout.join(edit self, seam: Size) {
-  require 0 < seam < @input_size
+  require @is_open_seam(seam)
 
   @edges.remove(seam)
 }
@@ -42,3 +57,11 @@ pub fn Layout.cut(edit self, boundary: Size) {
 
   @edges.add(boundary)
 }
+
+pub fn Layout.add_barrier(edit self, boundary: Size) {
+  require @is_edge(boundary)
+
+  @barriers.add(boundary)
+}
+
+pub fn Layout.remove_barrier(edit self, boundary: Size) { @barriers.remove(boundary) }

@@ -3,7 +3,7 @@ import pairseq { Sequence, Symbol }
 import random
 import ./model { Model, Tree }
 
-type Step = fuse_at(Int) | split_at(Int)
+type Step = fuse_at(Int) | split_at(Int) | add_barrier(Int) | remove_barrier(Int)
 
 fn tree_of(sequence: Sequence<u8>, symbol: Symbol) -> Tree {
   match sequence.meaning(symbol) {
@@ -12,26 +12,24 @@ fn tree_of(sequence: Sequence<u8>, symbol: Symbol) -> Tree {
   }
 }
 
-// Takes a step in the sequence, and fails if it's refused.
-fn take_step(edit sequence: Sequence<u8>, step: Step) {
+// Takes a step, and returns false if it's refused or there's nothing for it to do.
+fn take_step(edit sequence: Sequence<u8>, step: Step) -> Bool {
   match step {
-    :fuse_at(position) => _ = sequence.fuse_at(position)
-    :split_at(position) => _ = sequence.split_at(position)
+    :fuse_at(position) => _ = sequence.fuse_at(position) catch _ { return false }
+    :split_at(position) => _ = sequence.split_at(position) catch _ { return false }
+    :add_barrier(position) => sequence.add_barrier(position) catch _ { return false }
+    :remove_barrier(position) => return sequence.remove_barrier(position)
   }
+
+  true
 }
 
-fn take_step_in_both(edit sequence: Sequence<u8>, edit model: Model, step: Step) {
-  is_allowed = match step {
+fn take_model_step(edit model: Model, step: Step) -> Bool {
+  match step {
     :fuse_at(position) => model.fuse_at(position)
     :split_at(position) => model.split_at(position)
-  }
-
-  if is_allowed {
-    take_step(edit sequence, step)
-  } else {
-    alphabet_size = sequence.alphabet_size()
-    expect take_step(edit sequence, step) fails _
-    expect sequence.alphabet_size() == alphabet_size
+    :add_barrier(position) => model.add_barrier(position)
+    :remove_barrier(position) => model.remove_barrier(position)
   }
 }
 
@@ -45,16 +43,23 @@ fn expect_same_pieces(sequence: Sequence<u8>, model: Model, input: [u8]) {
     expect piece.start == covered
     expect sequence.expand(piece.symbol) == input[piece.start..piece.end]
     for position in piece.start..piece.end { expect sequence.piece_at(position) == piece }
+    for inside in piece.start + 1..piece.end { expect not sequence.has_barrier(inside) }
     covered = piece.end
   }
 
   expect covered == input.size
+  for boundary in 0..=input.size {
+    expect sequence.has_barrier(boundary) == model.barriers.has(boundary)
+  }
 }
 
 fn expect_agreement(input: [u8], steps: [Step]) {
   var sequence = Sequence<u8>.new(input), model = Model.new(input)
   for step in steps {
-    take_step_in_both(edit sequence, edit model, step)
+    alphabet_size = sequence.alphabet_size()
+    is_allowed = take_model_step(edit model, step)
+    expect take_step(edit sequence, step) == is_allowed
+    if not is_allowed { expect sequence.alphabet_size() == alphabet_size }
     expect_same_pieces(sequence, model, input)
   }
 }
@@ -71,9 +76,11 @@ fn repetitive_input(edit rng: random.Rng, size: Size) -> List<u8> {
 // Its position may be just outside the input.
 fn random_step(edit rng: random.Rng, input_size: Size) -> Step {
   position = rng.below(input_size + 3) - 1
-  match rng.below(2) {
-    0 => :fuse_at(position)
-    else => :split_at(position)
+  match rng.below(8) {
+    0..=2 => :fuse_at(position)
+    3..=4 => :split_at(position)
+    5 => :add_barrier(position)
+    else => :remove_barrier(position)
   }
 }
 

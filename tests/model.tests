@@ -10,7 +10,7 @@ pub fn Tree.items(self) -> List<u8> {
   }
 }
 
-pub data Model { trees: List<Tree> }
+pub data Model { trees: List<Tree>, barriers: Set<Int> = Set() }
 
 pub fn Model.new(input: [u8]) -> Model { Model { trees: input.map(item => Tree.leaf(item)) } }
 
@@ -26,7 +26,9 @@ pub fn Model.index_at(self, position: Int) -> Int? {
   none
 }
 
-fn Model.can_fuse(self, index: Int) -> Bool { index + 1 < @trees.size }
+fn Model.can_fuse(self, index: Int) -> Bool {
+  index + 1 < @trees.size and not @barriers.has(@start(index + 1))
+}
 
 // Each of these edits returns false if it isn't allowed.
 pub fn Model.fuse_at(edit self, position: Int) -> Bool {
@@ -43,4 +45,21 @@ pub fn Model.split_at(edit self, position: Int) -> Bool {
   :node(left, right) = @trees[index] else return false
   @trees = @trees[..index] + [left, right] + @trees[index + 1..]
   true
+}
+
+pub fn Model.add_barrier(edit self, position: Int) -> Bool {
+  for index in 0..=@trees.size {
+    if @start(index) == position {
+      @barriers.add(position)
+      return true
+    }
+  }
+
+  false
+}
+
+pub fn Model.remove_barrier(edit self, position: Int) -> Bool {
+  had_barrier = @barriers.has(position)
+  @barriers.retain(barrier => barrier != position)
+  had_barrier
 }
