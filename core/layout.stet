@@ -13,9 +13,7 @@ pub type Layout {
 
 // Returns a layout in which each item has a range of its own.
 pub fn Layout.new(input_size: Size) -> Layout {
-  var edges = PositionSet.new(input_size)
-  for boundary in 0..input_size + 1 { edges.add(boundary) }
-  Layout { input_size, edges, barriers: BitSet.new() }
+  Layout { input_size, edges: PositionSet.full(input_size), barriers: BitSet.new() }
 }
 
 // Returns the start of the range that has this position.

@@ -16,6 +16,13 @@ pub fn PositionSet.new(last: Size) -> PositionSet {
   }
 }
 
+// Returns the set of all the positions from 0 to `last`.
+pub fn PositionSet.full(last: Size) -> PositionSet {
+  var set = PositionSet.new(last)
+  for position in 0..last + 1 { set.add(position) }
+  set
+}
+
 pub fn PositionSet.has(self, position: Size) -> Bool {
   (@words[position / 64] & bit(position)) != 0
 }
