@@ -5,6 +5,7 @@ pub module
 
 import ./core/grammar { Grammar }
 import ./core/layout { Layout }
+import ./core/pair_index { PairIndex }
 import ./core/symbols
 
 pub type Symbol = symbols.Symbol
@@ -38,8 +39,7 @@ pub type Sequence<T: Key + Copy + Owned> {
   pub readonly size: Size,
   grammar: Grammar<T>,
   layout: Layout,
-  // Each piece's symbol is at the position where it starts.
-  symbols: List<Symbol>,
+  index: PairIndex,
 }
 
 // Returns a sequence that has one symbol for each item.
@@ -47,7 +47,9 @@ pub fn Sequence.new(input: [T]) -> Sequence<T> fails Refusal {
   if input.size > max_input_size { fail :input_too_long }
 
   (grammar, symbols) = Grammar<T>.of(input)
-  Sequence { size: input.size, grammar, layout: Layout.new(input.size), symbols }
+  layout = Layout.new(input.size)
+  index = PairIndex.new(symbols, layout)
+  Sequence { size: input.size, grammar, layout, index }
 }
 
 pub fn Sequence.input_size(self) -> Size { @layout.input_size }
@@ -58,7 +60,7 @@ pub fn Sequence.piece_at(self, position: Int) -> Piece? {
   if not 0 <= position < @input_size() { return none }
 
   start = @layout.start_of(position)
-  Piece { symbol: @symbols[start], start, end: @layout.end_of(position) }
+  Piece { symbol: @index.symbol(start), start, end: @layout.end_of(position) }
 }
 
 // Returns all the pieces, from left to right.
@@ -90,6 +92,23 @@ pub fn Sequence.expand(self, symbol: Symbol) -> List<T> {
   require Int(symbol) < @alphabet_size()
 
   @grammar.expand(symbol)
+}
+
+// Returns how often a pair occurs, counted from left to right without overlaps.
+pub fn Sequence.count(self, pair: Pair) -> Size { @index.count(pair) }
+
+// Returns where each occurrence that `count` counts starts, from left to right.
+pub fn Sequence.occurrences(self, pair: Pair) -> List<Size> {
+  var starts = List<Size>(), taken_until = 0
+  for seam in @index.seams(pair) {
+    start = seam - @grammar.width(pair.left)
+    if start < taken_until { continue }
+
+    starts.push(start)
+    taken_until = seam + @grammar.width(pair.right)
+  }
+
+  starts
 }
 
 // Fuses the piece that covers a position with the next one, and returns the new piece.
@@ -126,6 +145,7 @@ pub fn Sequence.add_barrier(edit self, position: Int) fails Refusal {
   if not 0 <= position <= @input_size() { fail :out_of_range }
   if not @layout.is_edge(position) { fail :inside_symbol }
 
+  @index.unlink(position, @layout)
   @layout.add_barrier(position)
 }
 
@@ -134,20 +154,25 @@ pub fn Sequence.remove_barrier(edit self, position: Int) -> ignorable Bool {
   if not @has_barrier(position) { return false }
 
   @layout.remove_barrier(position)
+  @index.link(position, @layout)
   true
 }
 
 // Puts a piece in place of the two that meet at a seam.
 fn Sequence.fuse(edit self, fused: Piece, seam: Size) {
+  for boundary in [fused.start, seam, fused.end] { @index.unlink(boundary, @layout) }
   @layout.join(seam)
-  @symbols[fused.start] = fused.symbol
+  @index.fuse(fused.start, seam, fused.symbol)
+  for boundary in [fused.start, fused.end] { @index.link(boundary, @layout) }
   @size -= 1
 }
 
 // Puts two pieces in place of the one that covers them both.
 fn Sequence.split(edit self, left: Piece, right: Piece) {
-  @layout.cut(right.start)
-  @symbols[left.start] = left.symbol
-  @symbols[right.start] = right.symbol
+  seam = left.end
+  for boundary in [left.start, right.end] { @index.unlink(boundary, @layout) }
+  @layout.cut(seam)
+  @index.split(left.start, seam, Pair { left: left.symbol, right: right.symbol })
+  for boundary in [left.start, seam, right.end] { @index.link(boundary, @layout) }
   @size += 1
 }

@@ -5,6 +5,13 @@ fn spelled(sequence: Sequence<u8>) -> Text {
   sequence.pieces().map(piece => sequence.expand(piece.symbol).utf8_lossy()).join(" ")
 }
 
+fn pair_of(sequence: Sequence<u8>, left: u8, right: u8) -> Pair {
+  Pair {
+    left: sequence.symbol_of(left) else panic("the input has that letter"),
+    right: sequence.symbol_of(right) else panic("the input has that letter"),
+  }
+}
+
 test "a fused symbol is found at each of its original positions" {
   var sequence = letters("banana")
   sequence.fuse_at(1)
@@ -71,4 +78,20 @@ test "the items can be words" {
   fused = sequence.fuse_at(0).symbol
   expect sequence.meaning(fused) is :fused(pair) and pair.right == be
   expect sequence.expand(fused) == ["to", "be"]
+}
+
+test "a run's pairs are counted from the left, without overlaps" {
+  var sequence = letters("aaaaabaa")
+  twins = pair_of(sequence, 'a', 'a')
+  expect sequence.count(twins) == 3 and sequence.occurrences(twins) == [0, 2, 6]
+  sequence.add_barrier(1)
+  expect sequence.count(twins) == 3 and sequence.occurrences(twins) == [1, 3, 6]
+  sequence.fuse_at(2)
+  expect sequence.count(twins) == 1 and sequence.occurrences(twins) == [6]
+}
+
+test "a pair of unknown symbols never occurs" {
+  sequence = letters("ab")
+  unknown = Pair { left: 7, right: 0xffff_ffff }
+  expect sequence.count(unknown) == 0 and sequence.occurrences(unknown).is_empty()
 }

@@ -1,5 +1,5 @@
 // Makes the same calls on a sequence and on the model, and compares all that a caller can see.
-import pairseq { Sequence, Symbol }
+import pairseq { Pair, Sequence, Symbol }
 import random
 import ./model { Model, Tree }
 
@@ -53,14 +53,31 @@ fn expect_same_pieces(sequence: Sequence<u8>, model: Model, input: [u8]) {
   }
 }
 
+fn neighbors(sequence: Sequence<u8>) -> List<Pair> {
+  symbols = sequence.pieces().map(piece => piece.symbol)
+  List.filled_by(max(symbols.size - 1, 0), at => Pair { left: symbols[at], right: symbols[at + 1] })
+}
+
+fn expect_same_occurrences(sequence: Sequence<u8>, model: Model, pair: Pair) {
+  found = model.occurrences(tree_of(sequence, pair.left), tree_of(sequence, pair.right))
+  expect sequence.count(pair) == found.size
+  expect sequence.occurrences(pair).map(start => Int(start)) == found.map(at => model.start(at))
+}
+
 fn expect_agreement(input: [u8], steps: [Step]) {
   var sequence = Sequence<u8>.new(input), model = Model.new(input)
+
+  // This keeps the pairs that have gone too, whose counts have to be 0.
+  var pairs = Set.of(neighbors(sequence))
   for step in steps {
     alphabet_size = sequence.alphabet_size()
     is_allowed = take_model_step(edit model, step)
     expect take_step(edit sequence, step) == is_allowed
     if not is_allowed { expect sequence.alphabet_size() == alphabet_size }
     expect_same_pieces(sequence, model, input)
+
+    pairs.extend(neighbors(sequence))
+    for pair in pairs { expect_same_occurrences(sequence, model, pair) }
   }
 }
 
@@ -90,6 +107,10 @@ test "random edits of a repetitive input agree with the model" (seed: u64) {
   expect_agreement(input, List.filled_by(40, _ => random_step(edit rng, input.size)))
 }
 
-test "any edits of any input agree with the model" (input: List<u8>, steps: List<Step>) {
+// The model recounts every pair after every step, so it's only quick at small sizes.
+type ShortInput = List<u8> where it.size <= 24
+type FewSteps = List<Step> where it.size <= 32
+
+test "any edits of any input agree with the model" (input: ShortInput, steps: FewSteps) {
   expect_agreement(input, steps)
 }

@@ -30,6 +30,21 @@ fn Model.can_fuse(self, index: Int) -> Bool {
   index + 1 < @trees.size and not @barriers.has(@start(index + 1))
 }
 
+// Returns the index of each occurrence's left tree, found from left to right without overlaps.
+pub fn Model.occurrences(self, left: Tree, right: Tree) -> List<Int> {
+  var found = List<Int>(), index = 0
+  while index + 1 < @trees.size {
+    if @trees[index] == left and @trees[index + 1] == right and @can_fuse(index) {
+      found.push(index)
+      index += 2
+    } else {
+      index += 1
+    }
+  }
+
+  found
+}
+
 // Each of these edits returns false if it isn't allowed.
 pub fn Model.fuse_at(edit self, position: Int) -> Bool {
   index = @index_at(position) else return false

@@ -1,0 +1,97 @@
+// Holds the current symbols, and for each pair of neighbors, its count and the seams where it is.
+//
+// Every open seam of the layout is linked into its pair's list. To change a piece, unlink the seams
+// that it touches, change the layout and the symbols, and then link the seams that are left.
+import ./cells { Cells, SeamList }
+import ./layout { Layout }
+import ./runs { Runs }
+import ./symbols { Pair, Symbol }
+
+// In a run of one symbol, `seams` has the occurrences that overlap too, and `count` doesn't.
+type Tally { pair: Pair, count: u32 = 0, seams: SeamList = SeamList.new() }
+
+pub type PairIndex {
+  cells: Cells,
+  runs: Runs,
+  // A pair's id is the index of its tally. It's reused once the pair no longer occurs.
+  ids: Map<Pair, u32> = Map(),
+  tallies: List<Tally> = [],
+  free_ids: List<u32> = [],
+}
+
+pub fn PairIndex.new(symbols: [Symbol], layout: Layout) -> PairIndex {
+  var index = PairIndex { cells: Cells.new(symbols), runs: Runs.new(symbols.size) }
+  for seam in 1..symbols.size { index.link(seam, layout) }
+  index
+}
+
+// Returns the symbol of the piece that starts at this position.
+pub fn PairIndex.symbol(self, start: Size) -> Symbol { @cells.symbol(start) }
+
+pub fn PairIndex.count(self, pair: Pair) -> Size {
+  id = @ids.get(pair) else return 0
+  @tallies[id].count
+}
+
+// Returns every seam that's between this pair, from left to right, even where they overlap.
+pub fn PairIndex.seams(self, pair: Pair) -> List<Size> {
+  id = @ids.get(pair) else return []
+  @cells.seams(@tallies[id].seams)
+}
+
+// Counts the pair at a boundary, if that's an open seam.
+pub fn PairIndex.link(edit self, seam: Size, layout: Layout) {
+  if not layout.is_open_seam(seam) { return }
+
+  start = layout.start_of(seam - 1)
+  pair = Pair { left: @symbol(start), right: @symbol(seam) }
+  gained = if pair.left == pair.right { @runs.join(seam, seam - start) } else { 1 }
+
+  id = @id_for(pair)
+  edit tally = @tallies[id]
+  tally.count += u32(gained)
+  @cells.add(edit tally.seams, id, seam)
+}
+
+// Stops counting the pair at a boundary, if that's an open seam.
+pub fn PairIndex.unlink(edit self, seam: Size, layout: Layout) {
+  if not layout.is_open_seam(seam) { return }
+
+  id = @cells.list_id(seam)
+  edit tally = @tallies[id]
+  pair = tally.pair
+  lost = if pair.left == pair.right { @runs.cut(seam, layout.end_of(seam) - seam) } else { 1 }
+
+  tally.count -= u32(lost)
+  @cells.remove(edit tally.seams, seam)
+  if tally.count == 0 {
+    @ids.swap_remove(pair)
+    @free_ids.push(id)
+  }
+}
+
+// Puts one symbol in place of the two that meet at a seam.
+pub fn PairIndex.fuse(edit self, start: Size, seam: Size, fused: Symbol) {
+  @cells.set_symbol(start, fused)
+  @runs.fuse(seam)
+}
+
+// Puts a symbol's parts back in its place.
+pub fn PairIndex.split(edit self, start: Size, seam: Size, parts: Pair) {
+  @cells.set_symbol(start, parts.left)
+  @cells.set_symbol(seam, parts.right)
+  @runs.split(seam)
+}
+
+// Returns a pair's id, and gives it an empty tally if it had none.
+fn PairIndex.id_for(edit self, pair: Pair) -> u32 {
+  @ids.get_or_insert_by(pair, () => {
+    if @free_ids.pop() is some(id) {
+      @tallies[id] = Tally { pair }
+      return id
+    }
+
+    @tallies.push(Tally { pair })
+    u32(@tallies.size - 1)
+  })
+}
