@@ -6,10 +6,12 @@ pub module
 import ./core/grammar { Grammar }
 import ./core/layout { Layout }
 import ./core/pair_index { PairIndex }
+import ./core/ranking
 import ./core/symbols
 
 pub type Symbol = symbols.Symbol
 pub type Pair = symbols.Pair
+pub type PairCount = ranking.PairCount
 pub type Meaning<T> = grammar.Meaning<T>
 
 // A symbol in its place. It covers the input from `start` up to, but not including, `end`.
@@ -97,6 +99,13 @@ pub fn Sequence.expand(self, symbol: Symbol) -> List<T> {
 // Returns how often a pair occurs, counted from left to right without overlaps.
 pub fn Sequence.count(self, pair: Pair) -> Size { @index.count(pair) }
 
+// Returns the pair that occurs most often, or none if there are no pairs. A tie goes to the lower
+// left symbol, and then to the lower right one.
+pub fn Sequence.commonest(self) -> PairCount? { @index.ranking.first() }
+
+// Returns the commonest pairs in order, and at most `limit` of them.
+pub fn Sequence.ranked(self, limit: Size) -> List<PairCount> { @index.ranking.top(limit) }
+
 // Returns where each occurrence that `count` counts starts, from left to right.
 pub fn Sequence.occurrences(self, pair: Pair) -> List<Size> {
   var starts = List<Size>(), taken_until = 0
@@ -120,6 +129,7 @@ pub fn Sequence.fuse_at(edit self, position: Int) -> ignorable Piece fails Refus
 
   fused = Piece { symbol, start: left.start, end: right.end }
   @fuse(fused, left.end)
+  @index.rerank()
   fused
 }
 
@@ -133,6 +143,7 @@ pub fn Sequence.split_at(edit self, position: Int) -> ignorable (Piece, Piece) f
   left = Piece { symbol: parts.left, start: whole.start, end: seam }
   right = Piece { symbol: parts.right, start: seam, end: whole.end }
   @split(left, right)
+  @index.rerank()
   (left, right)
 }
 
@@ -147,6 +158,7 @@ pub fn Sequence.add_barrier(edit self, position: Int) fails Refusal {
 
   @index.unlink(position, @layout)
   @layout.add_barrier(position)
+  @index.rerank()
 }
 
 // Removes the barrier just before a position, and returns false if there wasn't one.
@@ -155,6 +167,7 @@ pub fn Sequence.remove_barrier(edit self, position: Int) -> ignorable Bool {
 
   @layout.remove_barrier(position)
   @index.link(position, @layout)
+  @index.rerank()
   true
 }
 

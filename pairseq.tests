@@ -95,3 +95,18 @@ test "a pair of unknown symbols never occurs" {
   unknown = Pair { left: 7, right: 0xffff_ffff }
   expect sequence.count(unknown) == 0 and sequence.occurrences(unknown).is_empty()
 }
+
+test "the commonest pair follows the edits, and a tie goes to the earlier symbols" {
+  var sequence = letters("abcabcbc")
+  expect sequence.commonest() == PairCount { pair: pair_of(sequence, 'b', 'c'), count: 3 }
+  sequence.add_barrier(7)
+  expect sequence.commonest() == PairCount { pair: pair_of(sequence, 'a', 'b'), count: 2 }
+  expect sequence.ranked(3).map(each => each.count) == [2, 2, 1]
+}
+
+test "without neighbors there's no commonest pair" {
+  expect letters(each("", "a")).commonest() is none
+  var sequence = letters("aa")
+  sequence.add_barrier(1)
+  expect sequence.commonest() is none and sequence.ranked(5).is_empty()
+}

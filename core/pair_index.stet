@@ -2,13 +2,16 @@
 //
 // Every open seam of the layout is linked into its pair's list. To change a piece, unlink the seams
 // that it touches, change the layout and the symbols, and then link the seams that are left.
+// The ranking lags behind until `rerank`, so a pair only moves once however often its count
+// changed.
 import ./cells { Cells, SeamList }
 import ./layout { Layout }
+import ./ranking { Ranking }
 import ./runs { Runs }
 import ./symbols { Pair, Symbol }
 
 // In a run of one symbol, `seams` has the occurrences that overlap too, and `count` doesn't.
-type Tally { pair: Pair, count: u32 = 0, seams: SeamList = SeamList.new() }
+type Tally { pair: Pair, count: u32 = 0, seams: SeamList = SeamList.new(), is_stale: Bool = false }
 
 pub type PairIndex {
   cells: Cells,
@@ -17,11 +20,15 @@ pub type PairIndex {
   ids: Map<Pair, u32> = Map(),
   tallies: List<Tally> = [],
   free_ids: List<u32> = [],
+  pub readonly ranking: Ranking = Ranking.new(),
+  // The pairs that have changed since they were last ranked.
+  stale_ids: List<u32> = [],
 }
 
 pub fn PairIndex.new(symbols: [Symbol], layout: Layout) -> PairIndex {
   var index = PairIndex { cells: Cells.new(symbols), runs: Runs.new(symbols.size) }
   for seam in 1..symbols.size { index.link(seam, layout) }
+  index.rerank()
   index
 }
 
@@ -51,6 +58,7 @@ pub fn PairIndex.link(edit self, seam: Size, layout: Layout) {
   edit tally = @tallies[id]
   tally.count += u32(gained)
   @cells.add(edit tally.seams, id, seam)
+  @mark_stale(id)
 }
 
 // Stops counting the pair at a boundary, if that's an open seam.
@@ -64,10 +72,7 @@ pub fn PairIndex.unlink(edit self, seam: Size, layout: Layout) {
 
   tally.count -= u32(lost)
   @cells.remove(edit tally.seams, seam)
-  if tally.count == 0 {
-    @ids.swap_remove(pair)
-    @free_ids.push(id)
-  }
+  @mark_stale(id)
 }
 
 // Puts one symbol in place of the two that meet at a seam.
@@ -81,6 +86,28 @@ pub fn PairIndex.split(edit self, start: Size, seam: Size, parts: Pair) {
   @cells.set_symbol(start, parts.left)
   @cells.set_symbol(seam, parts.right)
   @runs.split(seam)
+}
+
+// Brings the ranking up to date, and forgets the pairs that no longer occur.
+pub fn PairIndex.rerank(edit self) {
+  while @stale_ids.pop() is some(id) {
+    edit tally = @tallies[id]
+    tally.is_stale = false
+    if tally.count > 0 {
+      @ranking.set(id, tally.pair, tally.count)
+    } else {
+      @ranking.remove(id)
+      @ids.swap_remove(tally.pair)
+      @free_ids.push(id)
+    }
+  }
+}
+
+fn PairIndex.mark_stale(edit self, id: u32) {
+  if @tallies[id].is_stale { return }
+
+  @tallies[id].is_stale = true
+  @stale_ids.push(id)
 }
 
 // Returns a pair's id, and gives it an empty tally if it had none.

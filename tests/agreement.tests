@@ -1,5 +1,5 @@
 // Makes the same calls on a sequence and on the model, and compares all that a caller can see.
-import pairseq { Pair, Sequence, Symbol }
+import pairseq { Pair, PairCount, Sequence, Symbol }
 import random
 import ./model { Model, Tree }
 
@@ -58,10 +58,18 @@ fn neighbors(sequence: Sequence<u8>) -> List<Pair> {
   List.filled_by(max(symbols.size - 1, 0), at => Pair { left: symbols[at], right: symbols[at + 1] })
 }
 
-fn expect_same_occurrences(sequence: Sequence<u8>, model: Model, pair: Pair) {
-  found = model.occurrences(tree_of(sequence, pair.left), tree_of(sequence, pair.right))
-  expect sequence.count(pair) == found.size
-  expect sequence.occurrences(pair).map(start => Int(start)) == found.map(at => model.start(at))
+fn expect_same_pairs(sequence: Sequence<u8>, model: Model, pairs: Set<Pair>) {
+  var ranked = List<PairCount>()
+  for pair in pairs {
+    found = model.occurrences(tree_of(sequence, pair.left), tree_of(sequence, pair.right))
+    expect sequence.count(pair) == found.size
+    expect sequence.occurrences(pair).map(start => Int(start)) == found.map(at => model.start(at))
+    if not found.is_empty() { ranked.push(PairCount { pair, count: found.size }) }
+  }
+
+  ranked.sort_by(each => (-each.count, Int(each.pair.left), Int(each.pair.right)))
+  expect sequence.ranked(sequence.size) == ranked
+  expect sequence.commonest() == ranked.first()
 }
 
 fn expect_agreement(input: [u8], steps: [Step]) {
@@ -69,6 +77,7 @@ fn expect_agreement(input: [u8], steps: [Step]) {
 
   // This keeps the pairs that have gone too, whose counts have to be 0.
   var pairs = Set.of(neighbors(sequence))
+  expect_same_pairs(sequence, model, pairs)
   for step in steps {
     alphabet_size = sequence.alphabet_size()
     is_allowed = take_model_step(edit model, step)
@@ -77,7 +86,7 @@ fn expect_agreement(input: [u8], steps: [Step]) {
     expect_same_pieces(sequence, model, input)
 
     pairs.extend(neighbors(sequence))
-    for pair in pairs { expect_same_occurrences(sequence, model, pair) }
+    expect_same_pairs(sequence, model, pairs)
   }
 }
 
