@@ -133,6 +133,22 @@ pub fn Sequence.fuse_at(edit self, position: Int) -> ignorable Piece fails Refus
   fused
 }
 
+// Fuses every occurrence of a pair, from left to right. Returns the fused symbol, or none if the
+// pair doesn't occur.
+pub fn Sequence.fuse_all(edit self, pair: Pair) -> ignorable Symbol? fails Refusal {
+  if @count(pair) == 0 { return none }
+  symbol = @grammar.fuse(pair) else fail :out_of_symbols
+
+  left_width = @grammar.width(pair.left)
+  width = @grammar.width(symbol)
+  for start in @occurrences(pair) {
+    @fuse(Piece { symbol, start, end: start + width }, start + left_width)
+  }
+
+  @index.rerank()
+  symbol
+}
+
 // Splits the piece that covers a position into the two that were fused to make it, and returns
 // them.
 pub fn Sequence.split_at(edit self, position: Int) -> ignorable (Piece, Piece) fails Refusal {

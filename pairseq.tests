@@ -110,3 +110,18 @@ test "without neighbors there's no commonest pair" {
   sequence.add_barrier(1)
   expect sequence.commonest() is none and sequence.ranked(5).is_empty()
 }
+
+test "a pair fuses everywhere from the left, but not across a barrier" {
+  var sequence = letters("aaaaabaaaa")
+  sequence.add_barrier(7)
+  twins = pair_of(sequence, 'a', 'a')
+  fused = sequence.fuse_all(twins) else panic("the pair occurs")
+  expect spelled(sequence) == "aa aa a b a aa a"
+  expect sequence.count(twins) == 0 and sequence.count(Pair { left: fused, right: fused }) == 1
+}
+
+test "fusing a pair that doesn't occur makes no symbol" {
+  var sequence = letters("ab")
+  expect sequence.fuse_all(each(pair_of(sequence, 'b', 'a'), Pair { left: 7, right: 9 })) is none
+  expect sequence.alphabet_size() == 2
+}

@@ -3,7 +3,8 @@ import pairseq { Pair, PairCount, Sequence, Symbol }
 import random
 import ./model { Model, Tree }
 
-type Step = fuse_at(Int) | split_at(Int) | add_barrier(Int) | remove_barrier(Int)
+// `fuse_all` names its pair by the position of one occurrence.
+type Step = fuse_at(Int) | fuse_all(Int) | split_at(Int) | add_barrier(Int) | remove_barrier(Int)
 
 fn tree_of(sequence: Sequence<u8>, symbol: Symbol) -> Tree {
   match sequence.meaning(symbol) {
@@ -16,6 +17,11 @@ fn tree_of(sequence: Sequence<u8>, symbol: Symbol) -> Tree {
 fn take_step(edit sequence: Sequence<u8>, step: Step) -> Bool {
   match step {
     :fuse_at(position) => _ = sequence.fuse_at(position) catch _ { return false }
+    :fuse_all(position) => {
+      left = sequence.piece_at(position) else return false
+      right = sequence.piece_at(left.end) else return false
+      return sequence.fuse_all(Pair { left: left.symbol, right: right.symbol }) is not none
+    }
     :split_at(position) => _ = sequence.split_at(position) catch _ { return false }
     :add_barrier(position) => sequence.add_barrier(position) catch _ { return false }
     :remove_barrier(position) => return sequence.remove_barrier(position)
@@ -27,6 +33,10 @@ fn take_step(edit sequence: Sequence<u8>, step: Step) -> Bool {
 fn take_model_step(edit model: Model, step: Step) -> Bool {
   match step {
     :fuse_at(position) => model.fuse_at(position)
+    :fuse_all(position) => {
+      index = model.index_at(position) else return false
+      index + 1 < model.trees.size and model.fuse_all(model.trees[index], model.trees[index + 1])
+    }
     :split_at(position) => model.split_at(position)
     :add_barrier(position) => model.add_barrier(position)
     :remove_barrier(position) => model.remove_barrier(position)
@@ -103,7 +113,8 @@ fn repetitive_input(edit rng: random.Rng, size: Size) -> List<u8> {
 fn random_step(edit rng: random.Rng, input_size: Size) -> Step {
   position = rng.below(input_size + 3) - 1
   match rng.below(8) {
-    0..=2 => :fuse_at(position)
+    0..=1 => :fuse_at(position)
+    2 => :fuse_all(position)
     3..=4 => :split_at(position)
     5 => :add_barrier(position)
     else => :remove_barrier(position)

@@ -55,6 +55,12 @@ pub fn Model.fuse_at(edit self, position: Int) -> Bool {
   true
 }
 
+pub fn Model.fuse_all(edit self, left: Tree, right: Tree) -> Bool {
+  found = @occurrences(left, right)
+  for index in reverse found { _ = @fuse_at(@start(index)) }
+  not found.is_empty()
+}
+
 pub fn Model.split_at(edit self, position: Int) -> Bool {
   index = @index_at(position) else return false
   :node(left, right) = @trees[index] else return false
