@@ -154,13 +154,26 @@ pub fn Sequence.fuse_all(edit self, pair: Pair) -> ignorable Symbol? fails Refus
 pub fn Sequence.split_at(edit self, position: Int) -> ignorable (Piece, Piece) fails Refusal {
   whole = @piece_at(position) else fail :out_of_range
   parts = @grammar.parts(whole.symbol) else fail :not_fused
-  seam = whole.start + @grammar.width(parts.left)
 
-  left = Piece { symbol: parts.left, start: whole.start, end: seam }
-  right = Piece { symbol: parts.right, start: seam, end: whole.end }
-  @split(left, right)
+  halves = @split(whole, parts)
   @index.rerank()
-  (left, right)
+  halves
+}
+
+// Splits every piece that has this symbol into its two parts, and returns how many it split. Where
+// the symbol has become part of a larger one, it stays fused.
+pub fn Sequence.split_all(edit self, symbol: Symbol) -> ignorable Size {
+  var split_count: Size = 0
+  for seam in @index.fused_seams(symbol) {
+    whole = @piece_at(seam) else panic("a seam is inside the input")
+    if whole.symbol != symbol { continue }
+
+    _ = @split(whole, @grammar.parts(symbol) else panic("a symbol with a seam was fused"))
+    split_count += 1
+  }
+
+  @index.rerank()
+  split_count
 }
 
 // Returns true if there's a barrier just before this position.
@@ -196,12 +209,15 @@ fn Sequence.fuse(edit self, fused: Piece, seam: Size) {
   @size -= 1
 }
 
-// Puts two pieces in place of the one that covers them both.
-fn Sequence.split(edit self, left: Piece, right: Piece) {
-  seam = left.end
-  for boundary in [left.start, right.end] { @index.unlink(boundary, @layout) }
+// Puts a piece's parts in its place, and returns them.
+fn Sequence.split(edit self, whole: Piece, parts: Pair) -> (Piece, Piece) {
+  seam = whole.start + @grammar.width(parts.left)
+  for boundary in [whole.start, whole.end] { @index.unlink(boundary, @layout) }
   @layout.cut(seam)
-  @index.split(left.start, seam, Pair { left: left.symbol, right: right.symbol })
-  for boundary in [left.start, seam, right.end] { @index.link(boundary, @layout) }
+  @index.split(whole.start, seam, parts)
+  for boundary in [whole.start, seam, whole.end] { @index.link(boundary, @layout) }
   @size += 1
+
+  left = Piece { symbol: parts.left, start: whole.start, end: seam }
+  (left, Piece { symbol: parts.right, start: seam, end: whole.end })
 }

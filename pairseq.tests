@@ -125,3 +125,13 @@ test "fusing a pair that doesn't occur makes no symbol" {
   expect sequence.fuse_all(each(pair_of(sequence, 'b', 'a'), Pair { left: 7, right: 9 })) is none
   expect sequence.alphabet_size() == 2
 }
+
+test "a symbol splits everywhere, except inside a larger one" {
+  var sequence = letters("abcabab")
+  fused = sequence.fuse_all(pair_of(sequence, 'a', 'b')) else panic("the pair occurs")
+  sequence.fuse_at(0)
+  expect sequence.split_all(fused) == 2 and spelled(sequence) == "abc a b a b"
+  sequence.split_at(0)
+  expect sequence.split_all(fused) == 1 and spelled(sequence) == "a b c a b a b"
+  expect sequence.split_all(each(fused, Symbol(0), Symbol(99))) == 0
+}

@@ -20,6 +20,9 @@ pub type PairIndex {
   ids: Map<Pair, u32> = Map(),
   tallies: List<Tally> = [],
   free_ids: List<u32> = [],
+  // For each symbol, the seams that it has fused. Those aren't in a pair's list, so their links are
+  // free for this one.
+  fusions: List<SeamList> = [],
   pub readonly ranking: Ranking = Ranking.new(),
   // The pairs that have changed since they were last ranked.
   stale_ids: List<u32> = [],
@@ -44,6 +47,13 @@ pub fn PairIndex.count(self, pair: Pair) -> Size {
 pub fn PairIndex.seams(self, pair: Pair) -> List<Size> {
   id = @ids.get(pair) else return []
   @cells.seams(@tallies[id].seams)
+}
+
+// Returns the seams that are fused by this symbol, from left to right, even where it has since
+// become part of a larger one.
+pub fn PairIndex.fused_seams(self, symbol: Symbol) -> List<Size> {
+  seams = @fusions.get(Int(symbol)) else return []
+  @cells.seams(seams)
 }
 
 // Counts the pair at a boundary, if that's an open seam.
@@ -79,10 +89,13 @@ pub fn PairIndex.unlink(edit self, seam: Size, layout: Layout) {
 pub fn PairIndex.fuse(edit self, start: Size, seam: Size, fused: Symbol) {
   @cells.set_symbol(start, fused)
   @runs.fuse(seam)
+  @fusions.grow_to(Int(fused) + 1, SeamList.new())
+  @cells.add(edit @fusions[Int(fused)], u32(fused), seam)
 }
 
 // Puts a symbol's parts back in its place.
 pub fn PairIndex.split(edit self, start: Size, seam: Size, parts: Pair) {
+  @cells.remove(edit @fusions[@cells.list_id(seam)], seam)
   @cells.set_symbol(start, parts.left)
   @cells.set_symbol(seam, parts.right)
   @runs.split(seam)

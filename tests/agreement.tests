@@ -3,8 +3,14 @@ import pairseq { Pair, PairCount, Sequence, Symbol }
 import random
 import ./model { Model, Tree }
 
-// `fuse_all` names its pair by the position of one occurrence.
-type Step = fuse_at(Int) | fuse_all(Int) | split_at(Int) | add_barrier(Int) | remove_barrier(Int)
+// `fuse_all` and `split_all` name their pair or symbol by the position of one occurrence.
+type Step =
+  | fuse_at(Int)
+  | fuse_all(Int)
+  | split_at(Int)
+  | split_all(Int)
+  | add_barrier(Int)
+  | remove_barrier(Int)
 
 fn tree_of(sequence: Sequence<u8>, symbol: Symbol) -> Tree {
   match sequence.meaning(symbol) {
@@ -23,6 +29,10 @@ fn take_step(edit sequence: Sequence<u8>, step: Step) -> Bool {
       return sequence.fuse_all(Pair { left: left.symbol, right: right.symbol }) is not none
     }
     :split_at(position) => _ = sequence.split_at(position) catch _ { return false }
+    :split_all(position) => {
+      piece = sequence.piece_at(position) else return false
+      return sequence.split_all(piece.symbol) > 0
+    }
     :add_barrier(position) => sequence.add_barrier(position) catch _ { return false }
     :remove_barrier(position) => return sequence.remove_barrier(position)
   }
@@ -38,6 +48,10 @@ fn take_model_step(edit model: Model, step: Step) -> Bool {
       index + 1 < model.trees.size and model.fuse_all(model.trees[index], model.trees[index + 1])
     }
     :split_at(position) => model.split_at(position)
+    :split_all(position) => {
+      index = model.index_at(position) else return false
+      model.split_all(model.trees[index])
+    }
     :add_barrier(position) => model.add_barrier(position)
     :remove_barrier(position) => model.remove_barrier(position)
   }
@@ -115,7 +129,8 @@ fn random_step(edit rng: random.Rng, input_size: Size) -> Step {
   match rng.below(8) {
     0..=1 => :fuse_at(position)
     2 => :fuse_all(position)
-    3..=4 => :split_at(position)
+    3 => :split_at(position)
+    4 => :split_all(position)
     5 => :add_barrier(position)
     else => :remove_barrier(position)
   }

@@ -68,6 +68,13 @@ pub fn Model.split_at(edit self, position: Int) -> Bool {
   true
 }
 
+pub fn Model.split_all(edit self, tree: Tree) -> Bool {
+  :node(left, right) = tree else return false
+  had_tree = @trees.has(tree)
+  @trees = @trees.flat_map(each => if each == tree { [left, right] } else { [each] })
+  had_tree
+}
+
 pub fn Model.add_barrier(edit self, position: Int) -> Bool {
   for index in 0..=@trees.size {
     if @start(index) == position {
