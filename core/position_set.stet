@@ -10,6 +10,8 @@ pub type PositionSet {
 
 // Returns an empty set with room for the positions from 0 to `last`.
 pub fn PositionSet.new(last: Size) -> PositionSet {
+  claim terminates
+
   PositionSet {
     words: List.filled(last / 64 + 1, u64(0)),
     summary: if last < 64 { none } else { Box.of(PositionSet.new(last / 64)) },
