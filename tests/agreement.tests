@@ -149,3 +149,11 @@ type FewSteps = List<Step> where it.size <= 32
 test "any edits of any input agree with the model" (input: ShortInput, steps: FewSteps) {
   expect_agreement(input, steps)
 }
+
+// Its runs and symbols are long enough to cross the 64-bit words that keep track of them.
+test "edits of long runs agree with the model" {
+  set_time_limit(120s)
+  var rng = random.new(each(0..4))
+  input = concat(["a".repeat(150), "ab".repeat(70), repetitive_input(edit rng, 40)])
+  expect_agreement(input, List.filled_by(40, _ => random_step(edit rng, input.size)))
+}

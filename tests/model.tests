@@ -19,8 +19,11 @@ pub fn Model.start(self, index: Int) -> Int { @trees[..index].sum(tree => tree.i
 
 // Returns the index of the tree that covers an original position.
 pub fn Model.index_at(self, position: Int) -> Int? {
-  for index in 0..@trees.size {
-    if @start(index) <= position < @start(index + 1) { return index }
+  var start = 0
+  for index, tree in @trees {
+    end = start + tree.items().size
+    if start <= position < end { return index }
+    start = end
   }
 
   none
