@@ -2,14 +2,22 @@
 // with a summary, 64 times smaller, of which words have members. The summary has a summary in turn,
 // so a search crosses a gap of any length in a few steps.
 
+import ./word_bits {
+  bits_above, bits_below, highest_bit, is_set, lowest_bit, with_bit, without_bit,
+}
+
 pub type PositionSet {
   words: List<u64>,
   // The indexes of the words that aren't zero. A set of one word has no summary.
   summary: Box<PositionSet>?,
 }
+  claim if @summary is some(summary) { summarizes(summary, @words) } else { @words.size == 1 }
 
 // Returns an empty set with room for the positions from 0 to `last`.
+// allow(deep-input): each level is 64 times smaller, so there are at most ten.
 pub fn PositionSet.new(last: Size) -> PositionSet {
+  claim last < result.capacity()
+  claim every n: Int { not result.holds(n) }
   claim terminates
 
   PositionSet {
@@ -20,47 +28,86 @@ pub fn PositionSet.new(last: Size) -> PositionSet {
 
 // Returns the set of all the positions from 0 to `last`.
 pub fn PositionSet.full(last: Size) -> PositionSet {
+  claim last < result.capacity()
+  claim every n: Int { result.holds(n) == (0 <= n <= last) }
+
   var set = PositionSet.new(last)
-  for position in 0..last + 1 { set.add(position) }
+  for position in 0..last + 1 {
+    invariant last < set.capacity()
+    invariant every n: Int { set.holds(n) == (0 <= n < position) }
+
+    set.add(position)
+  }
+
   set
 }
 
 pub fn PositionSet.has(self, position: Size) -> Bool {
-  (@words[position / 64] & bit(position)) != 0
+  claim result == @holds(position)
+
+  is_set(@words[position / 64], position % 64)
 }
 
 pub fn PositionSet.add(edit self, position: Size) {
+  claim @capacity() == (old self).capacity()
+  claim every n: Int { @holds(n) == (n == position or (old self).holds(n)) }
+
   index = position / 64
   if @words[index] == 0 and edit @summary is some(summary) { summary.add(index) }
-  @words[index] |= bit(position)
+  @words[index] = with_bit(@words[index], position % 64)
 }
 
 pub fn PositionSet.remove(edit self, position: Size) {
+  claim @capacity() == (old self).capacity()
+  claim every n: Int { @holds(n) == (n != position and (old self).holds(n)) }
+
   index = position / 64
-  @words[index] &= ~bit(position)
+  @words[index] = without_bit(@words[index], position % 64)
   if @words[index] == 0 and edit @summary is some(summary) { summary.remove(index) }
 }
 
 // Returns the least member that's greater than `position`.
 pub fn PositionSet.after(self, position: Size) -> Size? {
+  claim if result is some(found) { found > position and @holds(found) }
+  claim every n: Int {
+    if n > position and @holds(n) { result is some(found) and found <= n }
+  }
+
   index = position / 64
-  above = @words[index] & (~u64(1) <<% (position % 64))
-  if above != 0 { return index * 64 + above.trailing_zeros() }
+  above = bits_above(@words[index], position % 64)
+  if above != 0 { return index * 64 + lowest_bit(above) }
 
   summary = try @summary
   next = try summary.after(index)
-  next * 64 + @words[next].trailing_zeros()
+  next * 64 + lowest_bit(@words[next])
 }
 
 // Returns the greatest member that's less than `position`.
 pub fn PositionSet.before(self, position: Size) -> Size? {
+  claim if result is some(found) { found < position and @holds(found) }
+  claim every n: Int {
+    if n < position and @holds(n) { result is some(found) and found >= n }
+  }
+
   index = position / 64
-  below = @words[index] & (bit(position) - 1)
-  if below != 0 { return index * 64 + 63 - below.leading_zeros() }
+  below = bits_below(@words[index], position % 64)
+  if below != 0 { return index * 64 + highest_bit(below) }
 
   summary = try @summary
   previous = try summary.before(index)
-  previous * 64 + 63 - @words[previous].leading_zeros()
+  previous * 64 + highest_bit(@words[previous])
 }
 
-fn bit(position: Size) -> u64 { u64(1) << (position % 64) }
+// The claims above are written in terms of these definitions.
+
+pub spec fn PositionSet.capacity(self) -> Int { @words.size * 64 }
+
+pub spec fn PositionSet.holds(self, position: Int) -> Bool {
+  0 <= position < @capacity() and has_bit(@words[position / 64], position % 64)
+}
+
+spec fn summarizes(summary: PositionSet, words: [u64]) -> Bool {
+  words.size <= summary.capacity() and every index: Int {
+    summary.holds(index) == (0 <= index < words.size and words[index] != 0)
+  }
+}
