@@ -43,9 +43,24 @@ pub type Sequence<T: Key + Copy + Owned> {
   layout: Layout,
   index: PairIndex,
 }
+  claim every pub method { @input_size() == (old self).input_size() }
+  // A fusion can't get past a barrier by moving it.
+  claim every pub method except [add_barrier, remove_barrier] {
+    every position: Int { @has_barrier(position) == (old self).has_barrier(position) }
+  }
 
 // Returns a sequence that has one symbol for each item.
 pub fn Sequence.new(input: [T]) -> Sequence<T> fails Refusal {
+  claim fails == (input.size > max_input_size)
+  claim if succeeds { result.input_size() == input.size }
+  claim if succeeds {
+    every at: Int { result.is_edge(at) == (0 <= at <= input.size) }
+  }
+
+  claim if succeeds {
+    every at: Int { not result.has_barrier(at) }
+  }
+
   if input.size > max_input_size { fail :input_too_long }
 
   (grammar, symbols) = Grammar<T>.of(input)
@@ -59,6 +74,9 @@ pub fn Sequence.input_size(self) -> Size { @layout.input_size }
 // Returns the piece that covers a position, or none if that's outside the input. A piece's
 // neighbors are at `piece.start - 1` and `piece.end`.
 pub fn Sequence.piece_at(self, position: Int) -> Piece? {
+  claim (result is not none) == (0 <= position < @input_size())
+  claim if result is some(piece) { piece.start <= position < piece.end and @has_range_of(piece) }
+
   if not 0 <= position < @input_size() { return none }
 
   start = @layout.start_of(position)
@@ -67,8 +85,21 @@ pub fn Sequence.piece_at(self, position: Int) -> Piece? {
 
 // Returns all the pieces, from left to right.
 pub fn Sequence.pieces(self) -> List<Piece> {
+  // The ranges cover the input exactly and in order.
+  claim covers_up_to(result, @input_size())
+  claim every piece in result { @has_range_of(piece) }
+
+  // Nothing has fused across a barrier.
+  claim every piece in result {
+    every inside in piece.start + 1..piece.end { not @has_barrier(inside) }
+  }
+
   var pieces = List<Piece>(), position = 0
   while @piece_at(position) is some(piece) {
+    invariant @is_edge(position) and covers_up_to(pieces, position)
+    invariant every each in pieces { @has_range_of(each) }
+    decreases @input_size() - position
+
     pieces.push(piece)
     position = piece.end
   }
@@ -122,6 +153,21 @@ pub fn Sequence.occurrences(self, pair: Pair) -> List<Size> {
 
 // Fuses the piece that covers a position with the next one, and returns the new piece.
 pub fn Sequence.fuse_at(edit self, position: Int) -> ignorable Piece fails Refusal {
+  claim if fails { identical(self, old self) }
+  claim if (old self).piece_at(position) is some(piece) and piece.end < @input_size() {
+    if @has_barrier(piece.end) { fails :barrier } else { (succeeds or fails :out_of_symbols) }
+  } else {
+    fails
+  }
+
+  // Only the edge between the two pieces goes.
+  claim if succeeds {
+    (old self).piece_at(position) is some(piece)
+      and result.start == piece.start
+      and @has_range_of(result)
+      and every at: Int { @is_edge(at) == (at != piece.end and (old self).is_edge(at)) }
+  }
+
   left = @piece_at(position) else fail :out_of_range
   right = @piece_at(left.end) else fail :no_neighbor
   if @has_barrier(left.end) { fail :barrier }
@@ -136,6 +182,8 @@ pub fn Sequence.fuse_at(edit self, position: Int) -> ignorable Piece fails Refus
 // Fuses every occurrence of a pair, from left to right. Returns the fused symbol, or none if the
 // pair doesn't occur.
 pub fn Sequence.fuse_all(edit self, pair: Pair) -> ignorable Symbol? fails Refusal {
+  claim if fails { identical(self, old self) }
+
   if @count(pair) == 0 { return none }
   symbol = @grammar.fuse(pair) else fail :out_of_symbols
 
@@ -152,6 +200,8 @@ pub fn Sequence.fuse_all(edit self, pair: Pair) -> ignorable Symbol? fails Refus
 // Splits the piece that covers a position into the two that were fused to make it, and returns
 // them.
 pub fn Sequence.split_at(edit self, position: Int) -> ignorable (Piece, Piece) fails Refusal {
+  claim if fails { identical(self, old self) }
+
   whole = @piece_at(position) else fail :out_of_range
   parts = @grammar.parts(whole.symbol) else fail :not_fused
 
@@ -182,6 +232,14 @@ pub fn Sequence.has_barrier(self, position: Int) -> Bool { @layout.has_barrier(p
 // Puts a barrier just before a position, unless there's one already. The two symbols beside it are
 // no longer a pair. It may be at either end of the input, where it has no effect.
 pub fn Sequence.add_barrier(edit self, position: Int) fails Refusal {
+  claim succeeds == (old self).is_edge(position)
+  claim if fails { identical(self, old self) }
+  claim if succeeds {
+    every at: Int {
+      @has_barrier(at) == (at == position or (old self).has_barrier(at))
+    }
+  }
+
   if not 0 <= position <= @input_size() { fail :out_of_range }
   if not @layout.is_edge(position) { fail :inside_symbol }
 
@@ -192,6 +250,11 @@ pub fn Sequence.add_barrier(edit self, position: Int) fails Refusal {
 
 // Removes the barrier just before a position, and returns false if there wasn't one.
 pub fn Sequence.remove_barrier(edit self, position: Int) -> ignorable Bool {
+  claim result == (old self).has_barrier(position)
+  claim every at: Int {
+    @has_barrier(at) == (at != position and (old self).has_barrier(at))
+  }
+
   if not @has_barrier(position) { return false }
 
   @layout.remove_barrier(position)
@@ -220,4 +283,26 @@ fn Sequence.split(edit self, whole: Piece, parts: Pair) -> (Piece, Piece) {
 
   left = Piece { symbol: parts.left, start: whole.start, end: seam }
   (left, Piece { symbol: parts.right, start: seam, end: whole.end })
+}
+
+// The claims above are written in terms of these definitions.
+
+// Whether a piece starts or ends just before this position.
+pub spec fn Sequence.is_edge(self, position: Int) -> Bool { @layout.is_edge(position) }
+
+// Whether a piece's range runs from one edge to the next.
+pub spec fn Sequence.has_range_of(self, piece: Piece) -> Bool {
+  piece.start < piece.end
+    and @is_edge(piece.start)
+    and @is_edge(piece.end)
+    and every inside in piece.start + 1..piece.end { not @is_edge(inside) }
+}
+
+// Whether the ranges run from 0 to `end`, with each starting where the one before it ends.
+pub spec fn covers_up_to(pieces: [Piece], end: Int) -> Bool {
+  if pieces.is_empty() { return end == 0 }
+
+  pieces[0].start == 0
+    and pieces[pieces.size - 1].end == end
+    and every i in 1..pieces.size { pieces[i].start == pieces[i - 1].end }
 }

@@ -10,6 +10,14 @@ pub type Layout {
   edges: PositionSet,
   barriers: BitSet,
 }
+  claim @input_size < @edges.capacity() and @edges.holds(0) and @edges.holds(@input_size)
+  claim every boundary: Int {
+    if @edges.holds(boundary) { boundary <= @input_size }
+  }
+  // No range has a barrier inside it.
+  claim every boundary: Int {
+    if @barriers.has(boundary) { @edges.holds(boundary) }
+  }
 
 // Returns a layout in which each item has a range of its own.
 pub fn Layout.new(input_size: Size) -> Layout {
