@@ -97,7 +97,6 @@ pub fn Sequence.pieces(self) -> List<Piece> {
   var pieces = List<Piece>(), position = 0
   while @piece_at(position) is some(piece) {
     invariant @is_edge(position) and covers_up_to(pieces, position)
-    invariant every each in pieces { @has_range_of(each) }
     decreases @input_size() - position
 
     pieces.push(piece)

@@ -32,12 +32,7 @@ pub fn PositionSet.full(last: Size) -> PositionSet {
   claim every n: Int { result.holds(n) == (0 <= n <= last) }
 
   var set = PositionSet.new(last)
-  for position in 0..last + 1 {
-    invariant last < set.capacity()
-    invariant every n: Int { set.holds(n) == (0 <= n < position) }
-
-    set.add(position)
-  }
+  for position in 0..last + 1 { set.add(position) }
 
   set
 }
