@@ -47,6 +47,10 @@ test "the last symbol can't fuse, and an item can't split" {
   expect spelled(sequence) == "a b" and sequence.alphabet_size() == 2
 }
 
+test "a refusal explains itself" {
+  expect "{Refusal.barrier}" == "there's a barrier between the two symbols"
+}
+
 test "an empty input has no pieces" {
   sequence = letters("")
   expect sequence.size == 0 and sequence.pieces().is_empty() and sequence.piece_at(0) is none
