@@ -18,3 +18,13 @@ SPEC.md is silent on these. Each gives the answer that the package takes.
 4. No pair occurs more often than the one that I'm told is the commonest.
 5. Splitting a fusion gives me back the two symbols that went into it.
 6. A call that's refused changes nothing.
+
+## Other rules
+- A symbol keeps its number and its meaning after its last piece is split, so the alphabet never
+  shrinks.
+- `fuse_at` may fuse any two neighbors, even in a run where they aren't one of the counted pairs.
+- A barrier may stand at either end of the input, where it has no effect. Adding one twice is the
+  same as adding it once.
+- Removing a barrier makes its neighbors a pair again, and doesn't fuse them.
+- `split_all` leaves a symbol fused where it has become part of a larger one.
+- `ranked` lists only the pairs that occur.

@@ -1,4 +1,79 @@
 # pairseq
+A sequence that indexes every adjacent pair of symbols, for phrase finders and grammar compressors.
+Ask it for the commonest pair, fuse that everywhere or at one spot without scanning, set barriers
+that nothing may cross, and split any fusion back. Every position is one in the original input.
 
-A sequence that indexes every adjacent pair of symbols, so that all occurrences of one pair can be
-fused without scanning, while original positions stay addressable.
+Add it to a program with `stet add DIR scope/pairseq`, where DIR is this folder.
+
+```stet
+import scope/pairseq { Sequence }
+
+fn main() {
+  var sequence = Sequence<u8>.new("abcabcabc".bytes)
+  sequence.add_barrier(7)  // The last "a" can't fuse with the "b" after it.
+  while sequence.commonest() is some(top) and top.count > 1 { sequence.fuse_all(top.pair) }
+  sequence.split_at(4)  // This splits whichever symbol covers position 4.
+
+  for piece in sequence.pieces() {
+    Console.print("{piece.start}..{piece.end} {sequence.expand(piece.symbol).utf8_lossy()}")
+  }
+}
+```
+```text
+0..3 abc
+3..4 a
+4..6 bc
+6..7 a
+7..9 bc
+```
+The items can be of any type that can be a Map's key and doesn't borrow. demo/main.stet finds
+phrases in a list of words.
+
+## Calls
+A `Symbol` stands for an item or for a fused `Pair { left, right }`. Symbols are numbered from 0:
+first the distinct items as they appear, and then each pair as it's first fused. So a symbol only
+has a meaning in its own sequence. A `Piece { symbol, start, end }` is a symbol in its place, and
+its range doesn't include `end`.
+
+| Call | What it does |
+|-|-|
+| `Sequence<T>.new(items)` | Makes one symbol of each item, of which there may be up to 2^31 - 1. |
+| `size`, `input_size()` | The number of pieces now, and of items in the input. |
+| `piece_at(position)`, `pieces()` | The piece that covers a position, or all the pieces in order. |
+| `count(pair)`, `occurrences(pair)` | How often a pair occurs, or where each occurrence starts. They go from left to right without overlaps, so `aaaaa` has `aa` at 0 and 2. |
+| `commonest()`, `ranked(limit)` | The top `PairCount { pair, count }`, or the top few. A tie goes to the lower symbols. |
+| `fuse_all(pair)` | Fuses every occurrence. Returns the fused symbol, or none if the pair doesn't occur. |
+| `fuse_at(position)` | Fuses the piece there with the next one, and returns the new piece. |
+| `split_at(position)` | Splits the piece there into the two that made it, and returns them. |
+| `split_all(symbol)` | Splits every piece that has this symbol, and returns how many it split. |
+| `add_barrier(position)`, `remove_barrier(position)`, `has_barrier(position)` | A barrier stands just before its position, and can't go inside a fused symbol. |
+| `symbol_of(item)`, `meaning(symbol)`, `expand(symbol)` | An item's symbol, a symbol's `:item(…)` or `:fused(pair)`, and all of a symbol's items. |
+| `alphabet_size()` | The number of symbols so far. `meaning` and `expand` panic for any other. |
+
+A call that can't be done, such as a fusion across a barrier, fails with a `Refusal` that says why.
+
+## Speed
+`count` and `commonest` take constant time. A lookup or an edit at one spot takes logarithmic time
+(amortized), even in the middle of a long run. `fuse_all` and `occurrences` take that for each
+occurrence, and `split_all` for each of its symbol's fusions, including those inside larger symbols.
+
+Fusing until no pair repeats took 0.3 s for 1 MB of made-up words, and 9 s for 20 MB. Random bytes
+were slowest, at 14 s for 20 MB, and the benchmark needed 1.5 GB of memory at that size.
+test/large_inputs.stet measures these, and takes the size as an argument.
+
+## What's proved
+These hold for calls that return. The proofs are checked for items of type Int.
+- The ranges of `pieces()` cover the input exactly and in order, and `piece_at` finds the one that
+  has a position.
+- No range has a barrier inside it, and only `add_barrier` and `remove_barrier` change a barrier.
+  `fuse_at` refuses to cross one. For `fuse_all`, this is checked on every fusion, and that it
+  never tries to cross one is only tested.
+- `fuse_at` joins just the two ranges that it's asked to.
+- `split_at` succeeds exactly on a fused symbol, and returns the pair that the symbol stands for, in
+  ranges that make up the old one.
+- A refused edit changes nothing.
+
+The rest is only tested, by comparing the package with a plain list of trees after each of many
+random edits. That includes the counts, the occurrences and the ranking, which symbol each piece
+has, where a split falls, what `fuse_all` and `split_all` change, and that no call panics. Refusing
+an input that's too long is proved, and running out of the 2^32 symbols isn't tested.
