@@ -1,0 +1,139 @@
+// Runs whole jobs on a sequence and on the plain version, at sizes where the index has to grow,
+// tidy its lists and rank its pairs afresh.
+import pairseq { Sequence }
+import random
+import ./plain { Unindexed }
+
+const prose: [u8] = embed "../README.md"
+const source: [u8] = embed "agreement.tests"
+
+type Both<T: Key + Copy + Owned> { input: List<T>, sequence: Sequence<T>, plain: Unindexed }
+
+fn Both.new(input: [T]) -> Both<T> {
+  Both { input, sequence: Sequence<T>.new(input), plain: Unindexed.new(input) }
+}
+
+fn Both.expect_same(self) {
+  pieces = @sequence.pieces()
+  expect pieces == @plain.pieces and @sequence.size == pieces.size
+  expect pieces.flat_map(piece => @sequence.expand(piece.symbol)) == @input
+  expect @sequence.alphabet_size() == @plain.item_count + @plain.rules.size
+
+  ranked = @plain.ranked()
+  expect @sequence.commonest() == ranked.first()
+  for limit in [0, 1, 10, 100, 500, @input.size] {
+    expect @sequence.ranked(limit) == ranked.first_items(limit)
+  }
+
+  occurrences = @plain.occurrences()
+  for pair, starts in occurrences {
+    expect @sequence.count(pair) == starts.size and @sequence.occurrences(pair) == starts
+  }
+
+  for pair, _ in @plain.rules { expect (@sequence.count(pair) > 0) == occurrences.has(pair) }
+}
+
+fn Both.add_barrier(edit self, position: Size) {
+  @sequence.add_barrier(position) catch _ {}
+  @plain.add_barrier(position)
+}
+
+// Fuses the commonest pair for as long as it occurs often enough.
+fn Both.fuse_down_to(edit self, least_count: Size) {
+  var fusions = 0
+  while @sequence.commonest() is some(top) and top.count >= least_count {
+    if fusions % 100 == 0 { @expect_same() }
+    @sequence.fuse_all(top.pair)
+    @plain.fuse_all(top.pair)
+    fusions += 1
+  }
+
+  @expect_same()
+}
+
+fn Both.edit_at_random(edit self, edit rng: random.Rng, steps: Size) {
+  for step in 0..steps {
+    position = Size(rng.below(@input.size))
+    match rng.below(40) {
+      0..=13 => {
+        _ = @sequence.fuse_at(position) catch _ {}
+        @plain.fuse_at(position)
+      }
+      14..=31 => {
+        _ = @sequence.split_at(position) catch _ {}
+        @plain.split_at(position)
+      }
+      32 => @add_barrier(position)
+      33..=37 => {
+        @sequence.remove_barrier(position)
+        @plain.remove_barrier(position)
+      }
+      38 => {
+        top = @sequence.ranked(1 + rng.below(20)).last() else continue
+        @sequence.fuse_all(top.pair)
+        @plain.fuse_all(top.pair)
+      }
+      else => {
+        piece = @sequence.piece_at(position) else panic("it's inside the input")
+        @sequence.split_all(piece.symbol)
+        @plain.split_all(piece.symbol)
+      }
+    }
+
+    if step % 250 == 0 { @expect_same() }
+  }
+
+  @expect_same()
+}
+
+test "real text is compressed, edited and compressed again" {
+  set_time_limit(120s)
+  var both = Both<u8>.new(each(prose, source)), rng = random.new(1)
+  both.fuse_down_to(2)
+  both.edit_at_random(edit rng, 6000)
+  both.fuse_down_to(1)
+}
+
+test "a tokenizer is trained on real text" {
+  set_time_limit(120s)
+  var both = Both<u8>.new(concat([prose, source]))
+  for position, byte in copy both.input {
+    if byte is ' ' | '\n' { both.add_barrier(position) }
+  }
+
+  both.fuse_down_to(1)
+}
+
+test "phrases are found in real text, and edited" {
+  set_time_limit(120s)
+  words = concat([prose, source, prose]).utf8_lossy().words().map(word => Text(word))
+  var both = Both<Text>.new(words), rng = random.new(2)
+  for position, word in words[..words.size - 1] {
+    if word.ends_with(".") { both.add_barrier(position + 1) }
+  }
+
+  both.fuse_down_to(2)
+  both.edit_at_random(edit rng, 4000)
+}
+
+// Returns runs of short phrases, and some long ones, from an alphabet of any size.
+fn generated_input(edit rng: random.Rng) -> List<Int> {
+  alphabet_size = 1 + rng.below(2 << rng.below(10))
+  size = 1 + rng.below(1500)
+  var input = List<Int>()
+  while input.size < size {
+    phrase = List.filled_by(1 + rng.below(3), _ => rng.below(alphabet_size))
+    input.extend(phrase.repeat(1 + rng.below(1 << rng.below(8))))
+  }
+
+  input
+}
+
+test "generated input is edited and compressed" (seed: u64) {
+  var rng = random.new(seed)
+  var both = Both<Int>.new(generated_input(edit rng))
+  for least_count in [8, 2, 1] {
+    both.edit_at_random(edit rng, rng.below(1 << rng.below(10)))
+    both.fuse_down_to(least_count)
+  }
+}
