@@ -1,18 +1,30 @@
 // Numbers the symbols, and remembers what each stands for. A pair always fuses into the same
 // symbol, so a symbol alone says how to split it, and how many items it covers.
+import ./pair_table { PairTable }
 import ./symbols { Pair, Symbol }
 
 pub type Meaning<T> = item(T) | fused(Pair)
 
+// A rule's symbol covers `width` items. If their symbols fit in `spelling`, they're packed there
+// from the low bits up, so that expanding it doesn't have to visit its parts.
+type Rule { spelling: i128, pair: Pair, width: u32 }
+
+const spelling_bits = 127
+
 // An item's symbol is its position in `items`. The rules' symbols come after those, in order.
-// A rule's value is the number of items that its symbol covers.
-pub type Grammar<T: Key + Copy + Owned> { items: Map<T, ()>, rules: Map<Pair, u32> }
+pub type Grammar<T: Key + Copy + Owned> {
+  items: Map<T, ()>,
+  bits_per_item: Int where 1 <= it <= 32,
+  rules: List<Rule> = [],
+  rule_numbers: PairTable = PairTable.new(0),
+}
 
 // Returns the grammar of an input, and the input as symbols.
 pub fn Grammar.of(input: [T]) -> (Grammar<T>, List<Symbol>) {
   var items = Map<T, ()>()
   symbols = input.map(item => Symbol(items.position_or_insert(item, ())))
-  (Grammar { items, rules: Map() }, symbols)
+  bits_per_item = u32(max(items.size - 1, 1)).bit_width()
+  (Grammar { items, bits_per_item }, symbols)
 }
 
 pub fn Grammar.size(self) -> Size { @items.size + @rules.size }
@@ -25,33 +37,86 @@ pub fn Grammar.meaning(self, symbol: Symbol) -> Meaning<T> {
 
 // Returns the two symbols that were fused into this one, or none if it's an item's.
 pub fn Grammar.parts(self, symbol: Symbol) -> Pair? {
-  if Int(symbol) < @items.size { none } else { @rules.key_at(Int(symbol) - @items.size) }
+  if Int(symbol) < @items.size { none } else { @rule(symbol).pair }
 }
 
 // Returns the number of items that a symbol covers.
 pub fn Grammar.width(self, symbol: Symbol) -> Size {
-  if Int(symbol) < @items.size { 1 } else { @rules.value_at(Int(symbol) - @items.size) }
+  if Int(symbol) < @items.size { 1 } else { @rule(symbol).width }
 }
 
 // Returns the symbol that a pair fuses into, which is new the first time. Returns none if it would
 // be new and the numbers have run out.
 pub fn Grammar.fuse(edit self, pair: Pair) -> Symbol? {
-  symbol = try Symbol.of(@items.size + (@rules.position(pair) else @rules.size))
-  width = @width(pair.left) + @width(pair.right)
-  @rules[pair] = u32(width)
+  // The newest symbol can't be a part of any other.
+  if Int(max(pair.left, pair.right)) < @size() - 1 {
+    known = @rule_numbers.find(pair, number => @rules[number].pair == pair)
+    if known is some(number) { return Symbol(@items.size + number) }
+  }
+
+  symbol = try Symbol.of(@size())
+  @add_rule(pair)
   symbol
 }
 
-// Returns the items that a symbol stands for. It keeps its own stack, since fusions can be nested
-// as deep as the input is long.
-pub fn Grammar.expand(self, symbol: Symbol) -> List<T> {
-  var items = List<T>(), pending: List<Symbol> = [symbol]
-  while pending.pop() is some(next) {
-    match @meaning(next) {
-      :item(item) => items.push(item)
-      :fused(pair) => pending.extend([pair.right, pair.left])
-    }
+// Returns the items that a symbol stands for.
+pub inline fn Grammar.expand(self, symbol: Symbol) -> List<T> {
+  width = @width(symbol)
+  var items = List<T>()
+  items.reserve_exact(width)
+  if @is_spelled(width) { @spell(symbol, edit items) } else { @spell_parts(symbol, edit items) }
+  items
+}
+
+fn Grammar.rule(self, symbol: Symbol) -> read Rule { @rules[Int(symbol) - @items.size] }
+
+fn Grammar.is_spelled(self, width: Size) -> Bool { width * @bits_per_item <= spelling_bits }
+
+fn Grammar.spelling(self, symbol: Symbol) -> i128 {
+  if Int(symbol) < @items.size { i128(symbol) } else { @rule(symbol).spelling }
+}
+
+fn Grammar.add_rule(edit self, pair: Pair) {
+  left_width = @width(pair.left)
+  width = left_width + @width(pair.right)
+  spelling: i128 = if @is_spelled(width) {
+    @spelling(pair.left) | (@spelling(pair.right) << (left_width * @bits_per_item))
+  } else {
+    0
   }
 
-  items
+  if @rule_numbers.is_full() {
+    @rule_numbers = PairTable.new(3 * @rules.size)
+    for number, rule in @rules { @rule_numbers.add(rule.pair, u32(number)) }
+  }
+
+  @rule_numbers.add(pair, u32(@rules.size))
+  @rules.push(Rule { spelling, pair, width: u32(width) })
+}
+
+// Adds the items of a symbol that has a spelling.
+inline fn Grammar.spell(self, symbol: Symbol, edit items: List<T>) {
+  var rest = @spelling(symbol)
+  mask = (u64(1) << @bits_per_item) - 1
+  for _ in 0..@width(symbol) {
+    items.push(@items.key_at(Int(u64.wrap(rest) & mask)))
+    rest >>= @bits_per_item
+  }
+}
+
+// Adds the items of any symbol. It keeps its own stack, since fusions can be nested as deep as the
+// input is long.
+fn Grammar.spell_parts(self, symbol: Symbol, edit items: List<T>) {
+  var pending = List<Symbol>(), next = symbol
+  loop {
+    while not @is_spelled(@width(next)) {
+      pair = @rule(next).pair
+      @rules.prefetch(Int(pair.right) - @items.size)
+      pending.push(pair.right)
+      next = pair.left
+    }
+
+    @spell(next, edit items)
+    next = pending.pop() else return
+  }
 }

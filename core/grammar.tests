@@ -24,3 +24,21 @@ test "a deeply nested symbol expands without overflowing the stack" {
 
   expect grammar.expand(symbol) == List.filled(200_001, u8('a'))
 }
+
+test "a symbol expands whether or not its spelling fits, for any size of alphabet" {
+  input = List.filled_by(each(1, 2, 3, 256, 257), number => number)
+  last = input.size - 1
+  var grammar = Grammar<Int>.of(input).0, symbol = Symbol(0), items: List<Int> = [0]
+  for width in 2..140 {
+    item = if width % 3 == 0 { 0 } else { last }
+    pair = if width % 2 == 0 {
+      Pair { left: symbol, right: Symbol(item) }
+    } else {
+      Pair { left: Symbol(item), right: symbol }
+    }
+
+    symbol = grammar.fuse(pair) else panic("there are numbers left")
+    items.insert(if width % 2 == 0 { items.size } else { 0 }, item)
+    expect grammar.expand(symbol) == items and grammar.fuse(pair) == symbol
+  }
+}

@@ -5,3 +5,6 @@ pub type Symbol = distinct u32
 
 // Two neighboring symbols.
 pub data Pair { left: Symbol, right: Symbol }
+
+// Returns both symbols as one number.
+internal fn Pair.bits(self) -> u64 { u64(@left) | (u64(@right) << 32) }
