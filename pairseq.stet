@@ -6,12 +6,12 @@ pub module
 import ./core/grammar { Grammar }
 import ./core/layout { Layout }
 import ./core/pair_index { PairIndex }
-import ./core/ranking
+import ./core/ranks { pair_count_of }
 import ./core/symbols
 
 pub type Symbol = symbols.Symbol
 pub type Pair = symbols.Pair
-pub type PairCount = ranking.PairCount
+pub type PairCount = ranks.PairCount
 pub type Meaning<T> = grammar.Meaning<T>
 
 // A symbol in its place. It covers the input from `start` up to, but not including, `end`.
@@ -131,10 +131,12 @@ pub fn Sequence.count(self, pair: Pair) -> Size { @index.count(pair) }
 
 // Returns the pair that occurs most often, or none if there are no pairs. A tie goes to the lower
 // left symbol, and then to the lower right one.
-pub fn Sequence.commonest(self) -> PairCount? { @index.ranking.first() }
+pub fn Sequence.commonest(self) -> PairCount? { @index.ranking.first().map(pair_count_of) }
 
 // Returns the commonest pairs in order, and at most `limit` of them.
-pub fn Sequence.ranked(self, limit: Size) -> List<PairCount> { @index.ranking.top(limit) }
+pub fn Sequence.ranked(self, limit: Size) -> List<PairCount> {
+  @index.top(limit).map(pair_count_of)
+}
 
 // Returns where each occurrence that `count` counts starts, from left to right.
 pub fn Sequence.occurrences(self, pair: Pair) -> List<Size> {

@@ -7,11 +7,18 @@
 import ./cells { Cells, SeamList }
 import ./layout { Layout }
 import ./ranking { Ranking }
+import ./ranks { Rank, rank_of }
 import ./runs { Runs }
 import ./symbols { Pair, Symbol }
 
 // In a run of one symbol, `seams` has the occurrences that overlap too, and `count` doesn't.
-type Tally { pair: Pair, count: u32 = 0, seams: SeamList = SeamList.new(), is_stale: Bool = false }
+type Tally {
+  pair: Pair,
+  count: u32 = 0,
+  ranked_count: u32 = 0,
+  seams: SeamList = SeamList.new(),
+  is_stale: Bool = false,
+}
 
 pub type PairIndex {
   cells: Cells,
@@ -106,15 +113,23 @@ pub fn PairIndex.rerank(edit self) {
   while @stale_ids.pop() is some(id) {
     edit tally = @tallies[id]
     tally.is_stale = false
-    if tally.count > 0 {
-      @ranking.set(id, tally.pair, tally.count)
-    } else {
-      @ranking.remove(id)
+    @ranking.change(rank_of(tally.pair, tally.ranked_count, id), tally.rank(id))
+    tally.ranked_count = tally.count
+    if tally.count == 0 {
       @ids.swap_remove(tally.pair)
       @free_ids.push(id)
     }
   }
+
+  @ranking.settle(@tallies.size, id => @tallies[id].rank(u32(id)))
 }
+
+// Returns at most `limit` ranks, from the greatest down.
+pub fn PairIndex.top(self, limit: Size) -> List<Rank> {
+  @ranking.top(limit, @tallies.size, id => @tallies[id].rank(u32(id)))
+}
+
+fn Tally.rank(self, id: u32) -> Rank { rank_of(@pair, @count, id) }
 
 fn PairIndex.mark_stale(edit self, id: u32) {
   if @tallies[id].is_stale { return }

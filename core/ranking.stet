@@ -1,94 +1,150 @@
-// Ranks pairs by their counts. It's a binary heap that knows where each pair's id is, so that any
-// count can change in logarithmic time.
-import ./symbols { Pair }
+// Ranks pairs by their counts, but only keeps the best of them in order.
+//
+// The very best are in a short sorted list, and the next few percent are in a heap. Most pairs are
+// in neither, so a change to their counts costs one comparison. When the heap runs low, `settle`
+// fills it again from all the pairs, which it reads by `rank_at(id)` for each id below `id_count`.
+import hint
+import ./rank_heap { RankHeap }
+import ./ranks { Rank, count_of, id_of, least_rank }
 
-pub data PairCount { pair: Pair, count: Size }
+// Leaders come from the heap this many at a time, or fewer if they have this many occurrences.
+const batch_size = 24
+const batch_occurrences = 1000
 
-type Entry { count: u32, pair: Pair, id: u32 }
-
-const unranked: u32 = 0xffff_ffff
+const max_leaders = 96
 
 pub type Ranking {
-  // No entry outranks its parent, which is at (place - 1) / 2.
-  heap: List<Entry>,
-  // Each id's place in the heap, or `unranked`.
-  places: List<u32>,
+  // All the ranks from `leaders_floor` up, with the greatest last.
+  pub readonly leaders: List<Rank> = [],
+  leaders_floor: Rank = i128.max_value(),
+  // All the other ranks from `heap_floor` up.
+  heap: RankHeap = RankHeap.new(),
+  heap_floor: Rank = i128.max_value(),
 }
 
-pub fn Ranking.new() -> Ranking { Ranking { heap: [], places: [] } }
+// Returns a ranking that finds its pairs when it's first settled.
+pub fn Ranking.new() -> Ranking { Ranking {} }
 
-pub fn Ranking.first(self) -> PairCount? { @heap.first().map(entry => entry.pair_count()) }
+// Returns the greatest rank, if the ranking has been settled since it last changed.
+pub fn Ranking.first(self) -> Rank? { @leaders.last() }
 
-// Returns at most `limit` pairs, from the first down. It only looks at those and their children.
-pub fn Ranking.top(self, limit: Size) -> List<PairCount> {
-  var top = List<PairCount>(), candidates = Heap<Entry>()
-  if @heap.first() is some(root) { candidates.push(root, outranks) }
-
-  while top.size < limit and candidates.pop(outranks) is some(entry) {
-    top.push(entry.pair_count())
-    place = Int(@places[entry.id])
-    for child in [2 * place + 1, 2 * place + 2] {
-      if @heap.get(child) is some(candidate) { candidates.push(candidate, outranks) }
-    }
+// Returns at most `limit` ranks, from the greatest down.
+pub fn Ranking.top(self, limit: Size, id_count: Size, rank_at: fn(Int) -> Rank) -> List<Rank> {
+  var top = List<Rank>()
+  if limit > @size() and @heap_floor > least_rank {
+    top = greatest_ranks(limit, id_count, rank_at).0
+    top.sort_with((a, b) => a > b)
+    top.truncate(limit)
+    return top
   }
 
+  top = @leaders.last_items(limit).reversed()
+  top.append(@heap.top(limit - top.size))
   top
 }
 
-// Adds a pair, or changes its count. Ids index a list, so they should be small.
-pub fn Ranking.set(edit self, id: u32, pair: Pair, count: u32) {
-  entry = Entry { count, pair, id }
-  @places.grow_to(Int(id) + 1, unranked)
-  if @places[id] == unranked {
-    @places[id] = u32(@heap.size)
-    @heap.push(entry)
+pub inline fn Ranking.add(edit self, rank: Rank) {
+  if rank >= @heap_floor { @insert(rank) }
+}
+
+// Changes a pair's rank. Either rank may be that of a count of 0.
+pub inline fn Ranking.change(edit self, from: Rank, to: Rank) {
+  if from >= @heap_floor { @replace(from, to) } else { @add(to) }
+}
+
+// Puts the ranking in order after some changes. Returns true if it has chosen new leaders.
+pub inline fn Ranking.settle(
+  edit self,
+  id_count: Size,
+  rank_at: fn(Int) -> Rank,
+) -> ignorable Bool {
+  is_low = @heap_floor > least_rank and @size() <= id_count / 256
+  if is_low or @size() > id_count / 4 + 1024 { @refill(id_count, rank_at) }
+  if not @leaders.is_empty() { return false }
+
+  @choose_leaders()
+  true
+}
+
+fn Ranking.size(self) -> Size { @leaders.size + @heap.size() }
+
+fn Ranking.insert(edit self, rank: Rank) {
+  if rank < @leaders_floor { return @heap.add(rank) }
+
+  @leaders.push(rank)
+  var place = @leaders.size - 1
+  while place > 0 and @leaders[place - 1] > rank {
+    @leaders[place] = @leaders[place - 1]
+    place -= 1
   }
 
-  @sift(@places[id], entry)
+  @leaders[place] = rank
+  if @leaders.size > max_leaders {
+    for demoted in @leaders[..max_leaders / 2] { @heap.add(demoted) }
+    @leaders.remove_range(0, max_leaders / 2)
+    @leaders_floor = @leaders[0]
+  }
 }
 
-// Removes a pair, if it's ranked.
-pub fn Ranking.remove(edit self, id: u32) {
-  if id >= @places.size or @places[id] == unranked { return }
-
-  place = replace(edit @places[id], unranked)
-  last = @heap.pop() else panic("a ranked pair is in the heap")
-  if last.id != id { @sift(place, last) }
-}
-
-// Puts an entry in place of the one at `start`, and moves it up or down to where it belongs.
-fn Ranking.sift(edit self, start: Size, entry: Entry) {
-  var place = start
-  while place > 0 and outranks(entry, @heap[(place - 1) / 2]) {
-    parent = (place - 1) / 2
-    @put(place, @heap[parent])
-    place = parent
+fn Ranking.replace(edit self, from: Rank, to: Rank) {
+  if from >= @leaders_floor {
+    @leaders.remove(@leaders.find_last(from) else panic("a rank above the floor is a leader"))
+  } else if @heap_floor <= to <= from {
+    return @heap.lower(to)
+  } else {
+    @heap.remove(id_of(from))
   }
 
-  while @best_child(place) is some(child) and outranks(@heap[child], entry) {
-    @put(place, @heap[child])
-    place = child
+  @add(to)
+}
+
+fn Ranking.choose_leaders(edit self) {
+  var occurrences = 0
+  while @leaders.size < batch_size and occurrences < batch_occurrences {
+    rank = @heap.pop() else break
+    @leaders.push(rank)
+    occurrences += count_of(rank)
   }
 
-  @put(place, entry)
+  @leaders.reverse()
+
+  // A leader stays one for as long as it's ahead of all the others.
+  @leaders_floor = if @heap.first() is some(next) { next + 1 } else { @heap_floor }
 }
 
-fn Ranking.best_child(self, place: Size) -> Size? {
-  left = 2 * place + 1
-  if left >= @heap.size { return none }
-  if left + 1 < @heap.size and outranks(@heap[left + 1], @heap[left]) { left + 1 } else { left }
+fn Ranking.refill(edit self, id_count: Size, rank_at: fn(Int) -> Rank) {
+  hint.no_inline()
+  (ranks, floor) = greatest_ranks(id_count / 20 + 128, id_count, rank_at)
+  @leaders.clear()
+  @leaders_floor = i128.max_value()
+  @heap.clear()
+  @heap_floor = floor
+  for rank in ranks { @heap.add(rank) }
 }
 
-fn Ranking.put(edit self, place: Size, entry: Entry) {
-  @heap[place] = entry
-  @places[entry.id] = u32(place)
-}
+// Returns all the ranks from some floor up, in no order, and that floor. There are from `wanted` to
+// three times as many, unless fewer pairs occur, and then the floor is `least_rank`.
+fn greatest_ranks(wanted: Size, id_count: Size, rank_at: fn(Int) -> Rank) -> (List<Rank>, Rank) {
+  // A sample suggests a floor. If that's too high, the next try goes twice as far down.
+  stride = wanted / 64 + 1
+  var sample = List.filled_by(id_count / stride, number => rank_at(number * stride))
+  sample.sort_with((a, b) => a > b)
+  var depth = wanted / stride * 5 / 4 + 1
+  loop {
+    floor = max(sample.get(depth) else least_rank, least_rank)
+    var ranks = List<Rank>()
+    for id in 0..id_count {
+      rank = rank_at(id)
+      if rank >= floor { ranks.push(rank) }
+    }
 
-fn Entry.pair_count(self) -> PairCount { PairCount { pair: @pair, count: @count } }
+    if ranks.size > 3 * wanted {
+      ranks.sort_with((a, b) => a > b)
+      ranks.truncate(wanted + 1)
+      return (ranks, ranks[wanted])
+    }
 
-// Ties go by the symbols, so that the order doesn't depend on the edits that led to it.
-fn outranks(a: Entry, b: Entry) -> Bool {
-  if a.count != b.count { return a.count > b.count }
-  if a.pair.left != b.pair.left { return a.pair.left < b.pair.left }
-  a.pair.right < b.pair.right
+    if ranks.size >= wanted or floor == least_rank { return (ranks, floor) }
+    depth *= 2
+  }
 }

@@ -1,31 +1,68 @@
-import ./symbols { Symbol }
+import random
+import ./ranks { PairCount, pair_count_of, rank_of }
+import ./symbols { Pair, Symbol }
 
-type Id = u32 where it < 24
-type Count = u32 where 1 <= it <= 5
-type Step = set(Id, Count) | remove(Id)
-type Steps = List<Step> where it.size <= 200
+fn pair_for(id: Int) -> Pair { Pair { left: Symbol(id % 5), right: Symbol(id / 5) } }
 
-fn pair_for(id: u32) -> Pair { Pair { left: Symbol(id % 5), right: Symbol(id / 5) } }
+// A ranking, and each id's count.
+type Counts { ranking: Ranking = Ranking.new(), counts: List<u32> }
+
+fn rank_in(counts: [u32], id: Int) -> Rank { rank_of(pair_for(id), counts[id], u32(id)) }
+
+fn Counts.set(edit self, id: Int, count: u32) {
+  from = rank_in(@counts, id)
+  @counts[id] = count
+  @ranking.change(from, rank_in(@counts, id))
+  @ranking.settle(@counts.size, each => rank_in(@counts, each))
+}
+
+fn Counts.expect_sorted(self) {
+  sorted = List
+    .filled_by(@counts.size, id => PairCount { pair: pair_for(id), count: @counts[id] })
+    .filter(each => each.count > 0)
+    .sorted_by(each => (-each.count, Int(each.pair.left), Int(each.pair.right)))
+
+  expect @ranking.first().map(rank => pair_count_of(rank)) == sorted.first()
+  for limit in [0, 3, 100, 300, 5000] {
+    top = @ranking.top(limit, @counts.size, id => rank_in(@counts, id))
+    expect top.map(rank => pair_count_of(rank)) == sorted.first_items(limit)
+  }
+}
+
+type Id = Int where 0 <= it < 24
+type Count = u32 where it <= 5
+type Steps = List<(Id, Count)> where it.size <= 200
 
 test "it agrees with sorting the counts" (steps: Steps) {
-  var ranking = Ranking.new(), counts = Map<u32, u32>()
-  for step in steps {
-    match step {
-      :set(id, count) => {
-        ranking.set(id, pair_for(id), count)
-        counts[id] = count
-      }
-      :remove(id) => {
-        ranking.remove(id)
-        counts.swap_remove(id)
-      }
-    }
-
-    sorted = counts
-      .map((id, count) => PairCount { pair: pair_for(id), count })
-      .sorted_by(each => (-each.count, Int(each.pair.left), Int(each.pair.right)))
-
-    expect ranking.first() == sorted.first()
-    for limit in [0, 3, 100] { expect ranking.top(limit) == sorted.first_items(limit) }
+  var counts = Counts { counts: List.filled(24, 0) }
+  for (id, count) in steps {
+    counts.set(id, count)
+    counts.expect_sorted()
   }
+}
+
+test "it agrees as thousands of pairs come and go" {
+  var rng = random.new(1), counts = Counts { counts: List.filled(3000, 0) }
+  most = each(1, 3, 2000)
+  for step in 0..6000 {
+    counts.set(rng.below(3000), u32(rng.below(most + 1)))
+    if step % 500 == 0 { counts.expect_sorted() }
+  }
+
+  while counts.ranking.first() is some(rank) {
+    counts.set(id_of(rank), count_of(rank) / 16)
+    if id_of(rank) % 400 == 0 { counts.expect_sorted() }
+  }
+
+  expect counts.counts.all(count => count == 0)
+}
+
+test "a misleading sample still gives the greatest ranks" {
+  // Every third id is sampled, and those have either the highest counts or the lowest.
+  sampled_count = each(u32(1), u32(9))
+  counts = List.filled_by(3000, id => if id % 3 == 0 { sampled_count } else { u32(5) })
+  (ranks, floor) = greatest_ranks(150, 3000, id => rank_in(counts, id))
+  expect 150 <= ranks.size <= 450
+  expect ranks.sorted()
+    == List.filled_by(3000, id => rank_in(counts, id)).filter(rank => rank >= floor).sorted()
 }

@@ -1,0 +1,28 @@
+// A rank holds a pair, its count and its id in one number, and the commonest pair has the greatest.
+// Ties go by the symbols, so that the order doesn't depend on the edits that led to it.
+import ./symbols { Pair, Symbol }
+
+pub data PairCount { pair: Pair, count: Size }
+
+pub type Rank = i128
+
+// Every pair that occurs has at least this rank, and a pair whose count is 0 has less.
+pub const least_rank: Rank = 1 << 96
+
+pub inline fn rank_of(pair: Pair, count: u32, id: u32) -> Rank {
+  high = (u64(count) << 32) | u64(~u32(pair.left))
+  low = (u64(~u32(pair.right)) << 32) | u64(id)
+  (i128(high) <<% 64) | i128(low)
+}
+
+pub inline fn id_of(rank: Rank) -> u32 { u32.wrap(rank) }
+
+pub inline fn count_of(rank: Rank) -> u32 { u32.wrap(rank >> 96) }
+
+pub inline fn pair_of(rank: Rank) -> Pair {
+  Pair { left: Symbol(~u32.wrap(rank >> 64)), right: Symbol(~u32.wrap(rank >> 32)) }
+}
+
+pub fn pair_count_of(rank: Rank) -> PairCount {
+  PairCount { pair: pair_of(rank), count: count_of(rank) }
+}
