@@ -6,6 +6,7 @@ pub module
 import ./core/grammar { Grammar }
 import ./core/layout { Layout }
 import ./core/pair_index { PairIndex }
+import ./core/piece_starts { PieceStarts }
 import ./core/ranks { pair_count_of }
 import ./core/symbols
 
@@ -42,6 +43,8 @@ pub type Sequence<T: Key + Copy + Owned> {
   grammar: Grammar<T>,
   layout: Layout,
   index: PairIndex,
+  // Only `split_all` needs this, so it's made when that's first called.
+  starts: PieceStarts? = none,
 }
   claim every pub method { @input_size() == (old self).input_size() }
   // A fusion can't get past a barrier by moving it.
@@ -65,7 +68,7 @@ pub fn Sequence.new(input: [T]) -> Sequence<T> fails Refusal {
 
   (grammar, symbols) = Grammar<T>.of(input)
   layout = Layout.new(input.size)
-  index = PairIndex.new(symbols, layout)
+  index = PairIndex.new(symbols, grammar.size())
   Sequence { size: input.size, grammar, layout, index }
 }
 
@@ -131,7 +134,7 @@ pub fn Sequence.count(self, pair: Pair) -> Size { @index.count(pair) }
 
 // Returns the pair that occurs most often, or none if there are no pairs. A tie goes to the lower
 // left symbol, and then to the lower right one.
-pub fn Sequence.commonest(self) -> PairCount? { @index.ranking.first().map(pair_count_of) }
+pub fn Sequence.commonest(self) -> PairCount? { @index.first().map(pair_count_of) }
 
 // Returns the commonest pairs in order, and at most `limit` of them.
 pub fn Sequence.ranked(self, limit: Size) -> List<PairCount> {
@@ -176,7 +179,7 @@ pub fn Sequence.fuse_at(edit self, position: Int) -> ignorable Piece fails Refus
 
   fused = Piece { symbol, start: left.start, end: right.end }
   @fuse(fused, left.end)
-  @index.rerank()
+  @index.settle()
   fused
 }
 
@@ -194,7 +197,7 @@ pub fn Sequence.fuse_all(edit self, pair: Pair) -> ignorable Symbol? fails Refus
     @fuse(Piece { symbol, start, end: start + width }, start + left_width)
   }
 
-  @index.rerank()
+  @index.settle()
   symbol
 }
 
@@ -217,23 +220,26 @@ pub fn Sequence.split_at(edit self, position: Int) -> ignorable (Piece, Piece) f
   parts = @grammar.parts(whole.symbol) else fail :not_fused
 
   halves = @split(whole, parts)
-  @index.rerank()
+  @index.settle()
   halves
 }
 
 // Splits every piece that has this symbol into its two parts, and returns how many it split. Where
 // the symbol has become part of a larger one, it stays fused.
 pub fn Sequence.split_all(edit self, symbol: Symbol) -> ignorable Size {
+  if Int(symbol) >= @alphabet_size() { return 0 }
+  parts = @grammar.parts(symbol) else return 0
+
   var split_count: Size = 0
-  for seam in @index.fused_seams(symbol) {
-    whole = @piece_at(seam) else panic("a seam is inside the input")
+  for start in @take_starts(symbol) {
+    whole = @piece_at(start) else panic("a piece starts inside the input")
     if whole.symbol != symbol { continue }
 
-    _ = @split(whole, @grammar.parts(symbol) else panic("a symbol with a seam was fused"))
+    _ = @split(whole, parts)
     split_count += 1
   }
 
-  @index.rerank()
+  @index.settle()
   split_count
 }
 
@@ -254,9 +260,9 @@ pub fn Sequence.add_barrier(edit self, position: Int) fails Refusal {
   if not 0 <= position <= @input_size() { fail :out_of_range }
   if not @layout.is_edge(position) { fail :inside_symbol }
 
-  @index.unlink(position, @layout)
+  @index.unlink(position, () => @layout.end_of(position) - position)
   @layout.add_barrier(position)
-  @index.rerank()
+  @index.settle()
 }
 
 // Removes the barrier just before a position, and returns false if there wasn't one.
@@ -269,31 +275,51 @@ pub fn Sequence.remove_barrier(edit self, position: Int) -> ignorable Bool {
   if not @has_barrier(position) { return false }
 
   @layout.remove_barrier(position)
-  @index.link(position, @layout)
-  @index.rerank()
+  if @piece_at(position - 1) is some(left) and @piece_at(position) is some(right) {
+    @index.link(position, Pair { left: left.symbol, right: right.symbol }, right.end - right.start)
+  }
+
+  @index.settle()
   true
 }
 
 // Puts a piece in place of the two that meet at a seam.
 fn Sequence.fuse(edit self, fused: Piece, seam: Size) {
-  for boundary in [fused.start, seam, fused.end] { @index.unlink(boundary, @layout) }
   @layout.join(seam)
-  @index.fuse(fused.start, seam, fused.symbol)
-  for boundary in [fused.start, fused.end] { @index.link(boundary, @layout) }
+  @index.fuse(fused.start, seam, fused.end, fused.symbol)
+  @list_start(fused.symbol, fused.start)
   @size -= 1
 }
 
 // Puts a piece's parts in its place, and returns them.
 fn Sequence.split(edit self, whole: Piece, parts: Pair) -> (Piece, Piece) {
   seam = whole.start + @grammar.width(parts.left)
-  for boundary in [whole.start, whole.end] { @index.unlink(boundary, @layout) }
   @layout.cut(seam)
-  @index.split(whole.start, seam, parts)
-  for boundary in [whole.start, seam, whole.end] { @index.link(boundary, @layout) }
+  @index.split(whole.start, seam, whole.end, parts)
+  @list_start(parts.left, whole.start)
+  @list_start(parts.right, seam)
   @size += 1
 
   left = Piece { symbol: parts.left, start: whole.start, end: seam }
   (left, Piece { symbol: parts.right, start: seam, end: whole.end })
+}
+
+// Records a new piece for `split_all`. If most of what's listed is out of date, it's all dropped.
+fn Sequence.list_start(edit self, symbol: Symbol, start: Size) {
+  edit starts = @starts else return
+  if @grammar.parts(symbol) is not none { starts.add(symbol, start) }
+  if starts.size > 2 * @input_size() + @alphabet_size() { @starts = none }
+}
+
+// Returns the positions where a symbol's pieces start, and some where they used to.
+fn Sequence.take_starts(edit self, symbol: Symbol) -> List<u32> {
+  if @starts is none {
+    @starts = PieceStarts.new()
+    for piece in @pieces() { @list_start(piece.symbol, piece.start) }
+  }
+
+  edit starts = @starts else panic("each piece has been listed once")
+  starts.remove_all(symbol)
 }
 
 // The claims above are written in terms of these definitions.

@@ -19,10 +19,10 @@ pub type Grammar<T: Key + Copy + Owned> {
   rule_numbers: PairTable = PairTable.new(0),
 }
 
-// Returns the grammar of an input, and the input as symbols.
-pub fn Grammar.of(input: [T]) -> (Grammar<T>, List<Symbol>) {
+// Returns the grammar of an input, and the numbers of its items' symbols.
+pub fn Grammar.of(input: [T]) -> (Grammar<T>, List<u32>) {
   var items = Map<T, ()>()
-  symbols = input.map(item => Symbol(items.position_or_insert(item, ())))
+  symbols = input.map(item => u32(items.position_or_insert(item, ())))
   bits_per_item = u32(max(items.size - 1, 1)).bit_width()
   (Grammar { items, bits_per_item }, symbols)
 }

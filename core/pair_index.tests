@@ -1,12 +1,12 @@
-test "the id of a pair that has gone is used again" {
-  layout = Layout.new(2)
-  var index = PairIndex.new([0, 0], layout)
-  for number in 1..100 {
-    index.unlink(1, layout)
-    index.cells.set_symbol(1, Symbol(number))
-    index.link(1, layout)
-    index.rerank()
+test "ids and lists don't pile up as a spot is edited again and again" {
+  var index = PairIndex.new([0, 1, 0, 1, 0], 2)
+  for number in 2..2000 {
+    index.fuse(1, 2, 3, Symbol(number))
+    index.settle()
+    index.split(1, 2, 3, Pair { left: 1, right: 0 })
+    index.settle()
   }
 
-  expect index.ids.size == 1 and index.tallies.size == 2
+  expect index.tallies.size == 4 and not index.lists.is_wasteful(5) and not index.ids.is_full()
+  expect index.seams(Pair { left: 1, right: 0 }) == [2, 4]
 }

@@ -13,28 +13,16 @@ pub type PositionSet {
 }
   claim if @summary is some(summary) { summarizes(summary, @words) } else { @words.size == 1 }
 
-// Returns an empty set with room for the positions from 0 to `last`.
-// allow(deep-input): each level is 64 times smaller, so there are at most ten.
-pub fn PositionSet.new(last: Size) -> PositionSet {
-  claim last < result.capacity()
-  claim every n: Int { not result.holds(n) }
-  claim terminates
-
-  PositionSet {
-    words: List.filled(last / 64 + 1, u64(0)),
-    summary: if last < 64 { none } else { Box.of(PositionSet.new(last / 64)) },
-  }
-}
-
 // Returns the set of all the positions from 0 to `last`.
+// allow(deep-input): each level is 64 times smaller, so there are at most ten.
 pub fn PositionSet.full(last: Size) -> PositionSet {
   claim last < result.capacity()
   claim every n: Int { result.holds(n) == (0 <= n <= last) }
+  claim terminates
 
-  var set = PositionSet.new(last)
-  for position in 0..last + 1 { set.add(position) }
-
-  set
+  var words = List.filled(last / 64 + 1, u64.max_value())
+  words[last / 64] = with_bit(bits_below(u64.max_value(), last % 64), last % 64)
+  PositionSet { words, summary: if last < 64 { none } else { Box.of(PositionSet.full(last / 64)) } }
 }
 
 pub fn PositionSet.has(self, position: Size) -> Bool {

@@ -1,11 +1,20 @@
 // These are at the edges of words on each of a set's four levels.
 const landmarks: List<Size> = [0, 1, 62, 63, 64, 65, 127, 128, 4095, 4096, 4097, 262_143, 262_144]
 
+fn empty_set(last: Size) -> PositionSet {
+  var set = PositionSet.full(last)
+  for position in 0..=last { set.remove(position) }
+
+  set
+}
+
+const largest_empty_set = empty_set(262_144)
+
 type Landmark = Int where 0 <= it < 13
 type Step = add(Landmark) | remove(Landmark)
 
 test "it agrees with a list that's searched from the start" (steps: List<Step>) {
-  var set = PositionSet.new(262_144), members = List<Size>()
+  var set = largest_empty_set, members = List<Size>()
   for step in steps {
     match step {
       :add(landmark) => {
@@ -28,7 +37,7 @@ test "it agrees with a list that's searched from the start" (steps: List<Step>) 
 
 test "the last position fits, whatever the size" {
   last = each(landmarks)
-  var set = PositionSet.new(last)
+  var set = empty_set(last)
   set.add(last)
   expect set.has(last) and set.after(last) is none and set.before(last) is none
   if last > 0 { expect set.after(0) == last }

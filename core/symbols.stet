@@ -6,5 +6,7 @@ pub type Symbol = distinct u32
 // Two neighboring symbols.
 pub data Pair { left: Symbol, right: Symbol }
 
+internal fn Pair.is_twins(self) -> Bool { @left == @right }
+
 // Returns both symbols as one number.
 internal fn Pair.bits(self) -> u64 { u64(@left) | (u64(@right) << 32) }

@@ -1,0 +1,130 @@
+// Builds the index from the input's symbols, and its lists and table from the cells and tallies.
+part of pair_index
+
+// A loop that reads memory at random asks for it this many passes early.
+const lookahead = 24
+
+// Indexes a sequence of items, given their symbols, which are all less than `alphabet_size`.
+pub fn PairIndex.new(take symbols: List<u32>, alphabet_size: Size) -> PairIndex {
+  input_size = symbols.size
+  var tallies = if alphabet_size <= 1024 and alphabet_size * alphabet_size <= input_size {
+    tally_by_grid(edit symbols, alphabet_size)
+  } else {
+    tally_by_left_symbol(edit symbols, alphabet_size)
+  }
+
+  if input_size > 0 { symbols[0] |= wall }
+  symbols.push(wall)
+  var index = PairIndex {
+    cells: Cells.new(symbols),
+    runs: Runs.new(input_size),
+    tallies,
+    free_ids: [],
+  }
+
+  index.rebuild_lists()
+  for id, edit tally in index.tallies {
+    if tally.count == 0 {
+      index.free_ids.push(u32(id))
+    } else if tally.pair.is_twins() and tally.count > 1 {
+      tally.count = u32(count_twins(index.lists.seams_in_block(tally.seams), 1))
+    }
+  }
+
+  index.rebuild_ids()
+  index.settle()
+  index
+}
+
+// These two replace each symbol but the first with the id of the pair that it's the right of. They
+// return the pairs' tallies, in which overlapping occurrences are still counted.
+
+// Has an id for every pair that the alphabet allows.
+fn tally_by_grid(edit cells: [u32], alphabet_size: Size) -> List<Tally> {
+  var counts = List.filled(alphabet_size * alphabet_size, u32(0)), left = cells.first() else 0
+  for seam in 1..cells.size {
+    id = left * u32(alphabet_size) + cells[seam]
+    left = replace(edit cells[seam], id)
+    counts[id] += 1
+  }
+
+  List.filled_by(counts.size, id => {
+    pair = Pair { left: Symbol(id / alphabet_size), right: Symbol(id % alphabet_size) }
+    Tally { pair, count: counts[id] }
+  })
+}
+
+// Sorts the seams by their left symbols, and numbers the right symbols that each of those meets.
+fn tally_by_left_symbol(edit cells: [u32], alphabet_size: Size) -> List<Tally> {
+  lefts = cells[..cells.size - 1]
+  var ends = List.filled(alphabet_size, u32(0)), total: u32 = 0
+  for left in lefts { ends[left] += 1 }
+  for edit end in ends { total += replace(edit end, total) }
+
+  var seams = List.filled(lefts.size, u32(0))
+  for start, left in lefts {
+    if lefts.get(start + lookahead) is some(later) { seams.prefetch(ends[later]) }
+    seams[ends[left]] = u32(start + 1)
+    ends[left] += 1
+  }
+
+  // For each right symbol, this is the number of tallies that there were after its latest.
+  var tallies = List<Tally>(), latest = List.filled(alphabet_size, u32(0)), from: u32 = 0
+  for left, end in ends {
+    earlier_tallies = tallies.size
+    for at in replace(edit from, end)..end {
+      if seams.get(at + 2 * lookahead) is some(later) { cells.prefetch(later) }
+      right = cells[seams[at]]
+      if latest[right] <= earlier_tallies {
+        tallies.push(Tally { pair: Pair { left: Symbol(left), right: Symbol(right) } })
+        latest[right] = u32(tallies.size)
+      }
+
+      id = latest[right] - 1
+      cells[seams[at]] = id
+      tallies[id].count += 1
+    }
+  }
+
+  tallies
+}
+
+// Gives each pair a new list that has just its current seams.
+fn PairIndex.rebuild_lists(edit self) {
+  hint.no_inline()
+  @lists = SeamLists.new([])
+
+  // A pair's seams are written from its start up, and `ends` says how far they've got.
+  var total: u32 = 0
+  var ends = @tallies.map(tally => replace(edit total, total + tally.most_seams()))
+  var blocks = List.filled(total, u32(0))
+  for seam, id in @cells.values {
+    if id >= wall { continue }
+
+    blocks[ends[id]] = u32(seam)
+    ends[id] += 1
+  }
+
+  @lists = SeamLists.new(blocks)
+  var start: u32 = 0
+  for id, edit tally in @tallies {
+    room = tally.most_seams()
+    tally.seams = @lists.block(start, ends[id] - start)
+    start += room
+  }
+}
+
+// Each pair that's counted in a run may have one that overlaps it.
+fn Tally.most_seams(self) -> u32 {
+  if @pair.is_twins() { max(@count, min(2 * @count, @seams.length())) } else { @count }
+}
+
+// Makes a new table of the pairs that occur, with room for as many again.
+fn PairIndex.rebuild_ids(edit self) {
+  hint.no_inline()
+  @ids = PairTable.new(0)
+  @ids = PairTable.new(2 * @tallies.size + 64)
+  for id, tally in @tallies {
+    if tally.count > 0 { @ids.add(tally.pair, u32(id)) }
+  }
+}
