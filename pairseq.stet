@@ -5,7 +5,7 @@ pub module
 
 import ./core/grammar { Grammar }
 import ./core/layout { Layout }
-import ./core/pair_index { PairIndex }
+import ./core/pair_index { PairIndex, Widths }
 import ./core/piece_starts { PieceStarts }
 import ./core/ranks { pair_count_of }
 import ./core/symbols
@@ -188,13 +188,21 @@ pub fn Sequence.fuse_at(edit self, position: Int) -> ignorable Piece fails Refus
 pub fn Sequence.fuse_all(edit self, pair: Pair) -> ignorable Symbol? fails Refusal {
   claim if fails { identical(self, old self) }
 
-  if @count(pair) == 0 { return none }
+  id = @index.id(pair) else return none
+  earlier_symbols = @alphabet_size()
   symbol = @grammar.fuse(pair) else fail :out_of_symbols
 
-  left_width = @grammar.width(pair.left)
-  width = @grammar.width(symbol)
-  for start in @occurrences(pair) {
-    @fuse(Piece { symbol, start, end: start + width }, start + left_width)
+  widths = @widths(pair)
+  if Int(symbol) >= earlier_symbols and @index.can_fuse_all(id) {
+    if @starts is not none {
+      for start in @occurrences(pair) { @list_start(symbol, start) }
+    }
+
+    @size -= @index.fuse_all(id, symbol, widths, edit @layout)
+  } else {
+    for start in @occurrences(pair) {
+      @fuse(Piece { symbol, start, end: start + widths.left + widths.right }, start + widths.left)
+    }
   }
 
   @index.settle()
@@ -281,6 +289,10 @@ pub fn Sequence.remove_barrier(edit self, position: Int) -> ignorable Bool {
 
   @index.settle()
   true
+}
+
+inline fn Sequence.widths(self, pair: Pair) -> Widths {
+  Widths { left: @grammar.width(pair.left), right: @grammar.width(pair.right) }
 }
 
 // Puts a piece in place of the two that meet at a seam.

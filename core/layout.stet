@@ -43,6 +43,13 @@ pub fn Layout.is_edge(self, boundary: Int) -> Bool {
   0 <= boundary <= @input_size and @edges.has(boundary)
 }
 
+// Tests two boundaries of the input without a branch.
+pub inline fn Layout.are_edges(self, first: Size, second: Size) -> Bool {
+  @edges.has(first) & @edges.has(second)
+}
+
+pub inline fn Layout.prefetch(self, boundary: Size) { @edges.prefetch(boundary) }
+
 pub fn Layout.has_barrier(self, boundary: Int) -> Bool { @barriers.has(boundary) }
 
 // Returns true if two ranges meet at this boundary, with no barrier between them.
@@ -51,7 +58,7 @@ pub fn Layout.is_open_seam(self, boundary: Int) -> Bool {
 }
 
 // Makes one range of the two that meet at a seam.
-pub fn Layout.join(edit self, seam: Size) {
+pub inline fn Layout.join(edit self, seam: Size) {
   require @is_open_seam(seam)
 
   @edges.remove(seam)

@@ -1,12 +1,14 @@
 // Holds the current symbols, and for each pair of neighbors, its count and the seams where it is.
 // Call `settle` after each edit, or each series of them, before reading the ranking.
-part building
+part building, fusing
 
 import hint
 import ./cells { Cells, wall }
+import ./layout { Layout }
+import ./neighbors { Neighbors }
 import ./pair_table { PairTable }
 import ./ranking { Ranking }
-import ./ranks { Rank, rank_of }
+import ./ranks { Rank, id_of, pair_of, rank_of }
 import ./runs { Runs, count_twins }
 import ./seam_lists { SeamList, SeamLists }
 import ./symbols { Pair, Symbol }
@@ -23,6 +25,9 @@ pub type PairIndex {
   ids: PairTable = PairTable.new(0),
   lists: SeamLists = SeamLists.new([]),
   ranking: Ranking = Ranking.new(),
+  // Scratch space for `fuse_all`.
+  lefts: Neighbors = Neighbors.new(),
+  rights: Neighbors = Neighbors.new(),
 }
 
 // Returns the symbol of the piece that starts at this position.
@@ -123,17 +128,17 @@ fn PairIndex.find(self, pair: Pair) -> u32? {
 
 // Gives an id to a pair that doesn't occur yet.
 fn PairIndex.add_tally(edit self, pair: Pair) -> u32 {
-  id = @take_id()
+  id = take_id(edit @tallies, edit @free_ids)
   @tallies[id] = Tally { pair }
   @ids.add(pair, id)
   id
 }
 
-inline fn PairIndex.take_id(edit self) -> u32 {
-  if @free_ids.pop() is some(id) { return id }
+inline fn take_id(edit tallies: List<Tally>, edit free_ids: List<u32>) -> u32 {
+  if free_ids.pop() is some(id) { return id }
 
-  @tallies.push(Tally { pair: Pair { left: 0, right: 0 } })
-  u32(@tallies.size - 1)
+  tallies.push(Tally { pair: Pair { left: 0, right: 0 } })
+  u32(tallies.size - 1)
 }
 
 // Adds to a pair's count, once its cells have changed.

@@ -31,6 +31,8 @@ pub fn PositionSet.has(self, position: Size) -> Bool {
   is_set(@words[position / 64], position % 64)
 }
 
+pub fn PositionSet.prefetch(self, position: Size) { @words.prefetch(position / 64) }
+
 pub fn PositionSet.add(edit self, position: Size) {
   claim @capacity() == (old self).capacity()
   claim every n: Int { @holds(n) == (n == position or (old self).holds(n)) }

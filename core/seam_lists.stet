@@ -14,11 +14,29 @@ const linked: u32 = 1 << 31
 
 type Link { seam: u32, rest: SeamList }
 
-pub type SeamLists { pub blocks: List<u32> = [], links: List<Link> = [] }
+// A part of `blocks` that no list uses.
+type Gap { start: u32, size: u32 }
+
+// Smaller gaps aren't worth keeping track of.
+const least_gap = 64
+
+// This leaves room below 2^32 for the lists that one edit prunes.
+const max_blocks_size = 3 << 30
+
+pub type SeamLists {
+  pub blocks: List<u32> = [],
+  links: List<Link> = [],
+  // The gaps, by the number of bits in their sizes.
+  gaps: List<List<Gap>> = [],
+}
 
 pub fn SeamList.empty() -> SeamList { SeamList {} }
 
-pub fn SeamList.of_one(seam: u32) -> SeamList { SeamList { head: seam, size: 1 } }
+// Returns a list with no links.
+pub fn SeamList.of(head: u32, size: u32) -> SeamList { SeamList { head, size } }
+
+// Returns true if the list has several seams, and they're all in its block.
+pub fn SeamList.is_block(self) -> Bool { 1 < @size < linked }
 
 // Returns the number of seams, including those that the pair has left.
 pub fn SeamList.length(self) -> u32 { @size & ~linked }
@@ -38,19 +56,83 @@ pub fn SeamLists.block(self, start: u32, size: u32) -> SeamList {
 
 // Returns the seams of a list that's just a block.
 pub fn SeamLists.seams_in_block(self, list: SeamList) -> [u32] {
-  require 1 < list.size < linked
+  require list.is_block()
 
   @blocks[list.head..list.head + list.size]
 }
 
 // Returns true if so much has been left behind that the lists should all be made again.
 pub fn SeamLists.is_wasteful(self, input_size: Size) -> Bool {
-  @links.size > input_size / 2 + 64 or @blocks.size > min(2 * input_size + 64, 3 << 30)
+  @links.size > input_size / 2 + 64 or @blocks.size > min(2 * input_size + 64, max_blocks_size)
+}
+
+pub fn SeamLists.has_room_for(self, size: Size) -> Bool { @blocks.size + size <= max_blocks_size }
+
+// Returns the start of some unused room in `blocks`.
+pub inline fn SeamLists.allocate(edit self, size: u32) -> u32 {
+  if size >= least_gap and @take_gap(size) is some(start) { return start }
+
+  @blocks.grow_by(size, 0)
+  u32(@blocks.size - size)
+}
+
+// Frees the block of a list that has no links.
+pub inline fn SeamLists.release(edit self, list: SeamList) {
+  if list.size >= least_gap { @add_gap(Gap { start: list.head, size: list.size }) }
+}
+
+fn SeamLists.add_gap(edit self, gap: Gap) {
+  @gaps.grow_to(gap.size.bit_width() + 1, [])
+  @gaps[gap.size.bit_width()].push(gap)
+}
+
+fn SeamLists.take_gap(edit self, size: u32) -> u32? {
+  for bits in size.bit_width()..@gaps.size {
+    gap = @gaps[bits].last() else continue
+    if gap.size < size { continue }
+
+    @gaps[bits].pop()
+    @release(SeamList { head: gap.start + size, size: gap.size - size })
+    return gap.start
+  }
+
+  none
+}
+
+// Visits the seams of a list that has no links.
+pub inline fn SeamLists.each(self, list: SeamList, visit: fn(u32)) {
+  if list.size == 1 { return visit(list.head) }
+
+  for seam in @seams_in_block(list) { visit(seam) }
+}
+
+// Keeps the seams of a block that pass a test, of which there have to be several. `prefetch` gets
+// each seam some time before the test does.
+pub inline fn SeamLists.retain(
+  edit self,
+  edit list: SeamList,
+  prefetch: fn(u32),
+  test: fn(u32) -> Bool,
+) {
+  list.size = u32(move_to_front(edit @blocks[list.head..list.head + list.size], prefetch, test))
+}
+
+// Returns how many seams passed. It has no branch on the test, whose answers are hard to predict.
+inline fn move_to_front(edit seams: [u32], prefetch: fn(u32), test: fn(u32) -> Bool) -> Size {
+  var kept: Size = 0
+  for at in 0..seams.size {
+    if seams.get(at + 48) is some(later) { prefetch(later) }
+    seam = seams[at]
+    seams[kept] = seam
+    kept += Int(test(seam))
+  }
+
+  kept
 }
 
 pub inline fn SeamLists.add(edit self, edit list: SeamList, seam: u32) {
   if list.size == 0 {
-    list = SeamList.of_one(seam)
+    list = SeamList.of(seam, 1)
   } else {
     @links.push(Link { seam, rest: list })
     list = SeamList { head: u32(@links.size - 1), size: (list.length() + 1) | linked }
@@ -71,15 +153,9 @@ pub fn SeamLists.current(self, list: SeamList, id: u32, cells: [u32]) -> List<u3
     seams.extend(@blocks[rest.head..rest.head + rest.size])
   }
 
-  var kept = 0
-  for at in 0..seams.size {
-    if at + 32 < seams.size { cells.prefetch(seams[at + 32]) }
-    seam = seams[at]
-    seams[kept] = seam
-    kept += Int(cells[seam] == id)
-  }
-
-  seams.truncate(kept)
+  seams.truncate(
+    move_to_front(edit seams, later => cells.prefetch(later), seam => cells[seam] == id)
+  )
   if list.size >= linked {
     seams.sort_by_int(seam => seam)
     seams.dedup()

@@ -1,0 +1,164 @@
+// Fuses all of a pair's occurrences at once, into a symbol that has never been in the sequence. All
+// the pairs that this makes are new, so none has to be looked up, and each list is written once.
+part of pair_index
+
+// The numbers of items that a pair's symbols cover.
+pub data Widths { left: Size, right: Size }
+
+type Side = left | right
+
+// Returns a pair's id, or none if it doesn't occur.
+pub inline fn PairIndex.id(self, pair: Pair) -> u32? {
+  if @first() is some(rank) and pair_of(rank) == pair { id_of(rank) } else { @find(pair) }
+}
+
+// Returns true if the pair repeats, and the ids and blocks that `fuse_all` needs fit in 32 bits.
+pub fn PairIndex.can_fuse_all(self, id: u32) -> Bool {
+  count = Int(@tallies[id].count)
+  count > 1 and @tallies.size + 2 * count < wall and @lists.has_room_for(2 * count)
+}
+
+// Returns the number of occurrences that it fused.
+pub fn PairIndex.fuse_all(
+  edit self,
+  id: u32,
+  fused: Symbol,
+  widths: Widths,
+  edit layout: Layout,
+) -> Size {
+  count = Int(@tallies[id].count)
+  if not @tallies[id].seams.is_block() { @lists.prune(edit @tallies[id].seams, id, @cells.values) }
+  whole_block = @tallies[id].seams
+  @drop_broken_seams(id, widths, layout)
+
+  // Each group has a different neighbor.
+  most_groups = min(count, Int(fused) + 1)
+  @lefts.prepare(most_groups)
+  @rights.prepare(most_groups)
+  @rewrite_cells(id, fused, widths, edit layout)
+  @recount(id, -count)
+  @lists.release(whole_block)
+
+  // Where two occurrences touch, the seam moved on the right of one and then the left of the other.
+  @move_groups(:right, fused, widths)
+  @move_groups(:left, fused, widths)
+  count
+}
+
+// Drops the seams whose symbols have since fused with others. The layout can tell, and is much
+// smaller than the cells, so it's quicker to read at random.
+inline fn PairIndex.drop_broken_seams(edit self, id: u32, widths: Widths, layout: Layout) {
+  edit tally = @tallies[id]
+  if tally.seams.length() == tally.count { return }
+
+  @lists.retain(
+    edit tally.seams,
+    later => layout.prefetch(later),
+    seam => layout.are_edges(seam - widths.left, seam + widths.right),
+  )
+}
+
+// Fuses the occurrences in the cells and the layout, and groups the seams on either side of them.
+inline fn PairIndex.rewrite_cells(
+  edit self,
+  id: u32,
+  fused: Symbol,
+  widths: Widths,
+  edit layout: Layout,
+) {
+  seams = @lists.seams_in_block(@tallies[id].seams)
+  for seam in seams.first_items(lookahead) { prefetch_occurrence(seam, widths, @cells, layout) }
+
+  for at, seam in seams {
+    if seams.get(at + lookahead) is some(later) {
+      prefetch_occurrence(later, widths, @cells, layout)
+    }
+
+    if @cells.values[seam] != id { continue }
+
+    layout.join(seam)
+    @cells.values[seam] = wall
+    start = seam - widths.left
+    if @cells.id(start) is some(before) {
+      @cells.values[start] =
+        @lefts.add(u32(start), before, () => successor(before, edit @tallies, edit @free_ids))
+    } else {
+      @cells.set_wall(start, fused)
+    }
+
+    end = seam + widths.right
+    if @cells.id(end) is some(after) {
+      @cells.values[end] =
+        @rights.add(u32(end), after, () => successor(after, edit @tallies, edit @free_ids))
+    }
+  }
+}
+
+inline fn prefetch_occurrence(seam: u32, widths: Widths, cells: Cells, layout: Layout) {
+  cells.values.prefetch(seam - widths.left)
+  cells.values.prefetch(seam)
+  cells.values.prefetch(seam + widths.right)
+  layout.prefetch(seam)
+}
+
+// Returns an id for the pair that an old one's seams are moving to.
+inline fn successor(old_id: u32, edit tallies: List<Tally>, edit free_ids: List<u32>) -> u32 {
+  tallies.prefetch(old_id)
+  take_id(edit tallies, edit free_ids)
+}
+
+// Moves each group on one side from its old pair to its new one.
+inline fn PairIndex.move_groups(edit self, side: Side, fused: Symbol, widths: Widths) {
+  @write_lists(side)
+  while @neighbors(side).pop() is some(group) {
+    old_pair = @tallies[group.old_id].pair
+    pair = match side {
+      :left => Pair { left: old_pair.left, right: fused }
+      :right => Pair { left: fused, right: old_pair.right }
+    }
+
+    seams = SeamList.of(group.head, group.size)
+    var tally = Tally { pair, count: group.size, seams }
+    if pair.is_twins() and seams.is_block() {
+      tally.count = u32(count_twins(@lists.seams_in_block(seams), widths.left + widths.right))
+    }
+
+    @tallies[group.new_id] = tally
+    @ids.add(pair, group.new_id)
+    @ranking.add(tally.rank(group.new_id))
+    if old_pair.is_twins() {
+      @shorten_runs(group.old_id, seams, side, widths)
+    } else {
+      @recount(group.old_id, -Int(group.size))
+    }
+  }
+}
+
+inline fn PairIndex.neighbors(self, side: Side) -> edit Neighbors {
+  if side == :left { @lefts } else { @rights }
+}
+
+inline fn PairIndex.write_lists(edit self, side: Side) {
+  edit neighbors = if side == :left { @lefts } else { @rights }
+  neighbors.write_lists(edit @lists)
+}
+
+// Recounts a pair of twins whose runs have lost a symbol at each of some seams.
+fn PairIndex.shorten_runs(edit self, twins: u32, seams: SeamList, side: Side, widths: Widths) {
+  // If the twins are the pair that was fused, they have no count left.
+  has_count = @tallies[twins].count > 0
+  var lost = 0
+  @lists.each(seams, seam => {
+    @runs.mark(seam)
+    if not has_count { return }
+
+    length = match side {
+      :left => @runs.length_before(seam, widths.left, twins, @cells.values)
+      :right => @runs.length_after(seam, widths.right, twins, @cells.values)
+    }
+
+    lost += length % 2
+  })
+
+  if has_count { @recount(twins, -lost) }
+}
