@@ -192,7 +192,7 @@ pub fn Sequence.fuse_all(edit self, pair: Pair) -> ignorable Symbol? fails Refus
   earlier_symbols = @alphabet_size()
   symbol = @grammar.fuse(pair) else fail :out_of_symbols
 
-  widths = @widths(pair)
+  widths = widths_in(@grammar, pair)
   if Int(symbol) >= earlier_symbols and @index.can_fuse_all(id) {
     if @starts is not none {
       for start in @occurrences(pair) { @list_start(symbol, start) }
@@ -205,7 +205,7 @@ pub fn Sequence.fuse_all(edit self, pair: Pair) -> ignorable Symbol? fails Refus
     }
   }
 
-  @index.settle()
+  if @index.settle() { @prefetch_leaders() }
   symbol
 }
 
@@ -291,8 +291,13 @@ pub fn Sequence.remove_barrier(edit self, position: Int) -> ignorable Bool {
   true
 }
 
-inline fn Sequence.widths(self, pair: Pair) -> Widths {
-  Widths { left: @grammar.width(pair.left), right: @grammar.width(pair.right) }
+inline fn widths_in<T: Key + Copy + Owned>(grammar: Grammar<T>, pair: Pair) -> Widths {
+  Widths { left: grammar.width(pair.left), right: grammar.width(pair.right) }
+}
+
+fn Sequence.prefetch_leaders(edit self) {
+  for rank in @index.leaders() { @grammar.prefetch(ranks.pair_of(rank)) }
+  @index.prefetch_leaders(@layout, pair => widths_in(@grammar, pair))
 }
 
 // Puts a piece in place of the two that meet at a seam.

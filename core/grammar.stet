@@ -59,6 +59,13 @@ pub fn Grammar.fuse(edit self, pair: Pair) -> Symbol? {
   symbol
 }
 
+// Asks for the memory that fusing a pair reads.
+pub inline fn Grammar.prefetch(self, pair: Pair) {
+  @rules.prefetch(Int(pair.left) - @items.size)
+  @rules.prefetch(Int(pair.right) - @items.size)
+  @rule_numbers.prefetch(pair)
+}
+
 // Returns the items that a symbol stands for.
 pub inline fn Grammar.expand(self, symbol: Symbol) -> List<T> {
   width = @width(symbol)

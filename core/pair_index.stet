@@ -1,6 +1,6 @@
 // Holds the current symbols, and for each pair of neighbors, its count and the seams where it is.
 // Call `settle` after each edit, or each series of them, before reading the ranking.
-part building, fusing
+part building, fusing, prefetching
 
 import hint
 import ./cells { Cells, wall }
@@ -116,7 +116,8 @@ pub fn PairIndex.split(edit self, start: Size, seam: Size, end: Size, parts: Pai
 }
 
 // Brings the ranking up to date, and clears away what edits have left behind if it's piled up.
-pub inline fn PairIndex.settle(edit self) {
+// Returns true if the ranking has new leaders.
+pub inline fn PairIndex.settle(edit self) -> ignorable Bool {
   if @ids.is_full() { @rebuild_ids() }
   if @lists.is_wasteful(@cells.values.size) { @rebuild_lists() }
   @ranking.settle(@tallies.size, id => @tallies[id].rank(u32(id)))
