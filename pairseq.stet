@@ -21,6 +21,9 @@ pub data Piece { symbol: Symbol, start: Size, end: Size }
 // Positions, symbols and pairs are numbered in 32 bits, which halves the memory that they need.
 pub const max_input_size = (1 << 31) - 1
 
+// After a fusion or a split at one spot, `ranked` has at least this many pairs in order already.
+const ready_ranks = 16
+
 // Why a call was refused. A call that's refused changes nothing.
 pub table Refusal | message: Str {
   input_too_long  | "the input has more than max_input_size items"
@@ -179,7 +182,7 @@ pub fn Sequence.fuse_at(edit self, position: Int) -> ignorable Piece fails Refus
 
   fused = Piece { symbol, start: left.start, end: right.end }
   @fuse(fused, left.end)
-  @index.settle()
+  @index.settle(ready_ranks)
   fused
 }
 
@@ -228,7 +231,7 @@ pub fn Sequence.split_at(edit self, position: Int) -> ignorable (Piece, Piece) f
   parts = @grammar.parts(whole.symbol) else fail :not_fused
 
   halves = @split(whole, parts)
-  @index.settle()
+  @index.settle(ready_ranks)
   halves
 }
 

@@ -116,11 +116,11 @@ pub fn PairIndex.split(edit self, start: Size, seam: Size, end: Size, parts: Pai
 }
 
 // Brings the ranking up to date, and clears away what edits have left behind if it's piled up.
-// Returns true if the ranking has new leaders.
-pub inline fn PairIndex.settle(edit self) -> ignorable Bool {
+// Returns true if the ranking had to choose more `leaders`.
+pub inline fn PairIndex.settle(edit self, leaders: Size = 1) -> ignorable Bool {
   if @ids.is_full() { @rebuild_ids() }
   if @lists.is_wasteful(@cells.values.size) { @rebuild_lists() }
-  @ranking.settle(@tallies.size, id => @tallies[id].rank(u32(id)))
+  @ranking.settle(leaders, @tallies.size, id => @tallies[id].rank(u32(id)))
 }
 
 fn PairIndex.find(self, pair: Pair) -> u32? {

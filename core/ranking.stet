@@ -1,25 +1,27 @@
 // Ranks pairs by their counts, but only keeps the best of them in order.
 //
-// The very best are in a short sorted list, and the next few percent are in a heap. Most pairs are
-// in neither, so a change to their counts costs one comparison. When the heap runs low, `settle`
-// fills it again from all the pairs, which it reads by `rank_at(id)` for each id below `id_count`.
+// The leaders are in a short sorted list. The next few percent of the pairs wait in bags, where a
+// rank isn't lowered until its turn comes. The rest aren't kept at all, and are found again when
+// the bags run low. So most changes to a count cost one comparison.
+//
+// Some methods read the pairs' current ranks, by `rank_at(id)` for ids below `id_count`.
 import hint
-import ./rank_heap { RankHeap }
-import ./ranks { Rank, count_of, id_of, least_rank }
+import ./rank_bags { RankBags }
+import ./ranks { Rank, count_of, id_of, least_rank, pair_of }
 
-// Leaders come from the heap this many at a time, or fewer if they have this many occurrences.
-const batch_size = 24
-const batch_occurrences = 1000
+// Leaders are chosen a bag at a time, but no more are taken once they have this many occurrences.
+const enough_occurrences = 2000
 
-const max_leaders = 96
+const max_leaders = 128
 
 pub type Ranking {
   // All the ranks from `leaders_floor` up, with the greatest last.
   pub readonly leaders: List<Rank> = [],
   leaders_floor: Rank = i128.max_value(),
-  // All the other ranks from `heap_floor` up.
-  heap: RankHeap = RankHeap.new(),
-  heap_floor: Rank = i128.max_value(),
+  // For each other pair from `floor` up, these have its rank or a greater one that it used to have.
+  // They may have more than one, and some for pairs that have gone.
+  waiting: RankBags = RankBags.new(),
+  floor: Rank = i128.max_value(),
 }
 
 // Returns a ranking that finds its pairs when it's first settled.
@@ -30,46 +32,58 @@ pub fn Ranking.first(self) -> Rank? { @leaders.last() }
 
 // Returns at most `limit` ranks, from the greatest down.
 pub fn Ranking.top(self, limit: Size, id_count: Size, rank_at: fn(Int) -> Rank) -> List<Rank> {
-  var top = List<Rank>()
-  if limit > @size() and @heap_floor > least_rank {
-    top = greatest_ranks(limit, id_count, rank_at).0
-    top.sort_with((a, b) => a > b)
-    top.truncate(limit)
-    return top
+  var top = @leaders.last_items(limit).reversed()
+
+  // A rank that has fallen is held back until the bag that it now belongs in has been read.
+  var held = Heap<Rank>()
+  for place in reverse 0..@waiting.floors.size {
+    if top.size == limit or (limit > @size() and @floor > least_rank) { break }
+
+    for listed in @waiting.ranks_in(place) {
+      if current_rank(listed, rank_at) is some(rank) { held.push(rank, is_greater) }
+    }
+
+    while top.size < limit and held.peek() is some(rank) and rank >= @waiting.floors[place] {
+      if top.last() != rank { top.push(rank) }
+      _ = held.pop(is_greater)
+    }
   }
 
-  top = @leaders.last_items(limit).reversed()
-  top.append(@heap.top(limit - top.size))
+  if top.size == limit or @floor == least_rank { return top }
+
+  top = greatest_ranks(limit, id_count, rank_at).0
+  top.sort_with(is_greater)
+  top.truncate(limit)
   top
 }
 
 pub inline fn Ranking.add(edit self, rank: Rank) {
-  if rank >= @heap_floor { @insert(rank) }
+  if rank >= @floor { @insert(rank) }
 }
 
 // Changes a pair's rank. Either rank may be that of a count of 0.
 pub inline fn Ranking.change(edit self, from: Rank, to: Rank) {
-  if from >= @heap_floor { @replace(from, to) } else { @add(to) }
+  if from >= @leaders_floor { @change_leader(from, to) } else if to > from { @add(to) }
 }
 
-// Puts the ranking in order after some changes. Returns true if it has chosen new leaders.
+// Puts the ranking in order after some changes, with at least `wanted` leaders if there are that
+// many pairs. Returns true if it had to choose more.
 pub inline fn Ranking.settle(
   edit self,
+  wanted: Size,
   id_count: Size,
   rank_at: fn(Int) -> Rank,
 ) -> ignorable Bool {
-  is_low = @heap_floor > least_rank and @size() <= id_count / 256
-  if is_low or @size() > id_count / 4 + 1024 { @refill(id_count, rank_at) }
-  if not @leaders.is_empty() { return false }
+  if @leaders.size >= wanted and @waiting.size <= id_count / 2 + 1024 { return false }
 
-  @choose_leaders()
+  @choose_leaders(wanted, id_count, rank_at)
   true
 }
 
-fn Ranking.size(self) -> Size { @leaders.size + @heap.size() }
+fn Ranking.size(self) -> Size { @leaders.size + @waiting.size }
 
 fn Ranking.insert(edit self, rank: Rank) {
-  if rank < @leaders_floor { return @heap.add(rank) }
+  if rank < @leaders_floor { return @waiting.add(rank) }
 
   @leaders.push(rank)
   var place = @leaders.size - 1
@@ -79,48 +93,85 @@ fn Ranking.insert(edit self, rank: Rank) {
   }
 
   @leaders[place] = rank
-  if @leaders.size > max_leaders {
-    for demoted in @leaders[..max_leaders / 2] { @heap.add(demoted) }
-    @leaders.remove_range(0, max_leaders / 2)
-    @leaders_floor = @leaders[0]
-  }
+  if @leaders.size > max_leaders { @demote(max_leaders / 4) }
 }
 
-fn Ranking.replace(edit self, from: Rank, to: Rank) {
-  if from >= @leaders_floor {
-    @leaders.remove(@leaders.find_last(from) else panic("a rank above the floor is a leader"))
-  } else if @heap_floor <= to <= from {
-    return @heap.lower(to)
+fn Ranking.change_leader(edit self, from: Rank, to: Rank) {
+  if @leaders.last() == from {
+    @leaders.pop()
   } else {
-    @heap.remove(id_of(from))
+    @leaders.remove(@leaders.find_last(from) else panic("a rank above the floor is a leader"))
   }
 
   @add(to)
 }
 
-fn Ranking.choose_leaders(edit self) {
-  var occurrences = 0
-  while @leaders.size < batch_size and occurrences < batch_occurrences {
-    rank = @heap.pop() else break
-    @leaders.push(rank)
+// Makes a bag of the lowest leaders.
+fn Ranking.demote(edit self, count: Size) {
+  @waiting.push(@leaders_floor, copy @leaders[..count])
+  @leaders_floor = @leaders[count - 1] + 1
+  @leaders.remove_range(0, count)
+}
+
+fn Ranking.choose_leaders(edit self, wanted: Size, id_count: Size, rank_at: fn(Int) -> Rank) {
+  hint.no_inline()
+  if @waiting.size > id_count / 2 + 1024 { @refill(id_count, rank_at) }
+
+  while @leaders.size < wanted {
+    if @floor > least_rank and @waiting.size <= id_count / 256 { @refill(id_count, rank_at) }
+
+    (floor, listed) = @waiting.pop() else return
+    @promote(floor, listed, rank_at)
+  }
+
+  var kept = 0, occurrences = 0
+  for rank in reverse @leaders {
+    if kept >= wanted and occurrences >= enough_occurrences { break }
+    kept += 1
     occurrences += count_of(rank)
   }
 
-  @leaders.reverse()
+  if kept < @leaders.size { @demote(@leaders.size - kept) }
+}
 
-  // A leader stays one for as long as it's ahead of all the others.
-  @leaders_floor = if @heap.first() is some(next) { next + 1 } else { @heap_floor }
+// Makes leaders of the ranks that were in the top bag, unless they've fallen below its floor.
+fn Ranking.promote(edit self, floor: Rank, listed: [Rank], rank_at: fn(Int) -> Rank) {
+  // This loop has no branch, so its reads overlap.
+  var ranks = listed.map(rank => rank_at(id_of(rank)))
+
+  var kept = 0
+  for at in 0..ranks.size {
+    rank = current_rank(listed[at], _ => ranks[at]) else continue
+    if rank >= floor {
+      ranks[kept] = rank
+      kept += 1
+    } else if rank >= @floor {
+      @waiting.add(rank)
+    }
+  }
+
+  ranks.truncate(kept)
+  ranks.sort()
+  ranks.dedup()
+  ranks.extend(@leaders)
+  @leaders = ranks
+  @leaders_floor = floor
 }
 
 fn Ranking.refill(edit self, id_count: Size, rank_at: fn(Int) -> Rank) {
-  hint.no_inline()
-  (ranks, floor) = greatest_ranks(id_count / 20 + 128, id_count, rank_at)
-  @leaders.clear()
-  @leaders_floor = i128.max_value()
-  @heap.clear()
-  @heap_floor = floor
-  for rank in ranks { @heap.add(rank) }
+  (ranks, floor) = greatest_ranks(id_count / 10 + 128, id_count, rank_at)
+  self = Ranking { floor }
+  @waiting.push(floor, ranks)
 }
+
+// Returns the rank that a waiting one has become. Returns none if its pair has gone, or has risen
+// and so been added again.
+inline fn current_rank(listed: Rank, rank_at: fn(Int) -> Rank) -> Rank? {
+  rank = rank_at(id_of(listed))
+  if least_rank <= rank <= listed and pair_of(rank) == pair_of(listed) { rank } else { none }
+}
+
+fn is_greater(a: Rank, b: Rank) -> Bool { a > b }
 
 // Returns all the ranks from some floor up, in no order, and that floor. There are from `wanted` to
 // three times as many, unless fewer pairs occur, and then the floor is `least_rank`.
@@ -128,7 +179,7 @@ fn greatest_ranks(wanted: Size, id_count: Size, rank_at: fn(Int) -> Rank) -> (Li
   // A sample suggests a floor. If that's too high, the next try goes twice as far down.
   stride = wanted / 64 + 1
   var sample = List.filled_by(id_count / stride, number => rank_at(number * stride))
-  sample.sort_with((a, b) => a > b)
+  sample.sort_with(is_greater)
   var depth = wanted / stride * 5 / 4 + 1
   loop {
     floor = max(sample.get(depth) else least_rank, least_rank)
@@ -139,7 +190,7 @@ fn greatest_ranks(wanted: Size, id_count: Size, rank_at: fn(Int) -> Rank) -> (Li
     }
 
     if ranks.size > 3 * wanted {
-      ranks.sort_with((a, b) => a > b)
+      ranks.sort_with(is_greater)
       ranks.truncate(wanted + 1)
       return (ranks, ranks[wanted])
     }

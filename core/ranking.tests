@@ -5,7 +5,7 @@ import ./symbols { Pair, Symbol }
 fn pair_for(id: Int) -> Pair { Pair { left: Symbol(id % 5), right: Symbol(id / 5) } }
 
 // A ranking, and each id's count.
-type Counts { ranking: Ranking = Ranking.new(), counts: List<u32> }
+type Counts { ranking: Ranking = Ranking.new(), counts: List<u32>, wanted: Size = 1 }
 
 fn rank_in(counts: [u32], id: Int) -> Rank { rank_of(pair_for(id), counts[id], u32(id)) }
 
@@ -13,7 +13,7 @@ fn Counts.set(edit self, id: Int, count: u32) {
   from = rank_in(@counts, id)
   @counts[id] = count
   @ranking.change(from, rank_in(@counts, id))
-  @ranking.settle(@counts.size, each => rank_in(@counts, each))
+  @ranking.settle(@wanted, @counts.size, each => rank_in(@counts, each))
 }
 
 fn Counts.expect_sorted(self) {
@@ -42,7 +42,7 @@ test "it agrees with sorting the counts" (steps: Steps) {
 }
 
 test "it agrees as thousands of pairs come and go" {
-  var rng = random.new(1), counts = Counts { counts: List.filled(3000, 0) }
+  var rng = random.new(1), counts = Counts { counts: List.filled(3000, 0), wanted: each(1, 16) }
   most = each(1, 3, 2000)
   for step in 0..6000 {
     counts.set(rng.below(3000), u32(rng.below(most + 1)))
@@ -65,4 +65,14 @@ test "a misleading sample still gives the greatest ranks" {
   expect 150 <= ranks.size <= 450
   expect ranks.sorted()
     == List.filled_by(3000, id => rank_in(counts, id)).filter(rank => rank >= floor).sorted()
+}
+
+test "a pair that rises and falls again and again doesn't crowd the bags" {
+  var counts = Counts { counts: List.filled_by(20_000, id => u32(1 + id % 500)) }
+  counts.set(0, 9000)
+  waiting = counts.ranking.waiting.size
+  for step in 0..8000 { counts.set(1, u32(497 + step % 2)) }
+
+  expect counts.ranking.waiting.size < waiting + 3000
+  counts.expect_sorted()
 }
