@@ -75,7 +75,7 @@ fn edit_at_random(edit sequence: Sequence<Text>, edit report: Report) {
   for step in 1..=1_000_000 {
     position = rng.below(sequence.input_size())
     answer: Int = match rng.below(3) {
-      0 => sequence.piece_at(position)?.start else -1
+      0 => sequence.piece_at(position).map(piece => Int(piece.symbol) + piece.start) else -1
       1 => sequence.split_at(position).0.end catch _ { -1 }
       else => sequence.fuse_at(position).end catch _ { -1 }
     }

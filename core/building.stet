@@ -122,9 +122,22 @@ fn Tally.most_seams(self) -> u32 {
 // Makes a new table of the pairs that occur, with room for as many again.
 fn PairIndex.rebuild_ids(edit self) {
   hint.no_inline()
+  @logged_ids = PairLog.new()
   @ids = PairTable.new(0)
   @ids = PairTable.new(2 * @tallies.size + 64)
   for id, tally in @tallies {
     if tally.count > 0 { @ids.add(tally.pair, u32(id)) }
   }
+}
+
+// Moves the logged pairs to the table, where edits at one spot find them sooner.
+fn PairIndex.empty_log(edit self) {
+  hint.no_inline()
+  if @logged_ids.ids.size > @tallies.size / 8 { return @rebuild_ids() }
+
+  for id in @logged_ids.ids {
+    if @tallies[id].count > 0 { @ids.add(@tallies[id].pair, id) }
+  }
+
+  @logged_ids = PairLog.new()
 }

@@ -42,6 +42,7 @@ pub fn PairIndex.fuse_all(
   // Where two occurrences touch, the seam moved on the right of one and then the left of the other.
   @move_groups(:right, fused, widths)
   @move_groups(:left, fused, widths)
+  @logged_ids.finish(fused)
   count
 }
 
@@ -110,6 +111,7 @@ inline fn successor(old_id: u32, edit tallies: List<Tally>, edit free_ids: List<
 // Moves each group on one side from its old pair to its new one.
 inline fn PairIndex.move_groups(edit self, side: Side, fused: Symbol, widths: Widths) {
   @write_lists(side)
+  is_logged = @neighbors(side).size() <= max_logged_pairs
   while @neighbors(side).pop() is some(group) {
     old_pair = @tallies[group.old_id].pair
     pair = match side {
@@ -124,7 +126,7 @@ inline fn PairIndex.move_groups(edit self, side: Side, fused: Symbol, widths: Wi
     }
 
     @tallies[group.new_id] = tally
-    @ids.add(pair, group.new_id)
+    if is_logged { @logged_ids.add(pair, group.new_id) } else { @ids.add(pair, group.new_id) }
     @ranking.add(tally.rank(group.new_id))
     if old_pair.is_twins() {
       @shorten_runs(group.old_id, seams, side, widths)

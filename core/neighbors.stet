@@ -26,6 +26,9 @@ pub type Neighbors {
 
 pub fn Neighbors.new() -> Neighbors { Neighbors {} }
 
+// Returns the number of groups.
+pub fn Neighbors.size(self) -> Size { @used_slots.size }
+
 // Makes room for this many groups. There have to be none now.
 pub inline fn Neighbors.prepare(edit self, most_groups: Size) {
   bits = max(u64(most_groups).bit_width() + 1, 8)

@@ -6,6 +6,7 @@ import hint
 import ./cells { Cells, wall }
 import ./layout { Layout }
 import ./neighbors { Neighbors }
+import ./pair_log { PairLog, max_logged_pairs }
 import ./pair_table { PairTable }
 import ./ranking { Ranking }
 import ./ranks { Rank, id_of, pair_of, rank_of }
@@ -22,7 +23,9 @@ pub type PairIndex {
   // A pair's id is the index of its tally. It's free once the count is 0.
   tallies: List<Tally>,
   free_ids: List<u32>,
+  // Each pair that occurs is in at least one of these two.
   ids: PairTable = PairTable.new(0),
+  logged_ids: PairLog = PairLog.new(),
   lists: SeamLists = SeamLists.new([]),
   ranking: Ranking = Ranking.new(),
   // Scratch space for `fuse_all`.
@@ -60,7 +63,8 @@ pub fn PairIndex.top(self, limit: Size) -> List<Rank> {
 // Counts the pair that now meets at a wall. `width` only matters if its symbols are twins, and is
 // the number of items that each covers.
 pub fn PairIndex.link(edit self, seam: Size, pair: Pair, width: Size) {
-  id = @find(pair) else @add_tally(pair)
+  if not @logged_ids.ids.is_empty() { @empty_log() }
+  id = @find_in_table(pair) else @add_tally(pair)
   @cells.values[seam] = id
   gained = if pair.is_twins() { @runs.pairs_across(seam, width, id, @cells.values) } else { 1 }
   @lists.add(edit @tallies[id].seams, u32(seam))
@@ -124,7 +128,11 @@ pub inline fn PairIndex.settle(edit self, leaders: Size = 1) -> ignorable Bool {
 }
 
 fn PairIndex.find(self, pair: Pair) -> u32? {
-  @ids.find(pair, id => @tallies[id].pair == pair and @tallies[id].count > 0)
+  @find_in_table(pair) else @logged_ids.find(pair, id => @tallies[id].is_for(pair))
+}
+
+inline fn PairIndex.find_in_table(self, pair: Pair) -> u32? {
+  @ids.find(pair, id => @tallies[id].is_for(pair))
 }
 
 // Gives an id to a pair that doesn't occur yet.
@@ -154,5 +162,7 @@ inline fn PairIndex.recount(edit self, id: u32, change: Int) {
     @lists.prune(edit tally.seams, id, @cells.values)
   }
 }
+
+inline fn Tally.is_for(self, pair: Pair) -> Bool { @pair == pair and @count > 0 }
 
 inline fn Tally.rank(self, id: u32) -> Rank { rank_of(@pair, @count, id) }

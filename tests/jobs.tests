@@ -137,3 +137,11 @@ test "generated input is edited and compressed" (seed: u64) {
     both.fuse_down_to(least_count)
   }
 }
+
+test "a pair with a thousand different neighbors is fused" {
+  set_time_limit(120s)
+  var both = Both<Int>.new(List.filled_by(3000, at => if at % 3 == 2 { at } else { at % 3 }))
+  var rng = random.new(3)
+  both.fuse_down_to(2)
+  both.edit_at_random(edit rng, 100)
+}
