@@ -85,8 +85,8 @@ pub fn Sequence.piece_at(self, position: Int) -> Piece? {
 
   if not 0 <= position < @input_size() { return none }
 
-  start = @layout.start_of(position)
-  Piece { symbol: @index.symbol(start), start, end: @layout.end_of(position) }
+  @index.prefetch(position)
+  @piece_from(@layout.start_of(position), @layout.end_of(position))
 }
 
 // Returns all the pieces, from left to right.
@@ -100,11 +100,13 @@ pub fn Sequence.pieces(self) -> List<Piece> {
     every inside in piece.start + 1..piece.end { not @has_barrier(inside) }
   }
 
-  var pieces = List<Piece>(), position = 0
-  while @piece_at(position) is some(piece) {
+  var pieces = List<Piece>(), position: Size = 0
+  pieces.reserve_exact(@size)
+  while position < @input_size() {
     invariant @is_edge(position) and covers_up_to(pieces, position)
     decreases @input_size() - position
 
+    piece = @piece_from(position, @layout.end_of(position))
     pieces.push(piece)
     position = piece.end
   }
@@ -178,10 +180,15 @@ pub fn Sequence.fuse_at(edit self, position: Int) -> ignorable Piece fails Refus
   left = @piece_at(position) else fail :out_of_range
   right = @piece_at(left.end) else fail :no_neighbor
   if @has_barrier(left.end) { fail :barrier }
-  symbol = @grammar.fuse(Pair { left: left.symbol, right: right.symbol }) else fail :out_of_symbols
+  for boundary in [left.start, left.end, right.end] { @index.prefetch_tally(boundary) }
+
+  pair = Pair { left: left.symbol, right: right.symbol }
+  @grammar.prefetch(pair)
+  earlier_symbols = @alphabet_size()
+  symbol = @grammar.fuse(pair) else fail :out_of_symbols
 
   fused = Piece { symbol, start: left.start, end: right.end }
-  @fuse(fused, left.end)
+  @fuse(fused, left.end, Int(symbol) >= earlier_symbols)
   @index.settle(ready_ranks)
   fused
 }
@@ -228,6 +235,8 @@ pub fn Sequence.split_at(edit self, position: Int) -> ignorable (Piece, Piece) f
   }
 
   whole = @piece_at(position) else fail :out_of_range
+  for boundary in [whole.start, whole.end] { @index.prefetch_tally(boundary) }
+
   parts = @grammar.parts(whole.symbol) else fail :not_fused
 
   halves = @split(whole, parts)
@@ -294,6 +303,10 @@ pub fn Sequence.remove_barrier(edit self, position: Int) -> ignorable Bool {
   true
 }
 
+inline fn Sequence.piece_from(self, start: Size, end: Size) -> Piece {
+  Piece { symbol: @index.symbol(start, end), start, end }
+}
+
 inline fn widths_in<T: Key + Copy + Owned>(grammar: Grammar<T>, pair: Pair) -> Widths {
   Widths { left: grammar.width(pair.left), right: grammar.width(pair.right) }
 }
@@ -304,9 +317,9 @@ fn Sequence.prefetch_leaders(edit self) {
 }
 
 // Puts a piece in place of the two that meet at a seam.
-fn Sequence.fuse(edit self, fused: Piece, seam: Size) {
+fn Sequence.fuse(edit self, fused: Piece, seam: Size, is_new: Bool = false) {
   @layout.join(seam)
-  @index.fuse(fused.start, seam, fused.end, fused.symbol)
+  @index.fuse(fused.start, seam, fused.end, fused.symbol, is_new)
   @list_start(fused.symbol, fused.start)
   @size -= 1
 }

@@ -61,7 +61,7 @@ fn tally_by_left_symbol(edit cells: [u32], alphabet_size: Size) -> List<Tally> {
   for left in lefts { ends[left] += 1 }
   for edit end in ends { total += replace(edit end, total) }
 
-  var seams = List.filled(lefts.size, u32(0))
+  var seams = large_lists.filled(lefts.size, u32(0))
   for start, left in lefts {
     if lefts.get(start + lookahead) is some(later) { seams.prefetch(ends[later]) }
     seams[ends[left]] = u32(start + 1)
@@ -97,7 +97,7 @@ fn PairIndex.rebuild_lists(edit self) {
   // A pair's seams are written from its start up, and `ends` says how far they've got.
   var total: u32 = 0
   var ends = @tallies.map(tally => replace(edit total, total + tally.most_seams()))
-  var blocks = List.filled(total, u32(0))
+  var blocks = large_lists.filled(total, u32(0), spare: total / 2)
   for seam, id in @cells.values {
     if id >= wall { continue }
 

@@ -1,7 +1,8 @@
 // Has a cell for each boundary of the input, which holds the id of the pair that meets there.
 //
 // A boundary with no pair is a wall: either end of the input, a barrier, or the inside of a piece.
-// If a piece starts at a wall, the cell holds its symbol. Otherwise its symbol is the pair's right.
+// A fused piece's symbol is in the wall just after its start. A single item's is in the wall at its
+// start, or if there's a pair there, is that pair's right.
 import bitset { BitSet }
 import ./symbols { Symbol }
 
@@ -22,13 +23,13 @@ pub fn Cells.id(self, boundary: Size) -> u32? {
   if value < wall { value } else { none }
 }
 
-// Returns the symbol of the piece that starts at a wall.
-pub fn Cells.symbol_after_wall(self, start: Size) -> Symbol {
-  low = @values[start] - wall
-  Symbol(if @high_symbols.has(start) { low + wall } else { low })
+// Returns the symbol that a wall holds.
+pub fn Cells.symbol(self, boundary: Size) -> Symbol {
+  low = @values[boundary] - wall
+  Symbol(if @high_symbols.has(boundary) { low + wall } else { low })
 }
 
-pub inline fn Cells.set_wall(edit self, start: Size, symbol: Symbol) {
-  @values[start] = wall | u32(symbol)
-  if u32(symbol) >= wall { @high_symbols.add(start) } else { @high_symbols.remove(start) }
+pub inline fn Cells.set_wall(edit self, boundary: Size, symbol: Symbol) {
+  @values[boundary] = wall | u32(symbol)
+  if u32(symbol) >= wall { @high_symbols.add(boundary) } else { @high_symbols.remove(boundary) }
 }

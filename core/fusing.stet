@@ -80,11 +80,10 @@ inline fn PairIndex.rewrite_cells(
     layout.join(seam)
     @cells.values[seam] = wall
     start = seam - widths.left
+    @cells.set_wall(start + 1, fused)
     if @cells.id(start) is some(before) {
       @cells.values[start] =
         @lefts.add(u32(start), before, () => successor(before, edit @tallies, edit @free_ids))
-    } else {
-      @cells.set_wall(start, fused)
     }
 
     end = seam + widths.right

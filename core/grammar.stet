@@ -61,8 +61,8 @@ pub fn Grammar.fuse(edit self, pair: Pair) -> Symbol? {
 
 // Asks for the memory that fusing a pair reads.
 pub inline fn Grammar.prefetch(self, pair: Pair) {
-  @rules.prefetch(Int(pair.left) - @items.size)
-  @rules.prefetch(Int(pair.right) - @items.size)
+  @prefetch_rule(pair.left)
+  @prefetch_rule(pair.right)
   @rule_numbers.prefetch(pair)
 }
 
@@ -76,6 +76,10 @@ pub inline fn Grammar.expand(self, symbol: Symbol) -> List<T> {
 }
 
 fn Grammar.rule(self, symbol: Symbol) -> read Rule { @rules[Int(symbol) - @items.size] }
+
+inline fn Grammar.prefetch_rule(self, symbol: Symbol) {
+  @rules.prefetch(max(Int(symbol) - @items.size, 0))
+}
 
 fn Grammar.is_spelled(self, width: Size) -> Bool { width * @bits_per_item <= spelling_bits }
 
@@ -118,7 +122,7 @@ fn Grammar.spell_parts(self, symbol: Symbol, edit items: List<T>) {
   loop {
     while not @is_spelled(@width(next)) {
       pair = @rule(next).pair
-      @rules.prefetch(Int(pair.right) - @items.size)
+      @prefetch_rule(pair.right)
       pending.push(pair.right)
       next = pair.left
     }

@@ -4,6 +4,7 @@ part building, fusing, prefetching
 
 import hint
 import ./cells { Cells, wall }
+import ./large_lists
 import ./layout { Layout }
 import ./neighbors { Neighbors }
 import ./pair_log { PairLog, max_logged_pairs }
@@ -33,13 +34,22 @@ pub type PairIndex {
   rights: Neighbors = Neighbors.new(),
 }
 
-// Returns the symbol of the piece that starts at this position.
-pub inline fn PairIndex.symbol(self, start: Size) -> Symbol {
-  if @cells.id(start) is some(id) {
-    @tallies[id].pair.right
-  } else {
-    @cells.symbol_after_wall(start)
-  }
+// Returns the symbol of the piece that has this range.
+pub inline fn PairIndex.symbol(self, start: Size, end: Size) -> Symbol {
+  at = start + Int(end - start > 1)
+  if @cells.id(at) is some(id) { @tallies[id].pair.right } else { @cells.symbol(at) }
+}
+
+// Asks for the memory that a lookup or an edit at this position reads first.
+pub inline fn PairIndex.prefetch(self, position: Int) {
+  @cells.values.prefetch(position - 4)
+  @cells.values.prefetch(position + 4)
+}
+
+// Asks for the tally of the pair at a boundary.
+pub inline fn PairIndex.prefetch_tally(self, boundary: Size) {
+  value = @cells.values[boundary]
+  @tallies.prefetch(value * u32(value < wall))
 }
 
 pub fn PairIndex.count(self, pair: Pair) -> Size {
@@ -61,19 +71,19 @@ pub fn PairIndex.top(self, limit: Size) -> List<Rank> {
 }
 
 // Counts the pair that now meets at a wall. `width` only matters if its symbols are twins, and is
-// the number of items that each covers.
-pub fn PairIndex.link(edit self, seam: Size, pair: Pair, width: Size) {
-  if not @logged_ids.ids.is_empty() { @empty_log() }
-  id = @find_in_table(pair) else @add_tally(pair)
+// the number of items that each covers. `is_new` says that the pair has never occurred.
+pub fn PairIndex.link(edit self, seam: Size, pair: Pair, width: Size, is_new: Bool = false) {
+  if not is_new and not @logged_ids.ids.is_empty() { @empty_log() }
+  id = (if is_new { none } else { @find_in_table(pair) }) else @add_tally(pair)
   @cells.values[seam] = id
   gained = if pair.is_twins() { @runs.pairs_across(seam, width, id, @cells.values) } else { 1 }
   @lists.add(edit @tallies[id].seams, u32(seam))
   @recount(id, gained)
 }
 
-// Makes a wall of a boundary, and returns the pair that met there, if there was one.
-pub inline fn PairIndex.unlink(edit self, seam: Size, width: fn() -> Size) -> ignorable Pair? {
-  id = try @cells.id(seam)
+// Makes a wall of a boundary, and stops counting any pair that met there.
+pub inline fn PairIndex.unlink(edit self, seam: Size, width: fn() -> Size) {
+  id = @cells.id(seam) else return
   pair = @tallies[id].pair
   @cells.set_wall(seam, pair.right)
   var lost = 1
@@ -83,40 +93,38 @@ pub inline fn PairIndex.unlink(edit self, seam: Size, width: fn() -> Size) -> ig
   }
 
   @recount(id, -lost)
-  pair
 }
 
-// Puts one symbol in place of the two that meet at a seam.
-pub fn PairIndex.fuse(edit self, start: Size, seam: Size, end: Size, fused: Symbol) {
-  before = @unlink(start, () => seam - start)
+// Puts one symbol in place of the two that meet at a seam. `is_new` says that it has never been in
+// the sequence.
+pub fn PairIndex.fuse(edit self, start: Size, seam: Size, end: Size, fused: Symbol, is_new: Bool) {
+  before = @pair_at(start).map(pair => Pair { left: pair.left, right: fused })
+  after = @pair_at(end).map(pair => Pair { left: fused, right: pair.right })
+  if not is_new { @prefetch_pairs([before, after]) }
+
+  @unlink(start, () => seam - start)
   @unlink(seam, () => end - seam)
-  after = @unlink(end, () => end - seam)
-
-  @cells.set_wall(start, fused)
-  if before is some(pair) {
-    @link(start, Pair { left: pair.left, right: fused }, end - start)
-  }
-
-  if after is some(pair) {
-    @link(end, Pair { left: fused, right: pair.right }, end - start)
-  }
+  @unlink(end, () => end - seam)
+  @cells.set_wall(start + 1, fused)
+  if before is some(pair) { @link(start, pair, end - start, is_new) }
+  if after is some(pair) { @link(end, pair, end - start, is_new) }
 }
 
 // Puts a symbol's parts back in its place.
 pub fn PairIndex.split(edit self, start: Size, seam: Size, end: Size, parts: Pair) {
-  before = @unlink(start, () => end - start)
-  after = @unlink(end, () => end - start)
+  before = @pair_at(start).map(pair => Pair { left: pair.left, right: parts.left })
+  after = @pair_at(end).map(pair => Pair { left: parts.right, right: pair.right })
+  @prefetch_pairs([before, parts, after])
 
+  @unlink(start, () => end - start)
+  @unlink(end, () => end - start)
   @runs.mark(seam)
-  @cells.set_wall(start, parts.left)
-  if before is some(pair) {
-    @link(start, Pair { left: pair.left, right: parts.left }, seam - start)
-  }
 
+  // If the right part is a fused one, its own wall still has its symbol.
+  @cells.set_wall(start + Int(seam - start > 1), parts.left)
+  if before is some(pair) { @link(start, pair, seam - start) }
   @link(seam, parts, end - seam)
-  if after is some(pair) {
-    @link(end, Pair { left: parts.right, right: pair.right }, end - seam)
-  }
+  if after is some(pair) { @link(end, pair, end - seam) }
 }
 
 // Brings the ranking up to date, and clears away what edits have left behind if it's piled up.
@@ -125,6 +133,21 @@ pub inline fn PairIndex.settle(edit self, leaders: Size = 1) -> ignorable Bool {
   if @ids.is_full() { @rebuild_ids() }
   if @lists.is_wasteful(@cells.values.size) { @rebuild_lists() }
   @ranking.settle(leaders, @tallies.size, id => @tallies[id].rank(u32(id)))
+}
+
+inline fn PairIndex.pair_at(self, boundary: Size) -> Pair? {
+  @tallies[try @cells.id(boundary)].pair
+}
+
+// Looks some pairs up side by side, so that their waits for memory overlap.
+inline fn PairIndex.prefetch_pairs<n>(self, pairs: [Pair?; n]) {
+  for each in pairs {
+    if each is some(pair) { @ids.prefetch(pair) }
+  }
+
+  for each in pairs {
+    if each is some(pair) { @tallies.prefetch(@ids.guess(pair)) }
+  }
 }
 
 fn PairIndex.find(self, pair: Pair) -> u32? {

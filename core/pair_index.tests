@@ -1,7 +1,7 @@
 test "ids and lists don't pile up as a spot is edited again and again" {
   var index = PairIndex.new([0, 1, 0, 1, 0], 2)
   for number in 2..2000 {
-    index.fuse(1, 2, 3, Symbol(number))
+    index.fuse(1, 2, 3, Symbol(number), true)
     index.settle()
     index.split(1, 2, 3, Pair { left: 1, right: 0 })
     index.settle()

@@ -2,6 +2,7 @@
 //
 // It keeps just a tag for each pair, and never removes one. So it only offers candidates, which its
 // owner checks against its own records. Once it's full, the owner fills a new one.
+import ./large_lists
 import ./symbols { Pair }
 
 const bucket_capacity = 10
@@ -27,7 +28,7 @@ pub type PairTable {
 // Returns a table that's full after about this many entries.
 pub fn PairTable.new(capacity: Size) -> PairTable {
   empty = Bucket { tags: [0; bucket_capacity], size: 0, ids: [0; bucket_capacity] }
-  PairTable { buckets: List.filled(capacity / max_load + 1, empty) }
+  PairTable { buckets: large_lists.filled(capacity / max_load + 1, empty) }
 }
 
 // A full table still works, but gets slower.
@@ -37,8 +38,7 @@ pub fn PairTable.is_full(self) -> Bool { @added > @buckets.size * max_load + que
 pub inline fn PairTable.find(self, pair: Pair, has_pair: fn(u32) -> Bool) -> u32? {
   hash = hash_of(pair)
   bucket = @buckets[@home(hash)]
-  var matches: u32 = 0
-  for slot in 0..bucket_capacity { matches |= u32(bucket.tags[slot] == tag_of(hash)) << slot }
+  var matches = bucket.matches(hash)
   while matches != 0 {
     id = bucket.ids[matches.trailing_zeros()]
     if has_pair(id) { return id }
@@ -67,6 +67,21 @@ pub inline fn PairTable.add(edit self, pair: Pair, id: u32) {
 }
 
 pub fn PairTable.prefetch(self, pair: Pair) { @buckets.prefetch(@home(hash_of(pair))) }
+
+// Returns the id that a pair most likely has, if it has one.
+pub inline fn PairTable.guess(self, pair: Pair) -> u32 {
+  hash = hash_of(pair)
+  bucket = @buckets[@home(hash)]
+  bucket.ids[(bucket.matches(hash) | 1).bit_width() - 1]
+}
+
+// Returns a bit for each slot that has a hash's tag.
+inline fn Bucket.matches(self, hash: u64) -> u32 {
+  var matches: u32 = 0
+  for slot in 0..bucket_capacity { matches |= u32(@tags[slot] == tag_of(hash)) << slot }
+
+  matches
+}
 
 inline fn PairTable.store(edit self, pair: Pair, id: u32) {
   hash = hash_of(pair)

@@ -38,8 +38,8 @@ pub inline fn PairIndex.prefetch_leaders(edit self, layout: Layout, widths_of: f
     seams = @short_block(id_of(rank)) else continue
     widths = widths_of(pair_of(rank))
     for seam in seams {
-      @tallies.prefetch(@cells.values[seam - widths.left])
-      @tallies.prefetch(@cells.values[seam + widths.right])
+      @prefetch_tally(seam - widths.left)
+      @prefetch_tally(seam + widths.right)
     }
   }
 }
