@@ -96,7 +96,7 @@ pub fn Sequence.pieces(self) -> List<Piece> {
   claim every piece in result { @has_range_of(piece) }
 
   // Nothing has fused across a barrier.
-  claim every piece in result {
+  tested claim every piece in result {
     every inside in piece.start + 1..piece.end { not @has_barrier(inside) }
   }
 
@@ -203,7 +203,7 @@ pub fn Sequence.fuse_all(edit self, pair: Pair) -> ignorable Symbol? fails Refus
   symbol = @grammar.fuse(pair) else fail :out_of_symbols
 
   widths = widths_in(@grammar, pair)
-  if Int(symbol) >= earlier_symbols and @index.can_fuse_all(id) {
+  if Int(symbol) >= earlier_symbols and @index.can_fuse_all(id, symbol) {
     if @starts is not none {
       for start in @occurrences(pair) { @list_start(symbol, start) }
     }
@@ -308,7 +308,7 @@ inline fn Sequence.piece_from(self, start: Size, end: Size) -> Piece {
 }
 
 inline fn widths_in<T: Key + Copy + Owned>(grammar: Grammar<T>, pair: Pair) -> Widths {
-  Widths { left: grammar.width(pair.left), right: grammar.width(pair.right) }
+  Widths { left: u32(grammar.width(pair.left)), right: u32(grammar.width(pair.right)) }
 }
 
 fn Sequence.prefetch_leaders(edit self) {

@@ -3,7 +3,7 @@
 part of pair_index
 
 // The numbers of items that a pair's symbols cover.
-pub data Widths { left: Size, right: Size }
+pub data Widths { left: u32, right: u32 }
 
 type Side = left | right
 
@@ -12,10 +12,14 @@ pub inline fn PairIndex.id(self, pair: Pair) -> u32? {
   if @first() is some(rank) and pair_of(rank) == pair { id_of(rank) } else { @find(pair) }
 }
 
-// Returns true if the pair repeats, and the ids and blocks that `fuse_all` needs fit in 32 bits.
-pub fn PairIndex.can_fuse_all(self, id: u32) -> Bool {
+// Returns true if the pair repeats, and the label, ids and blocks that `fuse_all` needs fit in 32
+// bits.
+pub fn PairIndex.can_fuse_all(self, id: u32, fused: Symbol) -> Bool {
   count = Int(@tallies[id].count)
-  count > 1 and @tallies.size + 2 * count < wall and @lists.has_room_for(2 * count)
+  count > 1
+    and u32(fused) < wall
+    and @tallies.size + 2 * count < wall
+    and @lists.has_room_for(2 * count)
 }
 
 // Returns the number of occurrences that it fused.
@@ -35,7 +39,18 @@ pub fn PairIndex.fuse_all(
   most_groups = min(count, Int(fused) + 1)
   @lefts.prepare(most_groups)
   @rights.prepare(most_groups)
-  @rewrite_cells(id, fused, widths, edit layout)
+  seams = @lists.seams_in_block(@tallies[id].seams)
+  rewrite_cells(
+    seams,
+    id,
+    wall | u32(fused),
+    widths,
+    edit @cells.values,
+    edit layout,
+    edit @lefts,
+    edit @rights,
+    old_id => successor(old_id, edit @tallies, edit @free_ids),
+  )
   @recount(id, -count)
   @lists.release(whole_block)
 
@@ -59,45 +74,45 @@ inline fn PairIndex.drop_broken_seams(edit self, id: u32, widths: Widths, layout
   )
 }
 
-// Fuses the occurrences in the cells and the layout, and groups the seams on either side of them.
-inline fn PairIndex.rewrite_cells(
-  edit self,
+// Fuses a pair's occurrences in the cells and the layout, and groups the seams on either side.
+fn rewrite_cells(
+  seams: [u32],
   id: u32,
-  fused: Symbol,
+  label: u32,
   widths: Widths,
+  edit cells: [u32],
   edit layout: Layout,
+  edit lefts: Neighbors,
+  edit rights: Neighbors,
+  new_id: fn(u32) -> u32,
 ) {
-  seams = @lists.seams_in_block(@tallies[id].seams)
-  for seam in seams.first_items(lookahead) { prefetch_occurrence(seam, widths, @cells, layout) }
+  hint.no_inline()
+  for seam in seams.first_items(lookahead) { prefetch_occurrence(seam, widths, cells, layout) }
 
   for at, seam in seams {
-    if seams.get(at + lookahead) is some(later) {
-      prefetch_occurrence(later, widths, @cells, layout)
+    if at + lookahead < seams.size {
+      prefetch_occurrence(seams[at + lookahead], widths, cells, layout)
     }
 
-    if @cells.values[seam] != id { continue }
+    if cells[seam] != id { continue }
 
     layout.join(seam)
-    @cells.values[seam] = wall
     start = seam - widths.left
-    @cells.set_wall(start + 1, fused)
-    if @cells.id(start) is some(before) {
-      @cells.values[start] =
-        @lefts.add(u32(start), before, () => successor(before, edit @tallies, edit @free_ids))
-    }
+    before = cells[start]
+    cells[seam] = wall
+    cells[Int(start) + 1] = label
+    if before < wall { cells[start] = lefts.add(start, before, new_id) }
 
     end = seam + widths.right
-    if @cells.id(end) is some(after) {
-      @cells.values[end] =
-        @rights.add(u32(end), after, () => successor(after, edit @tallies, edit @free_ids))
-    }
+    after = cells[end]
+    if after < wall { cells[end] = rights.add(end, after, new_id) }
   }
 }
 
-inline fn prefetch_occurrence(seam: u32, widths: Widths, cells: Cells, layout: Layout) {
-  cells.values.prefetch(seam - widths.left)
-  cells.values.prefetch(seam)
-  cells.values.prefetch(seam + widths.right)
+inline fn prefetch_occurrence(seam: Int, widths: Widths, cells: [u32], layout: Layout) {
+  cells.prefetch(seam - widths.left)
+  cells.prefetch(seam)
+  cells.prefetch(seam + widths.right)
   layout.prefetch(seam)
 }
 

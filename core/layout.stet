@@ -15,7 +15,7 @@ pub type Layout {
     if @edges.holds(boundary) { boundary <= @input_size }
   }
   // No range has a barrier inside it.
-  claim every boundary: Int {
+  tested claim every boundary: Int {
     if @barriers.has(boundary) { @edges.holds(boundary) }
   }
 
@@ -52,14 +52,10 @@ pub inline fn Layout.prefetch(self, boundary: Size) { @edges.prefetch(boundary) 
 
 pub fn Layout.has_barrier(self, boundary: Int) -> Bool { @barriers.has(boundary) }
 
-// Returns true if two ranges meet at this boundary, with no barrier between them.
-pub fn Layout.is_open_seam(self, boundary: Int) -> Bool {
-  0 < boundary < @input_size and @is_edge(boundary) and not @has_barrier(boundary)
-}
-
-// Makes one range of the two that meet at a seam.
+// Makes one range of the two that meet at a seam, which mustn't have a barrier. Looking for one
+// here would cost a cache miss for each fusion.
 pub inline fn Layout.join(edit self, seam: Size) {
-  require @is_open_seam(seam)
+  require 0 < seam < @input_size
 
   @edges.remove(seam)
 }

@@ -37,11 +37,11 @@ pub inline fn Neighbors.prepare(edit self, most_groups: Size) {
 }
 
 // Adds a seam, and returns its new id. The first seam of each group gets that from `new_id`.
-pub inline fn Neighbors.add(edit self, seam: u32, old_id: u32, new_id: fn() -> u32) -> u32 {
+pub inline fn Neighbors.add(edit self, seam: u32, old_id: u32, new_id: fn(u32) -> u32) -> u32 {
   var slot = u32.wrap((u64(old_id) *% 0x9e37_79b9_7f4a_7c15) >> 32) & @mask
   while @slots[slot].old_id != old_id {
     if @slots[slot].old_id == wall {
-      @slots[slot] = Group { old_id, new_id: new_id(), size: 0, head: seam }
+      @slots[slot] = Group { old_id, new_id: new_id(old_id), size: 0, head: seam }
       @used_slots.push(slot)
       break
     }

@@ -79,6 +79,8 @@ pub fn PairIndex.link(edit self, seam: Size, pair: Pair, width: Size, is_new: Bo
   gained = if pair.is_twins() { @runs.pairs_across(seam, width, id, @cells.values) } else { 1 }
   @lists.add(edit @tallies[id].seams, u32(seam))
   @recount(id, gained)
+  edit tally = @tallies[id]
+  if tally.seams.is_bloated(tally.count) { @lists.prune(edit tally.seams, id, @cells.values) }
 }
 
 // Makes a wall of a boundary, and stops counting any pair that met there.
@@ -179,11 +181,7 @@ inline fn PairIndex.recount(edit self, id: u32, change: Int) {
   from = tally.rank(id)
   tally.count = u32(tally.count + change)
   @ranking.change(from, tally.rank(id))
-  if tally.count == 0 {
-    @free_ids.push(id)
-  } else if tally.seams.is_bloated(tally.count) {
-    @lists.prune(edit tally.seams, id, @cells.values)
-  }
+  if tally.count == 0 { @free_ids.push(id) }
 }
 
 inline fn Tally.is_for(self, pair: Pair) -> Bool { @pair == pair and @count > 0 }

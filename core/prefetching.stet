@@ -30,7 +30,7 @@ pub inline fn PairIndex.prefetch_leaders(edit self, layout: Layout, widths_of: f
     widths = widths_of(pair_of(rank))
     @drop_broken_seams(id_of(rank), widths, layout)
     for seam in @lists.seams_in_block(@tallies[id_of(rank)].seams) {
-      prefetch_occurrence(seam, widths, @cells, layout)
+      prefetch_occurrence(seam, widths, @cells.values, layout)
     }
   }
 

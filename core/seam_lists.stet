@@ -44,7 +44,7 @@ pub fn SeamList.length(self) -> u32 { @size & ~linked }
 // Returns true if the list should be pruned, given its pair's count. That keeps the time to read it
 // in proportion to the count.
 pub fn SeamList.is_bloated(self, count: u32) -> Bool {
-  Int(@length()) >= min(64 * Int(count) + 512, Int(linked) - 1)
+  Int(@length()) >= min(8 * Int(count) + 64, Int(linked) - 1)
 }
 
 pub fn SeamLists.new(take blocks: List<u32>) -> SeamLists { SeamLists { blocks } }
