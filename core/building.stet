@@ -4,6 +4,8 @@ part of pair_index
 // A loop that reads memory at random asks for it this many passes early.
 const lookahead = 24
 
+const batch_size = 1024
+
 // Indexes a sequence of items, given their symbols, which are all less than `alphabet_size`.
 pub fn PairIndex.new(take symbols: List<u32>, alphabet_size: Size) -> PairIndex {
   input_size = symbols.size
@@ -20,6 +22,7 @@ pub fn PairIndex.new(take symbols: List<u32>, alphabet_size: Size) -> PairIndex 
     runs: Runs.new(input_size),
     tallies,
     free_ids: [],
+    seam_count: max(input_size - 1, 0),
   }
 
   index.rebuild_lists()
@@ -98,19 +101,33 @@ fn PairIndex.rebuild_lists(edit self) {
   var total: u32 = 0
   var ends = @tallies.map(tally => replace(edit total, total + tally.most_seams()))
   var blocks = large_lists.filled(total, u32(0), spare: total / 2)
-  for seam, id in @cells.values {
-    if id >= wall { continue }
-
-    blocks[ends[id]] = u32(seam)
-    ends[id] += 1
-  }
-
+  scatter_seams(@cells.values, edit ends, edit blocks)
   @lists = SeamLists.new(blocks)
   var start: u32 = 0
   for id, edit tally in @tallies {
     room = tally.most_seams()
     tally.seams = @lists.block(start, ends[id] - start)
     start += room
+  }
+}
+
+// Writes each seam to `blocks`, at its pair's entry in `ends`, which then moves up.
+fn scatter_seams(cells: [u32], edit ends: [u32], edit blocks: [u32]) {
+  // The seams are picked out a batch at a time, so that walls cost no branch.
+  var seams = [u32(0); batch_size]
+  for start in 0..cells.size by batch_size {
+    var count = 0
+    for offset, value in cells[start..min(start + batch_size, cells.size)] {
+      seams[count] = u32(start + offset)
+      count += Int(value < wall)
+    }
+
+    for seam in seams[..count] {
+      edit end = ends[cells[seam]]
+      blocks.prefetch(Int(end) + 16)
+      blocks[end] = seam
+      end += 1
+    }
   }
 }
 

@@ -37,8 +37,8 @@ pub fn PairIndex.fuse_all(
 
   // Each group has a different neighbor.
   most_groups = min(count, Int(fused) + 1)
-  @lefts.prepare(most_groups)
-  @rights.prepare(most_groups)
+  @lefts.prepare(count, most_groups)
+  @rights.prepare(count, most_groups)
   seams = @lists.seams_in_block(@tallies[id].seams)
   rewrite_cells(
     seams,
@@ -51,6 +51,7 @@ pub fn PairIndex.fuse_all(
     edit @rights,
     old_id => successor(old_id, edit @tallies, edit @free_ids),
   )
+  @seam_count -= count
   @recount(id, -count)
   @lists.release(whole_block)
 

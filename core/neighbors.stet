@@ -22,6 +22,8 @@ pub type Neighbors {
   mask: u32 = 0,
   used_slots: List<u32> = [],
   moves: List<Move> = [],
+  // The most moves that there has been room for.
+  room: Size = 0,
 }
 
 pub fn Neighbors.new() -> Neighbors { Neighbors {} }
@@ -29,8 +31,12 @@ pub fn Neighbors.new() -> Neighbors { Neighbors {} }
 // Returns the number of groups.
 pub fn Neighbors.size(self) -> Size { @used_slots.size }
 
-// Makes room for this many groups. There have to be none now.
-pub inline fn Neighbors.prepare(edit self, most_groups: Size) {
+// Makes room for this many seams and groups, and gives back room that's far more than that.
+pub inline fn Neighbors.prepare(edit self, most_seams: Size, most_groups: Size) {
+  if @room > 4 * most_seams + 65_536 { self = Neighbors {} }
+  @room = max(@room, most_seams)
+  @moves.reserve(most_seams)
+
   bits = max(u64(most_groups).bit_width() + 1, 8)
   @mask = u32((1 << bits) - 1)
   if @slots.size <= @mask { @slots.grow_to(1 << bits, no_group) }

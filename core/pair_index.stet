@@ -24,6 +24,8 @@ pub type PairIndex {
   // A pair's id is the index of its tally. It's free once the count is 0.
   tallies: List<Tally>,
   free_ids: List<u32>,
+  // The number of cells that hold an id.
+  seam_count: Size,
   // Each pair that occurs is in at least one of these two.
   ids: PairTable = PairTable.new(0),
   logged_ids: PairLog = PairLog.new(),
@@ -76,6 +78,7 @@ pub fn PairIndex.link(edit self, seam: Size, pair: Pair, width: Size, is_new: Bo
   if not is_new and not @logged_ids.ids.is_empty() { @empty_log() }
   id = (if is_new { none } else { @find_in_table(pair) }) else @add_tally(pair)
   @cells.values[seam] = id
+  @seam_count += 1
   gained = if pair.is_twins() { @runs.pairs_across(seam, width, id, @cells.values) } else { 1 }
   @lists.add(edit @tallies[id].seams, u32(seam))
   @recount(id, gained)
@@ -88,6 +91,7 @@ pub inline fn PairIndex.unlink(edit self, seam: Size, width: fn() -> Size) {
   id = @cells.id(seam) else return
   pair = @tallies[id].pair
   @cells.set_wall(seam, pair.right)
+  @seam_count -= 1
   var lost = 1
   if pair.is_twins() {
     @runs.mark(seam)
@@ -133,7 +137,7 @@ pub fn PairIndex.split(edit self, start: Size, seam: Size, end: Size, parts: Pai
 // Returns true if the ranking had to choose more `leaders`.
 pub inline fn PairIndex.settle(edit self, leaders: Size = 1) -> ignorable Bool {
   if @ids.is_full() { @rebuild_ids() }
-  if @lists.is_wasteful(@cells.values.size) { @rebuild_lists() }
+  if @lists.is_wasteful(@seam_count, @cells.values.size) { @rebuild_lists() }
   @ranking.settle(leaders, @tallies.size, id => @tallies[id].rank(u32(id)))
 }
 

@@ -7,6 +7,6 @@ test "ids and lists don't pile up as a spot is edited again and again" {
     index.settle()
   }
 
-  expect index.tallies.size == 4 and not index.lists.is_wasteful(5) and not index.ids.is_full()
+  expect index.tallies.size == 4 and not index.lists.is_wasteful(4, 6) and not index.ids.is_full()
   expect index.seams(Pair { left: 1, right: 0 }) == [2, 4]
 }

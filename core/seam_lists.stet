@@ -61,9 +61,12 @@ pub fn SeamLists.seams_in_block(self, list: SeamList) -> [u32] {
   @blocks[list.head..list.head + list.size]
 }
 
-// Returns true if so much has been left behind that the lists should all be made again.
-pub fn SeamLists.is_wasteful(self, input_size: Size) -> Bool {
-  @links.size > input_size / 2 + 64 or @blocks.size > min(2 * input_size + 64, max_blocks_size)
+// Returns true if so much has been left behind that the lists should all be made again. That reads
+// every cell, so it has to free a fair part of their size.
+pub fn SeamLists.is_wasteful(self, seam_count: Size, cell_count: Size) -> Bool {
+  @links.size > cell_count / 2 + 64
+    or @blocks.size > min(2 * cell_count + 64, max_blocks_size)
+    or @blocks.size > 5 * seam_count + cell_count / 4 + 64
 }
 
 pub fn SeamLists.has_room_for(self, size: Size) -> Bool { @blocks.size + size <= max_blocks_size }
