@@ -44,16 +44,24 @@ pub fn PairIndex.new(take symbols: List<u32>, alphabet_size: Size) -> PairIndex 
 
 // Has an id for every pair that the alphabet allows.
 fn tally_by_grid(edit cells: [u32], alphabet_size: Size) -> List<Tally> {
-  var counts = List.filled(alphabet_size * alphabet_size, u32(0)), left = cells.first() else 0
-  for seam in 1..cells.size {
-    id = left * u32(alphabet_size) + cells[seam]
-    left = replace(edit cells[seam], id)
-    counts[id] += 1
-  }
+  // The first cell isn't a seam, so each part starts one later.
+  bounds =
+    large_lists.bounds_for_cores(max(cells.size - 1, 0)).map(bound => min(bound + 1, cells.size))
+  first_lefts = bounds.map(bound => cells.get(bound - 1) else 0)
+  part_counts = parallel.map_parts(edit cells, bounds, (place, edit part) => {
+    var counts = List.filled(alphabet_size * alphabet_size, u32(0)), left = first_lefts[place]
+    for edit cell in part {
+      id = left * u32(alphabet_size) + cell
+      left = replace(edit cell, id)
+      counts[id] += 1
+    }
 
-  List.filled_by(counts.size, id => {
+    counts
+  })
+
+  List.filled_by(alphabet_size * alphabet_size, id => {
     pair = Pair { left: Symbol(id / alphabet_size), right: Symbol(id % alphabet_size) }
-    Tally { pair, count: counts[id] }
+    Tally { pair, count: u32(part_counts.sum(counts => counts[id])) }
   })
 }
 

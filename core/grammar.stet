@@ -1,5 +1,6 @@
 // Numbers the symbols, and remembers what each stands for. A pair always fuses into the same
 // symbol, so a symbol alone says how to split it, and how many items it covers.
+import ./numbering { number_items }
 import ./pair_table { PairTable }
 import ./symbols { Pair, Symbol }
 
@@ -21,8 +22,7 @@ pub type Grammar<T: Key + Copy + Owned> {
 
 // Returns the grammar of an input, and the numbers of its items' symbols.
 pub fn Grammar.of(input: [T]) -> (Grammar<T>, List<u32>) {
-  var items = Map<T, ()>()
-  symbols = input.map(item => u32(items.position_or_insert(item, ())))
+  (items, symbols) = number_items(input)
   bits_per_item = u32(max(items.size - 1, 1)).bit_width()
   (Grammar { items, bits_per_item }, symbols)
 }

@@ -1,3 +1,5 @@
+// Helps with the lists that are as long as the input.
+
 // Returns a list of `size` copies of a value, with room for `spare` more.
 //
 // `List.filled` leaves a list of zeros on small pages, where reading at random is much slower than
@@ -7,4 +9,11 @@ pub fn filled<T: Copy>(size: Size, value: T, spare: Size = 0) -> List<T> {
   list.reserve_exact(size + spare)
   list.grow_by(size, value)
   list
+}
+
+// Returns where to divide a list, so that each part is worth a core of its own. There are few
+// parts, since each one's results have to be merged with the rest.
+pub fn bounds_for_cores(size: Size) -> List<Int> {
+  parts = (size / 65_536).clamp(1, 4)
+  List.filled_by(parts + 1, number => size * number / parts)
 }

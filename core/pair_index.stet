@@ -3,6 +3,7 @@
 part building, fusing, prefetching
 
 import hint
+import parallel
 import ./cells { Cells, wall }
 import ./large_lists
 import ./layout { Layout }

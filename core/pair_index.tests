@@ -10,3 +10,8 @@ test "ids and lists don't pile up as a spot is edited again and again" {
   expect index.tallies.size == 4 and not index.lists.is_wasteful(4, 6) and not index.ids.is_full()
   expect index.seams(Pair { left: 1, right: 0 }) == [2, 4]
 }
+
+test "the pairs are counted across the parts that the cores take" {
+  var index = PairIndex.new(List.filled_by(300_001, at => u32(at % 3)), 3)
+  expect index.top(9).map(rank => ranks.count_of(rank)) == [100_000, 100_000, 100_000]
+}
