@@ -177,18 +177,25 @@ pub fn Sequence.fuse_at(edit self, position: Int) -> ignorable Piece fails Refus
       and every at: Int { @is_edge(at) == (at != piece.end and (old self).is_edge(at)) }
   }
 
-  left = @piece_at(position) else fail :out_of_range
-  right = @piece_at(left.end) else fail :no_neighbor
-  if @has_barrier(left.end) { fail :barrier }
-  for boundary in [left.start, left.end, right.end] { @index.prefetch_tally(boundary) }
+  if not 0 <= position < @input_size() { fail :out_of_range }
 
-  pair = Pair { left: left.symbol, right: right.symbol }
+  // The layout is read first, since it's the likeliest to be in the cache.
+  @index.prefetch(position)
+  start = @layout.start_of(position)
+  seam = @layout.end_of(position)
+  if seam == @input_size() { fail :no_neighbor }
+  if @has_barrier(seam) { fail :barrier }
+
+  end = @layout.end_of(seam)
+  for boundary in [start, seam, end] { @index.prefetch_tally(boundary) }
+
+  pair = Pair { left: @index.symbol(start, seam), right: @index.symbol(seam, end) }
   @grammar.prefetch(pair)
   earlier_symbols = @alphabet_size()
   symbol = @grammar.fuse(pair) else fail :out_of_symbols
 
-  fused = Piece { symbol, start: left.start, end: right.end }
-  @fuse(fused, left.end, Int(symbol) >= earlier_symbols)
+  fused = Piece { symbol, start, end }
+  @fuse(fused, seam, Int(symbol) >= earlier_symbols)
   @index.settle(ready_ranks)
   fused
 }
@@ -234,9 +241,16 @@ pub fn Sequence.split_at(edit self, position: Int) -> ignorable (Piece, Piece) f
     fails
   }
 
-  whole = @piece_at(position) else fail :out_of_range
-  for boundary in [whole.start, whole.end] { @index.prefetch_tally(boundary) }
+  if not 0 <= position < @input_size() { fail :out_of_range }
 
+  // The layout can tell that a piece is a single item, and is the likeliest to be in the cache.
+  @index.prefetch(position)
+  start = @layout.start_of(position)
+  end = @layout.end_of(position)
+  if end - start == 1 { fail :not_fused }
+  for boundary in [start, end] { @index.prefetch_tally(boundary) }
+
+  whole = @piece_from(start, end)
   parts = @grammar.parts(whole.symbol) else fail :not_fused
 
   halves = @split(whole, parts)
@@ -326,7 +340,7 @@ fn Sequence.fuse(edit self, fused: Piece, seam: Size, is_new: Bool = false) {
 
 // Puts a piece's parts in its place, and returns them.
 fn Sequence.split(edit self, whole: Piece, parts: Pair) -> (Piece, Piece) {
-  seam = whole.start + @grammar.width(parts.left)
+  seam = whole.start + @grammar.left_width(whole.symbol)
   @layout.cut(seam)
   @index.split(whole.start, seam, whole.end, parts)
   @list_start(parts.left, whole.start)

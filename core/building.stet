@@ -2,7 +2,7 @@
 part of pair_index
 
 // A loop that reads memory at random asks for it this many passes early.
-const lookahead = 24
+const lookahead = 40
 
 const batch_size = 1024
 

@@ -1,5 +1,6 @@
 // Numbers the symbols, and remembers what each stands for. A pair always fuses into the same
 // symbol, so a symbol alone says how to split it, and how many items it covers.
+import hint
 import ./numbering { number_items }
 import ./pair_table { PairTable }
 import ./symbols { Pair, Symbol }
@@ -8,7 +9,7 @@ pub type Meaning<T> = item(T) | fused(Pair)
 
 // A rule's symbol covers `width` items. If their symbols fit in `spelling`, they're packed there
 // from the low bits up, so that expanding it doesn't have to visit its parts.
-type Rule { spelling: i128, pair: Pair, width: u32 }
+type Rule { spelling: i128, pair: Pair, width: u32, left_width: u32 }
 
 const spelling_bits = 127
 
@@ -45,6 +46,9 @@ pub fn Grammar.width(self, symbol: Symbol) -> Size {
   if Int(symbol) < @items.size { 1 } else { @rule(symbol).width }
 }
 
+// Returns the number of items that a fused symbol's left part covers.
+pub fn Grammar.left_width(self, symbol: Symbol) -> Size { @rule(symbol).left_width }
+
 // Returns the symbol that a pair fuses into, which is new the first time. Returns none if it would
 // be new and the numbers have run out.
 pub fn Grammar.fuse(edit self, pair: Pair) -> Symbol? {
@@ -69,10 +73,10 @@ pub inline fn Grammar.prefetch(self, pair: Pair) {
 // Returns the items that a symbol stands for.
 pub inline fn Grammar.expand(self, symbol: Symbol) -> List<T> {
   width = @width(symbol)
-  var items = List<T>()
-  items.reserve_exact(width)
-  if @is_spelled(width) { @spell(symbol, edit items) } else { @spell_parts(symbol, edit items) }
-  items
+  if not @is_spelled(width) { return @expand_parts(symbol) }
+
+  var rest = @spelling(symbol)
+  List.filled_by(width, _ => @next_item(edit rest))
 }
 
 fn Grammar.rule(self, symbol: Symbol) -> read Rule { @rules[Int(symbol) - @items.size] }
@@ -102,23 +106,23 @@ fn Grammar.add_rule(edit self, pair: Pair) {
   }
 
   @rule_numbers.add(pair, u32(@rules.size))
-  @rules.push(Rule { spelling, pair, width: u32(width) })
+  @rules.push(Rule { spelling, pair, width: u32(width), left_width: u32(left_width) })
 }
 
-// Adds the items of a symbol that has a spelling.
-inline fn Grammar.spell(self, symbol: Symbol, edit items: List<T>) {
-  var rest = @spelling(symbol)
-  mask = (u64(1) << @bits_per_item) - 1
-  for _ in 0..@width(symbol) {
-    items.push(@items.key_at(Int(u64.wrap(rest) & mask)))
-    rest >>= @bits_per_item
-  }
+// Removes the first item from a spelling, and returns it.
+inline fn Grammar.next_item(self, edit spelling: i128) -> T {
+  number = u64.wrap(spelling) & ((u64(1) << @bits_per_item) - 1)
+  spelling >>= @bits_per_item
+  @items.key_at(Int(number))
 }
 
-// Adds the items of any symbol. It keeps its own stack, since fusions can be nested as deep as the
-// input is long.
-fn Grammar.spell_parts(self, symbol: Symbol, edit items: List<T>) {
-  var pending = List<Symbol>(), next = symbol
+// Expands a symbol that has no spelling. It keeps its own stack, since fusions can be nested as
+// deep as the input is long.
+fn Grammar.expand_parts(self, symbol: Symbol) -> List<T> {
+  hint.no_inline()
+  var items = List<T>(), pending = List<Symbol>(), next = symbol
+  items.reserve_exact(@width(symbol))
+  pending.reserve(16)
   loop {
     while not @is_spelled(@width(next)) {
       pair = @rule(next).pair
@@ -127,7 +131,9 @@ fn Grammar.spell_parts(self, symbol: Symbol, edit items: List<T>) {
       next = pair.left
     }
 
-    @spell(next, edit items)
-    next = pending.pop() else return
+    var rest = @spelling(next)
+    for _ in 0..@width(next) { items.push(@next_item(edit rest)) }
+
+    next = pending.pop() else return items
   }
 }

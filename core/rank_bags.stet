@@ -4,7 +4,7 @@ import hint
 import ./ranks { Rank }
 
 // A bag is handed out once it's this small.
-const small_bag = 48
+const small_bag = 80
 
 // A bag is divided into at most this many, which has to be a power of two.
 const max_parts = 8

@@ -12,7 +12,7 @@ import ./ranks { Rank, count_of, id_of, least_rank, pair_of }
 // Leaders are chosen a bag at a time, but no more are taken once they have this many occurrences.
 const enough_occurrences = 2000
 
-const max_leaders = 128
+const max_leaders = 160
 
 pub type Ranking {
   // All the ranks from `leaders_floor` up, with the greatest last.
