@@ -219,6 +219,7 @@ pub fn Sequence.fuse_all(edit self, pair: Pair) -> ignorable Symbol? fails Refus
   } else {
     for start in @occurrences(pair) {
       @fuse(Piece { symbol, start, end: start + widths.left + widths.right }, start + widths.left)
+      @index.tidy()
     }
   }
 
@@ -265,11 +266,14 @@ pub fn Sequence.split_all(edit self, symbol: Symbol) -> ignorable Size {
   parts = @grammar.parts(symbol) else return 0
 
   var split_count: Size = 0
-  for start in @take_starts(symbol) {
+  starts = @take_starts(symbol)
+  for at, start in starts {
+    if starts.get(at + 8) is some(later) { @prefetch(later) }
     whole = @piece_at(start) else panic("a piece starts inside the input")
     if whole.symbol != symbol { continue }
 
     _ = @split(whole, parts)
+    @index.tidy()
     split_count += 1
   }
 
@@ -319,6 +323,11 @@ pub fn Sequence.remove_barrier(edit self, position: Int) -> ignorable Bool {
 
 inline fn Sequence.piece_from(self, start: Size, end: Size) -> Piece {
   Piece { symbol: @index.symbol(start, end), start, end }
+}
+
+inline fn Sequence.prefetch(self, position: Size) {
+  @layout.prefetch(position)
+  @index.prefetch(position)
 }
 
 inline fn widths_in<T: Key + Copy + Owned>(grammar: Grammar<T>, pair: Pair) -> Widths {

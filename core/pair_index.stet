@@ -134,11 +134,15 @@ pub fn PairIndex.split(edit self, start: Size, seam: Size, end: Size, parts: Pai
   if after is some(pair) { @link(end, pair, end - seam) }
 }
 
-// Brings the ranking up to date, and clears away what edits have left behind if it's piled up.
-// Returns true if the ranking had to choose more `leaders`.
-pub inline fn PairIndex.settle(edit self, leaders: Size = 1) -> ignorable Bool {
+// Clears away what edits have left behind, if it has piled up.
+pub inline fn PairIndex.tidy(edit self) {
   if @ids.is_full() { @rebuild_ids() }
   if @lists.is_wasteful(@seam_count, @cells.values.size) { @rebuild_lists() }
+}
+
+// Tidies, and brings the ranking up to date. Returns true if it had to choose more `leaders`.
+pub inline fn PairIndex.settle(edit self, leaders: Size = 1) -> ignorable Bool {
+  @tidy()
   @ranking.settle(leaders, @tallies.size, id => @tallies[id].rank(u32(id)))
 }
 

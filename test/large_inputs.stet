@@ -1,5 +1,5 @@
 // Times the package on large inputs, and checks its answers. An argument sets their size.
-import pairseq { Pair, Sequence, Symbol }
+import pairseq { Pair, PairCount, Sequence, Symbol }
 import random
 
 // Returns made-up words, of which a few are much commoner than the rest.
@@ -24,6 +24,23 @@ fn noise(size: Size) -> List<u8> {
 
 fn long_run(size: Size) -> List<u8> { List.filled(size, u8('a')) }
 
+// Counts and ranks the pairs of a sequence that has no barriers, without using its index.
+fn recount(sequence: Sequence<u8>) -> List<PairCount> {
+  pieces = sequence.pieces()
+  if pieces.size != sequence.size { panic("the size is wrong") }
+
+  var counts = Map<Pair, Int>(), counted: Pair? = none
+  for at in 1..pieces.size {
+    pair = Pair { left: pieces[at - 1].symbol, right: pieces[at].symbol }
+    counted = if counted == pair { none } else { pair }
+    if counted is not none { counts.increment(pair) }
+  }
+
+  counts
+    .map((pair, count) => PairCount { pair, count })
+    .sorted_by(each => (-each.count, Int(each.pair.left), Int(each.pair.right)))
+}
+
 // Fuses until no pair repeats, and then splits it all back.
 fn time_round_trip(name: Str, input: [u8]) {
   started = Clock.monotonic()
@@ -31,6 +48,9 @@ fn time_round_trip(name: Str, input: [u8]) {
   indexed = Clock.monotonic()
 
   ranked = sequence.ranked(input.size)
+  if ranked != recount(sequence) { panic("indexing miscounted") }
+
+  ranked_at = Clock.monotonic()
   var rules = List<Symbol>()
   while sequence.commonest() is some(top) and top.count > 1 {
     rules.push(sequence.fuse_all(top.pair) else panic("the commonest pair occurs"))
@@ -42,6 +62,8 @@ fn time_round_trip(name: Str, input: [u8]) {
     panic("the symbols don't stand for the input")
   }
 
+  if sequence.ranked(size) != recount(sequence) { panic("fusing miscounted") }
+
   checked = Clock.monotonic()
   for symbol in reverse rules { sequence.split_all(symbol) }
   split = Clock.monotonic()
@@ -49,7 +71,7 @@ fn time_round_trip(name: Str, input: [u8]) {
 
   Console.print(
     "{name}: {rules.size} rules leave {size} symbols. Indexed in "
-      + "{(indexed - started).ms()} ms, fused in {(fused - indexed).ms()} ms, "
+      + "{(indexed - started).ms()} ms, fused in {(fused - ranked_at).ms()} ms, "
       + "split in {(split - checked).ms()} ms"
   )
 }
