@@ -37,7 +37,7 @@ pub inline fn Neighbors.prepare(edit self, most_seams: Size, most_groups: Size) 
   @room = max(@room, most_seams)
   @moves.reserve(most_seams)
 
-  bits = max(u64(most_groups).bit_width() + 1, 8)
+  bits = max(u64(most_groups).bit_width() + 1, 5)
   @mask = u32((1 << bits) - 1)
   if @slots.size <= @mask { @slots.grow_to(1 << bits, no_group) }
 }
