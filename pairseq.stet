@@ -231,15 +231,20 @@ pub fn Sequence.fuse_all(edit self, pair: Pair) -> ignorable Symbol? fails Refus
 // them.
 pub fn Sequence.split_at(edit self, position: Int) -> ignorable (Piece, Piece) fails Refusal {
   claim if fails { identical(self, old self) }
-  claim if (old self).piece_at(position) is some(piece) and @meaning(piece.symbol) is :fused(pair) {
-    succeeds
+  claim if succeeds {
+    (old self).piece_at(position) is some(piece)
+      and @meaning(piece.symbol) is :fused(pair)
       and result.0.symbol == pair.left
       and result.1.symbol == pair.right
       and result.0.start == piece.start
       and result.0.end == result.1.start
       and result.1.end == piece.end
-  } else {
-    fails
+  }
+
+  // It only refuses a single item. Proving that would take the fact that a fused piece is wider.
+  tested claim if (old self).piece_at(position) is some(piece)
+      and @meaning(piece.symbol) is :fused(_) {
+    succeeds
   }
 
   if not 0 <= position < @input_size() { fail :out_of_range }

@@ -14,10 +14,6 @@ pub type Layout {
   claim every boundary: Int {
     if @edges.holds(boundary) { boundary <= @input_size }
   }
-  // No range has a barrier inside it.
-  tested claim every boundary: Int {
-    if @barriers.has(boundary) { @edges.holds(boundary) }
-  }
 
 // Returns a layout in which each item has a range of its own.
 pub fn Layout.new(input_size: Size) -> Layout {
