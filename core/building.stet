@@ -102,7 +102,6 @@ fn tally_by_left_symbol(edit cells: [u32], alphabet_size: Size) -> List<Tally> {
 
 // Gives each pair a new list that has just its current seams.
 fn PairIndex.rebuild_lists(edit self) {
-  hint.no_inline()
   @lists = SeamLists.new([])
 
   // A pair's seams are written from its start up, and `ends` says how far they've got.
@@ -146,7 +145,6 @@ fn Tally.most_seams(self) -> u32 {
 
 // Makes a new table of the pairs that occur, with room for as many again.
 fn PairIndex.rebuild_ids(edit self) {
-  hint.no_inline()
   @logged_ids = PairLog.new()
   @ids = PairTable.new(0)
   @ids = PairTable.new(2 * @tallies.size + 64)
@@ -157,7 +155,6 @@ fn PairIndex.rebuild_ids(edit self) {
 
 // Moves the logged pairs to the table, where edits at one spot find them sooner.
 fn PairIndex.empty_log(edit self) {
-  hint.no_inline()
   if @logged_ids.ids.size > @tallies.size / 8 { return @rebuild_ids() }
 
   for id in @logged_ids.ids {

@@ -87,7 +87,6 @@ fn rewrite_cells(
   edit rights: Neighbors,
   new_id: fn(u32) -> u32,
 ) {
-  hint.no_inline()
   for seam in seams.first_items(lookahead) { prefetch_occurrence(seam, widths, cells, layout) }
 
   for at, seam in seams {

@@ -1,6 +1,5 @@
 // Numbers the symbols, and remembers what each stands for. A pair always fuses into the same
 // symbol, so a symbol alone says how to split it, and how many items it covers.
-import hint
 import ./numbering { number_items }
 import ./pair_table { PairTable }
 import ./symbols { Pair, Symbol }
@@ -119,7 +118,6 @@ inline fn Grammar.next_item(self, edit spelling: i128) -> T {
 // Expands a symbol that has no spelling. It keeps its own stack, since fusions can be nested as
 // deep as the input is long.
 fn Grammar.expand_parts(self, symbol: Symbol) -> List<T> {
-  hint.no_inline()
   var items = List<T>(), pending = List<Symbol>(), next = symbol
   items.reserve_exact(@width(symbol))
   pending.reserve(16)

@@ -2,7 +2,6 @@
 // Call `settle` after each edit, or each series of them, before reading the ranking.
 part building, fusing, prefetching
 
-import hint
 import parallel
 import ./cells { Cells, wall }
 import ./large_lists

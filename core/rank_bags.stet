@@ -1,6 +1,5 @@
 // Holds ranks in bags, each of which has a range of ranks in no order. A bag is only divided when
 // it's crowded or its turn has come. Unlike a heap, this reads and writes memory in order.
-import hint
 import ./ranks { Rank }
 
 // A bag is handed out once it's this small.
@@ -50,7 +49,6 @@ pub fn RankBags.add(edit self, rank: Rank) {
 // Divides a bag at some of its own ranks. Any copies of those are dropped, so each part is smaller
 // than the bag was, and copies of one rank can't pile up.
 fn RankBags.divide<parts>(edit self, place: Size) {
-  hint.no_inline()
   ranks = @bags[place].ranks.take()
   var sample = List.filled_by(3 * parts, number => ranks[number * ranks.size / (3 * parts)])
   sample.sort()

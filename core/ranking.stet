@@ -5,7 +5,6 @@
 // the bags run low. So most changes to a count cost one comparison.
 //
 // Some methods read the pairs' current ranks, by `rank_at(id)` for ids below `id_count`.
-import hint
 import ./rank_bags { RankBags }
 import ./ranks { Rank, count_of, id_of, least_rank, pair_of }
 
@@ -114,7 +113,6 @@ fn Ranking.demote(edit self, count: Size) {
 }
 
 fn Ranking.choose_leaders(edit self, wanted: Size, id_count: Size, rank_at: fn(Int) -> Rank) {
-  hint.no_inline()
   if @waiting.size > id_count / 2 + 1024 { @refill(id_count, rank_at) }
 
   while @leaders.size < wanted {

@@ -4,8 +4,6 @@
 // A seam stays in its list when its pair has left it, and may be added again. Its cell says whether
 // it's still the pair's.
 
-import hint
-
 // `size` has the bit `linked` if `head` is the index of a link. Otherwise `head` is where the block
 // starts, or is the seam itself if there's only one.
 pub type SeamList { head: u32 = 0, size: u32 = 0 }
@@ -169,7 +167,6 @@ pub fn SeamLists.current(self, list: SeamList, id: u32, cells: [u32]) -> List<u3
 
 // Leaves only the current seams in a list.
 pub fn SeamLists.prune(edit self, edit list: SeamList, id: u32, cells: [u32]) {
-  hint.no_inline()
   seams = @current(list, id, cells)
   start = u32(@blocks.size)
   @blocks.extend(seams)
