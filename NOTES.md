@@ -8,6 +8,9 @@ SPEC.md is silent on these. Each gives the answer that the package takes.
   symbol first. Splitting it for them would undo their work silently.
 - **Which pair is the commonest in a tie?** The one with the lower left symbol, and then the lower
   right one, so that the answer doesn't depend on the edits that led there.
+- **Do a pair's occurrences have to be a linked list?** SPEC.md says that they're "linked together".
+  I take that to mean that they're found from the pair, without scanning the sequence. They lie side
+  by side in a block, which is far quicker to read, and only later ones are linked in front of it.
 
 ## Rules that must always hold
 1. A pair's count is what I'd get by counting it from left to right without overlaps, even in a

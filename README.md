@@ -53,27 +53,42 @@ its range doesn't include `end`.
 A call that can't be done, such as a fusion across a barrier, fails with a `Refusal` that says why.
 
 ## Speed
-`count` and `commonest` take constant time. A lookup or an edit at one spot takes logarithmic time
-(amortized), even in the middle of a long run. `fuse_all` and `occurrences` take that for each
-occurrence, and `split_all` for each of its symbol's fusions, including those inside larger symbols.
+bench/jobs.stet times three jobs on a text file of your choice. These are their median times and
+peak memory on 20 MB of manuals, licenses and source code, on a shared machine with four cores. They
+include the caller's own work and data, and reading out all the pieces.
 
-Fusing until no pair repeats took 0.3 s for 1 MB of made-up words, and 9 s for 20 MB. Random bytes
-were slowest, at 14 s for 20 MB, and the benchmark needed 1.5 GB of memory at that size.
-test/large_inputs.stet measures these, and takes the size as an argument.
+| Job | Time | Memory |
+|-|-|-|
+| `compress` fuses the bytes until no pair repeats, with 428,000 rules. | 0.96 s | 257 MB |
+| `train` sets a barrier before each space and line end, and fuses 32,000 pairs. | 0.65 s | 266 MB |
+| `phrases` fuses 2.6 million words, and then makes a million scattered lookups and edits. | 0.81 s | 221 MB |
+
+`count` and `commonest` take constant time. A lookup or an edit at one spot takes logarithmic time
+(amortized), even in the middle of a long run. Now and then an edit also rebuilds a part of the
+index, which takes tens of milliseconds at that size.
+- `fuse_all` is fastest for a pair that has never been fused. Otherwise it makes one edit for each
+  occurrence, as `split_all` always does. The first `split_all` also lists all the pieces.
+- `fuse_all` and `occurrences` also pass over the places that a pair has left since its list was
+  last rebuilt. Beyond the first few pairs, `ranked` passes over those whose counts have fallen.
+- `new` uses up to four cores for a long input, and no other call uses more than one.
+
+test/large_inputs.stet times random bytes and one long run too, and takes the size as an argument.
 
 ## What's proved
 These hold for calls that return. The proofs are checked for items of type Int.
 - The ranges of `pieces()` cover the input exactly and in order, and `piece_at` finds the one that
   has a position.
-- No range has a barrier inside it, and only `add_barrier` and `remove_barrier` change a barrier.
-  `fuse_at` refuses to cross one. For `fuse_all`, this is checked on every fusion, and that it
-  never tries to cross one is only tested.
+- `fuse_at` refuses to cross a barrier, `add_barrier` refuses to put one inside a range, and only
+  `add_barrier` and `remove_barrier` change one.
 - `fuse_at` joins just the two ranges that it's asked to.
-- `split_at` succeeds exactly on a fused symbol, and returns the pair that the symbol stands for, in
-  ranges that make up the old one.
+- If `split_at` succeeds, it returns the pair that the symbol stands for, in ranges that make up the
+  old one.
 - A refused edit changes nothing.
 
-The rest is only tested, by comparing the package with a plain list of trees after each of many
-random edits. That includes the counts, the occurrences and the ranking, which symbol each piece
-has, where a split falls, what `fuse_all` and `split_all` change, and that no call panics. Refusing
-an input that's too long is proved, and running out of the 2^32 symbols isn't tested.
+The rest is only tested. The package is compared with a plain list of trees after each of many
+random edits, and with a version that has no index over whole jobs on real and generated input. That
+covers the counts, the occurrences and the ranking, which symbol each piece has, where a split
+falls, that `split_at` accepts every fused symbol, what `fuse_all` and `split_all` change, that
+`fuse_all` never crosses a barrier, and that no call panics. Refusing an input that's too long is
+proved. Running out of the 2^32 symbols isn't tested, and nor is a sequence that has over 2^31 of
+them.

@@ -139,7 +139,8 @@ pub inline fn PairIndex.tidy(edit self) {
   if @lists.is_wasteful(@seam_count, @cells.values.size) { @rebuild_lists() }
 }
 
-// Tidies, and brings the ranking up to date. Returns true if it had to choose more `leaders`.
+// Tidies, and brings the ranking up to date. Returns true if it had to choose more leaders, of
+// which it keeps at least `leaders`.
 pub inline fn PairIndex.settle(edit self, leaders: Size = 1) -> ignorable Bool {
   @tidy()
   @ranking.settle(leaders, @tallies.size, id => @tallies[id].rank(u32(id)))

@@ -39,8 +39,8 @@ pub fn SeamList.is_block(self) -> Bool { 1 < @size < linked }
 // Returns the number of seams, including those that the pair has left.
 pub fn SeamList.length(self) -> u32 { @size & ~linked }
 
-// Returns true if the list should be pruned, given its pair's count. That keeps the time to read it
-// in proportion to the count.
+// Returns true if a list that has grown should be pruned, given its pair's count. So editing one
+// spot again and again can't make it slow to read.
 pub fn SeamList.is_bloated(self, count: u32) -> Bool {
   Int(@length()) >= min(8 * Int(count) + 64, Int(linked) - 1)
 }
