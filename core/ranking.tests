@@ -5,7 +5,13 @@ import ./symbols { Pair, Symbol }
 fn pair_for(id: Int) -> Pair { Pair { left: Symbol(id % 5), right: Symbol(id / 5) } }
 
 // A ranking, and each id's count.
-type Counts { ranking: Ranking = Ranking.new(), counts: List<u32>, wanted: Size = 1 }
+type Counts {
+  ranking: Ranking = Ranking.new(),
+  counts: List<u32>,
+  wanted: Size = 1,
+  // The number of ranks that the ranking has looked up while it settled.
+  settling_reads: Int = 0,
+}
 
 fn rank_in(counts: [u32], id: Int) -> Rank { rank_of(pair_for(id), counts[id], u32(id)) }
 
@@ -13,7 +19,10 @@ fn Counts.set(edit self, id: Int, count: u32) {
   from = rank_in(@counts, id)
   @counts[id] = count
   @ranking.change(from, rank_in(@counts, id))
-  @ranking.settle(@wanted, @counts.size, each => rank_in(@counts, each))
+  @ranking.settle(@wanted, @counts.size, each => {
+    @settling_reads += 1
+    rank_in(@counts, each)
+  })
 }
 
 fn Counts.expect_sorted(self) {
@@ -75,4 +84,47 @@ test "a pair that rises and falls again and again doesn't crowd the bags" {
 
   expect counts.ranking.waiting.size < waiting + 3000
   counts.expect_sorted()
+}
+
+// Checks that the work of finding the top ranks goes by how many are asked for.
+fn Counts.expect_quick_top(self) {
+  for limit in [2, 20, 300] {
+    var reads = 0
+    _ = @ranking.top(limit, @counts.size, id => {
+      reads += 1
+      rank_in(@counts, id)
+    })
+
+    expect reads <= 8 * limit + 400
+  }
+}
+
+// Changes the count of a pair just below the top few, or of any pair, or lets every pair go.
+type Habit = pass_over(u8) | change_any | clear
+type Habits = List<Habit> where it.size <= 3
+
+test "the top ranks take few reads, whichever counts have changed" (habits: Habits, seed: u64) {
+  set_time_limit(120s)
+  var rng = random.new(seed)
+  most = 1 + rng.below(1 << rng.below(12))
+  var counts = Counts { counts: List.filled_by(4000, _ => u32(rng.below(most + 1))) }
+  counts.set(0, 1)
+
+  for habit in habits {
+    ids = List.filled_by(4000, id => id).sorted_by(id => -rank_in(counts.counts, id))
+    for step, id in ids {
+      match habit {
+        :pass_over(passed) => if step >= passed { counts.set(id, counts.counts[id] / 4) }
+        :change_any => counts.set(rng.below(4000), u32(rng.below(most + 1)))
+        :clear => counts.set(step, 0)
+      }
+
+      if step % 250 == 249 { counts.expect_quick_top() }
+    }
+
+    counts.expect_sorted()
+  }
+
+  // Nor has the work just moved to the changes.
+  expect counts.settling_reads <= 40 * 4000 * (habits.size + 1)
 }

@@ -1,0 +1,131 @@
+// Draws jobs that mix every kind of edit on long inputs. Whatever came before, asking for the top
+// pairs has to take about as long as sorting that many, and give the pairs that a recount finds.
+// An argument sets the number of jobs.
+import pairseq { Pair, PairCount, Sequence }
+import random
+
+const limits = [2, 10, 40, 300, 3000]
+
+// Asking may take this many times as long as sorting `limit + overhead` numbers.
+const allowance = 20
+const overhead = 100
+
+// Asking changes nothing, so it takes the same work each time. Only the quickest of this many tries
+// counts, which a busy machine doesn't affect.
+const tries = 30
+
+// A job is a few stretches, each of which repeats one of these habits.
+type Habit = fuse_everywhere | fuse_at_spots | split_at_spots | split_everywhere | fence | unfence
+
+type Job { seed: Int, rng: random.Rng, sequence: Sequence<Int> }
+
+// The input has a few common pairs and a great many rare ones, and some of it is repeated.
+fn Job.new(seed: Int) -> Job {
+  var rng = random.new(seed), input = List<Int>()
+  size = 200_000 >> rng.below(4)
+  alphabet_bits = 8 + rng.below(12)
+  while input.size < size {
+    phrase = List.filled_by(1 + rng.below(20_000), _ => rng.below(2 << rng.below(alphabet_bits)))
+    input.extend(phrase.repeat(1 + rng.below(3)))
+  }
+
+  Job { seed, rng, sequence: Sequence<Int>.new(input) }
+}
+
+fn Job.run_stretch(edit self, budgets: [Duration]) {
+  habit = @rng.choice(Habit.all) else panic("there are habits")
+  passed_over = @rng.below(1 << @rng.below(10))
+  size = @sequence.input_size()
+  steps = if habit is :fuse_everywhere { size / 8 } else { size - @rng.below(1 << @rng.below(14)) }
+
+  // The positions are taken in order or scattered, and each comes up once.
+  var positions = List.filled_by(size, at => at)
+  if @rng.below(2) == 0 { @rng.shuffle(edit positions) }
+
+  for step, position in positions[..steps] {
+    @take_step(habit, position, passed_over)
+    if step % 1000 == 0 { @check_times(budgets) }
+  }
+
+  @check_times(budgets)
+  ranked = recount(@sequence)
+  for limit in limits {
+    if @sequence.ranked(limit) != ranked.first_items(limit) { panic("the top pairs are wrong") }
+  }
+}
+
+fn Job.take_step(edit self, habit: Habit, position: Int, passed_over: Size) {
+  match habit {
+    :fuse_everywhere => if @sequence.ranked(passed_over + 1).get(passed_over) is some(top) {
+      @sequence.fuse_all(top.pair)
+    }
+    :fuse_at_spots => _ = @sequence.fuse_at(position) catch _ {}
+    :split_at_spots => _ = @sequence.split_at(position) catch _ {}
+    :split_everywhere => if @sequence.piece_at(position) is some(piece) {
+      @sequence.split_all(piece.symbol)
+    }
+    :fence => @sequence.add_barrier(position) catch _ {}
+    :unfence => @sequence.remove_barrier(position)
+  }
+}
+
+fn Job.check_times(self, budgets: [Duration]) {
+  for at, limit in limits {
+    time = least_time(budgets[at], () => @sequence.ranked(limit).size)
+    if time > budgets[at] {
+      Log.line("job {@seed}: the top {limit} took {time}, and may take {budgets[at]}")
+      panic("asking for the top pairs is too slow")
+    }
+  }
+}
+
+// Times some work, and stops trying once it's been quick enough.
+fn least_time(quick_enough: Duration, work: fn() -> Int) -> Duration {
+  var least = 1h
+  for _ in 0..tries {
+    started = Clock.monotonic()
+    if work() < 0 {
+      panic("the answer is only read so that the work isn't skipped")
+    }
+
+    least = min(least, Clock.monotonic() - started)
+    if least <= quick_enough { break }
+  }
+
+  least
+}
+
+fn time_to_sort(size: Size) -> Duration {
+  var rng = random.new(size)
+  least_time(0s, () => List.filled_by(size, at => (rng.below(size), at)).sorted()[0].1)
+}
+
+// Counts and ranks the pairs without using the index.
+fn recount(sequence: Sequence<Int>) -> List<PairCount> {
+  pieces = sequence.pieces()
+  var counts = Map<Pair, Int>(), counted: Pair? = none
+  for at in 1..pieces.size {
+    pair = Pair { left: pieces[at - 1].symbol, right: pieces[at].symbol }
+    counted = if counted == pair or sequence.has_barrier(pieces[at].start) { none } else { pair }
+    if counted is not none { counts.increment(pair) }
+  }
+
+  counts
+    .map((pair, count) => PairCount { pair, count })
+    .sorted_by(each => (-each.count, Int(each.pair.left), Int(each.pair.right)))
+}
+
+fn main() {
+  jobs = match Env.args() {
+    [argument] => argument.to_int() else panic("the argument should be a number of jobs")
+    else => 20
+  }
+
+  budgets = limits.map(limit => time_to_sort(limit + overhead) * allowance)
+  for seed in 0..jobs {
+    var job = Job.new(seed)
+    for _ in 0..6 { job.run_stretch(budgets) }
+  }
+
+  Console.print("{jobs} jobs got their top {limits} pairs within {budgets}")
+}
