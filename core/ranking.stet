@@ -1,12 +1,15 @@
 // Ranks pairs by their counts, but only keeps the best of them in order.
 //
-// The leaders are in a short sorted list. The next few percent of the pairs wait in bags, where a
-// rank isn't lowered until its turn comes. The rest aren't kept at all, and are found again when
-// the bags run low. So most changes to a count cost one comparison.
+// The leaders are in a short sorted list, and the next few percent of the pairs wait in bags. The
+// rest aren't kept at all, and are found again when the bags run low. So most changes to a count
+// cost two comparisons.
+//
+// Reading can't tidy anything, so whatever it passed over, it would pass over again on every call.
+// That's why each rank that's kept is current, and enough are kept whichever pairs have changed.
 //
 // Some methods read the pairs' current ranks, by `rank_at(id)` for ids below `id_count`.
 import ./rank_bags { RankBags }
-import ./ranks { Rank, count_of, id_of, least_rank, pair_of }
+import ./ranks { Rank, count_of, is_greater, least_rank }
 
 // Leaders are chosen a bag at a time, but no more are taken once they have this many occurrences.
 const enough_occurrences = 2000
@@ -17,8 +20,7 @@ pub type Ranking {
   // All the ranks from `leaders_floor` up, with the greatest last.
   pub readonly leaders: List<Rank> = [],
   leaders_floor: Rank = i128.max_value(),
-  // For each other pair from `floor` up, these have its rank or a greater one that it used to have.
-  // They may have more than one, and some for pairs that have gone.
+  // All the other ranks from `floor` up.
   waiting: RankBags = RankBags.new(),
   floor: Rank = i128.max_value(),
 }
@@ -31,26 +33,14 @@ pub fn Ranking.first(self) -> Rank? { @leaders.last() }
 
 // Returns at most `limit` ranks, from the greatest down.
 pub fn Ranking.top(self, limit: Size, id_count: Size, rank_at: fn(Int) -> Rank) -> List<Rank> {
-  var top = @leaders.last_items(limit).reversed()
-
-  // A rank that has fallen is held back until the bag that it now belongs in has been read.
-  var held = Heap<Rank>()
-  for place in reverse 0..@waiting.floors.size {
-    if top.size == limit or (limit > @size() and @floor > least_rank) { break }
-
-    for listed in @waiting.ranks_in(place) {
-      if current_rank(listed, rank_at) is some(rank) { held.push(rank, is_greater) }
-    }
-
-    while top.size < limit and held.peek() is some(rank) and rank >= @waiting.floors[place] {
-      if top.last() != rank { top.push(rank) }
-      _ = held.pop(is_greater)
-    }
+  if limit <= @size() or @floor == least_rank {
+    var top = @leaders.last_items(limit).reversed()
+    @waiting.read_top(edit top, limit)
+    return top
   }
 
-  if top.size == limit or @floor == least_rank { return top }
-
-  top = greatest_ranks(limit, id_count, rank_at).0
+  // This reads every id, but there are at most 64 of those for each rank that's asked for.
+  var top = greatest_ranks(limit, id_count, rank_at).0
   top.sort_with(is_greater)
   top.truncate(limit)
   top
@@ -62,7 +52,7 @@ pub inline fn Ranking.add(edit self, rank: Rank) {
 
 // Changes a pair's rank. Either rank may be that of a count of 0.
 pub inline fn Ranking.change(edit self, from: Rank, to: Rank) {
-  if from >= @leaders_floor { @change_leader(from, to) } else if to > from { @add(to) }
+  if from >= @floor { @change_kept(from, to) } else { @add(to) }
 }
 
 // Puts the ranking in order after some changes, with at least `wanted` leaders if there are that
@@ -73,9 +63,10 @@ pub inline fn Ranking.settle(
   id_count: Size,
   rank_at: fn(Int) -> Rank,
 ) -> ignorable Bool {
-  if @leaders.size >= wanted and @waiting.size <= id_count / 2 + 1024 { return false }
+  if @needs_refill(id_count) { @refill(id_count, rank_at) }
+  if @leaders.size >= wanted { return false }
 
-  @choose_leaders(wanted, id_count, rank_at)
+  @choose_leaders(wanted)
   true
 }
 
@@ -95,8 +86,11 @@ fn Ranking.insert(edit self, rank: Rank) {
   if @leaders.size > max_leaders { @demote(max_leaders / 4) }
 }
 
-fn Ranking.change_leader(edit self, from: Rank, to: Rank) {
-  if @leaders.last() == from {
+fn Ranking.change_kept(edit self, from: Rank, to: Rank) {
+  if from < @leaders_floor {
+    if @floor <= to < @leaders_floor { return @waiting.change(from, to) }
+    @waiting.remove(from)
+  } else if @leaders.last() == from {
     @leaders.pop()
   } else {
     @leaders.remove(@leaders.find_last(from) else panic("a rank above the floor is a leader"))
@@ -112,14 +106,11 @@ fn Ranking.demote(edit self, count: Size) {
   @leaders.remove_range(0, count)
 }
 
-fn Ranking.choose_leaders(edit self, wanted: Size, id_count: Size, rank_at: fn(Int) -> Rank) {
-  if @waiting.size > id_count / 2 + 1024 { @refill(id_count, rank_at) }
-
+fn Ranking.choose_leaders(edit self, wanted: Size) {
   while @leaders.size < wanted {
-    if @floor > least_rank and @waiting.size <= id_count / 256 { @refill(id_count, rank_at) }
-
-    (floor, listed) = @waiting.pop() else return
-    @promote(floor, listed, rank_at)
+    (floor, ranks) = @waiting.pop() else return
+    @leaders = ranks.sorted() + @leaders
+    @leaders_floor = floor
   }
 
   var kept = 0, occurrences = 0
@@ -132,44 +123,17 @@ fn Ranking.choose_leaders(edit self, wanted: Size, id_count: Size, rank_at: fn(I
   if kept < @leaders.size { @demote(@leaders.size - kept) }
 }
 
-// Makes leaders of the ranks that were in the top bag, unless they've fallen below its floor.
-fn Ranking.promote(edit self, floor: Rank, listed: [Rank], rank_at: fn(Int) -> Rank) {
-  // This loop has no branch, so its reads overlap.
-  var ranks = listed.map(rank => rank_at(id_of(rank)))
-
-  var kept = 0
-  for at in 0..ranks.size {
-    rank = current_rank(listed[at], _ => ranks[at]) else continue
-    if rank >= floor {
-      ranks[kept] = rank
-      kept += 1
-    } else if rank >= @floor {
-      @waiting.add(rank)
-    }
-  }
-
-  ranks.truncate(kept)
-  ranks.sort()
-  ranks.dedup()
-  ranks.extend(@leaders)
-  @leaders = ranks
-  @leaders_floor = floor
+// Returns true if so many ranks are kept that changes are slow, or so few that `top` would be. A
+// refill leaves a number that's far from both limits.
+inline fn Ranking.needs_refill(self, id_count: Size) -> Bool {
+  @size() > id_count / 4 + 4096 or (@size() < id_count / 64 + 512 and @floor > least_rank)
 }
 
 fn Ranking.refill(edit self, id_count: Size, rank_at: fn(Int) -> Rank) {
-  (ranks, floor) = greatest_ranks(id_count / 10 + 128, id_count, rank_at)
+  (ranks, floor) = greatest_ranks(id_count / 20 + 1024, id_count, rank_at)
   self = Ranking { floor }
   @waiting.push(floor, ranks)
 }
-
-// Returns the rank that a waiting one has become. Returns none if its pair has gone, or has risen
-// and so been added again.
-inline fn current_rank(listed: Rank, rank_at: fn(Int) -> Rank) -> Rank? {
-  rank = rank_at(id_of(listed))
-  if least_rank <= rank <= listed and pair_of(rank) == pair_of(listed) { rank } else { none }
-}
-
-fn is_greater(a: Rank, b: Rank) -> Bool { a > b }
 
 // Returns all the ranks from some floor up, in no order, and that floor. There are from `wanted` to
 // three times as many, unless fewer pairs occur, and then the floor is `least_rank`.

@@ -1,5 +1,5 @@
 import random
-import ./ranks { PairCount, pair_count_of, rank_of }
+import ./ranks { PairCount, id_of, pair_count_of, rank_of }
 import ./symbols { Pair, Symbol }
 
 fn pair_for(id: Int) -> Pair { Pair { left: Symbol(id % 5), right: Symbol(id / 5) } }
@@ -127,4 +127,18 @@ test "the top ranks take few reads, whichever counts have changed" (habits: Habi
 
   // Nor has the work just moved to the changes.
   expect counts.settling_reads <= 40 * 4000 * (habits.size + 1)
+}
+
+test "a fair part of the pairs is kept as they all come and then go from the top" {
+  set_time_limit(120s)
+  var rng = random.new(2), counts = Counts { counts: List.filled(12_000, 0) }
+  for id in 0..12_000 { counts.set(id, u32(1 + rng.below(50))) }
+
+  expect counts.ranking.size() <= 8000
+  counts.expect_sorted()
+  for left in reverse 0..12_000 {
+    counts.set(id_of(counts.ranking.first() else panic("a pair is left")), 0)
+    expect counts.ranking.size() >= min(left, 500)
+    if left % 3000 == 0 { counts.expect_sorted() }
+  }
 }

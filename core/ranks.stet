@@ -15,6 +15,8 @@ pub inline fn rank_of(pair: Pair, count: u32, id: u32) -> Rank {
   (i128(high) <<% 64) | i128(low)
 }
 
+pub fn is_greater(a: Rank, b: Rank) -> Bool { a > b }
+
 pub inline fn id_of(rank: Rank) -> u32 { u32.wrap(rank) }
 
 pub inline fn count_of(rank: Rank) -> u32 { u32.wrap(rank >> 96) }
