@@ -49,7 +49,7 @@ pub fn PairIndex.fuse_all(
     edit layout,
     edit @lefts,
     edit @rights,
-    old_id => successor(old_id, edit @tallies, edit @free_ids),
+    old_id => successor(old_id, @ranking, edit @tallies, edit @free_ids),
   )
   @seam_count -= count
   @recount(id, -count)
@@ -117,8 +117,14 @@ inline fn prefetch_occurrence(seam: Int, widths: Widths, cells: [u32], layout: L
 }
 
 // Returns an id for the pair that an old one's seams are moving to.
-inline fn successor(old_id: u32, edit tallies: List<Tally>, edit free_ids: List<u32>) -> u32 {
+inline fn successor(
+  old_id: u32,
+  ranking: Ranking,
+  edit tallies: List<Tally>,
+  edit free_ids: List<u32>,
+) -> u32 {
   tallies.prefetch(old_id)
+  ranking.prefetch(old_id)
   take_id(edit tallies, edit free_ids)
 }
 

@@ -48,10 +48,12 @@ pub inline fn PairIndex.prefetch(self, position: Int) {
   @cells.values.prefetch(position + 4)
 }
 
-// Asks for the tally of the pair at a boundary.
+// Asks for the tally of the pair at a boundary, and its place in the ranking.
 pub inline fn PairIndex.prefetch_tally(self, boundary: Size) {
   value = @cells.values[boundary]
-  @tallies.prefetch(value * u32(value < wall))
+  id = value * u32(value < wall)
+  @tallies.prefetch(id)
+  @ranking.prefetch(id)
 }
 
 pub fn PairIndex.count(self, pair: Pair) -> Size {

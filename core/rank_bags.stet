@@ -82,6 +82,8 @@ pub fn RankBags.change(edit self, from: Rank, to: Rank) {
   }
 }
 
+pub inline fn RankBags.prefetch(self, id: u32) { @slots.prefetch(id) }
+
 // Returns the place of the last floor that a rank reaches. There are few floors, and counting them
 // needs no branch on the comparisons, which would be guesses.
 inline fn RankBags.place_of(self, rank: Rank) -> Size {

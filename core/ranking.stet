@@ -55,6 +55,9 @@ pub inline fn Ranking.change(edit self, from: Rank, to: Rank) {
   if from >= @floor { @change_kept(from, to) } else { @add(to) }
 }
 
+// Asks for the memory that a change to this id's rank reads first.
+pub inline fn Ranking.prefetch(self, id: u32) { @waiting.prefetch(id) }
+
 // Puts the ranking in order after some changes, with at least `wanted` leaders if there are that
 // many pairs. Returns true if it had to choose more.
 pub inline fn Ranking.settle(
