@@ -1,16 +1,7 @@
 # Notes
 
 ## Open questions
-SPEC.md is silent on these. Each gives the answer that the package takes.
-- **Who names a fused symbol?** The sequence does, and a pair always fuses into the same symbol. A
-  caller can't make two pairs fuse into one symbol, as some tokenizers do with `ab c` and `a bc`.
-- **What does a barrier inside a fused symbol do?** It's refused, and the caller may split the
-  symbol first. Splitting it for them would undo their work silently.
-- **Which pair is the commonest in a tie?** The one with the lower left symbol, and then the lower
-  right one, so that the answer doesn't depend on the edits that led there.
-- **Do a pair's occurrences have to be a linked list?** SPEC.md says that they're "linked together".
-  I take that to mean that they're found from the pair, without scanning the sequence. They lie side
-  by side in a block, which is far quicker to read, and only later ones are linked in front of it.
+None.
 
 ## Rules that must always hold
 1. A pair's count is what I'd get by counting it from left to right without overlaps, even in a
@@ -21,8 +12,18 @@ SPEC.md is silent on these. Each gives the answer that the package takes.
 4. No pair occurs more often than the one that I'm told is the commonest.
 5. Splitting a fusion gives me back the two symbols that went into it.
 6. A call that's refused changes nothing.
+7. The top pairs that I'm given are the true top pairs, in order, with their true counts.
+8. Asking for the top few pairs stays quick, whichever pairs I fuse or pass over. Its time depends
+   on how many I ask for, give or take a logarithm, and not on how many there are or once were.
 
 ## Other rules
+- The sequence names a fused symbol, and a pair always fuses into the same one. A caller can't make
+  two pairs fuse into one symbol, as some tokenizers do with `ab c` and `a bc`.
+- A barrier inside a fused symbol is refused, and the caller may split the symbol first.
+- A tie goes to the pair with the lower left symbol, and then the lower right one, whatever edits
+  led there.
+- A pair's occurrences needn't be a linked list, so long as they're found without scanning the
+  sequence.
 - A symbol keeps its number and its meaning after its last piece is split, so the alphabet never
   shrinks.
 - `fuse_at` may fuse any two neighbors, even in a run where they aren't one of the counted pairs.

@@ -59,20 +59,23 @@ include the caller's own work and data, and reading out all the pieces.
 
 | Job | Time | Memory |
 |-|-|-|
-| `compress` fuses the bytes until no pair repeats, with 428,000 rules. | 0.96 s | 257 MB |
-| `train` sets a barrier before each space and line end, and fuses 32,000 pairs. | 0.65 s | 266 MB |
-| `phrases` fuses 2.6 million words, and then makes a million scattered lookups and edits. | 0.81 s | 221 MB |
+| `compress` fuses the bytes until no pair repeats, with 411,000 rules. | 1.07 s | 248 MB |
+| `train` sets a barrier before each space and line end, and fuses 32,000 pairs. | 0.72 s | 281 MB |
+| `phrases` fuses 2.3 million words, and then makes a million scattered lookups and edits. | 0.79 s | 194 MB |
 
 `count` and `commonest` take constant time. A lookup or an edit at one spot takes logarithmic time
 (amortized), even in the middle of a long run. Now and then an edit also rebuilds a part of the
 index, which takes tens of milliseconds at that size.
+- `ranked(k)` takes O(k log k) time on every call, whatever edits came before, and however many
+  pairs there are or once were. The top two take under a microsecond, and the top 300 about ten.
 - `fuse_all` is fastest for a pair that has never been fused. Otherwise it makes one edit for each
   occurrence, as `split_all` always does. The first `split_all` also lists all the pieces.
 - `fuse_all` and `occurrences` also pass over the places that a pair has left since its list was
-  last rebuilt. Beyond the first few pairs, `ranked` passes over those whose counts have fallen.
+  last rebuilt.
 - `new` uses up to four cores for a long input, and no other call uses more than one.
 
 test/large_inputs.stet times random bytes and one long run too, and takes the size as an argument.
+test/top_pairs.stet times jobs that pass over the commonest pairs.
 
 ## What's proved
 These hold for calls that return. The proofs are checked for items of type Int.
@@ -89,6 +92,7 @@ The rest is only tested. The package is compared with a plain list of trees afte
 random edits, and with a version that has no index over whole jobs on real and generated input. That
 covers the counts, the occurrences and the ranking, which symbol each piece has, where a split
 falls, that `split_at` accepts every fused symbol, what `fuse_all` and `split_all` change, that
-`fuse_all` never crosses a barrier, and that no call panics. Refusing an input that's too long is
-proved. Running out of the 2^32 symbols isn't tested, and nor is a sequence that has over 2^31 of
-them.
+`fuse_all` never crosses a barrier, and that no call panics. What `ranked` costs is tested too, by
+timing it for 2 to 3,000 pairs throughout random jobs on long inputs. Refusing an input that's too
+long is proved. Running out of the 2^32 symbols isn't tested, and nor is a sequence that has over
+2^31 of them.
