@@ -81,8 +81,8 @@ test/top_pairs.stet times jobs that pass over the commonest pairs.
 These hold for calls that return. The proofs are checked for items of type Int.
 - The ranges of `pieces()` cover the input exactly and in order, and `piece_at` finds the one that
   has a position.
-- `fuse_at` refuses to cross a barrier, `add_barrier` refuses to put one inside a range, and only
-  `add_barrier` and `remove_barrier` change one.
+- No piece has a barrier inside it. `fuse_at` refuses to cross a barrier, `add_barrier` refuses to
+  put one inside a range, and only `add_barrier` and `remove_barrier` change one.
 - `fuse_at` joins just the two ranges that it's asked to.
 - If `split_at` succeeds, it returns the pair that the symbol stands for, in ranges that make up the
   old one.
@@ -91,8 +91,8 @@ These hold for calls that return. The proofs are checked for items of type Int.
 The rest is only tested. The package is compared with a plain list of trees after each of many
 random edits, and with a version that has no index over whole jobs on real and generated input. That
 covers the counts, the occurrences and the ranking, which symbol each piece has, where a split
-falls, that `split_at` accepts every fused symbol, what `fuse_all` and `split_all` change, that
-`fuse_all` never crosses a barrier, and that no call panics. What `ranked` costs is tested too, by
+falls, that `split_at` accepts every fused symbol, what `fuse_all` and `split_all` change, and
+that no call panics. What `ranked` costs is tested too, by
 timing it for 2 to 3,000 pairs throughout random jobs on long inputs. Refusing an input that's too
 long is proved. Running out of the 2^32 symbols isn't tested, and nor is a sequence that has over
 2^31 of them.

@@ -49,6 +49,7 @@ pub type Sequence<T: Key + Copy + Owned> {
   // Only `split_all` needs this, so it's made when that's first called.
   starts: PieceStarts? = none,
 }
+  claim @index.respects_barriers(@layout)
   claim every pub method { @input_size() == (old self).input_size() }
   // A fusion can't get past a barrier by moving it.
   claim every pub method except [add_barrier, remove_barrier] {
@@ -96,7 +97,7 @@ pub fn Sequence.pieces(self) -> List<Piece> {
   claim every piece in result { @has_range_of(piece) }
 
   // Nothing has fused across a barrier.
-  tested claim every piece in result {
+  claim every piece in result {
     every inside in piece.start + 1..piece.end { not @has_barrier(inside) }
   }
 
@@ -148,6 +149,8 @@ pub fn Sequence.ranked(self, limit: Size) -> List<PairCount> {
 
 // Returns where each occurrence that `count` counts starts, from left to right.
 pub fn Sequence.occurrences(self, pair: Pair) -> List<Size> {
+  claim every start in result { not @has_barrier(start + @grammar.width(pair.left)) }
+
   var starts = List<Size>(), taken_until = 0
   for seam in @index.seams(pair) {
     start = seam - @grammar.width(pair.left)
@@ -346,6 +349,8 @@ fn Sequence.prefetch_leaders(edit self) {
 
 // Puts a piece in place of the two that meet at a seam.
 fn Sequence.fuse(edit self, fused: Piece, seam: Size, is_new: Bool = false) {
+  proved require not @has_barrier(seam)
+
   @layout.join(seam)
   @index.fuse(fused.start, seam, fused.end, fused.symbol, is_new)
   @list_start(fused.symbol, fused.start)
@@ -354,7 +359,11 @@ fn Sequence.fuse(edit self, fused: Piece, seam: Size, is_new: Bool = false) {
 
 // Puts a piece's parts in its place, and returns them.
 fn Sequence.split(edit self, whole: Piece, parts: Pair) -> (Piece, Piece) {
+  proved require @has_range_of(whole)
+
   seam = whole.start + @grammar.left_width(whole.symbol)
+  if not whole.start < seam < whole.end { panic("a fused symbol is wider than its parts") }
+
   @layout.cut(seam)
   @index.split(whole.start, seam, whole.end, parts)
   @list_start(parts.left, whole.start)

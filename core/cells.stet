@@ -33,3 +33,7 @@ pub inline fn Cells.set_wall(edit self, boundary: Size, symbol: Symbol) {
   @values[boundary] = wall | u32(symbol)
   if u32(symbol) >= wall { @high_symbols.add(boundary) } else { @high_symbols.remove(boundary) }
 }
+
+pub spec fn is_seam(cells: [u32], boundary: Int) -> Bool {
+  0 <= boundary < cells.size and cells[boundary] < wall
+}

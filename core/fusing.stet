@@ -30,6 +30,12 @@ pub fn PairIndex.fuse_all(
   widths: Widths,
   edit layout: Layout,
 ) -> Size {
+  require id < wall
+  proved require @respects_barriers(layout)
+  claim @respects_barriers(layout)
+  claim layout.input_size == old layout.input_size
+  claim every at: Int { layout.has_barrier(at) == (old layout).has_barrier(at) }
+
   count = Int(@tallies[id].count)
   if not @tallies[id].seams.is_block() { @lists.prune(edit @tallies[id].seams, id, @cells.values) }
   whole_block = @tallies[id].seams
@@ -87,6 +93,18 @@ fn rewrite_cells(
   edit rights: Neighbors,
   new_id: fn(u32) -> u32,
 ) {
+  proved require id < wall <= label
+  proved require every at: Int {
+    if layout.has_barrier(at) { not is_seam(cells, at) }
+  }
+
+  claim every at: Int {
+    if is_seam(cells, at) { is_seam(old cells, at) }
+  }
+
+  claim layout.input_size == old layout.input_size
+  claim every at: Int { layout.has_barrier(at) == (old layout).has_barrier(at) }
+
   for seam in seams.first_items(lookahead) { prefetch_occurrence(seam, widths, cells, layout) }
 
   for at, seam in seams {

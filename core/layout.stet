@@ -14,6 +14,10 @@ pub type Layout {
   claim every boundary: Int {
     if @edges.holds(boundary) { boundary <= @input_size }
   }
+  // No range has a barrier inside it.
+  claim every boundary: Int {
+    if @barriers.has(boundary) { @edges.holds(boundary) }
+  }
 
 // Returns a layout in which each item has a range of its own.
 pub fn Layout.new(input_size: Size) -> Layout {
@@ -48,10 +52,11 @@ pub inline fn Layout.prefetch(self, boundary: Size) { @edges.prefetch(boundary) 
 
 pub fn Layout.has_barrier(self, boundary: Int) -> Bool { @barriers.has(boundary) }
 
-// Makes one range of the two that meet at a seam, which mustn't have a barrier. Looking for one
-// here would cost a cache miss for each fusion.
+// Makes one range of the two that meet at a seam. Callers prove that it has no barrier, since
+// looking for one here would cost a cache miss for each fusion.
 pub inline fn Layout.join(edit self, seam: Size) {
   require 0 < seam < @input_size
+  proved require not @has_barrier(seam)
 
   @edges.remove(seam)
 }

@@ -3,7 +3,7 @@
 part building, fusing, prefetching
 
 import parallel
-import ./cells { Cells, wall }
+import ./cells { Cells, is_seam, wall }
 import ./large_lists
 import ./layout { Layout }
 import ./neighbors { Neighbors }
@@ -63,7 +63,10 @@ pub fn PairIndex.count(self, pair: Pair) -> Size {
 
 // Returns every seam that's between this pair, from left to right, even where they overlap.
 pub fn PairIndex.seams(self, pair: Pair) -> List<u32> {
+  claim every seam in result { @has_pair_at(seam) }
+
   id = @find(pair) else return []
+  if id >= wall { panic("ids are below the walls") }
   @lists.current(@tallies[id].seams, id, @cells.values)
 }
 
@@ -77,6 +80,10 @@ pub fn PairIndex.top(self, limit: Size) -> List<Rank> {
 // Counts the pair that now meets at a wall. `width` only matters if its symbols are twins, and is
 // the number of items that each covers. `is_new` says that the pair has never occurred.
 pub fn PairIndex.link(edit self, seam: Size, pair: Pair, width: Size, is_new: Bool = false) {
+  claim every at: Int {
+    if @has_pair_at(at) { at == seam or (old self).has_pair_at(at) }
+  }
+
   if not is_new and not @logged_ids.ids.is_empty() { @empty_log() }
   id = (if is_new { none } else { @find_in_table(pair) }) else @add_tally(pair)
   @cells.values[seam] = id
@@ -90,6 +97,10 @@ pub fn PairIndex.link(edit self, seam: Size, pair: Pair, width: Size, is_new: Bo
 
 // Makes a wall of a boundary, and stops counting any pair that met there.
 pub inline fn PairIndex.unlink(edit self, seam: Size, width: fn() -> Size) {
+  claim every at: Int {
+    @has_pair_at(at) == (at != seam and (old self).has_pair_at(at))
+  }
+
   id = @cells.id(seam) else return
   pair = @tallies[id].pair
   @cells.set_wall(seam, pair.right)
@@ -106,6 +117,10 @@ pub inline fn PairIndex.unlink(edit self, seam: Size, width: fn() -> Size) {
 // Puts one symbol in place of the two that meet at a seam. `is_new` says that it has never been in
 // the sequence.
 pub fn PairIndex.fuse(edit self, start: Size, seam: Size, end: Size, fused: Symbol, is_new: Bool) {
+  claim every at: Int {
+    if @has_pair_at(at) { (old self).has_pair_at(at) }
+  }
+
   before = @pair_at(start).map(pair => Pair { left: pair.left, right: fused })
   after = @pair_at(end).map(pair => Pair { left: fused, right: pair.right })
   if not is_new { @prefetch_pairs([before, after]) }
@@ -120,6 +135,10 @@ pub fn PairIndex.fuse(edit self, start: Size, seam: Size, end: Size, fused: Symb
 
 // Puts a symbol's parts back in its place.
 pub fn PairIndex.split(edit self, start: Size, seam: Size, end: Size, parts: Pair) {
+  claim every at: Int {
+    if @has_pair_at(at) { at == seam or (old self).has_pair_at(at) }
+  }
+
   before = @pair_at(start).map(pair => Pair { left: pair.left, right: parts.left })
   after = @pair_at(end).map(pair => Pair { left: parts.right, right: pair.right })
   @prefetch_pairs([before, parts, after])
@@ -198,3 +217,12 @@ inline fn PairIndex.recount(edit self, id: u32, change: Int) {
 inline fn Tally.is_for(self, pair: Pair) -> Bool { @pair == pair and @count > 0 }
 
 inline fn Tally.rank(self, id: u32) -> Rank { rank_of(@pair, @count, id) }
+
+// Whether a pair is counted at this boundary.
+pub spec fn PairIndex.has_pair_at(self, boundary: Int) -> Bool { is_seam(@cells.values, boundary) }
+
+pub spec fn PairIndex.respects_barriers(self, layout: Layout) -> Bool {
+  every at: Int {
+    if layout.has_barrier(at) { not @has_pair_at(at) }
+  }
+}

@@ -142,6 +142,8 @@ pub inline fn SeamLists.add(edit self, edit list: SeamList, seam: u32) {
 
 // Returns a list's seams whose cells still hold its pair's id, from left to right.
 pub fn SeamLists.current(self, list: SeamList, id: u32, cells: [u32]) -> List<u32> {
+  claim every seam in result { seam < cells.size and cells[seam] == id }
+
   var seams = List<u32>(), rest = list
   while rest.size >= linked {
     seams.push(@links[rest.head].seam)
