@@ -52,7 +52,7 @@ pub fn Grammar.left_width(self, symbol: Symbol) -> Size { @rule(symbol).left_wid
 // be new and the numbers have run out.
 pub fn Grammar.fuse(edit self, pair: Pair) -> Symbol? {
   // The newest symbol can't be a part of any other.
-  if Int(max(pair.left, pair.right)) < @size() - 1 {
+  if pair.newer() < @size() - 1 {
     known = @rule_numbers.find(pair, number => @rules[number].pair == pair)
     if known is some(number) { return Symbol(@items.size + number) }
   }

@@ -12,17 +12,34 @@ pub type PairLog {
   ends: List<u32> = [],
   tags: List<u8> = [],
   pub readonly ids: List<u32> = [],
+  pub readonly pairs: ProofOnly<List<Pair>> = proof_only([]),
+}
+  claim @tags.size == @ids.size and @pairs.size == @ids.size and @finished() <= @ids.size
+  claim every at, pair in @pairs { @tags[at] == tag_of(pair) }
+  claim every at in 0..@finished() { is_among(at, @ends, @pairs[at].newer() - @first_symbol) }
+
+pub fn PairLog.new() -> PairLog {
+  claim result.ids.is_empty() and result.next_symbol() == 0 and result.finished() == 0
+
+  PairLog {}
 }
 
-pub fn PairLog.new() -> PairLog { PairLog {} }
-
 pub inline fn PairLog.add(edit self, pair: Pair, id: u32) {
+  claim @ids == old @ids + [id] and @pairs == old @pairs + [pair]
+  claim @finished() == (old self).finished() and @next_symbol() == (old self).next_symbol()
+
   @tags.push(tag_of(pair))
   @ids.push(id)
+  @pairs = proof_only(@pairs + [pair])
 }
 
 // Records that the pairs since the last call were made by this symbol, which is the newest.
 pub inline fn PairLog.finish(edit self, symbol: Symbol) {
+  proved require Int(symbol) >= @next_symbol()
+  proved require every at in @finished()..@ids.size { @pairs[at].newer() == Int(symbol) }
+  claim @ids == old @ids and @pairs == old @pairs
+  claim @finished() == @ids.size and @next_symbol() == Int(symbol) + 1
+
   if @ends.is_empty() { @first_symbol = Int(symbol) }
   @ends.grow_to(Int(symbol) - @first_symbol, @ends.last() else 0)
   @ends.push(u32(@ids.size))
@@ -30,10 +47,19 @@ pub inline fn PairLog.finish(edit self, symbol: Symbol) {
 
 // Returns an id that was added with this pair, and that `has_pair` accepts.
 pub inline fn PairLog.find(self, pair: Pair, has_pair: fn(u32) -> Bool) -> u32? {
-  number = Int(max(pair.left, pair.right)) - @first_symbol
+  claim if result is some(id) { has_pair(id) }
+  claim every at in 0..@finished() {
+    if @pairs[at] == pair and has_pair(@ids[at]) { result is not none }
+  }
+
+  number = pair.newer() - @first_symbol
   end = try @ends.get(number)
   var at = Int(@ends.get(number - 1) else 0)
   while @tags[at..end].find(tag_of(pair)) is some(offset) {
+    invariant every earlier in 0..min(at, @finished()) {
+      not (@pairs[earlier] == pair and has_pair(@ids[earlier]))
+    }
+
     at += offset + 1
     if has_pair(@ids[at - 1]) { return @ids[at - 1] }
   }
@@ -42,3 +68,14 @@ pub inline fn PairLog.find(self, pair: Pair, has_pair: fn(u32) -> Bool) -> u32? 
 }
 
 fn tag_of(pair: Pair) -> u8 { u8((pair.bits() *% 0x9e37_79b9_7f4a_7c15) >> 56) }
+
+// The number of entries whose symbol is known, which are the ones that `find` sees.
+pub spec fn PairLog.finished(self) -> Int { @ends.last() else 0 }
+
+// The least symbol that may be finished next.
+pub spec fn PairLog.next_symbol(self) -> Int { @first_symbol + @ends.size }
+
+// Whether an entry is one of those for the symbol that has this place in `ends`.
+spec fn is_among(at: Int, ends: [u32], number: Int) -> Bool {
+  0 <= number < ends.size and at < ends[number] and (number == 0 or ends[number - 1] <= at)
+}

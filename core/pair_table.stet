@@ -23,10 +23,30 @@ pub type PairTable {
   queued_pairs: [Pair; queue_size] = [Pair { left: 0, right: 0 }; queue_size],
   queued_ids: [u32; queue_size] = [0; queue_size],
   added: Size = 0,
+  latest: ProofOnly<SpecMap<Pair, Entry>> = proof_only(SpecMap<Pair, Entry>()),
 }
+  claim @buckets.size > 0
+  // Each pair's latest entry is still queued, or else it has been stored.
+  claim every pair, entry in @latest {
+    entry.number < @added
+      and if entry.number >= @added - queue_size {
+        @queued_pairs[entry.number % queue_size] == pair
+          and @queued_ids[entry.number % queue_size] == entry.id
+      } else {
+        is_stored(@buckets, @overflow, pair, entry.id)
+      }
+  }
+  claim every number in max(@added - queue_size, 0)..@added {
+    @latest.get(@queued_pairs[number % queue_size]) is some(entry) and entry.number >= number
+  }
+
+// An entry's number says how many were added before it.
+type Entry { id: u32, number: Size }
 
 // Returns a table that's full after about this many entries.
 pub fn PairTable.new(capacity: Size) -> PairTable {
+  claim every pair: Pair { result.id_of(pair) is none }
+
   empty = Bucket { tags: [0; bucket_capacity], size: 0, ids: [0; bucket_capacity] }
   PairTable { buckets: large_lists.filled(capacity / max_load + 1, empty) }
 }
@@ -36,13 +56,20 @@ pub fn PairTable.is_full(self) -> Bool { @added > @buckets.size * max_load + que
 
 // Returns an id that was added with this pair, and that `has_pair` accepts.
 pub inline fn PairTable.find(self, pair: Pair, has_pair: fn(u32) -> Bool) -> u32? {
+  claim if result is some(id) { has_pair(id) }
+  claim if @id_of(pair) is some(id) and has_pair(id) { result is not none }
+
   hash = hash_of(pair)
-  bucket = @buckets[@home(hash)]
+  bucket = @buckets[home(hash, @buckets.size)]
   var matches = bucket.matches(hash)
   while matches != 0 {
+    invariant every slot in 0..bucket_capacity {
+      if bucket.tags[slot] == tag_of(hash) and has_pair(bucket.ids[slot]) { has_bit(matches, slot) }
+    }
+
     id = bucket.ids[matches.trailing_zeros()]
     if has_pair(id) { return id }
-    matches &= matches - 1
+    matches = without_lowest_bit(matches)
   }
 
   for slot in 0..min(@added, queue_size) {
@@ -58,36 +85,66 @@ pub inline fn PairTable.find(self, pair: Pair, has_pair: fn(u32) -> Bool) -> u32
 
 // Adds an entry. Any id that the pair had before has to be out of use.
 pub inline fn PairTable.add(edit self, pair: Pair, id: u32) {
+  claim @id_of(pair) == id
+  claim every other: Pair { other == pair or @id_of(other) == (old self).id_of(other) }
+
   @prefetch(pair)
   slot = @added % queue_size
-  if @added >= queue_size { @store(@queued_pairs[slot], @queued_ids[slot]) }
+  if @added >= queue_size {
+    store(edit @buckets, edit @overflow, @queued_pairs[slot], @queued_ids[slot])
+  }
+
   @queued_pairs[slot] = pair
   @queued_ids[slot] = id
+  @latest = proof_only(@latest.with_entry(pair, Entry { id, number: @added }))
   @added += 1
 }
 
-pub fn PairTable.prefetch(self, pair: Pair) { @buckets.prefetch(@home(hash_of(pair))) }
+pub fn PairTable.prefetch(self, pair: Pair) {
+  @buckets.prefetch(home(hash_of(pair), @buckets.size))
+}
 
 // Returns the id that a pair most likely has, if it has one.
 pub inline fn PairTable.guess(self, pair: Pair) -> u32 {
   hash = hash_of(pair)
-  bucket = @buckets[@home(hash)]
+  bucket = @buckets[home(hash, @buckets.size)]
   bucket.ids[(bucket.matches(hash) | 1).bit_width() - 1]
 }
 
 // Returns a bit for each slot that has a hash's tag.
 inline fn Bucket.matches(self, hash: u64) -> u32 {
+  claim every slot in 0..bucket_capacity { has_bit(result, slot) == (@tags[slot] == tag_of(hash)) }
+
   var matches: u32 = 0
   for slot in 0..bucket_capacity { matches |= u32(@tags[slot] == tag_of(hash)) << slot }
 
   matches
 }
 
-inline fn PairTable.store(edit self, pair: Pair, id: u32) {
+inline fn without_lowest_bit(word: u32) -> u32 {
+  require word != 0
+  claim every bit in 0..32 {
+    has_bit(result, bit) == (has_bit(word, bit) and bit != word.trailing_zeros())
+  }
+
+  word & (word - 1)
+}
+
+inline fn store(edit buckets: List<Bucket>, edit overflow: Map<Pair, u32>, pair: Pair, id: u32) {
+  claim buckets.size == old buckets.size
+  claim is_stored(buckets, overflow, pair, id)
+  claim every other: Pair {
+    every other_id: u32 {
+      if other != pair and is_stored(old buckets, old overflow, other, other_id) {
+        is_stored(buckets, overflow, other, other_id)
+      }
+    }
+  }
+
   hash = hash_of(pair)
-  edit bucket = @buckets[@home(hash)]
+  edit bucket = buckets[home(hash, buckets.size)]
   if bucket.size >= bucket_capacity {
-    @overflow[pair] = id
+    overflow[pair] = id
     return
   }
 
@@ -96,7 +153,7 @@ inline fn PairTable.store(edit self, pair: Pair, id: u32) {
   bucket.size += 1
 }
 
-fn PairTable.home(self, hash: u64) -> Int { Int(hash.mul_high(u64(@buckets.size))) }
+fn home(hash: u64, bucket_count: Size) -> Int { Int(hash.mul_high(u64(bucket_count))) }
 
 fn hash_of(pair: Pair) -> u64 {
   mixed = pair.bits() *% 0x9e37_79b9_7f4a_7c15
@@ -105,3 +162,16 @@ fn hash_of(pair: Pair) -> u64 {
 
 // It's never 0, which is the tag of an empty slot.
 fn tag_of(hash: u64) -> u16 { u16.wrap(hash >> 16) | 1 }
+
+// Returns the latest id that was added with a pair.
+pub spec fn PairTable.id_of(self, pair: Pair) -> u32? { @latest.get(pair)?.id }
+
+spec fn is_stored(buckets: [Bucket], overflow: Map<Pair, u32>, pair: Pair, id: u32) -> Bool {
+  opaque
+  hash = hash_of(pair)
+  if buckets.size > 1 << 48 { return false }
+  bucket = buckets.get(home(hash, buckets.size)) else return false
+  (bucket.size >= bucket_capacity and overflow.get(pair) == id) or any slot in 0..bucket_capacity {
+    slot < bucket.size and bucket.tags[slot] == tag_of(hash) and bucket.ids[slot] == id
+  }
+}

@@ -8,5 +8,8 @@ pub data Pair { left: Symbol, right: Symbol }
 
 internal fn Pair.is_twins(self) -> Bool { @left == @right }
 
+// Returns the number of whichever symbol was made later.
+internal fn Pair.newer(self) -> Int { Int(max(@left, @right)) }
+
 // Returns both symbols as one number.
 internal fn Pair.bits(self) -> u64 { u64(@left) | (u64(@right) << 32) }
