@@ -10,6 +10,9 @@ pub type Rank = i128
 pub const least_rank: Rank = 1 << 96
 
 pub inline fn rank_of(pair: Pair, count: u32, id: u32) -> Rank {
+  claim id_of(result) == id and pair_of(result) == pair and count_of(result) == count
+  claim if count < 1 << 31 { result == rank_value(pair, count, id) }
+
   high = (u64(count) << 32) | u64(~u32(pair.left))
   low = (u64(~u32(pair.right)) << 32) | u64(id)
   (i128(high) <<% 64) | i128(low)
@@ -28,3 +31,20 @@ pub inline fn pair_of(rank: Rank) -> Pair {
 pub fn pair_count_of(rank: Rank) -> PairCount {
   PairCount { pair: pair_of(rank), count: count_of(rank) }
 }
+
+// What a rank comes to, if its count is below 2^31.
+pub spec fn rank_value(pair: Pair, count: u32, id: u32) -> Int {
+  (count << 96)
+    + ((0xffff_ffff - Int(pair.left)) << 64)
+    + ((0xffff_ffff - Int(pair.right)) << 32)
+    + id
+}
+
+// Whether each rank is greater than all those after it.
+pub spec fn is_falling(ranks: [Rank]) -> Bool {
+  every j in 0..ranks.size {
+    every i in 0..j { ranks[i] > ranks[j] }
+  }
+}
+
+pub spec fn has_distinct_ids(ranks: [Rank]) -> Bool { ranks.all_distinct(rank => id_of(rank)) }
