@@ -1,0 +1,289 @@
+// Says what a pair's count should be, given the cells, and how that changes with them. It's all for
+// proofs, and none of it runs.
+//
+// A pair's `step` is how far apart two of its seams are when their occurrences overlap. That's the
+// width of its symbol if it's a pair of twins, and 0 for any other pair, which can't overlap
+// itself.
+
+pub spec fn holds(cells: [u32], at: Int, id: u32) -> Bool {
+  0 <= at < cells.size and cells[at] == id
+}
+
+// The number of symbols in the run that ends at a boundary.
+pub spec fn run_before(cells: [u32], id: u32, step: Int, end: Int) -> Int {
+  decreases max(end, 0)
+  claim result >= 1
+
+  if step > 0 and holds(cells, end - step, id) {
+    run_before(cells, id, step, end - step) + 1
+  } else {
+    1
+  }
+}
+
+// The number of symbols in the run that starts at a boundary.
+pub spec fn run_after(cells: [u32], id: u32, step: Int, start: Int) -> Int {
+  decreases max(cells.size - start, 0)
+  claim result >= 1
+
+  if step > 0 and holds(cells, start + step, id) {
+    run_after(cells, id, step, start + step) + 1
+  } else {
+    1
+  }
+}
+
+// Every other seam of a run is counted, starting with the first.
+pub spec fn is_counted(cells: [u32], id: u32, step: Int, at: Int) -> Bool {
+  holds(cells, at, id) and run_before(cells, id, step, at) % 2 == 1
+}
+
+// The seams below `end` that are counted, from left to right.
+pub spec fn counted(cells: [u32], id: u32, step: Int, end: Int) -> [Int] {
+  claim result.size <= max(end - Int(not holds(cells, 0, id)), 0)
+  claim every at in result { at < end and is_counted(cells, id, step, at) }
+
+  if end <= 0 { return [] }
+  earlier = counted(cells, id, step, end - 1)
+  if is_counted(cells, id, step, end - 1) { earlier + [end - 1] } else { earlier }
+}
+
+pub spec fn true_count(cells: [u32], id: u32, step: Int) -> Int {
+  counted(cells, id, step, cells.size).size
+}
+
+// Whether two lists of cells have an id in the same places.
+pub spec fn agree_on(id: u32, a: [u32], b: [u32]) -> Bool {
+  a.size == b.size and every at in 0..a.size { (a[at] == id) == (b[at] == id) }
+}
+
+// Whether the second list of cells has an id wherever the first does, and at just one more seam.
+pub spec fn adds_seam(seam: Int, id: u32, a: [u32], b: [u32]) -> Bool {
+  a.size == b.size
+    and not holds(a, seam, id)
+    and holds(b, seam, id)
+    and every at in 0..a.size { at == seam or (a[at] == id) == (b[at] == id) }
+}
+
+pub spec fn is_rising(seams: [u32]) -> Bool {
+  every j in 0..seams.size {
+    every i in 0..j { seams[i] < seams[j] }
+  }
+}
+
+// Whether these are all the seams whose cells hold an id, from left to right.
+pub spec fn are_seams_of(seams: [u32], id: u32, cells: [u32]) -> Bool {
+  is_rising(seams)
+    and (every seam in seams { holds(cells, seam, id) })
+    and every at in 0..cells.size {
+      if cells[at] == id {
+        any seam in seams { seam == at }
+      }
+    }
+}
+
+// Whether any two of an id's seams are a step apart, or else at least `span`.
+pub spec fn are_spaced(cells: [u32], id: u32, step: Int, span: Int) -> Bool {
+  0 <= step <= span and every j in 0..cells.size {
+    every i in 0..j {
+      if cells[i] == id and cells[j] == id { j == i + step or j >= i + span }
+    }
+  }
+}
+
+// Takes seams from left to right, and leaves out each that overlaps the last one that it took.
+pub spec fn without_overlaps(seams: [u32], span: Int) -> [Int] {
+  claim every kept in result {
+    any seam in seams { seam == kept }
+  }
+
+  last = seams.last() else return []
+  kept = without_overlaps(seams[..seams.size - 1], span)
+  if kept.last() is some(previous) and last < previous + span { kept } else { kept + [Int(last)] }
+}
+
+pub proof fn count_is_kept(a: [u32], b: [u32], id: u32, step: Int) {
+  require agree_on(id, a, b)
+  claim true_count(a, id, step) == true_count(b, id, step)
+
+  same_counted(a, b, id, step, a.size)
+}
+
+pub proof fn same_counted(a: [u32], b: [u32], id: u32, step: Int, end: Int) {
+  require every at in 0..end { holds(a, at, id) == holds(b, at, id) }
+  claim counted(a, id, step, end) == counted(b, id, step, end)
+
+  if end > 0 {
+    same_counted(a, b, id, step, end - 1)
+    same_run_before(a, b, id, step, end - 1)
+  }
+}
+
+pub proof fn same_run_before(a: [u32], b: [u32], id: u32, step: Int, end: Int) {
+  require every at in 0..end { holds(a, at, id) == holds(b, at, id) }
+  decreases max(end, 0)
+  claim run_before(a, id, step, end) == run_before(b, id, step, end)
+
+  if step > 0 and holds(a, end - step, id) { same_run_before(a, b, id, step, end - step) }
+}
+
+pub proof fn same_run_after(a: [u32], b: [u32], id: u32, step: Int, start: Int) {
+  require a.size == b.size, every at in start + 1..a.size { holds(a, at, id) == holds(b, at, id) }
+  decreases max(a.size - start, 0)
+  claim run_after(a, id, step, start) == run_after(b, id, step, start)
+
+  if step > 0 and holds(a, start + step, id) { same_run_after(a, b, id, step, start + step) }
+}
+
+// A pair's count is only 0 if no cell has its id.
+pub proof fn seams_are_counted(cells: [u32], id: u32, step: Int) {
+  claim (true_count(cells, id, step) > 0) == cells.has(id)
+
+  if cells.find(id) is some(first) {
+    prove is_counted(cells, id, step, first)
+    prove every end in first + 1..cells.size + 1 { counted(cells, id, step, end).size > 0 }
+  } else {
+    nothing_between(cells, id, step, 0, cells.size)
+  }
+}
+
+pub proof fn nothing_between(cells: [u32], id: u32, step: Int, from: Int, to: Int) {
+  require from <= to, every at in from..to { not holds(cells, at, id) }
+  decreases to - from
+  claim counted(cells, id, step, to) == counted(cells, id, step, from)
+
+  if from < to { nothing_between(cells, id, step, from, to - 1) }
+}
+
+// A new seam joins two runs, which gain a pair if each had a symbol left over.
+pub proof fn joining_runs(apart: [u32], joined: [u32], id: u32, step: Int, seam: Int) {
+  require adds_seam(seam, id, apart, joined)
+  decreases apart.size - seam
+  claim true_count(joined, id, step)
+    == true_count(apart, id, step) + Int(
+      run_before(apart, id, step, seam) % 2 == 1 and run_after(apart, id, step, seam) % 2 == 1
+    )
+  claim run_before(joined, id, step, seam) == run_before(apart, id, step, seam)
+  claim run_after(joined, id, step, seam) == run_after(apart, id, step, seam)
+
+  same_run_before(apart, joined, id, step, seam)
+  same_run_after(apart, joined, id, step, seam)
+  next = seam + step
+  if step > 0 and holds(apart, next, id) {
+    // Take away the next seam, add this one, and then put that back.
+    other = id +% 1
+    neither = apart.with_item_at(next, other)
+    first_only = joined.with_item_at(next, other)
+    joining_runs(neither, apart, id, step, next)
+    joining_runs(first_only, joined, id, step, next)
+    lengthening_a_run(neither, first_only, id, step, seam, apart.size)
+    same_run_before(neither, apart, id, step, seam)
+    prove run_before(apart, id, step, next) == 1
+    prove run_before(joined, id, step, next) == run_before(apart, id, step, seam) + 1
+    same_run_after(apart, joined, id, step, next)
+  } else {
+    lengthening_a_run(apart, joined, id, step, seam, apart.size)
+  }
+}
+
+proof fn lengthening_a_run(a: [u32], b: [u32], id: u32, step: Int, seam: Int, end: Int) {
+  require adds_seam(seam, id, a, b), step <= 0 or not holds(a, seam + step, id)
+  claim counted(b, id, step, end).size
+    == counted(a, id, step, end).size + Int(seam < end and run_before(a, id, step, seam) % 2 == 1)
+
+  if end > 0 {
+    lengthening_a_run(a, b, id, step, seam, end - 1)
+    if holds(b, end - 1, id) { only_ends_differ(a, b, id, step, end - 1) }
+  }
+}
+
+// If one list only adds seams to another at the ends of runs, the runs before each seam are the
+// same.
+pub proof fn only_ends_differ(a: [u32], b: [u32], id: u32, step: Int, seam: Int) {
+  require a.size == b.size, holds(b, seam, id)
+  require every at in 0..a.size {
+    if holds(a, at, id) {
+      holds(b, at, id)
+    } else {
+      step <= 0 or not (holds(b, at, id) and holds(b, at + step, id))
+    }
+  }
+
+  claim run_before(a, id, step, seam) == run_before(b, id, step, seam)
+
+  if step > 0 and holds(b, seam - step, id) { only_ends_differ(a, b, id, step, seam - step) }
+}
+
+// The same, for seams that are added at the starts of runs.
+pub proof fn only_starts_differ(a: [u32], b: [u32], id: u32, step: Int, seam: Int) {
+  require a.size == b.size, holds(b, seam, id), step > 0
+  require every at in 0..a.size {
+    if holds(a, at, id) {
+      holds(b, at, id)
+    } else {
+      not (holds(b, at, id) and holds(b, at - step, id))
+    }
+  }
+
+  decreases a.size - seam
+  claim run_after(a, id, step, seam) == run_after(b, id, step, seam)
+
+  if holds(b, seam + step, id) { only_starts_differ(a, b, id, step, seam + step) }
+}
+
+// Leaving out the overlaps from all of a pair's seams gives the ones that are counted.
+pub proof fn overlaps_are_left_out(seams: [u32], cells: [u32], id: u32, step: Int, span: Int) {
+  require are_seams_of(seams, id, cells), are_spaced(cells, id, step, span)
+  require step < span <= 2 * step or step == 0
+  claim without_overlaps(seams, span) == counted(cells, id, step, cells.size)
+
+  first_overlaps_are_left_out(seams, cells, id, step, span, seams.size)
+}
+
+proof fn first_overlaps_are_left_out(
+  seams: [u32],
+  cells: [u32],
+  id: u32,
+  step: Int,
+  span: Int,
+  taken: Int,
+) {
+  require are_seams_of(seams, id, cells),
+    are_spaced(cells, id, step, span),
+    0 <= taken <= seams.size
+  require step < span <= 2 * step or step == 0
+
+  spec end = if taken < seams.size { Int(seams[taken]) } else { cells.size }
+  claim without_overlaps(seams[..taken], span) == counted(cells, id, step, end)
+
+  if taken == 0 {
+    nothing_between(cells, id, step, 0, end)
+  } else {
+    seam = Int(seams[taken - 1])
+    first_overlaps_are_left_out(seams, cells, id, step, span, taken - 1)
+    nothing_between(cells, id, step, seam + 1, end)
+    last_counted(cells, id, step, seam)
+    prove seams[..taken][..taken - 1] == seams[..taken - 1]
+    prove is_counted(cells, id, step, seam)
+      == not (counted(cells, id, step, seam).last() is some(previous) and seam < previous + span)
+  }
+}
+
+proof fn last_counted(cells: [u32], id: u32, step: Int, end: Int) {
+  claim every at in 0..end {
+    if is_counted(cells, id, step, at) {
+      counted(cells, id, step, end).last() is some(last) and last >= at
+    }
+  }
+
+  if end > 0 { last_counted(cells, id, step, end - 1) }
+}
+
+// Without a step, each seam is counted.
+pub proof fn each_seam_is_counted(seams: [u32], cells: [u32], id: u32) {
+  require are_seams_of(seams, id, cells)
+  claim true_count(cells, id, 0) == seams.size
+
+  overlaps_are_left_out(seams, cells, id, 0, 0)
+  prove every taken in 0..seams.size + 1 { without_overlaps(seams[..taken], 0).size == taken }
+}
