@@ -188,9 +188,10 @@ fn PairIndex.shorten_runs(edit self, twins: u32, seams: SeamList, side: Side, wi
   // If the twins are the pair that was fused, they have no count left.
   has_count = @tallies[twins].count > 0
   var lost = 0
-  @lists.each(seams, seam => {
+  for index in 0..seams.size {
+    seam = @lists.seam_at(seams, index)
     @runs.mark(seam)
-    if not has_count { return }
+    if not has_count { continue }
 
     length = match side {
       :left => @runs.length_before(seam, widths.left, twins, @cells.values)
@@ -198,7 +199,7 @@ fn PairIndex.shorten_runs(edit self, twins: u32, seams: SeamList, side: Side, wi
     }
 
     lost += length % 2
-  })
+  }
 
   if has_count { @recount(twins, -lost) }
 }

@@ -89,8 +89,7 @@ inline fn Neighbors.write_blocks(edit self, edit lists: SeamLists) {
 
   for move in @moves {
     edit next = @slots[move.slot].next
-    lists.blocks.prefetch(Int(next) + 16)
-    lists.blocks[next] = move.seam
+    lists.write(next, move.seam)
     next += 1
   }
 }

@@ -3,35 +3,45 @@
 //
 // A seam stays in its list when its pair has left it, and may be added again. Its cell says whether
 // it's still the pair's.
+import ./counting { are_seams_of, holds, is_rising }
+import ./gaps { Gaps, least_gap }
 
 // `size` has the bit `linked` if `head` is the index of a link. Otherwise `head` is where the block
 // starts, or is the seam itself if there's only one.
-pub type SeamList { head: u32 = 0, size: u32 = 0 }
+pub type SeamList { pub readonly head: u32 = 0, pub readonly size: u32 = 0 }
 
 const linked: u32 = 1 << 31
 
-type Link { seam: u32, rest: SeamList }
+type Link { seam: u32, rest: SeamList, chain: ProofOnly<Chain> }
 
-// A part of `blocks` that no list uses.
-type Gap { start: u32, size: u32 }
-
-// Smaller gaps aren't worth keeping track of.
-const least_gap = 64
+// What following a list's links leads to: their seams, and then a list that has no links.
+spec data Chain { seams: [u32], base: SeamList }
 
 // This leaves room below 2^32 for the lists that one edit prunes.
 const max_blocks_size = 3 << 30
 
 pub type SeamLists {
-  pub blocks: List<u32> = [],
+  pub readonly blocks: List<u32> = [],
   links: List<Link> = [],
-  // The gaps, by the number of bits in their sizes.
-  gaps: List<List<Gap>> = [],
+  gaps: Gaps = Gaps.new(),
 }
+  claim every at: Int {
+    if @gaps.has(at) { at < @blocks.size }
+  }
+  claim every link in @links {
+    link.rest.starts_in(@links)
+      and link.chain == link.rest.chain(@links).after(link.seam)
+      and link.chain.base.size < linked
+  }
 
 pub fn SeamList.empty() -> SeamList { SeamList {} }
 
 // Returns a list with no links.
-pub fn SeamList.of(head: u32, size: u32) -> SeamList { SeamList { head, size } }
+pub fn SeamList.of(head: u32, size: u32) -> SeamList {
+  require size < linked
+
+  SeamList { head, size }
+}
 
 // Returns true if the list has several seams, and they're all in its block.
 pub fn SeamList.is_block(self) -> Bool { 1 < @size < linked }
@@ -45,11 +55,15 @@ pub fn SeamList.is_bloated(self, count: u32) -> Bool {
   Int(@length()) >= min(8 * Int(count) + 64, Int(linked) - 1)
 }
 
-pub fn SeamLists.new(take blocks: List<u32>) -> SeamLists { SeamLists { blocks } }
+pub fn SeamLists.new(take blocks: List<u32>) -> SeamLists {
+  claim result.blocks == blocks and every at in 0..blocks.size { result.is_used(at) }
+
+  SeamLists { blocks }
+}
 
 // Returns the list of the seams that have been written to this part of `blocks`.
 pub fn SeamLists.block(self, start: u32, size: u32) -> SeamList {
-  SeamList { head: if size == 1 { @blocks[start] } else { start }, size }
+  SeamList.of(if size == 1 { @blocks[start] } else { start }, size)
 }
 
 // Returns the seams of a list that's just a block.
@@ -71,57 +85,75 @@ pub fn SeamLists.has_room_for(self, size: Size) -> Bool { @blocks.size + size <=
 
 // Returns the start of some unused room in `blocks`.
 pub inline fn SeamLists.allocate(edit self, size: u32) -> u32 {
-  if size >= least_gap and @take_gap(size) is some(start) { return start }
+  claim @extends(old self)
+  claim every at in result..result + size { @is_used(at) and not (old self).is_used(at) }
+
+  if size >= least_gap and @gaps.take_room(size) is some(start) { return start }
 
   @blocks.grow_by(size, 0)
   u32(@blocks.size - size)
 }
 
+// Writes a seam to some room that has been allocated, which is filled from its start up.
+pub inline fn SeamLists.write(edit self, at: u32, seam: u32) {
+  @blocks.prefetch(Int(at) + 16)
+  @blocks[at] = seam
+}
+
 // Frees the block of a list that has no links.
 pub inline fn SeamLists.release(edit self, list: SeamList) {
-  if list.size >= least_gap { @add_gap(Gap { start: list.head, size: list.size }) }
-}
-
-fn SeamLists.add_gap(edit self, gap: Gap) {
-  @gaps.grow_to(gap.size.bit_width() + 1, [])
-  @gaps[gap.size.bit_width()].push(gap)
-}
-
-fn SeamLists.take_gap(edit self, size: u32) -> u32? {
-  for bits in size.bit_width()..@gaps.size {
-    gap = @gaps[bits].last() else continue
-    if gap.size < size { continue }
-
-    @gaps[bits].pop()
-    @release(SeamList { head: gap.start + size, size: gap.size - size })
-    return gap.start
+  require list.is_block()
+  proved require @has_block_of(list)
+  claim every other: SeamList {
+    if (old self).base(other).is_apart_from(list) { @keeps(old self, other) }
   }
 
-  none
+  @gaps.add(list.head, list.size)
 }
 
-// Visits the seams of a list that has no links.
-pub inline fn SeamLists.each(self, list: SeamList, visit: fn(u32)) {
-  if list.size == 1 { return visit(list.head) }
+// Returns a seam of a list that has no links.
+pub inline fn SeamLists.seam_at(self, list: SeamList, index: Size) -> u32 {
+  require index < list.size < linked
+  claim @seams(list).get(index) == result or not @is_sound(list)
 
-  for seam in @seams_in_block(list) { visit(seam) }
+  if list.size == 1 { list.head } else { @blocks[list.head + index] }
 }
 
-// Keeps the seams of a block that pass a test, of which there have to be several. `prefetch` gets
-// each seam some time before the test does.
+// Keeps the seams of a block that pass a test. `prefetch` gets each seam some time before the test
+// does.
 pub inline fn SeamLists.retain(
   edit self,
   edit list: SeamList,
   prefetch: fn(u32),
   test: fn(u32) -> Bool,
 ) {
-  list.size = u32(move_to_front(edit @blocks[list.head..list.head + list.size], prefetch, test))
+  require list.is_block()
+  proved require @is_sound(list)
+  claim @is_sound(list)
+    and @base(list) == list
+    and list.is_within(old list)
+    and @has_block_of(old list)
+  claim every seam in (old self).seams(old list) {
+    if test(seam) { @seams(list).has(seam) }
+  }
+
+  claim every other: SeamList {
+    if (old self).base(other).is_apart_from(old list) { @keeps(old self, other) }
+  }
+
+  kept = move_to_front(edit @blocks[list.head..list.head + list.size], prefetch, test)
+  list = @block(list.head, u32(kept))
 }
 
 // Returns how many seams passed. It has no branch on the test, whose answers are hard to predict.
 inline fn move_to_front(edit seams: [u32], prefetch: fn(u32), test: fn(u32) -> Bool) -> Size {
+  claim result <= seams.size and are_kept(seams[..result], old seams, test)
+
   var kept: Size = 0
   for at in 0..seams.size {
+    invariant kept <= at and seams[at..] == (old seams)[at..]
+    invariant are_kept(seams[..kept], (old seams)[..at], test)
+
     if seams.get(at + 48) is some(later) { prefetch(later) }
     seam = seams[at]
     seams[kept] = seam
@@ -132,20 +164,28 @@ inline fn move_to_front(edit seams: [u32], prefetch: fn(u32), test: fn(u32) -> B
 }
 
 pub inline fn SeamLists.add(edit self, edit list: SeamList, seam: u32) {
+  proved require @is_sound(list)
+  claim @is_sound(list) and @seams(list) == [seam] + (old self).seams(old list)
+  claim @base(list).is_within((old self).base(old list)) and @extends(old self)
+
   if list.size == 0 {
     list = SeamList.of(seam, 1)
   } else {
-    @links.push(Link { seam, rest: list })
+    @links.push(Link { seam, rest: list, chain: proof_only(list.chain(@links).after(seam)) })
     list = SeamList { head: u32(@links.size - 1), size: (list.length() + 1) | linked }
   }
 }
 
 // Returns a list's seams whose cells still hold its pair's id, from left to right.
 pub fn SeamLists.current(self, list: SeamList, id: u32, cells: [u32]) -> List<u32> {
-  claim every seam in result { seam < cells.size and cells[seam] == id }
+  proved require @is_sound(list) and @lists_all(list, id, cells)
+  claim are_seams_of(result, id, cells)
 
   var seams = List<u32>(), rest = list
   while rest.size >= linked {
+    invariant rest.starts_in(@links) and @base(rest) == @base(list)
+    invariant seams + rest.chain(@links).seams == list.chain(@links).seams
+
     seams.push(@links[rest.head].seam)
     rest = @links[rest.head].rest
   }
@@ -156,21 +196,157 @@ pub fn SeamLists.current(self, list: SeamList, id: u32, cells: [u32]) -> List<u3
     seams.extend(@blocks[rest.head..rest.head + rest.size])
   }
 
-  seams.truncate(
-    move_to_front(edit seams, later => cells.prefetch(later), seam => cells[seam] == id)
-  )
-  if list.size >= linked {
-    seams.sort_by_int(seam => seam)
-    seams.dedup()
-  }
+  prove seams == @seams(list)
+  keep_current(edit seams, id, cells)
+  if list.size >= linked { sort_distinct(edit seams) }
 
   seams
 }
 
+inline fn keep_current(edit seams: List<u32>, id: u32, cells: [u32]) {
+  claim every seam in seams { holds(cells, seam, id) }
+  claim every seam in old seams {
+    if holds(cells, seam, id) { seams.has(seam) }
+  }
+
+  claim is_rising(seams) or not is_rising(old seams)
+
+  seams.truncate(
+    move_to_front(edit seams, later => cells.prefetch(later), seam => cells.get(seam) == id)
+  )
+}
+
+inline fn sort_distinct(edit seams: List<u32>) {
+  claim is_rising(seams)
+  claim (every seam in seams { (old seams).has(seam) })
+    and every seam in old seams { seams.has(seam) }
+
+  seams.sort_by_int(seam => seam)
+  seams.dedup()
+}
+
 // Leaves only the current seams in a list.
 pub fn SeamLists.prune(edit self, edit list: SeamList, id: u32, cells: [u32]) {
+  proved require @is_sound(list) and @lists_all(list, id, cells)
+  claim @is_sound(list) and @lists_all(list, id, cells) and @base(list) == list
+  claim @extends(old self) and (old self).has_none_of(list)
+
   seams = @current(list, id, cells)
   start = u32(@blocks.size)
   @blocks.extend(seams)
   list = @block(start, u32(seams.size))
+}
+
+// The claims above are written in terms of these definitions.
+
+// All of a list's seams, including any that its pair has left.
+pub spec fn SeamLists.seams(self, list: SeamList) -> [u32] {
+  Chain { seams, base } = list.chain(@links)
+  seams
+    + if base.size == 1 {
+      [base.head]
+    } else if base.end() <= @blocks.size {
+      @blocks[base.head..base.end()]
+    } else {
+      []
+    }
+}
+
+// The part of a list that comes after its links.
+pub spec fn SeamLists.base(self, list: SeamList) -> SeamList { list.chain(@links).base }
+
+// Whether a list has every seam whose cell holds an id.
+pub spec fn SeamLists.lists_all(self, list: SeamList, id: u32, cells: [u32]) -> Bool {
+  every at in 0..cells.size {
+    if cells[at] == id {
+      any seam in @seams(list) { seam == at }
+    }
+  }
+}
+
+// Whether a list's links and block are here, with the block's seams from left to right.
+pub spec fn SeamLists.is_sound(self, list: SeamList) -> Bool {
+  base = @base(list)
+  list.starts_in(@links)
+    and @has_block_of(base)
+    and (base.size <= 1
+      or (base.end() <= @blocks.size and is_rising(@blocks[base.head..base.end()])))
+}
+
+pub spec fn SeamLists.is_used(self, at: Int) -> Bool {
+  0 <= at < @blocks.size and not @gaps.has(at)
+}
+
+pub spec fn SeamLists.has_block_of(self, list: SeamList) -> Bool {
+  list.size <= 1
+    or (list.end() <= @blocks.size and every at in list.head..list.end() { @is_used(at) })
+}
+
+pub spec fn SeamLists.has_none_of(self, list: SeamList) -> Bool {
+  list.size <= 1 or every at in list.head..list.end() { not @is_used(at) }
+}
+
+// Whether all that was in use earlier is still the same.
+pub spec fn SeamLists.extends(self, earlier: SeamLists) -> Bool {
+  earlier.links.is_prefix_of(@links)
+    and earlier.blocks.size <= @blocks.size
+    and every at in 0..earlier.blocks.size {
+      if earlier.is_used(at) { @is_used(at) and @blocks[at] == earlier.blocks[at] }
+    }
+}
+
+// Whether a list that was sound earlier is still the same.
+pub spec fn SeamLists.keeps(self, earlier: SeamLists, list: SeamList) -> Bool {
+  not earlier.is_sound(list)
+    or (@is_sound(list)
+      and @seams(list) == earlier.seams(list)
+      and @base(list) == earlier.base(list))
+}
+
+pub spec fn SeamList.end(self) -> Int { @head + @size }
+
+// These two compare the blocks of lists that have no links.
+pub spec fn SeamList.is_apart_from(self, other: SeamList) -> Bool {
+  @size <= 1 or other.size <= 1 or @end() <= other.head or other.end() <= @head
+}
+
+pub spec fn SeamList.is_within(self, other: SeamList) -> Bool {
+  @size <= 1 or (@head == other.head and @size <= other.size)
+}
+
+spec fn SeamList.starts_in(self, links: [Link]) -> Bool { @size < linked or @head < links.size }
+
+spec fn SeamList.chain(self, links: [Link]) -> Chain {
+  if @size >= linked and @head < links.size {
+    links[@head].chain
+  } else {
+    Chain { seams: [], base: self }
+  }
+}
+
+spec fn Chain.after(self, seam: u32) -> Chain { Chain { seams: [seam] + @seams, base: @base } }
+
+// Whether these are the seams that pass a test, in the order that they had.
+spec fn are_kept(kept: [u32], seams: [u32], test: fn(u32) -> Bool) -> Bool {
+  (every seam in kept { seams.has(seam) and test(seam) })
+    and (every seam in seams {
+      if test(seam) { kept.has(seam) }
+    })
+    and (is_rising(kept) or not is_rising(seams))
+}
+
+pub proof fn extending_keeps_lists(lists: SeamLists, earlier: SeamLists) {
+  require lists.extends(earlier)
+  claim every list: SeamList { lists.keeps(earlier, list) }
+}
+
+// New room is apart from the block of every list that there was.
+pub proof fn new_room_is_apart(earlier: SeamLists, list: SeamList) {
+  require earlier.has_none_of(list)
+  claim every other: SeamList {
+    if earlier.is_sound(other) { earlier.base(other).is_apart_from(list) }
+  } by {
+    base = earlier.base(other)
+    prove base.is_apart_from(list) or not earlier.is_used(max(base.head, list.head))
+  }
 }
