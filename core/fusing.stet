@@ -55,7 +55,9 @@ pub fn PairIndex.fuse_all(
     edit layout,
     edit @lefts,
     edit @rights,
-    old_id => successor(old_id, @ranking, edit @tallies, edit @free_ids),
+    @ranking,
+    edit @tallies,
+    edit @free_ids,
   )
   @seam_count -= count
   @recount(id, -count)
@@ -91,7 +93,9 @@ fn rewrite_cells(
   edit layout: Layout,
   edit lefts: Neighbors,
   edit rights: Neighbors,
-  new_id: fn(u32) -> u32,
+  ranking: Ranking,
+  edit tallies: List<Tally>,
+  edit free_ids: List<u32>,
 ) {
   proved require id < wall <= label
   proved require every at: Int {
@@ -119,11 +123,15 @@ fn rewrite_cells(
     before = cells[start]
     cells[seam] = wall
     cells[Int(start) + 1] = label
-    if before < wall { cells[start] = lefts.add(start, before, new_id) }
+    if before < wall {
+      cells[start] = move_seam(start, before, edit lefts, ranking, edit tallies, edit free_ids)
+    }
 
     end = seam + widths.right
     after = cells[end]
-    if after < wall { cells[end] = rights.add(end, after, new_id) }
+    if after < wall {
+      cells[end] = move_seam(end, after, edit rights, ranking, edit tallies, edit free_ids)
+    }
   }
 }
 
@@ -134,16 +142,23 @@ inline fn prefetch_occurrence(seam: Int, widths: Widths, cells: [u32], layout: L
   layout.prefetch(seam)
 }
 
-// Returns an id for the pair that an old one's seams are moving to.
-inline fn successor(
+// Adds a seam to its group, and returns the id of the pair that it's moving to.
+inline fn move_seam(
+  seam: u32,
   old_id: u32,
+  edit neighbors: Neighbors,
   ranking: Ranking,
   edit tallies: List<Tally>,
   edit free_ids: List<u32>,
 ) -> u32 {
+  slot = neighbors.slot_for(old_id)
+  if not neighbors.is_vacant(slot) { return neighbors.add(slot, seam, old_id) }
+
   tallies.prefetch(old_id)
   ranking.prefetch(old_id)
-  take_id(edit tallies, edit free_ids)
+  new_id = take_id(edit tallies, edit free_ids)
+  neighbors.start_group(slot, seam, old_id, new_id)
+  new_id
 }
 
 // Moves each group on one side from its old pair to its new one.

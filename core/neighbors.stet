@@ -1,7 +1,8 @@
 // Groups the seams on one side of a pair's occurrences by the pairs that were there. When the pair
 // is fused, each group moves to one new pair, so the index only changes once for each group.
 import ./cells { wall }
-import ./seam_lists { SeamLists }
+import ./counting { is_rising }
+import ./seam_lists { SeamList, SeamLists, linked, list_of }
 
 pub data Group {
   old_id: u32,
@@ -24,15 +25,35 @@ pub type Neighbors {
   moves: List<Move> = [],
   // The most moves that there has been room for.
   room: Size = 0,
+  // Each group's slot, by its old id.
+  places: ProofOnly<SpecMap<u32, u32>> = proof_only(SpecMap<u32, u32>()),
+  // The old id of each seam that has been added since `prepare`.
+  pub readonly sources: ProofOnly<SpecMap<Int, u32>> = proof_only(SpecMap<Int, u32>()),
 }
+  claim @used_slots.all_distinct(slot => slot)
+  claim every slot in @used_slots { slot < @slots.size and @slots[slot].is_real() }
+  claim every slot, group in @slots {
+    if group.is_real() { @places.get(group.old_id) is some(place) and place == slot }
+  }
+  claim every old_id, slot in @places {
+    slot < @slots.size and @slots[slot].old_id == old_id and @used_slots.has(slot)
+  }
 
-pub fn Neighbors.new() -> Neighbors { Neighbors {} }
+pub fn Neighbors.new() -> Neighbors {
+  claim result.is_empty()
+
+  Neighbors {}
+}
 
 // Returns the number of groups.
 pub fn Neighbors.size(self) -> Size { @used_slots.size }
 
 // Makes room for this many seams and groups, and gives back room that's far more than that.
 pub inline fn Neighbors.prepare(edit self, most_seams: Size, most_groups: Size) {
+  proved require @is_empty()
+  claim @is_filling() and every old_id: u32 { @group_of(old_id) is none }
+  claim every seam: Int { not @sources.has(seam) }
+
   if @room > 4 * most_seams + 65_536 { self = Neighbors {} }
   @room = max(@room, most_seams)
   @moves.reserve(most_seams)
@@ -40,56 +61,377 @@ pub inline fn Neighbors.prepare(edit self, most_seams: Size, most_groups: Size) 
   bits = max(u64(most_groups).bit_width() + 1, 5)
   @mask = u32((1 << bits) - 1)
   if @slots.size <= @mask { @slots.grow_to(1 << bits, no_group) }
+  @sources = proof_only(SpecMap<Int, u32>())
 }
 
-// Adds a seam, and returns its new id. The first seam of each group gets that from `new_id`.
-pub inline fn Neighbors.add(edit self, seam: u32, old_id: u32, new_id: fn(u32) -> u32) -> u32 {
-  var slot = u32.wrap((u64(old_id) *% 0x9e37_79b9_7f4a_7c15) >> 32) & @mask
-  while @slots[slot].old_id != old_id {
-    if @slots[slot].old_id == wall {
-      @slots[slot] = Group { old_id, new_id: new_id(old_id), size: 0, head: seam }
-      @used_slots.push(slot)
-      break
+// Returns the slot that has an id's group, or else the vacant one where that should go.
+pub inline fn Neighbors.slot_for(self, old_id: u32) -> u32 {
+  proved require @is_filling() and old_id != wall
+  claim @is_slot_for(old_id, result)
+
+  var slot = home_of(old_id, @mask)
+  while @slots[slot].old_id != old_id and @slots[slot].old_id != wall {
+    invariant slot <= @mask and is_reached(@slots, @mask, old_id, slot)
+    invariant if @places.get(old_id) is some(place) {
+      not is_on_the_way(place, home_of(old_id, @mask), slot)
     }
 
-    slot = (slot +% 1) & @mask
+    slot = slot_after(slot, @mask)
   }
+
+  slot
+}
+
+pub inline fn Neighbors.is_vacant(self, slot: u32) -> Bool { @slots[slot].old_id == wall }
+
+// Starts a group with its first seam. Seams have to be added from left to right.
+pub inline fn Neighbors.start_group(edit self, slot: u32, seam: u32, old_id: u32, new_id: u32) {
+  proved require @is_filling() and @is_slot_for(old_id, slot) and @group_of(old_id) is none
+  proved require old_id != wall and every earlier, _ in @sources { earlier < seam }
+  claim @has_added(seam, old_id, new_id, old self)
+
+  proof no_moves_to(@moves, slot)
+  @slots[slot] = Group { old_id, new_id, size: 1, head: seam }
+  @used_slots.push(slot)
+  @moves.push(Move { seam, slot })
+  @places = proof_only(@places.with_entry(old_id, slot))
+  @sources = proof_only(@sources.with_entry(seam, old_id))
+}
+
+// Adds a seam to a group, and returns its new id.
+pub inline fn Neighbors.add(edit self, slot: u32, seam: u32, old_id: u32) -> u32 {
+  proved require @is_filling() and @is_slot_for(old_id, slot) and @group_of(old_id) is not none
+  proved require every earlier, _ in @sources { earlier < seam }
+  claim (old self).new_id_of(old_id) == result and @has_added(seam, old_id, result, old self)
 
   @moves.push(Move { seam, slot })
   @slots[slot].size += 1
+  @sources = proof_only(@sources.with_entry(seam, old_id))
   @slots[slot].new_id
 }
 
 // Writes each group's list, and sets its `head`.
 pub inline fn Neighbors.write_lists(edit self, edit lists: SeamLists) {
-  if @moves.size > @used_slots.size { @write_blocks(edit lists) }
+  require @moves.size < linked
+  proved require @is_filling()
+  claim @is_written_to(lists) and lists.extends(old lists) and @sources == old @sources
+  claim every old_id: u32 { @new_id_of(old_id) == (old self).new_id_of(old_id) }
+  claim every old_id: u32 {
+    if @group_of(old_id) is some(group) { (old lists).has_none_of(group.list()) }
+  }
+
+  if @moves.size > @used_slots.size { write_blocks(edit @slots, @used_slots, @moves, edit lists) }
+  prove every slot in @used_slots { lists.seams(@slots[slot].list()) == seams_to(@moves, slot) }
+  prove every slot in @used_slots { is_rising(seams_to(@moves, slot)) } by {
+    moves_keep_their_order(@moves, slot)
+  }
+
   @moves.clear()
 }
 
 // Removes a group.
 pub inline fn Neighbors.pop(edit self) -> Group? {
+  claim @sources == old @sources and @has_no_moves() == (old self).has_no_moves()
+  claim if result is some(group) {
+    (old self).group_of(group.old_id) == group and every old_id: u32 {
+      @group_of(old_id) == if old_id == group.old_id { none } else { (old self).group_of(old_id) }
+    }
+  } else {
+    self == old self and @size() == 0 and every old_id: u32 { @group_of(old_id) is none }
+  }
+
   slot = try @used_slots.pop()
+  @places = proof_only(@places.without(@slots[slot].old_id))
   replace(edit @slots[slot], no_group)
 }
 
-inline fn Neighbors.write_blocks(edit self, edit lists: SeamLists) {
+inline fn home_of(old_id: u32, mask: u32) -> u32 {
+  claim result <= mask
+
+  u32.wrap((u64(old_id) *% 0x9e37_79b9_7f4a_7c15) >> 32) & mask
+}
+
+inline fn slot_after(slot: u32, mask: u32) -> u32 {
+  proved require is_mask(mask) and slot <= mask
+  claim result == if slot == mask { 0 } else { slot + 1 }
+
+  (slot +% 1) & mask
+}
+
+inline fn write_blocks(edit slots: List<Group>, used: [u32], moves: [Move], edit lists: SeamLists) {
+  proved require used.all_distinct(slot => slot) and moves.size < linked
+  proved require every move in moves { used.has(move.slot) }
+  proved require every slot in used {
+    slot < slots.size and slots[slot].tallies(seams_to(moves, slot))
+  }
+
+  claim has_same_groups(slots, old slots) and lists.extends(old lists) and are_apart(slots, used)
+  claim every slot in used {
+    list = slots[slot].list()
+    lists.seams(list) == seams_to(moves, slot)
+      and lists.has_block_of(list)
+      and (old lists).has_none_of(list)
+  }
+
   var room: u32 = 0
-  for slot in @used_slots { room += @slots[slot].size * u32(@slots[slot].size > 1) }
+  for at, slot in used {
+    invariant room == used[..at].sum(each => room_for(slots, each))
+
+    room += slots[slot].size * u32(slots[slot].size > 1)
+  }
 
   // A group of one needs no block. To save a branch, its seam is written to a spare place.
-  var end = lists.allocate(room + 1)
-  spare = end + room
-  for slot in @used_slots {
-    edit group = @slots[slot]
+  start = lists.allocate(room + 1)
+  place_blocks(edit slots, used, start, start + room)
+  fill_blocks(edit slots, used, moves, edit lists, proof_only(Room { start, spare: start + room }))
+}
+
+// Gives each group of several seams a block, between `start` and `spare`.
+inline fn place_blocks(edit slots: List<Group>, used: [u32], start: u32, spare: u32) {
+  proved require used.all_distinct(slot => slot) and every slot in used { slot < slots.size }
+  proved require spare == start + used.sum(slot => room_for(slots, slot))
+  claim has_same_groups(slots, old slots) and are_apart(slots, used)
+  claim every slot in used {
+    slots[slot].is_placed(start, spare) and slots[slot].next == slots[slot].first_place(spare)
+  }
+
+  var end = start
+  for at, slot in used {
+    invariant has_same_groups(slots, old slots) and are_apart(slots, used[..at])
+    invariant start <= end and end + used[at..].sum(each => room_for(old slots, each)) == spare
+    invariant every each in used[..at] {
+      slots[each].is_placed(start, end) and slots[each].next == slots[each].first_place(spare)
+    }
+
+    edit group = slots[slot]
     has_block = u32(group.size > 1)
     group.head = group.head * (1 - has_block) + end * has_block
     end += group.size * has_block
     group.next = spare * (1 - has_block) + group.head * has_block
   }
+}
 
-  for move in @moves {
-    edit next = @slots[move.slot].next
+inline fn fill_blocks(
+  edit slots: List<Group>,
+  used: [u32],
+  moves: [Move],
+  edit lists: SeamLists,
+  room: ProofOnly<Room>,
+) {
+  proved require (every slot in used { slot < slots.size }) and are_apart(slots, used)
+  proved require room.start <= room.spare < lists.blocks.size
+    and every move in moves { used.has(move.slot) }
+  proved require every slot in used {
+    group = slots[slot]
+    group.size == seams_to(moves, slot).size
+      and group.is_placed(room.start, room.spare)
+      and group.next == group.first_place(room.spare)
+  }
+
+  claim has_same_lists(slots, old slots)
+    and lists.only_differs_in(room.start, room.spare + 1, old lists)
+  claim every slot in used {
+    group = slots[slot]
+    group.size <= 1 or lists.blocks[group.head..group.head + group.size] == seams_to(moves, slot)
+  }
+
+  for at, move in moves {
+    invariant has_same_lists(slots, old slots)
+      and lists.only_differs_in(room.start, room.spare + 1, old lists)
+    invariant every slot in used {
+      group = slots[slot]
+      done = seams_to(moves[..at], slot)
+      done.size <= group.size
+        and group.next == group.first_place(room.spare) + done.size
+        and (group.size <= 1
+          or every index, seam in done { lists.blocks[group.head + index] == seam })
+    }
+
+    proof earlier_moves_are_fewer(moves, move.slot, at + 1)
+    prove moves[..at + 1][..at] == moves[..at]
+    edit next = slots[move.slot].next
     lists.write(next, move.seam)
     next += 1
   }
+}
+
+// The claims above are written in terms of these definitions.
+
+pub spec fn Neighbors.group_of(self, old_id: u32) -> Group? { @slots.get(try @places.get(old_id)) }
+
+pub spec fn Neighbors.new_id_of(self, old_id: u32) -> u32? { @group_of(old_id)?.new_id }
+
+pub spec fn Group.list(self) -> SeamList { list_of(@head, @size) }
+
+pub spec fn Neighbors.has_no_moves(self) -> Bool { @moves.is_empty() }
+
+pub spec fn Neighbors.is_empty(self) -> Bool { @used_slots.is_empty() and @has_no_moves() }
+
+// Whether seams can be added.
+pub spec fn Neighbors.is_filling(self) -> Bool {
+  opaque
+  is_mask(@mask)
+    and @mask < @slots.size
+    and (every slot in @used_slots {
+      slot <= @mask
+        and is_reached(@slots, @mask, @slots[slot].old_id, slot)
+        and @slots[slot].tallies(seams_to(@moves, slot))
+    })
+    and (@moves.size > @used_slots.size
+      or (@moves.size == @used_slots.size and every slot in @used_slots { @slots[slot].size == 1 }))
+    and are_in_order(@moves)
+    and (every move in @moves {
+      @used_slots.has(move.slot) and @sources.get(move.seam) == @slots[move.slot].old_id
+    })
+    and every seam, _ in @sources {
+      any move in @moves { move.seam == seam }
+    }
+}
+
+pub spec fn Neighbors.is_slot_for(self, old_id: u32, slot: u32) -> Bool {
+  slot <= @mask < @slots.size
+    and if @places.get(old_id) is some(place) {
+      slot == place
+    } else {
+      not @slots[slot].is_real() and is_reached(@slots, @mask, old_id, slot)
+    }
+}
+
+// Whether these are some earlier neighbors with one more seam.
+pub spec fn Neighbors.has_added(
+  self,
+  seam: u32,
+  old_id: u32,
+  new_id: u32,
+  earlier: Neighbors,
+) -> Bool {
+  @is_filling() and @sources == earlier.sources.with_entry(seam, old_id) and every each: u32 {
+    @new_id_of(each) == if each == old_id { new_id } else { earlier.new_id_of(each) }
+  }
+}
+
+// Whether each group has a list of just its own seams, and no two of those share any room.
+pub spec fn Neighbors.is_written_to(self, lists: SeamLists) -> Bool {
+  @has_no_moves() and every old_id: u32 {
+    if @group_of(old_id) is some(group) {
+      group.is_written_to(lists, @sources) and every other_id: u32 {
+        if other_id != old_id and @group_of(other_id) is some(other) {
+          group.list().is_apart_from(other.list())
+        }
+      }
+    }
+  }
+}
+
+pub spec fn Group.is_written_to(self, lists: SeamLists, sources: SpecMap<Int, u32>) -> Bool {
+  seams = lists.seams(@list())
+  0 < @size < linked
+    and lists.is_sound(@list())
+    and is_rising(seams)
+    and (every seam in seams { sources.get(seam) == @old_id })
+    and every source, id in sources {
+      if id == @old_id {
+        any seam in seams { seam == source }
+      }
+    }
+}
+
+// The room that's allocated for the blocks runs from `start` up to and including `spare`.
+spec data Room { start: Int, spare: Int }
+
+spec fn Group.is_real(self) -> Bool { @old_id != wall }
+
+spec fn Group.tallies(self, seams: [u32]) -> Bool { @size == seams.size and seams.first() == @head }
+
+spec fn Group.is_placed(self, start: Int, end: Int) -> Bool {
+  @size <= 1 or (start <= @head and @head + @size <= end)
+}
+
+spec fn Group.first_place(self, spare: Int) -> Int {
+  if @size > 1 { Int(@head) } else { spare }
+}
+
+spec fn room_for(slots: [Group], slot: u32) -> Int {
+  claim result >= 0
+
+  if slot < slots.size and slots[slot].size > 1 { Int(slots[slot].size) } else { 0 }
+}
+
+spec fn has_same_groups(slots: [Group], earlier: [Group]) -> Bool {
+  slots.size == earlier.size and every slot, group in slots {
+    was = earlier[slot]
+    group.old_id == was.old_id
+      and group.new_id == was.new_id
+      and group.size == was.size
+      and (group.size > 1 or group.head == was.head)
+  }
+}
+
+spec fn has_same_lists(slots: [Group], earlier: [Group]) -> Bool {
+  has_same_groups(slots, earlier)
+    and every slot, group in slots { group.head == earlier[slot].head }
+}
+
+spec fn are_apart(slots: [Group], used: [u32]) -> Bool {
+  every a in used {
+    every b in used {
+      a < slots.size
+        and b < slots.size
+        and (a == b or slots[a].list().is_apart_from(slots[b].list()))
+    }
+  }
+}
+
+spec fn is_mask(mask: u32) -> Bool { mask & (mask +% 1) == 0 }
+
+// Whether a search that goes from one slot to another, and wraps round, passes this one first.
+spec fn is_on_the_way(slot: Int, from: Int, to: Int) -> Bool {
+  if from <= to { from <= slot < to } else { slot >= from or slot < to }
+}
+
+// Whether a search for an id would get as far as a slot.
+spec fn is_reached(slots: [Group], mask: u32, old_id: u32, slot: u32) -> Bool {
+  every passed, group in slots {
+    if passed <= mask and is_on_the_way(passed, home_of(old_id, mask), slot) { group.is_real() }
+  }
+}
+
+spec fn are_in_order(moves: [Move]) -> Bool {
+  every j in 0..moves.size {
+    every i in 0..j { moves[i].seam < moves[j].seam }
+  }
+}
+
+// The seams of the moves to one slot.
+spec fn seams_to(moves: [Move], slot: u32) -> [u32] {
+  claim result.size <= moves.size
+  claim every seam in result { moves.has(Move { seam, slot }) }
+  claim every move in moves {
+    if move.slot == slot { result.has(move.seam) }
+  }
+
+  last = moves.last() else return []
+  earlier = seams_to(moves[..moves.size - 1], slot)
+  if last.slot == slot { earlier + [last.seam] } else { earlier }
+}
+
+proof fn no_moves_to(moves: [Move], slot: u32) {
+  claim if every move in moves { move.slot != slot } { seams_to(moves, slot).is_empty() }
+}
+
+proof fn earlier_moves_are_fewer(moves: [Move], slot: u32, count: Int) {
+  require 0 <= count <= moves.size
+  claim seams_to(moves[..count], slot).size <= seams_to(moves, slot).size
+
+  if count < moves.size {
+    earlier_moves_are_fewer(moves[..moves.size - 1], slot, count)
+    prove moves[..moves.size - 1][..count] == moves[..count]
+  }
+}
+
+proof fn moves_keep_their_order(moves: [Move], slot: u32) {
+  require are_in_order(moves)
+  claim is_rising(seams_to(moves, slot))
+
+  if not moves.is_empty() { moves_keep_their_order(moves[..moves.size - 1], slot) }
 }

@@ -10,7 +10,7 @@ import ./gaps { Gaps, least_gap }
 // starts, or is the seam itself if there's only one.
 pub type SeamList { pub readonly head: u32 = 0, pub readonly size: u32 = 0 }
 
-const linked: u32 = 1 << 31
+pub const linked: u32 = 1 << 31
 
 type Link { seam: u32, rest: SeamList, chain: ProofOnly<Chain> }
 
@@ -295,6 +295,13 @@ pub spec fn SeamLists.extends(self, earlier: SeamLists) -> Bool {
     }
 }
 
+pub spec fn SeamLists.only_differs_in(self, start: Int, end: Int, other: SeamLists) -> Bool {
+  @links == other.links
+    and @gaps == other.gaps
+    and @blocks.size == other.blocks.size
+    and every at, seam in @blocks { start <= at < end or seam == other.blocks[at] }
+}
+
 // Whether a list that was sound earlier is still the same.
 pub spec fn SeamLists.keeps(self, earlier: SeamLists, list: SeamList) -> Bool {
   not earlier.is_sound(list)
@@ -302,6 +309,8 @@ pub spec fn SeamLists.keeps(self, earlier: SeamLists, list: SeamList) -> Bool {
       and @seams(list) == earlier.seams(list)
       and @base(list) == earlier.base(list))
 }
+
+pub spec fn list_of(head: u32, size: u32) -> SeamList { SeamList { head, size } }
 
 pub spec fn SeamList.end(self) -> Int { @head + @size }
 
