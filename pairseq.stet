@@ -7,16 +7,14 @@ import ./core/grammar { Grammar }
 import ./core/layout { Layout }
 import ./core/pair_index { PairIndex, Widths }
 import ./core/piece_starts { PieceStarts }
-import ./core/ranks { pair_count_of }
+import ./core/ranks
 import ./core/symbols
 
 pub type Symbol = symbols.Symbol
 pub type Pair = symbols.Pair
+pub type Piece = symbols.Piece
 pub type PairCount = ranks.PairCount
 pub type Meaning<T> = grammar.Meaning<T>
-
-// A symbol in its place. It covers the input from `start` up to, but not including, `end`.
-pub data Piece { symbol: Symbol, start: Size, end: Size }
 
 // Positions, symbols and pairs are numbered in 32 bits, which halves the memory that they need.
 pub const max_input_size = (1 << 31) - 1
@@ -140,12 +138,10 @@ pub fn Sequence.count(self, pair: Pair) -> Size { @index.count(pair) }
 
 // Returns the pair that occurs most often, or none if there are no pairs. A tie goes to the lower
 // left symbol, and then to the lower right one.
-pub fn Sequence.commonest(self) -> PairCount? { @index.first().map(pair_count_of) }
+pub fn Sequence.commonest(self) -> PairCount? { @index.commonest() }
 
 // Returns the commonest pairs in order, and at most `limit` of them.
-pub fn Sequence.ranked(self, limit: Size) -> List<PairCount> {
-  @index.top(limit).map(pair_count_of)
-}
+pub fn Sequence.ranked(self, limit: Size) -> List<PairCount> { @index.ranked(limit) }
 
 // Returns where each occurrence that `count` counts starts, from left to right.
 pub fn Sequence.occurrences(self, pair: Pair) -> List<Size> {
@@ -306,7 +302,8 @@ pub fn Sequence.add_barrier(edit self, position: Int) fails Refusal {
   if not 0 <= position <= @input_size() { fail :out_of_range }
   if not @layout.is_edge(position) { fail :inside_symbol }
 
-  @index.unlink(position, () => @layout.end_of(position) - position)
+  width = if @index.has_twins_at(position) { @layout.end_of(position) - position } else { 0 }
+  @index.unlink(position, width)
   @layout.add_barrier(position)
   @index.settle()
 }
@@ -352,7 +349,7 @@ fn Sequence.fuse(edit self, fused: Piece, seam: Size, is_new: Bool = false) {
   proved require not @has_barrier(seam)
 
   @layout.join(seam)
-  @index.fuse(fused.start, seam, fused.end, fused.symbol, is_new)
+  @index.fuse(fused, seam, is_new)
   @list_start(fused.symbol, fused.start)
   @size -= 1
 }
@@ -365,13 +362,13 @@ fn Sequence.split(edit self, whole: Piece, parts: Pair) -> (Piece, Piece) {
   if not whole.start < seam < whole.end { panic("a fused symbol is wider than its parts") }
 
   @layout.cut(seam)
-  @index.split(whole.start, seam, whole.end, parts)
+  left = Piece { symbol: parts.left, start: whole.start, end: seam }
+  right = Piece { symbol: parts.right, start: seam, end: whole.end }
+  @index.split(left, right)
   @list_start(parts.left, whole.start)
   @list_start(parts.right, seam)
   @size += 1
-
-  left = Piece { symbol: parts.left, start: whole.start, end: seam }
-  (left, Piece { symbol: parts.right, start: seam, end: whole.end })
+  (left, right)
 }
 
 // Records a new piece for `split_all`. If most of what's listed is out of date, it's all dropped.

@@ -9,6 +9,7 @@ const batch_size = 1024
 // Indexes a sequence of items, given their symbols, which are all less than `alphabet_size`.
 pub fn PairIndex.new(take symbols: List<u32>, alphabet_size: Size) -> PairIndex {
   input_size = symbols.size
+  tiling: ProofOnly<Tiling> = proof_only(tiling_of(symbols, alphabet_size))
   var tallies = if alphabet_size <= 1024 and alphabet_size * alphabet_size <= input_size {
     tally_by_grid(edit symbols, alphabet_size)
   } else {
@@ -23,6 +24,7 @@ pub fn PairIndex.new(take symbols: List<u32>, alphabet_size: Size) -> PairIndex 
     tallies,
     free_ids: [],
     seam_count: max(input_size - 1, 0),
+    tiling,
   }
 
   index.rebuild_lists()
@@ -145,21 +147,50 @@ fn Tally.most_seams(self) -> u32 {
 
 // Makes a new table of the pairs that occur, with room for as many again.
 fn PairIndex.rebuild_ids(edit self) {
+  proved require @tallies.size <= wall and pairs_are_distinct(@tallies, -1)
+  claim are_findable(@ids, @logged_ids, @tallies, -1) and @logged_ids.is_fresh()
+  claim self == PairIndex { ..old self, ids: @ids, logged_ids: @logged_ids }
+
   @logged_ids = PairLog.new()
   @ids = PairTable.new(0)
   @ids = PairTable.new(2 * @tallies.size + 64)
   for id, tally in @tallies {
+    invariant every each, earlier in @tallies[..id] {
+      earlier.count == 0 or is_in_table(@ids, earlier.pair, each)
+    }
+
     if tally.count > 0 { @ids.add(tally.pair, u32(id)) }
   }
 }
 
 // Moves the logged pairs to the table, where edits at one spot find them sooner.
 fn PairIndex.empty_log(edit self) {
+  proved require @is_consistent(-1)
+  claim @is_consistent(-1) and @logged_ids.is_fresh()
+  claim self == PairIndex { ..old self, ids: @ids, logged_ids: @logged_ids }
+
   if @logged_ids.ids.size > @tallies.size / 8 { return @rebuild_ids() }
 
-  for id in @logged_ids.ids {
+  for at, id in @logged_ids.ids {
+    invariant every each, tally in @tallies {
+      tally.count == 0
+        or is_in_table(@ids, tally.pair, each)
+        or any later in at..@logged_ids.ids.size { @logged_ids.ids[later] == each }
+    }
+
     if @tallies[id].count > 0 { @ids.add(@tallies[id].pair, id) }
   }
 
   @logged_ids = PairLog.new()
+}
+
+// Has a piece for each item.
+pub spec fn tiling_of(symbols: [u32], alphabet_size: Int) -> Tiling {
+  require symbols.size <= 1 << 48
+
+  Tiling {
+    pieces: range_list(0, symbols.size)
+      .map(at => Piece { symbol: Symbol(symbols[at]), start: at, end: at + 1 }),
+    widths: range_list(0, alphabet_size).map(_ => 1),
+  }
 }

@@ -9,7 +9,7 @@ type Side = left | right
 
 // Returns a pair's id, or none if it doesn't occur.
 pub inline fn PairIndex.id(self, pair: Pair) -> u32? {
-  if @first() is some(rank) and pair_of(rank) == pair { id_of(rank) } else { @find(pair) }
+  if @ranking.first() is some(rank) and pair_of(rank) == pair { id_of(rank) } else { @find(pair) }
 }
 
 // Returns true if the pair repeats, and the label, ids and blocks that `fuse_all` needs fit in 32
@@ -37,7 +37,7 @@ pub fn PairIndex.fuse_all(
   claim every at: Int { layout.has_barrier(at) == (old layout).has_barrier(at) }
 
   count = Int(@tallies[id].count)
-  if not @tallies[id].seams.is_block() { @lists.prune(edit @tallies[id].seams, id, @cells.values) }
+  if not @tallies[id].seams.is_block() { @prune(id) }
   whole_block = @tallies[id].seams
   @drop_broken_seams(id, widths, layout)
 

@@ -1,19 +1,29 @@
 // Holds the current symbols, and for each pair of neighbors, its count and the seams where it is.
 // Call `settle` after each edit, or each series of them, before reading the ranking.
-part building, fusing, prefetching
+part building, fusing, prefetching, proofs/index_rules
 
 import parallel
 import ./cells { Cells, is_seam, wall }
+import ./counting {
+  run_before, run_after, agree_on, are_seams_of, count_is_kept, counted, holds, is_counted,
+  is_rising, joining_runs, nothing_between, overlaps_are_left_out, seams_are_counted, true_count,
+  without_overlaps,
+}
 import ./large_lists
 import ./layout { Layout }
 import ./neighbors { Neighbors }
 import ./pair_log { PairLog, max_logged_pairs }
 import ./pair_table { PairTable }
-import ./ranking { Ranking }
-import ./ranks { Rank, id_of, pair_of, rank_of }
+import ./rank_bags { is_read }
+import ./ranking { Ranking, ids_have_kept_ranks }
+import ./ranks { PairCount, Rank, id_of, least_rank, pair_count_of, pair_of, rank_of }
 import ./runs { Runs, count_twins }
-import ./seam_lists { SeamList, SeamLists }
-import ./symbols { Pair, Symbol }
+import ./seam_lists { SeamList, SeamLists, extending_keeps_lists, new_room_is_apart }
+import ./symbols { Pair, Piece, Symbol }
+import ./tiling {
+  Tiling, counted_are_found, fusing_tiles, splitting_tiles, run_after_is_whole, run_before_is_whole,
+  seams_are_spaced,
+}
 
 // In a run of one symbol, `seams` has the occurrences that overlap too, and `count` doesn't.
 type Tally { pair: Pair, count: u32 = 0, seams: SeamList = SeamList.empty() }
@@ -34,11 +44,20 @@ pub type PairIndex {
   // Scratch space for `fuse_all`.
   lefts: Neighbors = Neighbors.new(),
   rights: Neighbors = Neighbors.new(),
+  // What all of that stands for.
+  pub readonly tiling: ProofOnly<Tiling>,
 }
 
 // Returns the symbol of the piece that has this range.
 pub inline fn PairIndex.symbol(self, start: Size, end: Size) -> Symbol {
-  at = start + Int(end - start > 1)
+  claim if @is_valid()
+      and @tiling.pieces.get(start) is some(piece)
+      and piece.start == start
+      and piece.end == end {
+    result == piece.symbol
+  }
+
+  at = label_place(start, end)
   if @cells.id(at) is some(id) { @tallies[id].pair.right } else { @cells.symbol(at) }
 }
 
@@ -57,46 +76,100 @@ pub inline fn PairIndex.prefetch_tally(self, boundary: Size) {
 }
 
 pub fn PairIndex.count(self, pair: Pair) -> Size {
+  proved require @is_valid()
+  claim result == @found(pair).size
+
+  proof tallies_are_found(self, pair)
   id = @find(pair) else return 0
   @tallies[id].count
 }
 
 // Returns every seam that's between this pair, from left to right, even where they overlap.
 pub fn PairIndex.seams(self, pair: Pair) -> List<u32> {
-  claim every seam in result { @has_pair_at(seam) }
+  proved require @is_valid()
+  claim without_overlaps(result, @tiling.width(pair.left) + @tiling.width(pair.right))
+    == @found(pair)
 
+  proof tallies_are_found(self, pair)
   id = @find(pair) else return []
-  if id >= wall { panic("ids are below the walls") }
-  @lists.current(@tallies[id].seams, id, @cells.values)
+  seams = @lists.current(@tallies[id].seams, id, @cells.values)
+  proof {
+    seams_are_counted(@cells.values, id, @tiling.step(pair))
+    seams_are_spaced(@tiling, pair, id, @cells.values)
+    overlaps_are_left_out(
+      seams,
+      @cells.values,
+      id,
+      @tiling.step(pair),
+      @tiling.width(pair.left) + @tiling.width(pair.right),
+    )
+  }
+
+  seams
 }
 
-pub fn PairIndex.first(self) -> Rank? { @ranking.first() }
+// Returns the commonest pair. Once the index has been settled, there's a leader if there's a pair.
+pub fn PairIndex.commonest(self) -> PairCount? {
+  proved require @is_valid()
+  claim @are_commonest(if result is some(first) { [first] } else { [] }, 1)
 
-// Returns at most `limit` ranks, from the greatest down.
-pub fn PairIndex.top(self, limit: Size) -> List<Rank> {
-  @ranking.top(limit, @tallies.size, id => @tallies[id].rank(u32(id)))
+  first = @ranking.first() else return @ranked(1).first()
+  proof ranks_are_counts(self, [first], 1)
+  pair_count_of(first)
+}
+
+// Returns at most `limit` pairs, from the commonest down.
+pub fn PairIndex.ranked(self, limit: Size) -> List<PairCount> {
+  proved require @is_valid()
+  claim @are_commonest(result, limit)
+
+  top = top_ranks(@ranking, @tallies, limit)
+  proof ranks_are_counts(self, top, limit)
+  top.map(pair_count_of)
+}
+
+pub inline fn PairIndex.has_twins_at(self, boundary: Size) -> Bool {
+  @pair_at(boundary) is some(pair) and pair.is_twins()
 }
 
 // Counts the pair that now meets at a wall. `width` only matters if its symbols are twins, and is
 // the number of items that each covers. `is_new` says that the pair has never occurred.
 pub fn PairIndex.link(edit self, seam: Size, pair: Pair, width: Size, is_new: Bool = false) {
+  proved require @is_valid() and @tiling.pair_at(seam) == pair and not @has_pair_at(seam)
+  proved require width == @tiling.width(pair.left) or not pair.is_twins()
+  proved require not is_new
+    or every at in 0..@tiling.size() { not (@has_pair_at(at) and @tiling.pair_at(at) == pair) }
+  claim @is_valid() and @tiling == old @tiling
   claim every at: Int {
-    if @has_pair_at(at) { at == seam or (old self).has_pair_at(at) }
+    @has_pair_at(at) == (at == seam or (old self).has_pair_at(at))
   }
 
+  proof every_tally_has_a_seam(self)
   if not is_new and not @logged_ids.ids.is_empty() { @empty_log() }
   id = (if is_new { none } else { @find_in_table(pair) }) else @add_tally(pair)
+  spec opened = self
+  prove @is_consistent(id) and @tallies[id].pair == pair and @counts(@cells.values)
+  proof seams_are_counted(@cells.values, id, @tiling.step(pair))
   @cells.values[seam] = id
   @seam_count += 1
-  gained = if pair.is_twins() { @runs.pairs_across(seam, width, id, @cells.values) } else { 1 }
-  @lists.add(edit @tallies[id].seams, u32(seam))
+  proof joining_runs(opened.cells.values, @cells.values, id, @tiling.step(pair), seam)
+  proof seams_are_counted(@cells.values, id, @tiling.step(pair))
+  prove @tiling.is_id_of(pair, id, @cells.values)
+  gained = pairs_across(edit @runs, seam, pair, width, id, @cells.values, @tiling)
+  @list_seam(id, u32(seam))
   @recount(id, gained)
-  edit tally = @tallies[id]
-  if tally.seams.is_bloated(tally.count) { @lists.prune(edit tally.seams, id, @cells.values) }
+  proof other_counts_are_kept(opened, self, opened.cells.values, @cells.values, id, id)
+  if @tallies[id].seams.is_bloated(@tallies[id].count) { @prune(id) }
 }
 
-// Makes a wall of a boundary, and stops counting any pair that met there.
-pub inline fn PairIndex.unlink(edit self, seam: Size, width: fn() -> Size) {
+// Makes a wall of a boundary, and stops counting any pair that met there. `width` is as for `link`.
+pub inline fn PairIndex.unlink(edit self, seam: Size, width: Size) {
+  proved require @is_valid()
+  proved require if @has_pair_at(seam) and @tiling.pair_at(seam) is some(pair) and pair.is_twins() {
+    width == @tiling.width(pair.left)
+  }
+
+  claim @is_valid() and @tiling == old @tiling
   claim every at: Int {
     @has_pair_at(at) == (at != seam and (old self).has_pair_at(at))
   }
@@ -105,50 +178,57 @@ pub inline fn PairIndex.unlink(edit self, seam: Size, width: fn() -> Size) {
   pair = @tallies[id].pair
   @cells.set_wall(seam, pair.right)
   @seam_count -= 1
-  var lost = 1
-  if pair.is_twins() {
-    @runs.mark(seam)
-    lost = @runs.pairs_across(seam, width(), id, @cells.values)
-  }
-
+  if pair.is_twins() { @runs.mark(seam) }
+  proof joining_runs(@cells.values, old @cells.values, id, @tiling.step(pair), seam)
+  proof seams_are_counted(@cells.values, id, @tiling.step(pair))
+  prove @tiling.is_id_of(pair, id, @cells.values)
+  lost = pairs_across(edit @runs, seam, pair, width, id, @cells.values, @tiling)
   @recount(id, -lost)
+  proof other_counts_are_kept(old self, self, old @cells.values, @cells.values, id, id)
 }
 
 // Puts one symbol in place of the two that meet at a seam. `is_new` says that it has never been in
 // the sequence.
-pub fn PairIndex.fuse(edit self, start: Size, seam: Size, end: Size, fused: Symbol, is_new: Bool) {
+pub fn PairIndex.fuse(edit self, fused: Piece, seam: Size, is_new: Bool) {
+  proved require @is_valid() and @tiling.can_fuse(fused, seam)
+  proved require not is_new or @is_unused(fused.symbol)
+  claim @is_valid() and @tiling == (old @tiling).with_piece(fused)
   claim every at: Int {
-    if @has_pair_at(at) { (old self).has_pair_at(at) }
+    @has_pair_at(at) == (at != seam and (old self).has_pair_at(at))
   }
 
-  before = @pair_at(start).map(pair => Pair { left: pair.left, right: fused })
-  after = @pair_at(end).map(pair => Pair { left: fused, right: pair.right })
+  Piece { symbol, start, end } = fused
+  before = @pair_at(start).map(pair => Pair { left: pair.left, right: symbol })
+  after = @pair_at(end).map(pair => Pair { left: symbol, right: pair.right })
   if not is_new { @prefetch_pairs([before, after]) }
 
-  @unlink(start, () => seam - start)
-  @unlink(seam, () => end - seam)
-  @unlink(end, () => end - seam)
-  @cells.set_wall(start + 1, fused)
+  proof fusing_tiles(@tiling, fused, seam)
+  @unlink(start, seam - start)
+  @unlink(seam, end - seam)
+  @unlink(end, end - seam)
+  @label_fused(fused, seam)
   if before is some(pair) { @link(start, pair, end - start, is_new) }
   if after is some(pair) { @link(end, pair, end - start, is_new) }
 }
 
 // Puts a symbol's parts back in its place.
-pub fn PairIndex.split(edit self, start: Size, seam: Size, end: Size, parts: Pair) {
+pub fn PairIndex.split(edit self, left: Piece, right: Piece) {
+  proved require @is_valid() and @tiling.can_split(left, right)
+  claim @is_valid() and @tiling == (old @tiling).with_piece(left).with_piece(right)
   claim every at: Int {
-    if @has_pair_at(at) { at == seam or (old self).has_pair_at(at) }
+    @has_pair_at(at) == (at == left.end or (old self).has_pair_at(at))
   }
 
+  (start, seam, end) = (left.start, left.end, right.end)
+  parts = Pair { left: left.symbol, right: right.symbol }
   before = @pair_at(start).map(pair => Pair { left: pair.left, right: parts.left })
   after = @pair_at(end).map(pair => Pair { left: parts.right, right: pair.right })
   @prefetch_pairs([before, parts, after])
 
-  @unlink(start, () => end - start)
-  @unlink(end, () => end - start)
-  @runs.mark(seam)
-
-  // If the right part is a fused one, its own wall still has its symbol.
-  @cells.set_wall(start + Int(seam - start > 1), parts.left)
+  proof splitting_tiles(@tiling, left, right)
+  @unlink(start, end - start)
+  @unlink(end, end - start)
+  @label_parts(left, right)
   if before is some(pair) { @link(start, pair, seam - start) }
   @link(seam, parts, end - seam)
   if after is some(pair) { @link(end, pair, end - seam) }
@@ -156,6 +236,9 @@ pub fn PairIndex.split(edit self, start: Size, seam: Size, end: Size, parts: Pai
 
 // Clears away what edits have left behind, if it has piled up.
 pub inline fn PairIndex.tidy(edit self) {
+  proved require @is_valid()
+  claim @is_valid() and @stands_for_the_same_as(old self)
+
   if @ids.is_full() { @rebuild_ids() }
   if @lists.is_wasteful(@seam_count, @cells.values.size) { @rebuild_lists() }
 }
@@ -163,11 +246,120 @@ pub inline fn PairIndex.tidy(edit self) {
 // Tidies, and brings the ranking up to date. Returns true if it had to choose more leaders, of
 // which it keeps at least `leaders`.
 pub inline fn PairIndex.settle(edit self, leaders: Size = 1) -> ignorable Bool {
+  proved require @is_valid()
+  claim @is_valid() and @stands_for_the_same_as(old self)
+
   @tidy()
-  @ranking.settle(leaders, @tallies.size, id => @tallies[id].rank(u32(id)))
+  settle_ranks(edit @ranking, @tallies, leaders)
+}
+
+// Tells the proofs how wide the symbols are, once there may be a new one.
+pub inline fn PairIndex.learn_widths(edit self, widths: ProofOnly<List<Int>>) {
+  proved require @is_valid() and @tiling.widths.is_prefix_of(widths)
+  claim @is_valid() and @tiling == Tiling { pieces: old @tiling.pieces, widths }
+  claim every at: Int { @has_pair_at(at) == (old self).has_pair_at(at) }
+  claim every symbol: Symbol {
+    if Int(symbol) >= old @tiling.widths.size { @is_unused(symbol) }
+  }
+
+  @tiling = proof_only(Tiling { pieces: @tiling.pieces, widths })
+}
+
+inline fn top_ranks(ranking: Ranking, tallies: [Tally], limit: Size) -> List<Rank> {
+  proved require ranks_are_current(ranking, tallies)
+  claim are_top_ranks(result, limit, tallies)
+
+  ranking.top(limit, tallies.size, id => tallies[id].rank(u32(id)))
+}
+
+inline fn settle_ranks(edit ranking: Ranking, tallies: [Tally], leaders: Size) -> Bool {
+  proved require ranks_are_current(ranking, tallies)
+  claim ranks_are_current(ranking, tallies)
+
+  ranking.settle(leaders, tallies.size, id => tallies[id].rank(u32(id)))
+}
+
+// These two put new pieces between two walls.
+
+inline fn PairIndex.label_fused(edit self, fused: Piece, seam: Size) {
+  proved require @is_valid() and @tiling.can_fuse(fused, seam)
+  proved require not (@has_pair_at(fused.start) or @has_pair_at(seam) or @has_pair_at(fused.end))
+  claim @is_valid() and @tiling == (old @tiling).with_piece(fused)
+  claim every at: Int { @has_pair_at(at) == (old self).has_pair_at(at) }
+
+  proof fusing_tiles(@tiling, fused, seam)
+  @cells.set_wall(fused.start + 1, fused.symbol)
+  @tiling = proof_only(@tiling.with_piece(fused))
+  proof other_counts_are_kept(old self, self, old @cells.values, @cells.values, -1, -1)
+}
+
+inline fn PairIndex.label_parts(edit self, left: Piece, right: Piece) {
+  proved require @is_valid() and @tiling.can_split(left, right)
+  proved require not (@has_pair_at(left.start) or @has_pair_at(right.end))
+  claim @is_valid() and @tiling == (old @tiling).with_piece(left).with_piece(right)
+  claim every at: Int { @has_pair_at(at) == (old self).has_pair_at(at) }
+
+  proof splitting_tiles(@tiling, left, right)
+  @runs.mark(left.end)
+  @cells.set_wall(label_place(left.start, left.end), left.symbol)
+  @cells.set_wall(label_place(right.start, right.end), right.symbol)
+  @tiling = proof_only(@tiling.with_piece(left).with_piece(right))
+  proof other_counts_are_kept(old self, self, old @cells.values, @cells.values, -1, -1)
+}
+
+// Returns the boundary that has the symbol of the piece with this range.
+inline fn label_place(start: Size, end: Size) -> Size { start + Int(end - start > 1) }
+
+// Returns how many more occurrences a pair has with a seam than without it.
+inline fn pairs_across(
+  edit runs: Runs,
+  seam: Size,
+  pair: Pair,
+  width: Size,
+  id: u32,
+  cells: [u32],
+  tiling: ProofOnly<Tiling>,
+) -> Size {
+  spec step = tiling.step(pair)
+  proved require tiling.is_valid()
+    and tiling.is_id_of(pair, id, cells)
+    and tiling.pair_at(seam) == pair
+  proved require (width == step or not pair.is_twins()) and runs_are_marked(runs, cells, tiling)
+  claim runs_are_marked(runs, cells, tiling)
+  claim result
+    == Int(run_before(cells, id, step, seam) % 2 == 1 and run_after(cells, id, step, seam) % 2 == 1)
+
+  if not pair.is_twins() { return 1 }
+
+  proof run_before_is_whole(tiling, pair, id, cells, seam)
+  proof run_after_is_whole(tiling, pair, id, cells, seam)
+  runs.pairs_across(seam, width, id, cells)
+}
+
+inline fn PairIndex.list_seam(edit self, id: u32, seam: u32) {
+  proved require @is_consistent(id) and id < @tallies.size
+  claim @is_consistent(id) and @only_changes_list(id, old self)
+  claim @lists.seams(@tallies[id].seams) == [seam] + (old @lists).seams((old @tallies)[id].seams)
+
+  @lists.add(edit @tallies[id].seams, seam)
+  proof extending_keeps_lists(@lists, old @lists)
+}
+
+// Leaves only the current seams in a pair's list.
+inline fn PairIndex.prune(edit self, id: u32) {
+  proved require @is_valid() and id < @tallies.size and @tallies[id].count > 0
+  claim @is_valid() and @only_changes_list(id, old self)
+
+  @lists.prune(edit @tallies[id].seams, id, @cells.values)
+  proof extending_keeps_lists(@lists, old @lists)
+  proof new_room_is_apart(old @lists, @tallies[id].seams)
 }
 
 inline fn PairIndex.pair_at(self, boundary: Size) -> Pair? {
+  claim if @is_valid() {
+    result == if @has_pair_at(boundary) { @tiling.pair_at(boundary) } else { none }
+  }
+
   @tallies[try @cells.id(boundary)].pair
 }
 
@@ -183,15 +375,35 @@ inline fn PairIndex.prefetch_pairs<n>(self, pairs: [Pair?; n]) {
 }
 
 fn PairIndex.find(self, pair: Pair) -> u32? {
-  @find_in_table(pair) else @logged_ids.find(pair, id => @tallies[id].is_for(pair))
+  proved require @is_consistent(-1) and @logged_ids.finished() == @logged_ids.ids.size
+  claim is_id_for(result, pair, @tallies)
+
+  @find_in_table(pair) else @logged_ids.find(pair, id => has_pair(@tallies, id, pair))
 }
 
 inline fn PairIndex.find_in_table(self, pair: Pair) -> u32? {
-  @ids.find(pair, id => @tallies[id].is_for(pair))
+  claim if result is some(id) { has_pair(@tallies, id, pair) }
+  claim if @ids.id_of(pair) is some(id) and has_pair(@tallies, id, pair) { result is not none }
+
+  @ids.find(pair, id => has_pair(@tallies, id, pair))
+}
+
+inline fn has_pair(tallies: [Tally], id: u32, pair: Pair) -> Bool {
+  tallies.get(id) is some(tally) and tally.is_for(pair)
 }
 
 // Gives an id to a pair that doesn't occur yet.
 fn PairIndex.add_tally(edit self, pair: Pair) -> u32 {
+  proved require @is_consistent(-1) and @counts(@cells.values) and is_id_for(none, pair, @tallies)
+  proved require pair.newer() < @tiling.widths.size
+  claim @is_consistent(result) and @counts(@cells.values) and result < @tallies.size
+  claim @tallies[result] == Tally { pair }
+  claim every id, tally in old @tallies {
+    if id == result { tally.count == 0 } else { @tallies.get(id) == tally }
+  }
+
+  claim self == PairIndex { ..old self, tallies: @tallies, free_ids: @free_ids, ids: @ids }
+
   id = take_id(edit @tallies, edit @free_ids)
   @tallies[id] = Tally { pair }
   @ids.add(pair, id)
@@ -199,7 +411,19 @@ fn PairIndex.add_tally(edit self, pair: Pair) -> u32 {
 }
 
 inline fn take_id(edit tallies: List<Tally>, edit free_ids: List<u32>) -> u32 {
+  proved require ids_are_free(free_ids, tallies)
+  claim ids_are_free(free_ids, tallies)
+    and not free_ids.has(result)
+    and free_ids.is_prefix_of(old free_ids)
+  claim result < tallies.size and tallies[result].count == 0 and (old tallies).is_prefix_of(tallies)
+  claim if result < old tallies.size {
+    (old free_ids).has(result) and tallies.size == old tallies.size
+  } else {
+    tallies.size == old tallies.size + 1
+  }
+
   if free_ids.pop() is some(id) { return id }
+  if tallies.size >= wall { panic("an id has to be told from a wall") }
 
   tallies.push(Tally { pair: Pair { left: 0, right: 0 } })
   u32(tallies.size - 1)
@@ -207,6 +431,19 @@ inline fn take_id(edit tallies: List<Tally>, edit free_ids: List<u32>) -> u32 {
 
 // Adds to a pair's count, once its cells have changed.
 inline fn PairIndex.recount(edit self, id: u32, change: Int) {
+  proved require @is_consistent(id) and id < @tallies.size and @tallies[id].count + change < 1 << 31
+  claim @is_consistent(-1) and @tallies.size == old @tallies.size
+  claim every each, tally in old @tallies {
+    now = @tallies[each]
+    now.pair == tally.pair
+      and now.seams == tally.seams
+      and now.count == tally.count + if each == id { change } else { 0 }
+  }
+
+  claim every free in @free_ids { free == id or (old @free_ids).has(free) }
+  claim self == PairIndex { ..old self, tallies: @tallies, free_ids: @free_ids, ranking: @ranking }
+
+  proof only_current_ranks_are_kept(@ranking, @tallies, id)
   edit tally = @tallies[id]
   from = tally.rank(id)
   tally.count = u32(tally.count + change)
@@ -225,4 +462,34 @@ pub spec fn PairIndex.respects_barriers(self, layout: Layout) -> Bool {
   every at: Int {
     if layout.has_barrier(at) { not @has_pair_at(at) }
   }
+}
+
+// Whether no piece or pair has had this symbol.
+pub spec fn PairIndex.is_unused(self, symbol: Symbol) -> Bool {
+  @logged_ids.next_symbol() <= Int(symbol)
+    and every piece in @tiling.pieces { piece.symbol != symbol }
+}
+
+// The seams of a pair's occurrences, taken from left to right without overlaps.
+pub spec fn PairIndex.found(self, pair: Pair) -> [Int] {
+  @tiling.found_from(0, pair, @cells.values)
+}
+
+// Whether these are the commonest `limit` of the pairs that occur, in order and with their counts.
+pub spec fn PairIndex.are_commonest(self, top: [PairCount], limit: Int) -> Bool {
+  top.size <= limit
+    and (every each in top { each.count > 0 and each.count == @found(each.pair).size })
+    and (every j in 0..top.size {
+      every i in 0..j { top[i].comes_before(top[j].pair, top[j].count) }
+    })
+    and every pair: Pair {
+      count = @found(pair).size
+      count == 0
+        or top.any(each => each.pair == pair)
+        or (top.size == limit and every each in top { each.comes_before(pair, count) })
+    }
+}
+
+pub spec fn PairIndex.stands_for_the_same_as(self, other: PairIndex) -> Bool {
+  @tiling == other.tiling and @cells == other.cells
 }

@@ -1,9 +1,9 @@
 test "ids and lists don't pile up as a spot is edited again and again" {
   var index = PairIndex.new([0, 1, 0, 1, 0], 2)
   for number in 2..2000 {
-    index.fuse(1, 2, 3, Symbol(number), true)
+    index.fuse(Piece { symbol: Symbol(number), start: 1, end: 3 }, 2, true)
     index.settle()
-    index.split(1, 2, 3, Pair { left: 1, right: 0 })
+    index.split(Piece { symbol: 1, start: 1, end: 2 }, Piece { symbol: 0, start: 2, end: 3 })
     index.settle()
   }
 
@@ -13,5 +13,5 @@ test "ids and lists don't pile up as a spot is edited again and again" {
 
 test "the pairs are counted across the parts that the cores take" {
   var index = PairIndex.new(List.filled_by(300_001, at => u32(at % 3)), 3)
-  expect index.top(9).map(rank => ranks.count_of(rank)) == [100_000, 100_000, 100_000]
+  expect index.ranked(9).map(top => Int(top.count)) == [100_000, 100_000, 100_000]
 }

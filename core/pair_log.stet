@@ -19,7 +19,7 @@ pub type PairLog {
   claim every at in 0..@finished() { is_among(at, @ends, @pairs[at].newer() - @first_symbol) }
 
 pub fn PairLog.new() -> PairLog {
-  claim result.ids.is_empty() and result.next_symbol() == 0 and result.finished() == 0
+  claim result.is_fresh()
 
   PairLog {}
 }
@@ -74,6 +74,8 @@ pub spec fn PairLog.finished(self) -> Int { @ends.last() else 0 }
 
 // The least symbol that may be finished next.
 pub spec fn PairLog.next_symbol(self) -> Int { @first_symbol + @ends.size }
+
+pub spec fn PairLog.is_fresh(self) -> Bool { @ids.is_empty() and @next_symbol() == 0 }
 
 // Whether an entry is one of those for the symbol that has this place in `ends`.
 spec fn is_among(at: Int, ends: [u32], number: Int) -> Bool {

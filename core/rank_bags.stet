@@ -379,6 +379,14 @@ pub spec fn RankBags.has_id(self, id: u32) -> Bool {
   }
 }
 
+// The rank here that has an id.
+pub spec fn RankBags.rank_with_id(self, id: u32) -> Rank? {
+  claim if result is some(rank) { @has(rank) and id_of(rank) == id } else { not @has_id(id) }
+
+  bag = try @bags.first_where(bag => bag.any(rank => id_of(rank) == id))
+  bag.first_where(rank => id_of(rank) == id)
+}
+
 pub spec fn RankBags.lowest_floor(self) -> Rank? { @floors.first() }
 
 // Whether a bag could go on top with this floor.

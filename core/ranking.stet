@@ -295,7 +295,7 @@ pub spec fn Ranking.is_valid(self) -> Bool {
 }
 
 // Whether it has just the current ranks, from its floor up.
-pub spec fn Ranking.tracks(self, id_count: Int, rank_at: fn(Int) -> Rank) -> Bool {
+pub spec fn Ranking.tracks(self, id_count: Size, rank_at: fn(Int) -> Rank) -> Bool {
   @is_valid()
     and has_own_ids(id_count, rank_at)
     and (every id in 0..id_count {
@@ -307,7 +307,12 @@ pub spec fn Ranking.tracks(self, id_count: Int, rank_at: fn(Int) -> Rank) -> Boo
 }
 
 // Whether these are the greatest `limit` ranks of the pairs that occur, from the top down.
-pub spec fn are_greatest(top: [Rank], limit: Int, id_count: Int, rank_at: fn(Int) -> Rank) -> Bool {
+pub spec fn are_greatest(
+  top: [Rank],
+  limit: Int,
+  id_count: Size,
+  rank_at: fn(Int) -> Rank,
+) -> Bool {
   top.size <= limit
     and is_falling(top)
     and (every rank in top { rank >= least_rank and is_current(rank, id_count, rank_at) })
@@ -316,17 +321,17 @@ pub spec fn are_greatest(top: [Rank], limit: Int, id_count: Int, rank_at: fn(Int
     }
 }
 
-spec fn is_current(rank: Rank, id_count: Int, rank_at: fn(Int) -> Rank) -> Bool {
+spec fn is_current(rank: Rank, id_count: Size, rank_at: fn(Int) -> Rank) -> Bool {
   id_of(rank) < id_count and rank_at(id_of(rank)) == rank
 }
 
-spec fn has_own_ids(id_count: Int, rank_at: fn(Int) -> Rank) -> Bool {
+spec fn has_own_ids(id_count: Size, rank_at: fn(Int) -> Rank) -> Bool {
   0 <= id_count <= 1 << 32
     and every id in 0..id_count { id_of(rank_at(id)) == id and rank_at(id) < i128.max_value() }
 }
 
 // Whether these are all the current ranks from a floor up, once each.
-spec fn are_all_from(floor: Rank, ranks: [Rank], id_count: Int, rank_at: fn(Int) -> Rank) -> Bool {
+spec fn are_all_from(floor: Rank, ranks: [Rank], id_count: Size, rank_at: fn(Int) -> Rank) -> Bool {
   id_count <= 1 << 32
     and has_distinct_ids(ranks)
     and (every rank in ranks { rank >= floor and is_current(rank, id_count, rank_at) })
@@ -338,5 +343,18 @@ spec fn are_all_from(floor: Rank, ranks: [Rank], id_count: Int, rank_at: fn(Int)
 spec fn is_rising(ranks: [Rank]) -> Bool {
   every j in 0..ranks.size {
     every i in 0..j { ranks[i] < ranks[j] }
+  }
+}
+
+pub proof fn ids_have_kept_ranks(ranking: Ranking, id: u32) {
+  require ranking.is_valid()
+  claim ranking.has_id(id) == any rank: Rank { ranking.has(rank) and id_of(rank) == id }
+  claim every rank: Rank {
+    if ranking.has(rank) { ranking.would_keep(rank) }
+  }
+
+  if ranking.waiting.rank_with_id(id) is some(rank) { prove ranking.has(rank) }
+  if ranking.leaders.first_where(rank => id_of(rank) == id) is some(rank) {
+    prove ranking.has(rank)
   }
 }

@@ -48,3 +48,9 @@ pub spec fn is_falling(ranks: [Rank]) -> Bool {
 }
 
 pub spec fn has_distinct_ids(ranks: [Rank]) -> Bool { ranks.all_distinct(rank => id_of(rank)) }
+
+// Whether one pair ranks above another.
+pub spec fn PairCount.comes_before(self, pair: Pair, count: Int) -> Bool {
+  if @count != count { return @count > count }
+  if @pair.left != pair.left { @pair.left < pair.left } else { @pair.right < pair.right }
+}

@@ -6,6 +6,9 @@ pub type Symbol = distinct u32
 // Two neighboring symbols.
 pub data Pair { left: Symbol, right: Symbol }
 
+// A symbol in its place. It covers the input from `start` up to, but not including, `end`.
+pub data Piece { symbol: Symbol, start: Size, end: Size }
+
 internal fn Pair.is_twins(self) -> Bool { @left == @right }
 
 // Returns the number of whichever symbol was made later.
