@@ -8,9 +8,14 @@ const batch_size = 1024
 
 // Indexes a sequence of items, given their symbols, which are all less than `alphabet_size`.
 pub fn PairIndex.new(take symbols: List<u32>, alphabet_size: Size) -> PairIndex {
+  require symbols.size < wall and alphabet_size <= wall
+  proved require every symbol in symbols { symbol < alphabet_size }
+  claim result.is_valid() and result.tiling == tiling_of(symbols, alphabet_size)
+  claim every at: Int { result.has_pair_at(at) == (0 < at < symbols.size) }
+
   input_size = symbols.size
   tiling: ProofOnly<Tiling> = proof_only(tiling_of(symbols, alphabet_size))
-  var tallies = if alphabet_size <= 1024 and alphabet_size * alphabet_size <= input_size {
+  tallies = if alphabet_size <= 1024 and alphabet_size * alphabet_size <= input_size {
     tally_by_grid(edit symbols, alphabet_size)
   } else {
     tally_by_left_symbol(edit symbols, alphabet_size)
@@ -27,65 +32,191 @@ pub fn PairIndex.new(take symbols: List<u32>, alphabet_size: Size) -> PairIndex 
     tiling,
   }
 
+  prove index.tiling.is_valid() and walls_have_labels(index.cells, index.tiling)
+  prove cells_have_pairs(index.cells.values, index.tallies, index.tiling)
   index.rebuild_lists()
-  for id, edit tally in index.tallies {
-    if tally.count == 0 {
-      index.free_ids.push(u32(id))
-    } else if tally.pair.is_twins() and tally.count > 1 {
-      tally.count = u32(count_twins(index.lists.seams_in_block(tally.seams), 1))
-    }
-  }
-
+  index.count_lists()
   index.rebuild_ids()
+  proof a_new_ranking_is_current(index.ranking, index.tallies)
   index.settle()
   index
 }
 
+// Counts each pair's seams, and frees the ids of the pairs that have none.
+fn PairIndex.count_lists(edit self) {
+  proved require @has_exact_lists() and @free_ids.is_empty() and has_distinct_pairs(@tallies)
+  proved require @tiling.is_valid() and cells_have_pairs(@cells.values, @tallies, @tiling)
+  proved require every width in @tiling.widths { width == 1 }
+  claim @counts(@cells.values)
+    and ids_are_free(@free_ids, @tallies)
+    and has_same_lists(@tallies, old @tallies)
+  claim every tally in @tallies {
+    tally.count < 1 << 31 and (tally.count == 0 or tally.pair.newer() < @tiling.widths.size)
+  }
+
+  claim self == PairIndex { ..old self, tallies: @tallies, free_ids: @free_ids }
+
+  for id in 0..@tallies.size {
+    invariant has_same_lists(@tallies, old @tallies) and ids_are_free(@free_ids, @tallies)
+    invariant every free in @free_ids { free < id }
+    invariant every each, tally in @tallies[..id] {
+      tally.count == true_count(@cells.values, u32(each), @tiling.step(tally.pair))
+    }
+
+    prove @tiling.is_id_of(@tallies[id].pair, u32(id), @cells.values)
+    edit tally = @tallies[id]
+    tally.count = count_list(
+      @lists,
+      tally.seams,
+      tally.pair,
+      1,
+      proof_only(Counted { id: u32(id), cells: @cells.values, tiling: @tiling }),
+    )
+    if tally.count == 0 { @free_ids.push(u32(id)) }
+  }
+
+  prove every id, tally in @tallies { (tally.count > 0) == @cells.values.has(u32(id)) } by {
+    seams_are_counted(@cells.values, u32(id), @tiling.step(tally.pair))
+  }
+}
+
+// Counts a pair's occurrences from a list that has just its seams, and no links. `width` only
+// matters if its symbols are twins.
+inline fn count_list(
+  lists: SeamLists,
+  list: SeamList,
+  pair: Pair,
+  width: Size,
+  of: ProofOnly<Counted>,
+) -> u32 {
+  proved require list.size < linked
+    and lists.is_sound(list)
+    and are_seams_of(lists.seams(list), of.id, of.cells)
+  proved require not pair.is_twins()
+    or list.size == 0
+    or (of.tiling.is_valid()
+      and of.tiling.is_id_of(pair, of.id, of.cells)
+      and width == of.tiling.step(pair))
+  claim result == true_count(of.cells, of.id, of.tiling.step(pair)) and result <= list.size
+
+  proof counting_a_list(lists.seams(list), pair, of)
+  if pair.is_twins() and list.is_block() {
+    u32(count_twins(lists.seams_in_block(list), width))
+  } else {
+    list.size
+  }
+}
+
 // These two replace each symbol but the first with the id of the pair that it's the right of. They
-// return the pairs' tallies, in which overlapping occurrences are still counted.
+// return the pairs' tallies, in which overlapping occurrences are still counted. Those counts are
+// only used to size the lists.
 
 // Has an id for every pair that the alphabet allows.
 fn tally_by_grid(edit cells: [u32], alphabet_size: Size) -> List<Tally> {
+  proved require alphabet_size <= 1024 and every symbol in cells { symbol < alphabet_size }
+  claim has_ids_of_pairs(cells, old cells, result)
+
   // The first cell isn't a seam, so each part starts one later.
   bounds =
     large_lists.bounds_for_cores(max(cells.size - 1, 0)).map(bound => min(bound + 1, cells.size))
   first_lefts = bounds.map(bound => cells.get(bound - 1) else 0)
   part_counts = parallel.map_parts(edit cells, bounds, (place, edit part) => {
-    var counts = List.filled(alphabet_size * alphabet_size, u32(0)), left = first_lefts[place]
-    for edit cell in part {
-      id = left * u32(alphabet_size) + cell
-      left = replace(edit cell, id)
-      counts[id] += 1
+    invariant cells.size == old cells.size
+    invariant every at, cell in cells {
+      cell
+        == if 0 < at < bounds[place] {
+          grid_id((old cells)[at - 1], (old cells)[at], alphabet_size)
+        } else {
+          Int((old cells)[at])
+        }
     }
 
-    counts
+    number_by_grid(edit part, first_lefts[place], alphabet_size)
   })
 
-  List.filled_by(alphabet_size * alphabet_size, id => {
-    pair = Pair { left: Symbol(id / alphabet_size), right: Symbol(id % alphabet_size) }
-    Tally { pair, count: u32(part_counts.sum(counts => counts[id])) }
+  tallies = List.filled_by(alphabet_size * alphabet_size, id => {
+    Tally { pair: grid_pair(id, alphabet_size), count: u32(part_counts.sum(counts => counts[id])) }
   })
-}
 
-// Sorts the seams by their left symbols, and numbers the right symbols that each of those meets.
-fn tally_by_left_symbol(edit cells: [u32], alphabet_size: Size) -> List<Tally> {
-  lefts = cells[..cells.size - 1]
-  var ends = List.filled(alphabet_size, u32(0)), total: u32 = 0
-  for left in lefts { ends[left] += 1 }
-  for edit end in ends { total += replace(edit end, total) }
-
-  var seams = large_lists.filled(lefts.size, u32(0))
-  for start, left in lefts {
-    if lefts.get(start + lookahead) is some(later) { seams.prefetch(ends[later]) }
-    seams[ends[left]] = u32(start + 1)
-    ends[left] += 1
+  prove every at in 1..cells.size {
+    cells[at] < tallies.size
+      and tallies[cells[at]].pair
+        == Pair { left: Symbol((old cells)[at - 1]), right: Symbol((old cells)[at]) }
+  } by {
+    grid_ids_are_pairs((old cells)[at - 1], (old cells)[at], alphabet_size)
   }
 
+  tallies
+}
+
+// Does one core's part, given the symbol before that. Returns how often it met each id.
+fn number_by_grid(edit cells: [u32], first_left: u32, alphabet_size: Size) -> List<u32> {
+  claim every at, cell in cells {
+    cell == grid_id(
+      if at == 0 { first_left } else { (old cells)[at - 1] },
+      (old cells)[at],
+      alphabet_size,
+    )
+  }
+
+  var counts = List.filled(alphabet_size * alphabet_size, u32(0)), left = first_left
+  for at, edit cell in cells {
+    invariant left == if at == 0 { first_left } else { (old cells)[at - 1] }
+    invariant cells[at..] == (old cells)[at..] and every each in 0..at {
+      cells[each] == grid_id(
+        if each == 0 { first_left } else { (old cells)[each - 1] },
+        (old cells)[each],
+        alphabet_size,
+      )
+    }
+
+    id = left * u32(alphabet_size) + cell
+    left = replace(edit cell, id)
+    counts[id] += 1
+  }
+
+  counts
+}
+
+fn grid_pair(id: Int, alphabet_size: Size) -> Pair {
+  claim id == grid_id(u32(result.left), u32(result.right), alphabet_size)
+
+  Pair { left: Symbol(id / alphabet_size), right: Symbol(id % alphabet_size) }
+}
+
+// Takes the seams by their left symbols, and numbers the right symbols that each of those meets.
+fn tally_by_left_symbol(edit cells: [u32], alphabet_size: Size) -> List<Tally> {
+  proved require cells.size < wall
+  claim has_ids_of_pairs(cells, old cells, result)
+
+  (seams, ends) = sort_by_left(cells[..cells.size - 1], alphabet_size)
+
   // For each right symbol, this is the number of tallies that there were after its latest.
-  var tallies = List<Tally>(), latest = List.filled(alphabet_size, u32(0)), from: u32 = 0
+  var tallies = List<Tally>(), latest = List.filled(alphabet_size, u32(0))
   for left, end in ends {
+    spec from = start_of_group(ends, left)
+
+    invariant has_ids_up_to(from, seams, cells, old cells, tallies)
+    invariant (every tally in tallies { Int(tally.pair.left) < left })
+      and every count in latest { count <= tallies.size }
+
     earlier_tallies = tallies.size
-    for at in replace(edit from, end)..end {
+    for at in (ends.get(left - 1) else 0)..end {
+      invariant has_ids_up_to(at, seams, cells, old cells, tallies)
+        and earlier_tallies <= tallies.size
+      invariant every id, tally in tallies {
+        if id < earlier_tallies {
+          Int(tally.pair.left) < left
+        } else {
+          Int(tally.pair.left) == left and latest.get(Int(tally.pair.right)) == id + 1
+        }
+      }
+
+      invariant every right, count in latest {
+        count <= tallies.size
+          and (count <= earlier_tallies or Int(tallies[count - 1].pair.right) == right)
+      }
+
       if seams.get(at + 2 * lookahead) is some(later) { cells.prefetch(later) }
       right = cells[seams[at]]
       if latest[right] <= earlier_tallies {
@@ -102,42 +233,165 @@ fn tally_by_left_symbol(edit cells: [u32], alphabet_size: Size) -> List<Tally> {
   tallies
 }
 
+// Returns the seams in the order of their left symbols, and where each symbol's seams end.
+fn sort_by_left(lefts: [u32], alphabet_size: Size) -> (List<u32>, List<u32>) {
+  claim are_sorted_by_left(result.0, result.1, lefts)
+
+  var ends = group_starts(lefts, alphabet_size), seams = large_lists.filled(lefts.size, u32(0))
+  spec starts = ends
+  for start, left in lefts {
+    invariant ends.size == starts.size and seams.size == lefts.size
+    invariant every symbol, end in ends {
+      end == starts[symbol] + count_below(lefts, symbol, start)
+        and end <= count_of_lower(lefts, symbol + 1)
+    }
+
+    invariant every each in 0..start { seams.get(sorted_place(lefts, each)) == each + 1 }
+    invariant every symbol, end in ends {
+      every at in starts[symbol]..end {
+        0 < seams[at] <= start
+          and lefts[seams[at] - 1] == symbol
+          and sorted_place(lefts, seams[at] - 1) == at
+      }
+    }
+
+    proof places_are_distinct(lefts, start)
+    if lefts.get(start + lookahead) is some(later) { seams.prefetch(ends[later]) }
+    seams[ends[left]] = u32(start + 1)
+    ends[left] += 1
+  }
+
+  proof every_place_has_a_group(lefts, alphabet_size)
+  (seams, ends)
+}
+
+// Returns where each symbol would start if they were sorted.
+fn group_starts(symbols: [u32], alphabet_size: Size) -> List<u32> {
+  claim result.size == alphabet_size and every symbol in symbols { symbol < alphabet_size }
+  claim every symbol, start in result { start == count_of_lower(symbols, symbol) }
+
+  var starts = List.filled(alphabet_size, u32(0)), total: u32 = 0
+  for at, symbol in symbols {
+    invariant starts.size == alphabet_size
+      and every earlier in symbols[..at] { earlier < alphabet_size }
+    invariant every each, count in starts { count == count_below(symbols, each, at) }
+
+    starts[symbol] += 1
+  }
+
+  for symbol, edit start in starts {
+    invariant total == count_of_lower(symbols, symbol)
+    invariant every each, value in starts {
+      value
+        == if each < symbol {
+          count_of_lower(symbols, each)
+        } else {
+          count_below(symbols, each, symbols.size)
+        }
+    }
+
+    total += replace(edit start, total)
+  }
+
+  starts
+}
+
 // Gives each pair a new list that has just its current seams.
 fn PairIndex.rebuild_lists(edit self) {
+  proved require @tallies.size <= wall
+  claim @has_exact_lists() and self == PairIndex { ..old self, lists: @lists, tallies: @tallies }
+  claim @tallies.size == old @tallies.size and every id, was in old @tallies {
+    @tallies[id].pair == was.pair and @tallies[id].count == was.count
+  }
+
   @lists = SeamLists.new([])
 
   // A pair's seams are written from its start up, and `ends` says how far they've got.
-  var total: u32 = 0
-  var ends = @tallies.map(tally => replace(edit total, total + tally.most_seams()))
+  var ends = List<u32>(), total: u32 = 0
+  ends.reserve_exact(@tallies.size)
+  for id, tally in @tallies {
+    invariant total == room_below(@tallies, id) and ends.size == id
+    invariant every each, end in ends { end == room_below(@tallies, each) }
+
+    ends.push(total)
+    total += tally.most_seams()
+  }
+
   var blocks = large_lists.filled(total, u32(0), spare: total / 2)
+  spec starts = ends
   scatter_seams(@cells.values, edit ends, edit blocks)
   @lists = SeamLists.new(blocks)
+  assign_blocks(edit @tallies, @lists, ends)
+  proof room_only_grows(old @tallies, @tallies.size)
+  prove are_apart(starts, ends)
+  prove every id, tally in @tallies {
+    @lists.seams(tally.seams) == @lists.blocks[starts[id]..ends[id]]
+  }
+}
+
+// Gives each tally the list that has been written from the start of its room.
+inline fn assign_blocks(edit tallies: List<Tally>, lists: SeamLists, ends: [u32]) {
+  claim tallies.size == old tallies.size
+    and every id in 0..tallies.size { has_block(id, tallies, old tallies, lists, ends) }
+
   var start: u32 = 0
-  for id, edit tally in @tallies {
+  for id, edit tally in tallies {
+    invariant start == room_below(old tallies, id) and tallies[id..] == (old tallies)[id..]
+    invariant every each in 0..id { has_block(each, tallies, old tallies, lists, ends) }
+
     room = tally.most_seams()
-    tally.seams = @lists.block(start, ends[id] - start)
+    if ends[id] - start > room { panic("a pair's count allows for all of its seams") }
+
+    tally.seams = lists.block(start, ends[id] - start)
     start += room
   }
 }
 
 // Writes each seam to `blocks`, at its pair's entry in `ends`, which then moves up.
 fn scatter_seams(cells: [u32], edit ends: [u32], edit blocks: [u32]) {
-  // The seams are picked out a batch at a time, so that walls cost no branch.
-  var seams = [u32(0); batch_size]
-  for start in 0..cells.size by batch_size {
-    var count = 0
-    for offset, value in cells[start..min(start + batch_size, cells.size)] {
-      seams[count] = u32(start + offset)
-      count += Int(value < wall)
-    }
+  proved require ends.size <= wall
+  claim has_scattered(cells, cells.size, old ends, ends, blocks)
 
-    for seam in seams[..count] {
+  // The seams are picked out a batch at a time, so that walls cost no branch.
+  var seams = [u32(0); batch_size], start: Size = 0
+  while start < cells.size {
+    invariant start <= cells.size and has_scattered(cells, start, old ends, ends, blocks)
+
+    batch_end = min(start + batch_size, cells.size)
+    count = pick_seams(cells, start, batch_end, edit seams)
+    for at, seam in seams[..count] {
+      invariant has_scattered(
+        cells,
+        if at < count { Int(seams[at]) } else { batch_end },
+        old ends,
+        ends,
+        blocks,
+      )
+
       edit end = ends[cells[seam]]
       blocks.prefetch(Int(end) + 16)
       blocks[end] = seam
       end += 1
     }
+
+    start = batch_end
   }
+}
+
+// Lists the seams in a range of the cells, and returns how many there are.
+inline fn pick_seams(cells: [u32], start: Size, end: Size, edit seams: [u32; batch_size]) -> Size {
+  claim result <= batch_size and are_seams_between(seams[..result], start, end, cells)
+
+  var count: Size = 0
+  for offset, value in cells[start..end] {
+    invariant count <= batch_size
+      and are_seams_between(seams[..count], start, start + offset, cells)
+
+    seams[count] = u32(start + offset)
+    count += Int(value < wall)
+  }
+
+  count
 }
 
 // Each pair that's counted in a run may have one that overlaps it.

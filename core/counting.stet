@@ -93,7 +93,7 @@ pub spec fn are_spaced(cells: [u32], id: u32, step: Int, span: Int) -> Bool {
 
 // Takes seams from left to right, and leaves out each that overlaps the last one that it took.
 pub spec fn without_overlaps(seams: [u32], span: Int) -> [Int] {
-  claim every kept in result {
+  claim result.size <= seams.size and every kept in result {
     any seam in seams { seam == kept }
   }
 

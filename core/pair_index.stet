@@ -1,13 +1,13 @@
 // Holds the current symbols, and for each pair of neighbors, its count and the seams where it is.
 // Call `settle` after each edit, or each series of them, before reading the ranking.
-part building, fusing, prefetching, proofs/index_rules
+part building, fusing, prefetching, proofs/index_rules, proofs/building_steps
 
 import parallel
 import ./cells { Cells, is_seam, wall }
 import ./counting {
-  run_before, run_after, agree_on, are_seams_of, count_is_kept, counted, holds, is_counted,
-  is_rising, joining_runs, nothing_between, overlaps_are_left_out, seams_are_counted, true_count,
-  without_overlaps,
+  run_before, run_after, agree_on, are_seams_of, count_is_kept, each_seam_is_counted, counted,
+  holds, is_counted, is_rising, joining_runs, nothing_between, overlaps_are_left_out,
+  seams_are_counted, true_count, without_overlaps,
 }
 import ./large_lists
 import ./layout { Layout }
@@ -18,7 +18,7 @@ import ./rank_bags { is_read }
 import ./ranking { Ranking, ids_have_kept_ranks }
 import ./ranks { PairCount, Rank, id_of, least_rank, pair_count_of, pair_of, rank_of }
 import ./runs { Runs, count_twins }
-import ./seam_lists { SeamList, SeamLists, extending_keeps_lists, new_room_is_apart }
+import ./seam_lists { SeamList, SeamLists, linked, extending_keeps_lists, new_room_is_apart }
 import ./symbols { Pair, Piece, Symbol }
 import ./tiling {
   Tiling, counted_are_found, fusing_tiles, splitting_tiles, run_after_is_whole, run_before_is_whole,
@@ -269,14 +269,19 @@ inline fn top_ranks(ranking: Ranking, tallies: [Tally], limit: Size) -> List<Ran
   proved require ranks_are_current(ranking, tallies)
   claim are_top_ranks(result, limit, tallies)
 
-  ranking.top(limit, tallies.size, id => tallies[id].rank(u32(id)))
+  ranking.top(limit, tallies.size, id => rank_in(tallies, id))
 }
 
 inline fn settle_ranks(edit ranking: Ranking, tallies: [Tally], leaders: Size) -> Bool {
   proved require ranks_are_current(ranking, tallies)
   claim ranks_are_current(ranking, tallies)
 
-  ranking.settle(leaders, tallies.size, id => tallies[id].rank(u32(id)))
+  ranking.settle(leaders, tallies.size, id => rank_in(tallies, id))
+}
+
+// An id that has no tally ranks below every pair.
+inline fn rank_in(tallies: [Tally], id: Int) -> Rank {
+  tallies.get(id).map(tally => tally.rank(u32.wrap(id))) else 0
 }
 
 // These two put new pieces between two walls.

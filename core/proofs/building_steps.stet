@@ -1,0 +1,322 @@
+// Describes each stage of building the index and its lists.
+part of pair_index
+
+// The cells that a list is counted for, and the id that its pair has there.
+spec data Counted { id: u32, cells: [u32], tiling: Tiling }
+
+proof fn counting_a_list(seams: [u32], pair: Pair, of: Counted) {
+  require are_seams_of(seams, of.id, of.cells)
+  require not pair.is_twins()
+    or seams.is_empty()
+    or (of.tiling.is_valid() and of.tiling.is_id_of(pair, of.id, of.cells))
+
+  spec step = of.tiling.step(pair)
+  claim true_count(of.cells, of.id, step)
+    == if pair.is_twins() and seams.size > 1 {
+      without_overlaps(seams, 2 * step).size
+    } else {
+      seams.size
+    }
+
+  if seams.is_empty() {
+    seams_are_counted(of.cells, of.id, step)
+  } else if pair.is_twins() {
+    prove of.cells[seams[0]] == of.id
+    seams_are_spaced(of.tiling, pair, of.id, of.cells)
+    overlaps_are_left_out(seams, of.cells, of.id, step, 2 * step)
+  } else {
+    each_seam_is_counted(seams, of.cells, of.id)
+  }
+}
+
+proof fn a_new_ranking_is_current(ranking: Ranking, tallies: [Tally]) {
+  require ranking.is_valid(), tallies.size <= wall, every tally in tallies { tally.count < 1 << 31 }
+  require every rank: Rank {
+    not ranking.has(rank) and ranking.would_keep(rank) == (rank == i128.max_value())
+  }
+
+  claim ranks_are_current(ranking, tallies)
+}
+
+spec fn has_distinct_pairs(tallies: [Tally]) -> Bool {
+  every i, a in tallies {
+    every j, b in tallies { i == j or a.pair != b.pair }
+  }
+}
+
+spec fn has_same_lists(tallies: [Tally], earlier: [Tally]) -> Bool {
+  tallies.size == earlier.size and every id, tally in tallies {
+    tally.pair == earlier[id].pair and tally.seams == earlier[id].seams
+  }
+}
+
+// Whether each cell but the first has the id of the pair of symbols that meet there.
+spec fn has_ids_of_pairs(cells: [u32], symbols: [u32], tallies: [Tally]) -> Bool {
+  cells.size == symbols.size
+    and cells.first() == symbols.first()
+    and tallies.size <= wall
+    and has_distinct_pairs(tallies)
+    and every at in 1..cells.size { has_id_at(at, cells, symbols, tallies) }
+}
+
+spec fn has_id_at(at: Int, cells: [u32], symbols: [u32], tallies: [Tally]) -> Bool {
+  0 < at < cells.size
+    and cells.size == symbols.size
+    and cells[at] < tallies.size
+    and tallies[cells[at]].pair
+      == Pair { left: Symbol(symbols[at - 1]), right: Symbol(symbols[at]) }
+}
+
+// The same, for the first few of some seams. The others' cells still have their symbols.
+spec fn has_ids_up_to(
+  count: Int,
+  seams: [u32],
+  cells: [u32],
+  symbols: [u32],
+  tallies: [Tally],
+) -> Bool {
+  cells.size == symbols.size
+    and cells.first() == symbols.first()
+    and tallies.size <= count
+    and has_distinct_pairs(tallies)
+    and every at, seam in seams {
+      if at < count {
+        has_id_at(seam, cells, symbols, tallies)
+      } else {
+        cells.get(seam) == symbols.get(seam)
+      }
+    }
+}
+
+spec fn grid_id(left: u32, right: u32, alphabet_size: Int) -> Int { left * alphabet_size + right }
+
+proof fn grid_ids_are_pairs(left: u32, right: u32, alphabet_size: Int) {
+  require left < alphabet_size, right < alphabet_size
+
+  spec id = grid_id(left, right, alphabet_size)
+  claim 0 <= id < alphabet_size * alphabet_size
+    and id / alphabet_size == left
+    and id % alphabet_size == right
+}
+
+spec fn start_of_group(ends: [u32], symbol: Int) -> Int { Int(ends.get(symbol - 1) else 0) }
+
+// Whether each seam is listed once, in the group of its left symbol.
+spec fn are_sorted_by_left(seams: [u32], ends: [u32], lefts: [u32]) -> Bool {
+  seams.size == lefts.size
+    and start_of_group(ends, ends.size) == seams.size
+    and (every at, seam in seams {
+      0 < seam <= lefts.size and sorted_place(lefts, seam - 1) == at
+    })
+    and (every each in 0..lefts.size { seams.get(sorted_place(lefts, each)) == each + 1 })
+    and every symbol, end in ends {
+      start_of_group(ends, symbol) <= end <= seams.size
+        and every at in start_of_group(ends, symbol)..end { lefts.get(seams[at] - 1) == symbol }
+    }
+}
+
+// How often a symbol comes before a position.
+spec fn count_below(symbols: [u32], symbol: Int, end: Int) -> Int {
+  claim result >= 0
+
+  if end <= 0 {
+    0
+  } else {
+    count_below(symbols, symbol, end - 1) + Int(symbols.get(end - 1) == symbol)
+  }
+}
+
+// How many of the symbols are lower than this one.
+spec fn count_of_lower(symbols: [u32], symbol: Int) -> Int {
+  claim result >= 0
+
+  if symbol <= 0 {
+    0
+  } else {
+    count_of_lower(symbols, symbol - 1) + count_below(symbols, symbol - 1, symbols.size)
+  }
+}
+
+// Where a stable sort would put the symbol at a position.
+spec fn sorted_place(symbols: [u32], at: Int) -> Int {
+  symbol = symbols.get(at) else return -1
+  count_of_lower(symbols, symbol) + count_below(symbols, symbol, at)
+}
+
+proof fn count_below_only_grows(symbols: [u32], symbol: Int, from: Int, to: Int) {
+  require from <= to
+  decreases to - from
+  claim count_below(symbols, symbol, from) <= count_below(symbols, symbol, to)
+
+  if from < to { count_below_only_grows(symbols, symbol, from, to - 1) }
+}
+
+proof fn count_of_lower_only_grows(symbols: [u32], from: Int, to: Int) {
+  require from <= to
+  decreases to - from
+  claim count_of_lower(symbols, from) <= count_of_lower(symbols, to)
+
+  if from < to { count_of_lower_only_grows(symbols, from, to - 1) }
+}
+
+// A symbol's place is in its own group, which is apart from the others, and after the earlier ones.
+proof fn places_are_distinct(symbols: [u32], at: Int) {
+  require 0 <= at < symbols.size
+
+  spec place = sorted_place(symbols, at)
+  claim place < count_of_lower(symbols, symbols[at] + 1)
+  claim every other: u32 {
+    other == symbols[at]
+      or place < count_of_lower(symbols, other)
+      or place >= count_of_lower(symbols, other + 1)
+  } by {
+    if other < symbols[at] { count_of_lower_only_grows(symbols, other + 1, symbols[at]) }
+    if other > symbols[at] {
+      count_of_lower_only_grows(symbols, symbols[at] + 1, other)
+      count_below_only_grows(symbols, symbols[at], at + 1, symbols.size)
+    }
+  }
+
+  count_below_only_grows(symbols, symbols[at], at + 1, symbols.size)
+}
+
+proof fn every_place_has_a_group(symbols: [u32], alphabet_size: Int) {
+  require alphabet_size >= 0, every symbol in symbols { symbol < alphabet_size }
+  claim count_of_lower(symbols, alphabet_size) == symbols.size
+  claim every symbol in 0..=alphabet_size { count_of_lower(symbols, symbol) <= symbols.size }
+  claim every at in 0..symbols.size { is_in_a_group(at, symbols, alphabet_size) }
+
+  prove every symbol in 0..alphabet_size + 1 {
+    count_of_lower(symbols, symbol) == symbols.count(each => each < symbol)
+  } by {
+    counting_lower_symbols(symbols, symbol)
+  }
+
+  prove every at in 0..symbols.size { is_in_a_group(at, symbols, alphabet_size) } by {
+    some_group_has(at, symbols, alphabet_size)
+  }
+}
+
+spec fn is_in_a_group(at: Int, symbols: [u32], alphabet_size: Int) -> Bool {
+  any symbol in 0..alphabet_size {
+    count_of_lower(symbols, symbol) <= at < count_of_lower(symbols, symbol + 1)
+  }
+}
+
+proof fn some_group_has(at: Int, symbols: [u32], alphabet_size: Int) {
+  require 0 <= at < count_of_lower(symbols, alphabet_size)
+  claim is_in_a_group(at, symbols, alphabet_size)
+
+  if at < count_of_lower(symbols, alphabet_size - 1) {
+    some_group_has(at, symbols, alphabet_size - 1)
+  }
+}
+
+proof fn counting_lower_symbols(symbols: [u32], symbol: Int) {
+  claim count_of_lower(symbols, symbol) == symbols.count(each => each < symbol)
+
+  if symbol > 0 {
+    counting_lower_symbols(symbols, symbol - 1)
+    prove every end in 0..symbols.size + 1 {
+      symbols[..end].count(each => each < symbol)
+        == symbols[..end].count(each => each < symbol - 1) + count_below(symbols, symbol - 1, end)
+    }
+  }
+}
+
+// The room that the lists of the ids below this one take.
+spec fn room_below(tallies: [Tally], id: Int) -> Int {
+  claim result >= 0
+
+  if not 0 < id <= tallies.size { return 0 }
+  tally = tallies[id - 1]
+  room_below(tallies, id - 1)
+    + if tally.pair.is_twins() {
+      max(Int(tally.count), min(2 * tally.count, Int(tally.seams.length())))
+    } else {
+      Int(tally.count)
+    }
+}
+
+proof fn room_only_grows(tallies: [Tally], count: Int) {
+  require 0 <= count <= tallies.size
+  claim every j in 0..count + 1 {
+    every i in 0..j { room_below(tallies, i + 1) <= room_below(tallies, j) }
+  }
+
+  if count > 0 { room_only_grows(tallies, count - 1) }
+}
+
+// Whether a tally's list runs from the start of its room, and stays inside that.
+spec fn has_block(
+  id: Int,
+  tallies: [Tally],
+  earlier: [Tally],
+  lists: SeamLists,
+  ends: [u32],
+) -> Bool {
+  start = room_below(earlier, id)
+  tally = tallies.get(id) else return false
+  was = earlier.get(id) else return false
+  end = ends.get(id) else return false
+  tally.pair == was.pair
+    and tally.count == was.count
+    and start <= end <= room_below(earlier, id + 1)
+    and tally.seams.size == end - start < linked
+    and if tally.seams.size == 1 {
+      lists.blocks.get(start) == tally.seams.head
+    } else {
+      tally.seams.head == start
+    }
+}
+
+spec fn are_apart(starts: [u32], ends: [u32]) -> Bool {
+  starts.size == ends.size and every j in 0..ends.size {
+    every i in 0..j { ends[i] <= starts[j] }
+  }
+}
+
+// Whether each id's seams below `limit` have been written from its start up. That's only so if none
+// has run into the next one's room.
+spec fn has_scattered(cells: [u32], limit: Int, starts: [u32], ends: [u32], blocks: [u32]) -> Bool {
+  if starts.size != ends.size { return false }
+  if not every id, end in ends {
+    starts[id] <= end and (end == starts[id] or end <= blocks.size)
+  } {
+    return false
+  }
+
+  if not are_apart(starts, ends) { return true }
+
+  are_in_order = every id, end in ends {
+    every at in starts[id]..end {
+      blocks[at] < limit
+        and cells.get(blocks[at]) == id
+        and every earlier in starts[id]..at { blocks[earlier] < blocks[at] }
+    }
+  }
+
+  are_in_order and every seam, id in cells {
+    seam >= limit
+      or id >= wall
+      or (id < ends.size and any at in starts[id]..ends[id] { blocks[at] == seam })
+  }
+}
+
+spec fn are_seams_between(seams: [u32], start: Int, end: Int, cells: [u32]) -> Bool {
+  is_rising(seams)
+    and (every seam in seams { start <= seam < end and is_seam(cells, seam) })
+    and every at in start..end {
+      not is_seam(cells, at) or any seam in seams { seam == at }
+    }
+}
+
+// Whether each id has a list of its own, with no links and no seams but its own.
+spec fn PairIndex.has_exact_lists(self) -> Bool {
+  @tallies.size <= wall and every i, a in @tallies {
+    a.seams.size < linked
+      and @lists.is_sound(a.seams)
+      and are_seams_of(@lists.seams(a.seams), u32(i), @cells.values)
+      and every j, b in @tallies { i == j or a.seams.is_apart_from(b.seams) }
+  }
+}
