@@ -3,12 +3,16 @@
 
 pub module
 
-import ./core/grammar { Grammar }
+part core/proofs/sequence_steps
+
+import ./core/counting { without_overlaps }
+import ./core/grammar { Grammar, fusions_join_their_items }
 import ./core/layout { Layout }
-import ./core/pair_index { PairIndex, Widths }
+import ./core/pair_index { PairIndex, Widths, finding_the_same, found_are_pairs }
 import ./core/piece_starts { PieceStarts }
 import ./core/ranks
 import ./core/symbols
+import ./core/tiling { Tiling, fusing_the_next, fusing_tiles, splitting_tiles }
 
 pub type Symbol = symbols.Symbol
 pub type Pair = symbols.Pair
@@ -46,9 +50,15 @@ pub type Sequence<T: Key + Copy + Owned> {
   index: PairIndex,
   // Only `split_all` needs this, so it's made when that's first called.
   starts: PieceStarts? = none,
+  original: ProofOnly<List<T>>,
 }
-  claim @index.respects_barriers(@layout)
-  claim every pub method { @input_size() == (old self).input_size() }
+  claim @index.is_valid() and @index.matches(@layout) and @index.tiling.widths == @grammar.widths()
+  claim spells(@index.tiling, @grammar, @original)
+  claim every pub method {
+    @input() == (old self).input() and @input_size() == (old self).input_size()
+  }
+  // A symbol keeps its meaning.
+  claim every pub method { @grammar.extends(old @grammar) }
   // A fusion can't get past a barrier by moving it.
   claim every pub method except [add_barrier, remove_barrier] {
     every position: Int { @has_barrier(position) == (old self).has_barrier(position) }
@@ -57,7 +67,10 @@ pub type Sequence<T: Key + Copy + Owned> {
 // Returns a sequence that has one symbol for each item.
 pub fn Sequence.new(input: [T]) -> Sequence<T> fails Refusal {
   claim fails == (input.size > max_input_size)
-  claim if succeeds { result.input_size() == input.size }
+  claim if succeeds {
+    result.input() == input and result.input_size() == input.size
+  }
+
   claim if succeeds {
     every at: Int { result.is_edge(at) == (0 <= at <= input.size) }
   }
@@ -71,7 +84,7 @@ pub fn Sequence.new(input: [T]) -> Sequence<T> fails Refusal {
   (grammar, symbols) = Grammar<T>.of(input)
   layout = Layout.new(input.size)
   index = PairIndex.new(symbols, grammar.size())
-  Sequence { size: input.size, grammar, layout, index }
+  Sequence { size: input.size, grammar, layout, index, original: proof_only(input) }
 }
 
 pub fn Sequence.input_size(self) -> Size { @layout.input_size }
@@ -81,18 +94,22 @@ pub fn Sequence.input_size(self) -> Size { @layout.input_size }
 pub fn Sequence.piece_at(self, position: Int) -> Piece? {
   claim (result is not none) == (0 <= position < @input_size())
   claim if result is some(piece) { piece.start <= position < piece.end and @has_range_of(piece) }
+  claim result == @covering(position)
 
   if not 0 <= position < @input_size() { return none }
 
   @index.prefetch(position)
-  @piece_from(@layout.start_of(position), @layout.end_of(position))
+  @piece_from(@start_of(position), @end_of(position))
 }
 
 // Returns all the pieces, from left to right.
 pub fn Sequence.pieces(self) -> List<Piece> {
   // The ranges cover the input exactly and in order.
   claim covers_up_to(result, @input_size())
-  claim every piece in result { @has_range_of(piece) }
+  claim every piece in result { @has_range_of(piece) and @covering(piece.start) == piece }
+
+  // Each symbol stands for the items in its range.
+  claim every piece in result { @items_of(piece.symbol) == @input()[piece.start..piece.end] }
 
   // Nothing has fused across a barrier.
   claim every piece in result {
@@ -103,11 +120,18 @@ pub fn Sequence.pieces(self) -> List<Piece> {
   pieces.reserve_exact(@size)
   while position < @input_size() {
     invariant @is_edge(position) and covers_up_to(pieces, position)
+    invariant every piece in pieces { @covering(piece.start) == piece }
     decreases @input_size() - position
 
-    piece = @piece_from(position, @layout.end_of(position))
+    piece = @piece_from(position, @end_of(position))
     pieces.push(piece)
     position = piece.end
+  }
+
+  prove every piece in pieces {
+    @has_range_of(piece) and @items_of(piece.symbol) == @input()[piece.start..piece.end]
+  } by {
+    pieces_stand_for_their_items(self, piece)
   }
 
   pieces
@@ -129,26 +153,50 @@ pub fn Sequence.meaning(self, symbol: Symbol) -> Meaning<T> {
 // Returns all the items that a symbol stands for.
 pub fn Sequence.expand(self, symbol: Symbol) -> List<T> {
   require Int(symbol) < @alphabet_size()
+  claim result == @items_of(symbol)
 
   @grammar.expand(symbol)
 }
 
 // Returns how often a pair occurs, counted from left to right without overlaps.
-pub fn Sequence.count(self, pair: Pair) -> Size { @index.count(pair) }
+pub fn Sequence.count(self, pair: Pair) -> Size {
+  claim result == @search(pair).size
+
+  proof searching_finds_the_seams(self, pair)
+  @index.count(pair)
+}
 
 // Returns the pair that occurs most often, or none if there are no pairs. A tie goes to the lower
 // left symbol, and then to the lower right one.
-pub fn Sequence.commonest(self) -> PairCount? { @index.commonest() }
+pub fn Sequence.commonest(self) -> PairCount? {
+  claim @are_commonest(if result is some(top) { [top] } else { [] }, 1)
+
+  // No pair occurs more often.
+  claim every pair: Pair { @search(pair).size <= (result?.count else 0) }
+
+  proof every_search_finds_the_seams(self)
+  @index.commonest()
+}
 
 // Returns the commonest pairs in order, and at most `limit` of them.
-pub fn Sequence.ranked(self, limit: Size) -> List<PairCount> { @index.ranked(limit) }
+pub fn Sequence.ranked(self, limit: Size) -> List<PairCount> {
+  claim @are_commonest(result, limit)
+
+  proof every_search_finds_the_seams(self)
+  @index.ranked(limit)
+}
 
 // Returns where each occurrence that `count` counts starts, from left to right.
 pub fn Sequence.occurrences(self, pair: Pair) -> List<Size> {
-  claim every start in result { not @has_barrier(start + @grammar.width(pair.left)) }
+  claim result == @search(pair)
 
+  spec (left, right) = (@index.tiling.width(pair.left), @index.tiling.width(pair.right))
+  seams = @index.seams(pair)
   var starts = List<Size>(), taken_until = 0
-  for seam in @index.seams(pair) {
+  for at, seam in seams {
+    invariant are_starts_of(starts, without_overlaps(seams[..at], left + right), left)
+    invariant taken_until == if starts.last() is some(last) { last + left + right } else { 0 }
+
     start = seam - @grammar.width(pair.left)
     if start < taken_until { continue }
 
@@ -156,6 +204,7 @@ pub fn Sequence.occurrences(self, pair: Pair) -> List<Size> {
     taken_until = seam + @grammar.width(pair.right)
   }
 
+  proof searching_finds_the_seams(self, pair)
   starts
 }
 
@@ -176,22 +225,33 @@ pub fn Sequence.fuse_at(edit self, position: Int) -> ignorable Piece fails Refus
       and every at: Int { @is_edge(at) == (at != piece.end and (old self).is_edge(at)) }
   }
 
+  // The new symbol means the two that it replaced, and no other piece changes.
+  claim if succeeds {
+    (old self).covering(position) is some(left)
+      and (old self).covering(left.end) is some(right)
+      and @meaning(result.symbol) == :fused(Pair { left: left.symbol, right: right.symbol })
+      and every at: Int {
+        @covering(at) == if left.start <= at < right.end { result } else { (old self).covering(at) }
+      }
+  }
+
   if not 0 <= position < @input_size() { fail :out_of_range }
 
   // The layout is read first, since it's the likeliest to be in the cache.
   @index.prefetch(position)
-  start = @layout.start_of(position)
-  seam = @layout.end_of(position)
+  start = @start_of(position)
+  seam = @end_of(position)
   if seam == @input_size() { fail :no_neighbor }
   if @has_barrier(seam) { fail :barrier }
 
-  end = @layout.end_of(seam)
+  end = @end_of(seam)
   for boundary in [start, seam, end] { @index.prefetch_tally(boundary) }
 
   pair = Pair { left: @index.symbol(start, seam), right: @index.symbol(seam, end) }
+  prove @index.tiling.pair_at(seam) == pair and @covering(seam - 1) == @covering(position)
   @grammar.prefetch(pair)
   earlier_symbols = @alphabet_size()
-  symbol = @grammar.fuse(pair) else fail :out_of_symbols
+  symbol = @symbol_for(pair) else fail :out_of_symbols
 
   fused = Piece { symbol, start, end }
   @fuse(fused, seam, Int(symbol) >= earlier_symbols)
@@ -202,12 +262,34 @@ pub fn Sequence.fuse_at(edit self, position: Int) -> ignorable Piece fails Refus
 // Fuses every occurrence of a pair, from left to right. Returns the fused symbol, or none if the
 // pair doesn't occur.
 pub fn Sequence.fuse_all(edit self, pair: Pair) -> ignorable Symbol? fails Refusal {
-  claim if fails { identical(self, old self) }
+  spec found = (old self).search(pair)
+  claim if fails {
+    identical(self, old self) and (old self).alphabet_size() == 1 << 32
+  }
 
+  claim if succeeds { (result is none) == found.is_empty() }
+  claim if found.is_empty() { identical(self, old self) }
+
+  // Each occurrence has become a piece, and no other piece has changed.
+  claim if succeeds and result is some(symbol) {
+    @meaning(symbol) == :fused(pair)
+      and (every start in found {
+        @covering(start) is some(piece) and piece.start == start and piece.symbol == symbol
+      })
+      and every at: Int {
+        @covering(at) == (old self).covering(at)
+          or (@covering(at) is some(piece) and found.has(piece.start))
+      }
+  }
+
+  proof searching_finds_the_seams(self, pair)
   id = @index.id(pair) else return none
   earlier_symbols = @alphabet_size()
-  symbol = @grammar.fuse(pair) else fail :out_of_symbols
+  symbol = @symbol_for(pair) else fail :out_of_symbols
 
+  spec before = self
+  proof finding_the_same(@index, old @index, pair, 0)
+  proof fusions_join_their_items(@grammar, symbol, pair)
   widths = widths_in(@grammar, pair)
   if Int(symbol) >= earlier_symbols and @index.can_fuse_all(id, symbol) {
     if @starts is not none {
@@ -215,13 +297,20 @@ pub fn Sequence.fuse_all(edit self, pair: Pair) -> ignorable Symbol? fails Refus
     }
 
     @size -= @index.fuse_all(id, symbol, widths, edit @layout)
+    proof fusions_spell_the_same(
+      @index.tiling,
+      before.index.tiling,
+      before.index.found(pair),
+      @grammar,
+      @original,
+      pair,
+      symbol,
+    )
   } else {
-    for start in @occurrences(pair) {
-      @fuse(Piece { symbol, start, end: start + widths.left + widths.right }, start + widths.left)
-      @index.tidy()
-    }
+    @fuse_each(pair, symbol, widths)
   }
 
+  prove @index.tiling.has_fused(before.index.tiling, (old self).index.found(pair), pair, symbol)
   if @index.settle() { @prefetch_leaders() }
   symbol
 }
@@ -240,18 +329,33 @@ pub fn Sequence.split_at(edit self, position: Int) -> ignorable (Piece, Piece) f
       and result.1.end == piece.end
   }
 
-  // It only refuses a single item. Proving that would take the fact that a fused piece is wider.
-  tested claim if (old self).piece_at(position) is some(piece)
-      and @meaning(piece.symbol) is :fused(_) {
-    succeeds
+  // It only refuses a single item.
+  claim succeeds
+    == ((old self).piece_at(position) is some(piece) and @meaning(piece.symbol) is :fused(_))
+
+  // Each part covers the items that it stands for, and no other piece changes.
+  claim if succeeds {
+    (left, right) = result
+    @items_of(left.symbol) == @input()[left.start..left.end]
+      and @items_of(right.symbol) == @input()[right.start..right.end]
+      and every at: Int {
+        @covering(at)
+          == if left.start <= at < left.end {
+            left
+          } else if right.start <= at < right.end {
+            right
+          } else {
+            (old self).covering(at)
+          }
+      }
   }
 
   if not 0 <= position < @input_size() { fail :out_of_range }
 
   // The layout can tell that a piece is a single item, and is the likeliest to be in the cache.
   @index.prefetch(position)
-  start = @layout.start_of(position)
-  end = @layout.end_of(position)
+  start = @start_of(position)
+  end = @end_of(position)
   if end - start == 1 { fail :not_fused }
   for boundary in [start, end] { @index.prefetch_tally(boundary) }
 
@@ -260,18 +364,34 @@ pub fn Sequence.split_at(edit self, position: Int) -> ignorable (Piece, Piece) f
 
   halves = @split(whole, parts)
   @index.settle(ready_ranks)
+  proof pieces_stand_for_their_items(self, halves.0)
+  proof pieces_stand_for_their_items(self, halves.1)
   halves
 }
 
 // Splits every piece that has this symbol into its two parts, and returns how many it split. Where
 // the symbol has become part of a larger one, it stays fused.
 pub fn Sequence.split_all(edit self, symbol: Symbol) -> ignorable Size {
+  // No other piece changes.
+  claim every at: Int {
+    @covering(at) == (old self).covering(at) or (old self).covering(at)?.symbol == symbol
+  }
+
   if Int(symbol) >= @alphabet_size() { return 0 }
   parts = @grammar.parts(symbol) else return 0
 
+  proof fusions_join_their_items(@grammar, symbol, parts)
   var split_count: Size = 0
   starts = @take_starts(symbol)
   for at, start in starts {
+    invariant @grammar == old @grammar
+      and @input() == (old self).input()
+      and @has_barriers_of(old self)
+    invariant every each: Int {
+      @covering(each) == (old self).covering(each)
+        or ((old self).covering(each)?.symbol == symbol and @covering(each)?.symbol != symbol)
+    }
+
     if starts.get(at + 8) is some(later) { @prefetch(later) }
     whole = @piece_at(start) else panic("a piece starts inside the input")
     if whole.symbol != symbol { continue }
@@ -292,6 +412,7 @@ pub fn Sequence.has_barrier(self, position: Int) -> Bool { @layout.has_barrier(p
 // no longer a pair. It may be at either end of the input, where it has no effect.
 pub fn Sequence.add_barrier(edit self, position: Int) fails Refusal {
   claim succeeds == (old self).is_edge(position)
+  claim every at: Int { @covering(at) == (old self).covering(at) }
   claim if fails { identical(self, old self) }
   claim if succeeds {
     every at: Int {
@@ -302,7 +423,7 @@ pub fn Sequence.add_barrier(edit self, position: Int) fails Refusal {
   if not 0 <= position <= @input_size() { fail :out_of_range }
   if not @layout.is_edge(position) { fail :inside_symbol }
 
-  width = if @index.has_twins_at(position) { @layout.end_of(position) - position } else { 0 }
+  width = if @index.has_twins_at(position) { @end_of(position) - position } else { 0 }
   @index.unlink(position, width)
   @layout.add_barrier(position)
   @index.settle()
@@ -311,14 +432,16 @@ pub fn Sequence.add_barrier(edit self, position: Int) fails Refusal {
 // Removes the barrier just before a position, and returns false if there wasn't one.
 pub fn Sequence.remove_barrier(edit self, position: Int) -> ignorable Bool {
   claim result == (old self).has_barrier(position)
+  claim every at: Int { @covering(at) == (old self).covering(at) }
   claim every at: Int {
     @has_barrier(at) == (at != position and (old self).has_barrier(at))
   }
 
   if not @has_barrier(position) { return false }
 
+  neighbors = (@piece_at(position - 1), @piece_at(position))
   @layout.remove_barrier(position)
-  if @piece_at(position - 1) is some(left) and @piece_at(position) is some(right) {
+  if neighbors is (some(left), some(right)) {
     @index.link(position, Pair { left: left.symbol, right: right.symbol }, right.end - right.start)
   }
 
@@ -326,7 +449,27 @@ pub fn Sequence.remove_barrier(edit self, position: Int) -> ignorable Bool {
   true
 }
 
+inline fn Sequence.start_of(self, position: Size) -> Size {
+  claim @covering(position)?.start == result
+
+  start = @layout.start_of(position)
+  prove @is_edge(@index.tiling.pieces[position].start)
+  start
+}
+
+inline fn Sequence.end_of(self, position: Size) -> Size {
+  claim @covering(position)?.end == result
+
+  end = @layout.end_of(position)
+  proof pieces_have_ranges(self, @index.tiling.pieces[position])
+  end
+}
+
 inline fn Sequence.piece_from(self, start: Size, end: Size) -> Piece {
+  proved require @covering(start) is some(piece) and piece.start == start and piece.end == end
+  claim @covering(start) == result and @has_range_of(result)
+
+  proof pieces_have_ranges(self, @index.tiling.pieces[start])
   Piece { symbol: @index.symbol(start, end), start, end }
 }
 
@@ -336,17 +479,73 @@ inline fn Sequence.prefetch(self, position: Size) {
 }
 
 inline fn widths_in<T: Key + Copy + Owned>(grammar: Grammar<T>, pair: Pair) -> Widths {
+  claim result.left == grammar.widths()[Int(pair.left)]
+    and result.right == grammar.widths()[Int(pair.right)]
+
   Widths { left: u32(grammar.width(pair.left)), right: u32(grammar.width(pair.right)) }
 }
 
 fn Sequence.prefetch_leaders(edit self) {
+  claim @index.tiling == old @index.tiling
+
   for rank in @index.leaders() { @grammar.prefetch(ranks.pair_of(rank)) }
   @index.prefetch_leaders(@layout, pair => widths_in(@grammar, pair))
 }
 
+// Returns the symbol that a pair fuses into, or none if the symbols have run out.
+inline fn Sequence.symbol_for(edit self, pair: Pair) -> Symbol? {
+  claim @grammar.extends(old @grammar) and @index.has_the_pairs_of(old @index)
+  claim self == Sequence { ..old self, grammar: @grammar, index: @index }
+  claim if result is some(symbol) {
+    @grammar.is_fusion_of(symbol, pair)
+      and (Int(symbol) < (old self).alphabet_size()
+        or (@index.is_unused(symbol) and @alphabet_size() == Int(symbol) + 1))
+  } else {
+    identical(self, old self) and @alphabet_size() == 1 << 32
+  }
+
+  symbol = try @grammar.fuse(pair)
+  @index.learn_widths(proof_only(@grammar.widths()))
+  symbol
+}
+
+// Fuses a pair's occurrences one at a time.
+inline fn Sequence.fuse_each(edit self, pair: Pair, symbol: Symbol, widths: Widths) {
+  spec before = old @index.tiling
+  spec seams = (old @index).found(pair)
+  proved require @grammar.is_fusion_of(symbol, pair)
+  proved require widths.left == before.width(pair.left) and widths.right == before.width(pair.right)
+  claim @index.tiling.has_fused(before, seams, pair, symbol)
+  claim @grammar == old @grammar and @input() == (old self).input() and @has_barriers_of(old self)
+
+  proof searching_finds_the_seams(self, pair)
+  proof fusions_join_their_items(@grammar, symbol, pair)
+  for at, start in @occurrences(pair) {
+    invariant @index.tiling.has_fused(before, seams[..at], pair, symbol)
+    invariant @grammar == old @grammar
+      and @input() == (old self).input()
+      and @has_barriers_of(old self)
+
+    fused = Piece { symbol, start, end: start + widths.left + widths.right }
+    proof fusing_the_next(@index.tiling, before, seams[..at], pair, fused, seams[at])
+    prove seams[..at + 1] == seams[..at] + [seams[at]]
+    @fuse(fused, start + widths.left)
+    @index.tidy()
+  }
+}
+
 // Puts a piece in place of the two that meet at a seam.
 fn Sequence.fuse(edit self, fused: Piece, seam: Size, is_new: Bool = false) {
-  proved require not @has_barrier(seam)
+  proved require not @has_barrier(seam) and @index.tiling.can_fuse(fused, seam)
+  proved require @index.tiling.pair_at(seam) is some(pair)
+    and @grammar.is_fusion_of(fused.symbol, pair)
+  proved require not is_new or @index.is_unused(fused.symbol)
+  claim @index.tiling == (old @index.tiling).with_piece(fused) and @has_barriers_of(old self)
+
+  proof fusing_tiles(@index.tiling, fused, seam)
+  proof if @index.tiling.pair_at(seam) is some(pair) {
+    fusions_join_their_items(@grammar, fused.symbol, pair)
+  }
 
   @layout.join(seam)
   @index.fuse(fused, seam, is_new)
@@ -356,14 +555,18 @@ fn Sequence.fuse(edit self, fused: Piece, seam: Size, is_new: Bool = false) {
 
 // Puts a piece's parts in its place, and returns them.
 fn Sequence.split(edit self, whole: Piece, parts: Pair) -> (Piece, Piece) {
-  proved require @has_range_of(whole)
+  proved require @covering(whole.start) == whole and @grammar.is_fusion_of(whole.symbol, parts)
+  claim result.0.symbol == parts.left and result.0.start == whole.start
+  claim result.1.symbol == parts.right and result.1.end == whole.end
+  claim (old @index.tiling).can_split(result.0, result.1) and @has_barriers_of(old self)
+  claim @index.tiling == (old @index.tiling).with_piece(result.0).with_piece(result.1)
 
   seam = whole.start + @grammar.left_width(whole.symbol)
-  if not whole.start < seam < whole.end { panic("a fused symbol is wider than its parts") }
-
-  @layout.cut(seam)
   left = Piece { symbol: parts.left, start: whole.start, end: seam }
   right = Piece { symbol: parts.right, start: seam, end: whole.end }
+  proof fusions_join_their_items(@grammar, whole.symbol, parts)
+  proof splitting_tiles(@index.tiling, left, right)
+  @layout.cut(seam)
   @index.split(left, right)
   @list_start(parts.left, whole.start)
   @list_start(parts.right, seam)
@@ -390,6 +593,46 @@ fn Sequence.take_starts(edit self, symbol: Symbol) -> List<u32> {
 }
 
 // The claims above are written in terms of these definitions.
+
+// The items that the sequence was made from.
+pub spec fn Sequence.input(self) -> [T] { @original }
+
+// What `piece_at` returns.
+pub spec fn Sequence.covering(self, position: Int) -> Piece? { @index.tiling.pieces.get(position) }
+
+// What `expand` returns.
+pub spec fn Sequence.items_of(self, symbol: Symbol) -> [T] { @grammar.items_of(symbol) }
+
+// Goes through the pieces from left to right, and returns where a pair's occurrences start. After
+// each one it goes on from its end, so they don't overlap.
+pub spec fn Sequence.search(self, pair: Pair) -> [Int] { @search_from(0, pair) }
+
+pub spec fn Sequence.search_from(self, from: Int, pair: Pair) -> [Int] {
+  decreases max(@input_size() - from, 0)
+
+  left = @covering(from) else return []
+  right = @covering(left.end) else return []
+  if left.symbol == pair.left and right.symbol == pair.right and not @has_barrier(left.end) {
+    [from] + @search_from(right.end, pair)
+  } else {
+    @search_from(left.end, pair)
+  }
+}
+
+// Whether these are the commonest `limit` of the pairs that occur, in order and with their counts.
+pub spec fn Sequence.are_commonest(self, top: [PairCount], limit: Int) -> Bool {
+  top.size <= limit
+    and (every each in top { each.count > 0 and each.count == @search(each.pair).size })
+    and (every j in 0..top.size {
+      every i in 0..j { top[i].comes_before(top[j].pair, top[j].count) }
+    })
+    and every pair: Pair {
+      count = @search(pair).size
+      count == 0
+        or top.any(each => each.pair == pair)
+        or (top.size == limit and every each in top { each.comes_before(pair, count) })
+    }
+}
 
 // Whether a piece starts or ends just before this position.
 pub spec fn Sequence.is_edge(self, position: Int) -> Bool { @layout.is_edge(position) }

@@ -9,6 +9,10 @@ type Side = left | right
 
 // Returns a pair's id, or none if it doesn't occur.
 pub inline fn PairIndex.id(self, pair: Pair) -> u32? {
+  proved require @is_valid()
+  claim if result is some(id) { @has_id(pair, id) } else { @found(pair).is_empty() }
+
+  proof tallies_are_found(self, pair)
   if @ranking.first() is some(rank) and pair_of(rank) == pair { id_of(rank) } else { @find(pair) }
 }
 
@@ -30,10 +34,14 @@ pub fn PairIndex.fuse_all(
   widths: Widths,
   edit layout: Layout,
 ) -> Size {
-  require id < wall
-  proved require @respects_barriers(layout)
-  claim @respects_barriers(layout)
-  claim layout.input_size == old layout.input_size
+  spec pair = old @pair_with_id(id)
+  proved require @is_valid() and @matches(layout) and @has_id(pair, id)
+  proved require @is_unused(fused) and u32(fused) < wall and @tiling.widths.size == Int(fused) + 1
+  proved require widths.left == @tiling.width(pair.left)
+    and widths.right == @tiling.width(pair.right)
+  proved require @tiling.width(fused) == widths.left + widths.right
+  claim @is_valid() and @matches(layout) and result == (old self).found(pair).size
+  claim @tiling.has_fused(old @tiling, (old self).found(pair), pair, fused)
   claim every at: Int { layout.has_barrier(at) == (old layout).has_barrier(at) }
 
   count = Int(@tallies[id].count)
@@ -73,8 +81,23 @@ pub fn PairIndex.fuse_all(
 // Drops the seams whose symbols have since fused with others. The layout can tell, and is much
 // smaller than the cells, so it's quicker to read at random.
 inline fn PairIndex.drop_broken_seams(edit self, id: u32, widths: Widths, layout: Layout) {
+  spec was = (old @tallies)[id]
+  proved require @is_valid()
+    and @matches(layout)
+    and id < @tallies.size
+    and was.count > 0
+    and was.seams.size < linked
+  proved require widths.left == @tiling.width(was.pair.left)
+    and widths.right == @tiling.width(was.pair.right)
+  claim @is_valid() and @only_changes_list(id, old self)
+  claim @tallies[id].seams.size < linked and @lists.has_block_of(was.seams)
+
   edit tally = @tallies[id]
   if tally.seams.length() == tally.count { return }
+
+  prove every at, cell in @cells.values {
+    cell != id or (layout.is_edge(at - widths.left) and layout.is_edge(at + widths.right))
+  }
 
   @lists.retain(
     edit tally.seams,
@@ -217,4 +240,14 @@ fn PairIndex.shorten_runs(edit self, twins: u32, seams: SeamList, side: Side, wi
   }
 
   if has_count { @recount(twins, -lost) }
+}
+
+// The claims above are written in terms of these definitions.
+
+pub spec fn PairIndex.has_id(self, pair: Pair, id: u32) -> Bool {
+  is_id_for(id, pair, @tallies) and not @found(pair).is_empty()
+}
+
+pub spec fn PairIndex.pair_with_id(self, id: u32) -> Pair {
+  @tallies.get(id)?.pair else Pair { left: 0, right: 0 }
 }

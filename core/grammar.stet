@@ -84,6 +84,10 @@ pub fn Grammar.fuse(edit self, pair: Pair) -> Symbol? {
     identical(self, old self)
   }
 
+  claim every symbol: Symbol {
+    Int(symbol) >= (old self).size() or @items_of(symbol) == (old self).items_of(symbol)
+  }
+
   claim @extends(old self)
   claim every number, rule in old @rules {
     if rule.pair == pair {
@@ -252,6 +256,8 @@ pub spec fn Grammar.items_of(self, symbol: Symbol) -> [T] {
   word.map(item => @items.entry_list()[item].key)
 }
 
+pub spec fn Grammar.widths(self) -> [Int] { @words.map(word => word.size) }
+
 pub spec fn Grammar.is_fusion_of(self, symbol: Symbol, pair: Pair) -> Bool {
   @rules.get(Int(symbol) - @items.size) is some(rule) and rule.pair == pair
 }
@@ -267,6 +273,16 @@ pub spec fn Grammar.extends(self, earlier: Grammar<T>) -> Bool {
 spec fn Grammar.items_to_come(self, pending: [Symbol]) -> [T] {
   top = pending.last() else return []
   @items_of(top) + @items_to_come(pending[..pending.size - 1])
+}
+
+pub proof fn fusions_join_their_items<T: Key + Copy + Owned>(
+  grammar: Grammar<T>,
+  symbol: Symbol,
+  pair: Pair,
+) {
+  require grammar.is_fusion_of(symbol, pair)
+  claim pair.newer() < Int(symbol) < grammar.size()
+  claim grammar.items_of(symbol) == grammar.items_of(pair.left) + grammar.items_of(pair.right)
 }
 
 spec fn Rule.describes(self, symbol: Int, words: [List<Int>], bits_per_item: Int) -> Bool {

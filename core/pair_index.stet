@@ -21,8 +21,8 @@ import ./runs { Runs, count_twins }
 import ./seam_lists { SeamList, SeamLists, linked, extending_keeps_lists, new_room_is_apart }
 import ./symbols { Pair, Piece, Symbol }
 import ./tiling {
-  Tiling, counted_are_found, fusing_tiles, splitting_tiles, run_after_is_whole, run_before_is_whole,
-  seams_are_spaced,
+  Tiling, counted_are_found, found_are_apart, fusing_the_next, counted_unless_taken, fusing_tiles,
+  splitting_tiles, run_after_is_whole, run_before_is_whole, seams_are_spaced,
 }
 
 // In a run of one symbol, `seams` has the occurrences that overlap too, and `count` doesn't.
@@ -257,7 +257,7 @@ pub inline fn PairIndex.settle(edit self, leaders: Size = 1) -> ignorable Bool {
 pub inline fn PairIndex.learn_widths(edit self, widths: ProofOnly<List<Int>>) {
   proved require @is_valid() and @tiling.widths.is_prefix_of(widths)
   claim @is_valid() and @tiling == Tiling { pieces: old @tiling.pieces, widths }
-  claim every at: Int { @has_pair_at(at) == (old self).has_pair_at(at) }
+  claim @has_the_pairs_of(old self)
   claim every symbol: Symbol {
     if Int(symbol) >= old @tiling.widths.size { @is_unused(symbol) }
   }
@@ -463,10 +463,14 @@ inline fn Tally.rank(self, id: u32) -> Rank { rank_of(@pair, @count, id) }
 // Whether a pair is counted at this boundary.
 pub spec fn PairIndex.has_pair_at(self, boundary: Int) -> Bool { is_seam(@cells.values, boundary) }
 
-pub spec fn PairIndex.respects_barriers(self, layout: Layout) -> Bool {
-  every at: Int {
-    if layout.has_barrier(at) { not @has_pair_at(at) }
-  }
+// Whether a layout has the same ranges, and has a barrier wherever two pieces aren't a pair.
+pub spec fn PairIndex.matches(self, layout: Layout) -> Bool {
+  @tiling.is_valid()
+    and layout.input_size == @tiling.size()
+    and (every at: Int { layout.is_edge(at) == @tiling.is_edge(at) })
+    and every at: Int {
+      @has_pair_at(at) == (@tiling.pair_at(at) is not none and not layout.has_barrier(at))
+    }
 }
 
 // Whether no piece or pair has had this symbol.
@@ -476,8 +480,10 @@ pub spec fn PairIndex.is_unused(self, symbol: Symbol) -> Bool {
 }
 
 // The seams of a pair's occurrences, taken from left to right without overlaps.
-pub spec fn PairIndex.found(self, pair: Pair) -> [Int] {
-  @tiling.found_from(0, pair, @cells.values)
+pub spec fn PairIndex.found(self, pair: Pair) -> [Int] { @found_from(0, pair) }
+
+pub spec fn PairIndex.found_from(self, from: Int, pair: Pair) -> [Int] {
+  @tiling.found_from(from, pair, @cells.values)
 }
 
 // Whether these are the commonest `limit` of the pairs that occur, in order and with their counts.
@@ -497,4 +503,8 @@ pub spec fn PairIndex.are_commonest(self, top: [PairCount], limit: Int) -> Bool 
 
 pub spec fn PairIndex.stands_for_the_same_as(self, other: PairIndex) -> Bool {
   @tiling == other.tiling and @cells == other.cells
+}
+
+pub spec fn PairIndex.has_the_pairs_of(self, other: PairIndex) -> Bool {
+  @tiling.pieces == other.tiling.pieces and @cells == other.cells and @tallies == other.tallies
 }

@@ -23,11 +23,14 @@ pub inline fn PairIndex.prefetch_leaders(edit self, layout: Layout, widths_of: f
     for seam in seams { layout.prefetch(seam) }
   }
 
+  spec before = self
   for place in 0..@ranking.leaders.size {
+    invariant @is_valid() and @stands_for_the_same_as(before)
+
     rank = @ranking.leaders[place]
     if @short_block(id_of(rank)) is none { continue }
 
-    widths = widths_of(pair_of(rank))
+    widths = widths_of(@tallies[id_of(rank)].pair)
     @drop_broken_seams(id_of(rank), widths, layout)
     for seam in @lists.seams_in_block(@tallies[id_of(rank)].seams) {
       prefetch_occurrence(seam, widths, @cells.values, layout)

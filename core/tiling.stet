@@ -72,6 +72,30 @@ pub spec fn Tiling.can_split(self, left: Piece, right: Piece) -> Bool {
     and @widths.get(Int(right.symbol)) == right.end - right.start
 }
 
+// Whether this is an earlier tiling in which a pair has been fused at just these seams.
+pub spec fn Tiling.has_fused(
+  self,
+  earlier: Tiling,
+  seams: [Int],
+  pair: Pair,
+  symbol: Symbol,
+) -> Bool {
+  (left, right) = (earlier.width(pair.left), earlier.width(pair.right))
+  @is_valid()
+    and @widths == earlier.widths
+    and @size() == earlier.size()
+    and (every seam in seams {
+      earlier.pair_at(seam) == pair
+        and @pieces.get(seam) is some(piece)
+        and piece.symbol == symbol
+        and piece.start == seam - left
+        and piece.end == seam + right
+    })
+    and every at, piece in @pieces {
+      piece == earlier.pieces[at] or (piece.symbol == symbol and seams.has(piece.start + left))
+    }
+}
+
 // Whether the cells have an id just where this pair is counted.
 pub spec fn Tiling.is_id_of(self, pair: Pair, id: u32, cells: [u32]) -> Bool {
   cells.size == @size() + 1 and every at, cell in cells {
@@ -114,6 +138,56 @@ pub proof fn fusing_tiles(tiling: Tiling, fused: Piece, seam: Int) {
   claim tiling.pieces[fused.start] == tiling.pieces[seam - 1]
     and tiling.pieces[fused.end - 1] == tiling.pieces[seam]
   claim tiling.is_edge(fused.end)
+}
+
+// A pair's occurrences can be fused one after another, if they don't overlap.
+pub proof fn fusing_the_next(
+  tiling: Tiling,
+  earlier: Tiling,
+  seams: [Int],
+  pair: Pair,
+  fused: Piece,
+  seam: Int,
+) {
+  require earlier.is_valid(),
+    tiling.has_fused(earlier, seams, pair, fused.symbol),
+    earlier.pair_at(seam) == pair
+  require fused.start == seam - earlier.width(pair.left),
+    fused.end == seam + earlier.width(pair.right)
+  require earlier.widths.get(Int(fused.symbol)) == fused.end - fused.start
+  require every done in seams { done + earlier.width(pair.right) <= fused.start }
+  claim every at in fused.start..earlier.size() { tiling.pieces[at] == earlier.pieces[at] }
+  claim tiling.can_fuse(fused, seam) and tiling.pair_at(seam) == pair
+  claim tiling.with_piece(fused).has_fused(earlier, seams + [seam], pair, fused.symbol)
+
+  prove every at in fused.start..earlier.size() { tiling.pieces[at] == earlier.pieces[at] }
+
+  fusing_tiles(tiling, fused, seam)
+}
+
+// What a search finds are occurrences of its pair, and no two of them overlap.
+pub proof fn found_are_apart(tiling: Tiling, position: Int, pair: Pair, cells: [u32]) {
+  require tiling.is_valid(), tiling.is_edge(position)
+  decreases tiling.size() - position
+
+  spec found = tiling.found_from(position, pair, cells)
+  claim every seam in found {
+    is_seam(cells, seam)
+      and tiling.pair_at(seam) == pair
+      and seam - tiling.width(pair.left) >= position
+  }
+
+  claim every j in 0..found.size {
+    every i in 0..j {
+      found[i] + tiling.width(pair.right) + tiling.width(pair.left) <= found[j]
+    }
+  }
+
+  if tiling.pieces.get(position) is some(left) and tiling.pieces.get(left.end) is some(right) {
+    prove tiling.pieces[left.end - 1] == left and tiling.pieces[right.end - 1] == right
+    found_are_apart(tiling, left.end, pair, cells)
+    found_are_apart(tiling, right.end, pair, cells)
+  }
 }
 
 pub proof fn splitting_tiles(tiling: Tiling, left: Piece, right: Piece) {

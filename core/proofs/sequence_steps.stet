@@ -1,0 +1,109 @@
+// Ties what the index and the grammar claim to what a sequence does.
+part of pairseq
+
+// Whether each piece's symbol has the input's item at each of its positions.
+spec fn spells<T: Key + Copy + Owned>(tiling: Tiling, grammar: Grammar<T>, input: [T]) -> Bool {
+  input.size == tiling.size() and every at, piece in tiling.pieces {
+    grammar.items_of(piece.symbol).get(at - piece.start) == input[at]
+  }
+}
+
+spec fn Sequence.has_barriers_of(self, other: Sequence<T>) -> Bool {
+  every at: Int { @has_barrier(at) == other.has_barrier(at) }
+}
+
+spec fn are_starts_of(starts: [Int], seams: [Int], left_width: Int) -> Bool {
+  starts.size == seams.size and every at, start in starts { start + left_width == seams[at] }
+}
+
+proof fn pieces_have_ranges<T: Key + Copy + Owned>(sequence: Sequence<T>, piece: Piece) {
+  require sequence.covering(piece.start) == piece
+  claim sequence.has_range_of(piece)
+
+  prove sequence.covering(piece.end - 1) == piece
+}
+
+proof fn pieces_stand_for_their_items<T: Key + Copy + Owned>(sequence: Sequence<T>, piece: Piece) {
+  require sequence.covering(piece.start) == piece
+  claim sequence.has_range_of(piece)
+  claim sequence.items_of(piece.symbol) == sequence.input()[piece.start..piece.end]
+
+  pieces_have_ranges(sequence, piece)
+  prove every offset, item in sequence.items_of(piece.symbol) {
+    sequence.covering(piece.start + offset) == piece
+      and item == sequence.input()[piece.start + offset]
+  }
+}
+
+proof fn fusions_spell_the_same<T: Key + Copy + Owned>(
+  tiling: Tiling,
+  earlier: Tiling,
+  seams: [Int],
+  grammar: Grammar<T>,
+  input: [T],
+  pair: Pair,
+  symbol: Symbol,
+) {
+  require earlier.is_valid(), earlier.widths == grammar.widths(), spells(earlier, grammar, input)
+  require tiling.has_fused(earlier, seams, pair, symbol), grammar.is_fusion_of(symbol, pair)
+  claim spells(tiling, grammar, input)
+
+  fusions_join_their_items(grammar, symbol, pair)
+  prove every at, piece in tiling.pieces {
+    grammar.items_of(piece.symbol).get(at - piece.start) == input[at]
+  } by {
+    seam = piece.start + earlier.width(pair.left)
+    if piece != earlier.pieces[at] {
+      prove earlier.pieces[at] == earlier.pieces[if at < seam { seam - 1 } else { seam }]
+    }
+  }
+}
+
+// A search of the pieces finds the occurrences whose seams the index has.
+proof fn searching_finds_the_seams<T: Key + Copy + Owned>(sequence: Sequence<T>, pair: Pair) {
+  spec tiling = sequence.index.tiling
+  spec seams = sequence.index.found(pair)
+  claim are_starts_of(sequence.search(pair), seams, tiling.width(pair.left))
+  claim every seam in seams {
+    tiling.pair_at(seam) == pair and not sequence.has_barrier(seam)
+  }
+
+  claim every j in 0..seams.size {
+    every i in 0..j {
+      seams[i] + tiling.width(pair.left) + tiling.width(pair.right) <= seams[j]
+    }
+  }
+
+  searching_from_an_edge(sequence, pair, 0)
+  found_are_pairs(sequence.index, pair)
+}
+
+proof fn every_search_finds_the_seams<T: Key + Copy + Owned>(sequence: Sequence<T>) {
+  claim every pair: Pair {
+    sequence.search(pair).size == sequence.index.found(pair).size
+  } by {
+    searching_from_an_edge(sequence, pair, 0)
+  }
+}
+
+proof fn searching_from_an_edge<T: Key + Copy + Owned>(
+  sequence: Sequence<T>,
+  pair: Pair,
+  from: Int,
+) {
+  require sequence.is_edge(from)
+  decreases sequence.input_size() - from
+  claim are_starts_of(
+    sequence.search_from(from, pair),
+    sequence.index.found_from(from, pair),
+    sequence.index.tiling.width(pair.left),
+  )
+
+  if sequence.covering(from) is some(left) and sequence.covering(left.end) is some(right) {
+    pieces_have_ranges(sequence, left)
+    pieces_have_ranges(sequence, right)
+    prove sequence.covering(left.end - 1) == left
+    searching_from_an_edge(sequence, pair, left.end)
+    searching_from_an_edge(sequence, pair, right.end)
+  }
+}
