@@ -311,6 +311,7 @@ pub fn Sequence.fuse_all(edit self, pair: Pair) -> ignorable Symbol? fails Refus
   }
 
   prove @index.tiling.has_fused(before.index.tiling, (old self).index.found(pair), pair, symbol)
+  prove every seam in (old self).index.found(pair) { found.has(seam - widths.left) }
   if @index.settle() { @prefetch_leaders() }
   symbol
 }

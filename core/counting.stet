@@ -147,6 +147,14 @@ pub proof fn seams_are_counted(cells: [u32], id: u32, step: Int) {
   }
 }
 
+pub proof fn counted_are_listed(cells: [u32], id: u32, step: Int, end: Int) {
+  claim every at in 0..end {
+    if is_counted(cells, id, step, at) { counted(cells, id, step, end).has(at) }
+  }
+
+  if end > 0 { counted_are_listed(cells, id, step, end - 1) }
+}
+
 pub proof fn nothing_between(cells: [u32], id: u32, step: Int, from: Int, to: Int) {
   require from <= to, every at in from..to { not holds(cells, at, id) }
   decreases to - from

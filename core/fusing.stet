@@ -54,6 +54,11 @@ pub fn PairIndex.fuse_all(
   @lefts.prepare(count, most_groups)
   @rights.prepare(count, most_groups)
   seams = @lists.seams_in_block(@tallies[id].seams)
+  fusion: ProofOnly<Fusion> = proof_only(
+    Fusion { id, pair, symbol: fused, cells: @cells.values, tiling: @tiling, tallies: @tallies }
+  )
+  var plan: ProofOnly<Plan> =
+    proof_only(Plan { tiling: @tiling, pairs: pairs_in_use(@tallies, @tallies.size) })
   rewrite_cells(
     seams,
     id,
@@ -66,6 +71,8 @@ pub fn PairIndex.fuse_all(
     @ranking,
     edit @tallies,
     edit @free_ids,
+    fusion,
+    edit plan,
   )
   @seam_count -= count
   @recount(id, -count)
@@ -119,42 +126,140 @@ fn rewrite_cells(
   ranking: Ranking,
   edit tallies: List<Tally>,
   edit free_ids: List<u32>,
+  fusion: ProofOnly<Fusion>,
+  edit plan: ProofOnly<Plan>,
 ) {
-  proved require id < wall <= label
-  proved require every at: Int {
-    if layout.has_barrier(at) { not is_seam(cells, at) }
+  proved require fusion.is_valid()
+    and id == fusion.id
+    and label == wall + u32(fusion.symbol)
+    and fusion.has_widths(widths)
+  proved require is_rising(seams) and every at, cell in fusion.cells {
+    cell != id or any seam in seams { seam == at }
   }
 
-  claim every at: Int {
-    if is_seam(cells, at) { is_seam(old cells, at) }
-  }
-
-  claim layout.input_size == old layout.input_size
-  claim every at: Int { layout.has_barrier(at) == (old layout).has_barrier(at) }
+  proved require plan.tiling == fusion.tiling
+    and fusion.has_reached(plan, cells, lefts, rights, tallies, free_ids)
+  proved require has_edges_of(layout, plan.tiling)
+    and every at: Int { not (layout.has_barrier(at) and is_seam(fusion.cells, at)) }
+  claim fusion.is_done_below(cells.size, plan.tiling)
+    and fusion.has_reached(plan, cells, lefts, rights, tallies, free_ids)
+  claim has_edges_of(layout, plan.tiling) and has_same_barriers(layout, old layout)
 
   for seam in seams.first_items(lookahead) { prefetch_occurrence(seam, widths, cells, layout) }
 
+  spec step = fusion.tiling.step(fusion.pair)
+  spec var reached = 0
   for at, seam in seams {
+    invariant reached == (if at == 0 { 0 } else { seams[at - 1] + 1 }) and reached <= cells.size
+    invariant fusion.is_done_below(reached, plan.tiling)
+      and fusion.has_reached(plan, cells, lefts, rights, tallies, free_ids)
+    invariant has_edges_of(layout, plan.tiling) and has_same_barriers(layout, old layout)
+
     if at + lookahead < seams.size {
       prefetch_occurrence(seams[at + lookahead], widths, cells, layout)
     }
 
-    if cells[seam] != id { continue }
+    is_current = cells[seam] == id
+    proof nothing_between(fusion.cells, id, step, reached, seam)
+    proof reaching_a_seam(fusion, plan.tiling, seam)
+    proof fusing_changes_pairs(fusion, plan.tiling, seam)
+    prove is_current == fusion.is_fused_at(seam)
+    spec reached = seam + 1
+    if not is_current { continue }
 
     layout.join(seam)
-    start = seam - widths.left
-    before = cells[start]
-    cells[seam] = wall
-    cells[Int(start) + 1] = label
-    if before < wall {
-      cells[start] = move_seam(start, before, edit lefts, ranking, edit tallies, edit free_ids)
-    }
+    rewrite_occurrence(
+      seam,
+      label,
+      widths,
+      edit cells,
+      edit lefts,
+      edit rights,
+      ranking,
+      edit tallies,
+      edit free_ids,
+      fusion,
+      edit plan,
+    )
+  }
 
-    end = seam + widths.right
-    after = cells[end]
-    if after < wall {
-      cells[end] = move_seam(end, after, edit rights, ranking, edit tallies, edit free_ids)
-    }
+  proof nothing_between(fusion.cells, id, step, reached, cells.size)
+}
+
+inline fn rewrite_occurrence(
+  seam: u32,
+  label: u32,
+  widths: Widths,
+  edit cells: [u32],
+  edit lefts: Neighbors,
+  edit rights: Neighbors,
+  ranking: Ranking,
+  edit tallies: List<Tally>,
+  edit free_ids: List<u32>,
+  fusion: ProofOnly<Fusion>,
+  edit plan: ProofOnly<Plan>,
+) {
+  proved require fusion.is_valid()
+    and label == wall + u32(fusion.symbol)
+    and fusion.has_widths(widths)
+  proved require fusion.is_fused_at(seam) and fusion.is_done_below(seam, plan.tiling)
+  proved require fusion.has_reached(plan, cells, lefts, rights, tallies, free_ids)
+  claim fusion.is_done_below(seam + 1, plan.tiling)
+    and fusion.has_reached(plan, cells, lefts, rights, tallies, free_ids)
+  claim every at: Int {
+    plan.tiling.is_edge(at) == (at != seam and (old plan).tiling.is_edge(at))
+  }
+
+  start = seam - widths.left
+  end = seam + widths.right
+  spec fused = Piece { symbol: fusion.symbol, start, end }
+  proof {
+    reaching_a_seam(fusion, plan.tiling, seam)
+    fusing_changes_pairs(fusion, plan.tiling, seam)
+    fusing_the_next(plan.tiling, fusion.tiling, fusion.seams_below(seam), fusion.pair, fused, seam)
+    fusing_tiles(plan.tiling, fused, seam)
+  }
+
+  prove every at, _ in lefts.sources { at < start }
+  prove every at, _ in rights.sources { at <= start }
+  before = cells[start]
+  cells[seam] = wall
+  cells[Int(start) + 1] = label
+  if before < wall {
+    cells[start] = move_seam(
+      :left,
+      start,
+      before,
+      edit lefts,
+      ranking,
+      edit tallies,
+      edit free_ids,
+      fusion,
+      edit plan,
+    )
+  }
+
+  after = cells[end]
+  if after < wall {
+    cells[end] = move_seam(
+      :right,
+      end,
+      after,
+      edit rights,
+      ranking,
+      edit tallies,
+      edit free_ids,
+      fusion,
+      edit plan,
+    )
+  }
+
+  plan = proof_only(Plan { tiling: plan.tiling.with_piece(fused), pairs: plan.pairs })
+  prove every at, cell in cells {
+    fusion.is_rewritten_at(at, cell, plan.tiling, lefts, rights)
+  } by {
+    prove fusion.is_rewritten_at(at, (old cells)[at], (old plan).tiling, old lefts, old rights)
+    cases at < start, at == start, at < end, at == end
   }
 }
 
@@ -167,20 +272,36 @@ inline fn prefetch_occurrence(seam: Int, widths: Widths, cells: [u32], layout: L
 
 // Adds a seam to its group, and returns the id of the pair that it's moving to.
 inline fn move_seam(
+  side: Side,
   seam: u32,
   old_id: u32,
   edit neighbors: Neighbors,
   ranking: Ranking,
   edit tallies: List<Tally>,
   edit free_ids: List<u32>,
+  fusion: ProofOnly<Fusion>,
+  edit plan: ProofOnly<Plan>,
 ) -> u32 {
+  proved require fusion.is_valid() and fusion.has_taken(plan.pairs, tallies, free_ids)
+  proved require neighbors.is_filling() and fusion.has_groups(side, neighbors, plan.pairs)
+  proved require plan.pairs.get(old_id) is some(pair) and fusion.is_beside(side, pair)
+  proved require every earlier, _ in neighbors.sources { earlier < seam }
+  claim fusion.has_taken(plan.pairs, tallies, free_ids)
+    and fusion.has_groups(side, neighbors, plan.pairs)
+  claim plan.tiling == old plan.tiling and fusion.only_adds(side, plan.pairs, old plan.pairs)
+  claim neighbors.has_added(seam, old_id, result, old neighbors)
+  claim ((old neighbors).new_id_of(old_id) else result) == result
+
   slot = neighbors.slot_for(old_id)
   if not neighbors.is_vacant(slot) { return neighbors.add(slot, seam, old_id) }
 
+  spec new_pair = side.with_inner(plan.pairs[old_id], fusion.symbol)
+  prove every _, pair in plan.pairs { pair != new_pair }
   tallies.prefetch(old_id)
   ranking.prefetch(old_id)
   new_id = take_id(edit tallies, edit free_ids)
   neighbors.start_group(slot, seam, old_id, new_id)
+  plan = proof_only(Plan { tiling: plan.tiling, pairs: plan.pairs.with_entry(new_id, new_pair) })
   new_id
 }
 

@@ -1,13 +1,18 @@
 // Holds the current symbols, and for each pair of neighbors, its count and the seams where it is.
 // Call `settle` after each edit, or each series of them, before reading the ranking.
-part building, fusing, prefetching, proofs/index_rules, proofs/building_steps
+part building
+part fusing
+part prefetching
+part proofs/index_rules
+part proofs/building_steps
+part proofs/rewriting_steps
 
 import parallel
 import ./cells { Cells, is_seam, wall }
 import ./counting {
-  run_before, run_after, agree_on, are_seams_of, count_is_kept, each_seam_is_counted, counted,
-  holds, is_counted, is_rising, joining_runs, nothing_between, overlaps_are_left_out,
-  seams_are_counted, true_count, without_overlaps,
+  run_before, run_after, agree_on, are_seams_of, count_is_kept, counted_are_listed,
+  each_seam_is_counted, counted, holds, is_counted, is_rising, joining_runs, nothing_between,
+  overlaps_are_left_out, seams_are_counted, true_count, without_overlaps,
 }
 import ./large_lists
 import ./layout { Layout }
