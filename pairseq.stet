@@ -8,7 +8,7 @@ part core/proofs/sequence_steps
 import ./core/counting { without_overlaps }
 import ./core/grammar { Grammar, fusions_join_their_items }
 import ./core/layout { Layout }
-import ./core/pair_index { PairIndex, Widths, finding_the_same, found_are_pairs }
+import ./core/pair_index { PairIndex, Widths, finding_the_same, found_are_pairs, widths_in }
 import ./core/piece_starts { PieceStarts }
 import ./core/ranks
 import ./core/symbols
@@ -50,10 +50,11 @@ pub type Sequence<T: Key + Copy + Owned> {
   index: PairIndex,
   // Only `split_all` needs this, so it's made when that's first called.
   starts: PieceStarts? = none,
-  original: ProofOnly<List<T>>,
+  // The symbols of the input's items.
+  original: ProofOnly<List<Int>>,
 }
   claim @index.is_valid() and @index.matches(@layout) and @index.tiling.widths == @grammar.widths()
-  claim spells(@index.tiling, @grammar, @original)
+  claim @grammar.is_word(@original) and spells(@index.tiling, @grammar.words, @original)
   claim every pub method {
     @input() == (old self).input() and @input_size() == (old self).input_size()
   }
@@ -82,9 +83,10 @@ pub fn Sequence.new(input: [T]) -> Sequence<T> fails Refusal {
   if input.size > max_input_size { fail :input_too_long }
 
   (grammar, symbols) = Grammar<T>.of(input)
+  original: ProofOnly<List<Int>> = proof_only(symbols.map(symbol => Int(symbol)))
   layout = Layout.new(input.size)
   index = PairIndex.new(symbols, grammar.size())
-  Sequence { size: input.size, grammar, layout, index, original: proof_only(input) }
+  Sequence { size: input.size, grammar, layout, index, original }
 }
 
 pub fn Sequence.input_size(self) -> Size { @layout.input_size }
@@ -120,7 +122,7 @@ pub fn Sequence.pieces(self) -> List<Piece> {
   pieces.reserve_exact(@size)
   while position < @input_size() {
     invariant @is_edge(position) and covers_up_to(pieces, position)
-    invariant every piece in pieces { @covering(piece.start) == piece }
+    invariant every piece in pieces { @covering(piece.start) == piece and @has_range_of(piece) }
     decreases @input_size() - position
 
     piece = @piece_from(position, @end_of(position))
@@ -128,9 +130,7 @@ pub fn Sequence.pieces(self) -> List<Piece> {
     position = piece.end
   }
 
-  prove every piece in pieces {
-    @has_range_of(piece) and @items_of(piece.symbol) == @input()[piece.start..piece.end]
-  } by {
+  prove every piece in pieces { @items_of(piece.symbol) == @input()[piece.start..piece.end] } by {
     pieces_stand_for_their_items(self, piece)
   }
 
@@ -479,24 +479,17 @@ inline fn Sequence.prefetch(self, position: Size) {
   @index.prefetch(position)
 }
 
-inline fn widths_in<T: Key + Copy + Owned>(grammar: Grammar<T>, pair: Pair) -> Widths {
-  claim result.left == grammar.widths()[Int(pair.left)]
-    and result.right == grammar.widths()[Int(pair.right)]
-
-  Widths { left: u32(grammar.width(pair.left)), right: u32(grammar.width(pair.right)) }
-}
-
 fn Sequence.prefetch_leaders(edit self) {
   claim @index.tiling == old @index.tiling
 
   for rank in @index.leaders() { @grammar.prefetch(ranks.pair_of(rank)) }
-  @index.prefetch_leaders(@layout, pair => widths_in(@grammar, pair))
+  @index.prefetch_leaders(@layout, @grammar)
 }
 
 // Returns the symbol that a pair fuses into, or none if the symbols have run out.
 inline fn Sequence.symbol_for(edit self, pair: Pair) -> Symbol? {
   claim @grammar.extends(old @grammar) and @index.has_the_pairs_of(old @index)
-  claim self == Sequence { ..old self, grammar: @grammar, index: @index }
+  claim @original == old @original and @has_barriers_of(old self)
   claim if result is some(symbol) {
     @grammar.is_fusion_of(symbol, pair)
       and (Int(symbol) < (old self).alphabet_size()
@@ -517,7 +510,9 @@ inline fn Sequence.fuse_each(edit self, pair: Pair, symbol: Symbol, widths: Widt
   proved require @grammar.is_fusion_of(symbol, pair)
   proved require widths.left == before.width(pair.left) and widths.right == before.width(pair.right)
   claim @index.tiling.has_fused(before, seams, pair, symbol)
-  claim @grammar == old @grammar and @input() == (old self).input() and @has_barriers_of(old self)
+  claim identical(@grammar, old @grammar)
+    and @original == old @original
+    and @has_barriers_of(old self)
 
   proof searching_finds_the_seams(self, pair)
   proof fusions_join_their_items(@grammar, symbol, pair)
@@ -596,7 +591,7 @@ fn Sequence.take_starts(edit self, symbol: Symbol) -> List<u32> {
 // The claims above are written in terms of these definitions.
 
 // The items that the sequence was made from.
-pub spec fn Sequence.input(self) -> [T] { @original }
+pub spec fn Sequence.input(self) -> [T] { @original.map(number => @grammar.item(number)) }
 
 // What `piece_at` returns.
 pub spec fn Sequence.covering(self, position: Int) -> Piece? { @index.tiling.pieces.get(position) }

@@ -54,7 +54,7 @@ fn PairIndex.count_lists(edit self) {
     tally.count < 1 << 31 and (tally.count == 0 or tally.pair.newer() < @tiling.widths.size)
   }
 
-  claim self == PairIndex { ..old self, tallies: @tallies, free_ids: @free_ids }
+  claim identical(self, PairIndex { ..old self, tallies: @tallies, free_ids: @free_ids })
 
   for id in 0..@tallies.size {
     invariant has_same_lists(@tallies, old @tallies) and ids_are_free(@free_ids, @tallies)
@@ -403,7 +403,7 @@ fn Tally.most_seams(self) -> u32 {
 fn PairIndex.rebuild_ids(edit self) {
   proved require @tallies.size <= wall and pairs_are_distinct(@tallies, -1)
   claim are_findable(@ids, @logged_ids, @tallies, -1) and @logged_ids.is_fresh()
-  claim self == PairIndex { ..old self, ids: @ids, logged_ids: @logged_ids }
+  claim identical(self, PairIndex { ..old self, ids: @ids, logged_ids: @logged_ids })
 
   @logged_ids = PairLog.new()
   @ids = PairTable.new(0)
@@ -421,7 +421,7 @@ fn PairIndex.rebuild_ids(edit self) {
 fn PairIndex.empty_log(edit self) {
   proved require @is_consistent(-1)
   claim @is_consistent(-1) and @logged_ids.is_fresh()
-  claim self == PairIndex { ..old self, ids: @ids, logged_ids: @logged_ids }
+  claim identical(self, PairIndex { ..old self, ids: @ids, logged_ids: @logged_ids })
 
   if @logged_ids.ids.size > @tallies.size / 8 { return @rebuild_ids() }
 

@@ -239,6 +239,60 @@ pub proof fn only_starts_differ(a: [u32], b: [u32], id: u32, step: Int, seam: In
   if holds(b, seam + step, id) { only_starts_differ(a, b, id, step, seam + step) }
 }
 
+// How many pairs some runs lose, if each loses the symbol beyond one of these seams. `cells` is
+// what they leave, and `are_ends` says which end of its run each seam was at.
+pub spec fn pairs_lost(cells: [u32], id: u32, step: Int, seams: [u32], are_ends: Bool) -> Int {
+  claim 0 <= result <= seams.size and (step > 0 or result == seams.size)
+
+  seam = seams.last() else return 0
+  length = if are_ends {
+    run_before(cells, id, step, seam)
+  } else {
+    run_after(cells, id, step, seam)
+  }
+
+  pairs_lost(cells, id, step, seams[..seams.size - 1], are_ends) + length % 2
+}
+
+pub proof fn losing_seams(
+  before: [u32],
+  after: [u32],
+  id: u32,
+  step: Int,
+  seams: [u32],
+  are_ends: Bool,
+) {
+  require before.size == after.size, is_rising(seams), step >= 0
+  require every at, cell in before {
+    (cell == id) == (after[at] == id or any seam in seams { seam == at })
+  }
+
+  require every seam in seams {
+    holds(before, seam, id)
+      and not holds(after, seam, id)
+      and (step == 0 or not holds(before, if are_ends { seam + step } else { seam - step }, id))
+  }
+
+  decreases seams.size
+  claim true_count(before, id, step)
+    == true_count(after, id, step) + pairs_lost(after, id, step, seams, are_ends)
+
+  if seams.last() is some(seam) {
+    fewer = before.with_item_at(seam, after[seam])
+    losing_seams(fewer, after, id, step, seams[..seams.size - 1], are_ends)
+    joining_runs(fewer, before, id, step, seam)
+    if step > 0 {
+      if are_ends {
+        only_ends_differ(after, before, id, step, seam)
+      } else {
+        only_starts_differ(after, before, id, step, seam)
+      }
+    }
+  } else {
+    count_is_kept(before, after, id, step)
+  }
+}
+
 // Leaving out the overlaps from all of a pair's seams gives the ones that are counted.
 pub proof fn overlaps_are_left_out(seams: [u32], cells: [u32], id: u32, step: Int, span: Int) {
   require are_seams_of(seams, id, cells), are_spaced(cells, id, step, span)

@@ -37,9 +37,9 @@ pub type Grammar<T: Key + Copy + Owned> {
 pub fn Grammar.of(input: [T]) -> (Grammar<T>, List<u32>) {
   claim result.1.size == input.size
   claim every word in result.0.words { word.size == 1 }
-  claim every at, number in result.1 {
-    number < result.0.size() and result.0.items_of(Symbol(number)) == [input[at]]
-  }
+  claim every number in result.1 { result.0.word_of(Symbol(number)) == [Int(number)] }
+  claim result.0.is_word(result.1.map(number => Int(number)))
+  claim every at, number in result.1 { result.0.item(number) == input[at] }
 
   (items, symbols) = number_items(input)
   bits_per_item = u32(max(items.size - 1, 1)).bit_width()
@@ -82,10 +82,6 @@ pub fn Grammar.fuse(edit self, pair: Pair) -> Symbol? {
       and Int(symbol) <= (old self).size()
   } else {
     identical(self, old self)
-  }
-
-  claim every symbol: Symbol {
-    Int(symbol) >= (old self).size() or @items_of(symbol) == (old self).items_of(symbol)
   }
 
   claim @extends(old self)
@@ -250,10 +246,22 @@ inline fn Grammar.push_spelled(self, edit items: List<T>, symbol: Symbol) {
 
 // The items that a symbol stands for.
 pub spec fn Grammar.items_of(self, symbol: Symbol) -> [T] {
-  claim result.size == (@words.get(Int(symbol))?.size else 0)
+  claim result.size == @word_of(symbol).size
 
   word = @words.get(Int(symbol)) else return []
-  word.map(item => @items.entry_list()[item].key)
+  word.map(number => @item(number))
+}
+
+pub spec fn Grammar.word_of(self, symbol: Symbol) -> [Int] { @words.get(Int(symbol)) else [] }
+
+pub spec fn Grammar.item(self, number: Int) -> T {
+  require 0 <= number < @items.size
+
+  @items.entry_list()[number].key
+}
+
+pub spec fn Grammar.is_word(self, word: [Int]) -> Bool {
+  every item in word { 0 <= item < @items.size }
 }
 
 pub spec fn Grammar.widths(self) -> [Int] { @words.map(word => word.size) }
@@ -282,7 +290,7 @@ pub proof fn fusions_join_their_items<T: Key + Copy + Owned>(
 ) {
   require grammar.is_fusion_of(symbol, pair)
   claim pair.newer() < Int(symbol) < grammar.size()
-  claim grammar.items_of(symbol) == grammar.items_of(pair.left) + grammar.items_of(pair.right)
+  claim grammar.word_of(symbol) == grammar.word_of(pair.left) + grammar.word_of(pair.right)
 }
 
 spec fn Rule.describes(self, symbol: Int, words: [List<Int>], bits_per_item: Int) -> Bool {

@@ -45,6 +45,8 @@ pub fn Layout.is_edge(self, boundary: Int) -> Bool {
 
 // Tests two boundaries of the input without a branch.
 pub inline fn Layout.are_edges(self, first: Size, second: Size) -> Bool {
+  claim if @is_edge(first) and @is_edge(second) { result }
+
   @edges.has(first) & @edges.has(second)
 }
 

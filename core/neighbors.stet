@@ -131,14 +131,7 @@ pub inline fn Neighbors.write_lists(edit self, edit lists: SeamLists) {
 
 // Removes a group.
 pub inline fn Neighbors.pop(edit self) -> Group? {
-  claim @sources == old @sources and @has_no_moves() == (old self).has_no_moves()
-  claim if result is some(group) {
-    (old self).group_of(group.old_id) == group and every old_id: u32 {
-      @group_of(old_id) == if old_id == group.old_id { none } else { (old self).group_of(old_id) }
-    }
-  } else {
-    self == old self and @size() == 0 and every old_id: u32 { @group_of(old_id) is none }
-  }
+  claim @is_left_by(result, old self)
 
   slot = try @used_slots.pop()
   @places = proof_only(@places.without(@slots[slot].old_id))
@@ -307,6 +300,19 @@ pub spec fn Neighbors.has_added(
 ) -> Bool {
   @is_filling() and @sources == earlier.sources.with_entry(seam, old_id) and every each: u32 {
     @new_id_of(each) == if each == old_id { new_id } else { earlier.new_id_of(each) }
+  }
+}
+
+// Whether these are some earlier neighbors without one group, or else there were no groups.
+pub spec fn Neighbors.is_left_by(self, popped: Group?, earlier: Neighbors) -> Bool {
+  if @sources != earlier.sources or @has_no_moves() != earlier.has_no_moves() { return false }
+  group = popped
+    else return identical(self, earlier)
+      and @size() == 0
+      and every old_id: u32 { @group_of(old_id) is none }
+
+  earlier.group_of(group.old_id) == group and every old_id: u32 {
+    @group_of(old_id) == if old_id == group.old_id { none } else { earlier.group_of(old_id) }
   }
 }
 

@@ -5,18 +5,19 @@ part fusing
 part prefetching
 part proofs/index_rules
 part proofs/building_steps
-part proofs/rewriting_steps
+part proofs/rewriting_steps, proofs/moving_steps
 
 import parallel
 import ./cells { Cells, is_seam, wall }
 import ./counting {
-  run_before, run_after, agree_on, are_seams_of, count_is_kept, counted_are_listed,
-  each_seam_is_counted, counted, holds, is_counted, is_rising, joining_runs, nothing_between,
-  overlaps_are_left_out, seams_are_counted, true_count, without_overlaps,
+  run_before, run_after, agree_on, are_seams_of, count_is_kept, losing_seams, pairs_lost,
+  counted_are_listed, each_seam_is_counted, counted, holds, is_counted, is_rising, joining_runs,
+  nothing_between, overlaps_are_left_out, seams_are_counted, true_count, without_overlaps,
 }
+import ./grammar { Grammar }
 import ./large_lists
 import ./layout { Layout }
-import ./neighbors { Neighbors }
+import ./neighbors { Group, Neighbors }
 import ./pair_log { PairLog, max_logged_pairs }
 import ./pair_table { PairTable }
 import ./rank_bags { is_read }
@@ -412,7 +413,7 @@ fn PairIndex.add_tally(edit self, pair: Pair) -> u32 {
     if id == result { tally.count == 0 } else { @tallies.get(id) == tally }
   }
 
-  claim self == PairIndex { ..old self, tallies: @tallies, free_ids: @free_ids, ids: @ids }
+  claim identical(self, PairIndex { ..old self, tallies: @tallies, free_ids: @free_ids, ids: @ids })
 
   id = take_id(edit @tallies, edit @free_ids)
   @tallies[id] = Tally { pair }
@@ -451,7 +452,12 @@ inline fn PairIndex.recount(edit self, id: u32, change: Int) {
   }
 
   claim every free in @free_ids { free == id or (old @free_ids).has(free) }
-  claim self == PairIndex { ..old self, tallies: @tallies, free_ids: @free_ids, ranking: @ranking }
+  claim identical(self, PairIndex {
+    ..old self,
+    tallies: @tallies,
+    free_ids: @free_ids,
+    ranking: @ranking,
+  })
 
   proof only_current_ranks_are_kept(@ranking, @tallies, id)
   edit tally = @tallies[id]

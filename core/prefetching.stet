@@ -9,7 +9,14 @@ const max_prefetched_seams = 256
 
 pub fn PairIndex.leaders(self) -> [Rank] { @ranking.leaders }
 
-pub inline fn PairIndex.prefetch_leaders(edit self, layout: Layout, widths_of: fn(Pair) -> Widths) {
+pub inline fn PairIndex.prefetch_leaders<T: Key + Copy + Owned>(
+  edit self,
+  layout: Layout,
+  grammar: Grammar<T>,
+) {
+  proved require @is_valid() and @matches(layout) and @tiling.widths == grammar.widths()
+  claim @is_valid() and @stands_for_the_same_as(old self)
+
   for rank in @ranking.leaders { @tallies.prefetch(id_of(rank)) }
 
   for rank in @ranking.leaders {
@@ -23,14 +30,13 @@ pub inline fn PairIndex.prefetch_leaders(edit self, layout: Layout, widths_of: f
     for seam in seams { layout.prefetch(seam) }
   }
 
-  spec before = self
   for place in 0..@ranking.leaders.size {
-    invariant @is_valid() and @stands_for_the_same_as(before)
+    invariant @is_valid() and @stands_for_the_same_as(old self)
 
     rank = @ranking.leaders[place]
     if @short_block(id_of(rank)) is none { continue }
 
-    widths = widths_of(@tallies[id_of(rank)].pair)
+    widths = widths_in(grammar, @tallies[id_of(rank)].pair)
     @drop_broken_seams(id_of(rank), widths, layout)
     for seam in @lists.seams_in_block(@tallies[id_of(rank)].seams) {
       prefetch_occurrence(seam, widths, @cells.values, layout)
@@ -39,7 +45,7 @@ pub inline fn PairIndex.prefetch_leaders(edit self, layout: Layout, widths_of: f
 
   for rank in @ranking.leaders {
     seams = @short_block(id_of(rank)) else continue
-    widths = widths_of(pair_of(rank))
+    widths = widths_in(grammar, pair_of(rank))
     for seam in seams {
       @prefetch_tally(seam - widths.left)
       @prefetch_tally(seam + widths.right)

@@ -160,7 +160,8 @@ proof fn other_counts_are_kept(
 ) {
   require before.counts(was),
     before.tiling.widths == after.tiling.widths,
-    before.tallies.size == after.tallies.size
+    before.tallies.size <= after.tallies.size <= wall
+  require every id in before.tallies.size..after.tallies.size { after.tallies[id].count == 0 }
   require was.size == now.size,
     every at, cell in now {
       cell == was[at]

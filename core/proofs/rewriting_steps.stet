@@ -224,6 +224,55 @@ spec fn pairs_in_use(tallies: [Tally], count: Int) -> SpecMap<u32, Pair> {
   }
 }
 
+spec fn Fusion.is_start_of(self, index: PairIndex) -> Bool {
+  @cells == index.cells.values and @tiling == index.tiling and @tallies == index.tallies
+}
+
+proof fn starting_a_fusion(index: PairIndex, fusion: Fusion) {
+  require index.is_valid(),
+    fusion.is_start_of(index),
+    is_id_for(fusion.id, fusion.pair, index.tallies)
+  require index.is_unused(fusion.symbol),
+    u32(fusion.symbol) < wall,
+    index.tiling.widths.size == Int(fusion.symbol) + 1
+  require index.tiling.width(fusion.symbol)
+    == index.tiling.width(fusion.pair.left) + index.tiling.width(fusion.pair.right)
+
+  spec pairs = pairs_in_use(index.tallies, index.tallies.size)
+  claim fusion.is_valid() and fusion.has_taken(pairs, index.tallies, index.free_ids)
+  claim every _, pair in pairs { pair.newer() < Int(fusion.symbol) }
+
+  every_tally_has_a_seam(index)
+}
+
+proof fn keeping_the_current_seams(seams: [u32], kept: [u32], id: u32, cells: [u32]) {
+  require every at in 0..cells.size {
+    if cells[at] == id {
+      any seam in seams { seam == at }
+    }
+  }
+
+  require every seam in seams { not holds(cells, seam, id) or kept.has(seam) }
+  claim every at in 0..cells.size {
+    if cells[at] == id {
+      any seam in kept { seam == at }
+    }
+  }
+}
+
+// The pairs that one side adds aren't the other's.
+proof fn groups_are_kept(
+  fusion: Fusion,
+  side: Side,
+  neighbors: Neighbors,
+  pairs: SpecMap<u32, Pair>,
+  earlier: SpecMap<u32, Pair>,
+) {
+  require fusion.has_groups(side, neighbors, earlier),
+    fusion.only_adds(side.opposite(), pairs, earlier)
+  claim fusion.has_groups(side, neighbors, pairs)
+}
+
 // When a seam is reached, it's one that's counted just if it still has the pair.
 proof fn reaching_a_seam(fusion: Fusion, tiling: Tiling, seam: Int) {
   require fusion.is_valid(), fusion.is_done_below(seam, tiling), 0 <= seam < fusion.cells.size

@@ -2,9 +2,9 @@
 part of pairseq
 
 // Whether each piece's symbol has the input's item at each of its positions.
-spec fn spells<T: Key + Copy + Owned>(tiling: Tiling, grammar: Grammar<T>, input: [T]) -> Bool {
+spec fn spells(tiling: Tiling, words: [List<Int>], input: [Int]) -> Bool {
   input.size == tiling.size() and every at, piece in tiling.pieces {
-    grammar.items_of(piece.symbol).get(at - piece.start) == input[at]
+    words.get(Int(piece.symbol)) is some(word) and word.get(at - piece.start) == input[at]
   }
 }
 
@@ -29,9 +29,11 @@ proof fn pieces_stand_for_their_items<T: Key + Copy + Owned>(sequence: Sequence<
   claim sequence.items_of(piece.symbol) == sequence.input()[piece.start..piece.end]
 
   pieces_have_ranges(sequence, piece)
-  prove every offset, item in sequence.items_of(piece.symbol) {
+  word = sequence.grammar.word_of(piece.symbol)
+  prove word.size == piece.end - piece.start
+  prove every offset, item in word {
     sequence.covering(piece.start + offset) == piece
-      and item == sequence.input()[piece.start + offset]
+      and item == sequence.original[piece.start + offset]
   }
 }
 
@@ -40,17 +42,19 @@ proof fn fusions_spell_the_same<T: Key + Copy + Owned>(
   earlier: Tiling,
   seams: [Int],
   grammar: Grammar<T>,
-  input: [T],
+  input: [Int],
   pair: Pair,
   symbol: Symbol,
 ) {
-  require earlier.is_valid(), earlier.widths == grammar.widths(), spells(earlier, grammar, input)
+  require earlier.is_valid(),
+    earlier.widths == grammar.widths(),
+    spells(earlier, grammar.words, input)
   require tiling.has_fused(earlier, seams, pair, symbol), grammar.is_fusion_of(symbol, pair)
-  claim spells(tiling, grammar, input)
+  claim spells(tiling, grammar.words, input)
 
   fusions_join_their_items(grammar, symbol, pair)
   prove every at, piece in tiling.pieces {
-    grammar.items_of(piece.symbol).get(at - piece.start) == input[at]
+    grammar.word_of(piece.symbol).get(at - piece.start) == input[at]
   } by {
     seam = piece.start + earlier.width(pair.left)
     if piece != earlier.pieces[at] {

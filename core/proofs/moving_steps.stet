@@ -1,0 +1,412 @@
+// Describes the second half of `fuse_all`, which brings the tallies up to date a group at a time.
+part of pair_index
+
+// The cells as the tallies count them, while some groups have yet to move. Their seams still have
+// their old ids, except that those of the fused pair are no longer counted.
+spec fn Fusion.before_moving(self, neighbors: Neighbors, cells: [u32]) -> [u32] {
+  opaque
+
+  claim result.size == cells.size
+    and every at, cell in result { cell == @cell_before_moving(at, neighbors, cells[at]) }
+
+  range_list(0, cells.size).map(at => @cell_before_moving(at, neighbors, cells[at]))
+}
+
+spec fn Fusion.cell_before_moving(self, at: Int, neighbors: Neighbors, cell: u32) -> u32 {
+  old_id = neighbors.sources.get(at) else return cell
+  if neighbors.new_id_of(old_id) is none { cell } else if old_id == @id { wall } else { old_id }
+}
+
+// Whether each cell's id is that of its pair.
+spec fn Fusion.has_planned(self, plan: Plan, cells: [u32]) -> Bool {
+  @is_valid()
+    and @is_named_by(plan.pairs)
+    and plan.tiling.is_valid()
+    and plan.tiling.widths == @tiling.widths
+    and cells.size == plan.tiling.size() + 1
+    and every at, cell in cells {
+      cell >= wall
+        or (cell != @id and plan.pairs.get(cell) is some(pair) and plan.tiling.pair_at(at) == pair)
+    }
+}
+
+// Whether moving a side's groups leads to the cells `after`. The real ones are `cells`.
+spec fn Fusion.can_move(
+  self,
+  side: Side,
+  neighbors: Neighbors,
+  plan: Plan,
+  after: [u32],
+  cells: [u32],
+) -> Bool {
+  after.size == cells.size
+    and (side == :right or after == cells)
+    and (every at, old_id in neighbors.sources {
+      is_seam(cells, at)
+        and plan.tiling.pair_at(at) is some(now)
+        and side.inner(now) == @symbol
+        and plan.pairs.get(old_id) is some(was)
+        and @is_beside(side, was)
+        and (old_id == @id or not was.is_twins() or side.outer(now) == was.left)
+    })
+    and every old_id: u32 {
+      if neighbors.new_id_of(old_id) is some(new_id) {
+        plan.pairs.get(old_id) is some(was)
+          and @is_beside(side, was)
+          and plan.pairs.get(new_id) == side.with_inner(was, @symbol)
+          and (every at, cell in after {
+            (cell == new_id) == (neighbors.sources.get(at) == old_id)
+          })
+          and (old_id == @id or not was.is_twins() or agree_on(old_id, after, cells))
+      }
+    }
+}
+
+// Whether the runs that an occurrence's symbols were in have a mark at their other ends.
+spec fn Fusion.has_far_marks(self, runs: Runs, tiling: Tiling, cells: [u32]) -> Bool {
+  @pair.is_twins() or every at in 0..=tiling.size() {
+    if tiling.ends_run(at, cells)
+        and (tiling.pieces.get(at)?.symbol == @pair.left
+          or tiling.pieces.get(at - 1)?.symbol == @pair.right) {
+      runs.has_mark(at)
+    }
+  }
+}
+
+// Whether a seam that's in a group was inside a run.
+spec fn Plan.was_in_a_run(self, at: Int, neighbors: Neighbors) -> Bool {
+  neighbors.sources.get(at) is some(old_id) and @pairs.get(old_id) is some(pair) and pair.is_twins()
+}
+
+// All that holds between one group and the next.
+spec fn PairIndex.is_moving(self, fusion: Fusion, plan: Plan, counted_cells: [u32]) -> Bool {
+  opaque
+  @is_consistent(-1)
+    and @counts(counted_cells)
+    and @tiling == plan.tiling
+    and fusion.has_planned(plan, @cells.values)
+    and fusion.has_far_marks(@runs, @tiling, @cells.values)
+    and fusion.id < @tallies.size
+    and @tallies[fusion.id].count == 0
+    and (every id, tally in @tallies {
+      (tally.count == 0 and id != fusion.id) or plan.pairs.get(u32(id)) == tally.pair
+    })
+    and @logged_ids.next_symbol() <= Int(fusion.symbol)
+    and every at in @logged_ids.finished()..@logged_ids.ids.size {
+      @logged_ids.pairs[at].newer() == Int(fusion.symbol)
+    }
+}
+
+// Whether an id has been taken for a pair that has no tally yet.
+spec fn PairIndex.is_reserved(self, id: u32) -> Bool {
+  id < @tallies.size and @tallies[id].count == 0 and not @free_ids.has(id)
+}
+
+spec fn PairIndex.has_room_for(self, list: SeamList) -> Bool {
+  every tally in @tallies {
+    tally.count == 0 or @lists.base(tally.seams).is_apart_from(list)
+  }
+}
+
+spec fn PairIndex.side(self, side: Side) -> Neighbors {
+  if side == :left { @lefts } else { @rights }
+}
+
+spec fn Side.opposite(self) -> Side {
+  if self == :left { :right } else { :left }
+}
+
+// Whether moving one side's groups has left alone all that the other side's rely on.
+spec fn PairIndex.has_only_moved(
+  self,
+  side: Side,
+  earlier: PairIndex,
+  fusion: Fusion,
+  plan: Plan,
+) -> Bool {
+  identical(@cells, earlier.cells)
+    and @tiling == earlier.tiling
+    and identical(@side(side.opposite()), earlier.side(side.opposite()))
+    and @tiling.keeps_marks(@runs, earlier.runs, @cells.values)
+    and every id, pair in plan.pairs {
+      fusion.is_made_on(side, pair) or @is_reserved(id) or not earlier.is_reserved(id)
+    }
+}
+
+// The cells as the tallies count them before one group has moved, and after.
+spec data Move { before: [u32], after: [u32] }
+
+// Whether a move is this group's, and its list has just the seams that change.
+spec fn Fusion.is_move_of(self, move: Move, group: Group, seams: [u32]) -> Bool {
+  move.before.size == move.after.size
+    and are_seams_of(seams, group.new_id, move.after)
+    and every at, cell in move.after {
+      move.before[at]
+        == if cell != group.new_id {
+          cell
+        } else if group.old_id == @id {
+          wall
+        } else {
+          group.old_id
+        }
+    }
+}
+
+// Whether each of some seams has a fused piece on one side, and one of the twins on the other.
+spec fn Fusion.shortens_runs(self, seams: [u32], side: Side, twins: Pair, tiling: Tiling) -> Bool {
+  every seam in seams { tiling.pair_at(seam) == side.with_inner(twins, @symbol) }
+}
+
+// Taking a group off those that are waiting makes its move. `all` are the groups that there were.
+proof fn popping_a_group(
+  fusion: Fusion,
+  plan: Plan,
+  side: Side,
+  all: Neighbors,
+  waiting: Neighbors,
+  left: Neighbors,
+  group: Group,
+  lists: SeamLists,
+  after: [u32],
+  cells: [u32],
+) {
+  require fusion.has_planned(plan, cells), fusion.can_move(side, all, plan, after, cells)
+  require left.is_left_by(group, waiting),
+    waiting.is_written_to(lists),
+    waiting.sources == all.sources
+  require every old_id: u32 {
+    if waiting.group_of(old_id) is some(each) { all.new_id_of(old_id) == each.new_id }
+  }
+
+  spec move = Move {
+    before: fusion.before_moving(waiting, after),
+    after: fusion.before_moving(left, after),
+  }
+
+  claim fusion.is_move_of(move, group, lists.seams(group.list()))
+  claim every at, cell in move.after { (cell == group.new_id) == (after[at] == group.new_id) }
+  claim group.old_id == fusion.id
+    or not plan.pairs[group.old_id].is_twins()
+    or agree_on(group.old_id, move.after, cells)
+
+  prove group.is_written_to(lists, all.sources) and all.new_id_of(group.old_id) == group.new_id
+  prove every seam in lists.seams(group.list()) {
+    all.sources.get(seam) == group.old_id and seam < after.size
+  }
+
+  prove every at, cell in move.after {
+    (cell == group.new_id) == (all.sources.get(at) == group.old_id)
+  }
+}
+
+// A move takes its seams from the old pair's count.
+proof fn moving_a_group(
+  fusion: Fusion,
+  plan: Plan,
+  move: Move,
+  group: Group,
+  seams: [u32],
+  side: Side,
+  cells: [u32],
+) {
+  require fusion.has_planned(plan, cells),
+    fusion.is_move_of(move, group, seams),
+    group.old_id != fusion.id,
+    group.old_id != group.new_id
+  require plan.pairs.has(group.old_id), move.before.size == cells.size
+  require every at, cell in move.before { cell >= wall or is_seam(cells, at) }
+
+  spec pair = plan.pairs[group.old_id]
+  spec step = plan.tiling.step(pair)
+
+  require not pair.is_twins()
+    or (agree_on(group.old_id, move.after, cells)
+      and fusion.shortens_runs(seams, side, pair, plan.tiling)
+      and fusion.is_beside(side, pair))
+
+  claim true_count(move.before, group.old_id, step)
+    == true_count(move.after, group.old_id, step)
+      + if pair.is_twins() {
+        pairs_lost(cells, group.old_id, step, seams, side == :left)
+      } else {
+        seams.size
+      }
+
+  if pair.is_twins() {
+    prove fusion.tiling.width(fusion.pair.left) > 0
+        and fusion.tiling.width(fusion.pair.right) > 0 by {
+      seams_are_spaced(fusion.tiling, fusion.pair, fusion.id, fusion.cells)
+    }
+
+    // The boundary that's a step away from each seam is inside the fused piece.
+    prove every seam in seams {
+      not is_seam(cells, if side == :left { seam + step } else { seam - step })
+    } by {
+      prove plan.tiling.pieces.get(if side == :left { seam + step } else { seam - step })
+        == plan.tiling.pieces.get(if side == :left { Int(seam) } else { seam - 1 })
+    }
+
+    losing_seams(move.before, cells, group.old_id, step, seams, side == :left)
+    count_is_kept(move.after, cells, group.old_id, step)
+  } else {
+    losing_seams(move.before, move.after, group.old_id, 0, seams, true)
+  }
+}
+
+proof fn planned_ids_are_unique(fusion: Fusion, plan: Plan, cells: [u32], id: u32) {
+  require fusion.has_planned(plan, cells), plan.pairs.has(id)
+  claim plan.tiling.is_id_of(plan.pairs[id], id, cells)
+}
+
+// Once the cells are rewritten, moving the right side's groups and then the left's leads from the
+// old cells to the new.
+proof fn after_rewriting(
+  fusion: Fusion,
+  plan: Plan,
+  cells: [u32],
+  lefts: Neighbors,
+  rights: Neighbors,
+) {
+  require fusion.is_valid(),
+    fusion.is_done_below(cells.size, plan.tiling),
+    fusion.is_named_by(plan.pairs)
+  require fusion.has_groups(:left, lefts, plan.pairs), fusion.has_groups(:right, rights, plan.pairs)
+  require fusion.is_rewritten(plan.tiling, cells, lefts, rights)
+
+  spec between = fusion.before_moving(lefts, cells)
+  claim fusion.has_planned(plan, cells)
+  claim fusion.can_move(:left, lefts, plan, cells, cells)
+  claim fusion.can_move(:right, rights, plan, between, cells)
+  claim every at, cell in fusion.before_moving(rights, between) {
+    if fusion.cells[at] == fusion.id or fusion.cells[at] >= wall {
+      cell >= wall
+    } else {
+      cell == fusion.cells[at]
+    }
+  }
+
+  claim every at: Int {
+    is_seam(cells, at) == (is_seam(fusion.cells, at) and plan.tiling.pair_at(at) is not none)
+  }
+
+  claim every at, cell in between { cell >= wall or is_seam(cells, at) }
+
+  fusing_changes_pairs(fusion, plan.tiling, cells.size)
+  prove every at, cell in fusion.cells {
+    cell != fusion.id
+      or plan.tiling.pair_at(at) is none
+      or plan.tiling.pieces[at - 1].symbol == fusion.symbol
+  } by {
+    no_occurrence_is_left(fusion, plan.tiling, at)
+  }
+
+  prove every at in 0..cells.size { fusion.is_renamed_at(at, plan, cells, lefts, rights) } by {
+    prove fusion.is_rewritten_at(at, cells[at], plan.tiling, lefts, rights)
+      and fusion.has_changed_at(at, plan.tiling, cells.size)
+  }
+}
+
+// The pairs of the ids that a boundary has had.
+spec fn Fusion.is_renamed_at(
+  self,
+  at: Int,
+  plan: Plan,
+  cells: [u32],
+  lefts: Neighbors,
+  rights: Neighbors,
+) -> Bool {
+  cell = cells.get(at) else return false
+  if cell >= wall {
+    return not lefts.sources.has(at) and not rights.sources.has(at)
+  }
+
+  now = plan.tiling.pair_at(at) else return false
+  between = lefts.sources.get(at) else cell
+  was = rights.sources.get(at) else between
+  plan.pairs.get(cell) == now
+    and lefts.sources.has(at) == (now.right == @symbol)
+    and rights.sources.has(at) == (now.left == @symbol)
+    and plan.pairs.get(between)
+      == (if now.right == @symbol { Side.left.with_inner(now, @pair.left) } else { now })
+    and plan.pairs.get(was) == @tiling.pair_at(at)
+    and @cells.get(at) == was
+    and between != @id
+}
+
+proof fn no_occurrence_is_left(fusion: Fusion, tiling: Tiling, seam: Int) {
+  require fusion.is_valid(),
+    fusion.is_done_below(fusion.cells.size, tiling),
+    holds(fusion.cells, seam, fusion.id)
+  claim tiling.pair_at(seam) is none or tiling.pieces[seam - 1].symbol == fusion.symbol
+
+  counted_are_listed(fusion.cells, fusion.id, fusion.tiling.step(fusion.pair), fusion.cells.size)
+  counted_unless_taken(fusion.tiling, fusion.pair, fusion.id, fusion.cells, seam)
+  if not fusion.is_fused_at(seam) {
+    start = Int(fusion.tiling.pieces[seam - 1].start)
+    prove fusion.seams_below(fusion.cells.size).has(start)
+    prove fusion.tiling.pieces[start] == fusion.tiling.pieces[seam - 1]
+    prove tiling.pieces[start].symbol == fusion.symbol and tiling.pieces[start].end == seam
+    prove tiling.pieces[seam - 1] == tiling.pieces[start]
+  } else {
+    prove fusion.seams_below(fusion.cells.size).has(seam)
+  }
+}
+
+// The only ends of runs that have no mark yet are seams that have left a run.
+proof fn marks_after_rewriting(
+  fusion: Fusion,
+  plan: Plan,
+  cells: [u32],
+  lefts: Neighbors,
+  rights: Neighbors,
+  runs: Runs,
+) {
+  require fusion.is_valid(),
+    fusion.is_done_below(cells.size, plan.tiling),
+    fusion.is_named_by(plan.pairs)
+  require fusion.is_rewritten(plan.tiling, cells, lefts, rights),
+    runs_are_marked(runs, fusion.cells, fusion.tiling)
+  claim fusion.has_far_marks(runs, plan.tiling, cells)
+  claim every at in 0..cells.size {
+    if plan.tiling.ends_run(at, cells) {
+      runs.has_mark(at) or plan.was_in_a_run(at, lefts) or plan.was_in_a_run(at, rights)
+    }
+  }
+
+  fusing_changes_pairs(fusion, plan.tiling, cells.size)
+  prove every at in 0..cells.size {
+    fusion.has_changed_at(at, plan.tiling, cells.size)
+      and fusion.is_rewritten_at(at, cells[at], plan.tiling, lefts, rights)
+  }
+}
+
+proof fn labels_after_rewriting(
+  fusion: Fusion,
+  tiling: Tiling,
+  earlier: Cells,
+  cells: Cells,
+  lefts: Neighbors,
+  rights: Neighbors,
+) {
+  require fusion.is_valid(),
+    fusion.is_done_below(cells.values.size, tiling),
+    fusion.is_rewritten(tiling, cells.values, lefts, rights)
+  require earlier.values == fusion.cells,
+    walls_have_labels(earlier, fusion.tiling),
+    cells.has_only_low_symbols()
+  require every at: Int {
+    is_seam(cells.values, at) == (is_seam(fusion.cells, at) and tiling.pair_at(at) is not none)
+  }
+
+  claim walls_have_labels(cells, tiling)
+
+  seams_are_spaced(fusion.tiling, fusion.pair, fusion.id, fusion.cells)
+  prove every piece in tiling.pieces {
+    place = piece.start + Int(piece.end - piece.start > 1)
+    is_seam(cells.values, place) or cells.label_at(place) == Int(piece.symbol)
+  } by {
+    place = piece.start + Int(piece.end - piece.start > 1)
+    prove tiling.pieces[place] == piece
+      and fusion.is_rewritten_at(place, cells.values[place], tiling, lefts, rights)
+  }
+}
