@@ -12,7 +12,10 @@ import ./core/pair_index { PairIndex, Widths, finding_the_same, found_are_pairs,
 import ./core/piece_starts { PieceStarts }
 import ./core/ranks
 import ./core/symbols
-import ./core/tiling { Tiling, fusing_the_next, fusing_tiles, splitting_tiles }
+import ./core/tiling {
+  Tiling, fusing_the_next, fusing_tiles, fusions_remove_edges, losing_edges,
+  one_piece_has_one_start, splitting_tiles,
+}
 
 pub type Symbol = symbols.Symbol
 pub type Pair = symbols.Pair
@@ -54,6 +57,7 @@ pub type Sequence<T: Key + Copy + Owned> {
   original: ProofOnly<List<Int>>,
 }
   claim @index.is_valid() and @index.matches(@layout) and @index.tiling.widths == @grammar.widths()
+  claim @size == @index.tiling.count_below(@layout.input_size)
   claim @grammar.is_word(@original) and spells(@index.tiling, @grammar.words, @original)
   claim every pub method {
     @input() == (old self).input() and @input_size() == (old self).input_size()
@@ -86,6 +90,7 @@ pub fn Sequence.new(input: [T]) -> Sequence<T> fails Refusal {
   original: ProofOnly<List<Int>> = proof_only(symbols.map(symbol => Int(symbol)))
   layout = Layout.new(input.size)
   index = PairIndex.new(symbols, grammar.size())
+  prove every end in 0..input.size + 1 { index.tiling.count_below(end) == end }
   Sequence { size: input.size, grammar, layout, index, original }
 }
 
@@ -107,7 +112,7 @@ pub fn Sequence.piece_at(self, position: Int) -> Piece? {
 // Returns all the pieces, from left to right.
 pub fn Sequence.pieces(self) -> List<Piece> {
   // The ranges cover the input exactly and in order.
-  claim covers_up_to(result, @input_size())
+  claim covers_up_to(result, @input_size()) and result.size == @size
   claim every piece in result { @has_range_of(piece) and @covering(piece.start) == piece }
 
   // Each symbol stands for the items in its range.
@@ -122,10 +127,12 @@ pub fn Sequence.pieces(self) -> List<Piece> {
   pieces.reserve_exact(@size)
   while position < @input_size() {
     invariant @is_edge(position) and covers_up_to(pieces, position)
+    invariant pieces.size == @index.tiling.count_below(position)
     invariant every piece in pieces { @covering(piece.start) == piece and @has_range_of(piece) }
     decreases @input_size() - position
 
     piece = @piece_from(position, @end_of(position))
+    proof one_piece_has_one_start(@index.tiling, piece, piece.end)
     pieces.push(piece)
     position = piece.end
   }
@@ -146,6 +153,10 @@ pub fn Sequence.symbol_of(self, item: T) -> Symbol? { @grammar.symbol_of(item) }
 // Returns the item that a symbol stands for, or the pair that was fused into it.
 pub fn Sequence.meaning(self, symbol: Symbol) -> Meaning<T> {
   require Int(symbol) < @alphabet_size()
+  claim match result {
+    :item(item) => @items_of(symbol) == [item]
+    :fused(pair) => @items_of(symbol) == @items_of(pair.left) + @items_of(pair.right)
+  }
 
   @grammar.meaning(symbol)
 }
@@ -211,6 +222,7 @@ pub fn Sequence.occurrences(self, pair: Pair) -> List<Size> {
 // Fuses the piece that covers a position with the next one, and returns the new piece.
 pub fn Sequence.fuse_at(edit self, position: Int) -> ignorable Piece fails Refusal {
   claim if fails { identical(self, old self) }
+  claim if fails :out_of_symbols { @alphabet_size() == 1 << 32 }
   claim if (old self).piece_at(position) is some(piece) and piece.end < @input_size() {
     if @has_barrier(piece.end) { fails :barrier } else { (succeeds or fails :out_of_symbols) }
   } else {
@@ -297,6 +309,19 @@ pub fn Sequence.fuse_all(edit self, pair: Pair) -> ignorable Symbol? fails Refus
     }
 
     @size -= @index.fuse_all(id, symbol, widths, edit @layout)
+    proof fusions_remove_edges(
+      @index.tiling,
+      before.index.tiling,
+      before.index.found(pair),
+      pair,
+      symbol,
+    )
+    proof losing_edges(
+      before.index.tiling,
+      @index.tiling,
+      before.index.found(pair),
+      @layout.input_size,
+    )
     proof fusions_spell_the_same(
       @index.tiling,
       before.index.tiling,
@@ -373,10 +398,8 @@ pub fn Sequence.split_at(edit self, position: Int) -> ignorable (Piece, Piece) f
 // Splits every piece that has this symbol into its two parts, and returns how many it split. Where
 // the symbol has become part of a larger one, it stays fused.
 pub fn Sequence.split_all(edit self, symbol: Symbol) -> ignorable Size {
-  // No other piece changes.
-  claim every at: Int {
-    @covering(at) == (old self).covering(at) or (old self).covering(at)?.symbol == symbol
-  }
+  // Each piece that it splits becomes the two that made it, and no other piece changes.
+  claim @has_only_split(symbol, old self) and @size == old @size + result
 
   if Int(symbol) >= @alphabet_size() { return 0 }
   parts = @grammar.parts(symbol) else return 0
@@ -388,10 +411,7 @@ pub fn Sequence.split_all(edit self, symbol: Symbol) -> ignorable Size {
     invariant @grammar == old @grammar
       and @input() == (old self).input()
       and @has_barriers_of(old self)
-    invariant every each: Int {
-      @covering(each) == (old self).covering(each)
-        or ((old self).covering(each)?.symbol == symbol and @covering(each)?.symbol != symbol)
-    }
+    invariant @has_only_split(symbol, old self) and @size == old @size + split_count
 
     if starts.get(at + 8) is some(later) { @prefetch(later) }
     whole = @piece_at(start) else panic("a piece starts inside the input")
@@ -500,6 +520,7 @@ inline fn Sequence.symbol_for(edit self, pair: Pair) -> Symbol? {
 
   symbol = try @grammar.fuse(pair)
   @index.learn_widths(proof_only(@grammar.widths()))
+  proof losing_edges(old @index.tiling, @index.tiling, [], @layout.input_size)
   symbol
 }
 
@@ -545,13 +566,15 @@ fn Sequence.fuse(edit self, fused: Piece, seam: Size, is_new: Bool = false) {
 
   @layout.join(seam)
   @index.fuse(fused, seam, is_new)
-  @list_start(fused.symbol, fused.start)
   @size -= 1
+  proof losing_edges(old @index.tiling, @index.tiling, [seam], @layout.input_size)
+  @list_start(fused.symbol, fused.start)
 }
 
 // Puts a piece's parts in its place, and returns them.
 fn Sequence.split(edit self, whole: Piece, parts: Pair) -> (Piece, Piece) {
   proved require @covering(whole.start) == whole and @grammar.is_fusion_of(whole.symbol, parts)
+  claim @size == old @size + 1
   claim result.0.symbol == parts.left and result.0.start == whole.start
   claim result.1.symbol == parts.right and result.1.end == whole.end
   claim (old @index.tiling).can_split(result.0, result.1) and @has_barriers_of(old self)
@@ -564,9 +587,10 @@ fn Sequence.split(edit self, whole: Piece, parts: Pair) -> (Piece, Piece) {
   proof splitting_tiles(@index.tiling, left, right)
   @layout.cut(seam)
   @index.split(left, right)
+  @size += 1
+  proof losing_edges(@index.tiling, old @index.tiling, [seam], @layout.input_size)
   @list_start(parts.left, whole.start)
   @list_start(parts.right, seam)
-  @size += 1
   (left, right)
 }
 
@@ -628,6 +652,22 @@ pub spec fn Sequence.are_commonest(self, top: [PairCount], limit: Int) -> Bool {
         or top.any(each => each.pair == pair)
         or (top.size == limit and every each in top { each.comes_before(pair, count) })
     }
+}
+
+// Whether each position is in the piece that it was, or in a part of one that had this symbol.
+pub spec fn Sequence.has_only_split(self, symbol: Symbol, earlier: Sequence<T>) -> Bool {
+  every at in 0..earlier.input_size() {
+    @covering(at) is some(piece)
+      and earlier.covering(at) is some(whole)
+      and (piece == whole or (whole.symbol == symbol and @is_part_of(piece, whole)))
+  }
+}
+
+// Whether a piece is one of the two that were fused to make another.
+pub spec fn Sequence.is_part_of(self, part: Piece, whole: Piece) -> Bool {
+  pair = @grammar.parts_of(whole.symbol) else return false
+  (part.symbol == pair.left and part.start == whole.start)
+    or (part.symbol == pair.right and part.end == whole.end)
 }
 
 // Whether a piece starts or ends just before this position.

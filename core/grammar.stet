@@ -266,8 +266,12 @@ pub spec fn Grammar.is_word(self, word: [Int]) -> Bool {
 
 pub spec fn Grammar.widths(self) -> [Int] { @words.map(word => word.size) }
 
+pub spec fn Grammar.parts_of(self, symbol: Symbol) -> Pair? {
+  @rules.get(Int(symbol) - @items.size)?.pair
+}
+
 pub spec fn Grammar.is_fusion_of(self, symbol: Symbol, pair: Pair) -> Bool {
-  @rules.get(Int(symbol) - @items.size) is some(rule) and rule.pair == pair
+  @parts_of(symbol) == pair
 }
 
 // Whether each of an earlier grammar's symbols still means the same.

@@ -24,6 +24,11 @@ pub spec fn Tiling.is_edge(self, at: Int) -> Bool {
   at == @size() or (0 <= at < @size() and @pieces[at].start == at)
 }
 
+// The number of pieces that start before a position.
+pub spec fn Tiling.count_below(self, end: Int) -> Int {
+  if end <= 0 { 0 } else { @count_below(end - 1) + Int(@is_edge(end - 1)) }
+}
+
 // The symbols of the pieces that meet at a boundary, if two do.
 pub spec fn Tiling.pair_at(self, at: Int) -> Pair? {
   if not 0 < at < @size() or @pieces[at].start != at { return none }
@@ -197,6 +202,57 @@ pub proof fn splitting_tiles(tiling: Tiling, left: Piece, right: Piece) {
   claim after.is_valid() and not tiling.is_edge(left.end) and right.end <= tiling.size()
   claim every at: Int { after.is_edge(at) == (at == left.end or tiling.is_edge(at)) }
   claim tiling.pieces[right.end - 1] == tiling.pieces[left.start] and tiling.is_edge(right.end)
+}
+
+// Each edge that goes leaves one piece fewer.
+pub proof fn losing_edges(before: Tiling, after: Tiling, seams: [Int], end: Int) {
+  require every j in 0..seams.size {
+    every i in 0..j { seams[i] < seams[j] }
+  }
+
+  require every seam in seams { 0 <= seam < end and before.is_edge(seam) }
+  require every at in 0..end {
+    after.is_edge(at) == (before.is_edge(at) and not seams.has(at))
+  }
+
+  decreases max(end, 0)
+  claim after.count_below(end) + seams.size == before.count_below(end)
+
+  if end > 0 {
+    losing_edges(
+      before,
+      after,
+      if seams.last() == end - 1 { seams[..seams.size - 1] } else { seams },
+      end - 1,
+    )
+  }
+}
+
+pub proof fn fusions_remove_edges(
+  tiling: Tiling,
+  earlier: Tiling,
+  seams: [Int],
+  pair: Pair,
+  symbol: Symbol,
+) {
+  require earlier.is_valid(), tiling.has_fused(earlier, seams, pair, symbol)
+  claim every at in 0..tiling.size() {
+    tiling.is_edge(at) == (earlier.is_edge(at) and not seams.has(at))
+  } by {
+    piece = tiling.pieces[at]
+    seam = piece.start + earlier.width(pair.left)
+    if piece != earlier.pieces[at] {
+      prove tiling.pieces[seam] == piece
+      prove earlier.pieces[at] == earlier.pieces[if at < seam { seam - 1 } else { seam }]
+    }
+  }
+}
+
+pub proof fn one_piece_has_one_start(tiling: Tiling, piece: Piece, end: Int) {
+  require tiling.is_valid(), tiling.has(piece), piece.start < end <= piece.end
+  claim tiling.count_below(end) == tiling.count_below(piece.start) + 1
+
+  if end > piece.start + 1 { one_piece_has_one_start(tiling, piece, end - 1) }
 }
 
 pub proof fn run_before_is_whole(tiling: Tiling, twins: Pair, id: u32, cells: [u32], end: Int) {
