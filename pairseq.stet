@@ -173,7 +173,23 @@ pub fn Sequence.expand(self, symbol: Symbol) -> List<T> {
 pub fn Sequence.count(self, pair: Pair) -> Size {
   claim result == @search(pair).size
 
+  // Two neighbors that could be fused are never overlooked.
+  claim every at: Int {
+    if @covering(at) is some(left)
+        and @covering(left.end) is some(right)
+        and not @has_barrier(left.end)
+        and pair == Pair { left: left.symbol, right: right.symbol } {
+      result > 0
+    }
+  }
+
   proof searching_finds_the_seams(self, pair)
+  prove every piece in @index.tiling.pieces {
+    @covering(piece.end - 1) == piece and @is_edge(piece.end)
+  } by {
+    pieces_have_ranges(self, piece)
+  }
+
   @index.count(pair)
 }
 
@@ -200,6 +216,12 @@ pub fn Sequence.ranked(self, limit: Size) -> List<PairCount> {
 // Returns where each occurrence that `count` counts starts, from left to right.
 pub fn Sequence.occurrences(self, pair: Pair) -> List<Size> {
   claim result == @search(pair)
+
+  // No occurrence has a barrier in its middle, or shares an item with the next.
+  claim every start in result { not @has_barrier(start + @items_of(pair.left).size) }
+  claim every i in 1..result.size {
+    result[i - 1] + @items_of(pair.left).size + @items_of(pair.right).size <= result[i]
+  }
 
   spec (left, right) = (@index.tiling.width(pair.left), @index.tiling.width(pair.right))
   seams = @index.seams(pair)

@@ -84,6 +84,9 @@ pub inline fn PairIndex.prefetch_tally(self, boundary: Size) {
 pub fn PairIndex.count(self, pair: Pair) -> Size {
   proved require @is_valid()
   claim result == @found(pair).size
+  claim every at: Int {
+    if @has_pair_at(at) and @tiling.pair_at(at) == pair { result > 0 }
+  }
 
   proof tallies_are_found(self, pair)
   id = @find(pair) else return 0
