@@ -15,3 +15,17 @@ test "the pairs are counted across the parts that the cores take" {
   var index = PairIndex.new(List.filled_by(300_001, at => u32(at % 3)), 3)
   expect index.ranked(9).map(top => Int(top.count)) == [100_000, 100_000, 100_000]
 }
+
+// `commonest` is right without a leader too, so only this shows that it's quick.
+test "a settled index has a leader for as long as it has a pair" {
+  var index = PairIndex.new(List.filled_by(3000, at => u32(at % 2000)), 2000)
+  for seam in 1..3000 {
+    expect index.ranking.first() is not none
+    index.unlink(seam, 1)
+    unsettled = index.commonest()
+    index.settle()
+    expect index.commonest() == unsettled
+  }
+
+  expect index.commonest() is none
+}
