@@ -126,6 +126,7 @@ pub fn Sequence.pieces(self) -> List<Piece> {
   var pieces = List<Piece>(), position: Size = 0
   pieces.reserve_exact(@size)
   while position < @input_size() {
+    // The pieces so far cover the input up to here.
     invariant @is_edge(position) and covers_up_to(pieces, position)
     invariant pieces.size == @index.tiling.count_below(position)
     invariant every piece in pieces { @covering(piece.start) == piece and @has_range_of(piece) }
@@ -542,7 +543,6 @@ inline fn Sequence.symbol_for(edit self, pair: Pair) -> Symbol? {
 
   symbol = try @grammar.fuse(pair)
   @index.learn_widths(proof_only(@grammar.widths()))
-  proof losing_edges(old @index.tiling, @index.tiling, [], @layout.input_size)
   symbol
 }
 
@@ -558,16 +558,9 @@ inline fn Sequence.fuse_each(edit self, pair: Pair, symbol: Symbol, widths: Widt
     and @has_barriers_of(old self)
 
   proof searching_finds_the_seams(self, pair)
-  proof fusions_join_their_items(@grammar, symbol, pair)
   for at, start in @occurrences(pair) {
-    invariant @index.tiling.has_fused(before, seams[..at], pair, symbol)
-    invariant @grammar == old @grammar
-      and @input() == (old self).input()
-      and @has_barriers_of(old self)
-
     fused = Piece { symbol, start, end: start + widths.left + widths.right }
     proof fusing_the_next(@index.tiling, before, seams[..at], pair, fused, seams[at])
-    prove seams[..at + 1] == seams[..at] + [seams[at]]
     @fuse(fused, start + widths.left)
     @index.tidy()
   }
@@ -582,9 +575,6 @@ fn Sequence.fuse(edit self, fused: Piece, seam: Size, is_new: Bool = false) {
   claim @index.tiling == (old @index.tiling).with_piece(fused) and @has_barriers_of(old self)
 
   proof fusing_tiles(@index.tiling, fused, seam)
-  proof if @index.tiling.pair_at(seam) is some(pair) {
-    fusions_join_their_items(@grammar, fused.symbol, pair)
-  }
 
   @layout.join(seam)
   @index.fuse(fused, seam, is_new)
@@ -605,7 +595,6 @@ fn Sequence.split(edit self, whole: Piece, parts: Pair) -> (Piece, Piece) {
   seam = whole.start + @grammar.left_width(whole.symbol)
   left = Piece { symbol: parts.left, start: whole.start, end: seam }
   right = Piece { symbol: parts.right, start: seam, end: whole.end }
-  proof fusions_join_their_items(@grammar, whole.symbol, parts)
   proof splitting_tiles(@index.tiling, left, right)
   @layout.cut(seam)
   @index.split(left, right)

@@ -33,11 +33,9 @@ pub fn PairIndex.new(take symbols: List<u32>, alphabet_size: Size) -> PairIndex 
   }
 
   prove index.tiling.is_valid() and walls_have_labels(index.cells, index.tiling)
-  prove cells_have_pairs(index.cells.values, index.tallies, index.tiling)
   index.rebuild_lists()
   index.count_lists()
   index.rebuild_ids()
-  proof a_new_ranking_is_current(index.ranking, index.tallies)
   index.settle()
   index
 }
@@ -57,13 +55,8 @@ fn PairIndex.count_lists(edit self) {
   claim identical(self, PairIndex { ..old self, tallies: @tallies, free_ids: @free_ids })
 
   for id in 0..@tallies.size {
-    invariant has_same_lists(@tallies, old @tallies) and ids_are_free(@free_ids, @tallies)
     invariant every free in @free_ids { free < id }
-    invariant every each, tally in @tallies[..id] {
-      tally.count == true_count(@cells.values, u32(each), @tiling.step(tally.pair))
-    }
 
-    prove @tiling.is_id_of(@tallies[id].pair, u32(id), @cells.values)
     edit tally = @tallies[id]
     tally.count = count_list(
       @lists,
@@ -121,7 +114,6 @@ fn tally_by_grid(edit cells: [u32], alphabet_size: Size) -> List<Tally> {
     large_lists.bounds_for_cores(max(cells.size - 1, 0)).map(bound => min(bound + 1, cells.size))
   first_lefts = bounds.map(bound => cells.get(bound - 1) else 0)
   part_counts = parallel.map_parts(edit cells, bounds, (place, edit part) => {
-    invariant cells.size == old cells.size
     invariant every at, cell in cells {
       cell
         == if 0 < at < bounds[place] {
@@ -142,8 +134,6 @@ fn tally_by_grid(edit cells: [u32], alphabet_size: Size) -> List<Tally> {
     cells[at] < tallies.size
       and tallies[cells[at]].pair
         == Pair { left: Symbol((old cells)[at - 1]), right: Symbol((old cells)[at]) }
-  } by {
-    grid_ids_are_pairs((old cells)[at - 1], (old cells)[at], alphabet_size)
   }
 
   tallies
@@ -160,16 +150,7 @@ fn number_by_grid(edit cells: [u32], first_left: u32, alphabet_size: Size) -> Li
   }
 
   var counts = List.filled(alphabet_size * alphabet_size, u32(0)), left = first_left
-  for at, edit cell in cells {
-    invariant left == if at == 0 { first_left } else { (old cells)[at - 1] }
-    invariant cells[at..] == (old cells)[at..] and every each in 0..at {
-      cells[each] == grid_id(
-        if each == 0 { first_left } else { (old cells)[each - 1] },
-        (old cells)[each],
-        alphabet_size,
-      )
-    }
-
+  for edit cell in cells {
     id = left * u32(alphabet_size) + cell
     left = replace(edit cell, id)
     counts[id] += 1
@@ -197,8 +178,6 @@ fn tally_by_left_symbol(edit cells: [u32], alphabet_size: Size) -> List<Tally> {
     spec from = start_of_group(ends, left)
 
     invariant has_ids_up_to(from, seams, cells, old cells, tallies)
-    invariant (every tally in tallies { Int(tally.pair.left) < left })
-      and every count in latest { count <= tallies.size }
 
     earlier_tallies = tallies.size
     for at in (ends.get(left - 1) else 0)..end {
@@ -240,7 +219,6 @@ fn sort_by_left(lefts: [u32], alphabet_size: Size) -> (List<u32>, List<u32>) {
   var ends = group_starts(lefts, alphabet_size), seams = large_lists.filled(lefts.size, u32(0))
   spec starts = ends
   for start, left in lefts {
-    invariant ends.size == starts.size and seams.size == lefts.size
     invariant every symbol, end in ends {
       end == starts[symbol] + count_below(lefts, symbol, start)
         and end <= count_of_lower(lefts, symbol + 1)
@@ -272,26 +250,12 @@ fn group_starts(symbols: [u32], alphabet_size: Size) -> List<u32> {
 
   var starts = List.filled(alphabet_size, u32(0)), total: u32 = 0
   for at, symbol in symbols {
-    invariant starts.size == alphabet_size
-      and every earlier in symbols[..at] { earlier < alphabet_size }
     invariant every each, count in starts { count == count_below(symbols, each, at) }
 
     starts[symbol] += 1
   }
 
-  for symbol, edit start in starts {
-    invariant total == count_of_lower(symbols, symbol)
-    invariant every each, value in starts {
-      value
-        == if each < symbol {
-          count_of_lower(symbols, each)
-        } else {
-          count_below(symbols, each, symbols.size)
-        }
-    }
-
-    total += replace(edit start, total)
-  }
+  for edit start in starts { total += replace(edit start, total) }
 
   starts
 }
@@ -323,7 +287,6 @@ fn PairIndex.rebuild_lists(edit self) {
   @lists = SeamLists.new(blocks)
   assign_blocks(edit @tallies, @lists, ends)
   proof room_only_grows(old @tallies, @tallies.size)
-  prove are_apart(starts, ends)
   prove every id, tally in @tallies {
     @lists.seams(tally.seams) == @lists.blocks[starts[id]..ends[id]]
   }
@@ -337,7 +300,6 @@ inline fn assign_blocks(edit tallies: List<Tally>, lists: SeamLists, ends: [u32]
   var start: u32 = 0
   for id, edit tally in tallies {
     invariant start == room_below(old tallies, id) and tallies[id..] == (old tallies)[id..]
-    invariant every each in 0..id { has_block(each, tallies, old tallies, lists, ends) }
 
     room = tally.most_seams()
     if ends[id] - start > room { panic("a pair's count allows for all of its seams") }
@@ -355,8 +317,6 @@ fn scatter_seams(cells: [u32], edit ends: [u32], edit blocks: [u32]) {
   // The seams are picked out a batch at a time, so that walls cost no branch.
   var seams = [u32(0); batch_size], start: Size = 0
   while start < cells.size {
-    invariant start <= cells.size and has_scattered(cells, start, old ends, ends, blocks)
-
     batch_end = min(start + batch_size, cells.size)
     count = pick_seams(cells, start, batch_end, edit seams)
     for at, seam in seams[..count] {
@@ -384,9 +344,6 @@ inline fn pick_seams(cells: [u32], start: Size, end: Size, edit seams: [u32; bat
 
   var count: Size = 0
   for offset, value in cells[start..end] {
-    invariant count <= batch_size
-      and are_seams_between(seams[..count], start, start + offset, cells)
-
     seams[count] = u32(start + offset)
     count += Int(value < wall)
   }
@@ -409,10 +366,6 @@ fn PairIndex.rebuild_ids(edit self) {
   @ids = PairTable.new(0)
   @ids = PairTable.new(2 * @tallies.size + 64)
   for id, tally in @tallies {
-    invariant every each, earlier in @tallies[..id] {
-      earlier.count == 0 or is_in_table(@ids, earlier.pair, each)
-    }
-
     if tally.count > 0 { @ids.add(tally.pair, u32(id)) }
   }
 }

@@ -138,13 +138,6 @@ pub proof fn same_run_after(a: [u32], b: [u32], id: u32, step: Int, start: Int) 
 // A pair's count is only 0 if no cell has its id.
 pub proof fn seams_are_counted(cells: [u32], id: u32, step: Int) {
   claim (true_count(cells, id, step) > 0) == cells.has(id)
-
-  if cells.find(id) is some(first) {
-    prove is_counted(cells, id, step, first)
-    prove every end in first + 1..cells.size + 1 { counted(cells, id, step, end).size > 0 }
-  } else {
-    nothing_between(cells, id, step, 0, cells.size)
-  }
 }
 
 pub proof fn counted_are_listed(cells: [u32], id: u32, step: Int, end: Int) {
@@ -185,10 +178,6 @@ pub proof fn joining_runs(apart: [u32], joined: [u32], id: u32, step: Int, seam:
     joining_runs(neither, apart, id, step, next)
     joining_runs(first_only, joined, id, step, next)
     lengthening_a_run(neither, first_only, id, step, seam, apart.size)
-    same_run_before(neither, apart, id, step, seam)
-    prove run_before(apart, id, step, next) == 1
-    prove run_before(joined, id, step, next) == run_before(apart, id, step, seam) + 1
-    same_run_after(apart, joined, id, step, next)
   } else {
     lengthening_a_run(apart, joined, id, step, seam, apart.size)
   }
@@ -288,8 +277,6 @@ pub proof fn losing_seams(
         only_starts_differ(after, before, id, step, seam)
       }
     }
-  } else {
-    count_is_kept(before, after, id, step)
   }
 }
 
@@ -325,9 +312,6 @@ proof fn first_overlaps_are_left_out(
     first_overlaps_are_left_out(seams, cells, id, step, span, taken - 1)
     nothing_between(cells, id, step, seam + 1, end)
     last_counted(cells, id, step, seam)
-    prove seams[..taken][..taken - 1] == seams[..taken - 1]
-    prove is_counted(cells, id, step, seam)
-      == not (counted(cells, id, step, seam).last() is some(previous) and seam < previous + span)
   }
 }
 

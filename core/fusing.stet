@@ -724,9 +724,6 @@ fn shorten_runs(
     }
 
     invariant tiling.keeps_marks(runs, old runs, cells)
-    invariant every seam in moved[..index] {
-      if tiling.ends_run(seam, cells) { runs.has_mark(seam) }
-    }
 
     seam = lists.seam_at(seams, index)
     runs.mark(seam)

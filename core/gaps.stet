@@ -49,8 +49,6 @@ pub fn Gaps.take_room(edit self, size: u32) -> u32? {
   }
 
   for bits in size.bit_width()..@by_bits.size {
-    invariant self == old self
-
     gap = @by_bits[bits].last() else continue
     if gap.size < size { continue }
 

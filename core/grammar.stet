@@ -179,11 +179,7 @@ fn table_of(rules: [Rule]) -> PairTable {
   claim every number, rule in rules { result.id_of(rule.pair) is some(id) and id == number }
 
   var table = PairTable.new(3 * rules.size)
-  for number, rule in rules {
-    invariant every i in 0..number { table.id_of(rules[i].pair) is some(id) and id == i }
-
-    table.add(rule.pair, u32(number))
-  }
+  for number, rule in rules { table.add(rule.pair, u32(number)) }
 
   table
 }

@@ -167,11 +167,7 @@ inline fn write_blocks(edit slots: List<Group>, used: [u32], moves: [Move], edit
   }
 
   var room: u32 = 0
-  for at, slot in used {
-    invariant room == used[..at].sum(each => room_for(slots, each))
-
-    room += slots[slot].size * u32(slots[slot].size > 1)
-  }
+  for slot in used { room += slots[slot].size * u32(slots[slot].size > 1) }
 
   // A group of one needs no block. To save a branch, its seam is written to a spare place.
   start = lists.allocate(room + 1)
@@ -190,7 +186,6 @@ inline fn place_blocks(edit slots: List<Group>, used: [u32], start: u32, spare: 
 
   var end = start
   for at, slot in used {
-    invariant has_same_groups(slots, old slots) and are_apart(slots, used[..at])
     invariant start <= end and end + used[at..].sum(each => room_for(old slots, each)) == spare
     invariant every each in used[..at] {
       slots[each].is_placed(start, end) and slots[each].next == slots[each].first_place(spare)
@@ -229,8 +224,6 @@ inline fn fill_blocks(
   }
 
   for at, move in moves {
-    invariant has_same_lists(slots, old slots)
-      and lists.only_differs_in(room.start, room.spare + 1, old lists)
     invariant every slot in used {
       group = slots[slot]
       done = seams_to(moves[..at], slot)
@@ -241,7 +234,6 @@ inline fn fill_blocks(
     }
 
     proof earlier_moves_are_fewer(moves, move.slot, at + 1)
-    prove moves[..at + 1][..at] == moves[..at]
     edit next = slots[move.slot].next
     lists.write(next, move.seam)
     next += 1
@@ -431,7 +423,6 @@ proof fn earlier_moves_are_fewer(moves: [Move], slot: u32, count: Int) {
 
   if count < moves.size {
     earlier_moves_are_fewer(moves[..moves.size - 1], slot, count)
-    prove moves[..moves.size - 1][..count] == moves[..count]
   }
 }
 

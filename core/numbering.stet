@@ -39,10 +39,8 @@ pub fn number_items<T: Key + Copy + Owned>(input: [T]) -> (Map<T, ()>, List<u32>
     }
   }
 
-  prove every at in 0..bounds[1] { is_number_of(numbers[at], input[at], items) }
   parallel.parts(edit numbers, bounds[1..], (place, edit part) => {
     invariant numbers.size == input.size
-    invariant every at in 0..bounds[place + 1] { is_number_of(numbers[at], input[at], items) }
     invariant every at in bounds[place + 1]..input.size { numbers[at] == own_numbers[at] }
 
     translate(edit part, translations[place])
@@ -57,11 +55,7 @@ fn number_part<T: Key + Copy + Owned>(input: [T], edit numbers: [u32]) -> Map<T,
   claim are_numbers_of(numbers, input, result)
 
   var items = Map<T, ()>()
-  for at, item in input {
-    invariant are_numbers_of(numbers[..at], input[..at], items)
-
-    numbers[at] = u32(items.position_or_insert(item, ()))
-  }
+  for at, item in input { numbers[at] = u32(items.position_or_insert(item, ())) }
 
   items
 }
@@ -73,9 +67,6 @@ fn merge<T: Key + Copy + Owned>(part: Map<T, ()>, edit items: Map<T, ()>) -> Lis
 
   var numbers = List<u32>()
   for at in 0..part.size {
-    invariant keys_of(old items).is_prefix_of(keys_of(items))
-    invariant are_numbers_of(numbers, keys_of(part)[..at], items)
-
     numbers.push(u32(items.position_or_insert(part.key_at(at), ())))
   }
 

@@ -56,10 +56,6 @@ pub inline fn PairLog.find(self, pair: Pair, has_pair: fn(u32) -> Bool) -> u32? 
   end = try @ends.get(number)
   var at = Int(@ends.get(number - 1) else 0)
   while @tags[at..end].find(tag_of(pair)) is some(offset) {
-    invariant every earlier in 0..min(at, @finished()) {
-      not (@pairs[earlier] == pair and has_pair(@ids[earlier]))
-    }
-
     at += offset + 1
     if has_pair(@ids[at - 1]) { return @ids[at - 1] }
   }

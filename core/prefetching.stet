@@ -31,8 +31,6 @@ pub inline fn PairIndex.prefetch_leaders<T: Key + Copy + Owned>(
   }
 
   for place in 0..@ranking.leaders.size {
-    invariant @is_valid() and @stands_for_the_same_as(old self)
-
     rank = @ranking.leaders[place]
     if @short_block(id_of(rank)) is none { continue }
 

@@ -40,17 +40,11 @@ pub fn RankBags.read_top(self, edit top: List<Rank>, limit: Size) {
   }
 
   for place, bag in reverse @bags {
-    invariant (old top).is_prefix_of(top) and is_falling(top)
     invariant top.size == min(limit, old top.size + @bags[place..].sum(each => each.size))
-    invariant every at in old top.size..top.size { @has(top[at]) }
     invariant every lower in 0..place {
       every rank in @bags[lower] {
         every above in top { rank < above }
       }
-    }
-
-    invariant every upper in place..@bags.size {
-      every rank in @bags[upper] { is_read(rank, top, limit) }
     }
 
     if top.size >= limit { break }
@@ -71,10 +65,8 @@ inline fn read_bag(bag: [Rank], edit top: List<Rank>, limit: Size) {
 
   var heap = Heap.of(bag, is_greater)
   while top.size < limit {
-    invariant (old top).is_prefix_of(top) and top.size <= limit and is_falling(top)
     invariant top.size + heap.size == old top.size + bag.size
     invariant is_heap(heap.items(), is_greater) and heap.items().all_distinct(rank => rank)
-    invariant every at in old top.size..top.size { bag.has(top[at]) }
     invariant every rank in heap.items() {
       bag.has(rank) and every above in top { rank < above }
     }
@@ -97,7 +89,6 @@ pub fn RankBags.push(edit self, floor: Rank, take ranks: List<Rank>) {
   }
 
   for slot, rank in ranks {
-    invariant @floors == old @floors and @bags == old @bags and @size == old @size
     invariant has_slots(ranks[..slot], @slots) and every bag in @bags { has_slots(bag, @slots) }
 
     @set_slot(rank, slot)
@@ -248,8 +239,6 @@ fn RankBags.balance(edit self) {
 
   var above = 0, place = @bags.size - 1
   while place >= 0 {
-    invariant @rearranges(old self) and @size == old @size
-
     size = @bags[place].size
     if size > small_bag + growth * above {
       @divide(place)
@@ -296,19 +285,10 @@ inline fn split_off_upper(edit bag: List<Rank>, floor: Rank, edit slots: List<u3
   // To save a branch, each rank is written to both parts, and only one of them moves on.
   var upper = List.filled(bag.size, Rank(0)), lower_size = 0, upper_size = 0
   for at in 0..bag.size {
+    // Each rank so far is in one of the two parts.
     invariant 0 <= lower_size and 0 <= upper_size and lower_size + upper_size == at
-    invariant bag.size == old bag.size and upper.size == bag.size and slots.size == old slots.size
-    invariant bag[at..] == (old bag)[at..]
-    invariant has_slots(bag[..lower_size], slots) and has_slots(upper[..upper_size], slots)
     invariant every rank in bag[..lower_size] { rank < floor and (old bag)[..at].has(rank) }
     invariant every rank in upper[..upper_size] { rank >= floor and (old bag)[..at].has(rank) }
-    invariant every rank in (old bag)[..at] {
-      bag[..lower_size].has(rank) or upper[..upper_size].has(rank)
-    }
-
-    invariant every id, slot in slots {
-      slot == (old slots)[id] or (old bag).any(rank => id_of(rank) == id)
-    }
 
     rank = bag[at]
     is_upper = Int(rank >= floor)
@@ -349,16 +329,10 @@ fn RankBags.merge(edit self, place: Size) {
   @floors.remove(place + 1)
   var moved = @bags.remove(place + 1)
   if moved.size > @bags[place].size { swap(edit moved, edit @bags[place]) }
-  prove every at, bag in old @bags {
-    place <= at <= place + 1 or bag == @bags[at - Int(at > place)]
-  }
-
-  prove every rank: Rank { (old self).has(rank) == (@has(rank) or moved.has(rank)) }
 
   prove has_slots(moved, @slots)
   spec kept = self
   for at, rank in moved {
-    invariant @is_in_order() and @floors == kept.floors and @size == old @size
     invariant @bags.sum(bag => bag.size) + moved.size - at == @size
     invariant every later in at..moved.size { not @has_id(id_of(moved[later])) }
     invariant every each: Rank { @has(each) == (kept.has(each) or moved[..at].has(each)) }

@@ -53,12 +53,10 @@ pub fn Ranking.top(self, limit: Size, id_count: Size, rank_at: fn(Int) -> Rank) 
 
   if limit <= @size() or @floor == least_rank {
     var top = @leaders.last_items(limit).reversed()
-    prove every rank in top { @leaders.has(rank) }
     prove every at, rank in @leaders {
       if at >= @leaders.size - top.size { top[@leaders.size - 1 - at] == rank }
     }
 
-    prove every rank in @leaders { is_read(rank, top, limit) }
     @waiting.read_top(edit top, limit)
     prove every rank in top { @has(rank) and rank >= @floor }
     return top
@@ -140,16 +138,11 @@ inline fn insert_in_order(edit ranks: List<Rank>, rank: Rank) {
   ranks.push(rank)
   var place = ranks.size - 1
   while place > 0 and ranks[place - 1] > rank {
-    invariant 0 <= place < ranks.size and ranks.size == old ranks.size + 1
-    invariant ranks[..place] == (old ranks)[..place] and ranks[place + 1..] == (old ranks)[place..]
-    invariant every later in place..old ranks.size { (old ranks)[later] > rank }
-
     ranks[place] = ranks[place - 1]
     place -= 1
   }
 
   ranks[place] = rank
-  prove every at, each in old ranks { ranks[at + Int(at >= place)] == each }
 }
 
 fn Ranking.change_kept(edit self, from: Rank, to: Rank) {
@@ -183,7 +176,6 @@ fn Ranking.demote(edit self, count: Size) {
   @waiting.push(@leaders_floor, copy @leaders[..count])
   @leaders_floor = @leaders[count - 1] + 1
   @leaders.remove_range(0, count)
-  prove every at in count..old @leaders.size { @leaders[at - count] == (old @leaders)[at] }
 }
 
 fn Ranking.choose_leaders(edit self, wanted: Size) {
@@ -194,7 +186,6 @@ fn Ranking.choose_leaders(edit self, wanted: Size) {
 
   while @leaders.size < wanted {
     invariant @is_valid() and @floor == old @floor
-    invariant every rank: Rank { @has(rank) == (old self).has(rank) }
 
     (floor, ranks) = @waiting.pop() else return
     @leaders = sorted_before(ranks, @leaders)

@@ -67,6 +67,7 @@ pub fn Runs.length_after(edit self, start: Size, width: Size, twins: u32, cells:
   if cells[start + width] != twins { return 1 }
 
   loop {
+    // Only marks inside the run are removed, so the search stops at its end.
     invariant @keeps_marks(old self, start, start, end)
 
     mark = @marks.after(start) else panic("the input's end is marked")
@@ -83,6 +84,7 @@ pub fn count_twins(seams: [u32], width: Size) -> Size {
 
   var count: Size = 0, taken_until = 0
   for at, seam in seams {
+    // It has counted the seams so far from the left.
     invariant count == without_overlaps(seams[..at], 2 * width).size
     invariant taken_until
       == if without_overlaps(seams[..at], 2 * width).last() is some(last) {

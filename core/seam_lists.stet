@@ -354,8 +354,5 @@ pub proof fn new_room_is_apart(earlier: SeamLists, list: SeamList) {
   require earlier.has_none_of(list)
   claim every other: SeamList {
     if earlier.is_sound(other) { earlier.base(other).is_apart_from(list) }
-  } by {
-    base = earlier.base(other)
-    prove base.is_apart_from(list) or not earlier.is_used(max(base.head, list.head))
   }
 }

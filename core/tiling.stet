@@ -164,10 +164,6 @@ pub proof fn fusing_the_next(
   claim every at in fused.start..earlier.size() { tiling.pieces[at] == earlier.pieces[at] }
   claim tiling.can_fuse(fused, seam) and tiling.pair_at(seam) == pair
   claim tiling.with_piece(fused).has_fused(earlier, seams + [seam], pair, fused.symbol)
-
-  prove every at in fused.start..earlier.size() { tiling.pieces[at] == earlier.pieces[at] }
-
-  fusing_tiles(tiling, fused, seam)
 }
 
 // What a search finds are occurrences of its pair, and no two of them overlap.
@@ -189,7 +185,6 @@ pub proof fn found_are_apart(tiling: Tiling, position: Int, pair: Pair, cells: [
   }
 
   if tiling.pieces.get(position) is some(left) and tiling.pieces.get(left.end) is some(right) {
-    prove tiling.pieces[left.end - 1] == left and tiling.pieces[right.end - 1] == right
     found_are_apart(tiling, left.end, pair, cells)
     found_are_apart(tiling, right.end, pair, cells)
   }
@@ -238,13 +233,6 @@ pub proof fn fusions_remove_edges(
   require earlier.is_valid(), tiling.has_fused(earlier, seams, pair, symbol)
   claim every at in 0..tiling.size() {
     tiling.is_edge(at) == (earlier.is_edge(at) and not seams.has(at))
-  } by {
-    piece = tiling.pieces[at]
-    seam = piece.start + earlier.width(pair.left)
-    if piece != earlier.pieces[at] {
-      prove tiling.pieces[seam] == piece
-      prove earlier.pieces[at] == earlier.pieces[if at < seam { seam - 1 } else { seam }]
-    }
   }
 }
 
@@ -267,7 +255,6 @@ pub proof fn run_before_is_whole(tiling: Tiling, twins: Pair, id: u32, cells: [u
     and tiling.pieces[start].symbol == twins.left
   claim every at in start + 1..end { not tiling.ends_run(at, cells) }
 
-  prove tiling.pieces[end - 1].start == end - step
   if holds(cells, end - step, id) { run_before_is_whole(tiling, twins, id, cells, end - step) }
 }
 
@@ -286,7 +273,6 @@ pub proof fn run_after_is_whole(tiling: Tiling, twins: Pair, id: u32, cells: [u3
     and tiling.pieces[end - 1].symbol == twins.left
   claim every at in start + 1..end { not tiling.ends_run(at, cells) }
 
-  prove tiling.pieces[start + step - 1] == tiling.pieces[start]
   if holds(cells, start + step, id) { run_after_is_whole(tiling, twins, id, cells, start + step) }
 }
 
@@ -328,9 +314,7 @@ pub proof fn counted_are_found(tiling: Tiling, pair: Pair, id: u32, cells: [u32]
     prove tiling.pieces[end - 1] == tiling.pieces[seam] and tiling.is_edge(end)
     nothing_between(cells, id, step, position + 1, seam)
     if cells[seam] == id {
-      counted_unless_taken(tiling, pair, id, cells, seam)
       nothing_between(cells, id, step, seam + 1, end)
-      if cells[end] == id { counted_unless_taken(tiling, pair, id, cells, end) }
       counted_are_found(tiling, pair, id, cells, end)
     } else {
       counted_are_found(tiling, pair, id, cells, seam)

@@ -18,24 +18,12 @@ proof fn counting_a_list(seams: [u32], pair: Pair, of: Counted) {
       seams.size
     }
 
-  if seams.is_empty() {
-    seams_are_counted(of.cells, of.id, step)
-  } else if pair.is_twins() {
-    prove of.cells[seams[0]] == of.id
+  if pair.is_twins() and not seams.is_empty() {
     seams_are_spaced(of.tiling, pair, of.id, of.cells)
     overlaps_are_left_out(seams, of.cells, of.id, step, 2 * step)
   } else {
     each_seam_is_counted(seams, of.cells, of.id)
   }
-}
-
-proof fn a_new_ranking_is_current(ranking: Ranking, tallies: [Tally]) {
-  require ranking.is_valid(), tallies.size <= wall, every tally in tallies { tally.count < 1 << 31 }
-  require every rank: Rank {
-    not ranking.has(rank) and ranking.would_keep(rank) == (rank == i128.max_value())
-  }
-
-  claim ranks_are_current(ranking, tallies)
 }
 
 spec fn has_distinct_pairs(tallies: [Tally]) -> Bool {
@@ -90,15 +78,6 @@ spec fn has_ids_up_to(
 
 spec fn grid_id(left: u32, right: u32, alphabet_size: Int) -> Int { left * alphabet_size + right }
 
-proof fn grid_ids_are_pairs(left: u32, right: u32, alphabet_size: Int) {
-  require left < alphabet_size, right < alphabet_size
-
-  spec id = grid_id(left, right, alphabet_size)
-  claim 0 <= id < alphabet_size * alphabet_size
-    and id / alphabet_size == left
-    and id % alphabet_size == right
-}
-
 spec fn start_of_group(ends: [u32], symbol: Int) -> Int { Int(ends.get(symbol - 1) else 0) }
 
 // Whether each seam is listed once, in the group of its left symbol.
@@ -143,22 +122,6 @@ spec fn sorted_place(symbols: [u32], at: Int) -> Int {
   count_of_lower(symbols, symbol) + count_below(symbols, symbol, at)
 }
 
-proof fn count_below_only_grows(symbols: [u32], symbol: Int, from: Int, to: Int) {
-  require from <= to
-  decreases to - from
-  claim count_below(symbols, symbol, from) <= count_below(symbols, symbol, to)
-
-  if from < to { count_below_only_grows(symbols, symbol, from, to - 1) }
-}
-
-proof fn count_of_lower_only_grows(symbols: [u32], from: Int, to: Int) {
-  require from <= to
-  decreases to - from
-  claim count_of_lower(symbols, from) <= count_of_lower(symbols, to)
-
-  if from < to { count_of_lower_only_grows(symbols, from, to - 1) }
-}
-
 // A symbol's place is in its own group, which is apart from the others, and after the earlier ones.
 proof fn places_are_distinct(symbols: [u32], at: Int) {
   require 0 <= at < symbols.size
@@ -169,15 +132,7 @@ proof fn places_are_distinct(symbols: [u32], at: Int) {
     other == symbols[at]
       or place < count_of_lower(symbols, other)
       or place >= count_of_lower(symbols, other + 1)
-  } by {
-    if other < symbols[at] { count_of_lower_only_grows(symbols, other + 1, symbols[at]) }
-    if other > symbols[at] {
-      count_of_lower_only_grows(symbols, symbols[at] + 1, other)
-      count_below_only_grows(symbols, symbols[at], at + 1, symbols.size)
-    }
   }
-
-  count_below_only_grows(symbols, symbols[at], at + 1, symbols.size)
 }
 
 proof fn every_place_has_a_group(symbols: [u32], alphabet_size: Int) {

@@ -200,11 +200,7 @@ spec fn PairIndex.has_tally_for(self, id: Int, cells: [u32]) -> Bool {
 
 proof fn every_tally_has_a_seam(index: PairIndex) {
   require index.counts(index.cells.values)
-  claim every id, tally in index.tallies {
-    tally.count == 0 or index.cells.values.has(u32(id))
-  } by {
-    seams_are_counted(index.cells.values, u32(id), index.tiling.step(tally.pair))
-  }
+  claim every id, tally in index.tallies { tally.count == 0 or index.cells.values.has(u32(id)) }
 }
 
 // A pair's tally has what a search from the left would find, and a pair with no tally isn't found.
@@ -223,7 +219,6 @@ proof fn tallies_are_found(index: PairIndex, pair: Pair) {
   claim index.found(pair).is_empty() or index.tallies.any(tally => tally.is_for(pair))
 
   if index.tallies.find_where(tally => tally.is_for(pair)) is some(id) {
-    prove index.tiling.is_id_of(pair, u32(id), cells)
     counted_are_found(index.tiling, pair, u32(id), cells, 0)
   } else {
     nothing_is_found(index.tiling, pair, cells, 0)

@@ -233,17 +233,9 @@ proof fn moving_a_group(
       }
 
   if pair.is_twins() {
-    prove fusion.tiling.width(fusion.pair.left) > 0
-        and fusion.tiling.width(fusion.pair.right) > 0 by {
-      seams_are_spaced(fusion.tiling, fusion.pair, fusion.id, fusion.cells)
-    }
-
     // The boundary that's a step away from each seam is inside the fused piece.
     prove every seam in seams {
       not is_seam(cells, if side == :left { seam + step } else { seam - step })
-    } by {
-      prove plan.tiling.pieces.get(if side == :left { seam + step } else { seam - step })
-        == plan.tiling.pieces.get(if side == :left { Int(seam) } else { seam - 1 })
     }
 
     losing_seams(move.before, cells, group.old_id, step, seams, side == :left)
@@ -340,16 +332,6 @@ proof fn no_occurrence_is_left(fusion: Fusion, tiling: Tiling, seam: Int) {
   claim tiling.pair_at(seam) is none or tiling.pieces[seam - 1].symbol == fusion.symbol
 
   counted_are_listed(fusion.cells, fusion.id, fusion.tiling.step(fusion.pair), fusion.cells.size)
-  counted_unless_taken(fusion.tiling, fusion.pair, fusion.id, fusion.cells, seam)
-  if not fusion.is_fused_at(seam) {
-    start = Int(fusion.tiling.pieces[seam - 1].start)
-    prove fusion.seams_below(fusion.cells.size).has(start)
-    prove fusion.tiling.pieces[start] == fusion.tiling.pieces[seam - 1]
-    prove tiling.pieces[start].symbol == fusion.symbol and tiling.pieces[start].end == seam
-    prove tiling.pieces[seam - 1] == tiling.pieces[start]
-  } else {
-    prove fusion.seams_below(fusion.cells.size).has(seam)
-  }
 }
 
 // The only ends of runs that have no mark yet are seams that have left a run.
@@ -374,10 +356,6 @@ proof fn marks_after_rewriting(
   }
 
   fusing_changes_pairs(fusion, plan.tiling, cells.size)
-  prove every at in 0..cells.size {
-    fusion.has_changed_at(at, plan.tiling, cells.size)
-      and fusion.is_rewritten_at(at, cells[at], plan.tiling, lefts, rights)
-  }
 }
 
 proof fn labels_after_rewriting(
@@ -399,14 +377,4 @@ proof fn labels_after_rewriting(
   }
 
   claim walls_have_labels(cells, tiling)
-
-  seams_are_spaced(fusion.tiling, fusion.pair, fusion.id, fusion.cells)
-  prove every piece in tiling.pieces {
-    place = piece.start + Int(piece.end - piece.start > 1)
-    is_seam(cells.values, place) or cells.label_at(place) == Int(piece.symbol)
-  } by {
-    place = piece.start + Int(piece.end - piece.start > 1)
-    prove tiling.pieces[place] == piece
-      and fusion.is_rewritten_at(place, cells.values[place], tiling, lefts, rights)
-  }
 }

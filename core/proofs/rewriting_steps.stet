@@ -288,41 +288,14 @@ proof fn reaching_a_seam(fusion: Fusion, tiling: Tiling, seam: Int) {
   seams_are_spaced(fusion.tiling, fusion.pair, fusion.id, fusion.cells)
   if fusion.cells[seam] == fusion.id {
     counted_unless_taken(fusion.tiling, fusion.pair, fusion.id, fusion.cells, seam)
-    start = Int(fusion.tiling.pieces[seam - 1].start)
     counted_are_listed(fusion.cells, fusion.id, step, seam)
-    if fusion.is_fused_at(seam) {
-      prove every done in fusion.seams_below(seam) { done + span <= seam }
-      prove tiling.pieces[seam - 1] == fusion.tiling.pieces[seam - 1]
-        and tiling.pieces[seam] == fusion.tiling.pieces[seam]
-    } else {
-      prove fusion.seams_below(seam).has(start)
-      prove fusion.tiling.pieces[start] == fusion.tiling.pieces[seam - 1]
-      prove tiling.pieces[start].symbol == fusion.symbol and tiling.pieces[start].end == seam
-      prove tiling.pieces[seam - 1] == tiling.pieces[start]
-    }
   }
 }
 
 // What fusing some occurrences does to the pair at each boundary.
 proof fn fusing_changes_pairs(fusion: Fusion, tiling: Tiling, end: Int) {
   require fusion.is_valid(), fusion.is_done_below(end, tiling)
-  claim every at in 0..fusion.cells.size { fusion.has_changed_at(at, tiling, end) } by {
-    if tiling.pieces.get(at) is some(piece) and piece.symbol == fusion.symbol {
-      seam = piece.start + fusion.tiling.width(fusion.pair.left)
-      prove fusion.seams_below(end).has(seam) and fusion.tiling.pair_at(seam) == fusion.pair
-      prove tiling.pieces[seam] == piece
-      prove fusion.tiling.pieces[at]
-        == fusion.tiling.pieces[if at < seam { seam - 1 } else { seam }]
-    }
-
-    if tiling.pieces.get(at - 1) is some(piece) and piece.symbol == fusion.symbol {
-      seam = piece.start + fusion.tiling.width(fusion.pair.left)
-      prove fusion.seams_below(end).has(seam) and fusion.tiling.pair_at(seam) == fusion.pair
-      prove tiling.pieces[seam] == piece
-      prove fusion.tiling.pieces[at - 1]
-        == fusion.tiling.pieces[if at <= seam { seam - 1 } else { seam }]
-    }
-  }
+  claim every at in 0..fusion.cells.size { fusion.has_changed_at(at, tiling, end) }
 }
 
 spec fn Fusion.has_changed_at(self, at: Int, tiling: Tiling, end: Int) -> Bool {

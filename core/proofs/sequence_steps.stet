@@ -52,14 +52,8 @@ proof fn fusions_spell_the_same<T: Key + Copy + Owned>(
   require tiling.has_fused(earlier, seams, pair, symbol), grammar.is_fusion_of(symbol, pair)
   claim spells(tiling, grammar.words, input)
 
-  fusions_join_their_items(grammar, symbol, pair)
   prove every at, piece in tiling.pieces {
     grammar.word_of(piece.symbol).get(at - piece.start) == input[at]
-  } by {
-    seam = piece.start + earlier.width(pair.left)
-    if piece != earlier.pieces[at] {
-      prove earlier.pieces[at] == earlier.pieces[if at < seam { seam - 1 } else { seam }]
-    }
   }
 }
 
@@ -106,7 +100,6 @@ proof fn searching_from_an_edge<T: Key + Copy + Owned>(
   if sequence.covering(from) is some(left) and sequence.covering(left.end) is some(right) {
     pieces_have_ranges(sequence, left)
     pieces_have_ranges(sequence, right)
-    prove sequence.covering(left.end - 1) == left
     searching_from_an_edge(sequence, pair, left.end)
     searching_from_an_edge(sequence, pair, right.end)
   }

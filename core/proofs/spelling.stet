@@ -10,24 +10,12 @@ spec fn are_digits(digits: [Int], bits: Int) -> Bool {
   1 <= bits <= 32 and every digit in digits { 0 <= digit < 1 << bits }
 }
 
-proof fn packed_fits(digits: [Int], bits: Int) {
-  require are_digits(digits, bits)
-  claim 0 <= packed(digits, bits) < 1 << (digits.size * bits)
-
-  if not digits.is_empty() {
-    packed_fits(digits[1..], bits)
-    shift_of_sum((digits.size - 1) * bits, bits)
-    scaling_keeps_order(packed(digits[1..], bits), 1 << ((digits.size - 1) * bits), 1 << bits)
-  }
-}
-
 proof fn packed_join(low: [Int], high: [Int], bits: Int) {
   require bits >= 1
   claim packed(low + high, bits) == packed(low, bits) + (packed(high, bits) << (low.size * bits))
 
   if not low.is_empty() {
     packed_join(low[1..], high, bits)
-    prove (low + high)[1..] == low[1..] + high
     shift_of_sum((low.size - 1) * bits, bits)
   }
 }
@@ -37,6 +25,4 @@ proof fn packed_front(digits: [Int], bits: Int) {
   claim packed(digits, bits) >= 0
   claim packed(digits, bits) % (1 << bits) == digits[0]
   claim packed(digits, bits) / (1 << bits) == packed(digits[1..], bits)
-
-  packed_fits(digits[1..], bits)
 }
