@@ -1,702 +1,27 @@
 // A sequence that indexes every adjacent pair of symbols, so that all occurrences of one pair can
 // be fused without scanning, while original positions stay addressable.
 
+// core/sequence.stet has its calls.
+
 pub module
 
-part core/proofs/sequence_steps
-
-import ./core/counting { without_overlaps }
-import ./core/grammar { Grammar, fusions_join_their_items }
-import ./core/layout { Layout }
-import ./core/pair_index { PairIndex, Widths, finding_the_same, found_are_pairs, widths_in }
-import ./core/piece_starts { PieceStarts }
+// A `proved require` on a `pub` function would have every program that imports this package prove
+// the whole index again at each release. So all that has one is `internal` to core/, and `Sequence`
+// is there too, to be able to call it.
+import ./core/grammar
 import ./core/ranks
+import ./core/sequence
 import ./core/symbols
-import ./core/tiling {
-  Tiling, fusing_the_next, fusing_tiles, fusions_remove_edges, losing_edges,
-  one_piece_has_one_start, splitting_tiles,
-}
 
+pub type Sequence<T: Key + Copy + Owned> = sequence.Sequence<T>
+pub type Refusal = sequence.Refusal
 pub type Symbol = symbols.Symbol
 pub type Pair = symbols.Pair
 pub type Piece = symbols.Piece
 pub type PairCount = ranks.PairCount
 pub type Meaning<T> = grammar.Meaning<T>
 
-// Positions, symbols and pairs are numbered in 32 bits, which halves the memory that they need.
-pub const max_input_size = (1 << 31) - 1
-
-// After a fusion or a split at one spot, `ranked` has at least this many pairs in order already.
-const ready_ranks = 16
-
-// Why a call was refused. A call that's refused changes nothing.
-pub table Refusal | message: Str {
-  input_too_long  | "the input has more than max_input_size items"
-  out_of_symbols  | "all 2^32 symbols have been used"
-  out_of_range    | "the position is outside the input"
-  no_neighbor     | "the last symbol has no neighbor to fuse with"
-  barrier         | "there's a barrier between the two symbols"
-  inside_symbol   | "a barrier can't go inside a fused symbol, so split that first"
-  not_fused       | "the symbol is a single item, so it can't be split"
-}
-
-Refusal is Shown {
-  fn text(self) -> Text { @message }
-}
-
-// Every position that a method takes or returns is a position in the original input.
-pub type Sequence<T: Key + Copy + Owned> {
-  // The number of symbols that there are now.
-  pub readonly size: Size,
-  grammar: Grammar<T>,
-  layout: Layout,
-  index: PairIndex,
-  // Only `split_all` needs this, so it's made when that's first called.
-  starts: PieceStarts? = none,
-  // The symbols of the input's items.
-  original: ProofOnly<List<Int>>,
-}
-  claim @index.is_valid() and @index.matches(@layout) and @index.tiling.widths == @grammar.widths()
-  claim @size == @index.tiling.count_below(@layout.input_size)
-  claim @grammar.is_word(@original) and spells(@index.tiling, @grammar.words, @original)
-  claim every pub method {
-    @input() == (old self).input() and @input_size() == (old self).input_size()
-  }
-  // A symbol keeps its meaning.
-  claim every pub method { @grammar.extends(old @grammar) }
-  // A fusion can't get past a barrier by moving it.
-  claim every pub method except [add_barrier, remove_barrier] {
-    every position: Int { @has_barrier(position) == (old self).has_barrier(position) }
-  }
-
-// Returns a sequence that has one symbol for each item.
-pub fn Sequence.new(input: [T]) -> Sequence<T> fails Refusal {
-  claim fails == (input.size > max_input_size)
-  claim if succeeds {
-    result.input() == input and result.input_size() == input.size
-  }
-
-  claim if succeeds {
-    every at: Int { result.is_edge(at) == (0 <= at <= input.size) }
-  }
-
-  claim if succeeds {
-    every at: Int { not result.has_barrier(at) }
-  }
-
-  if input.size > max_input_size { fail :input_too_long }
-
-  (grammar, symbols) = Grammar<T>.of(input)
-  original: ProofOnly<List<Int>> = proof_only(symbols.map(symbol => Int(symbol)))
-  layout = Layout.new(input.size)
-  index = PairIndex.new(symbols, grammar.size())
-  prove every end in 0..input.size + 1 { index.tiling.count_below(end) == end }
-  Sequence { size: input.size, grammar, layout, index, original }
-}
-
-pub fn Sequence.input_size(self) -> Size { @layout.input_size }
-
-// Returns the piece that covers a position, or none if that's outside the input. A piece's
-// neighbors are at `piece.start - 1` and `piece.end`.
-pub fn Sequence.piece_at(self, position: Int) -> Piece? {
-  claim (result is not none) == (0 <= position < @input_size())
-  claim if result is some(piece) { piece.start <= position < piece.end and @has_range_of(piece) }
-  claim result == @covering(position)
-
-  if not 0 <= position < @input_size() { return none }
-
-  @index.prefetch(position)
-  @piece_from(@start_of(position), @end_of(position))
-}
-
-// Returns all the pieces, from left to right.
-pub fn Sequence.pieces(self) -> List<Piece> {
-  // The ranges cover the input exactly and in order.
-  claim covers_up_to(result, @input_size()) and result.size == @size
-  claim every piece in result { @has_range_of(piece) and @covering(piece.start) == piece }
-
-  // Each symbol stands for the items in its range.
-  claim every piece in result { @items_of(piece.symbol) == @input()[piece.start..piece.end] }
-
-  // Nothing has fused across a barrier.
-  claim every piece in result {
-    every inside in piece.start + 1..piece.end { not @has_barrier(inside) }
-  }
-
-  var pieces = List<Piece>(), position: Size = 0
-  pieces.reserve_exact(@size)
-  while position < @input_size() {
-    // The pieces so far cover the input up to here.
-    invariant @is_edge(position) and covers_up_to(pieces, position)
-    invariant pieces.size == @index.tiling.count_below(position)
-    invariant every piece in pieces { @covering(piece.start) == piece and @has_range_of(piece) }
-    decreases @input_size() - position
-
-    piece = @piece_from(position, @end_of(position))
-    proof one_piece_has_one_start(@index.tiling, piece, piece.end)
-    pieces.push(piece)
-    position = piece.end
-  }
-
-  prove every piece in pieces { @items_of(piece.symbol) == @input()[piece.start..piece.end] } by {
-    pieces_stand_for_their_items(self, piece)
-  }
-
-  pieces
-}
-
-// Returns the number of symbols that have a meaning, whether or not they're still in the sequence.
-pub fn Sequence.alphabet_size(self) -> Size { @grammar.size() }
-
-// Returns an item's symbol, or none if the input didn't have that item.
-pub fn Sequence.symbol_of(self, item: T) -> Symbol? { @grammar.symbol_of(item) }
-
-// Returns the item that a symbol stands for, or the pair that was fused into it.
-pub fn Sequence.meaning(self, symbol: Symbol) -> Meaning<T> {
-  require Int(symbol) < @alphabet_size()
-  claim match result {
-    :item(item) => @items_of(symbol) == [item]
-    :fused(pair) => @items_of(symbol) == @items_of(pair.left) + @items_of(pair.right)
-  }
-
-  @grammar.meaning(symbol)
-}
-
-// Returns all the items that a symbol stands for.
-pub fn Sequence.expand(self, symbol: Symbol) -> List<T> {
-  require Int(symbol) < @alphabet_size()
-  claim result == @items_of(symbol)
-
-  @grammar.expand(symbol)
-}
-
-// Returns how often a pair occurs, counted from left to right without overlaps.
-pub fn Sequence.count(self, pair: Pair) -> Size {
-  claim result == @search(pair).size
-
-  // Two neighbors that could be fused are never overlooked.
-  claim every at: Int {
-    if @covering(at) is some(left)
-        and @covering(left.end) is some(right)
-        and not @has_barrier(left.end)
-        and pair == Pair { left: left.symbol, right: right.symbol } {
-      result > 0
-    }
-  }
-
-  proof searching_finds_the_seams(self, pair)
-  prove every piece in @index.tiling.pieces {
-    @covering(piece.end - 1) == piece and @is_edge(piece.end)
-  } by {
-    pieces_have_ranges(self, piece)
-  }
-
-  @index.count(pair)
-}
-
-// Returns the pair that occurs most often, or none if there are no pairs. A tie goes to the lower
-// left symbol, and then to the lower right one.
-pub fn Sequence.commonest(self) -> PairCount? {
-  claim @are_commonest(if result is some(top) { [top] } else { [] }, 1)
-
-  // No pair occurs more often.
-  claim every pair: Pair { @search(pair).size <= (result?.count else 0) }
-
-  proof every_search_finds_the_seams(self)
-  @index.commonest()
-}
-
-// Returns the commonest pairs in order, and at most `limit` of them.
-pub fn Sequence.ranked(self, limit: Size) -> List<PairCount> {
-  claim @are_commonest(result, limit)
-
-  proof every_search_finds_the_seams(self)
-  @index.ranked(limit)
-}
-
-// Returns where each occurrence that `count` counts starts, from left to right.
-pub fn Sequence.occurrences(self, pair: Pair) -> List<Size> {
-  claim result == @search(pair)
-
-  // No occurrence has a barrier in its middle, or shares an item with the next.
-  claim every start in result { not @has_barrier(start + @items_of(pair.left).size) }
-  claim every i in 1..result.size {
-    result[i - 1] + @items_of(pair.left).size + @items_of(pair.right).size <= result[i]
-  }
-
-  spec (left, right) = (@index.tiling.width(pair.left), @index.tiling.width(pair.right))
-  seams = @index.seams(pair)
-  var starts = List<Size>(), taken_until = 0
-  for at, seam in seams {
-    invariant are_starts_of(starts, without_overlaps(seams[..at], left + right), left)
-    invariant taken_until == if starts.last() is some(last) { last + left + right } else { 0 }
-
-    start = seam - @grammar.width(pair.left)
-    if start < taken_until { continue }
-
-    starts.push(start)
-    taken_until = seam + @grammar.width(pair.right)
-  }
-
-  proof searching_finds_the_seams(self, pair)
-  starts
-}
-
-// Fuses the piece that covers a position with the next one, and returns the new piece.
-pub fn Sequence.fuse_at(edit self, position: Int) -> ignorable Piece fails Refusal {
-  claim if fails { identical(self, old self) }
-  claim if fails :out_of_symbols { @alphabet_size() == 1 << 32 }
-  claim if (old self).piece_at(position) is some(piece) and piece.end < @input_size() {
-    if @has_barrier(piece.end) { fails :barrier } else { (succeeds or fails :out_of_symbols) }
-  } else {
-    fails
-  }
-
-  // Only the edge between the two pieces goes.
-  claim if succeeds {
-    (old self).piece_at(position) is some(piece)
-      and result.start == piece.start
-      and @has_range_of(result)
-      and every at: Int { @is_edge(at) == (at != piece.end and (old self).is_edge(at)) }
-  }
-
-  // The new symbol means the two that it replaced, and no other piece changes.
-  claim if succeeds {
-    (old self).covering(position) is some(left)
-      and (old self).covering(left.end) is some(right)
-      and @meaning(result.symbol) == :fused(Pair { left: left.symbol, right: right.symbol })
-      and every at: Int {
-        @covering(at) == if left.start <= at < right.end { result } else { (old self).covering(at) }
-      }
-  }
-
-  if not 0 <= position < @input_size() { fail :out_of_range }
-
-  // The layout is read first, since it's the likeliest to be in the cache.
-  @index.prefetch(position)
-  start = @start_of(position)
-  seam = @end_of(position)
-  if seam == @input_size() { fail :no_neighbor }
-  if @has_barrier(seam) { fail :barrier }
-
-  end = @end_of(seam)
-  for boundary in [start, seam, end] { @index.prefetch_tally(boundary) }
-
-  pair = Pair { left: @index.symbol(start, seam), right: @index.symbol(seam, end) }
-  prove @index.tiling.pair_at(seam) == pair and @covering(seam - 1) == @covering(position)
-  @grammar.prefetch(pair)
-  earlier_symbols = @alphabet_size()
-  symbol = @symbol_for(pair) else fail :out_of_symbols
-
-  fused = Piece { symbol, start, end }
-  @fuse(fused, seam, Int(symbol) >= earlier_symbols)
-  @index.settle(ready_ranks)
-  fused
-}
-
-// Fuses every occurrence of a pair, from left to right. Returns the fused symbol, or none if the
-// pair doesn't occur.
-pub fn Sequence.fuse_all(edit self, pair: Pair) -> ignorable Symbol? fails Refusal {
-  spec found = (old self).search(pair)
-  claim if fails {
-    identical(self, old self) and (old self).alphabet_size() == 1 << 32
-  }
-
-  claim if succeeds { (result is none) == found.is_empty() }
-  claim if found.is_empty() { identical(self, old self) }
-
-  // Each occurrence has become a piece, and no other piece has changed.
-  claim if succeeds and result is some(symbol) {
-    @meaning(symbol) == :fused(pair)
-      and (every start in found {
-        @covering(start) is some(piece) and piece.start == start and piece.symbol == symbol
-      })
-      and every at: Int {
-        @covering(at) == (old self).covering(at)
-          or (@covering(at) is some(piece) and found.has(piece.start))
-      }
-  }
-
-  proof searching_finds_the_seams(self, pair)
-  id = @index.id(pair) else return none
-  earlier_symbols = @alphabet_size()
-  symbol = @symbol_for(pair) else fail :out_of_symbols
-
-  spec before = self
-  proof finding_the_same(@index, old @index, pair, 0)
-  proof fusions_join_their_items(@grammar, symbol, pair)
-  widths = widths_in(@grammar, pair)
-  if Int(symbol) >= earlier_symbols and @index.can_fuse_all(id, symbol) {
-    if @starts is not none {
-      for start in @occurrences(pair) { @list_start(symbol, start) }
-    }
-
-    @size -= @index.fuse_all(id, symbol, widths, edit @layout)
-    proof fusions_remove_edges(
-      @index.tiling,
-      before.index.tiling,
-      before.index.found(pair),
-      pair,
-      symbol,
-    )
-    proof losing_edges(
-      before.index.tiling,
-      @index.tiling,
-      before.index.found(pair),
-      @layout.input_size,
-    )
-    proof fusions_spell_the_same(
-      @index.tiling,
-      before.index.tiling,
-      before.index.found(pair),
-      @grammar,
-      @original,
-      pair,
-      symbol,
-    )
-  } else {
-    @fuse_each(pair, symbol, widths)
-  }
-
-  prove @index.tiling.has_fused(before.index.tiling, (old self).index.found(pair), pair, symbol)
-  prove every seam in (old self).index.found(pair) { found.has(seam - widths.left) }
-  if @index.settle() { @prefetch_leaders() }
-  symbol
-}
-
-// Splits the piece that covers a position into the two that were fused to make it, and returns
-// them.
-pub fn Sequence.split_at(edit self, position: Int) -> ignorable (Piece, Piece) fails Refusal {
-  claim if fails { identical(self, old self) }
-  claim if succeeds {
-    (old self).piece_at(position) is some(piece)
-      and @meaning(piece.symbol) is :fused(pair)
-      and result.0.symbol == pair.left
-      and result.1.symbol == pair.right
-      and result.0.start == piece.start
-      and result.0.end == result.1.start
-      and result.1.end == piece.end
-  }
-
-  // It only refuses a single item.
-  claim succeeds
-    == ((old self).piece_at(position) is some(piece) and @meaning(piece.symbol) is :fused(_))
-
-  // Each part covers the items that it stands for, and no other piece changes.
-  claim if succeeds {
-    (left, right) = result
-    @items_of(left.symbol) == @input()[left.start..left.end]
-      and @items_of(right.symbol) == @input()[right.start..right.end]
-      and every at: Int {
-        @covering(at)
-          == if left.start <= at < left.end {
-            left
-          } else if right.start <= at < right.end {
-            right
-          } else {
-            (old self).covering(at)
-          }
-      }
-  }
-
-  if not 0 <= position < @input_size() { fail :out_of_range }
-
-  // The layout can tell that a piece is a single item, and is the likeliest to be in the cache.
-  @index.prefetch(position)
-  start = @start_of(position)
-  end = @end_of(position)
-  if end - start == 1 { fail :not_fused }
-  for boundary in [start, end] { @index.prefetch_tally(boundary) }
-
-  whole = @piece_from(start, end)
-  parts = @grammar.parts(whole.symbol) else fail :not_fused
-
-  halves = @split(whole, parts)
-  @index.settle(ready_ranks)
-  proof pieces_stand_for_their_items(self, halves.0)
-  proof pieces_stand_for_their_items(self, halves.1)
-  halves
-}
-
-// Splits every piece that has this symbol into its two parts, and returns how many it split. Where
-// the symbol has become part of a larger one, it stays fused.
-pub fn Sequence.split_all(edit self, symbol: Symbol) -> ignorable Size {
-  // Each piece that it splits becomes the two that made it, and no other piece changes.
-  claim @has_only_split(symbol, old self) and @size == old @size + result
-
-  if Int(symbol) >= @alphabet_size() { return 0 }
-  parts = @grammar.parts(symbol) else return 0
-
-  proof fusions_join_their_items(@grammar, symbol, parts)
-  var split_count: Size = 0
-  starts = @take_starts(symbol)
-  for at, start in starts {
-    invariant @grammar == old @grammar
-      and @input() == (old self).input()
-      and @has_barriers_of(old self)
-    invariant @has_only_split(symbol, old self) and @size == old @size + split_count
-
-    if starts.get(at + 8) is some(later) { @prefetch(later) }
-    whole = @piece_at(start) else panic("a piece starts inside the input")
-    if whole.symbol != symbol { continue }
-
-    _ = @split(whole, parts)
-    @index.tidy()
-    split_count += 1
-  }
-
-  @index.settle()
-  split_count
-}
-
-// Returns true if there's a barrier just before this position.
-pub fn Sequence.has_barrier(self, position: Int) -> Bool { @layout.has_barrier(position) }
-
-// Puts a barrier just before a position, unless there's one already. The two symbols beside it are
-// no longer a pair. It may be at either end of the input, where it has no effect.
-pub fn Sequence.add_barrier(edit self, position: Int) fails Refusal {
-  claim succeeds == (old self).is_edge(position)
-  claim every at: Int { @covering(at) == (old self).covering(at) }
-  claim if fails { identical(self, old self) }
-  claim if succeeds {
-    every at: Int {
-      @has_barrier(at) == (at == position or (old self).has_barrier(at))
-    }
-  }
-
-  if not 0 <= position <= @input_size() { fail :out_of_range }
-  if not @layout.is_edge(position) { fail :inside_symbol }
-
-  width = if @index.has_twins_at(position) { @end_of(position) - position } else { 0 }
-  @index.unlink(position, width)
-  @layout.add_barrier(position)
-  @index.settle()
-}
-
-// Removes the barrier just before a position, and returns false if there wasn't one.
-pub fn Sequence.remove_barrier(edit self, position: Int) -> ignorable Bool {
-  claim result == (old self).has_barrier(position)
-  claim every at: Int { @covering(at) == (old self).covering(at) }
-  claim every at: Int {
-    @has_barrier(at) == (at != position and (old self).has_barrier(at))
-  }
-
-  if not @has_barrier(position) { return false }
-
-  neighbors = (@piece_at(position - 1), @piece_at(position))
-  @layout.remove_barrier(position)
-  if neighbors is (some(left), some(right)) {
-    @index.link(position, Pair { left: left.symbol, right: right.symbol }, right.end - right.start)
-  }
-
-  @index.settle()
-  true
-}
-
-inline fn Sequence.start_of(self, position: Size) -> Size {
-  claim @covering(position)?.start == result
-
-  start = @layout.start_of(position)
-  prove @is_edge(@index.tiling.pieces[position].start)
-  start
-}
-
-inline fn Sequence.end_of(self, position: Size) -> Size {
-  claim @covering(position)?.end == result
-
-  end = @layout.end_of(position)
-  proof pieces_have_ranges(self, @index.tiling.pieces[position])
-  end
-}
-
-inline fn Sequence.piece_from(self, start: Size, end: Size) -> Piece {
-  proved require @covering(start) is some(piece) and piece.start == start and piece.end == end
-  claim @covering(start) == result and @has_range_of(result)
-
-  proof pieces_have_ranges(self, @index.tiling.pieces[start])
-  Piece { symbol: @index.symbol(start, end), start, end }
-}
-
-inline fn Sequence.prefetch(self, position: Size) {
-  @layout.prefetch(position)
-  @index.prefetch(position)
-}
-
-fn Sequence.prefetch_leaders(edit self) {
-  claim @index.tiling == old @index.tiling
-
-  for rank in @index.leaders() { @grammar.prefetch(ranks.pair_of(rank)) }
-  @index.prefetch_leaders(@layout, @grammar)
-}
-
-// Returns the symbol that a pair fuses into, or none if the symbols have run out.
-inline fn Sequence.symbol_for(edit self, pair: Pair) -> Symbol? {
-  claim @grammar.extends(old @grammar) and @index.has_the_pairs_of(old @index)
-  claim @original == old @original and @has_barriers_of(old self)
-  claim if result is some(symbol) {
-    @grammar.is_fusion_of(symbol, pair)
-      and (Int(symbol) < (old self).alphabet_size()
-        or (@index.is_unused(symbol) and @alphabet_size() == Int(symbol) + 1))
-  } else {
-    identical(self, old self) and @alphabet_size() == 1 << 32
-  }
-
-  symbol = try @grammar.fuse(pair)
-  @index.learn_widths(proof_only(@grammar.widths()))
-  symbol
-}
-
-// Fuses a pair's occurrences one at a time.
-inline fn Sequence.fuse_each(edit self, pair: Pair, symbol: Symbol, widths: Widths) {
-  spec before = old @index.tiling
-  spec seams = (old @index).found(pair)
-  proved require @grammar.is_fusion_of(symbol, pair)
-  proved require widths.left == before.width(pair.left) and widths.right == before.width(pair.right)
-  claim @index.tiling.has_fused(before, seams, pair, symbol)
-  claim identical(@grammar, old @grammar)
-    and @original == old @original
-    and @has_barriers_of(old self)
-
-  proof searching_finds_the_seams(self, pair)
-  for at, start in @occurrences(pair) {
-    fused = Piece { symbol, start, end: start + widths.left + widths.right }
-    proof fusing_the_next(@index.tiling, before, seams[..at], pair, fused, seams[at])
-    @fuse(fused, start + widths.left)
-    @index.tidy()
-  }
-}
-
-// Puts a piece in place of the two that meet at a seam.
-fn Sequence.fuse(edit self, fused: Piece, seam: Size, is_new: Bool = false) {
-  proved require not @has_barrier(seam) and @index.tiling.can_fuse(fused, seam)
-  proved require @index.tiling.pair_at(seam) is some(pair)
-    and @grammar.is_fusion_of(fused.symbol, pair)
-  proved require not is_new or @index.is_unused(fused.symbol)
-  claim @index.tiling == (old @index.tiling).with_piece(fused) and @has_barriers_of(old self)
-
-  proof fusing_tiles(@index.tiling, fused, seam)
-
-  @layout.join(seam)
-  @index.fuse(fused, seam, is_new)
-  @size -= 1
-  proof losing_edges(old @index.tiling, @index.tiling, [seam], @layout.input_size)
-  @list_start(fused.symbol, fused.start)
-}
-
-// Puts a piece's parts in its place, and returns them.
-fn Sequence.split(edit self, whole: Piece, parts: Pair) -> (Piece, Piece) {
-  proved require @covering(whole.start) == whole and @grammar.is_fusion_of(whole.symbol, parts)
-  claim @size == old @size + 1
-  claim result.0.symbol == parts.left and result.0.start == whole.start
-  claim result.1.symbol == parts.right and result.1.end == whole.end
-  claim (old @index.tiling).can_split(result.0, result.1) and @has_barriers_of(old self)
-  claim @index.tiling == (old @index.tiling).with_piece(result.0).with_piece(result.1)
-
-  seam = whole.start + @grammar.left_width(whole.symbol)
-  left = Piece { symbol: parts.left, start: whole.start, end: seam }
-  right = Piece { symbol: parts.right, start: seam, end: whole.end }
-  proof splitting_tiles(@index.tiling, left, right)
-  @layout.cut(seam)
-  @index.split(left, right)
-  @size += 1
-  proof losing_edges(@index.tiling, old @index.tiling, [seam], @layout.input_size)
-  @list_start(parts.left, whole.start)
-  @list_start(parts.right, seam)
-  (left, right)
-}
-
-// Records a new piece for `split_all`. If most of what's listed is out of date, it's all dropped.
-fn Sequence.list_start(edit self, symbol: Symbol, start: Size) {
-  edit starts = @starts else return
-  if @grammar.parts(symbol) is not none { starts.add(symbol, start) }
-  if starts.size > 2 * @input_size() + @alphabet_size() { @starts = none }
-}
-
-// Returns the positions where a symbol's pieces start, and some where they used to.
-fn Sequence.take_starts(edit self, symbol: Symbol) -> List<u32> {
-  if @starts is none {
-    @starts = PieceStarts.new()
-    for piece in @pieces() { @list_start(piece.symbol, piece.start) }
-  }
-
-  edit starts = @starts else panic("each piece has been listed once")
-  starts.remove_all(symbol)
-}
-
-// The claims above are written in terms of these definitions.
-
-// The items that the sequence was made from.
-pub spec fn Sequence.input(self) -> [T] { @original.map(number => @grammar.item(number)) }
-
-// What `piece_at` returns.
-pub spec fn Sequence.covering(self, position: Int) -> Piece? { @index.tiling.pieces.get(position) }
-
-// What `expand` returns.
-pub spec fn Sequence.items_of(self, symbol: Symbol) -> [T] { @grammar.items_of(symbol) }
-
-// Goes through the pieces from left to right, and returns where a pair's occurrences start. After
-// each one it goes on from its end, so they don't overlap.
-pub spec fn Sequence.search(self, pair: Pair) -> [Int] { @search_from(0, pair) }
-
-pub spec fn Sequence.search_from(self, from: Int, pair: Pair) -> [Int] {
-  decreases max(@input_size() - from, 0)
-
-  left = @covering(from) else return []
-  right = @covering(left.end) else return []
-  if left.symbol == pair.left and right.symbol == pair.right and not @has_barrier(left.end) {
-    [from] + @search_from(right.end, pair)
-  } else {
-    @search_from(left.end, pair)
-  }
-}
-
-// Whether these are the commonest `limit` of the pairs that occur, in order and with their counts.
-pub spec fn Sequence.are_commonest(self, top: [PairCount], limit: Int) -> Bool {
-  top.size <= limit
-    and (every each in top { each.count > 0 and each.count == @search(each.pair).size })
-    and (every j in 0..top.size {
-      every i in 0..j { top[i].comes_before(top[j].pair, top[j].count) }
-    })
-    and every pair: Pair {
-      count = @search(pair).size
-      count == 0
-        or top.any(each => each.pair == pair)
-        or (top.size == limit and every each in top { each.comes_before(pair, count) })
-    }
-}
-
-// Whether each position is in the piece that it was, or in a part of one that had this symbol.
-pub spec fn Sequence.has_only_split(self, symbol: Symbol, earlier: Sequence<T>) -> Bool {
-  every at in 0..earlier.input_size() {
-    @covering(at) is some(piece)
-      and earlier.covering(at) is some(whole)
-      and (piece == whole or (whole.symbol == symbol and @is_part_of(piece, whole)))
-  }
-}
-
-// Whether a piece is one of the two that were fused to make another.
-pub spec fn Sequence.is_part_of(self, part: Piece, whole: Piece) -> Bool {
-  pair = @grammar.parts_of(whole.symbol) else return false
-  (part.symbol == pair.left and part.start == whole.start)
-    or (part.symbol == pair.right and part.end == whole.end)
-}
-
-// Whether a piece starts or ends just before this position.
-pub spec fn Sequence.is_edge(self, position: Int) -> Bool { @layout.is_edge(position) }
-
-// Whether a piece's range runs from one edge to the next.
-pub spec fn Sequence.has_range_of(self, piece: Piece) -> Bool {
-  piece.start < piece.end
-    and @is_edge(piece.start)
-    and @is_edge(piece.end)
-    and every inside in piece.start + 1..piece.end { not @is_edge(inside) }
-}
+pub const max_input_size = sequence.max_input_size
 
 // Whether the ranges run from 0 to `end`, with each starting where the one before it ends.
-pub spec fn covers_up_to(pieces: [Piece], end: Int) -> Bool {
-  if pieces.is_empty() { return end == 0 }
-
-  pieces[0].start == 0
-    and pieces[pieces.size - 1].end == end
-    and every i in 1..pieces.size { pieces[i].start == pieces[i - 1].end }
-}
+pub spec fn covers_up_to(pieces: [Piece], end: Int) -> Bool { sequence.covers_up_to(pieces, end) }

@@ -7,7 +7,7 @@ const lookahead = 40
 const batch_size = 1024
 
 // Indexes a sequence of items, given their symbols, which are all less than `alphabet_size`.
-pub fn PairIndex.new(take symbols: List<u32>, alphabet_size: Size) -> PairIndex {
+internal fn PairIndex.new(take symbols: List<u32>, alphabet_size: Size) -> PairIndex {
   require symbols.size < wall and alphabet_size <= wall
   proved require every symbol in symbols { symbol < alphabet_size }
   claim result.is_valid() and result.tiling == tiling_of(symbols, alphabet_size)
@@ -392,7 +392,7 @@ fn PairIndex.empty_log(edit self) {
 }
 
 // Has a piece for each item.
-pub spec fn tiling_of(symbols: [u32], alphabet_size: Int) -> Tiling {
+internal spec fn tiling_of(symbols: [u32], alphabet_size: Int) -> Tiling {
   require symbols.size <= 1 << 48
 
   Tiling {

@@ -15,27 +15,27 @@ pub type Cells {
   high_symbols: BitSet = BitSet.new(),
 }
 
-pub fn Cells.new(take values: List<u32>) -> Cells {
+internal fn Cells.new(take values: List<u32>) -> Cells {
   claim result.values == values and result.has_only_low_symbols()
 
   Cells { values }
 }
 
 // Returns the id of the pair at a boundary, or none at a wall.
-pub fn Cells.id(self, boundary: Size) -> u32? {
+internal fn Cells.id(self, boundary: Size) -> u32? {
   value = @values[boundary]
   if value < wall { value } else { none }
 }
 
 // Returns the symbol that a wall holds.
-pub fn Cells.symbol(self, boundary: Size) -> Symbol {
+internal fn Cells.symbol(self, boundary: Size) -> Symbol {
   claim Int(result) == @label_at(boundary)
 
   low = @values[boundary] - wall
   Symbol(if @high_symbols.has(boundary) { low + wall } else { low })
 }
 
-pub inline fn Cells.set_wall(edit self, boundary: Size, symbol: Symbol) {
+internal inline fn Cells.set_wall(edit self, boundary: Size, symbol: Symbol) {
   claim @values.size == old @values.size
     and @values[boundary] >= wall
     and @label_at(boundary) == Int(symbol)
@@ -49,16 +49,16 @@ pub inline fn Cells.set_wall(edit self, boundary: Size, symbol: Symbol) {
   if u32(symbol) >= wall { @high_symbols.add(boundary) } else { @high_symbols.remove(boundary) }
 }
 
-pub spec fn is_seam(cells: [u32], boundary: Int) -> Bool {
+internal spec fn is_seam(cells: [u32], boundary: Int) -> Bool {
   0 <= boundary < cells.size and cells[boundary] < wall
 }
 
 // The number of the symbol that a wall holds.
-pub spec fn Cells.label_at(self, boundary: Int) -> Int {
+internal spec fn Cells.label_at(self, boundary: Int) -> Int {
   if not 0 <= boundary < @values.size { return 0 }
   @values[boundary] - if @high_symbols.has(boundary) { 0 } else { Int(wall) }
 }
 
-pub spec fn Cells.has_only_low_symbols(self) -> Bool {
+internal spec fn Cells.has_only_low_symbols(self) -> Bool {
   every at: Int { not @high_symbols.has(at) }
 }

@@ -5,12 +5,12 @@
 // width of its symbol if it's a pair of twins, and 0 for any other pair, which can't overlap
 // itself.
 
-pub spec fn holds(cells: [u32], at: Int, id: u32) -> Bool {
+internal spec fn holds(cells: [u32], at: Int, id: u32) -> Bool {
   0 <= at < cells.size and cells[at] == id
 }
 
 // The number of symbols in the run that ends at a boundary.
-pub spec fn run_before(cells: [u32], id: u32, step: Int, end: Int) -> Int {
+internal spec fn run_before(cells: [u32], id: u32, step: Int, end: Int) -> Int {
   decreases max(end, 0)
   claim result >= 1
 
@@ -22,7 +22,7 @@ pub spec fn run_before(cells: [u32], id: u32, step: Int, end: Int) -> Int {
 }
 
 // The number of symbols in the run that starts at a boundary.
-pub spec fn run_after(cells: [u32], id: u32, step: Int, start: Int) -> Int {
+internal spec fn run_after(cells: [u32], id: u32, step: Int, start: Int) -> Int {
   decreases max(cells.size - start, 0)
   claim result >= 1
 
@@ -34,12 +34,12 @@ pub spec fn run_after(cells: [u32], id: u32, step: Int, start: Int) -> Int {
 }
 
 // Every other seam of a run is counted, starting with the first.
-pub spec fn is_counted(cells: [u32], id: u32, step: Int, at: Int) -> Bool {
+internal spec fn is_counted(cells: [u32], id: u32, step: Int, at: Int) -> Bool {
   holds(cells, at, id) and run_before(cells, id, step, at) % 2 == 1
 }
 
 // The seams below `end` that are counted, from left to right.
-pub spec fn counted(cells: [u32], id: u32, step: Int, end: Int) -> [Int] {
+internal spec fn counted(cells: [u32], id: u32, step: Int, end: Int) -> [Int] {
   claim result.size <= max(end - Int(not holds(cells, 0, id)), 0)
   claim every at in result { at < end and is_counted(cells, id, step, at) }
 
@@ -48,31 +48,31 @@ pub spec fn counted(cells: [u32], id: u32, step: Int, end: Int) -> [Int] {
   if is_counted(cells, id, step, end - 1) { earlier + [end - 1] } else { earlier }
 }
 
-pub spec fn true_count(cells: [u32], id: u32, step: Int) -> Int {
+internal spec fn true_count(cells: [u32], id: u32, step: Int) -> Int {
   counted(cells, id, step, cells.size).size
 }
 
 // Whether two lists of cells have an id in the same places.
-pub spec fn agree_on(id: u32, a: [u32], b: [u32]) -> Bool {
+internal spec fn agree_on(id: u32, a: [u32], b: [u32]) -> Bool {
   a.size == b.size and every at in 0..a.size { (a[at] == id) == (b[at] == id) }
 }
 
 // Whether the second list of cells has an id wherever the first does, and at just one more seam.
-pub spec fn adds_seam(seam: Int, id: u32, a: [u32], b: [u32]) -> Bool {
+internal spec fn adds_seam(seam: Int, id: u32, a: [u32], b: [u32]) -> Bool {
   a.size == b.size
     and not holds(a, seam, id)
     and holds(b, seam, id)
     and every at in 0..a.size { at == seam or (a[at] == id) == (b[at] == id) }
 }
 
-pub spec fn is_rising(seams: [u32]) -> Bool {
+internal spec fn is_rising(seams: [u32]) -> Bool {
   every j in 0..seams.size {
     every i in 0..j { seams[i] < seams[j] }
   }
 }
 
 // Whether these are all the seams whose cells hold an id, from left to right.
-pub spec fn are_seams_of(seams: [u32], id: u32, cells: [u32]) -> Bool {
+internal spec fn are_seams_of(seams: [u32], id: u32, cells: [u32]) -> Bool {
   is_rising(seams)
     and (every seam in seams { holds(cells, seam, id) })
     and every at in 0..cells.size {
@@ -83,7 +83,7 @@ pub spec fn are_seams_of(seams: [u32], id: u32, cells: [u32]) -> Bool {
 }
 
 // Whether any two of an id's seams are a step apart, or else at least `span`.
-pub spec fn are_spaced(cells: [u32], id: u32, step: Int, span: Int) -> Bool {
+internal spec fn are_spaced(cells: [u32], id: u32, step: Int, span: Int) -> Bool {
   0 <= step <= span and every j in 0..cells.size {
     every i in 0..j {
       if cells[i] == id and cells[j] == id { j == i + step or j >= i + span }
@@ -92,7 +92,7 @@ pub spec fn are_spaced(cells: [u32], id: u32, step: Int, span: Int) -> Bool {
 }
 
 // Takes seams from left to right, and leaves out each that overlaps the last one that it took.
-pub spec fn without_overlaps(seams: [u32], span: Int) -> [Int] {
+internal spec fn without_overlaps(seams: [u32], span: Int) -> [Int] {
   claim result.size <= seams.size and every kept in result {
     any seam in seams { seam == kept }
   }
@@ -102,14 +102,14 @@ pub spec fn without_overlaps(seams: [u32], span: Int) -> [Int] {
   if kept.last() is some(previous) and last < previous + span { kept } else { kept + [Int(last)] }
 }
 
-pub proof fn count_is_kept(a: [u32], b: [u32], id: u32, step: Int) {
+internal proof fn count_is_kept(a: [u32], b: [u32], id: u32, step: Int) {
   require agree_on(id, a, b)
   claim true_count(a, id, step) == true_count(b, id, step)
 
   same_counted(a, b, id, step, a.size)
 }
 
-pub proof fn same_counted(a: [u32], b: [u32], id: u32, step: Int, end: Int) {
+internal proof fn same_counted(a: [u32], b: [u32], id: u32, step: Int, end: Int) {
   require every at in 0..end { holds(a, at, id) == holds(b, at, id) }
   claim counted(a, id, step, end) == counted(b, id, step, end)
 
@@ -119,7 +119,7 @@ pub proof fn same_counted(a: [u32], b: [u32], id: u32, step: Int, end: Int) {
   }
 }
 
-pub proof fn same_run_before(a: [u32], b: [u32], id: u32, step: Int, end: Int) {
+internal proof fn same_run_before(a: [u32], b: [u32], id: u32, step: Int, end: Int) {
   require every at in 0..end { holds(a, at, id) == holds(b, at, id) }
   decreases max(end, 0)
   claim run_before(a, id, step, end) == run_before(b, id, step, end)
@@ -127,7 +127,7 @@ pub proof fn same_run_before(a: [u32], b: [u32], id: u32, step: Int, end: Int) {
   if step > 0 and holds(a, end - step, id) { same_run_before(a, b, id, step, end - step) }
 }
 
-pub proof fn same_run_after(a: [u32], b: [u32], id: u32, step: Int, start: Int) {
+internal proof fn same_run_after(a: [u32], b: [u32], id: u32, step: Int, start: Int) {
   require a.size == b.size, every at in start + 1..a.size { holds(a, at, id) == holds(b, at, id) }
   decreases max(a.size - start, 0)
   claim run_after(a, id, step, start) == run_after(b, id, step, start)
@@ -136,11 +136,11 @@ pub proof fn same_run_after(a: [u32], b: [u32], id: u32, step: Int, start: Int) 
 }
 
 // A pair's count is only 0 if no cell has its id.
-pub proof fn seams_are_counted(cells: [u32], id: u32, step: Int) {
+internal proof fn seams_are_counted(cells: [u32], id: u32, step: Int) {
   claim (true_count(cells, id, step) > 0) == cells.has(id)
 }
 
-pub proof fn counted_are_listed(cells: [u32], id: u32, step: Int, end: Int) {
+internal proof fn counted_are_listed(cells: [u32], id: u32, step: Int, end: Int) {
   claim every at in 0..end {
     if is_counted(cells, id, step, at) { counted(cells, id, step, end).has(at) }
   }
@@ -148,7 +148,7 @@ pub proof fn counted_are_listed(cells: [u32], id: u32, step: Int, end: Int) {
   if end > 0 { counted_are_listed(cells, id, step, end - 1) }
 }
 
-pub proof fn nothing_between(cells: [u32], id: u32, step: Int, from: Int, to: Int) {
+internal proof fn nothing_between(cells: [u32], id: u32, step: Int, from: Int, to: Int) {
   require from <= to, every at in from..to { not holds(cells, at, id) }
   decreases to - from
   claim counted(cells, id, step, to) == counted(cells, id, step, from)
@@ -157,7 +157,7 @@ pub proof fn nothing_between(cells: [u32], id: u32, step: Int, from: Int, to: In
 }
 
 // A new seam joins two runs, which gain a pair if each had a symbol left over.
-pub proof fn joining_runs(apart: [u32], joined: [u32], id: u32, step: Int, seam: Int) {
+internal proof fn joining_runs(apart: [u32], joined: [u32], id: u32, step: Int, seam: Int) {
   require adds_seam(seam, id, apart, joined)
   decreases apart.size - seam
   claim true_count(joined, id, step)
@@ -196,7 +196,7 @@ proof fn lengthening_a_run(a: [u32], b: [u32], id: u32, step: Int, seam: Int, en
 
 // If one list only adds seams to another at the ends of runs, the runs before each seam are the
 // same.
-pub proof fn only_ends_differ(a: [u32], b: [u32], id: u32, step: Int, seam: Int) {
+internal proof fn only_ends_differ(a: [u32], b: [u32], id: u32, step: Int, seam: Int) {
   require a.size == b.size, holds(b, seam, id)
   require every at in 0..a.size {
     if holds(a, at, id) {
@@ -212,7 +212,7 @@ pub proof fn only_ends_differ(a: [u32], b: [u32], id: u32, step: Int, seam: Int)
 }
 
 // The same, for seams that are added at the starts of runs.
-pub proof fn only_starts_differ(a: [u32], b: [u32], id: u32, step: Int, seam: Int) {
+internal proof fn only_starts_differ(a: [u32], b: [u32], id: u32, step: Int, seam: Int) {
   require a.size == b.size, holds(b, seam, id), step > 0
   require every at in 0..a.size {
     if holds(a, at, id) {
@@ -230,7 +230,7 @@ pub proof fn only_starts_differ(a: [u32], b: [u32], id: u32, step: Int, seam: In
 
 // How many pairs some runs lose, if each loses the symbol beyond one of these seams. `cells` is
 // what they leave, and `are_ends` says which end of its run each seam was at.
-pub spec fn pairs_lost(cells: [u32], id: u32, step: Int, seams: [u32], are_ends: Bool) -> Int {
+internal spec fn pairs_lost(cells: [u32], id: u32, step: Int, seams: [u32], are_ends: Bool) -> Int {
   claim 0 <= result <= seams.size and (step > 0 or result == seams.size)
 
   seam = seams.last() else return 0
@@ -243,7 +243,7 @@ pub spec fn pairs_lost(cells: [u32], id: u32, step: Int, seams: [u32], are_ends:
   pairs_lost(cells, id, step, seams[..seams.size - 1], are_ends) + length % 2
 }
 
-pub proof fn losing_seams(
+internal proof fn losing_seams(
   before: [u32],
   after: [u32],
   id: u32,
@@ -281,7 +281,7 @@ pub proof fn losing_seams(
 }
 
 // Leaving out the overlaps from all of a pair's seams gives the ones that are counted.
-pub proof fn overlaps_are_left_out(seams: [u32], cells: [u32], id: u32, step: Int, span: Int) {
+internal proof fn overlaps_are_left_out(seams: [u32], cells: [u32], id: u32, step: Int, span: Int) {
   require are_seams_of(seams, id, cells), are_spaced(cells, id, step, span)
   require step < span <= 2 * step or step == 0
   claim without_overlaps(seams, span) == counted(cells, id, step, cells.size)
@@ -326,7 +326,7 @@ proof fn last_counted(cells: [u32], id: u32, step: Int, end: Int) {
 }
 
 // Without a step, each seam is counted.
-pub proof fn each_seam_is_counted(seams: [u32], cells: [u32], id: u32) {
+internal proof fn each_seam_is_counted(seams: [u32], cells: [u32], id: u32) {
   require are_seams_of(seams, id, cells)
   claim true_count(cells, id, 0) == seams.size
 

@@ -7,7 +7,7 @@ pub data Widths { left: u32, right: u32 }
 
 type Side = left | right
 
-pub inline fn widths_in<T: Key + Copy + Owned>(grammar: Grammar<T>, pair: Pair) -> Widths {
+internal inline fn widths_in<T: Key + Copy + Owned>(grammar: Grammar<T>, pair: Pair) -> Widths {
   claim result.left == grammar.widths()[Int(pair.left)]
     and result.right == grammar.widths()[Int(pair.right)]
 
@@ -15,7 +15,7 @@ pub inline fn widths_in<T: Key + Copy + Owned>(grammar: Grammar<T>, pair: Pair) 
 }
 
 // Returns a pair's id, or none if it doesn't occur.
-pub inline fn PairIndex.id(self, pair: Pair) -> u32? {
+internal inline fn PairIndex.id(self, pair: Pair) -> u32? {
   proved require @is_valid()
   claim if result is some(id) { @has_id(pair, id) } else { @found(pair).is_empty() }
 
@@ -25,7 +25,7 @@ pub inline fn PairIndex.id(self, pair: Pair) -> u32? {
 
 // Returns true if the pair repeats, and the label, ids and blocks that `fuse_all` needs fit in 32
 // bits.
-pub fn PairIndex.can_fuse_all(self, id: u32, fused: Symbol) -> Bool {
+internal fn PairIndex.can_fuse_all(self, id: u32, fused: Symbol) -> Bool {
   count = Int(@tallies[id].count)
   count > 1
     and u32(fused) < wall
@@ -34,7 +34,7 @@ pub fn PairIndex.can_fuse_all(self, id: u32, fused: Symbol) -> Bool {
 }
 
 // Returns the number of occurrences that it fused.
-pub fn PairIndex.fuse_all(
+internal fn PairIndex.fuse_all(
   edit self,
   id: u32,
   fused: Symbol,
@@ -747,10 +747,10 @@ fn shorten_runs(
 
 // The claims above are written in terms of these definitions.
 
-pub spec fn PairIndex.has_id(self, pair: Pair, id: u32) -> Bool {
+internal spec fn PairIndex.has_id(self, pair: Pair, id: u32) -> Bool {
   is_id_for(id, pair, @tallies) and not @found(pair).is_empty()
 }
 
-pub spec fn PairIndex.pair_with_id(self, id: u32) -> Pair {
+internal spec fn PairIndex.pair_with_id(self, id: u32) -> Pair {
   @tallies.get(id)?.pair else Pair { left: 0, right: 0 }
 }

@@ -22,14 +22,14 @@ pub type Gaps {
     every gap in gaps { gap.size > 0 }
   }
 
-pub fn Gaps.new() -> Gaps {
+internal fn Gaps.new() -> Gaps {
   claim every at: Int { not result.has(at) }
 
   Gaps {}
 }
 
 // Records that a part is no longer in use, unless it's too small to matter.
-pub inline fn Gaps.add(edit self, start: u32, size: u32) {
+internal inline fn Gaps.add(edit self, start: u32, size: u32) {
   proved require every at in start..start + size { not @has(at) }
   claim every at: Int {
     if @has(at) { (old self).has(at) or start <= at < start + size }
@@ -39,7 +39,7 @@ pub inline fn Gaps.add(edit self, start: u32, size: u32) {
 }
 
 // Returns the start of some room, which is then in use, if a gap is large enough.
-pub fn Gaps.take_room(edit self, size: u32) -> u32? {
+internal fn Gaps.take_room(edit self, size: u32) -> u32? {
   claim every at: Int {
     if @has(at) { (old self).has(at) }
   }
@@ -78,7 +78,7 @@ fn Gaps.push(edit self, gap: Gap) {
 
 // The claims above are written in terms of these definitions.
 
-pub spec fn Gaps.has(self, at: Int) -> Bool {
+internal spec fn Gaps.has(self, at: Int) -> Bool {
   opaque
   any gaps in @by_bits {
     any gap in gaps { gap.has(at) }

@@ -34,7 +34,7 @@ pub type Grammar<T: Key + Copy + Owned> {
   claim every number, rule in @rules { @rule_numbers.id_of(rule.pair) is some(id) and id == number }
 
 // Returns the grammar of an input, and the numbers of its items' symbols.
-pub fn Grammar.of(input: [T]) -> (Grammar<T>, List<u32>) {
+internal fn Grammar.of(input: [T]) -> (Grammar<T>, List<u32>) {
   claim result.1.size == input.size
   claim every word in result.0.words { word.size == 1 }
   claim every number in result.1 { result.0.word_of(Symbol(number)) == [Int(number)] }
@@ -47,16 +47,16 @@ pub fn Grammar.of(input: [T]) -> (Grammar<T>, List<u32>) {
   (Grammar { items, bits_per_item, words }, symbols)
 }
 
-pub fn Grammar.size(self) -> Size { @items.size + @rules.size }
+internal fn Grammar.size(self) -> Size { @items.size + @rules.size }
 
-pub fn Grammar.symbol_of(self, item: T) -> Symbol? { Symbol(try @items.position(item)) }
+internal fn Grammar.symbol_of(self, item: T) -> Symbol? { Symbol(try @items.position(item)) }
 
-pub fn Grammar.meaning(self, symbol: Symbol) -> Meaning<T> {
+internal fn Grammar.meaning(self, symbol: Symbol) -> Meaning<T> {
   if @parts(symbol) is some(pair) { :fused(pair) } else { :item(@items.key_at(Int(symbol))) }
 }
 
 // Returns the two symbols that were fused into this one, or none if it's an item's.
-pub fn Grammar.parts(self, symbol: Symbol) -> Pair? {
+internal fn Grammar.parts(self, symbol: Symbol) -> Pair? {
   claim Int(symbol) < @size() and (result is none) == (@words[Int(symbol)].size == 1)
   claim if result is some(pair) { @is_fusion_of(symbol, pair) }
 
@@ -64,18 +64,18 @@ pub fn Grammar.parts(self, symbol: Symbol) -> Pair? {
 }
 
 // Returns the number of items that a symbol covers.
-pub fn Grammar.width(self, symbol: Symbol) -> Size {
+internal fn Grammar.width(self, symbol: Symbol) -> Size {
   claim Int(symbol) < @size() and result == @words[Int(symbol)].size
 
   if Int(symbol) < @items.size { 1 } else { @rule(symbol).width }
 }
 
 // Returns the number of items that a fused symbol's left part covers.
-pub fn Grammar.left_width(self, symbol: Symbol) -> Size { @rule(symbol).left_width }
+internal fn Grammar.left_width(self, symbol: Symbol) -> Size { @rule(symbol).left_width }
 
 // Returns the symbol that a pair fuses into, which is new the first time. Returns none if it would
 // be new and the numbers have run out.
-pub fn Grammar.fuse(edit self, pair: Pair) -> Symbol? {
+internal fn Grammar.fuse(edit self, pair: Pair) -> Symbol? {
   claim if result is some(symbol) {
     @is_fusion_of(symbol, pair)
       and @size() == max((old self).size(), Int(symbol) + 1)
@@ -103,14 +103,14 @@ pub fn Grammar.fuse(edit self, pair: Pair) -> Symbol? {
 }
 
 // Asks for the memory that fusing a pair reads.
-pub inline fn Grammar.prefetch(self, pair: Pair) {
+internal inline fn Grammar.prefetch(self, pair: Pair) {
   @prefetch_rule(pair.left)
   @prefetch_rule(pair.right)
   @rule_numbers.prefetch(pair)
 }
 
 // Returns the items that a symbol stands for.
-pub inline fn Grammar.expand(self, symbol: Symbol) -> List<T> {
+internal inline fn Grammar.expand(self, symbol: Symbol) -> List<T> {
   claim result == @items_of(symbol)
 
   width = @width(symbol)
@@ -241,37 +241,37 @@ inline fn Grammar.push_spelled(self, edit items: List<T>, symbol: Symbol) {
 // The claims above are written in terms of these definitions.
 
 // The items that a symbol stands for.
-pub spec fn Grammar.items_of(self, symbol: Symbol) -> [T] {
+internal spec fn Grammar.items_of(self, symbol: Symbol) -> [T] {
   claim result.size == @word_of(symbol).size
 
   word = @words.get(Int(symbol)) else return []
   word.map(number => @item(number))
 }
 
-pub spec fn Grammar.word_of(self, symbol: Symbol) -> [Int] { @words.get(Int(symbol)) else [] }
+internal spec fn Grammar.word_of(self, symbol: Symbol) -> [Int] { @words.get(Int(symbol)) else [] }
 
-pub spec fn Grammar.item(self, number: Int) -> T {
+internal spec fn Grammar.item(self, number: Int) -> T {
   require 0 <= number < @items.size
 
   @items.entry_list()[number].key
 }
 
-pub spec fn Grammar.is_word(self, word: [Int]) -> Bool {
+internal spec fn Grammar.is_word(self, word: [Int]) -> Bool {
   every item in word { 0 <= item < @items.size }
 }
 
-pub spec fn Grammar.widths(self) -> [Int] { @words.map(word => word.size) }
+internal spec fn Grammar.widths(self) -> [Int] { @words.map(word => word.size) }
 
-pub spec fn Grammar.parts_of(self, symbol: Symbol) -> Pair? {
+internal spec fn Grammar.parts_of(self, symbol: Symbol) -> Pair? {
   @rules.get(Int(symbol) - @items.size)?.pair
 }
 
-pub spec fn Grammar.is_fusion_of(self, symbol: Symbol, pair: Pair) -> Bool {
+internal spec fn Grammar.is_fusion_of(self, symbol: Symbol, pair: Pair) -> Bool {
   @parts_of(symbol) == pair
 }
 
 // Whether each of an earlier grammar's symbols still means the same.
-pub spec fn Grammar.extends(self, earlier: Grammar<T>) -> Bool {
+internal spec fn Grammar.extends(self, earlier: Grammar<T>) -> Bool {
   identical(@items, earlier.items)
     and earlier.rules.is_prefix_of(@rules)
     and earlier.words.is_prefix_of(@words)
@@ -283,7 +283,7 @@ spec fn Grammar.items_to_come(self, pending: [Symbol]) -> [T] {
   @items_of(top) + @items_to_come(pending[..pending.size - 1])
 }
 
-pub proof fn fusions_join_their_items<T: Key + Copy + Owned>(
+internal proof fn fusions_join_their_items<T: Key + Copy + Owned>(
   grammar: Grammar<T>,
   symbol: Symbol,
   pair: Pair,

@@ -4,7 +4,7 @@
 //
 // `List.filled` leaves a list of zeros on small pages, where reading at random is much slower than
 // on the huge pages that reserved memory gets.
-pub fn filled<T: Copy>(size: Size, value: T, spare: Size = 0) -> List<T> {
+internal fn filled<T: Copy>(size: Size, value: T, spare: Size = 0) -> List<T> {
   claim result.size == size and every item in result { identical(item, value) }
 
   var list = List<T>()
@@ -15,7 +15,7 @@ pub fn filled<T: Copy>(size: Size, value: T, spare: Size = 0) -> List<T> {
 
 // Returns where to divide a list, so that each part is worth a core of its own. There are few
 // parts, since each one's results have to be merged with the rest.
-pub fn bounds_for_cores(size: Size) -> List<Int> {
+internal fn bounds_for_cores(size: Size) -> List<Int> {
   claim result.size >= 2 and result[0] == 0 and result[result.size - 1] == size
   claim every j in 0..result.size {
     every i in 0..=j { 0 <= result[i] <= result[j] <= size }

@@ -20,43 +20,49 @@ pub type Layout {
   }
 
 // Returns a layout in which each item has a range of its own.
-pub fn Layout.new(input_size: Size) -> Layout {
+internal fn Layout.new(input_size: Size) -> Layout {
   Layout { input_size, edges: PositionSet.full(input_size), barriers: BitSet.new() }
 }
 
 // Returns the start of the range that has this position.
-pub fn Layout.start_of(self, position: Size) -> Size {
+internal fn Layout.start_of(self, position: Size) -> Size {
   require position < @input_size
+  claim result <= position
+    and @is_edge(result)
+    and every at in result + 1..=position { not @is_edge(at) }
 
   @edges.before(position + 1) else panic("the input's start is an edge")
 }
 
 // Returns the end of the range that has this position.
-pub fn Layout.end_of(self, position: Size) -> Size {
+internal fn Layout.end_of(self, position: Size) -> Size {
   require position < @input_size
+  claim result > position
+    and @is_edge(result)
+    and every at in position + 1..result { not @is_edge(at) }
 
   @edges.after(position) else panic("the input's end is an edge")
 }
 
 // Returns true if a range starts or ends at this boundary.
-pub fn Layout.is_edge(self, boundary: Int) -> Bool {
+internal fn Layout.is_edge(self, boundary: Int) -> Bool {
   0 <= boundary <= @input_size and @edges.has(boundary)
 }
 
 // Tests two boundaries of the input without a branch.
-pub inline fn Layout.are_edges(self, first: Size, second: Size) -> Bool {
+internal inline fn Layout.are_edges(self, first: Size, second: Size) -> Bool {
   claim if @is_edge(first) and @is_edge(second) { result }
 
   @edges.has(first) & @edges.has(second)
 }
 
-pub inline fn Layout.prefetch(self, boundary: Size) { @edges.prefetch(boundary) }
+internal inline fn Layout.prefetch(self, boundary: Size) { @edges.prefetch(boundary) }
 
-pub fn Layout.has_barrier(self, boundary: Int) -> Bool { @barriers.has(boundary) }
+internal fn Layout.has_barrier(self, boundary: Int) -> Bool { @barriers.has(boundary) }
 
 // Makes one range of the two that meet at a seam. Callers prove that it has no barrier, since
 // looking for one here would cost a cache miss for each fusion.
-pub inline fn Layout.join(edit self, seam: Size) {
+internal inline fn Layout.join(edit self, seam: Size) {
   require 0 < seam < @input_size
   proved require not @has_barrier(seam)
 
@@ -64,16 +70,16 @@ pub inline fn Layout.join(edit self, seam: Size) {
 }
 
 // Makes two ranges of the one that a boundary is inside.
-pub fn Layout.cut(edit self, boundary: Size) {
+internal fn Layout.cut(edit self, boundary: Size) {
   require 0 < boundary < @input_size
 
   @edges.add(boundary)
 }
 
-pub fn Layout.add_barrier(edit self, boundary: Size) {
+internal fn Layout.add_barrier(edit self, boundary: Size) {
   require @is_edge(boundary)
 
   @barriers.add(boundary)
 }
 
-pub fn Layout.remove_barrier(edit self, boundary: Size) { @barriers.remove(boundary) }
+internal fn Layout.remove_barrier(edit self, boundary: Size) { @barriers.remove(boundary) }

@@ -39,17 +39,17 @@ pub type Neighbors {
     slot < @slots.size and @slots[slot].old_id == old_id and @used_slots.has(slot)
   }
 
-pub fn Neighbors.new() -> Neighbors {
+internal fn Neighbors.new() -> Neighbors {
   claim result.is_empty()
 
   Neighbors {}
 }
 
 // Returns the number of groups.
-pub fn Neighbors.size(self) -> Size { @used_slots.size }
+internal fn Neighbors.size(self) -> Size { @used_slots.size }
 
 // Makes room for this many seams and groups, and gives back room that's far more than that.
-pub inline fn Neighbors.prepare(edit self, most_seams: Size, most_groups: Size) {
+internal inline fn Neighbors.prepare(edit self, most_seams: Size, most_groups: Size) {
   proved require @is_empty()
   claim @is_filling() and every old_id: u32 { @group_of(old_id) is none }
   claim every seam: Int { not @sources.has(seam) }
@@ -65,7 +65,7 @@ pub inline fn Neighbors.prepare(edit self, most_seams: Size, most_groups: Size) 
 }
 
 // Returns the slot that has an id's group, or else the vacant one where that should go.
-pub inline fn Neighbors.slot_for(self, old_id: u32) -> u32 {
+internal inline fn Neighbors.slot_for(self, old_id: u32) -> u32 {
   proved require @is_filling() and old_id != wall
   claim @is_slot_for(old_id, result)
 
@@ -82,10 +82,16 @@ pub inline fn Neighbors.slot_for(self, old_id: u32) -> u32 {
   slot
 }
 
-pub inline fn Neighbors.is_vacant(self, slot: u32) -> Bool { @slots[slot].old_id == wall }
+internal inline fn Neighbors.is_vacant(self, slot: u32) -> Bool { @slots[slot].old_id == wall }
 
 // Starts a group with its first seam. Seams have to be added from left to right.
-pub inline fn Neighbors.start_group(edit self, slot: u32, seam: u32, old_id: u32, new_id: u32) {
+internal inline fn Neighbors.start_group(
+  edit self,
+  slot: u32,
+  seam: u32,
+  old_id: u32,
+  new_id: u32,
+) {
   proved require @is_filling() and @is_slot_for(old_id, slot) and @group_of(old_id) is none
   proved require old_id != wall and every earlier, _ in @sources { earlier < seam }
   claim @has_added(seam, old_id, new_id, old self)
@@ -99,7 +105,7 @@ pub inline fn Neighbors.start_group(edit self, slot: u32, seam: u32, old_id: u32
 }
 
 // Adds a seam to a group, and returns its new id.
-pub inline fn Neighbors.add(edit self, slot: u32, seam: u32, old_id: u32) -> u32 {
+internal inline fn Neighbors.add(edit self, slot: u32, seam: u32, old_id: u32) -> u32 {
   proved require @is_filling() and @is_slot_for(old_id, slot) and @group_of(old_id) is not none
   proved require every earlier, _ in @sources { earlier < seam }
   claim (old self).new_id_of(old_id) == result and @has_added(seam, old_id, result, old self)
@@ -111,7 +117,7 @@ pub inline fn Neighbors.add(edit self, slot: u32, seam: u32, old_id: u32) -> u32
 }
 
 // Writes each group's list, and sets its `head`.
-pub inline fn Neighbors.write_lists(edit self, edit lists: SeamLists) {
+internal inline fn Neighbors.write_lists(edit self, edit lists: SeamLists) {
   require @moves.size < linked
   proved require @is_filling()
   claim @is_written_to(lists) and lists.extends(old lists) and @sources == old @sources
@@ -130,7 +136,7 @@ pub inline fn Neighbors.write_lists(edit self, edit lists: SeamLists) {
 }
 
 // Removes a group.
-pub inline fn Neighbors.pop(edit self) -> Group? {
+internal inline fn Neighbors.pop(edit self) -> Group? {
   claim @is_left_by(result, old self)
 
   slot = try @used_slots.pop()
@@ -242,18 +248,20 @@ inline fn fill_blocks(
 
 // The claims above are written in terms of these definitions.
 
-pub spec fn Neighbors.group_of(self, old_id: u32) -> Group? { @slots.get(try @places.get(old_id)) }
+internal spec fn Neighbors.group_of(self, old_id: u32) -> Group? {
+  @slots.get(try @places.get(old_id))
+}
 
-pub spec fn Neighbors.new_id_of(self, old_id: u32) -> u32? { @group_of(old_id)?.new_id }
+internal spec fn Neighbors.new_id_of(self, old_id: u32) -> u32? { @group_of(old_id)?.new_id }
 
-pub spec fn Group.list(self) -> SeamList { list_of(@head, @size) }
+internal spec fn Group.list(self) -> SeamList { list_of(@head, @size) }
 
-pub spec fn Neighbors.has_no_moves(self) -> Bool { @moves.is_empty() }
+internal spec fn Neighbors.has_no_moves(self) -> Bool { @moves.is_empty() }
 
-pub spec fn Neighbors.is_empty(self) -> Bool { @used_slots.is_empty() and @has_no_moves() }
+internal spec fn Neighbors.is_empty(self) -> Bool { @used_slots.is_empty() and @has_no_moves() }
 
 // Whether seams can be added.
-pub spec fn Neighbors.is_filling(self) -> Bool {
+internal spec fn Neighbors.is_filling(self) -> Bool {
   opaque
   is_mask(@mask)
     and @mask < @slots.size
@@ -273,7 +281,7 @@ pub spec fn Neighbors.is_filling(self) -> Bool {
     }
 }
 
-pub spec fn Neighbors.is_slot_for(self, old_id: u32, slot: u32) -> Bool {
+internal spec fn Neighbors.is_slot_for(self, old_id: u32, slot: u32) -> Bool {
   slot <= @mask < @slots.size
     and if @places.get(old_id) is some(place) {
       slot == place
@@ -283,7 +291,7 @@ pub spec fn Neighbors.is_slot_for(self, old_id: u32, slot: u32) -> Bool {
 }
 
 // Whether these are some earlier neighbors with one more seam.
-pub spec fn Neighbors.has_added(
+internal spec fn Neighbors.has_added(
   self,
   seam: u32,
   old_id: u32,
@@ -296,7 +304,7 @@ pub spec fn Neighbors.has_added(
 }
 
 // Whether these are some earlier neighbors without one group, or else there were no groups.
-pub spec fn Neighbors.is_left_by(self, popped: Group?, earlier: Neighbors) -> Bool {
+internal spec fn Neighbors.is_left_by(self, popped: Group?, earlier: Neighbors) -> Bool {
   if @sources != earlier.sources or @has_no_moves() != earlier.has_no_moves() { return false }
   group = popped
     else return identical(self, earlier)
@@ -309,7 +317,7 @@ pub spec fn Neighbors.is_left_by(self, popped: Group?, earlier: Neighbors) -> Bo
 }
 
 // Whether each group has a list of just its own seams, and no two of those share any room.
-pub spec fn Neighbors.is_written_to(self, lists: SeamLists) -> Bool {
+internal spec fn Neighbors.is_written_to(self, lists: SeamLists) -> Bool {
   @has_no_moves() and every old_id: u32 {
     if @group_of(old_id) is some(group) {
       group.is_written_to(lists, @sources) and every other_id: u32 {
@@ -321,7 +329,7 @@ pub spec fn Neighbors.is_written_to(self, lists: SeamLists) -> Bool {
   }
 }
 
-pub spec fn Group.is_written_to(self, lists: SeamLists, sources: SpecMap<Int, u32>) -> Bool {
+internal spec fn Group.is_written_to(self, lists: SeamLists, sources: SpecMap<Int, u32>) -> Bool {
   seams = lists.seams(@list())
   0 < @size < linked
     and lists.is_sound(@list())

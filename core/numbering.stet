@@ -3,7 +3,7 @@ import parallel
 import ./large_lists { bounds_for_cores }
 
 // Returns the distinct items, and each item's position among those. The list has room for one more.
-pub fn number_items<T: Key + Copy + Owned>(input: [T]) -> (Map<T, ()>, List<u32>) {
+internal fn number_items<T: Key + Copy + Owned>(input: [T]) -> (Map<T, ()>, List<u32>) {
   claim are_numbers_of(result.1, input, result.0)
 
   var numbers = parallel.filled_by(input.size + 1, _ => u32(0))
@@ -86,7 +86,7 @@ fn has_few_distinct<T: Key + Copy + Owned>(input: [T]) -> Bool {
 }
 
 // Whether each number is the position of its item among the distinct ones.
-pub spec fn are_numbers_of<T: Key + Copy + Owned>(
+internal spec fn are_numbers_of<T: Key + Copy + Owned>(
   numbers: [u32],
   input: [T],
   items: Map<T, ()>,
@@ -99,6 +99,6 @@ spec fn is_number_of<T: Key + Copy + Owned>(number: u32, item: T, items: Map<T, 
   number < items.size and keys_of(items)[number] == item
 }
 
-pub spec fn keys_of<T: Key + Copy + Owned>(items: Map<T, ()>) -> [T] {
+internal spec fn keys_of<T: Key + Copy + Owned>(items: Map<T, ()>) -> [T] {
   items.entry_list().map(entry => entry.key)
 }

@@ -55,7 +55,7 @@ pub type PairIndex {
 }
 
 // Returns the symbol of the piece that has this range.
-pub inline fn PairIndex.symbol(self, start: Size, end: Size) -> Symbol {
+internal inline fn PairIndex.symbol(self, start: Size, end: Size) -> Symbol {
   claim if @is_valid()
       and @tiling.pieces.get(start) is some(piece)
       and piece.start == start
@@ -68,20 +68,20 @@ pub inline fn PairIndex.symbol(self, start: Size, end: Size) -> Symbol {
 }
 
 // Asks for the memory that a lookup or an edit at this position reads first.
-pub inline fn PairIndex.prefetch(self, position: Int) {
+internal inline fn PairIndex.prefetch(self, position: Int) {
   @cells.values.prefetch(position - 4)
   @cells.values.prefetch(position + 4)
 }
 
 // Asks for the tally of the pair at a boundary, and its place in the ranking.
-pub inline fn PairIndex.prefetch_tally(self, boundary: Size) {
+internal inline fn PairIndex.prefetch_tally(self, boundary: Size) {
   value = @cells.values[boundary]
   id = value * u32(value < wall)
   @tallies.prefetch(id)
   @ranking.prefetch(id)
 }
 
-pub fn PairIndex.count(self, pair: Pair) -> Size {
+internal fn PairIndex.count(self, pair: Pair) -> Size {
   proved require @is_valid()
   claim result == @found(pair).size
   claim every at: Int {
@@ -94,7 +94,7 @@ pub fn PairIndex.count(self, pair: Pair) -> Size {
 }
 
 // Returns every seam that's between this pair, from left to right, even where they overlap.
-pub fn PairIndex.seams(self, pair: Pair) -> List<u32> {
+internal fn PairIndex.seams(self, pair: Pair) -> List<u32> {
   proved require @is_valid()
   claim without_overlaps(result, @tiling.width(pair.left) + @tiling.width(pair.right))
     == @found(pair)
@@ -118,7 +118,7 @@ pub fn PairIndex.seams(self, pair: Pair) -> List<u32> {
 }
 
 // Returns the commonest pair. Once the index has been settled, there's a leader if there's a pair.
-pub fn PairIndex.commonest(self) -> PairCount? {
+internal fn PairIndex.commonest(self) -> PairCount? {
   proved require @is_valid()
   claim @are_commonest(if result is some(first) { [first] } else { [] }, 1)
 
@@ -128,7 +128,7 @@ pub fn PairIndex.commonest(self) -> PairCount? {
 }
 
 // Returns at most `limit` pairs, from the commonest down.
-pub fn PairIndex.ranked(self, limit: Size) -> List<PairCount> {
+internal fn PairIndex.ranked(self, limit: Size) -> List<PairCount> {
   proved require @is_valid()
   claim @are_commonest(result, limit)
 
@@ -137,13 +137,13 @@ pub fn PairIndex.ranked(self, limit: Size) -> List<PairCount> {
   top.map(pair_count_of)
 }
 
-pub inline fn PairIndex.has_twins_at(self, boundary: Size) -> Bool {
+internal inline fn PairIndex.has_twins_at(self, boundary: Size) -> Bool {
   @pair_at(boundary) is some(pair) and pair.is_twins()
 }
 
 // Counts the pair that now meets at a wall. `width` only matters if its symbols are twins, and is
 // the number of items that each covers. `is_new` says that the pair has never occurred.
-pub fn PairIndex.link(edit self, seam: Size, pair: Pair, width: Size, is_new: Bool = false) {
+internal fn PairIndex.link(edit self, seam: Size, pair: Pair, width: Size, is_new: Bool = false) {
   proved require @is_valid() and @tiling.pair_at(seam) == pair and not @has_pair_at(seam)
   proved require width == @tiling.width(pair.left) or not pair.is_twins()
   proved require not is_new
@@ -172,7 +172,7 @@ pub fn PairIndex.link(edit self, seam: Size, pair: Pair, width: Size, is_new: Bo
 }
 
 // Makes a wall of a boundary, and stops counting any pair that met there. `width` is as for `link`.
-pub inline fn PairIndex.unlink(edit self, seam: Size, width: Size) {
+internal inline fn PairIndex.unlink(edit self, seam: Size, width: Size) {
   proved require @is_valid()
   proved require if @has_pair_at(seam) and @tiling.pair_at(seam) is some(pair) and pair.is_twins() {
     width == @tiling.width(pair.left)
@@ -198,7 +198,7 @@ pub inline fn PairIndex.unlink(edit self, seam: Size, width: Size) {
 
 // Puts one symbol in place of the two that meet at a seam. `is_new` says that it has never been in
 // the sequence.
-pub fn PairIndex.fuse(edit self, fused: Piece, seam: Size, is_new: Bool) {
+internal fn PairIndex.fuse(edit self, fused: Piece, seam: Size, is_new: Bool) {
   proved require @is_valid() and @tiling.can_fuse(fused, seam)
   proved require not is_new or @is_unused(fused.symbol)
   claim @is_valid() and @tiling == (old @tiling).with_piece(fused)
@@ -221,7 +221,7 @@ pub fn PairIndex.fuse(edit self, fused: Piece, seam: Size, is_new: Bool) {
 }
 
 // Puts a symbol's parts back in its place.
-pub fn PairIndex.split(edit self, left: Piece, right: Piece) {
+internal fn PairIndex.split(edit self, left: Piece, right: Piece) {
   proved require @is_valid() and @tiling.can_split(left, right)
   claim @is_valid() and @tiling == (old @tiling).with_piece(left).with_piece(right)
   claim every at: Int {
@@ -244,7 +244,7 @@ pub fn PairIndex.split(edit self, left: Piece, right: Piece) {
 }
 
 // Clears away what edits have left behind, if it has piled up.
-pub inline fn PairIndex.tidy(edit self) {
+internal inline fn PairIndex.tidy(edit self) {
   proved require @is_valid()
   claim @is_valid() and @stands_for_the_same_as(old self)
 
@@ -254,7 +254,7 @@ pub inline fn PairIndex.tidy(edit self) {
 
 // Tidies, and brings the ranking up to date. Returns true if it had to choose more leaders, of
 // which it keeps at least `leaders`.
-pub inline fn PairIndex.settle(edit self, leaders: Size = 1) -> ignorable Bool {
+internal inline fn PairIndex.settle(edit self, leaders: Size = 1) -> ignorable Bool {
   proved require @is_valid()
   claim @is_valid() and @stands_for_the_same_as(old self)
 
@@ -263,7 +263,7 @@ pub inline fn PairIndex.settle(edit self, leaders: Size = 1) -> ignorable Bool {
 }
 
 // Tells the proofs how wide the symbols are, once there may be a new one.
-pub inline fn PairIndex.learn_widths(edit self, widths: ProofOnly<List<Int>>) {
+internal inline fn PairIndex.learn_widths(edit self, widths: ProofOnly<List<Int>>) {
   proved require @is_valid() and @tiling.widths.is_prefix_of(widths)
   claim @is_valid() and @tiling == Tiling { pieces: old @tiling.pieces, widths }
   claim @has_the_pairs_of(old self)
@@ -475,10 +475,12 @@ inline fn Tally.is_for(self, pair: Pair) -> Bool { @pair == pair and @count > 0 
 inline fn Tally.rank(self, id: u32) -> Rank { rank_of(@pair, @count, id) }
 
 // Whether a pair is counted at this boundary.
-pub spec fn PairIndex.has_pair_at(self, boundary: Int) -> Bool { is_seam(@cells.values, boundary) }
+internal spec fn PairIndex.has_pair_at(self, boundary: Int) -> Bool {
+  is_seam(@cells.values, boundary)
+}
 
 // Whether a layout has the same ranges, and has a barrier wherever two pieces aren't a pair.
-pub spec fn PairIndex.matches(self, layout: Layout) -> Bool {
+internal spec fn PairIndex.matches(self, layout: Layout) -> Bool {
   @tiling.is_valid()
     and layout.input_size == @tiling.size()
     and (every at: Int { layout.is_edge(at) == @tiling.is_edge(at) })
@@ -488,20 +490,20 @@ pub spec fn PairIndex.matches(self, layout: Layout) -> Bool {
 }
 
 // Whether no piece or pair has had this symbol.
-pub spec fn PairIndex.is_unused(self, symbol: Symbol) -> Bool {
+internal spec fn PairIndex.is_unused(self, symbol: Symbol) -> Bool {
   @logged_ids.next_symbol() <= Int(symbol)
     and every piece in @tiling.pieces { piece.symbol != symbol }
 }
 
 // The seams of a pair's occurrences, taken from left to right without overlaps.
-pub spec fn PairIndex.found(self, pair: Pair) -> [Int] { @found_from(0, pair) }
+internal spec fn PairIndex.found(self, pair: Pair) -> [Int] { @found_from(0, pair) }
 
-pub spec fn PairIndex.found_from(self, from: Int, pair: Pair) -> [Int] {
+internal spec fn PairIndex.found_from(self, from: Int, pair: Pair) -> [Int] {
   @tiling.found_from(from, pair, @cells.values)
 }
 
 // Whether these are the commonest `limit` of the pairs that occur, in order and with their counts.
-pub spec fn PairIndex.are_commonest(self, top: [PairCount], limit: Int) -> Bool {
+internal spec fn PairIndex.are_commonest(self, top: [PairCount], limit: Int) -> Bool {
   top.size <= limit
     and (every each in top { each.count > 0 and each.count == @found(each.pair).size })
     and (every j in 0..top.size {
@@ -515,10 +517,10 @@ pub spec fn PairIndex.are_commonest(self, top: [PairCount], limit: Int) -> Bool 
     }
 }
 
-pub spec fn PairIndex.stands_for_the_same_as(self, other: PairIndex) -> Bool {
+internal spec fn PairIndex.stands_for_the_same_as(self, other: PairIndex) -> Bool {
   @tiling == other.tiling and @cells == other.cells
 }
 
-pub spec fn PairIndex.has_the_pairs_of(self, other: PairIndex) -> Bool {
+internal spec fn PairIndex.has_the_pairs_of(self, other: PairIndex) -> Bool {
   @tiling.pieces == other.tiling.pieces and @cells == other.cells and @tallies == other.tallies
 }

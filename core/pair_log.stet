@@ -18,13 +18,13 @@ pub type PairLog {
   claim every at, pair in @pairs { @tags[at] == tag_of(pair) }
   claim every at in 0..@finished() { is_among(at, @ends, @pairs[at].newer() - @first_symbol) }
 
-pub fn PairLog.new() -> PairLog {
+internal fn PairLog.new() -> PairLog {
   claim result.is_fresh()
 
   PairLog {}
 }
 
-pub inline fn PairLog.add(edit self, pair: Pair, id: u32) {
+internal inline fn PairLog.add(edit self, pair: Pair, id: u32) {
   claim @ids == old @ids + [id] and @pairs == old @pairs + [pair]
   claim @finished() == (old self).finished() and @next_symbol() == (old self).next_symbol()
 
@@ -34,7 +34,7 @@ pub inline fn PairLog.add(edit self, pair: Pair, id: u32) {
 }
 
 // Records that the pairs since the last call were made by this symbol, which is the newest.
-pub inline fn PairLog.finish(edit self, symbol: Symbol) {
+internal inline fn PairLog.finish(edit self, symbol: Symbol) {
   proved require Int(symbol) >= @next_symbol()
   proved require every at in @finished()..@ids.size { @pairs[at].newer() == Int(symbol) }
   claim @ids == old @ids and @pairs == old @pairs
@@ -46,7 +46,7 @@ pub inline fn PairLog.finish(edit self, symbol: Symbol) {
 }
 
 // Returns an id that was added with this pair, and that `has_pair` accepts.
-pub inline fn PairLog.find(self, pair: Pair, has_pair: fn(u32) -> Bool) -> u32? {
+internal inline fn PairLog.find(self, pair: Pair, has_pair: fn(u32) -> Bool) -> u32? {
   claim if result is some(id) { has_pair(id) }
   claim every at in 0..@finished() {
     if @pairs[at] == pair and has_pair(@ids[at]) { result is not none }
@@ -66,12 +66,12 @@ pub inline fn PairLog.find(self, pair: Pair, has_pair: fn(u32) -> Bool) -> u32? 
 fn tag_of(pair: Pair) -> u8 { u8((pair.bits() *% 0x9e37_79b9_7f4a_7c15) >> 56) }
 
 // The number of entries whose symbol is known, which are the ones that `find` sees.
-pub spec fn PairLog.finished(self) -> Int { @ends.last() else 0 }
+internal spec fn PairLog.finished(self) -> Int { @ends.last() else 0 }
 
 // The least symbol that may be finished next.
-pub spec fn PairLog.next_symbol(self) -> Int { @first_symbol + @ends.size }
+internal spec fn PairLog.next_symbol(self) -> Int { @first_symbol + @ends.size }
 
-pub spec fn PairLog.is_fresh(self) -> Bool { @ids.is_empty() and @next_symbol() == 0 }
+internal spec fn PairLog.is_fresh(self) -> Bool { @ids.is_empty() and @next_symbol() == 0 }
 
 // Whether an entry is one of those for the symbol that has this place in `ends`.
 spec fn is_among(at: Int, ends: [u32], number: Int) -> Bool {

@@ -44,7 +44,7 @@ pub type PairTable {
 type Entry { id: u32, number: Size }
 
 // Returns a table that's full after about this many entries.
-pub fn PairTable.new(capacity: Size) -> PairTable {
+internal fn PairTable.new(capacity: Size) -> PairTable {
   claim every pair: Pair { result.id_of(pair) is none }
 
   empty = Bucket { tags: [0; bucket_capacity], size: 0, ids: [0; bucket_capacity] }
@@ -52,10 +52,10 @@ pub fn PairTable.new(capacity: Size) -> PairTable {
 }
 
 // A full table still works, but gets slower.
-pub fn PairTable.is_full(self) -> Bool { @added > @buckets.size * max_load + queue_size }
+internal fn PairTable.is_full(self) -> Bool { @added > @buckets.size * max_load + queue_size }
 
 // Returns an id that was added with this pair, and that `has_pair` accepts.
-pub inline fn PairTable.find(self, pair: Pair, has_pair: fn(u32) -> Bool) -> u32? {
+internal inline fn PairTable.find(self, pair: Pair, has_pair: fn(u32) -> Bool) -> u32? {
   claim if result is some(id) { has_pair(id) }
   claim if @id_of(pair) is some(id) and has_pair(id) { result is not none }
 
@@ -84,7 +84,7 @@ pub inline fn PairTable.find(self, pair: Pair, has_pair: fn(u32) -> Bool) -> u32
 }
 
 // Adds an entry. Any id that the pair had before has to be out of use.
-pub inline fn PairTable.add(edit self, pair: Pair, id: u32) {
+internal inline fn PairTable.add(edit self, pair: Pair, id: u32) {
   claim @id_of(pair) == id
   claim every other: Pair { other == pair or @id_of(other) == (old self).id_of(other) }
 
@@ -100,12 +100,12 @@ pub inline fn PairTable.add(edit self, pair: Pair, id: u32) {
   @added += 1
 }
 
-pub fn PairTable.prefetch(self, pair: Pair) {
+internal fn PairTable.prefetch(self, pair: Pair) {
   @buckets.prefetch(home(hash_of(pair), @buckets.size))
 }
 
 // Returns the id that a pair most likely has, if it has one.
-pub inline fn PairTable.guess(self, pair: Pair) -> u32 {
+internal inline fn PairTable.guess(self, pair: Pair) -> u32 {
   hash = hash_of(pair)
   bucket = @buckets[home(hash, @buckets.size)]
   bucket.ids[(bucket.matches(hash) | 1).bit_width() - 1]
@@ -164,7 +164,7 @@ fn hash_of(pair: Pair) -> u64 {
 fn tag_of(hash: u64) -> u16 { u16.wrap(hash >> 16) | 1 }
 
 // Returns the latest id that was added with a pair.
-pub spec fn PairTable.id_of(self, pair: Pair) -> u32? { @latest.get(pair)?.id }
+internal spec fn PairTable.id_of(self, pair: Pair) -> u32? { @latest.get(pair)?.id }
 
 spec fn is_stored(buckets: [Bucket], overflow: Map<Pair, u32>, pair: Pair, id: u32) -> Bool {
   opaque

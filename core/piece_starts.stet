@@ -3,16 +3,16 @@ import ./symbols { Symbol }
 
 pub type PieceStarts { by_symbol: List<List<u32>> = [], pub readonly size: Size = 0 }
 
-pub fn PieceStarts.new() -> PieceStarts { PieceStarts {} }
+internal fn PieceStarts.new() -> PieceStarts { PieceStarts {} }
 
-pub fn PieceStarts.add(edit self, symbol: Symbol, start: Size) {
+internal fn PieceStarts.add(edit self, symbol: Symbol, start: Size) {
   @by_symbol.grow_to(Int(symbol) + 1, [])
   @by_symbol[Int(symbol)].push(u32(start))
   @size += 1
 }
 
 // Returns a symbol's starts in no order, and forgets them.
-pub fn PieceStarts.remove_all(edit self, symbol: Symbol) -> List<u32> {
+internal fn PieceStarts.remove_all(edit self, symbol: Symbol) -> List<u32> {
   edit starts = @by_symbol.get(Int(symbol)) else return []
   @size -= starts.size
   starts.take()

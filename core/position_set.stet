@@ -15,7 +15,7 @@ pub type PositionSet {
 
 // Returns the set of all the positions from 0 to `last`.
 // allow(deep-input): each level is 64 times smaller, so there are at most ten.
-pub fn PositionSet.full(last: Size) -> PositionSet {
+internal fn PositionSet.full(last: Size) -> PositionSet {
   claim last < result.capacity()
   claim every n: Int { result.holds(n) == (0 <= n <= last) }
   claim terminates
@@ -25,15 +25,15 @@ pub fn PositionSet.full(last: Size) -> PositionSet {
   PositionSet { words, summary: if last < 64 { none } else { Box.of(PositionSet.full(last / 64)) } }
 }
 
-pub fn PositionSet.has(self, position: Size) -> Bool {
+internal fn PositionSet.has(self, position: Size) -> Bool {
   claim result == @holds(position)
 
   is_set(@words[position / 64], position % 64)
 }
 
-pub fn PositionSet.prefetch(self, position: Size) { @words.prefetch(position / 64) }
+internal fn PositionSet.prefetch(self, position: Size) { @words.prefetch(position / 64) }
 
-pub fn PositionSet.add(edit self, position: Size) {
+internal fn PositionSet.add(edit self, position: Size) {
   claim @capacity() == (old self).capacity()
   claim every n: Int { @holds(n) == (n == position or (old self).holds(n)) }
 
@@ -42,7 +42,7 @@ pub fn PositionSet.add(edit self, position: Size) {
   @words[index] = with_bit(@words[index], position % 64)
 }
 
-pub fn PositionSet.remove(edit self, position: Size) {
+internal fn PositionSet.remove(edit self, position: Size) {
   claim @capacity() == (old self).capacity()
   claim every n: Int { @holds(n) == (n != position and (old self).holds(n)) }
 
@@ -52,7 +52,7 @@ pub fn PositionSet.remove(edit self, position: Size) {
 }
 
 // Returns the least member that's greater than `position`.
-pub fn PositionSet.after(self, position: Size) -> Size? {
+internal fn PositionSet.after(self, position: Size) -> Size? {
   claim if result is some(found) { found > position and @holds(found) }
   claim every n: Int {
     if n > position and @holds(n) { result is some(found) and found <= n }
@@ -68,7 +68,7 @@ pub fn PositionSet.after(self, position: Size) -> Size? {
 }
 
 // Returns the greatest member that's less than `position`.
-pub fn PositionSet.before(self, position: Size) -> Size? {
+internal fn PositionSet.before(self, position: Size) -> Size? {
   claim if result is some(found) { found < position and @holds(found) }
   claim every n: Int {
     if n < position and @holds(n) { result is some(found) and found >= n }
@@ -85,9 +85,9 @@ pub fn PositionSet.before(self, position: Size) -> Size? {
 
 // The claims above are written in terms of these definitions.
 
-pub spec fn PositionSet.capacity(self) -> Int { @words.size * 64 }
+internal spec fn PositionSet.capacity(self) -> Int { @words.size * 64 }
 
-pub spec fn PositionSet.holds(self, position: Int) -> Bool {
+internal spec fn PositionSet.holds(self, position: Int) -> Bool {
   0 <= position < @capacity() and has_bit(@words[position / 64], position % 64)
 }
 

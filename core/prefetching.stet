@@ -7,9 +7,9 @@ part of pair_index
 // A pair with more seams than this has enough work of its own to hide the waits.
 const max_prefetched_seams = 256
 
-pub fn PairIndex.leaders(self) -> [Rank] { @ranking.leaders }
+internal fn PairIndex.leaders(self) -> [Rank] { @ranking.leaders }
 
-pub inline fn PairIndex.prefetch_leaders<T: Key + Copy + Owned>(
+internal inline fn PairIndex.prefetch_leaders<T: Key + Copy + Owned>(
   edit self,
   layout: Layout,
   grammar: Grammar<T>,

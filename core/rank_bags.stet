@@ -23,14 +23,14 @@ pub type RankBags {
   moves: Size = 0,
 }
 
-pub fn RankBags.new() -> RankBags {
+internal fn RankBags.new() -> RankBags {
   claim result.is_valid() and result.lowest_floor() is none
 
   RankBags {}
 }
 
 // Adds the greatest ranks to a list, from the top down, until the list has `limit`.
-pub fn RankBags.read_top(self, edit top: List<Rank>, limit: Size) {
+internal fn RankBags.read_top(self, edit top: List<Rank>, limit: Size) {
   proved require @is_valid() and is_falling(top) and top.size <= limit
   proved require every above in top { @is_below(above) }
   claim (old top).is_prefix_of(top) and top.size == min(limit, old top.size + @size)
@@ -78,7 +78,7 @@ inline fn read_bag(bag: [Rank], edit top: List<Rank>, limit: Size) {
 }
 
 // Adds a bag whose range is above all the others.
-pub fn RankBags.push(edit self, floor: Rank, take ranks: List<Rank>) {
+internal fn RankBags.push(edit self, floor: Rank, take ranks: List<Rank>) {
   proved require @is_valid() and @is_below(floor) and has_distinct_ids(ranks)
   proved require every rank in ranks { rank >= floor and not @has_id(id_of(rank)) }
   claim @is_valid() and @size == old @size + ranks.size
@@ -101,7 +101,7 @@ pub fn RankBags.push(edit self, floor: Rank, take ranks: List<Rank>) {
 }
 
 // Removes the top bag, which is small. Returns its floor and its ranks.
-pub fn RankBags.pop(edit self) -> (Rank, List<Rank>)? {
+internal fn RankBags.pop(edit self) -> (Rank, List<Rank>)? {
   proved require @is_valid()
   claim @is_valid() and (result is none) == ((old self).lowest_floor() is none)
   claim if result is some((floor, ranks)) {
@@ -125,7 +125,7 @@ pub fn RankBags.pop(edit self) -> (Rank, List<Rank>)? {
 }
 
 // Adds a rank, which can't be below the lowest floor or have the id of one that's here.
-pub fn RankBags.add(edit self, rank: Rank) {
+internal fn RankBags.add(edit self, rank: Rank) {
   proved require @is_valid() and not @has_id(id_of(rank))
   claim @is_valid() and @lowest_floor() == (old self).lowest_floor()
   claim every each: Rank { @has(each) == (each == rank or (old self).has(each)) }
@@ -138,7 +138,7 @@ pub fn RankBags.add(edit self, rank: Rank) {
 }
 
 // Removes a rank, which has to be here.
-pub fn RankBags.remove(edit self, rank: Rank) {
+internal fn RankBags.remove(edit self, rank: Rank) {
   proved require @is_valid() and @has(rank)
   claim not @has_id(id_of(rank))
   claim @is_valid() and @lowest_floor() == (old self).lowest_floor()
@@ -159,7 +159,7 @@ pub fn RankBags.remove(edit self, rank: Rank) {
 }
 
 // Replaces a rank that's here by one with the same id, which can't be below the lowest floor.
-pub fn RankBags.change(edit self, from: Rank, to: Rank) {
+internal fn RankBags.change(edit self, from: Rank, to: Rank) {
   proved require @is_valid() and @has(from) and id_of(to) == id_of(from)
   claim @is_valid() and @lowest_floor() == (old self).lowest_floor()
   claim every each: Rank {
@@ -183,7 +183,7 @@ pub fn RankBags.change(edit self, from: Rank, to: Rank) {
   }
 }
 
-pub inline fn RankBags.prefetch(self, id: u32) { @slots.prefetch(id) }
+internal inline fn RankBags.prefetch(self, id: u32) { @slots.prefetch(id) }
 
 // Returns the place of the last floor that a rank reaches. There are few floors, and counting them
 // needs no branch on the comparisons, which would be guesses.
@@ -343,39 +343,39 @@ fn RankBags.merge(edit self, place: Size) {
 
 // The claims above are written in terms of these definitions.
 
-pub spec fn RankBags.has(self, rank: Rank) -> Bool {
+internal spec fn RankBags.has(self, rank: Rank) -> Bool {
   any bag in @bags { bag.has(rank) }
 }
 
-pub spec fn RankBags.has_id(self, id: u32) -> Bool {
+internal spec fn RankBags.has_id(self, id: u32) -> Bool {
   any bag in @bags {
     any rank in bag { id_of(rank) == id }
   }
 }
 
 // The rank here that has an id.
-pub spec fn RankBags.rank_with_id(self, id: u32) -> Rank? {
+internal spec fn RankBags.rank_with_id(self, id: u32) -> Rank? {
   claim if result is some(rank) { @has(rank) and id_of(rank) == id } else { not @has_id(id) }
 
   bag = try @bags.first_where(bag => bag.any(rank => id_of(rank) == id))
   bag.first_where(rank => id_of(rank) == id)
 }
 
-pub spec fn RankBags.lowest_floor(self) -> Rank? { @floors.first() }
+internal spec fn RankBags.lowest_floor(self) -> Rank? { @floors.first() }
 
 // Whether a bag could go on top with this floor.
-pub spec fn RankBags.is_below(self, high: Rank) -> Bool {
+internal spec fn RankBags.is_below(self, high: Rank) -> Bool {
   (every floor in @floors { floor <= high }) and every bag in @bags {
     every rank in bag { rank < high }
   }
 }
 
-pub spec fn RankBags.is_valid(self) -> Bool {
+internal spec fn RankBags.is_valid(self) -> Bool {
   @is_in_order() and @size == @bags.sum(bag => bag.size)
 }
 
 // Whether a list of the greatest ranks has this one, or is full of greater ones.
-pub spec fn is_read(rank: Rank, top: [Rank], limit: Int) -> Bool {
+internal spec fn is_read(rank: Rank, top: [Rank], limit: Int) -> Bool {
   top.has(rank) or (top.size == limit and every above in top { rank < above })
 }
 

@@ -26,7 +26,7 @@ pub type Ranking {
 }
 
 // Returns a ranking that finds its pairs when it's first settled.
-pub fn Ranking.new() -> Ranking {
+internal fn Ranking.new() -> Ranking {
   claim result.is_valid() and every rank: Rank { not result.has(rank) }
   claim every rank: Rank { result.would_keep(rank) == (rank == i128.max_value()) }
 
@@ -35,7 +35,7 @@ pub fn Ranking.new() -> Ranking {
 
 // Returns the greatest rank, or none if there are no leaders. Once the ranking has been settled,
 // that means that there are no pairs.
-pub fn Ranking.first(self) -> Rank? {
+internal fn Ranking.first(self) -> Rank? {
   proved require @is_valid()
   claim if result is some(first) {
     @has(first) and @would_keep(first) and first >= least_rank and every rank: Rank {
@@ -47,7 +47,7 @@ pub fn Ranking.first(self) -> Rank? {
 }
 
 // Returns at most `limit` ranks, from the greatest down.
-pub fn Ranking.top(self, limit: Size, id_count: Size, rank_at: fn(Int) -> Rank) -> List<Rank> {
+internal fn Ranking.top(self, limit: Size, id_count: Size, rank_at: fn(Int) -> Rank) -> List<Rank> {
   proved require @tracks(id_count, rank_at)
   claim are_greatest(result, limit, id_count, rank_at)
 
@@ -69,7 +69,7 @@ pub fn Ranking.top(self, limit: Size, id_count: Size, rank_at: fn(Int) -> Rank) 
   top
 }
 
-pub inline fn Ranking.add(edit self, rank: Rank) {
+internal inline fn Ranking.add(edit self, rank: Rank) {
   proved require @is_valid() and not @has_id(id_of(rank)) and rank < i128.max_value()
   claim @is_valid() and @keeps_same_range(old self)
   claim every each: Rank {
@@ -80,7 +80,7 @@ pub inline fn Ranking.add(edit self, rank: Rank) {
 }
 
 // Changes a pair's rank. Either rank may be that of a count of 0.
-pub inline fn Ranking.change(edit self, from: Rank, to: Rank) {
+internal inline fn Ranking.change(edit self, from: Rank, to: Rank) {
   proved require @is_valid() and id_of(to) == id_of(from) and to < i128.max_value()
   proved require if @would_keep(from) { @has(from) } else { not @has_id(id_of(from)) }
   claim @is_valid() and @keeps_same_range(old self)
@@ -97,11 +97,11 @@ pub inline fn Ranking.change(edit self, from: Rank, to: Rank) {
 }
 
 // Asks for the memory that a change to this id's rank reads first.
-pub inline fn Ranking.prefetch(self, id: u32) { @waiting.prefetch(id) }
+internal inline fn Ranking.prefetch(self, id: u32) { @waiting.prefetch(id) }
 
 // Puts the ranking in order after some changes, with at least `wanted` leaders if there are that
 // many pairs. Returns true if it had to choose more.
-pub inline fn Ranking.settle(
+internal inline fn Ranking.settle(
   edit self,
   wanted: Size,
   id_count: Size,
@@ -264,17 +264,17 @@ fn greatest_ranks(wanted: Size, id_count: Size, rank_at: fn(Int) -> Rank) -> (Li
 
 // The claims above are written in terms of these definitions.
 
-pub spec fn Ranking.has(self, rank: Rank) -> Bool { @leaders.has(rank) or @waiting.has(rank) }
+internal spec fn Ranking.has(self, rank: Rank) -> Bool { @leaders.has(rank) or @waiting.has(rank) }
 
-pub spec fn Ranking.has_id(self, id: u32) -> Bool {
+internal spec fn Ranking.has_id(self, id: u32) -> Bool {
   @leaders.any(rank => id_of(rank) == id) or @waiting.has_id(id)
 }
 
-pub spec fn Ranking.would_keep(self, rank: Rank) -> Bool { rank >= @floor }
+internal spec fn Ranking.would_keep(self, rank: Rank) -> Bool { rank >= @floor }
 
-pub spec fn Ranking.keeps_same_range(self, other: Ranking) -> Bool { @floor == other.floor }
+internal spec fn Ranking.keeps_same_range(self, other: Ranking) -> Bool { @floor == other.floor }
 
-pub spec fn Ranking.is_valid(self) -> Bool {
+internal spec fn Ranking.is_valid(self) -> Bool {
   least_rank <= @floor <= @leaders_floor
     and is_rising(@leaders)
     and (every rank in @leaders { @leaders_floor <= rank < i128.max_value() })
@@ -286,7 +286,7 @@ pub spec fn Ranking.is_valid(self) -> Bool {
 }
 
 // Whether it has just the current ranks, from its floor up.
-pub spec fn Ranking.tracks(self, id_count: Size, rank_at: fn(Int) -> Rank) -> Bool {
+internal spec fn Ranking.tracks(self, id_count: Size, rank_at: fn(Int) -> Rank) -> Bool {
   @is_valid()
     and has_own_ids(id_count, rank_at)
     and (every id in 0..id_count {
@@ -298,7 +298,7 @@ pub spec fn Ranking.tracks(self, id_count: Size, rank_at: fn(Int) -> Rank) -> Bo
 }
 
 // Whether these are the greatest `limit` ranks of the pairs that occur, from the top down.
-pub spec fn are_greatest(
+internal spec fn are_greatest(
   top: [Rank],
   limit: Int,
   id_count: Size,
@@ -337,7 +337,7 @@ spec fn is_rising(ranks: [Rank]) -> Bool {
   }
 }
 
-pub proof fn ids_have_kept_ranks(ranking: Ranking, id: u32) {
+internal proof fn ids_have_kept_ranks(ranking: Ranking, id: u32) {
   require ranking.is_valid()
   claim ranking.has_id(id) == any rank: Rank { ranking.has(rank) and id_of(rank) == id }
   claim every rank: Rank {

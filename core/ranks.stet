@@ -9,7 +9,7 @@ pub type Rank = i128
 // Every pair that occurs has at least this rank, and a pair whose count is 0 has less.
 pub const least_rank: Rank = 1 << 96
 
-pub inline fn rank_of(pair: Pair, count: u32, id: u32) -> Rank {
+internal inline fn rank_of(pair: Pair, count: u32, id: u32) -> Rank {
   claim id_of(result) == id and pair_of(result) == pair and count_of(result) == count
   claim if count < 1 << 31 { result == rank_value(pair, count, id) }
 
@@ -18,22 +18,22 @@ pub inline fn rank_of(pair: Pair, count: u32, id: u32) -> Rank {
   (i128(high) <<% 64) | i128(low)
 }
 
-pub fn is_greater(a: Rank, b: Rank) -> Bool { a > b }
+internal fn is_greater(a: Rank, b: Rank) -> Bool { a > b }
 
-pub inline fn id_of(rank: Rank) -> u32 { u32.wrap(rank) }
+internal inline fn id_of(rank: Rank) -> u32 { u32.wrap(rank) }
 
-pub inline fn count_of(rank: Rank) -> u32 { u32.wrap(rank >> 96) }
+internal inline fn count_of(rank: Rank) -> u32 { u32.wrap(rank >> 96) }
 
-pub inline fn pair_of(rank: Rank) -> Pair {
+internal inline fn pair_of(rank: Rank) -> Pair {
   Pair { left: Symbol(~u32.wrap(rank >> 64)), right: Symbol(~u32.wrap(rank >> 32)) }
 }
 
-pub fn pair_count_of(rank: Rank) -> PairCount {
+internal fn pair_count_of(rank: Rank) -> PairCount {
   PairCount { pair: pair_of(rank), count: count_of(rank) }
 }
 
 // What a rank comes to, if its count is below 2^31.
-pub spec fn rank_value(pair: Pair, count: u32, id: u32) -> Int {
+internal spec fn rank_value(pair: Pair, count: u32, id: u32) -> Int {
   (count << 96)
     + ((0xffff_ffff - Int(pair.left)) << 64)
     + ((0xffff_ffff - Int(pair.right)) << 32)
@@ -41,16 +41,16 @@ pub spec fn rank_value(pair: Pair, count: u32, id: u32) -> Int {
 }
 
 // Whether each rank is greater than all those after it.
-pub spec fn is_falling(ranks: [Rank]) -> Bool {
+internal spec fn is_falling(ranks: [Rank]) -> Bool {
   every j in 0..ranks.size {
     every i in 0..j { ranks[i] > ranks[j] }
   }
 }
 
-pub spec fn has_distinct_ids(ranks: [Rank]) -> Bool { ranks.all_distinct(rank => id_of(rank)) }
+internal spec fn has_distinct_ids(ranks: [Rank]) -> Bool { ranks.all_distinct(rank => id_of(rank)) }
 
 // Whether one pair ranks above another.
-pub spec fn PairCount.comes_before(self, pair: Pair, count: Int) -> Bool {
+internal spec fn PairCount.comes_before(self, pair: Pair, count: Int) -> Bool {
   if @count != count { return @count > count }
   if @pair.left != pair.left { @pair.left < pair.left } else { @pair.right < pair.right }
 }

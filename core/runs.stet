@@ -11,14 +11,14 @@ pub type Runs {
   marks: PositionSet,
 }
 
-pub fn Runs.new(input_size: Size) -> Runs {
+internal fn Runs.new(input_size: Size) -> Runs {
   claim every at in 0..=input_size { result.has_mark(at) }
 
   Runs { marks: PositionSet.full(input_size) }
 }
 
 // Records that a run may now end at this boundary.
-pub fn Runs.mark(edit self, boundary: Size) {
+internal fn Runs.mark(edit self, boundary: Size) {
   claim every at: Int { @has_mark(at) == (at == boundary or (old self).has_mark(at)) }
 
   @marks.add(boundary)
@@ -26,7 +26,13 @@ pub fn Runs.mark(edit self, boundary: Size) {
 
 // Returns how many more pairs there are if the runs on either side of a seam are one. Their symbols
 // each cover `width` items, and the cells between those hold the id `twins`.
-pub fn Runs.pairs_across(edit self, seam: Size, width: Size, twins: u32, cells: [u32]) -> Size {
+internal fn Runs.pairs_across(
+  edit self,
+  seam: Size,
+  width: Size,
+  twins: u32,
+  cells: [u32],
+) -> Size {
   spec start = run_start(cells, twins, width, seam)
   spec end = run_end(cells, twins, width, seam)
   proved require width > 0 and @has_mark(start) and @has_mark(end)
@@ -39,7 +45,13 @@ pub fn Runs.pairs_across(edit self, seam: Size, width: Size, twins: u32, cells: 
 }
 
 // Returns the number of symbols in the run that ends at a boundary.
-pub fn Runs.length_before(edit self, end: Size, width: Size, twins: u32, cells: [u32]) -> Size {
+internal fn Runs.length_before(
+  edit self,
+  end: Size,
+  width: Size,
+  twins: u32,
+  cells: [u32],
+) -> Size {
   spec start = run_start(cells, twins, width, end)
   proved require width > 0 and @has_mark(start)
   claim result == run_before(cells, twins, width, end) and @keeps_marks(old self, start, end, end)
@@ -58,7 +70,13 @@ pub fn Runs.length_before(edit self, end: Size, width: Size, twins: u32, cells: 
 }
 
 // Returns the number of symbols in the run that starts at a boundary.
-pub fn Runs.length_after(edit self, start: Size, width: Size, twins: u32, cells: [u32]) -> Size {
+internal fn Runs.length_after(
+  edit self,
+  start: Size,
+  width: Size,
+  twins: u32,
+  cells: [u32],
+) -> Size {
   spec end = run_end(cells, twins, width, start)
   proved require width > 0 and @has_mark(end)
   claim result == run_after(cells, twins, width, start)
@@ -79,7 +97,7 @@ pub fn Runs.length_after(edit self, start: Size, width: Size, twins: u32, cells:
 }
 
 // Returns how many of a pair of twins' seams, given from left to right, don't overlap.
-pub fn count_twins(seams: [u32], width: Size) -> Size {
+internal fn count_twins(seams: [u32], width: Size) -> Size {
   claim result == without_overlaps(seams, 2 * width).size
 
   var count: Size = 0, taken_until = 0
@@ -111,18 +129,18 @@ fn pairs_gained(left_length: Size, right_length: Size) -> Size {
 
 // The claims above are written in terms of these definitions.
 
-pub spec fn Runs.has_mark(self, boundary: Int) -> Bool { @marks.holds(boundary) }
+internal spec fn Runs.has_mark(self, boundary: Int) -> Bool { @marks.holds(boundary) }
 
 // Whether it still has an earlier one's marks, apart from those inside two runs that meet at a
 // seam.
-pub spec fn Runs.keeps_marks(self, earlier: Runs, start: Int, seam: Int, end: Int) -> Bool {
+internal spec fn Runs.keeps_marks(self, earlier: Runs, start: Int, seam: Int, end: Int) -> Bool {
   every at: Int {
     if earlier.has_mark(at) { @has_mark(at) or start < at < seam or seam < at < end }
   }
 }
 
 // Where the run that ends at a boundary starts.
-pub spec fn run_start(cells: [u32], id: u32, step: Int, end: Int) -> Int {
+internal spec fn run_start(cells: [u32], id: u32, step: Int, end: Int) -> Int {
   decreases max(end, 0)
   claim if step > 0 { result < end and not holds(cells, result, id) }
   claim result == end - run_before(cells, id, step, end) * step
@@ -135,7 +153,7 @@ pub spec fn run_start(cells: [u32], id: u32, step: Int, end: Int) -> Int {
 }
 
 // Where the run that starts at a boundary ends.
-pub spec fn run_end(cells: [u32], id: u32, step: Int, start: Int) -> Int {
+internal spec fn run_end(cells: [u32], id: u32, step: Int, start: Int) -> Int {
   decreases max(cells.size - start, 0)
   claim if step > 0 { result > start and not holds(cells, result, id) }
   claim result == start + run_after(cells, id, step, start) * step

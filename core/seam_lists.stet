@@ -34,40 +34,40 @@ pub type SeamLists {
       and link.chain.base.size < linked
   }
 
-pub fn SeamList.empty() -> SeamList { SeamList {} }
+internal fn SeamList.empty() -> SeamList { SeamList {} }
 
 // Returns a list with no links.
-pub fn SeamList.of(head: u32, size: u32) -> SeamList {
+internal fn SeamList.of(head: u32, size: u32) -> SeamList {
   require size < linked
 
   SeamList { head, size }
 }
 
 // Returns true if the list has several seams, and they're all in its block.
-pub fn SeamList.is_block(self) -> Bool { 1 < @size < linked }
+internal fn SeamList.is_block(self) -> Bool { 1 < @size < linked }
 
 // Returns the number of seams, including those that the pair has left.
-pub fn SeamList.length(self) -> u32 { @size & ~linked }
+internal fn SeamList.length(self) -> u32 { @size & ~linked }
 
 // Returns true if a list that has grown should be pruned, given its pair's count. So editing one
 // spot again and again can't make it slow to read.
-pub fn SeamList.is_bloated(self, count: u32) -> Bool {
+internal fn SeamList.is_bloated(self, count: u32) -> Bool {
   Int(@length()) >= min(8 * Int(count) + 64, Int(linked) - 1)
 }
 
-pub fn SeamLists.new(take blocks: List<u32>) -> SeamLists {
+internal fn SeamLists.new(take blocks: List<u32>) -> SeamLists {
   claim result.blocks == blocks and every at in 0..blocks.size { result.is_used(at) }
 
   SeamLists { blocks }
 }
 
 // Returns the list of the seams that have been written to this part of `blocks`.
-pub fn SeamLists.block(self, start: u32, size: u32) -> SeamList {
+internal fn SeamLists.block(self, start: u32, size: u32) -> SeamList {
   SeamList.of(if size == 1 { @blocks[start] } else { start }, size)
 }
 
 // Returns the seams of a list that's just a block.
-pub fn SeamLists.seams_in_block(self, list: SeamList) -> [u32] {
+internal fn SeamLists.seams_in_block(self, list: SeamList) -> [u32] {
   require list.is_block()
 
   @blocks[list.head..list.head + list.size]
@@ -75,16 +75,18 @@ pub fn SeamLists.seams_in_block(self, list: SeamList) -> [u32] {
 
 // Returns true if so much has been left behind that the lists should all be made again. That reads
 // every cell, so it has to free a fair part of their size.
-pub fn SeamLists.is_wasteful(self, seam_count: Size, cell_count: Size) -> Bool {
+internal fn SeamLists.is_wasteful(self, seam_count: Size, cell_count: Size) -> Bool {
   @links.size > cell_count / 2 + 64
     or @blocks.size > min(2 * cell_count + 64, max_blocks_size)
     or @blocks.size > 5 * seam_count + cell_count / 4 + 64
 }
 
-pub fn SeamLists.has_room_for(self, size: Size) -> Bool { @blocks.size + size <= max_blocks_size }
+internal fn SeamLists.has_room_for(self, size: Size) -> Bool {
+  @blocks.size + size <= max_blocks_size
+}
 
 // Returns the start of some unused room in `blocks`.
-pub inline fn SeamLists.allocate(edit self, size: u32) -> u32 {
+internal inline fn SeamLists.allocate(edit self, size: u32) -> u32 {
   claim @extends(old self)
   claim every at in result..result + size { @is_used(at) and not (old self).is_used(at) }
 
@@ -95,13 +97,13 @@ pub inline fn SeamLists.allocate(edit self, size: u32) -> u32 {
 }
 
 // Writes a seam to some room that has been allocated, which is filled from its start up.
-pub inline fn SeamLists.write(edit self, at: u32, seam: u32) {
+internal inline fn SeamLists.write(edit self, at: u32, seam: u32) {
   @blocks.prefetch(Int(at) + 16)
   @blocks[at] = seam
 }
 
 // Frees the block of a list that has no links.
-pub inline fn SeamLists.release(edit self, list: SeamList) {
+internal inline fn SeamLists.release(edit self, list: SeamList) {
   require list.is_block()
   proved require @has_block_of(list)
   claim every other: SeamList {
@@ -112,7 +114,7 @@ pub inline fn SeamLists.release(edit self, list: SeamList) {
 }
 
 // Returns a seam of a list that has no links.
-pub inline fn SeamLists.seam_at(self, list: SeamList, index: Size) -> u32 {
+internal inline fn SeamLists.seam_at(self, list: SeamList, index: Size) -> u32 {
   require index < list.size < linked
   claim @seams(list).get(index) == result or not @is_sound(list)
 
@@ -121,7 +123,7 @@ pub inline fn SeamLists.seam_at(self, list: SeamList, index: Size) -> u32 {
 
 // Keeps the seams of a block that pass a test. `prefetch` gets each seam some time before the test
 // does.
-pub inline fn SeamLists.retain(
+internal inline fn SeamLists.retain(
   edit self,
   edit list: SeamList,
   prefetch: fn(u32),
@@ -163,7 +165,7 @@ inline fn move_to_front(edit seams: [u32], prefetch: fn(u32), test: fn(u32) -> B
   kept
 }
 
-pub inline fn SeamLists.add(edit self, edit list: SeamList, seam: u32) {
+internal inline fn SeamLists.add(edit self, edit list: SeamList, seam: u32) {
   proved require @is_sound(list)
   claim @is_sound(list) and @seams(list) == [seam] + (old self).seams(old list)
   claim @base(list).is_within((old self).base(old list)) and @extends(old self)
@@ -177,7 +179,7 @@ pub inline fn SeamLists.add(edit self, edit list: SeamList, seam: u32) {
 }
 
 // Returns a list's seams whose cells still hold its pair's id, from left to right.
-pub fn SeamLists.current(self, list: SeamList, id: u32, cells: [u32]) -> List<u32> {
+internal fn SeamLists.current(self, list: SeamList, id: u32, cells: [u32]) -> List<u32> {
   proved require @is_sound(list) and @lists_all(list, id, cells)
   claim are_seams_of(result, id, cells)
 
@@ -226,7 +228,7 @@ inline fn sort_distinct(edit seams: List<u32>) {
 }
 
 // Leaves only the current seams in a list.
-pub fn SeamLists.prune(edit self, edit list: SeamList, id: u32, cells: [u32]) {
+internal fn SeamLists.prune(edit self, edit list: SeamList, id: u32, cells: [u32]) {
   proved require @is_sound(list) and @lists_all(list, id, cells)
   claim @is_sound(list) and @lists_all(list, id, cells) and @base(list) == list
   claim @extends(old self) and (old self).has_none_of(list)
@@ -240,7 +242,7 @@ pub fn SeamLists.prune(edit self, edit list: SeamList, id: u32, cells: [u32]) {
 // The claims above are written in terms of these definitions.
 
 // All of a list's seams, including any that its pair has left.
-pub spec fn SeamLists.seams(self, list: SeamList) -> [u32] {
+internal spec fn SeamLists.seams(self, list: SeamList) -> [u32] {
   Chain { seams, base } = list.chain(@links)
   seams
     + if base.size == 1 {
@@ -253,10 +255,10 @@ pub spec fn SeamLists.seams(self, list: SeamList) -> [u32] {
 }
 
 // The part of a list that comes after its links.
-pub spec fn SeamLists.base(self, list: SeamList) -> SeamList { list.chain(@links).base }
+internal spec fn SeamLists.base(self, list: SeamList) -> SeamList { list.chain(@links).base }
 
 // Whether a list has every seam whose cell holds an id.
-pub spec fn SeamLists.lists_all(self, list: SeamList, id: u32, cells: [u32]) -> Bool {
+internal spec fn SeamLists.lists_all(self, list: SeamList, id: u32, cells: [u32]) -> Bool {
   every at in 0..cells.size {
     if cells[at] == id {
       any seam in @seams(list) { seam == at }
@@ -265,7 +267,7 @@ pub spec fn SeamLists.lists_all(self, list: SeamList, id: u32, cells: [u32]) -> 
 }
 
 // Whether a list's links and block are here, with the block's seams from left to right.
-pub spec fn SeamLists.is_sound(self, list: SeamList) -> Bool {
+internal spec fn SeamLists.is_sound(self, list: SeamList) -> Bool {
   base = @base(list)
   list.starts_in(@links)
     and @has_block_of(base)
@@ -273,21 +275,21 @@ pub spec fn SeamLists.is_sound(self, list: SeamList) -> Bool {
       or (base.end() <= @blocks.size and is_rising(@blocks[base.head..base.end()])))
 }
 
-pub spec fn SeamLists.is_used(self, at: Int) -> Bool {
+internal spec fn SeamLists.is_used(self, at: Int) -> Bool {
   0 <= at < @blocks.size and not @gaps.has(at)
 }
 
-pub spec fn SeamLists.has_block_of(self, list: SeamList) -> Bool {
+internal spec fn SeamLists.has_block_of(self, list: SeamList) -> Bool {
   list.size <= 1
     or (list.end() <= @blocks.size and every at in list.head..list.end() { @is_used(at) })
 }
 
-pub spec fn SeamLists.has_none_of(self, list: SeamList) -> Bool {
+internal spec fn SeamLists.has_none_of(self, list: SeamList) -> Bool {
   list.size <= 1 or every at in list.head..list.end() { not @is_used(at) }
 }
 
 // Whether all that was in use earlier is still the same.
-pub spec fn SeamLists.extends(self, earlier: SeamLists) -> Bool {
+internal spec fn SeamLists.extends(self, earlier: SeamLists) -> Bool {
   earlier.links.is_prefix_of(@links)
     and earlier.blocks.size <= @blocks.size
     and every at in 0..earlier.blocks.size {
@@ -295,7 +297,7 @@ pub spec fn SeamLists.extends(self, earlier: SeamLists) -> Bool {
     }
 }
 
-pub spec fn SeamLists.only_differs_in(self, start: Int, end: Int, other: SeamLists) -> Bool {
+internal spec fn SeamLists.only_differs_in(self, start: Int, end: Int, other: SeamLists) -> Bool {
   @links == other.links
     and @gaps == other.gaps
     and @blocks.size == other.blocks.size
@@ -303,23 +305,23 @@ pub spec fn SeamLists.only_differs_in(self, start: Int, end: Int, other: SeamLis
 }
 
 // Whether a list that was sound earlier is still the same.
-pub spec fn SeamLists.keeps(self, earlier: SeamLists, list: SeamList) -> Bool {
+internal spec fn SeamLists.keeps(self, earlier: SeamLists, list: SeamList) -> Bool {
   not earlier.is_sound(list)
     or (@is_sound(list)
       and @seams(list) == earlier.seams(list)
       and @base(list) == earlier.base(list))
 }
 
-pub spec fn list_of(head: u32, size: u32) -> SeamList { SeamList { head, size } }
+internal spec fn list_of(head: u32, size: u32) -> SeamList { SeamList { head, size } }
 
-pub spec fn SeamList.end(self) -> Int { @head + @size }
+internal spec fn SeamList.end(self) -> Int { @head + @size }
 
 // These two compare the blocks of lists that have no links.
-pub spec fn SeamList.is_apart_from(self, other: SeamList) -> Bool {
+internal spec fn SeamList.is_apart_from(self, other: SeamList) -> Bool {
   @size <= 1 or other.size <= 1 or @end() <= other.head or other.end() <= @head
 }
 
-pub spec fn SeamList.is_within(self, other: SeamList) -> Bool {
+internal spec fn SeamList.is_within(self, other: SeamList) -> Bool {
   @size <= 1 or (@head == other.head and @size <= other.size)
 }
 
@@ -344,13 +346,13 @@ spec fn are_kept(kept: [u32], seams: [u32], test: fn(u32) -> Bool) -> Bool {
     and (is_rising(kept) or not is_rising(seams))
 }
 
-pub proof fn extending_keeps_lists(lists: SeamLists, earlier: SeamLists) {
+internal proof fn extending_keeps_lists(lists: SeamLists, earlier: SeamLists) {
   require lists.extends(earlier)
   claim every list: SeamList { lists.keeps(earlier, list) }
 }
 
 // New room is apart from the block of every list that there was.
-pub proof fn new_room_is_apart(earlier: SeamLists, list: SeamList) {
+internal proof fn new_room_is_apart(earlier: SeamLists, list: SeamList) {
   require earlier.has_none_of(list)
   claim every other: SeamList {
     if earlier.is_sound(other) { earlier.base(other).is_apart_from(list) }

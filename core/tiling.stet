@@ -8,9 +8,9 @@ import ./symbols { Pair, Piece, Symbol }
 // `widths` has the number of items that each symbol covers.
 pub spec data Tiling { pieces: [Piece], widths: [Int] }
 
-pub spec fn Tiling.size(self) -> Int { @pieces.size }
+internal spec fn Tiling.size(self) -> Int { @pieces.size }
 
-pub spec fn Tiling.is_valid(self) -> Bool {
+internal spec fn Tiling.is_valid(self) -> Bool {
   @size() < 1 << 31 and every at, piece in @pieces {
     piece.start <= at < piece.end <= @size()
       and @widths.get(Int(piece.symbol)) == piece.end - piece.start
@@ -18,31 +18,31 @@ pub spec fn Tiling.is_valid(self) -> Bool {
   }
 }
 
-pub spec fn Tiling.has(self, piece: Piece) -> Bool { @pieces.get(piece.start) == piece }
+internal spec fn Tiling.has(self, piece: Piece) -> Bool { @pieces.get(piece.start) == piece }
 
-pub spec fn Tiling.is_edge(self, at: Int) -> Bool {
+internal spec fn Tiling.is_edge(self, at: Int) -> Bool {
   at == @size() or (0 <= at < @size() and @pieces[at].start == at)
 }
 
 // The number of pieces that start before a position.
-pub spec fn Tiling.count_below(self, end: Int) -> Int {
+internal spec fn Tiling.count_below(self, end: Int) -> Int {
   if end <= 0 { 0 } else { @count_below(end - 1) + Int(@is_edge(end - 1)) }
 }
 
 // The symbols of the pieces that meet at a boundary, if two do.
-pub spec fn Tiling.pair_at(self, at: Int) -> Pair? {
+internal spec fn Tiling.pair_at(self, at: Int) -> Pair? {
   if not 0 < at < @size() or @pieces[at].start != at { return none }
   Pair { left: @pieces[at - 1].symbol, right: @pieces[at].symbol }
 }
 
-pub spec fn Tiling.width(self, symbol: Symbol) -> Int { @widths.get(Int(symbol)) else 0 }
+internal spec fn Tiling.width(self, symbol: Symbol) -> Int { @widths.get(Int(symbol)) else 0 }
 
 // See counting.stet.
-pub spec fn Tiling.step(self, pair: Pair) -> Int {
+internal spec fn Tiling.step(self, pair: Pair) -> Int {
   if pair.is_twins() { @width(pair.left) } else { 0 }
 }
 
-pub spec fn Tiling.with_piece(self, piece: Piece) -> Tiling {
+internal spec fn Tiling.with_piece(self, piece: Piece) -> Tiling {
   opaque
 
   claim result.widths == @widths and result.size() == @size()
@@ -58,7 +58,7 @@ pub spec fn Tiling.with_piece(self, piece: Piece) -> Tiling {
 }
 
 // Whether a piece would take the place of the two that meet at a seam.
-pub spec fn Tiling.can_fuse(self, fused: Piece, seam: Int) -> Bool {
+internal spec fn Tiling.can_fuse(self, fused: Piece, seam: Int) -> Bool {
   @pair_at(seam) is not none
     and fused.start == @pieces[seam - 1].start
     and fused.end == @pieces[seam].end
@@ -66,7 +66,7 @@ pub spec fn Tiling.can_fuse(self, fused: Piece, seam: Int) -> Bool {
 }
 
 // Whether two pieces would take the place of one.
-pub spec fn Tiling.can_split(self, left: Piece, right: Piece) -> Bool {
+internal spec fn Tiling.can_split(self, left: Piece, right: Piece) -> Bool {
   left.start < left.end
     and left.end == right.start
     and right.start < right.end
@@ -78,7 +78,7 @@ pub spec fn Tiling.can_split(self, left: Piece, right: Piece) -> Bool {
 }
 
 // Whether this is an earlier tiling in which a pair has been fused at just these seams.
-pub spec fn Tiling.has_fused(
+internal spec fn Tiling.has_fused(
   self,
   earlier: Tiling,
   seams: [Int],
@@ -102,26 +102,26 @@ pub spec fn Tiling.has_fused(
 }
 
 // Whether the cells have an id just where this pair is counted.
-pub spec fn Tiling.is_id_of(self, pair: Pair, id: u32, cells: [u32]) -> Bool {
+internal spec fn Tiling.is_id_of(self, pair: Pair, id: u32, cells: [u32]) -> Bool {
   cells.size == @size() + 1 and every at, cell in cells {
     (cell == id) == (is_seam(cells, at) and @pair_at(at) == pair)
   }
 }
 
 // Whether a run of one symbol starts or ends at a boundary.
-pub spec fn Tiling.ends_run(self, at: Int, cells: [u32]) -> Bool {
+internal spec fn Tiling.ends_run(self, at: Int, cells: [u32]) -> Bool {
   @is_edge(at) and not (is_seam(cells, at) and @pair_at(at) is some(pair) and pair.is_twins())
 }
 
 // Whether each end of a run that was marked still is.
-pub spec fn Tiling.keeps_marks(self, runs: Runs, earlier: Runs, cells: [u32]) -> Bool {
+internal spec fn Tiling.keeps_marks(self, runs: Runs, earlier: Runs, cells: [u32]) -> Bool {
   every at in 0..=@size() {
     if earlier.has_mark(at) and @ends_run(at, cells) { runs.has_mark(at) }
   }
 }
 
 // The seams of a pair's occurrences from a position on, taken from left to right without overlaps.
-pub spec fn Tiling.found_from(self, position: Int, pair: Pair, cells: [u32]) -> [Int] {
+internal spec fn Tiling.found_from(self, position: Int, pair: Pair, cells: [u32]) -> [Int] {
   decreases max(@size() - position, 0)
 
   left = @pieces.get(position) else return []
@@ -134,7 +134,7 @@ pub spec fn Tiling.found_from(self, position: Int, pair: Pair, cells: [u32]) -> 
   [Int(left.end)] + @found_from(right.end, pair, cells)
 }
 
-pub proof fn fusing_tiles(tiling: Tiling, fused: Piece, seam: Int) {
+internal proof fn fusing_tiles(tiling: Tiling, fused: Piece, seam: Int) {
   require tiling.is_valid(), tiling.can_fuse(fused, seam)
 
   spec after = tiling.with_piece(fused)
@@ -146,7 +146,7 @@ pub proof fn fusing_tiles(tiling: Tiling, fused: Piece, seam: Int) {
 }
 
 // A pair's occurrences can be fused one after another, if they don't overlap.
-pub proof fn fusing_the_next(
+internal proof fn fusing_the_next(
   tiling: Tiling,
   earlier: Tiling,
   seams: [Int],
@@ -167,7 +167,7 @@ pub proof fn fusing_the_next(
 }
 
 // What a search finds are occurrences of its pair, and no two of them overlap.
-pub proof fn found_are_apart(tiling: Tiling, position: Int, pair: Pair, cells: [u32]) {
+internal proof fn found_are_apart(tiling: Tiling, position: Int, pair: Pair, cells: [u32]) {
   require tiling.is_valid(), tiling.is_edge(position)
   decreases tiling.size() - position
 
@@ -190,7 +190,7 @@ pub proof fn found_are_apart(tiling: Tiling, position: Int, pair: Pair, cells: [
   }
 }
 
-pub proof fn splitting_tiles(tiling: Tiling, left: Piece, right: Piece) {
+internal proof fn splitting_tiles(tiling: Tiling, left: Piece, right: Piece) {
   require tiling.is_valid(), tiling.can_split(left, right)
 
   spec after = tiling.with_piece(left).with_piece(right)
@@ -200,7 +200,7 @@ pub proof fn splitting_tiles(tiling: Tiling, left: Piece, right: Piece) {
 }
 
 // Each edge that goes leaves one piece fewer.
-pub proof fn losing_edges(before: Tiling, after: Tiling, seams: [Int], end: Int) {
+internal proof fn losing_edges(before: Tiling, after: Tiling, seams: [Int], end: Int) {
   require every j in 0..seams.size {
     every i in 0..j { seams[i] < seams[j] }
   }
@@ -223,7 +223,7 @@ pub proof fn losing_edges(before: Tiling, after: Tiling, seams: [Int], end: Int)
   }
 }
 
-pub proof fn fusions_remove_edges(
+internal proof fn fusions_remove_edges(
   tiling: Tiling,
   earlier: Tiling,
   seams: [Int],
@@ -236,14 +236,20 @@ pub proof fn fusions_remove_edges(
   }
 }
 
-pub proof fn one_piece_has_one_start(tiling: Tiling, piece: Piece, end: Int) {
+internal proof fn one_piece_has_one_start(tiling: Tiling, piece: Piece, end: Int) {
   require tiling.is_valid(), tiling.has(piece), piece.start < end <= piece.end
   claim tiling.count_below(end) == tiling.count_below(piece.start) + 1
 
   if end > piece.start + 1 { one_piece_has_one_start(tiling, piece, end - 1) }
 }
 
-pub proof fn run_before_is_whole(tiling: Tiling, twins: Pair, id: u32, cells: [u32], end: Int) {
+internal proof fn run_before_is_whole(
+  tiling: Tiling,
+  twins: Pair,
+  id: u32,
+  cells: [u32],
+  end: Int,
+) {
   require tiling.is_valid(), twins.is_twins(), tiling.is_id_of(twins, id, cells)
   require 0 < end <= tiling.size(), tiling.is_edge(end), tiling.pieces[end - 1].symbol == twins.left
 
@@ -258,7 +264,13 @@ pub proof fn run_before_is_whole(tiling: Tiling, twins: Pair, id: u32, cells: [u
   if holds(cells, end - step, id) { run_before_is_whole(tiling, twins, id, cells, end - step) }
 }
 
-pub proof fn run_after_is_whole(tiling: Tiling, twins: Pair, id: u32, cells: [u32], start: Int) {
+internal proof fn run_after_is_whole(
+  tiling: Tiling,
+  twins: Pair,
+  id: u32,
+  cells: [u32],
+  start: Int,
+) {
   require tiling.is_valid(), twins.is_twins(), tiling.is_id_of(twins, id, cells)
   require 0 <= start < tiling.size(),
     tiling.is_edge(start),
@@ -276,14 +288,20 @@ pub proof fn run_after_is_whole(tiling: Tiling, twins: Pair, id: u32, cells: [u3
   if holds(cells, start + step, id) { run_after_is_whole(tiling, twins, id, cells, start + step) }
 }
 
-pub proof fn seams_are_spaced(tiling: Tiling, pair: Pair, id: u32, cells: [u32]) {
+internal proof fn seams_are_spaced(tiling: Tiling, pair: Pair, id: u32, cells: [u32]) {
   require tiling.is_valid(), tiling.is_id_of(pair, id, cells), cells.has(id)
   claim tiling.width(pair.left) > 0 and tiling.width(pair.right) > 0
   claim are_spaced(cells, id, tiling.step(pair), tiling.width(pair.left) + tiling.width(pair.right))
 }
 
 // A seam is counted unless its left piece belongs to the occurrence before.
-pub proof fn counted_unless_taken(tiling: Tiling, pair: Pair, id: u32, cells: [u32], seam: Int) {
+internal proof fn counted_unless_taken(
+  tiling: Tiling,
+  pair: Pair,
+  id: u32,
+  cells: [u32],
+  seam: Int,
+) {
   require tiling.is_valid(), tiling.is_id_of(pair, id, cells), holds(cells, seam, id)
 
   spec step = tiling.step(pair)
@@ -294,7 +312,13 @@ pub proof fn counted_unless_taken(tiling: Tiling, pair: Pair, id: u32, cells: [u
 }
 
 // The seams that are counted are the ones that a search from the left finds.
-pub proof fn counted_are_found(tiling: Tiling, pair: Pair, id: u32, cells: [u32], position: Int) {
+internal proof fn counted_are_found(
+  tiling: Tiling,
+  pair: Pair,
+  id: u32,
+  cells: [u32],
+  position: Int,
+) {
   require tiling.is_valid(), tiling.is_id_of(pair, id, cells), tiling.is_edge(position)
 
   spec step = tiling.step(pair)

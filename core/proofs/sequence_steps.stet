@@ -1,5 +1,5 @@
 // Ties what the index and the grammar claim to what a sequence does.
-part of pairseq
+part of sequence
 
 // Whether each piece's symbol has the input's item at each of its positions.
 spec fn spells(tiling: Tiling, words: [List<Int>], input: [Int]) -> Bool {
