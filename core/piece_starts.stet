@@ -6,6 +6,13 @@ pub type PieceStarts { by_symbol: List<List<u32>> = [], pub readonly size: Size 
 internal fn PieceStarts.new() -> PieceStarts { PieceStarts {} }
 
 internal fn PieceStarts.add(edit self, symbol: Symbol, start: Size) {
+  claim @has(symbol, start)
+  claim every each: Symbol {
+    every at: Size {
+      if (old self).has(each, at) { @has(each, at) }
+    }
+  }
+
   @by_symbol.grow_to(Int(symbol) + 1, [])
   @by_symbol[Int(symbol)].push(u32(start))
   @size += 1
@@ -13,7 +20,22 @@ internal fn PieceStarts.add(edit self, symbol: Symbol, start: Size) {
 
 // Returns a symbol's starts in no order, and forgets them.
 internal fn PieceStarts.remove_all(edit self, symbol: Symbol) -> List<u32> {
+  claim every at: Size {
+    if (old self).has(symbol, at) { result.any(start => start == at) }
+  }
+
+  claim every each: Symbol {
+    every at: Size {
+      if each != symbol and (old self).has(each, at) { @has(each, at) }
+    }
+  }
+
   edit starts = @by_symbol.get(Int(symbol)) else return []
   @size -= starts.size
   starts.take()
+}
+
+internal spec fn PieceStarts.has(self, symbol: Symbol, start: Int) -> Bool {
+  opaque
+  @by_symbol.get(Int(symbol)) is some(starts) and starts.any(each => each == start)
 }

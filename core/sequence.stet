@@ -48,6 +48,9 @@ pub type Sequence<T: Key + Copy + Owned> {
 }
   claim @index.is_valid() and @index.matches(@layout) and @index.tiling.widths == @grammar.widths()
   claim @size == @index.tiling.count_below(@layout.input_size)
+  claim every piece in @index.tiling.pieces {
+    is_listed(piece.symbol, piece.start, @starts, @grammar)
+  }
   claim @grammar.is_word(@original) and spells(@index.tiling, @grammar.words, @original)
   claim every pub method {
     @input() == (old self).input() and @input_size() == (old self).input_size()
@@ -317,11 +320,20 @@ pub fn Sequence.fuse_all(edit self, pair: Pair) -> ignorable Symbol? fails Refus
   proof fusions_join_their_items(@grammar, symbol, pair)
   widths = widths_in(@grammar, pair)
   if Int(symbol) >= earlier_symbols and @index.can_fuse_all(id, symbol) {
+    proof searching_finds_the_seams(self, pair)
     if @starts is not none {
-      for start in @occurrences(pair) { @list_start(symbol, start) }
+      for at, start in @occurrences(pair) {
+        invariant every earlier in found[..at] { is_listed(symbol, earlier, @starts, @grammar) }
+
+        @list_start(symbol, start)
+      }
     }
 
     @size -= @index.fuse_all(id, symbol, widths, edit @layout)
+    prove every seam in before.index.found(pair) {
+      is_listed(symbol, seam - widths.left, @starts, @grammar)
+    }
+
     proof fusions_remove_edges(
       @index.tiling,
       before.index.tiling,
@@ -414,27 +426,43 @@ pub fn Sequence.split_all(edit self, symbol: Symbol) -> ignorable Size {
   // Each piece that it splits becomes the two that made it, and no other piece changes.
   claim @has_only_split(symbol, old self) and @size == old @size + result
 
+  // It misses none.
+  claim every at: Int {
+    @covering(at)?.symbol != symbol or @items_of(symbol).size == 1
+  }
+
   if Int(symbol) >= @alphabet_size() { return 0 }
   parts = @grammar.parts(symbol) else return 0
 
+  // The lists are out of the sequence for as long as they lack this symbol's pieces.
+  var listed = @starts.take() else @list_pieces(), split_count: Size = 0
+  starts = listed.remove_all(symbol)
   proof fusions_join_their_items(@grammar, symbol, parts)
-  var split_count: Size = 0
-  starts = @take_starts(symbol)
   for at, start in starts {
-    invariant @grammar == old @grammar
-      and @input() == (old self).input()
+    invariant identical(@grammar, old @grammar) and @original == old @original and @starts is none
+    invariant @has_only_split(symbol, old self)
       and @has_barriers_of(old self)
-    invariant @has_only_split(symbol, old self) and @size == old @size + split_count
+      and @size == old @size + split_count
+    invariant every piece in @index.tiling.pieces {
+      if piece.symbol == symbol {
+        any later in at..starts.size { starts[later] == piece.start }
+      } else {
+        is_listed(piece.symbol, piece.start, listed, @grammar)
+      }
+    }
 
     if starts.get(at + 8) is some(later) { @prefetch(later) }
     whole = @piece_at(start) else panic("a piece starts inside the input")
     if whole.symbol != symbol { continue }
 
-    _ = @split(whole, parts)
+    (left, right) = @split(whole, parts)
+    if left.end - left.start > 1 { listed.add(left.symbol, left.start) }
+    if right.end - right.start > 1 { listed.add(right.symbol, right.start) }
     @index.tidy()
     split_count += 1
   }
 
+  if listed.size <= @most_starts() { @starts = listed }
   @index.settle()
   split_count
 }
@@ -566,16 +594,17 @@ fn Sequence.fuse(edit self, fused: Piece, seam: Size, is_new: Bool = false) {
 
   proof fusing_tiles(@index.tiling, fused, seam)
 
+  @list_start(fused.symbol, fused.start)
   @layout.join(seam)
   @index.fuse(fused, seam, is_new)
   @size -= 1
   proof losing_edges(old @index.tiling, @index.tiling, [seam], @layout.input_size)
-  @list_start(fused.symbol, fused.start)
 }
 
 // Puts a piece's parts in its place, and returns them.
 fn Sequence.split(edit self, whole: Piece, parts: Pair) -> (Piece, Piece) {
   proved require @covering(whole.start) == whole and @grammar.is_fusion_of(whole.symbol, parts)
+  claim old @starts is not none or @starts is none
   claim @size == old @size + 1
   claim result.0.symbol == parts.left and result.0.start == whole.start
   claim result.1.symbol == parts.right and result.1.end == whole.end
@@ -586,31 +615,49 @@ fn Sequence.split(edit self, whole: Piece, parts: Pair) -> (Piece, Piece) {
   left = Piece { symbol: parts.left, start: whole.start, end: seam }
   right = Piece { symbol: parts.right, start: seam, end: whole.end }
   proof splitting_tiles(@index.tiling, left, right)
+  @list_start(parts.left, whole.start)
+  @list_start(parts.right, seam)
   @layout.cut(seam)
   @index.split(left, right)
   @size += 1
   proof losing_edges(@index.tiling, old @index.tiling, [seam], @layout.input_size)
-  @list_start(parts.left, whole.start)
-  @list_start(parts.right, seam)
   (left, right)
 }
 
 // Records a new piece for `split_all`. If most of what's listed is out of date, it's all dropped.
 fn Sequence.list_start(edit self, symbol: Symbol, start: Size) {
-  edit starts = @starts else return
-  if @grammar.parts(symbol) is not none { starts.add(symbol, start) }
-  if starts.size > 2 * @input_size() + @alphabet_size() { @starts = none }
-}
-
-// Returns the positions where a symbol's pieces start, and some where they used to.
-fn Sequence.take_starts(edit self, symbol: Symbol) -> List<u32> {
-  if @starts is none {
-    @starts = PieceStarts.new()
-    for piece in @pieces() { @list_start(piece.symbol, piece.start) }
+  claim is_listed(symbol, start, @starts, @grammar) and (old @starts is not none or @starts is none)
+  claim every each: Symbol {
+    every at: Size {
+      if is_listed(each, at, old @starts, @grammar) { is_listed(each, at, @starts, @grammar) }
+    }
   }
 
-  edit starts = @starts else panic("each piece has been listed once")
-  starts.remove_all(symbol)
+  most_starts = @most_starts()
+  edit starts = @starts else return
+  if @grammar.parts(symbol) is not none { starts.add(symbol, start) }
+  if starts.size > most_starts { @starts = none }
+}
+
+fn Sequence.most_starts(self) -> Int { 2 * @input_size() + @alphabet_size() }
+
+// Lists where each fused piece starts.
+fn Sequence.list_pieces(self) -> PieceStarts {
+  claim every piece in @index.tiling.pieces {
+    is_listed(piece.symbol, piece.start, result, @grammar)
+  }
+
+  var starts = PieceStarts.new()
+  pieces = @pieces()
+  for at, piece in pieces {
+    invariant every each in @index.tiling.pieces[..if at == 0 { 0 } else { pieces[at - 1].end }] {
+      is_listed(each.symbol, each.start, starts, @grammar)
+    }
+
+    if piece.end - piece.start > 1 { starts.add(piece.symbol, piece.start) }
+  }
+
+  starts
 }
 
 // The claims above are written in terms of these definitions.

@@ -12,6 +12,17 @@ spec fn Sequence.has_barriers_of(self, other: Sequence<T>) -> Bool {
   every at: Int { @has_barrier(at) == other.has_barrier(at) }
 }
 
+// Whether `split_all` would find a piece. It makes the lists afresh if there are none.
+spec fn is_listed<T: Key + Copy + Owned>(
+  symbol: Symbol,
+  start: Int,
+  starts: PieceStarts?,
+  grammar: Grammar<T>,
+) -> Bool {
+  listed = starts else return true
+  grammar.word_of(symbol).size == 1 or listed.has(symbol, start)
+}
+
 spec fn are_starts_of(starts: [Int], seams: [Int], left_width: Int) -> Bool {
   starts.size == seams.size and every at, start in starts { start + left_width == seams[at] }
 }
