@@ -78,21 +78,44 @@ test/large_inputs.stet times random bytes and one long run too, and takes the si
 test/top_pairs.stet times jobs that pass over the commonest pairs.
 
 ## What's proved
-These hold for calls that return. The proofs are checked for items of type Int.
-- The ranges of `pieces()` cover the input exactly and in order, and `piece_at` finds the one that
-  has a position.
-- No piece has a barrier inside it. `fuse_at` refuses to cross a barrier, `add_barrier` refuses to
-  put one inside a range, and only `add_barrier` and `remove_barrier` change one.
-- `fuse_at` joins just the two ranges that it's asked to.
-- If `split_at` succeeds, it returns the pair that the symbol stands for, in ranges that make up the
-  old one.
-- A refused edit changes nothing.
+These hold after any series of calls, for inputs of any size.
+- **Counts.** `count` and `occurrences` give just what you'd find by going through the pieces from
+  left to right, without overlaps and without crossing a barrier, even in a run.
+- **Ranking.** `commonest` and `ranked` give the true top pairs, in order and with their true
+  counts. A tie goes to the lower symbols.
+- **Barriers.** No piece has a barrier inside it. `fuse_at` refuses to cross one, `add_barrier`
+  refuses to put one inside a piece, and only `add_barrier` and `remove_barrier` change one.
+- **Ranges.** The `size` ranges of `pieces()` cover the input exactly and in order, and `piece_at`
+  finds the one that has a position. Each piece's symbol expands to the items in its range.
+- **Fusing.** `fuse_at` joins just the two pieces that it's asked to, and `fuse_all` just a pair's
+  occurrences. The symbol that they make means that pair, and a symbol's meaning never changes.
+  Neither refuses neighbors that have no barrier between them, unless all 2^32 symbols are used.
+- **Splitting.** `split_at` accepts every fused symbol, and gives back the two that went into it,
+  each over its own items. `split_all` does that for every piece of its symbol, and says how many.
+  No other piece changes.
+- **Refusals.** A refused edit changes nothing, and `new` only refuses an input that's too long.
 
-The rest is only tested. The package is compared with a plain list of trees after each of many
-random edits, and with a version that has no index over whole jobs on real and generated input. That
-covers the counts, the occurrences and the ranking, which symbol each piece has, where a split
-falls, that `split_at` accepts every fused symbol, what `fuse_all` and `split_all` change, and
-that no call panics. What `ranked` costs is tested too, by
-timing it for 2 to 3,000 pairs throughout random jobs on long inputs. Refusing an input that's too
-long is proved. Running out of the 2^32 symbols isn't tested, and nor is a sequence that has over
-2^31 of them.
+The claims are on the calls in core/sequence.stet, and proved.stet has two about several calls. They
+rest on a proof of the whole index. core/proofs/index_rules.stet says how its parts have to agree,
+and is the place to start before changing one.
+
+Where the proofs stop:
+- They're about calls that return. That no call panics or runs forever is only tested.
+- Besides the usual guards on indexes and arithmetic, they rely on two checks at run time, which
+  would panic: that each rebuilt list fits the room that its count allows, and that there are at
+  most 2^31 ids for pairs.
+- They're checked for items of type Int, and for bytes and Text in the calls that bench/ and demo/
+  make. If one of your own claims relies on them, your release checks them for your type.
+- They say nothing about time or memory.
+
+## What's only tested
+- That symbols are numbered in the order given above, that a pair always fuses into the same one,
+  what `symbol_of` returns, and most of the reasons that a `Refusal` gives.
+- What `ranked` costs, by timing it for 2 to 3,000 pairs throughout random jobs on long inputs.
+  test/large_inputs.stet would also stall if an edit walked a long run.
+
+The tests also go over what's proved, without using the claims. The package is compared with a plain
+list of trees after each of many random edits, and with a version that has no index over whole jobs
+on real and generated input. test/long_jobs.stet does that on inputs of up to about 400,000 items,
+for the pieces, the barriers, the counts, the occurrences and the ranking. No test runs out of the
+2^32 symbols, or has a sequence with over 2^31 of them.
