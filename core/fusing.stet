@@ -284,6 +284,7 @@ fn rewrite_cells(
   proof nothing_between(fusion.cells, id, step, reached, cells.size)
 }
 
+// Labels one occurrence's piece, and moves the seams at its two ends.
 inline fn rewrite_occurrence(
   seam: u32,
   label: u32,
@@ -503,6 +504,7 @@ inline fn PairIndex.pop_group(
   if side == :left { @lefts.pop() } else { @rights.pop() }
 }
 
+// Gives a group's new pair its tally, and takes the group's occurrences from its old pair's count.
 inline fn PairIndex.move_group(
   edit self,
   group: Group,

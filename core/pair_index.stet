@@ -1,18 +1,14 @@
 // Holds the current symbols, and for each pair of neighbors, its count and the seams where it is.
-// Call `settle` after each edit, or each series of them, before reading the ranking.
-part building
-part fusing
-part prefetching
-part proofs/index_rules
-part proofs/building_steps
-part proofs/rewriting_steps, proofs/moving_steps
+// Call `settle` after each edit, or each series of them, to keep the ranking quick to read.
+part building, fusing, prefetching
+part proofs/index_rules, proofs/building_steps, proofs/rewriting_steps, proofs/moving_steps
 
 import parallel
 import ./cells { Cells, is_seam, wall }
 import ./counting {
-  run_before, run_after, agree_on, are_seams_of, count_is_kept, losing_seams, pairs_lost,
-  counted_are_listed, each_seam_is_counted, counted, holds, is_counted, is_rising, joining_runs,
-  nothing_between, overlaps_are_left_out, seams_are_counted, true_count, without_overlaps,
+  agree_on, are_seams_of, count_is_kept, counted, counted_are_listed, each_seam_is_counted, holds,
+  is_counted, is_rising, joining_runs, losing_seams, nothing_between, overlaps_are_left_out,
+  pairs_lost, run_after, run_before, seams_are_counted, true_count, without_overlaps,
 }
 import ./grammar { Grammar }
 import ./large_lists
@@ -24,11 +20,11 @@ import ./rank_bags { is_read }
 import ./ranking { Ranking, ids_have_kept_ranks }
 import ./ranks { PairCount, Rank, id_of, least_rank, pair_count_of, pair_of, rank_of }
 import ./runs { Runs, count_twins }
-import ./seam_lists { SeamList, SeamLists, linked, extending_keeps_lists, new_room_is_apart }
+import ./seam_lists { SeamList, SeamLists, extending_keeps_lists, linked, new_room_is_apart }
 import ./symbols { Pair, Piece, Symbol }
 import ./tiling {
-  Tiling, counted_are_found, found_are_apart, fusing_the_next, counted_unless_taken, fusing_tiles,
-  splitting_tiles, run_after_is_whole, run_before_is_whole, seams_are_spaced,
+  Tiling, counted_are_found, counted_unless_taken, found_are_apart, fusing_the_next, fusing_tiles,
+  run_after_is_whole, run_before_is_whole, seams_are_spaced, splitting_tiles,
 }
 
 // In a run of one symbol, `seams` has the occurrences that overlap too, and `count` doesn't.
