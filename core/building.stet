@@ -68,9 +68,7 @@ fn PairIndex.count_lists(edit self) {
     if tally.count == 0 { @free_ids.push(u32(id)) }
   }
 
-  prove every id, tally in @tallies { (tally.count > 0) == @cells.values.has(u32(id)) } by {
-    seams_are_counted(@cells.values, u32(id), @tiling.step(tally.pair))
-  }
+  prove every id, tally in @tallies { (tally.count > 0) == @cells.values.has(u32(id)) }
 }
 
 // Counts a pair's occurrences from a list that has just its seams, and no links. `width` only

@@ -311,18 +311,7 @@ proof fn first_overlaps_are_left_out(
     seam = Int(seams[taken - 1])
     first_overlaps_are_left_out(seams, cells, id, step, span, taken - 1)
     nothing_between(cells, id, step, seam + 1, end)
-    last_counted(cells, id, step, seam)
   }
-}
-
-proof fn last_counted(cells: [u32], id: u32, step: Int, end: Int) {
-  claim every at in 0..end {
-    if is_counted(cells, id, step, at) {
-      counted(cells, id, step, end).last() is some(last) and last >= at
-    }
-  }
-
-  if end > 0 { last_counted(cells, id, step, end - 1) }
 }
 
 // Without a step, each seam is counted.

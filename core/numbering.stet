@@ -32,15 +32,7 @@ internal fn number_items<T: Key + Copy + Owned>(input: [T]) -> (Map<T, ()>, List
     translations.push(merge(part, edit items))
   }
 
-  prove every place in 0..translations.size {
-    every at in bounds[place + 1]..bounds[place + 2] {
-      translations[place].get(own_numbers[at]) is some(number)
-        and is_number_of(number, input[at], items)
-    }
-  }
-
   parallel.parts(edit numbers, bounds[1..], (place, edit part) => {
-    invariant numbers.size == input.size
     invariant every at in bounds[place + 1]..input.size { numbers[at] == own_numbers[at] }
 
     translate(edit part, translations[place])

@@ -4,7 +4,7 @@ part proofs/sequence_steps
 import ./counting { without_overlaps }
 import ./grammar { Grammar, Meaning, fusions_join_their_items }
 import ./layout { Layout }
-import ./pair_index { PairIndex, Widths, finding_the_same, found_are_pairs, widths_in }
+import ./pair_index { PairIndex, Widths, found_are_pairs, widths_in }
 import ./piece_starts { PieceStarts }
 import ./ranks { PairCount, pair_of }
 import ./symbols { Pair, Piece, Symbol }
@@ -316,7 +316,6 @@ pub fn Sequence.fuse_all(edit self, pair: Pair) -> ignorable Symbol? fails Refus
   symbol = @symbol_for(pair) else fail :out_of_symbols
 
   spec before = self
-  proof finding_the_same(@index, old @index, pair, 0)
   proof fusions_join_their_items(@grammar, symbol, pair)
   widths = widths_in(@grammar, pair)
   if Int(symbol) >= earlier_symbols and @index.can_fuse_all(id, symbol) {

@@ -242,20 +242,6 @@ pub proof fn found_are_pairs(index: PairIndex, pair: Pair) {
   found_are_apart(index.tiling, 0, pair, index.cells.values)
 }
 
-// What a search finds doesn't depend on the symbols that are no piece's.
-pub proof fn finding_the_same(index: PairIndex, other: PairIndex, pair: Pair, from: Int) {
-  require index.has_the_pairs_of(other)
-  decreases max(index.tiling.size() - from, 0)
-  claim index.found_from(from, pair) == other.found_from(from, pair)
-
-  if index.tiling.pieces.get(from) is some(left)
-      and index.tiling.pieces.get(left.end) is some(right)
-      and from < left.end < right.end {
-    finding_the_same(index, other, pair, left.end)
-    finding_the_same(index, other, pair, right.end)
-  }
-}
-
 proof fn nothing_is_found(tiling: Tiling, pair: Pair, cells: [u32], position: Int) {
   require every at in 0..cells.size { not (is_seam(cells, at) and tiling.pair_at(at) == pair) }
   decreases max(tiling.size() - position, 0)

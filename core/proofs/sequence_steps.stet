@@ -41,7 +41,6 @@ proof fn pieces_stand_for_their_items<T: Key + Copy + Owned>(sequence: Sequence<
 
   pieces_have_ranges(sequence, piece)
   word = sequence.grammar.word_of(piece.symbol)
-  prove word.size == piece.end - piece.start
   prove every offset, item in word {
     sequence.covering(piece.start + offset) == piece
       and item == sequence.original[piece.start + offset]
