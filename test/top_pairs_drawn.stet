@@ -3,16 +3,13 @@
 // An argument sets the number of jobs.
 import pairseq { Pair, PairCount, Sequence }
 import random
+import ./timing { least_time, time_to_sort }
 
 const limits = [2, 10, 40, 300, 3000]
 
 // Asking may take this many times as long as sorting `limit + overhead` numbers.
 const allowance = 20
 const overhead = 100
-
-// Asking changes nothing, so it takes the same work each time. Only the quickest of this many tries
-// counts, which a busy machine doesn't affect.
-const tries = 30
 
 // A job is a few stretches, each of which repeats one of these habits.
 type Habit = fuse_everywhere | fuse_at_spots | split_at_spots | split_everywhere | fence | unfence
@@ -77,27 +74,6 @@ fn Job.check_times(self, budgets: [Duration]) {
       panic("asking for the top pairs is too slow")
     }
   }
-}
-
-// Times some work, and stops trying once it's been quick enough.
-fn least_time(quick_enough: Duration, work: fn() -> Int) -> Duration {
-  var least = 1h
-  for _ in 0..tries {
-    started = Clock.monotonic()
-    if work() < 0 {
-      panic("the answer is only read so that the work isn't skipped")
-    }
-
-    least = min(least, Clock.monotonic() - started)
-    if least <= quick_enough { break }
-  }
-
-  least
-}
-
-fn time_to_sort(size: Size) -> Duration {
-  var rng = random.new(size)
-  least_time(0s, () => List.filled_by(size, at => (rng.below(size), at)).sorted()[0].1)
 }
 
 // Counts and ranks the pairs without using the index.

@@ -1,0 +1,26 @@
+// Helps the scripts time a call without depending on how fast or busy the machine is.
+import random
+
+// Only the quickest of this many tries counts, which a busy machine doesn't affect.
+const tries = 30
+
+// Times some work that's the same each time, and stops trying once it's been quick enough.
+pub fn least_time(quick_enough: Duration, work: fn() -> Int) -> Duration {
+  var least = 1h
+  for _ in 0..tries {
+    started = Clock.monotonic()
+    if work() < 0 {
+      panic("the answer is only read so that the work isn't skipped")
+    }
+
+    least = min(least, Clock.monotonic() - started)
+    if least <= quick_enough { break }
+  }
+
+  least
+}
+
+pub fn time_to_sort(size: Size) -> Duration {
+  var rng = random.new(size)
+  least_time(0s, () => List.filled_by(size, at => (rng.below(size), at)).sorted()[0].1)
+}
