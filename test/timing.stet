@@ -20,7 +20,8 @@ pub fn least_time(quick_enough: Duration, work: fn() -> Int) -> Duration {
   least
 }
 
+// The clock counts whole microseconds, so a fast machine could read 0 and allow no time at all.
 pub fn time_to_sort(size: Size) -> Duration {
   var rng = random.new(size)
-  least_time(0s, () => List.filled_by(size, at => (rng.below(size), at)).sorted()[0].1)
+  max(least_time(0s, () => List.filled_by(size, at => (rng.below(size), at)).sorted()[0].1), 1us)
 }
