@@ -70,8 +70,7 @@ index, which takes tens of milliseconds at that size.
   pairs there are or once were. The top two take under a microsecond, and the top 300 about ten.
 - `fuse_all` is fastest for a pair that has never been fused. Otherwise it makes one edit for each
   occurrence, as `split_all` always does. The first `split_all` also lists all the pieces.
-- `fuse_all` and `occurrences` also pass over the places that a pair has left since its list was
-  last rebuilt.
+- `occurrences` takes O(k log k) time for k occurrences, however common the pair once was.
 - `new` uses up to four cores for a long input, and no other call uses more than one.
 
 test/large_inputs.stet times random bytes and one long run too, and takes the size as an argument.
@@ -113,6 +112,7 @@ Where the proofs stop:
   what `symbol_of` returns, and most of the reasons that a `Refusal` gives.
 - What `ranked` costs, by timing it for 2 to 3,000 pairs throughout random jobs on long inputs.
   test/large_inputs.stet would also stall if an edit walked a long run.
+- What `occurrences` costs, by timing it for pairs that random jobs have made rare.
 
 The tests also go over what's proved, without using the claims. The package is compared with a plain
 list of trees after each of many random edits, and with a version that has no index over whole jobs

@@ -543,6 +543,7 @@ inline fn PairIndex.move_group(
     free_ids: @free_ids,
     ids: @ids,
     logged_ids: @logged_ids,
+    dwindled_ids: @dwindled_ids,
     ranking: @ranking,
     runs: @runs,
   })

@@ -42,6 +42,8 @@ pub type PairIndex {
   ids: PairTable = PairTable.new(0),
   logged_ids: PairLog = PairLog.new(),
   lists: SeamLists = SeamLists.new([]),
+  // The ids whose counts have fallen far below the lengths of their lists, for `tidy` to prune.
+  dwindled_ids: List<u32> = [],
   ranking: Ranking = Ranking.new(),
   // Scratch space for `fuse_all`.
   lefts: Neighbors = Neighbors.new(),
@@ -245,7 +247,15 @@ internal inline fn PairIndex.tidy(edit self) {
   claim @is_valid() and @stands_for_the_same_as(old self)
 
   if @ids.is_full() { @rebuild_ids() }
-  if @lists.is_wasteful(@seam_count, @cells.values.size) { @rebuild_lists() }
+
+  // Pruning takes room in the blocks, so their size is checked after each list.
+  loop {
+    invariant @is_valid() and @stands_for_the_same_as(old self)
+
+    if @lists.is_wasteful(@seam_count, @cells.values.size) { @rebuild_lists() }
+    id = @dwindled_ids.pop() else break
+    if @tallies[id].has_dwindled() { @prune(id) }
+  }
 }
 
 // Tidies, and brings the ranking up to date. Returns true if it had to choose more leaders, of
@@ -455,6 +465,7 @@ inline fn PairIndex.recount(edit self, id: u32, change: Int) {
     ..old self,
     tallies: @tallies,
     free_ids: @free_ids,
+    dwindled_ids: @dwindled_ids,
     ranking: @ranking,
   })
 
@@ -464,6 +475,13 @@ inline fn PairIndex.recount(edit self, id: u32, change: Int) {
   tally.count = u32(tally.count + change)
   @ranking.change(from, tally.rank(id))
   if tally.count == 0 { @free_ids.push(id) }
+  if tally.has_dwindled() { @dwindled_ids.push(id) }
+}
+
+// Returns true if a pair still occurs, but has left so many of its seams that finding it is slow.
+// The limit is looser than `is_bloated`, since most such lists are rebuilt before they're read.
+inline fn Tally.has_dwindled(self) -> Bool {
+  @count > 0 and Int(@seams.length()) > 32 * Int(@count) + 1024
 }
 
 inline fn Tally.is_for(self, pair: Pair) -> Bool { @pair == pair and @count > 0 }
