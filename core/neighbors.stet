@@ -17,10 +17,16 @@ type Move { seam: u32, slot: u32 }
 
 const no_group = Group { old_id: wall, new_id: 0, size: 0, head: 0 }
 
+// A group is in one of this many slots from its home on, unless they were all taken.
+const max_probes = 16
+
 pub type Neighbors {
   // A hash table of groups by `old_id`. Only as much of it is used as is needed, to stay in cache.
   slots: List<Group> = [],
   mask: u32 = 0,
+  // The slots of the groups that found no room near their homes, which come after the table's. Ids
+  // that were chosen to collide only end up here.
+  overflow: Map<u32, u32> = Map(),
   used_slots: List<u32> = [],
   moves: List<Move> = [],
   // The most moves that there has been room for.
@@ -60,7 +66,8 @@ internal inline fn Neighbors.prepare(edit self, most_seams: Size, most_groups: S
 
   bits = max(u64(most_groups).bit_width() + 1, 5)
   @mask = u32((1 << bits) - 1)
-  if @slots.size <= @mask { @slots.grow_to(1 << bits, no_group) }
+  @slots.grow_to(@mask + max_probes + most_groups, no_group)
+  if not @overflow.is_empty() { @overflow = Map() }
   @sources = proof_only(SpecMap<Int, u32>())
 }
 
@@ -69,18 +76,19 @@ internal inline fn Neighbors.slot_for(self, old_id: u32) -> u32 {
   proved require @is_filling() and old_id != wall
   claim @is_slot_for(old_id, result)
 
-  var slot = home_of(old_id, @mask)
-  while @slots[slot].old_id != old_id and @slots[slot].old_id != wall {
-    invariant slot <= @mask and is_reached(@slots, @mask, old_id, slot)
-    invariant if @places.get(old_id) is some(place) {
-      not is_on_the_way(place, home_of(old_id, @mask), slot)
+  home = home_of(old_id, @mask)
+  for slot in home..home + max_probes {
+    invariant every passed in home..slot {
+      @slots[passed].is_real() and @slots[passed].old_id != old_id
     }
 
-    slot = slot_after(slot, @mask)
+    if @slots[slot].old_id == old_id or @slots[slot].old_id == wall { return slot }
   }
 
-  slot
+  @overflow.get(old_id) else u32(@first_overflow_slot() + @used_slots.size)
 }
+
+inline fn Neighbors.first_overflow_slot(self) -> Size { Int(@mask) + max_probes }
 
 internal inline fn Neighbors.is_vacant(self, slot: u32) -> Bool { @slots[slot].old_id == wall }
 
@@ -97,6 +105,7 @@ internal inline fn Neighbors.start_group(
   claim @has_added(seam, old_id, new_id, old self)
 
   proof no_moves_to(@moves, slot)
+  if slot >= @first_overflow_slot() { @overflow[old_id] = slot }
   @slots[slot] = Group { old_id, new_id, size: 1, head: seam }
   @used_slots.push(slot)
   @moves.push(Move { seam, slot })
@@ -148,13 +157,6 @@ inline fn home_of(old_id: u32, mask: u32) -> u32 {
   claim result <= mask
 
   u32.wrap((u64(old_id) *% 0x9e37_79b9_7f4a_7c15) >> 32) & mask
-}
-
-inline fn slot_after(slot: u32, mask: u32) -> u32 {
-  proved require is_mask(mask) and slot <= mask
-  claim result == if slot == mask { 0 } else { slot + 1 }
-
-  (slot +% 1) & mask
 }
 
 inline fn write_blocks(edit slots: List<Group>, used: [u32], moves: [Move], edit lists: SeamLists) {
@@ -263,13 +265,14 @@ internal spec fn Neighbors.is_empty(self) -> Bool { @used_slots.is_empty() and @
 // Whether seams can be added.
 internal spec fn Neighbors.is_filling(self) -> Bool {
   opaque
-  is_mask(@mask)
-    and @mask < @slots.size
+  @first_overflow_slot() <= @slots.size
     and (every slot in @used_slots {
-      slot <= @mask
-        and is_reached(@slots, @mask, @slots[slot].old_id, slot)
+      slot < @first_overflow_slot() + @used_slots.size
+        and @is_reached(@slots[slot].old_id, slot)
+        and (slot < @first_overflow_slot() or @overflow.get(@slots[slot].old_id) == slot)
         and @slots[slot].tallies(seams_to(@moves, slot))
     })
+    and (every old_id, slot in @overflow { @places.get(old_id) == slot })
     and (@moves.size > @used_slots.size
       or (@moves.size == @used_slots.size and every slot in @used_slots { @slots[slot].size == 1 }))
     and are_in_order(@moves)
@@ -282,12 +285,11 @@ internal spec fn Neighbors.is_filling(self) -> Bool {
 }
 
 internal spec fn Neighbors.is_slot_for(self, old_id: u32, slot: u32) -> Bool {
-  slot <= @mask < @slots.size
-    and if @places.get(old_id) is some(place) {
-      slot == place
-    } else {
-      not @slots[slot].is_real() and is_reached(@slots, @mask, old_id, slot)
-    }
+  if @places.get(old_id) is some(place) { return slot == place }
+
+  not @used_slots.has(slot)
+    and slot <= @first_overflow_slot() + @used_slots.size
+    and @is_reached(old_id, slot)
 }
 
 // Whether these are some earlier neighbors with one more seam.
@@ -388,18 +390,13 @@ spec fn are_apart(slots: [Group], used: [u32]) -> Bool {
   }
 }
 
-spec fn is_mask(mask: u32) -> Bool { mask & (mask +% 1) == 0 }
-
-// Whether a search that goes from one slot to another, and wraps round, passes this one first.
-spec fn is_on_the_way(slot: Int, from: Int, to: Int) -> Bool {
-  if from <= to { from <= slot < to } else { slot >= from or slot < to }
-}
-
-// Whether a search for an id would get as far as a slot.
-spec fn is_reached(slots: [Group], mask: u32, old_id: u32, slot: u32) -> Bool {
-  every passed, group in slots {
-    if passed <= mask and is_on_the_way(passed, home_of(old_id, mask), slot) { group.is_real() }
-  }
+// Whether a search for an id would get as far as a slot, or else to the overflow.
+spec fn Neighbors.is_reached(self, old_id: u32, slot: u32) -> Bool {
+  home = home_of(old_id, @mask)
+  (home <= slot < home + max_probes or slot >= @first_overflow_slot())
+    and every passed, group in @slots {
+      if home <= passed < min(Int(slot), home + max_probes) { group.is_real() }
+    }
 }
 
 spec fn are_in_order(moves: [Move]) -> Bool {
