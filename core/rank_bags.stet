@@ -260,6 +260,9 @@ fn RankBags.divide(edit self, place: Size) {
   proved require @is_valid()
   claim @rearranges(old self) and @size == old @size
 
+  // No order of the ranks can make a bag take many divisions to become small.
+  claim min(@bags[place].size, @bags[place + 1].size) >= (old @bags)[place].size / 16
+
   floor = middle_rank(@bags[place])
   upper = split_off_upper(edit @bags[place], floor, edit @slots)
   @floors.insert(place + 1, floor)
