@@ -277,6 +277,7 @@ inline fn split_off_upper(edit bag: List<Rank>, floor: Rank, edit slots: List<u3
   claim has_slots(bag, slots)
     and has_slots(result, slots)
     and bag.size + result.size == old bag.size
+  claim bag.size == (old bag).count(rank => rank < floor)
   claim every rank in bag { rank < floor and (old bag).has(rank) }
   claim every rank in result { rank >= floor and (old bag).has(rank) }
   claim every rank in old bag { bag.has(rank) or result.has(rank) }
@@ -290,6 +291,7 @@ inline fn split_off_upper(edit bag: List<Rank>, floor: Rank, edit slots: List<u3
   for at in 0..bag.size {
     // Each rank so far is in one of the two parts.
     invariant 0 <= lower_size and 0 <= upper_size and lower_size + upper_size == at
+    invariant lower_size == (old bag)[..at].count(rank => rank < floor)
     invariant every rank in bag[..lower_size] { rank < floor and (old bag)[..at].has(rank) }
     invariant every rank in upper[..upper_size] { rank >= floor and (old bag)[..at].has(rank) }
 
@@ -307,9 +309,34 @@ inline fn split_off_upper(edit bag: List<Rank>, floor: Rank, edit slots: List<u3
   upper
 }
 
-// Returns the median of a sample, so some ranks are above it and some below. The sample is taken
-// from different places each time, so that a pattern in the ranks can't keep misleading it.
+// Returns a rank that isn't near either end of the ranks' order. A sample nearly always finds one,
+// but an input can be made to mislead it.
 fn middle_rank(ranks: [Rank]) -> Rank {
+  proved require ranks.all_distinct(rank => rank)
+  claim ranks.has(result)
+  claim min(ranks.count(rank => rank < result), ranks.count(rank => rank >= result))
+    >= ranks.size / 16
+
+  guess = sampled_median(ranks)
+  below = ranks.count(rank => rank < guess)
+  if min(below, ranks.size - below) >= ranks.size / 16 { return guess }
+
+  sorted = ranks.sorted()
+  proof sorted_ranks_have_places(sorted, ranks.size / 2)
+  sorted[ranks.size / 2]
+}
+
+proof fn sorted_ranks_have_places(ranks: [Rank], place: Int) {
+  require ranks.is_sorted(), ranks.all_distinct(rank => rank), 0 <= place < ranks.size
+  claim ranks.count(rank => rank < ranks[place]) == place
+
+  prove ranks[..place].count(rank => rank < ranks[place]) == place
+  prove ranks[place..].count(rank => rank < ranks[place]) == 0
+}
+
+// The sample is taken from different places each time, so that a pattern in the ranks can't keep
+// misleading it.
+fn sampled_median(ranks: [Rank]) -> Rank {
   claim ranks.has(result)
 
   stride = ranks.size / sample_size
