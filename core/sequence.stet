@@ -57,6 +57,10 @@ pub type Sequence<T: Key + Copy + Owned> {
   }
   // A symbol keeps its meaning.
   claim every pub method { @grammar.extends(old @grammar) }
+  // Only a fusion makes a symbol.
+  claim every pub method except [fuse_at, fuse_all] {
+    @alphabet_size() == (old self).alphabet_size()
+  }
   // A fusion can't get past a barrier by moving it.
   claim every pub method except [add_barrier, remove_barrier] {
     every position: Int { @has_barrier(position) == (old self).has_barrier(position) }
@@ -142,7 +146,14 @@ pub fn Sequence.pieces(self) -> List<Piece> {
 pub fn Sequence.alphabet_size(self) -> Size { @grammar.size() }
 
 // Returns an item's symbol, or none if the input didn't have that item.
-pub fn Sequence.symbol_of(self, item: T) -> Symbol? { @grammar.symbol_of(item) }
+pub fn Sequence.symbol_of(self, item: T) -> Symbol? {
+  claim if @input().has(item) { result is not none }
+  claim if result is some(symbol) {
+    Int(symbol) < @alphabet_size() and @items_of(symbol) == [item]
+  }
+
+  @grammar.symbol_of(item)
+}
 
 // Returns the item that a symbol stands for, or the pair that was fused into it.
 pub fn Sequence.meaning(self, symbol: Symbol) -> Meaning<T> {
@@ -263,6 +274,9 @@ pub fn Sequence.fuse_at(edit self, position: Int) -> ignorable Piece fails Refus
       }
   }
 
+  // A new symbol takes the next number.
+  claim if succeeds { @has_only_made(result.symbol, old self) }
+
   if not 0 <= position < @input_size() { fail :out_of_range }
 
   // The layout is read first, since it's the likeliest to be in the cache.
@@ -309,6 +323,9 @@ pub fn Sequence.fuse_all(edit self, pair: Pair) -> ignorable Symbol? fails Refus
           or (@covering(at) is some(piece) and found.has(piece.start))
       }
   }
+
+  // A new symbol takes the next number.
+  claim if succeeds and result is some(symbol) { @has_only_made(symbol, old self) }
 
   proof searching_finds_the_seams(self, pair)
   id = @index.id(pair) else return none
@@ -552,6 +569,7 @@ inline fn Sequence.symbol_for(edit self, pair: Pair) -> Symbol? {
   claim @original == old @original and @has_barriers_of(old self)
   claim if result is some(symbol) {
     @grammar.is_fusion_of(symbol, pair)
+      and @has_only_made(symbol, old self)
       and (Int(symbol) < (old self).alphabet_size()
         or (@index.is_unused(symbol) and @alphabet_size() == Int(symbol) + 1))
   } else {
@@ -708,6 +726,12 @@ pub spec fn Sequence.has_only_split(self, symbol: Symbol, earlier: Sequence<T>) 
       and earlier.covering(at) is some(whole)
       and (piece == whole or (whole.symbol == symbol and @is_part_of(piece, whole)))
   }
+}
+
+// Whether a symbol is one that there was, or else has the next number, and no other has been made.
+pub spec fn Sequence.has_only_made(self, symbol: Symbol, earlier: Sequence<T>) -> Bool {
+  Int(symbol) <= earlier.alphabet_size()
+    and @alphabet_size() == max(earlier.alphabet_size(), Int(symbol) + 1)
 }
 
 // Whether a piece is one of the two that were fused to make another.
