@@ -94,7 +94,8 @@ These hold after any series of calls, for inputs of any size.
   No other piece changes.
 - **Symbols.** No two symbols mean the same, so equal items have one symbol, which `symbol_of` finds,
   and a pair always fuses into the same one. Only a fusion makes a symbol, with the next number.
-- **Refusals.** A refused edit changes nothing, and `new` only refuses an input that's too long.
+- **Refusals.** A refused edit changes nothing, each `Refusal` gives the true reason, and `new` only
+  refuses an input that's too long.
 
 The claims are on the calls in core/sequence.stet, and proved.stet has those about several calls. They
 rest on a proof of the whole index. core/proofs/index_rules.stet says how its parts have to agree,
@@ -110,8 +111,8 @@ Where the proofs stop:
 - They say nothing about time or memory.
 
 ## What's only tested
-- That the items' symbols are numbered in the order that they appear, that `symbol_of` finds none for
-  an item that the input lacks, and most of the reasons that a `Refusal` gives.
+- That the items' symbols are numbered in the order that they appear, and that `symbol_of` finds none
+  for an item that the input lacks.
 - What `ranked` costs, by timing it for 2 to 3,000 pairs throughout random jobs on long inputs.
   test/large_inputs.stet would also stall if an edit walked a long run.
 - What `occurrences` costs, by timing it for pairs that random jobs have made rare.

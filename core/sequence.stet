@@ -68,7 +68,7 @@ pub type Sequence<T: Key + Copy + Owned> {
 
 // Returns a sequence that has one symbol for each item.
 pub fn Sequence.new(input: [T]) -> Sequence<T> fails Refusal {
-  claim fails == (input.size > max_input_size)
+  claim if input.size > max_input_size { fails :input_too_long } else { succeeds }
   claim if succeeds {
     result.input() == input and result.input_size() == input.size
   }
@@ -250,10 +250,11 @@ pub fn Sequence.occurrences(self, pair: Pair) -> List<Size> {
 pub fn Sequence.fuse_at(edit self, position: Int) -> ignorable Piece fails Refusal {
   claim if fails { identical(self, old self) }
   claim if fails :out_of_symbols { @alphabet_size() == 1 << 32 }
-  claim if (old self).piece_at(position) is some(piece) and piece.end < @input_size() {
-    if @has_barrier(piece.end) { fails :barrier } else { (succeeds or fails :out_of_symbols) }
-  } else {
-    fails
+  claim match (old self).piece_at(position) {
+    none => fails :out_of_range
+    some(piece) if piece.end == @input_size() => fails :no_neighbor
+    some(piece) if @has_barrier(piece.end) => fails :barrier
+    some(_) => (succeeds or fails :out_of_symbols)
   }
 
   // Only the edge between the two pieces goes.
@@ -306,7 +307,7 @@ pub fn Sequence.fuse_at(edit self, position: Int) -> ignorable Piece fails Refus
 pub fn Sequence.fuse_all(edit self, pair: Pair) -> ignorable Symbol? fails Refusal {
   spec found = (old self).search(pair)
   claim if fails {
-    identical(self, old self) and (old self).alphabet_size() == 1 << 32
+    (fails :out_of_symbols) and identical(self, old self) and (old self).alphabet_size() == 1 << 32
   }
 
   claim if succeeds { (result is none) == found.is_empty() }
@@ -397,8 +398,11 @@ pub fn Sequence.split_at(edit self, position: Int) -> ignorable (Piece, Piece) f
   }
 
   // It only refuses a single item.
-  claim succeeds
-    == ((old self).piece_at(position) is some(piece) and @meaning(piece.symbol) is :fused(_))
+  claim match (old self).piece_at(position) {
+    none => fails :out_of_range
+    some(piece) if @meaning(piece.symbol) is :fused(_) => succeeds
+    some(_) => fails :not_fused
+  }
 
   // Each part covers the items that it stands for, and no other piece changes.
   claim if succeeds {
@@ -427,7 +431,7 @@ pub fn Sequence.split_at(edit self, position: Int) -> ignorable (Piece, Piece) f
   for boundary in [start, end] { @index.prefetch_tally(boundary) }
 
   whole = @piece_from(start, end)
-  parts = @grammar.parts(whole.symbol) else fail :not_fused
+  parts = @grammar.parts(whole.symbol) else panic("a piece of several items is fused")
 
   halves = @split(whole, parts)
   @index.settle(ready_ranks)
@@ -490,6 +494,10 @@ pub fn Sequence.has_barrier(self, position: Int) -> Bool { @layout.has_barrier(p
 // no longer a pair. It may be at either end of the input, where it has no effect.
 pub fn Sequence.add_barrier(edit self, position: Int) fails Refusal {
   claim succeeds == (old self).is_edge(position)
+  claim if fails {
+    if 0 <= position <= @input_size() { fails :inside_symbol } else { fails :out_of_range }
+  }
+
   claim every at: Int { @covering(at) == (old self).covering(at) }
   claim if fails { identical(self, old self) }
   claim if succeeds {
