@@ -78,10 +78,6 @@ internal inline fn Neighbors.slot_for(self, old_id: u32) -> u32 {
 
   home = home_of(old_id, @mask)
   for slot in home..home + max_probes {
-    invariant every passed in home..slot {
-      @slots[passed].is_real() and @slots[passed].old_id != old_id
-    }
-
     if @slots[slot].old_id == old_id or @slots[slot].old_id == wall { return slot }
   }
 

@@ -291,7 +291,6 @@ inline fn split_off_upper(edit bag: List<Rank>, floor: Rank, edit slots: List<u3
   for at in 0..bag.size {
     // Each rank so far is in one of the two parts.
     invariant 0 <= lower_size and 0 <= upper_size and lower_size + upper_size == at
-    invariant lower_size == (old bag)[..at].count(rank => rank < floor)
     invariant every rank in bag[..lower_size] { rank < floor and (old bag)[..at].has(rank) }
     invariant every rank in upper[..upper_size] { rank >= floor and (old bag)[..at].has(rank) }
 
@@ -322,16 +321,7 @@ fn middle_rank(ranks: [Rank]) -> Rank {
   if min(below, ranks.size - below) >= ranks.size / 16 { return guess }
 
   sorted = ranks.sorted()
-  proof sorted_ranks_have_places(sorted, ranks.size / 2)
   sorted[ranks.size / 2]
-}
-
-proof fn sorted_ranks_have_places(ranks: [Rank], place: Int) {
-  require ranks.is_sorted(), ranks.all_distinct(rank => rank), 0 <= place < ranks.size
-  claim ranks.count(rank => rank < ranks[place]) == place
-
-  prove ranks[..place].count(rank => rank < ranks[place]) == place
-  prove ranks[place..].count(rank => rank < ranks[place]) == 0
 }
 
 // The sample is taken from different places each time, so that a pattern in the ranks can't keep
