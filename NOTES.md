@@ -1,7 +1,9 @@
 # Notes
 
 ## Open questions
-None.
+- Is it enough that an edit at one spot is quick on average? Now and then one takes time in
+  proportion to the input, as README.md says. A limit on every call would mean spreading that work
+  over later calls, and would slow whole jobs.
 
 ## Rules that must always hold
 1. A pair's count is what I'd get by counting it from left to right without overlaps, even in a
@@ -23,7 +25,9 @@ None.
 - A tie goes to the pair with the lower left symbol, and then the lower right one, whatever edits
   led there.
 - A pair's occurrences needn't be a linked list, so long as they're found without scanning the
-  sequence.
+  sequence, or all the places where the pair used to be.
+- The input may come from someone hostile, so no choice of items may make a call's time or memory
+  quadratic.
 - A symbol keeps its number and its meaning after its last piece is split, so the alphabet never
   shrinks.
 - `fuse_at` may fuse any two neighbors, even in a run where they aren't one of the counted pairs.

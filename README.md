@@ -54,24 +54,25 @@ A call that can't be done, such as a fusion across a barrier, fails with a `Refu
 
 ## Speed
 bench/jobs.stet times three jobs on a text file of your choice. These are their median times and
-peak memory on 20 MB of manuals, licenses and source code, on a shared machine with four cores. They
-include the caller's own work and data, and reading out all the pieces.
+peak memory on 20 MB of licenses and source code, on a shared machine with four cores. They include
+the caller's own work and data, and reading out all the pieces.
 
 | Job | Time | Memory |
 |-|-|-|
-| `compress` fuses the bytes until no pair repeats, with 411,000 rules. | 1.07 s | 248 MB |
-| `train` sets a barrier before each space and line end, and fuses 32,000 pairs. | 0.72 s | 281 MB |
-| `phrases` fuses 2.3 million words, and then makes a million scattered lookups and edits. | 0.79 s | 194 MB |
+| `compress` fuses the bytes until no pair repeats, with 440,000 rules. | 1.3 s | 278 MB |
+| `train` sets a barrier before each space and line end, and fuses 32,000 pairs. | 1.1 s | 292 MB |
+| `phrases` fuses 2.5 million words, and then makes a million scattered lookups and edits. | 0.9 s | 226 MB |
 
 `count` and `commonest` take constant time. A lookup or an edit at one spot takes logarithmic time
 (amortized), even in the middle of a long run. Now and then an edit also rebuilds a part of the
-index, which takes tens of milliseconds at that size.
+index, which takes tens of milliseconds at that size. The first edit in a run walks it once, which
+takes a few tenths of a second if the run is all 20 MB.
 - `ranked(k)` takes O(k log k) time on every call, whatever edits came before, and however many
   pairs there are or once were. The top two take under a microsecond, and the top 300 about ten.
 - `fuse_all` is fastest for a pair that has never been fused. Otherwise it makes one edit for each
   occurrence, as `split_all` always does. The first `split_all` also lists all the pieces.
 - `occurrences` takes O(k log k) time for k occurrences, however common the pair once was.
-- `new` uses up to four cores for a long input, and no other call uses more than one.
+- `new` uses several cores for a long input, and no other call uses more than one.
 
 test/large_inputs.stet times random bytes and one long run too, and takes the size as an argument.
 test/top_pairs.stet times jobs that pass over the commonest pairs.
@@ -92,14 +93,14 @@ These hold after any series of calls, for inputs of any size.
 - **Splitting.** `split_at` accepts every fused symbol, and gives back the two that went into it,
   each over its own items. `split_all` does that for every piece of its symbol, and says how many.
   No other piece changes.
-- **Symbols.** No two symbols mean the same, so equal items have one symbol, which `symbol_of` finds,
-  and a pair always fuses into the same one. Only a fusion makes a symbol, with the next number.
+- **Symbols.** No two symbols mean the same, so equal items have one symbol, which `symbol_of`
+  finds, and a pair always fuses into the same one. Only a fusion adds one, with the next number.
 - **Refusals.** A refused edit changes nothing, each `Refusal` gives the true reason, and `new` only
   refuses an input that's too long.
 
-The claims are on the calls in core/sequence.stet, and proved.stet has those about several calls. They
-rest on a proof of the whole index. core/proofs/index_rules.stet says how its parts have to agree,
-and is the place to start before changing one.
+The claims are on the calls in core/sequence.stet, and proved.stet has those about several calls.
+They rest on a proof of the whole index. core/proofs/index_rules.stet says how its parts have to
+agree, and is the place to start before changing one.
 
 Where the proofs stop:
 - They're about calls that return. That no call panics or runs forever is only tested.
@@ -108,14 +109,16 @@ Where the proofs stop:
   most 2^31 ids for pairs.
 - They're checked for items of type Int, and for bytes and Text in the calls that bench/ and demo/
   make. If one of your own claims relies on them, your release checks them for your type.
-- They say nothing about time or memory.
+- They don't limit a call's time or memory, but only two steps that a hostile input could otherwise
+  slow down: how `fuse_all` rewrites one occurrence, and how evenly the ranking divides its pairs.
 
 ## What's only tested
-- That the items' symbols are numbered in the order that they appear, and that `symbol_of` finds none
-  for an item that the input lacks.
+- That the items' symbols are numbered in the order that they appear, and that `symbol_of` finds
+  none for an item that the input lacks.
 - What `ranked` costs, by timing it for 2 to 3,000 pairs throughout random jobs on long inputs.
   test/large_inputs.stet would also stall if an edit walked a long run.
 - What `occurrences` costs, by timing it for pairs that random jobs have made rare.
+- What `new` and `fuse_all` cost, on ordinary input and on two that were made to slow them down.
 
 The tests also go over what's proved, without using the claims. The package is compared with a plain
 list of trees after each of many random edits, and with a version that has no index over whole jobs

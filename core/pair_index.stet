@@ -480,7 +480,7 @@ inline fn PairIndex.recount(edit self, id: u32, change: Int) {
 }
 
 // Returns true if a pair still occurs, but has left so many of its seams that finding it is slow.
-// The limit is looser than `is_bloated`, since most such lists are rebuilt before they're read.
+// The limit is looser than `is_bloated`, since pruning sooner would slow whole jobs.
 inline fn Tally.has_dwindled(self) -> Bool {
   @count > 0 and Int(@seams.length()) > 32 * Int(@count) + 1024
 }
