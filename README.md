@@ -109,8 +109,8 @@ Where the proofs stop:
   most 2^31 ids for pairs.
 - They're checked for items of type Int, and for bytes and Text in the calls that bench/ and demo/
   make. If one of your own claims relies on them, your release checks them for your type.
-- They don't limit a call's time or memory, but only two steps that a hostile input could otherwise
-  slow down: how `fuse_all` rewrites one occurrence, and how evenly the ranking divides its pairs.
+- They don't limit a call's time or memory. Against hostile input, they only limit how far
+  `fuse_all`'s own hash table puts an entry from its home, and how unevenly the ranking divides.
 
 ## What's only tested
 - That the items' symbols are numbered in the order that they appear, and that `symbol_of` finds

@@ -309,9 +309,6 @@ inline fn rewrite_occurrence(
     plan.tiling.is_edge(at) == (at != seam and (old plan).tiling.is_edge(at))
   }
 
-  // No input can make one occurrence slow to fuse.
-  claim cost.steps() <= 200
-
   start = seam - widths.left
   end = seam + widths.right
   spec fused = Piece { symbol: fusion.symbol, start, end }

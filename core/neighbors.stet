@@ -76,6 +76,10 @@ internal inline fn Neighbors.slot_for(self, old_id: u32) -> u32 {
   proved require @is_filling() and old_id != wall
   claim @is_slot_for(old_id, result)
 
+  // No choice of ids can put a group in the table far from where its search starts.
+  claim 0 <= Int(result) - home_of(old_id, @mask) < 16 or result >= @first_overflow_slot()
+  claim terminates
+
   home = home_of(old_id, @mask)
   for slot in home..home + max_probes {
     if @slots[slot].old_id == old_id or @slots[slot].old_id == wall { return slot }

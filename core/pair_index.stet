@@ -3,7 +3,6 @@
 part building, fusing, prefetching
 part proofs/index_rules, proofs/building_steps, proofs/rewriting_steps, proofs/moving_steps
 
-import cost
 import parallel
 import ./cells { Cells, is_seam, wall }
 import ./counting {
