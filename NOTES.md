@@ -1,10 +1,5 @@
 # Notes
 
-## Open questions
-- Is it enough that an edit at one spot is quick on average? Now and then one takes time in
-  proportion to the input, as README.md says. A limit on every call would mean spreading that work
-  over later calls, and would slow whole jobs.
-
 ## Rules that must always hold
 1. A pair's count is what I'd get by counting it from left to right without overlaps, even in a
    long run of one symbol.
@@ -17,6 +12,10 @@
 7. The top pairs that I'm given are the true top pairs, in order, with their true counts.
 8. Asking for the top few pairs stays quick, whichever pairs I fuse or pass over. Its time depends
    on how many I ask for, give or take a logarithm, and not on how many there are or once were.
+9. A symbol has the same number and meaning in every sequence that's started from its vocabulary,
+   also after saving and loading.
+10. Decoding a sequence's pieces with that sequence's vocabulary gives back exactly its input.
+11. Applying the rules gives just what fusing each rule's pair everywhere, in order, would give.
 
 ## Other rules
 - The sequence names a fused symbol, and a pair always fuses into the same one. A caller can't make
@@ -28,6 +27,12 @@
   sequence, or all the places where the pair used to be.
 - The input may come from someone hostile, so no choice of items may make a call's time or memory
   quadratic.
+- It's enough that an edit at one spot is quick on average.
+- A vocabulary's list may come from someone hostile too. Building takes time and memory in
+  proportion to its length, however many items its symbols stand for.
+- Starting from a vocabulary, applying the rules and reading the pieces take time that depends on
+  the input's length, give or take a logarithm, and not on the vocabulary's size, even if the input
+  has new items. One long input encodes about as fast as it trains, or faster.
 - A symbol keeps its number and its meaning after its last piece is split, so the alphabet never
   shrinks.
 - `fuse_at` may fuse any two neighbors, even in a run where they aren't one of the counted pairs.
