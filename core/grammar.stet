@@ -1,35 +1,31 @@
 // Numbers the symbols, and remembers what each stands for. A pair always fuses into the same
 // symbol, so a symbol alone says how to split it, and how many items it covers.
-part proofs/spelling
+part entries, glossary, proofs/spelling
 
 import ./numbering { number_items }
 import ./pair_table { PairTable }
-import ./symbols { Pair, Symbol }
+import ./symbols { Pair, Symbol, max_input_size }
 
 pub type Meaning<T> = item(T) | fused(Pair)
 
-// A rule's symbol covers `width` items. If their symbols fit in `spelling`, they're packed there
-// from the low bits up, so that expanding it doesn't have to visit its parts.
-type Rule { spelling: i128, pair: Pair, width: u32, left_width: u32 }
-
-const spelling_bits = 127
-
-// An item's symbol is its position in `items`. The rules' symbols come after those, in order.
+// The first symbols are those of `base`. Then comes one for each of `items`, and then one for each
+// of `rules`. The items also have numbers of their own, with those of `base` first.
 pub type Grammar<T: Key + Copy + Owned> {
-  items: Map<T, ()>,
-  bits_per_item: Int where 1 <= it <= 32,
-  rules: List<Rule> = [],
+  base: Frozen<Glossary<T>>,
+  items: Map<T, ()> = Map(),
+  packing: Packing,
+  rules: List<Entry> = [],
   rule_numbers: PairTable = PairTable.new(0),
-  // For each symbol, the symbols of the items that it stands for.
+  // For each symbol, the numbers of the items that it stands for.
   pub readonly words: ProofOnly<List<List<Int>>>,
 }
-  claim @words.size == @items.size + @rules.size <= 1 << 32 and @items.size <= 1 << @bits_per_item
-  claim every word in @words {
-    word.size > 0 and every item in word { 0 <= item < @items.size }
+  claim @words.size == @size() <= 1 << 32 and @all_items().size <= 1 << @packing.bits
+  claim every word in @words { word.size > 0 and @is_word(word) }
+  claim @base.words.is_prefix_of(@words) and every number in 0..@items.size {
+    @words[@base.size() + number] == [@base.items.size + number]
   }
-  claim every item in 0..@items.size { @words[item] == [item] }
   claim every number, rule in @rules {
-    rule.describes(@items.size + number, @words, @bits_per_item)
+    rule.width > 1 and rule.describes(@first_rule() + number, @words, @packing)
   }
   claim every number, rule in @rules { @rule_numbers.id_of(rule.pair) is some(id) and id == number }
 
@@ -42,17 +38,30 @@ internal fn Grammar.of(input: [T]) -> (Grammar<T>, List<u32>) {
   claim every at, number in result.1 { result.0.item(number) == input[at] }
 
   (items, symbols) = number_items(input)
-  bits_per_item = u32(max(items.size - 1, 1)).bit_width()
+  base = Frozen.of(Glossary<T> { packing: Packing.of(0), fused_symbols: PairTable.new(0) })
+  packing = Packing.of(items.size)
   words: ProofOnly<List<List<Int>>> = proof_only(range_list(0, items.size).map(item => [item]))
-  (Grammar { items, bits_per_item, words }, symbols)
+  (Grammar { base, items, packing, words }, symbols)
 }
 
-internal fn Grammar.size(self) -> Size { @items.size + @rules.size }
+// Returns the grammar whose symbols have these meanings, and are all in its base.
+internal fn Grammar.listing(meanings: [Meaning<T>]) -> Grammar<T> fails BadEntry {
+  base = Glossary<T>.new(meanings)
+  Grammar { packing: base.packing, words: base.words, base: Frozen.of(base) }
+}
 
-internal fn Grammar.symbol_of(self, item: T) -> Symbol? { Symbol(try @items.position(item)) }
+internal fn Grammar.size(self) -> Size { @first_rule() + @rules.size }
+
+internal fn Grammar.symbol_of(self, item: T) -> Symbol? {
+  @base.items.get(item) else Symbol(@base.size() + try @items.position(item))
+}
 
 internal fn Grammar.meaning(self, symbol: Symbol) -> Meaning<T> {
-  if @parts(symbol) is some(pair) { :fused(pair) } else { :item(@items.key_at(Int(symbol))) }
+  if @parts(symbol) is some(pair) { :fused(pair) } else { :item(@item_at(Int(@spelling(symbol)))) }
+}
+
+internal fn Grammar.meanings(self) -> List<Meaning<T>> {
+  List.filled_by(@size(), number => @meaning(Symbol(number)))
 }
 
 // Returns the two symbols that were fused into this one, or none if it's an item's.
@@ -60,18 +69,28 @@ internal fn Grammar.parts(self, symbol: Symbol) -> Pair? {
   claim Int(symbol) < @size() and (result is none) == (@words[Int(symbol)].size == 1)
   claim if result is some(pair) { @is_fusion_of(symbol, pair) }
 
-  if Int(symbol) < @items.size { none } else { @rule(symbol).pair }
+  @entry(symbol).parts()
 }
 
 // Returns the number of items that a symbol covers.
 internal fn Grammar.width(self, symbol: Symbol) -> Size {
   claim Int(symbol) < @size() and result == @words[Int(symbol)].size
 
-  if Int(symbol) < @items.size { 1 } else { @rule(symbol).width }
+  @entry(symbol).width
 }
 
 // Returns the number of items that a fused symbol's left part covers.
-internal fn Grammar.left_width(self, symbol: Symbol) -> Size { @rule(symbol).left_width }
+internal fn Grammar.left_width(self, symbol: Symbol) -> Size { @entry(symbol).left_width }
+
+// Returns the symbol that a pair fuses into, if it has one yet.
+internal inline fn Grammar.find(self, pair: Pair) -> Symbol? {
+  if @base.find(pair) is some(symbol) { return symbol }
+
+  // The newest symbol can't be a part of any other.
+  if @rules.is_empty() or pair.newer() >= @size() - 1 { return none }
+
+  Symbol(@first_rule() + try @rule_numbers.find(pair, number => @rules[number].pair == pair))
+}
 
 // Returns the symbol that a pair fuses into, which is new the first time. Returns none if it would
 // be new and the numbers have run out.
@@ -85,17 +104,11 @@ internal fn Grammar.fuse(edit self, pair: Pair) -> Symbol? {
   }
 
   claim @extends(old self)
-  claim every number, rule in old @rules {
-    if rule.pair == pair {
-      result is some(symbol) and Int(symbol) == @items.size + number
-    }
+  claim every symbol: Symbol {
+    if (old self).is_fusion_of(symbol, pair) { result == symbol }
   }
 
-  // The newest symbol can't be a part of any other.
-  if pair.newer() < @size() - 1 {
-    known = @rule_numbers.find(pair, number => @rules[number].pair == pair)
-    if known is some(number) { return Symbol(@items.size + number) }
-  }
+  if @find(pair) is some(known) { return known }
 
   symbol = try Symbol.of(@size())
   @add_rule(pair)
@@ -104,8 +117,8 @@ internal fn Grammar.fuse(edit self, pair: Pair) -> Symbol? {
 
 // Asks for the memory that fusing a pair reads.
 internal inline fn Grammar.prefetch(self, pair: Pair) {
-  @prefetch_rule(pair.left)
-  @prefetch_rule(pair.right)
+  @prefetch_entry(pair.left)
+  @prefetch_entry(pair.right)
   @rule_numbers.prefetch(pair)
 }
 
@@ -113,65 +126,67 @@ internal inline fn Grammar.prefetch(self, pair: Pair) {
 internal inline fn Grammar.expand(self, symbol: Symbol) -> List<T> {
   claim result == @items_of(symbol)
 
-  width = @width(symbol)
-  if not @is_spelled(width) { return @expand_parts(symbol) }
+  entry = @entry(symbol)
+  if not @is_spelled(entry.width) { return @expand_parts(symbol) }
 
   spec word = @words[Int(symbol)]
-  var rest = @spelling(symbol)
-  List.filled_by(width, at => {
-    invariant rest == packed(word[at..], @bits_per_item)
+  var rest = entry.spelling
+  List.filled_by(entry.width, at => {
+    invariant rest == packed(word[at..], @packing.bits)
 
-    proof packed_front(word[at..], @bits_per_item)
+    proof packed_front(word[at..], @packing.bits)
     @next_item(edit rest)
   })
 }
 
-fn Grammar.rule(self, symbol: Symbol) -> read Rule { @rules[Int(symbol) - @items.size] }
+fn Grammar.first_rule(self) -> Size { @base.size() + @items.size }
 
-inline fn Grammar.prefetch_rule(self, symbol: Symbol) {
-  @rules.prefetch(max(Int(symbol) - @items.size, 0))
+inline fn Grammar.entry(self, symbol: Symbol) -> Entry {
+  if Int(symbol) >= @first_rule() { return @rules[Int(symbol) - @first_rule()] }
+  if Int(symbol) < @base.size() { return @base.entries[Int(symbol)] }
+
+  Entry.of_item(@base.items.size + Int(symbol) - @base.size())
 }
 
-fn Grammar.is_spelled(self, width: Size) -> Bool { width * @bits_per_item <= spelling_bits }
+inline fn Grammar.prefetch_entry(self, symbol: Symbol) {
+  if Int(symbol) < @base.size() { return @base.entries.prefetch(Int(symbol)) }
+
+  @rules.prefetch(max(Int(symbol) - @first_rule(), 0))
+}
+
+// Returns the item that has a number.
+inline fn Grammar.item_at(self, number: Int) -> read T {
+  known = @base.items.size
+  if number < known { @base.items.key_at(number) } else { @items.key_at(number - known) }
+}
+
+fn Grammar.is_spelled(self, width: Size) -> Bool { width <= @packing.max_width }
 
 fn Grammar.spelling(self, symbol: Symbol) -> i128 {
   claim Int(symbol) < @size()
-  claim if @words[Int(symbol)].size * @bits_per_item <= spelling_bits {
-    result == packed(@words[Int(symbol)], @bits_per_item)
+  claim if @words[Int(symbol)].size <= @packing.max_width {
+    result == packed(@words[Int(symbol)], @packing.bits)
   }
 
-  if Int(symbol) < @items.size { i128(symbol) } else { @rule(symbol).spelling }
+  @entry(symbol).spelling
 }
 
 fn Grammar.add_rule(edit self, pair: Pair) {
-  proved require @size() < 1 << 32 and every rule in @rules { rule.pair != pair }
+  proved require @size() < 1 << 32 and every symbol: Symbol { not @is_fusion_of(symbol, pair) }
   claim @extends(old self) and @size() == (old self).size() + 1
   claim @is_fusion_of(Symbol((old self).size()), pair)
 
-  left_width = @width(pair.left)
-  width = left_width + @width(pair.right)
-  spelling: i128 = if @is_spelled(width) { @joined_spelling(pair, left_width) } else { 0 }
+  proof packed_join(@words[Int(pair.left)], @words[Int(pair.right)], @packing.bits)
+  rule = Entry.of_pair(pair, @entry(pair.left), @entry(pair.right), @packing)
   if @rule_numbers.is_full() { @rule_numbers = table_of(@rules) }
 
   @rule_numbers.add(pair, u32(@rules.size))
-  @rules.push(Rule { spelling, pair, width: u32(width), left_width: u32(left_width) })
+  @rules.push(rule)
   @words = proof_only(@words + [@words[Int(pair.left)] + @words[Int(pair.right)]])
 }
 
-inline fn Grammar.joined_spelling(self, pair: Pair, left_width: Size) -> i128 {
-  proved require pair.newer() < @size()
-  spec left = @words[Int(pair.left)]
-  spec right = @words[Int(pair.right)]
-  proved require left_width == left.size
-  proved require (left.size + right.size) * @bits_per_item <= spelling_bits
-  claim result == packed(left + right, @bits_per_item)
-
-  proof packed_join(left, right, @bits_per_item)
-  @spelling(pair.left) + (@spelling(pair.right) << (left_width * @bits_per_item))
-}
-
 // Returns a table of the rules' numbers, with room for twice as many more.
-fn table_of(rules: [Rule]) -> PairTable {
+fn table_of(rules: [Entry]) -> PairTable {
   proved require every j in 0..rules.size {
     every i in 0..j { rules[i].pair != rules[j].pair }
   }
@@ -187,12 +202,12 @@ fn table_of(rules: [Rule]) -> PairTable {
 // Removes the first item from a spelling, and returns it.
 inline fn Grammar.next_item(self, edit spelling: i128) -> T {
   proved require spelling >= 0
-  claim spelling == old spelling / (1 << @bits_per_item)
-  claim @items.entry_list().get(old spelling % (1 << @bits_per_item))?.key == result
+  claim spelling == old spelling / (1 << @packing.bits)
+  claim @all_items().get(old spelling % (1 << @packing.bits)) == result
 
-  number = u64.wrap(spelling) & ((u64(1) << @bits_per_item) - 1)
-  spelling >>= @bits_per_item
-  @items.key_at(Int(number))
+  number = u64.wrap(spelling) & ((u64(1) << @packing.bits) - 1)
+  spelling >>= @packing.bits
+  @item_at(Int(number))
 }
 
 // Expands a symbol that has no spelling. It keeps its own stack, since fusions can be nested as
@@ -209,8 +224,8 @@ fn Grammar.expand_parts(self, symbol: Symbol) -> List<T> {
     while not @is_spelled(@width(next)) {
       invariant items + @items_of(next) + @items_to_come(pending) == @items_of(symbol)
 
-      pair = @rule(next).pair
-      @prefetch_rule(pair.right)
+      pair = @entry(next).pair
+      @prefetch_entry(pair.right)
       prove @items_of(next) == @items_of(pair.left) + @items_of(pair.right)
       pending.push(pair.right)
       next = pair.left
@@ -224,16 +239,16 @@ fn Grammar.expand_parts(self, symbol: Symbol) -> List<T> {
 // Adds the items of a symbol that has a spelling to a list.
 inline fn Grammar.push_spelled(self, edit items: List<T>, symbol: Symbol) {
   proved require Int(symbol) < @size()
-  proved require @words[Int(symbol)].size * @bits_per_item <= spelling_bits
+  proved require @words[Int(symbol)].size <= @packing.max_width
   claim items == old items + @items_of(symbol)
 
   spec word = @words[Int(symbol)]
   var rest = @spelling(symbol)
   for at in 0..@width(symbol) {
-    invariant rest == packed(word[at..], @bits_per_item)
+    invariant rest == packed(word[at..], @packing.bits)
     invariant items == old items + @items_of(symbol)[..at]
 
-    proof packed_front(word[at..], @bits_per_item)
+    proof packed_front(word[at..], @packing.bits)
     items.push(@next_item(edit rest))
   }
 }
@@ -251,19 +266,25 @@ internal spec fn Grammar.items_of(self, symbol: Symbol) -> [T] {
 internal spec fn Grammar.word_of(self, symbol: Symbol) -> [Int] { @words.get(Int(symbol)) else [] }
 
 internal spec fn Grammar.item(self, number: Int) -> T {
-  require 0 <= number < @items.size
+  require 0 <= number < @all_items().size
 
-  @items.entry_list()[number].key
+  @all_items()[number]
+}
+
+// The items in the order of their numbers.
+spec fn Grammar.all_items(self) -> [T] {
+  @base.items.entry_list().map(entry => entry.key) + @items.entry_list().map(entry => entry.key)
 }
 
 internal spec fn Grammar.is_word(self, word: [Int]) -> Bool {
-  every item in word { 0 <= item < @items.size }
+  every item in word { 0 <= item < @all_items().size }
 }
 
 internal spec fn Grammar.widths(self) -> [Int] { @words.map(word => word.size) }
 
 internal spec fn Grammar.parts_of(self, symbol: Symbol) -> Pair? {
-  @rules.get(Int(symbol) - @items.size)?.pair
+  entry = try (@base.entries.get(Int(symbol)) else @rules.get(Int(symbol) - @first_rule()))
+  entry.parts()
 }
 
 internal spec fn Grammar.is_fusion_of(self, symbol: Symbol, pair: Pair) -> Bool {
@@ -272,7 +293,8 @@ internal spec fn Grammar.is_fusion_of(self, symbol: Symbol, pair: Pair) -> Bool 
 
 // Whether each of an earlier grammar's symbols still means the same.
 internal spec fn Grammar.extends(self, earlier: Grammar<T>) -> Bool {
-  identical(@items, earlier.items)
+  identical(@base, earlier.base)
+    and identical(@items, earlier.items)
     and earlier.rules.is_prefix_of(@rules)
     and earlier.words.is_prefix_of(@words)
 }
@@ -291,13 +313,4 @@ internal proof fn fusions_join_their_items<T: Key + Copy + Owned>(
   require grammar.is_fusion_of(symbol, pair)
   claim pair.newer() < Int(symbol) < grammar.size()
   claim grammar.word_of(symbol) == grammar.word_of(pair.left) + grammar.word_of(pair.right)
-}
-
-spec fn Rule.describes(self, symbol: Int, words: [List<Int>], bits_per_item: Int) -> Bool {
-  @pair.newer() < symbol < words.size
-    and words[symbol] == words[Int(@pair.left)] + words[Int(@pair.right)]
-    and @width == words[symbol].size
-    and @left_width == words[Int(@pair.left)].size
-    and (@width * bits_per_item > spelling_bits
-      or @spelling == packed(words[symbol], bits_per_item))
 }

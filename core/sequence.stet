@@ -7,14 +7,11 @@ import ./layout { Layout }
 import ./pair_index { PairIndex, Widths, found_are_pairs, widths_in }
 import ./piece_starts { PieceStarts }
 import ./ranks { PairCount, pair_of }
-import ./symbols { Pair, Piece, Symbol }
+import ./symbols { Pair, Piece, Symbol, max_input_size }
 import ./tiling {
   Tiling, fusing_the_next, fusing_tiles, fusions_remove_edges, losing_edges,
   one_piece_has_one_start, splitting_tiles,
 }
-
-// Positions, symbols and pairs are numbered in 32 bits, which halves the memory that they need.
-pub const max_input_size = (1 << 31) - 1
 
 // After a fusion or a split at one spot, `ranked` has at least this many pairs in order already.
 const ready_ranks = 16

@@ -1,3 +1,6 @@
+// Positions, symbols and pairs are numbered in 32 bits, which halves the memory that they need.
+pub const max_input_size = (1 << 31) - 1
+
 // A symbol stands for one item of the input, or for a fused pair of symbols. A sequence numbers its
 // symbols from 0: first the input's distinct items as they appear, and then each pair as it's first
 // fused. So a symbol only has a meaning in the sequence that it came from.

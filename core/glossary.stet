@@ -1,0 +1,83 @@
+// A fixed list of symbols, in which items and pairs may be mixed. Any number of grammars can share
+// one, and each numbers its own symbols after it.
+part of grammar
+
+// Why an entry in a list of meanings is bad.
+pub table Flaw   | message: Str {
+  not_earlier    | "it names a symbol that isn't earlier than itself"
+  repeat         | "it repeats an earlier entry"
+  too_long       | "it stands for more than max_input_size items"
+  out_of_symbols | "all 2^32 symbols have been used"
+}
+
+// The first bad entry in a list of meanings. Its number is its place in the list, from 0.
+pub data BadEntry { number: Size, reason: Flaw }
+
+BadEntry is Shown {
+  fn text(self) -> Text { "entry {@number} is refused, since {@reason.message}" }
+}
+
+type Glossary<T: Key + Copy + Owned> {
+  // An item's number is its position here, and needn't be its symbol.
+  items: Map<T, Symbol> = Map(),
+  packing: Packing,
+  entries: List<Entry> = [],
+  fused_symbols: PairTable,
+  words: ProofOnly<List<List<Int>>> = proof_only([]),
+}
+
+fn Glossary.new(meanings: [Meaning<T>]) -> Glossary<T> fails BadEntry {
+  item_count = meanings.count(meaning => meaning is :item(_))
+  var glossary = Glossary<T> {
+    packing: Packing.of(min(item_count, 1 << 32)),
+    fused_symbols: PairTable.new(2 * (meanings.size - item_count)),
+  }
+
+  glossary.entries.reserve_exact(meanings.size)
+  for number, meaning in meanings {
+    if glossary.flaw(meaning) is some(reason) { fail BadEntry { number, reason } }
+
+    match meaning {
+      :item(item) => glossary.add_item(item)
+      :fused(pair) => glossary.add_rule(pair)
+    }
+  }
+
+  glossary
+}
+
+fn Glossary.size(self) -> Size { @entries.size }
+
+// Returns the symbol that a pair fuses into, if it has one.
+inline fn Glossary.find(self, pair: Pair) -> Symbol? {
+  // The newest symbol can't be a part of any other.
+  if pair.newer() >= @size() - 1 { return none }
+
+  Symbol(try @fused_symbols.find(pair, symbol => @entries[symbol].parts() == pair))
+}
+
+// Returns the reason why the next symbol can't have this meaning, if there is one.
+fn Glossary.flaw(self, meaning: Meaning<T>) -> Flaw? {
+  match meaning {
+    :item(item) if @items.has(item) => :repeat
+    :fused(pair) if pair.newer() >= @size() => :not_earlier
+    :fused(pair) if @find(pair) is not none => :repeat
+    :fused(pair) if @width(pair.left) + @width(pair.right) > max_input_size => :too_long
+    else => if @size() == 1 << 32 { :out_of_symbols } else { none }
+  }
+}
+
+fn Glossary.width(self, symbol: Symbol) -> Size { @entries[Int(symbol)].width }
+
+fn Glossary.add_item(edit self, item: T) {
+  number = @items.size
+  @items[item] = Symbol(@size())
+  @entries.push(Entry.of_item(number))
+  @words = proof_only(@words + [[number]])
+}
+
+fn Glossary.add_rule(edit self, pair: Pair) {
+  @fused_symbols.add(pair, u32(@size()))
+  @entries.push(Entry.of_pair(pair, @entries[Int(pair.left)], @entries[Int(pair.right)], @packing))
+  @words = proof_only(@words + [@words[Int(pair.left)] + @words[Int(pair.right)]])
+}

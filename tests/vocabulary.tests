@@ -1,0 +1,92 @@
+// Builds vocabularies, and uses them as a tokenizer and a compressor's reader would.
+import pairseq { BadEntry, Flaw, Meaning, Pair, Symbol, Vocabulary, max_input_size }
+
+fn fused(left: Int, right: Int) -> Meaning<u8> {
+  :fused(Pair { left: Symbol(left), right: Symbol(right) })
+}
+
+fn items(letters: Str) -> List<Meaning<u8>> { letters.bytes.map(letter => Meaning.item(letter)) }
+
+// Returns a, (0, 0), (1, 1) and so on, so that symbol n stands for 2^n items.
+fn doublings(last: Size) -> List<Meaning<u8>> {
+  items("a") + List.filled_by(last, n => fused(n, n))
+}
+
+test "a vocabulary has the meanings that it's built from, with items and pairs mixed" {
+  meanings = items("ab") + [fused(0, 1)] + items("c") + [fused(2, 3)]
+  vocabulary = Vocabulary<u8>.new(meanings)
+  expect vocabulary.size() == 5 and vocabulary.meanings() == meanings
+  expect vocabulary.symbol_of('c') == Symbol(3) and vocabulary.symbol_of('x') is none
+  expect vocabulary.meaning(3) == :item('c') and vocabulary.meaning(4) == fused(2, 3)
+}
+
+test "a vocabulary may be empty" {
+  vocabulary = Vocabulary<u8>.new([])
+  expect vocabulary.size() == 0 and vocabulary.meanings().is_empty()
+  expect vocabulary.symbol_of('a') is none
+}
+
+test "an entry can't name a symbol that isn't earlier" {
+  entry = each(fused(0, 1), fused(1, 0), fused(0, 0xffff_ffff))
+  expect Vocabulary<u8>.new(items("a") + [entry]) fails BadEntry { number: 1, reason: :not_earlier }
+  expect Vocabulary<u8>.new([entry]) fails BadEntry { number: 0, reason: :not_earlier }
+}
+
+test "an entry can't repeat an earlier one" {
+  expect Vocabulary<u8>.new(items("aa")) fails BadEntry { number: 1, reason: :repeat }
+  twice = items("ab") + [fused(0, 1), fused(0, 1)]
+  expect Vocabulary<u8>.new(twice) fails BadEntry { number: 3, reason: :repeat }
+}
+
+test "an entry may stand for as many items as the longest input, and no more" {
+  expect Vocabulary<u8>.new(doublings(31)) fails BadEntry { number: 31, reason: :too_long }
+
+  // Symbol 60 stands for 2^30 + 2^29 + ... + 1 items.
+  longest = doublings(30) + List.filled_by(30, n => fused(30 + n, 29 - n))
+  expect Vocabulary<u8>.new(longest).size() == 61
+  expect Vocabulary<u8>.new(longest + [fused(0, 60)]) fails BadEntry {
+    number: 61,
+    reason: :too_long,
+  }
+}
+
+test "a bad entry explains itself" {
+  bad = BadEntry { number: 3, reason: :repeat }
+  expect "{bad}" == "entry 3 is refused, since it repeats an earlier entry"
+}
+
+fn first_bad_entry(meanings: [Meaning<u8>]) -> BadEntry? {
+  var widths = List<Int>()
+  for number, meaning in meanings {
+    if meanings[..number].has(meaning) { return BadEntry { number, reason: :repeat } }
+
+    var width = 1
+    if meaning is :fused(pair) {
+      left = widths.get(Int(pair.left)) else return BadEntry { number, reason: :not_earlier }
+      right = widths.get(Int(pair.right)) else return BadEntry { number, reason: :not_earlier }
+      width = left + right
+    }
+
+    if width > max_input_size { return BadEntry { number, reason: :too_long } }
+    widths.push(width)
+  }
+
+  none
+}
+
+type NearSymbol = Int where 24 <= it <= 34
+
+test "any list is refused at its first bad entry, or else kept" (
+  more: List<(u8?, NearSymbol, NearSymbol)>,
+) {
+  meanings = doublings(29) + more.map(((item, left, right)) => {
+    if item is some(letter) { Meaning.item(letter) } else { fused(left, right) }
+  })
+
+  vocabulary = Vocabulary<u8>.new(meanings) catch bad {
+    expect first_bad_entry(meanings) == bad
+    return
+  }
+
+  expect first_bad_entry(meanings) is none and vocabulary.meanings() == meanings
+}
