@@ -50,6 +50,13 @@ internal fn Grammar.listing(meanings: [Meaning<T>]) -> Grammar<T> fails BadEntry
   Grammar { packing: base.packing, words: base.words, base: Frozen.of(base) }
 }
 
+// Returns a grammar that has the same symbols, all in its base.
+internal fn Grammar.flattened(self) -> Grammar<T> {
+  if @size() == @base.size() { return self }
+
+  Grammar<T>.listing(@meanings()) catch _ { panic("a grammar has no bad entry") }
+}
+
 internal fn Grammar.size(self) -> Size { @first_rule() + @rules.size }
 
 internal fn Grammar.symbol_of(self, item: T) -> Symbol? {
@@ -139,6 +146,15 @@ internal inline fn Grammar.expand(self, symbol: Symbol) -> List<T> {
   })
 }
 
+// Returns the items that some symbols stand for, of which there are `width` in all.
+internal fn Grammar.expand_all(self, symbols: [Symbol], width: Size) -> List<T> {
+  var items = List<T>(), pending = List<Symbol>()
+  items.reserve_exact(width)
+  for symbol in symbols { @push_items(edit items, symbol, edit pending) }
+
+  items
+}
+
 fn Grammar.first_rule(self) -> Size { @base.size() + @items.size }
 
 inline fn Grammar.entry(self, symbol: Symbol) -> Entry {
@@ -210,19 +226,35 @@ inline fn Grammar.next_item(self, edit spelling: i128) -> T {
   @item_at(Int(number))
 }
 
-// Expands a symbol that has no spelling. It keeps its own stack, since fusions can be nested as
-// deep as the input is long.
+// Expands a symbol that has no spelling.
 fn Grammar.expand_parts(self, symbol: Symbol) -> List<T> {
   claim result == @items_of(symbol)
 
-  var items = List<T>(), pending = List<Symbol>(), next = symbol
+  var items = List<T>(), pending = List<Symbol>()
   items.reserve_exact(@width(symbol))
   pending.reserve(16)
+  @push_items(edit items, symbol, edit pending)
+  items
+}
+
+// Adds a symbol's items to a list. It keeps its own stack in `pending`, since fusions can be nested
+// as deep as the input is long.
+inline fn Grammar.push_items(
+  self,
+  edit items: List<T>,
+  symbol: Symbol,
+  edit pending: List<Symbol>,
+) {
+  proved require pending.is_empty()
+  claim items == old items + @items_of(symbol) and pending.is_empty()
+
+  spec all = items + @items_of(symbol)
+  var next = symbol
   loop {
-    invariant items + @items_of(next) + @items_to_come(pending) == @items_of(symbol)
+    invariant items + @items_of(next) + @items_to_come(pending) == all
 
     while not @is_spelled(@width(next)) {
-      invariant items + @items_of(next) + @items_to_come(pending) == @items_of(symbol)
+      invariant items + @items_of(next) + @items_to_come(pending) == all
 
       pair = @entry(next).pair
       @prefetch_entry(pair.right)
@@ -232,7 +264,7 @@ fn Grammar.expand_parts(self, symbol: Symbol) -> List<T> {
     }
 
     @push_spelled(edit items, next)
-    next = pending.pop() else return items
+    next = pending.pop() else return
   }
 }
 

@@ -12,6 +12,7 @@ import ./tiling {
   Tiling, fusing_the_next, fusing_tiles, fusions_remove_edges, losing_edges,
   one_piece_has_one_start, splitting_tiles,
 }
+import ./vocabulary { Vocabulary }
 
 // After a fusion or a split at one spot, `ranked` has at least this many pairs in order already.
 const ready_ranks = 16
@@ -141,6 +142,9 @@ pub fn Sequence.pieces(self) -> List<Piece> {
 
 // Returns the number of symbols that have a meaning, whether or not they're still in the sequence.
 pub fn Sequence.alphabet_size(self) -> Size { @grammar.size() }
+
+// Returns all the symbols that have a meaning now. Later edits don't change it.
+pub fn Sequence.vocabulary(self) -> Vocabulary<T> { Vocabulary<T>.of(@grammar) }
 
 // Returns an item's symbol, or none if the input didn't have that item.
 pub fn Sequence.symbol_of(self, item: T) -> Symbol? {

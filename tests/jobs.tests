@@ -17,6 +17,7 @@ fn Both.expect_same(self) {
   pieces = @sequence.pieces()
   expect pieces == @plain.pieces and @sequence.size == pieces.size
   expect pieces.flat_map(piece => @sequence.expand(piece.symbol)) == @input
+  expect @sequence.vocabulary().decode(pieces.map(piece => piece.symbol)) == @input
   expect @sequence.alphabet_size() == @plain.item_count + @plain.rules.size
 
   ranked = @plain.ranked()

@@ -1,5 +1,7 @@
 // Builds vocabularies, and uses them as a tokenizer and a compressor's reader would.
-import pairseq { BadEntry, Flaw, Meaning, Pair, Symbol, Vocabulary, max_input_size }
+import pairseq {
+  BadEntry, DecodeRefusal, Meaning, Pair, Sequence, Symbol, Vocabulary, max_input_size,
+}
 
 fn fused(left: Int, right: Int) -> Meaning<u8> {
   :fused(Pair { left: Symbol(left), right: Symbol(right) })
@@ -89,4 +91,44 @@ test "any list is refused at its first bad entry, or else kept" (
   }
 
   expect first_bad_entry(meanings) is none and vocabulary.meanings() == meanings
+}
+
+fn trained_on(text: Str) -> Sequence<u8> {
+  var sequence = Sequence<u8>.new(text.bytes)
+  while sequence.commonest() is some(top) and top.count > 1 { sequence.fuse_all(top.pair) }
+  sequence
+}
+
+// This is a, b, c, (0, 1), (3, 2).
+fn abc_vocabulary() -> Vocabulary<u8> { trained_on("abcabcabc").vocabulary() }
+
+test "a sequence's vocabulary has the symbols that are out of use too, and ignores later edits" {
+  var sequence = trained_on("abcabcabc")
+  sequence.split_all(4)
+  vocabulary = sequence.vocabulary()
+  sequence.fuse_at(2)
+  expect vocabulary.meanings() == items("abc") + [fused(0, 1), fused(3, 2)]
+  expect sequence.vocabulary().meanings() == vocabulary.meanings() + [fused(2, 3)]
+}
+
+test "a vocabulary decodes symbols without their sequence" {
+  expect abc_vocabulary().decode([2, 4, 3]) == "cabcab".bytes
+  expect abc_vocabulary().decode([]).is_empty()
+  expect Vocabulary<u8>.new(doublings(30)).decode([9, 0, 8]) == List.filled(769, u8('a'))
+}
+
+test "decoding refuses the first symbol that the vocabulary lacks" {
+  expect abc_vocabulary().decode([3, each(5, 7, 0xffff_ffff), 9]) fails :unknown_symbol(1)
+  expect "{DecodeRefusal.unknown_symbol(1)}" == "the symbol at place 1 isn't in the vocabulary"
+}
+
+test "decoding refuses a result that's too long, unless a symbol is unknown" {
+  vocabulary = Vocabulary<u8>.new(doublings(30))
+  expect vocabulary.decode([30, 30]) fails :too_long
+  expect vocabulary.decode([30, 30, 31]) fails :unknown_symbol(2)
+}
+
+test "a deeply nested symbol is loaded and decoded without overflowing the stack" {
+  vocabulary = Vocabulary<u8>.new(items("a") + List.filled_by(200_000, n => fused(n, 0)))
+  expect vocabulary.decode([200_000]) == List.filled(200_001, u8('a'))
 }
