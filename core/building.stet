@@ -6,25 +6,37 @@ const lookahead = 40
 
 const batch_size = 1024
 
-// Indexes a sequence of items, given their symbols, which are all less than `alphabet_size`.
-internal fn PairIndex.new(take symbols: List<u32>, alphabet_size: Size) -> PairIndex {
-  require symbols.size < wall and alphabet_size <= wall
-  proved require every symbol in symbols { symbol < alphabet_size }
-  claim result.is_valid() and result.tiling == tiling_of(symbols, alphabet_size)
-  claim every at: Int { result.has_pair_at(at) == (0 < at < symbols.size) }
+// Indexes a sequence of items, given each one's position in `symbols`. The pairs are tallied by
+// those positions, so that the time doesn't depend on how high the symbols are.
+internal fn PairIndex.new(
+  take numbers: List<u32>,
+  symbols: [Symbol],
+  widths: ProofOnly<List<Int>>,
+) -> PairIndex {
+  require numbers.size < wall and symbols.size <= wall
+  proved require every number in numbers { number < symbols.size }
+  proved require symbols.all_distinct(symbol => symbol)
+  proved require every symbol in symbols { widths.get(Int(symbol)) == 1 }
+  claim result.is_valid() and result.tiling == tiling_of(numbers, symbols, widths)
+  claim every at: Int { result.has_pair_at(at) == (0 < at < numbers.size) }
 
-  input_size = symbols.size
-  tiling: ProofOnly<Tiling> = proof_only(tiling_of(symbols, alphabet_size))
-  tallies = if alphabet_size <= 1024 and alphabet_size * alphabet_size <= input_size {
-    tally_by_grid(edit symbols, alphabet_size)
+  input_size = numbers.size
+  tiling: ProofOnly<Tiling> = proof_only(tiling_of(numbers, symbols, widths))
+  var tallies = if symbols.size <= 1024 and symbols.size * symbols.size <= input_size {
+    tally_by_grid(edit numbers, symbols.size)
   } else {
-    tally_by_left_symbol(edit symbols, alphabet_size)
+    tally_by_left_symbol(edit numbers, symbols.size)
   }
 
-  if input_size > 0 { symbols[0] |= wall }
-  symbols.push(wall)
+  for edit tally in tallies {
+    tally.pair = Pair { left: symbols[Int(tally.pair.left)], right: symbols[Int(tally.pair.right)] }
+  }
+
+  numbers.push(wall)
+  var cells = Cells.new(numbers)
+  if input_size > 0 { cells.set_wall(0, symbols[cells.values[0]]) }
   var index = PairIndex {
-    cells: Cells.new(symbols),
+    cells,
     runs: Runs.new(input_size),
     tallies,
     free_ids: [],
@@ -390,12 +402,12 @@ fn PairIndex.empty_log(edit self) {
 }
 
 // Has a piece for each item.
-internal spec fn tiling_of(symbols: [u32], alphabet_size: Int) -> Tiling {
-  require symbols.size <= 1 << 48
+internal spec fn tiling_of(numbers: [u32], symbols: [Symbol], widths: [Int]) -> Tiling {
+  require numbers.size <= 1 << 48 and every number in numbers { number < symbols.size }
 
   Tiling {
-    pieces: range_list(0, symbols.size)
-      .map(at => Piece { symbol: Symbol(symbols[at]), start: at, end: at + 1 }),
-    widths: range_list(0, alphabet_size).map(_ => 1),
+    pieces: range_list(0, numbers.size)
+      .map(at => Piece { symbol: symbols[numbers[at]], start: at, end: at + 1 }),
+    widths,
   }
 }

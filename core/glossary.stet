@@ -56,6 +56,34 @@ inline fn Glossary.find(self, pair: Pair) -> Symbol? {
   Symbol(try @fused_symbols.find(pair, symbol => @entries[symbol].parts() == pair))
 }
 
+// Returns the items that it lacks, and each item's symbol if those take the next numbers. Returns
+// none if the numbers would run out.
+fn Glossary.symbols_for(self, take items: Map<T, ()>) -> (Map<T, ()>, List<Symbol>)? {
+  if @size() == 0 {
+    symbols = List.filled_by(items.size, number => Symbol(number))
+    return (items, symbols)
+  }
+
+  var lacked = Map<T, ()>(), symbols = List<Symbol>()
+  symbols.reserve_exact(items.size)
+  for number in 0..items.size {
+    item = items.key_at(number)
+    symbols.push(@items.get(item) else try Symbol.of(@size() + lacked.position_or_insert(item, ())))
+  }
+
+  (lacked, symbols)
+}
+
+// Returns a packing that has room for some more items, and agrees with the entries' spellings. If
+// those are packed too tightly, only single items are spelled, since packing them all again would
+// take time in proportion to the glossary.
+fn Glossary.packing_with(self, more_items: Size) -> Packing {
+  needed = Packing.of(@items.size + more_items)
+  if @size() == 0 { return needed }
+
+  if needed.bits <= @packing.bits { @packing } else { Packing { bits: needed.bits, max_width: 1 } }
+}
+
 // Returns the reason why the next symbol can't have this meaning, if there is one.
 fn Glossary.flaw(self, meaning: Meaning<T>) -> Flaw? {
   match meaning {

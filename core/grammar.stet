@@ -2,7 +2,7 @@
 // symbol, so a symbol alone says how to split it, and how many items it covers.
 part entries, glossary, proofs/spelling
 
-import ./numbering { number_items }
+import ./numbering { keys_of }
 import ./pair_table { PairTable }
 import ./symbols { Pair, Symbol, max_input_size }
 
@@ -29,25 +29,13 @@ pub type Grammar<T: Key + Copy + Owned> {
   }
   claim every number, rule in @rules { @rule_numbers.id_of(rule.pair) is some(id) and id == number }
 
-// Returns the grammar of an input, and the numbers of its items' symbols.
-internal fn Grammar.of(input: [T]) -> (Grammar<T>, List<u32>) {
-  claim result.1.size == input.size
-  claim every word in result.0.words { word.size == 1 }
-  claim every number in result.1 { result.0.word_of(Symbol(number)) == [Int(number)] }
-  claim result.0.is_word(result.1.map(number => Int(number)))
-  claim every at, number in result.1 { result.0.item(number) == input[at] }
-
-  (items, symbols) = number_items(input)
-  base = Frozen.of(Glossary<T> { packing: Packing.of(0), fused_symbols: PairTable.new(0) })
-  packing = Packing.of(items.size)
-  words: ProofOnly<List<List<Int>>> = proof_only(range_list(0, items.size).map(item => [item]))
-  (Grammar { base, items, packing, words }, symbols)
+internal fn Grammar.empty() -> Grammar<T> {
+  Grammar<T>.over(Glossary<T> { packing: Packing.of(0), fused_symbols: PairTable.new(0) })
 }
 
 // Returns the grammar whose symbols have these meanings, and are all in its base.
 internal fn Grammar.listing(meanings: [Meaning<T>]) -> Grammar<T> fails BadEntry {
-  base = Glossary<T>.new(meanings)
-  Grammar { packing: base.packing, words: base.words, base: Frozen.of(base) }
+  Grammar<T>.over(Glossary<T>.new(meanings))
 }
 
 // Returns a grammar that has the same symbols, all in its base.
@@ -55,6 +43,16 @@ internal fn Grammar.flattened(self) -> Grammar<T> {
   if @size() == @base.size() { return self }
 
   Grammar<T>.listing(@meanings()) catch _ { panic("a grammar has no bad entry") }
+}
+
+// Returns a grammar that shares this one's base, and has symbols for some items too. Also returns
+// each of those items' symbols. Returns none if the numbers would run out.
+internal fn Grammar.with_items(self, take items: Map<T, ()>) -> (Grammar<T>, List<Symbol>)? {
+  (new_items, symbols) = try @base.symbols_for(items)
+  packing = @base.packing_with(new_items.size)
+  words: ProofOnly<List<List<Int>>> =
+    proof_only(@base.words + range_list(0, new_items.size).map(new => [@base.items.size + new]))
+  (Grammar { base: @base, items: new_items, packing, words }, symbols)
 }
 
 internal fn Grammar.size(self) -> Size { @first_rule() + @rules.size }
@@ -153,6 +151,10 @@ internal fn Grammar.expand_all(self, symbols: [Symbol], width: Size) -> List<T> 
   for symbol in symbols { @push_items(edit items, symbol, edit pending) }
 
   items
+}
+
+fn Grammar.over(take base: Glossary<T>) -> Grammar<T> {
+  Grammar { packing: base.packing, words: base.words, base: Frozen.of(base) }
 }
 
 fn Grammar.first_rule(self) -> Size { @base.size() + @items.size }

@@ -1,5 +1,14 @@
+import ./numbering { number_items }
+
+// Returns the grammar of an input, and its items' symbols.
+fn grammar_of<T: Key + Copy + Owned>(input: [T]) -> (Grammar<T>, List<Symbol>) {
+  (items, numbers) = number_items(input)
+  (grammar, symbols) = Grammar<T>.empty().with_items(items) else panic("there are numbers left")
+  (grammar, numbers.map(number => symbols[number]))
+}
+
 test "items are numbered as they first appear" {
-  (grammar, symbols) = Grammar<u8>.of("banana".bytes)
+  (grammar, symbols) = grammar_of("banana".bytes)
   expect symbols.map(symbol => Int(symbol)) == [0, 1, 2, 1, 2, 1]
   expect grammar.size() == 3
   expect grammar.symbol_of('n') == Symbol(2) and grammar.symbol_of('x') is none
@@ -7,7 +16,7 @@ test "items are numbered as they first appear" {
 }
 
 test "a pair always fuses into the same symbol" {
-  var grammar = Grammar<u8>.of("ban".bytes).0
+  var grammar = grammar_of("ban".bytes).0
   expect grammar.fuse(Pair { left: 1, right: 2 }) == Symbol(3)
   expect grammar.fuse(Pair { left: 0, right: 3 }) == Symbol(4)
   expect grammar.fuse(Pair { left: 1, right: 2 }) == Symbol(3)
@@ -17,7 +26,7 @@ test "a pair always fuses into the same symbol" {
 }
 
 test "a deeply nested symbol expands without overflowing the stack" {
-  var grammar = Grammar<u8>.of("a".bytes).0, symbol = Symbol(0)
+  var grammar = grammar_of("a".bytes).0, symbol = Symbol(0)
   for _ in 0..200_000 {
     symbol = grammar.fuse(Pair { left: symbol, right: 0 }) else panic("there are numbers left")
   }
@@ -28,7 +37,7 @@ test "a deeply nested symbol expands without overflowing the stack" {
 test "a symbol expands whether or not its spelling fits, for any size of alphabet" {
   input = List.filled_by(each(1, 2, 3, 256, 257), number => number)
   last = input.size - 1
-  var grammar = Grammar<Int>.of(input).0, symbol = Symbol(0), items: List<Int> = [0]
+  var grammar = grammar_of(input).0, symbol = Symbol(0), items: List<Int> = [0]
   for width in 2..140 {
     item = if width % 3 == 0 { 0 } else { last }
     pair = if width % 2 == 0 {

@@ -1,5 +1,9 @@
+fn index_of(numbers: [u32], alphabet_size: Size) -> PairIndex {
+  PairIndex.new(numbers, List.filled_by(alphabet_size, number => Symbol(number)), proof_only([]))
+}
+
 test "ids and lists don't pile up as a spot is edited again and again" {
-  var index = PairIndex.new([0, 1, 0, 1, 0], 2)
+  var index = index_of([0, 1, 0, 1, 0], 2)
   for number in 2..2000 {
     index.fuse(Piece { symbol: Symbol(number), start: 1, end: 3 }, 2, true)
     index.settle()
@@ -12,13 +16,13 @@ test "ids and lists don't pile up as a spot is edited again and again" {
 }
 
 test "the pairs are counted across the parts that the cores take" {
-  var index = PairIndex.new(List.filled_by(300_001, at => u32(at % 3)), 3)
+  var index = index_of(List.filled_by(300_001, at => u32(at % 3)), 3)
   expect index.ranked(9).map(top => Int(top.count)) == [100_000, 100_000, 100_000]
 }
 
 // `commonest` is right without a leader too, so only this shows that it's quick.
 test "a settled index has a leader for as long as it has a pair" {
-  var index = PairIndex.new(List.filled_by(3000, at => u32(at % 2000)), 2000)
+  var index = index_of(List.filled_by(3000, at => u32(at % 2000)), 2000)
   for seam in 1..3000 {
     expect index.ranking.first() is not none
     index.unlink(seam, 1)
@@ -28,4 +32,10 @@ test "a settled index has a leader for as long as it has a pair" {
   }
 
   expect index.commonest() is none
+}
+
+test "the items' symbols may be as high as any" {
+  index = PairIndex.new([0, 1, 0, 1], [0xffff_ffff, 7], proof_only([]))
+  expect index.symbol(0, 1) == 0xffff_ffff and index.symbol(2, 3) == 0xffff_ffff
+  expect index.seams(Pair { left: 0xffff_ffff, right: 7 }) == [1, 3]
 }

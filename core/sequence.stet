@@ -4,6 +4,7 @@ part proofs/sequence_steps
 import ./counting { without_overlaps }
 import ./grammar { Grammar, Meaning, fusions_join_their_items }
 import ./layout { Layout }
+import ./numbering { number_items }
 import ./pair_index { PairIndex, Widths, found_are_pairs, widths_in }
 import ./piece_starts { PieceStarts }
 import ./ranks { PairCount, pair_of }
@@ -41,7 +42,7 @@ pub type Sequence<T: Key + Copy + Owned> {
   index: PairIndex,
   // Only `split_all` needs this, so it's made when that's first called.
   starts: PieceStarts? = none,
-  // The symbols of the input's items.
+  // The numbers of the input's items.
   original: ProofOnly<List<Int>>,
 }
   claim @index.is_valid() and @index.matches(@layout) and @index.tiling.widths == @grammar.widths()
@@ -79,12 +80,21 @@ pub fn Sequence.new(input: [T]) -> Sequence<T> fails Refusal {
     every at: Int { not result.has_barrier(at) }
   }
 
+  Sequence<T>.with_vocabulary(Vocabulary<T>.empty(), input)
+}
+
+// Returns a sequence that has one piece for each item, and all of a vocabulary's symbols. The items
+// that the vocabulary lacks take the next numbers, in the order that they appear.
+pub fn Sequence.with_vocabulary(vocabulary: Vocabulary<T>, input: [T]) -> Sequence<T>
+    fails Refusal {
   if input.size > max_input_size { fail :input_too_long }
 
-  (grammar, symbols) = Grammar<T>.of(input)
-  original: ProofOnly<List<Int>> = proof_only(symbols.map(symbol => Int(symbol)))
+  (items, numbers) = number_items(input)
+  (grammar, symbols) = vocabulary.grammar.with_items(items) else fail :out_of_symbols
+  original: ProofOnly<List<Int>> =
+    proof_only(numbers.map(number => grammar.word_of(symbols[number])[0]))
   layout = Layout.new(input.size)
-  index = PairIndex.new(symbols, grammar.size())
+  index = PairIndex.new(numbers, symbols, proof_only(grammar.widths()))
   prove every end in 0..input.size + 1 { index.tiling.count_below(end) == end }
   Sequence { size: input.size, grammar, layout, index, original }
 }
@@ -146,7 +156,7 @@ pub fn Sequence.alphabet_size(self) -> Size { @grammar.size() }
 // Returns all the symbols that have a meaning now. Later edits don't change it.
 pub fn Sequence.vocabulary(self) -> Vocabulary<T> { Vocabulary<T>.of(@grammar) }
 
-// Returns an item's symbol, or none if the input didn't have that item.
+// Returns an item's symbol, or none if neither the input nor its vocabulary had that item.
 pub fn Sequence.symbol_of(self, item: T) -> Symbol? {
   claim if @input().has(item) { result is not none }
   claim if result is some(symbol) {

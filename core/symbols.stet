@@ -2,8 +2,8 @@
 pub const max_input_size = (1 << 31) - 1
 
 // A symbol stands for one item of the input, or for a fused pair of symbols. A sequence numbers its
-// symbols from 0: first the input's distinct items as they appear, and then each pair as it's first
-// fused. So a symbol only has a meaning in the sequence that it came from.
+// symbols from 0: first those of any vocabulary that it's started from, then the input's other
+// items as they appear, and then each new pair as it's first fused.
 pub type Symbol = distinct u32
 
 // Two neighboring symbols.

@@ -15,12 +15,14 @@ DecodeRefusal is Shown {
 }
 
 // Some symbols, with their numbers and meanings. It never changes, and its copies share its memory.
-pub type Vocabulary<T: Key + Copy + Owned> { grammar: Grammar<T> }
+pub type Vocabulary<T: Key + Copy + Owned> { internal grammar: Grammar<T> }
 
 // Returns the vocabulary whose symbols have these meanings, in order of number.
 pub fn Vocabulary.new(meanings: [Meaning<T>]) -> Vocabulary<T> fails BadEntry {
   Vocabulary { grammar: Grammar<T>.listing(meanings) }
 }
+
+internal fn Vocabulary.empty() -> Vocabulary<T> { Vocabulary { grammar: Grammar<T>.empty() } }
 
 // Returns the vocabulary that has all of a grammar's symbols.
 internal fn Vocabulary.of(grammar: Grammar<T>) -> Vocabulary<T> {

@@ -132,3 +132,42 @@ test "a deeply nested symbol is loaded and decoded without overflowing the stack
   vocabulary = Vocabulary<u8>.new(items("a") + List.filled_by(200_000, n => fused(n, 0)))
   expect vocabulary.decode([200_000]) == List.filled(200_001, u8('a'))
 }
+
+fn start(vocabulary: Vocabulary<u8>, text: Str) -> Sequence<u8> {
+  Sequence<u8>.with_vocabulary(vocabulary, text.bytes)
+}
+
+fn symbols_of<T: Key + Copy + Owned>(sequence: Sequence<T>) -> List<Symbol> {
+  sequence.pieces().map(piece => piece.symbol)
+}
+
+test "a sequence starts with its vocabulary's symbols, and with nothing fused" {
+  sequence = start(abc_vocabulary(), "cabcab")
+  expect symbols_of(sequence) == [2, 0, 1, 2, 0, 1]
+  expect sequence.vocabulary().meanings() == abc_vocabulary().meanings()
+  expect sequence.expand(4) == "abc".bytes
+  expect start(abc_vocabulary(), "").symbol_of('c') == Symbol(2)
+}
+
+test "new items take the next numbers, and new fusions follow those" {
+  vocabulary = abc_vocabulary()
+  var sequence = start(vocabulary, "xabyab"), other = start(vocabulary, "yx")
+  expect symbols_of(sequence) == [5, 0, 1, 6, 0, 1] and sequence.symbol_of('c') == Symbol(2)
+  expect sequence.fuse_all(Pair { left: 0, right: 1 }) == Symbol(3)
+  expect sequence.fuse_at(0).symbol == 7 and sequence.expand(7) == "xab".bytes
+  expect vocabulary.size() == 5 and symbols_of(other) == [5, 6]
+  expect other.fuse_at(0).symbol == 7 and other.expand(7) == "yx".bytes
+}
+
+test "a tie goes by the vocabulary's numbers, and not by the input's order" {
+  expect start(abc_vocabulary(), "xcba").commonest()?.pair == Pair { left: 1, right: 0 }
+}
+
+test "a symbol expands however many new items come with it" {
+  vocabulary = Vocabulary<u8>.new(items("abc") + [fused(0, 1), fused(3, 2)])
+  text = "abc" + "defghijk"[..each(1..=8)]
+  var sequence = start(vocabulary, text)
+  while sequence.size > 1 { sequence.fuse_at(0) }
+  expect sequence.expand(4) == "abc".bytes
+    and sequence.expand(symbols_of(sequence)[0]) == text.bytes
+}
