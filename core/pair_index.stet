@@ -135,6 +135,11 @@ internal fn PairIndex.ranked(self, limit: Size) -> List<PairCount> {
   top.map(pair_count_of)
 }
 
+// Returns all the pairs that occur, in no order.
+internal fn PairIndex.pairs(self) -> List<Pair> {
+  @tallies.filter_map(tally => if tally.count > 0 { tally.pair } else { none })
+}
+
 internal inline fn PairIndex.has_twins_at(self, boundary: Size) -> Bool {
   @pair_at(boundary) is some(pair) and pair.is_twins()
 }
@@ -375,7 +380,7 @@ inline fn PairIndex.prune(edit self, id: u32) {
   proof new_room_is_apart(old @lists, @tallies[id].seams)
 }
 
-inline fn PairIndex.pair_at(self, boundary: Size) -> Pair? {
+internal inline fn PairIndex.pair_at(self, boundary: Size) -> Pair? {
   claim if @is_valid() {
     result == if @has_pair_at(boundary) { @tiling.pair_at(boundary) } else { none }
   }

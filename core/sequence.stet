@@ -1,6 +1,7 @@
 // The sequence itself, with every call that a user can make and what each is proved to do.
 part proofs/sequence_steps
 
+import ./agenda { Agenda }
 import ./counting { without_overlaps }
 import ./grammar { Grammar, Meaning, fusions_join_their_items }
 import ./layout { Layout }
@@ -385,13 +386,32 @@ pub fn Sequence.fuse_all(edit self, pair: Pair) -> ignorable Symbol? fails Refus
       symbol,
     )
   } else {
-    @fuse_each(pair, symbol, widths)
+    @fuse_each(@occurrences(pair), pair, symbol, widths)
   }
 
   prove @index.tiling.has_fused(before.index.tiling, (old self).index.found(pair), pair, symbol)
   prove every seam in (old self).index.found(pair) { found.has(seam - widths.left) }
   if @index.settle() { @prefetch_leaders() }
   symbol
+}
+
+// Fuses all that it has symbols for, as if it went through the fused symbols from the lowest to the
+// highest, and fused each one's pair everywhere. Returns the number of fusions, counting each spot.
+pub fn Sequence.apply_rules(edit self) -> ignorable Size {
+  earlier_size = @size
+
+  // A fusion only makes pairs that have its own symbol, and their rules come after its own. So no
+  // rule is added once its turn has passed.
+  var agenda = Agenda.new(), pairs = @index.pairs()
+  loop {
+    agenda.add(pairs, @grammar)
+    pairs.clear()
+    symbol = agenda.pop() else break
+    @apply_rule(symbol, edit pairs)
+  }
+
+  @index.settle()
+  earlier_size - @size
 }
 
 // Splits the piece that covers a position into the two that were fused to make it, and returns
@@ -600,11 +620,30 @@ inline fn Sequence.symbol_for(edit self, pair: Pair) -> Symbol? {
   symbol
 }
 
-// Fuses a pair's occurrences one at a time.
-inline fn Sequence.fuse_each(edit self, pair: Pair, symbol: Symbol, widths: Widths) {
+// Fuses a symbol's pair everywhere, and lists the pairs that this makes.
+fn Sequence.apply_rule(edit self, symbol: Symbol, edit made: List<Pair>) {
+  pair = @grammar.parts(symbol) else panic("a rule's symbol is fused")
+  widths = widths_in(@grammar, pair)
+  starts = @occurrences(pair)
+  @fuse_each(starts, pair, symbol, widths)
+  for start in starts {
+    for boundary in [start, start + widths.left + widths.right] {
+      if @index.pair_at(boundary) is some(neighbors) { made.push(neighbors) }
+    }
+  }
+}
+
+// Fuses a pair's occurrences one at a time, given where they start.
+inline fn Sequence.fuse_each(
+  edit self,
+  starts: [Size],
+  pair: Pair,
+  symbol: Symbol,
+  widths: Widths,
+) {
   spec before = old @index.tiling
   spec seams = (old @index).found(pair)
-  proved require @grammar.is_fusion_of(symbol, pair)
+  proved require @grammar.is_fusion_of(symbol, pair) and starts == @search(pair)
   proved require widths.left == before.width(pair.left) and widths.right == before.width(pair.right)
   claim @index.tiling.has_fused(before, seams, pair, symbol)
   claim identical(@grammar, old @grammar)
@@ -612,7 +651,7 @@ inline fn Sequence.fuse_each(edit self, pair: Pair, symbol: Symbol, widths: Widt
     and @has_barriers_of(old self)
 
   proof searching_finds_the_seams(self, pair)
-  for at, start in @occurrences(pair) {
+  for at, start in starts {
     fused = Piece { symbol, start, end: start + widths.left + widths.right }
     proof fusing_the_next(@index.tiling, before, seams[..at], pair, fused, seams[at])
     @fuse(fused, start + widths.left)

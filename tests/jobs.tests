@@ -1,6 +1,6 @@
 // Runs whole jobs on a sequence and on the plain version, at sizes where the index has to grow,
 // tidy its lists and rank its pairs afresh.
-import pairseq { Sequence }
+import pairseq { Sequence, Symbol, Vocabulary }
 import random
 import ./plain { Unindexed }
 
@@ -10,7 +10,16 @@ const source: [u8] = embed "agreement.tests"
 type Both<T: Key + Copy + Owned> { input: List<T>, sequence: Sequence<T>, plain: Unindexed }
 
 fn Both.new(input: [T]) -> Both<T> {
-  Both { input, sequence: Sequence<T>.new(input), plain: Unindexed.new(input) }
+  Both { input, sequence: Sequence<T>.new(input), plain: Unindexed.new<T>([], input) }
+}
+
+// Starts on another input, with this one's vocabulary after it has been saved and loaded.
+fn Both.carried_to(self, input: [T]) -> Both<T> {
+  saved = @sequence.vocabulary().meanings()
+  sequence = Sequence<T>.with_vocabulary(Vocabulary<T>.new(saved), input)
+  expect saved == List.filled_by(@plain.parts.size, number => sequence.meaning(Symbol(number)))
+  expect saved == List.filled_by(@plain.parts.size, number => @sequence.meaning(Symbol(number)))
+  Both { input, sequence, plain: Unindexed.new(saved, input) }
 }
 
 fn Both.expect_same(self) {
@@ -18,7 +27,7 @@ fn Both.expect_same(self) {
   expect pieces == @plain.pieces and @sequence.size == pieces.size
   expect pieces.flat_map(piece => @sequence.expand(piece.symbol)) == @input
   expect @sequence.vocabulary().decode(pieces.map(piece => piece.symbol)) == @input
-  expect @sequence.alphabet_size() == @plain.item_count + @plain.rules.size
+  expect @sequence.alphabet_size() == @plain.parts.size
 
   ranked = @plain.ranked()
   expect @sequence.commonest() == ranked.first()
@@ -37,6 +46,11 @@ fn Both.expect_same(self) {
 fn Both.add_barrier(edit self, position: Size) {
   @sequence.add_barrier(position) catch _ {}
   @plain.add_barrier(position)
+}
+
+fn Both.apply_rules(edit self) {
+  expect @sequence.apply_rules() == @plain.apply_rules()
+  @expect_same()
 }
 
 // Fuses the commonest pair for as long as it occurs often enough.
@@ -145,4 +159,36 @@ test "a pair with a thousand different neighbors is fused" {
   var rng = random.new(3)
   both.fuse_down_to(2)
   both.edit_at_random(edit rng, 100)
+}
+
+test "a tokenizer encodes text that it wasn't trained on, and is trained further" {
+  set_time_limit(120s)
+  var trained = Both<u8>.new(prose)
+  trained.fuse_down_to(2)
+
+  var both = trained.carried_to(source)
+  for position, byte in source {
+    if byte == '\n' { both.add_barrier(position) }
+  }
+
+  both.apply_rules()
+  both.fuse_down_to(2)
+  both = both.carried_to(concat([source, prose]))
+  both.apply_rules()
+}
+
+// Each input has parts of the one before, and new items, so its vocabulary mixes items and pairs.
+test "rules are carried from input to input, and applied between edits" (seed: u64) {
+  set_time_limit(120s)
+  var rng = random.new(seed)
+  var both = Both<Int>.new(generated_input(edit rng).first_items(150))
+  for _ in 0..3 {
+    both.fuse_down_to(1 + rng.below(3))
+    kept = both.input[rng.below(both.input.size)..].repeat(1 + rng.below(2))
+    both = both.carried_to(generated_input(edit rng).first_items(60) + kept.first_items(150))
+    for _ in 0..2 {
+      if rng.below(3) > 0 { both.edit_at_random(edit rng, rng.below(1 << rng.below(9))) }
+      both.apply_rules()
+    }
+  }
 }

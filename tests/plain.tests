@@ -1,21 +1,30 @@
 // A sequence that keeps no index, and scans its pieces to answer each question. Unlike the model,
 // it numbers its symbols, and is quick enough for inputs of thousands of items.
-import pairseq { Pair, PairCount, Piece, Symbol }
+import pairseq { Meaning, Pair, PairCount, Piece, Symbol }
 
 pub data Unindexed {
   pieces: List<Piece>,
-  item_count: Size,
-  rules: Map<Pair, ()> = Map(),
+  // Each symbol's pair, or none for an item's.
+  parts: List<Pair?>,
+  rules: Map<Pair, Symbol>,
   barriers: List<Bool>,
 }
 
-pub fn Unindexed.new<T: Key + Copy + Owned>(input: [T]) -> Unindexed {
-  var items = Map<T, ()>(), pieces = List<Piece>()
+// `known` lists the symbols that it starts with.
+pub fn Unindexed.new<T: Key + Copy + Owned>(known: [Meaning<T>], input: [T]) -> Unindexed {
+  var meanings = Map.of(known, meaning => (meaning, ())), pieces = List<Piece>()
   for start, item in input {
-    pieces.push(Piece { symbol: Symbol(items.position_or_insert(item, ())), start, end: start + 1 })
+    symbol = Symbol(meanings.position_or_insert(:item(item), ()))
+    pieces.push(Piece { symbol, start, end: start + 1 })
   }
 
-  Unindexed { pieces, item_count: items.size, barriers: List.filled(input.size + 1, false) }
+  var parts = List<Pair?>(), rules = Map<Pair, Symbol>()
+  for meaning, _ in meanings {
+    if meaning is :fused(pair) { rules[pair] = Symbol(parts.size) }
+    parts.push(if meaning is :fused(pair) { pair } else { none })
+  }
+
+  Unindexed { pieces, parts, rules, barriers: List.filled(input.size + 1, false) }
 }
 
 // Returns the pair that a piece makes with the next one.
@@ -50,16 +59,13 @@ fn Unindexed.index_at(self, position: Size) -> Size {
 
 // Returns the piece that a piece and the next one fuse into.
 fn Unindexed.fused(edit self, index: Size, pair: Pair) -> Piece {
-  symbol = Symbol(@item_count + @rules.position_or_insert(pair, ()))
+  symbol = @rules.get_or_insert(pair, Symbol(@parts.size))
+  if Int(symbol) == @parts.size { @parts.push(pair) }
   Piece { symbol, start: @pieces[index].start, end: @pieces[index + 1].end }
 }
 
-fn Unindexed.parts(self, symbol: Symbol) -> Pair? {
-  if Int(symbol) < @item_count { none } else { @rules.key_at(Int(symbol) - @item_count) }
-}
-
 fn Unindexed.width(self, symbol: Symbol) -> Size {
-  pair = @parts(symbol) else return 1
+  pair = @parts[Int(symbol)] else return 1
   @width(pair.left) + @width(pair.right)
 }
 
@@ -82,10 +88,20 @@ pub fn Unindexed.fuse_all(edit self, pair: Pair) {
   @pieces = pieces
 }
 
+// Returns the number of fusions.
+pub fn Unindexed.apply_rules(edit self) -> Int {
+  size = @pieces.size
+  for each in copy @parts {
+    if each is some(pair) { @fuse_all(pair) }
+  }
+
+  size - @pieces.size
+}
+
 pub fn Unindexed.split_at(edit self, position: Size) {
   index = @index_at(position)
   whole = @pieces[index]
-  pair = @parts(whole.symbol) else return
+  pair = @parts[Int(whole.symbol)] else return
   seam = whole.start + @width(pair.left)
   left = Piece { symbol: pair.left, start: whole.start, end: seam }
   right = Piece { symbol: pair.right, start: seam, end: whole.end }

@@ -1,6 +1,6 @@
 // Builds vocabularies, and uses them as a tokenizer and a compressor's reader would.
 import pairseq {
-  BadEntry, DecodeRefusal, Meaning, Pair, Sequence, Symbol, Vocabulary, max_input_size,
+  BadEntry, DecodeRefusal, Meaning, Pair, PairCount, Sequence, Symbol, Vocabulary, max_input_size,
 }
 
 fn fused(left: Int, right: Int) -> Meaning<u8> {
@@ -170,4 +170,68 @@ test "a symbol expands however many new items come with it" {
   while sequence.size > 1 { sequence.fuse_at(0) }
   expect sequence.expand(4) == "abc".bytes
     and sequence.expand(symbols_of(sequence)[0]) == text.bytes
+}
+
+fn ends_of<T: Key + Copy + Owned>(sequence: Sequence<T>) -> List<Size> {
+  sequence.pieces().map(piece => piece.end)
+}
+
+test "applying the rules encodes new text, and a second time does nothing" {
+  var sequence = start(abc_vocabulary(), "cabcab")
+  expect sequence.apply_rules() == 3
+  expect symbols_of(sequence) == [2, 4, 3] and ends_of(sequence) == [1, 4, 6]
+  expect sequence.apply_rules() == 0
+}
+
+test "no rule crosses a barrier until it's removed" {
+  var sequence = start(abc_vocabulary(), "cabcab")
+  sequence.add_barrier(3)
+  expect sequence.apply_rules() == 2 and symbols_of(sequence) == [2, 3, 2, 3]
+  sequence.remove_barrier(3)
+  expect sequence.apply_rules() == 1 and symbols_of(sequence) == [2, 4, 3]
+}
+
+test "training goes on after the rules, and its vocabulary is saved and loaded" {
+  vocabulary = abc_vocabulary()
+  var sequence = start(vocabulary, "xabyab")
+  sequence.apply_rules()
+  expect symbols_of(sequence) == [5, 3, 6, 3]
+  expect sequence.commonest() == PairCount { pair: Pair { left: 3, right: 6 }, count: 1 }
+  expect sequence.fuse_at(0).symbol == 7
+
+  saved = sequence.vocabulary().meanings()
+  expect saved == items("abc") + [fused(0, 1), fused(3, 2)] + items("xy") + [fused(5, 3)]
+  expect Vocabulary<u8>.new(saved).decode([7, 6, 3]) == "xabyab".bytes
+  expect vocabulary.size() == 5
+  expect vocabulary.decode([3, 7]) fails :unknown_symbol(1)
+}
+
+fn bc_before_ab() -> Vocabulary<u8> {
+  Vocabulary<u8>.new(items("abc") + [fused(1, 2), fused(0, 1)])
+}
+
+test "the rules go by their numbers, and not by how common their pairs are" {
+  var sequence = start(bc_before_ab(), "ababc")
+  sequence.apply_rules()
+  expect symbols_of(sequence) == [4, 0, 3]
+}
+
+test "applying the rules splits nothing" {
+  var sequence = start(bc_before_ab(), "abc")
+  expect sequence.fuse_at(0).symbol == 4 and sequence.alphabet_size() == 5
+  expect sequence.apply_rules() == 0
+  sequence.split_at(0)
+  expect sequence.apply_rules() == 1 and symbols_of(sequence) == [0, 3]
+}
+
+test "the rules fuse a run from the left" {
+  var sequence = start(Vocabulary<u8>.new(doublings(2) + [fused(1, 0)]), "aaaaaaa")
+  expect sequence.apply_rules() == 5
+  expect symbols_of(sequence) == [2, 3] and ends_of(sequence) == [4, 7]
+}
+
+test "a sequence applies the rules that it made itself" {
+  var sequence = trained_on("abcabcabc")
+  for symbol in [Symbol(4), Symbol(3)] { sequence.split_all(symbol) }
+  expect sequence.apply_rules() == 6 and symbols_of(sequence) == [4, 4, 4]
 }
