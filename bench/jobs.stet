@@ -1,7 +1,7 @@
-// Times three typical jobs on a text file: `jobs compress FILE`, `jobs train FILE` or
-// `jobs phrases FILE`. It prints a digest of the answers, and logs the time of each part.
+// Times typical jobs on a text file, as in `jobs compress FILE`. The others are `train`, `phrases`,
+// `encode` and `recompress`. It prints a digest of the answers, and logs the time of each part.
 import io
-import pairseq { Sequence }
+import pairseq { Sequence, Vocabulary }
 import random
 
 // Collects a job's answers, so that two builds can be compared, and times its parts.
@@ -27,12 +27,13 @@ fn compress(text: [u8], edit report: Report) {
 
 // A tokenizer's training.
 fn train(text: [u8], edit report: Report) {
+  read_out(trained_on(text, edit report), edit report, byte => byte)
+}
+
+fn trained_on(text: [u8], edit report: Report) -> Sequence<u8> {
   var sequence = Sequence<u8>.new(text)
   report.lap("new")
-  for position, byte in text {
-    if byte is ' ' | '\n' { sequence.add_barrier(position) }
-  }
-
+  separate_words(edit sequence, text)
   report.lap("barriers")
   for _ in 0..32_000 {
     top = sequence.commonest() else break
@@ -40,7 +41,56 @@ fn train(text: [u8], edit report: Report) {
   }
 
   report.lap("fuse")
+  sequence
+}
+
+fn separate_words(edit sequence: Sequence<u8>, text: [u8]) {
+  for position, byte in text {
+    if byte is ' ' | '\n' { sequence.add_barrier(position) }
+  }
+}
+
+// A tokenizer encodes the text that it was trained on, first whole and then a line at a time.
+fn encode(text: [u8], edit report: Report) {
+  vocabulary = Vocabulary<u8>.new(trained_on(text, edit report).vocabulary().meanings())
+  report.lap("save and load")
+  var sequence = Sequence<u8>.with_vocabulary(vocabulary, text)
+  report.lap("start")
+  separate_words(edit sequence, text)
+  report.lap("barriers")
+  sequence.apply_rules()
+  report.lap("apply")
   read_out(sequence, edit report, byte => byte)
+
+  var piece_count = 0
+  for line in text.split('\n') {
+    var encoded = Sequence<u8>.with_vocabulary(vocabulary, line)
+    separate_words(edit encoded, line)
+    encoded.apply_rules()
+    piece_count += encoded.pieces().size
+  }
+
+  report.lap("lines")
+  Console.print("{text.split('\n').count()} lines, {piece_count} pieces")
+}
+
+// A grammar compressor's rules are applied to the text that they came from, and it's decoded.
+fn recompress(text: [u8], edit report: Report) {
+  var sequence = Sequence<u8>.new(text)
+  report.lap("new")
+  fuse_repeats(edit sequence, edit report)
+  vocabulary = Vocabulary<u8>.new(sequence.vocabulary().meanings())
+  report.lap("save and load")
+  sequence = Sequence<u8>.with_vocabulary(vocabulary, text)
+  report.lap("start")
+  sequence.apply_rules()
+  report.lap("apply")
+  read_out(sequence, edit report, byte => byte)
+  if vocabulary.decode(sequence.pieces().map(piece => piece.symbol)) != text {
+    panic("the symbols don't stand for the text")
+  }
+
+  report.lap("decode")
 }
 
 // A phrase finder.
@@ -110,7 +160,7 @@ fn read_out<T: Key + Copy + Owned>(
 
 fn main() -> u8 {
   [job, file] = Env.args() else {
-    Log.line("usage: jobs compress|train|phrases FILE")
+    Log.line("usage: jobs compress|train|phrases|encode|recompress FILE")
     return 2
   }
 
@@ -120,7 +170,9 @@ fn main() -> u8 {
     "compress" => compress(text, edit report)
     "train" => train(text, edit report)
     "phrases" => find_phrases(text.utf8() else panic("the file should be UTF-8"), edit report)
-    else => panic("the job should be compress, train or phrases")
+    "encode" => encode(text, edit report)
+    "recompress" => recompress(text, edit report)
+    else => panic("the job should be compress, train, phrases, encode or recompress")
   }
 
   0
