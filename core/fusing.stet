@@ -23,23 +23,27 @@ internal inline fn PairIndex.id(self, pair: Pair) -> u32? {
   if @ranking.first() is some(rank) and pair_of(rank) == pair { id_of(rank) } else { @find(pair) }
 }
 
-// Returns true if the pair repeats, and the label, ids and blocks that `fuse_all` needs fit in 32
+// Returns true if the pair repeats, and the labels, ids and blocks that `fuse_all` needs fit in 32
 // bits.
-internal fn PairIndex.can_fuse_all(self, id: u32, fused: Symbol) -> Bool {
+internal fn PairIndex.can_fuse_all(self, id: u32, alphabet_size: Size) -> Bool {
   count = Int(@tallies[id].count)
   count > 1
-    and u32(fused) < wall
+    and alphabet_size <= wall
     and @tallies.size + 2 * count < wall
     and @lists.has_room_for(2 * count)
 }
 
-// Returns the number of occurrences that it fused.
+// Returns the number of occurrences that it fused. `is_newest` says that the symbol has just been
+// made. The pairs that come of it are added to `made`, unless that's none.
 internal fn PairIndex.fuse_all(
   edit self,
   id: u32,
   fused: Symbol,
   widths: Widths,
+  alphabet_size: Size,
+  is_newest: Bool,
   edit layout: Layout,
+  edit made: List<Pair>?,
 ) -> Size {
   spec pair = old @pair_with_id(id)
   proved require @is_valid() and @matches(layout) and @has_id(pair, id)
@@ -67,7 +71,7 @@ internal fn PairIndex.fuse_all(
     proof_only(Plan { tiling: @tiling, pairs: pairs_in_use(@tallies, @tallies.size) })
   proof starting_a_fusion(self, fusion)
   spec start = self
-  @rewrite(id, fused, widths, edit layout, fusion, edit plan)
+  @rewrite(id, fused, widths, alphabet_size, edit layout, fusion, edit plan)
   spec (lefts, rights, cells) = (@lefts, @rights, @cells.values)
   proof after_rewriting(fusion, plan, cells, lefts, rights)
   proof marks_after_rewriting(fusion, plan, cells, lefts, rights, @runs)
@@ -91,11 +95,11 @@ internal fn PairIndex.fuse_all(
     -1,
   )
   prove @is_moving(fusion, plan, fusion.before_moving(rights, between))
-  prove every each, made in plan.pairs { made.newer() < Int(fused) or @is_reserved(each) }
+  prove every each, planned in plan.pairs { planned.newer() < Int(fused) or @is_reserved(each) }
 
   // Where two occurrences touch, the seam moved on the right of one and then the left of the other.
-  @move_groups(:right, fused, widths, fusion, plan, proof_only(between))
-  @move_groups(:left, fused, widths, fusion, plan, proof_only(cells))
+  @move_groups(:right, fused, widths, is_newest, edit made, fusion, plan, proof_only(between))
+  @move_groups(:left, fused, widths, is_newest, edit made, fusion, plan, proof_only(cells))
   prove runs_are_marked(@runs, cells, @tiling)
   prove every at: Int {
     @has_pair_at(at) == ((old self).has_pair_at(at) and @tiling.pair_at(at) is not none)
@@ -108,7 +112,7 @@ internal fn PairIndex.fuse_all(
     prove fusion.has_changed_at(at, @tiling, cells.size)
   }
 
-  @logged_ids.finish(fused)
+  if is_newest { @logged_ids.finish(fused) }
   count
 }
 
@@ -118,6 +122,7 @@ inline fn PairIndex.rewrite(
   id: u32,
   fused: Symbol,
   widths: Widths,
+  alphabet_size: Size,
   edit layout: Layout,
   fusion: ProofOnly<Fusion>,
   edit plan: ProofOnly<Plan>,
@@ -142,7 +147,7 @@ inline fn PairIndex.rewrite(
 
   // Each group has a different neighbor.
   count = Int(@tallies[id].count)
-  most_groups = min(count, Int(fused) + 1)
+  most_groups = min(count, alphabet_size)
   @lefts.prepare(count, most_groups)
   @rights.prepare(count, most_groups)
   prove fusion.is_rewritten(plan.tiling, @cells.values, @lefts, @rights)
@@ -415,6 +420,8 @@ inline fn PairIndex.move_groups(
   side: Side,
   fused: Symbol,
   widths: Widths,
+  is_newest: Bool,
+  edit made: List<Pair>?,
   fusion: ProofOnly<Fusion>,
   plan: ProofOnly<Plan>,
   after: ProofOnly<List<u32>>,
@@ -441,7 +448,10 @@ inline fn PairIndex.move_groups(
 
   @write_lists(side, fusion, plan, proof_only(fusion.before_moving(neighbors, after)))
   prove fusion.before_moving(@side(side), after) == fusion.before_moving(neighbors, after)
-  is_logged = (if side == :left { @lefts.size() } else { @rights.size() }) <= max_logged_pairs
+
+  // The log finds a pair by its newer symbol, so it only takes those of the newest.
+  is_logged =
+    is_newest and (if side == :left { @lefts.size() } else { @rights.size() }) <= max_logged_pairs
   loop {
     spec waiting = @side(side)
 
@@ -482,6 +492,7 @@ inline fn PairIndex.move_groups(
       @cells.values,
     )
     @move_group(group, side, fused, widths, is_logged, fusion, plan, proof_only(move))
+    if edit made is some(pairs) { pairs.push(@tallies[group.new_id].pair) }
   }
 
   prove fusion.before_moving(@side(side), after) == after

@@ -140,6 +140,14 @@ internal fn PairIndex.pairs(self) -> List<Pair> {
   @tallies.filter_map(tally => if tally.count > 0 { tally.pair } else { none })
 }
 
+// Lists the pairs at both ends of some pieces, which each cover `width` items.
+internal fn PairIndex.list_pairs_around(self, starts: [Size], width: Size, edit pairs: List<Pair>) {
+  for start in starts {
+    if @pair_at(start) is some(pair) { pairs.push(pair) }
+    if @pair_at(start + width) is some(pair) { pairs.push(pair) }
+  }
+}
+
 internal inline fn PairIndex.has_twins_at(self, boundary: Size) -> Bool {
   @pair_at(boundary) is some(pair) and pair.is_twins()
 }
@@ -380,7 +388,7 @@ inline fn PairIndex.prune(edit self, id: u32) {
   proof new_room_is_apart(old @lists, @tallies[id].seams)
 }
 
-internal inline fn PairIndex.pair_at(self, boundary: Size) -> Pair? {
+inline fn PairIndex.pair_at(self, boundary: Size) -> Pair? {
   claim if @is_valid() {
     result == if @has_pair_at(boundary) { @tiling.pair_at(boundary) } else { none }
   }
@@ -508,10 +516,9 @@ internal spec fn PairIndex.matches(self, layout: Layout) -> Bool {
     }
 }
 
-// Whether no piece or pair has had this symbol.
+// Whether no piece has this symbol.
 internal spec fn PairIndex.is_unused(self, symbol: Symbol) -> Bool {
-  @logged_ids.next_symbol() <= Int(symbol)
-    and every piece in @tiling.pieces { piece.symbol != symbol }
+  every piece in @tiling.pieces { piece.symbol != symbol }
 }
 
 // The seams of a pair's occurrences, taken from left to right without overlaps.

@@ -14,6 +14,7 @@ import ./tiling {
   Tiling, fusing_the_next, fusing_tiles, fusions_remove_edges, losing_edges,
   one_piece_has_one_start, splitting_tiles,
 }
+import ./used_symbols { UsedSymbols }
 import ./vocabulary { Vocabulary }
 
 // After a fusion or a split at one spot, `ranked` has at least this many pairs in order already.
@@ -41,6 +42,7 @@ pub type Sequence<T: Key + Copy + Owned> {
   grammar: Grammar<T>,
   layout: Layout,
   index: PairIndex,
+  used: UsedSymbols,
   // Only `split_all` needs this, so it's made when that's first called.
   starts: PieceStarts? = none,
   // The numbers of the input's items.
@@ -48,6 +50,9 @@ pub type Sequence<T: Key + Copy + Owned> {
 }
   claim @index.is_valid() and @index.matches(@layout) and @index.tiling.widths == @grammar.widths()
   claim @size == @index.tiling.count_below(@layout.input_size)
+  claim every piece in @index.tiling.pieces {
+    piece.end - piece.start == 1 or @used.has(piece.symbol)
+  }
   claim every piece in @index.tiling.pieces {
     is_listed(piece.symbol, piece.start, @starts, @grammar)
   }
@@ -97,7 +102,8 @@ pub fn Sequence.with_vocabulary(vocabulary: Vocabulary<T>, input: [T]) -> Sequen
   layout = Layout.new(input.size)
   index = PairIndex.new(numbers, symbols, proof_only(grammar.widths()))
   prove every end in 0..input.size + 1 { index.tiling.count_below(end) == end }
-  Sequence { size: input.size, grammar, layout, index, original }
+  used = UsedSymbols.new(vocabulary.size())
+  Sequence { size: input.size, grammar, layout, index, used, original }
 }
 
 pub fn Sequence.input_size(self) -> Size { @layout.input_size }
@@ -309,6 +315,7 @@ pub fn Sequence.fuse_at(edit self, position: Int) -> ignorable Piece fails Refus
   symbol = @symbol_for(pair) else fail :out_of_symbols
 
   fused = Piece { symbol, start, end }
+  @used.add(symbol)
   @fuse(fused, seam, Int(symbol) >= earlier_symbols)
   @index.settle(ready_ranks)
   fused
@@ -346,51 +353,13 @@ pub fn Sequence.fuse_all(edit self, pair: Pair) -> ignorable Symbol? fails Refus
   symbol = @symbol_for(pair) else fail :out_of_symbols
 
   spec before = self
-  proof fusions_join_their_items(@grammar, symbol, pair)
-  widths = widths_in(@grammar, pair)
-  if Int(symbol) >= earlier_symbols and @index.can_fuse_all(id, symbol) {
-    proof searching_finds_the_seams(self, pair)
-    if @starts is not none {
-      for at, start in @occurrences(pair) {
-        invariant every earlier in found[..at] { is_listed(symbol, earlier, @starts, @grammar) }
-
-        @list_start(symbol, start)
-      }
-    }
-
-    @size -= @index.fuse_all(id, symbol, widths, edit @layout)
-    prove every seam in before.index.found(pair) {
-      is_listed(symbol, seam - widths.left, @starts, @grammar)
-    }
-
-    proof fusions_remove_edges(
-      @index.tiling,
-      before.index.tiling,
-      before.index.found(pair),
-      pair,
-      symbol,
-    )
-    proof losing_edges(
-      before.index.tiling,
-      @index.tiling,
-      before.index.found(pair),
-      @layout.input_size,
-    )
-    proof fusions_spell_the_same(
-      @index.tiling,
-      before.index.tiling,
-      before.index.found(pair),
-      @grammar,
-      @original,
-      pair,
-      symbol,
-    )
-  } else {
-    @fuse_each(@occurrences(pair), pair, symbol, widths)
+  var made: List<Pair>? = none
+  @fuse_everywhere(id, pair, symbol, Int(symbol) >= earlier_symbols, edit made)
+  prove @index.tiling.has_fused(before.index.tiling, (old self).index.found(pair), pair, symbol)
+  prove every seam in (old self).index.found(pair) {
+    found.has(seam - before.index.tiling.width(pair.left))
   }
 
-  prove @index.tiling.has_fused(before.index.tiling, (old self).index.found(pair), pair, symbol)
-  prove every seam in (old self).index.found(pair) { found.has(seam - widths.left) }
   if @index.settle() { @prefetch_leaders() }
   symbol
 }
@@ -402,12 +371,11 @@ pub fn Sequence.apply_rules(edit self) -> ignorable Size {
 
   // A fusion only makes pairs that have its own symbol, and their rules come after its own. So no
   // rule is added once its turn has passed.
-  var agenda = Agenda.new(), pairs = @index.pairs()
-  loop {
-    agenda.add(pairs, @grammar)
-    pairs.clear()
-    symbol = agenda.pop() else break
-    @apply_rule(symbol, edit pairs)
+  var agenda = Agenda.new()
+  agenda.add(@index.pairs(), @grammar)
+  while agenda.pop() is some(symbol) {
+    made = @apply_rule(symbol)
+    agenda.add(made, @grammar)
   }
 
   @index.settle()
@@ -620,15 +588,74 @@ inline fn Sequence.symbol_for(edit self, pair: Pair) -> Symbol? {
   symbol
 }
 
-// Fuses a symbol's pair everywhere, and lists the pairs that this makes.
-fn Sequence.apply_rule(edit self, symbol: Symbol, edit made: List<Pair>) {
+// Fuses a symbol's pair everywhere, and returns the pairs that this makes.
+fn Sequence.apply_rule(edit self, symbol: Symbol) -> List<Pair> {
   pair = @grammar.parts(symbol) else panic("a rule's symbol is fused")
+  id = @index.id(pair) else return []
+  var made: List<Pair>? = []
+  @fuse_everywhere(id, pair, symbol, false, edit made)
+  @index.tidy()
+  made else []
+}
+
+// Fuses all the occurrences of the pair that has this id. `is_new` says that its symbol has just
+// been made. The pairs that come of it are added to `made`, unless that's none.
+inline fn Sequence.fuse_everywhere(
+  edit self,
+  id: u32,
+  pair: Pair,
+  symbol: Symbol,
+  is_new: Bool,
+  edit made: List<Pair>?,
+) {
+  spec found = (old self).search(pair)
+
+  is_unused = is_new or @used.add(symbol)
+  spec before = self
+  proof fusions_join_their_items(@grammar, symbol, pair)
   widths = widths_in(@grammar, pair)
-  starts = @occurrences(pair)
-  @fuse_each(starts, pair, symbol, widths)
-  for start in starts {
-    for boundary in [start, start + widths.left + widths.right] {
-      if @index.pair_at(boundary) is some(neighbors) { made.push(neighbors) }
+  if is_unused and @index.can_fuse_all(id, @alphabet_size()) {
+    proof searching_finds_the_seams(self, pair)
+    if @starts is not none {
+      for at, start in @occurrences(pair) {
+        invariant every earlier in found[..at] { is_listed(symbol, earlier, @starts, @grammar) }
+
+        @list_start(symbol, start)
+      }
+    }
+
+    @size -= @index.fuse_all(id, symbol, widths, @alphabet_size(), is_new, edit @layout, edit made)
+    prove every seam in before.index.found(pair) {
+      is_listed(symbol, seam - widths.left, @starts, @grammar)
+    }
+
+    proof fusions_remove_edges(
+      @index.tiling,
+      before.index.tiling,
+      before.index.found(pair),
+      pair,
+      symbol,
+    )
+    proof losing_edges(
+      before.index.tiling,
+      @index.tiling,
+      before.index.found(pair),
+      @layout.input_size,
+    )
+    proof fusions_spell_the_same(
+      @index.tiling,
+      before.index.tiling,
+      before.index.found(pair),
+      @grammar,
+      @original,
+      pair,
+      symbol,
+    )
+  } else {
+    starts = @occurrences(pair)
+    @fuse_each(starts, pair, symbol, widths)
+    if edit made is some(pairs) {
+      @index.list_pairs_around(starts, @grammar.width(symbol), edit pairs)
     }
   }
 }
@@ -690,6 +717,7 @@ fn Sequence.split(edit self, whole: Piece, parts: Pair) -> (Piece, Piece) {
   left = Piece { symbol: parts.left, start: whole.start, end: seam }
   right = Piece { symbol: parts.right, start: seam, end: whole.end }
   proof splitting_tiles(@index.tiling, left, right)
+  for symbol in [parts.left, parts.right] { @used.add(symbol) }
   @list_start(parts.left, whole.start)
   @list_start(parts.right, seam)
   @layout.cut(seam)
