@@ -2,6 +2,9 @@
 import ./grammar { Grammar }
 import ./symbols { Pair, Symbol }
 
+// A lookup's memory is asked for this many lookups early.
+const lookahead = 32
+
 // A rule goes by its fused symbol, and may be here more than once.
 pub type Agenda { symbols: Heap<Symbol> = Heap() }
 
@@ -9,12 +12,26 @@ internal fn Agenda.new() -> Agenda { Agenda {} }
 
 // Adds the rule of each pair that has one.
 internal fn Agenda.add<T: Key + Copy + Owned>(edit self, pairs: [Pair], grammar: Grammar<T>) {
-  for pair in pairs {
+  for pair in pairs.first_items(lookahead) { grammar.prefetch_symbol(pair) }
+
+  for at, pair in pairs {
+    if pairs.get(at + lookahead) is some(later) { grammar.prefetch_symbol(later) }
     if grammar.find(pair) is some(symbol) { @symbols.push(symbol, is_lower) }
   }
 }
 
 // Removes the lowest symbol.
 internal fn Agenda.pop(edit self) -> Symbol? { @symbols.pop(is_lower) }
+
+internal fn Agenda.size(self) -> Size { @symbols.size }
+
+// Returns the lowest few symbols, and keeps them.
+internal fn Agenda.lowest(edit self, count: Size) -> List<Symbol> {
+  var lowest = List<Symbol>()
+  while lowest.size < count and @symbols.pop(is_lower) is some(symbol) { lowest.push(symbol) }
+  for symbol in lowest { @symbols.push(symbol, is_lower) }
+
+  lowest
+}
 
 fn is_lower(a: Symbol, b: Symbol) -> Bool { a < b }

@@ -124,6 +124,12 @@ internal fn Grammar.fuse(edit self, pair: Pair) -> Symbol? {
 internal inline fn Grammar.prefetch(self, pair: Pair) {
   @prefetch_entry(pair.left)
   @prefetch_entry(pair.right)
+  @prefetch_symbol(pair)
+}
+
+// Asks for the memory that `find` reads first.
+internal inline fn Grammar.prefetch_symbol(self, pair: Pair) {
+  if pair.newer() < @base.size() { @base.fused_symbols.prefetch(pair) }
   @rule_numbers.prefetch(pair)
 }
 

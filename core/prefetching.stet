@@ -1,6 +1,6 @@
 // A rare pair's fusion is a chain of reads that each miss the cache: its tally, its list, its cells
-// and its neighbors' tallies. So when the ranking chooses new leaders, which are likely to be fused
-// next, each step of that chain is started for all of them together. None of this changes an
+// and its neighbors' tallies. So when some pairs are likely to be fused next, such as the ranking's
+// new leaders, each step of that chain is started for all of them together. None of this changes an
 // answer.
 part of pair_index
 
@@ -9,41 +9,51 @@ const max_prefetched_seams = 256
 
 internal fn PairIndex.leaders(self) -> [Rank] { @ranking.leaders }
 
-internal inline fn PairIndex.prefetch_leaders<T: Key + Copy + Owned>(
+// Returns the ids of those of some pairs that occur.
+internal fn PairIndex.ids_of(self, pairs: [Pair]) -> List<u32> {
+  proved require @is_valid()
+
+  for pair in pairs { @ids.prefetch(pair) }
+  for pair in pairs { @tallies.prefetch(@ids.guess(pair)) }
+
+  pairs.filter_map(pair => @find(pair))
+}
+
+internal fn PairIndex.prefetch_fusions<T: Key + Copy + Owned>(
   edit self,
+  ids: [u32],
   layout: Layout,
   grammar: Grammar<T>,
 ) {
   proved require @is_valid() and @matches(layout) and @tiling.widths == grammar.widths()
   claim @is_valid() and @stands_for_the_same_as(old self)
 
-  for rank in @ranking.leaders { @tallies.prefetch(id_of(rank)) }
+  for id in ids { @tallies.prefetch(id) }
 
-  for rank in @ranking.leaders {
-    seams = @short_block(id_of(rank)) else continue
+  for id in ids {
+    seams = @short_block(id) else continue
     for at in 0..seams.size by 16 { seams.prefetch(at) }
     seams.prefetch(seams.size - 1)
   }
 
-  for rank in @ranking.leaders {
-    seams = @short_block(id_of(rank)) else continue
+  for id in ids {
+    seams = @short_block(id) else continue
     for seam in seams { layout.prefetch(seam) }
   }
 
-  for place in 0..@ranking.leaders.size {
-    rank = @ranking.leaders[place]
-    if @short_block(id_of(rank)) is none { continue }
+  for id in ids {
+    if @short_block(id) is none { continue }
 
-    widths = widths_in(grammar, @tallies[id_of(rank)].pair)
-    @drop_broken_seams(id_of(rank), widths, layout)
-    for seam in @lists.seams_in_block(@tallies[id_of(rank)].seams) {
+    widths = widths_in(grammar, @tallies[id].pair)
+    @drop_broken_seams(id, widths, layout)
+    for seam in @lists.seams_in_block(@tallies[id].seams) {
       prefetch_occurrence(seam, widths, @cells.values, layout)
     }
   }
 
-  for rank in @ranking.leaders {
-    seams = @short_block(id_of(rank)) else continue
-    widths = widths_in(grammar, pair_of(rank))
+  for id in ids {
+    seams = @short_block(id) else continue
+    widths = widths_in(grammar, @tallies[id].pair)
     for seam in seams {
       @prefetch_tally(seam - widths.left)
       @prefetch_tally(seam + widths.right)

@@ -8,7 +8,7 @@ import ./layout { Layout }
 import ./numbering { number_items }
 import ./pair_index { PairIndex, Widths, found_are_pairs, widths_in }
 import ./piece_starts { PieceStarts }
-import ./ranks { PairCount, pair_of }
+import ./ranks { PairCount, id_of, pair_of }
 import ./symbols { Pair, Piece, Symbol, max_input_size }
 import ./tiling {
   Tiling, fusing_the_next, fusing_tiles, fusions_remove_edges, losing_edges,
@@ -19,6 +19,11 @@ import ./vocabulary { Vocabulary }
 
 // After a fusion or a split at one spot, `ranked` has at least this many pairs in order already.
 const ready_ranks = 16
+
+// `apply_rules` asks for the memory of this many rules at a time, if it has a long agenda. With a
+// shorter one, that's likely to be in the cache already.
+const prefetched_rules = 32
+const long_agenda = 1024
 
 // Why a call was refused. A call that's refused changes nothing.
 pub table Refusal | message: Str {
@@ -371,11 +376,15 @@ pub fn Sequence.apply_rules(edit self) -> ignorable Size {
 
   // A fusion only makes pairs that have its own symbol, and their rules come after its own. So no
   // rule is added once its turn has passed.
-  var agenda = Agenda.new()
+  var agenda = Agenda.new(), turns = 0
   agenda.add(@index.pairs(), @grammar)
   while agenda.pop() is some(symbol) {
     made = @apply_rule(symbol)
     agenda.add(made, @grammar)
+    turns += 1
+    if turns % prefetched_rules == 0 and agenda.size() >= long_agenda {
+      @prefetch_rules(agenda.lowest(prefetched_rules))
+    }
   }
 
   @index.settle()
@@ -567,7 +576,15 @@ fn Sequence.prefetch_leaders(edit self) {
   claim @index.tiling == old @index.tiling
 
   for rank in @index.leaders() { @grammar.prefetch(pair_of(rank)) }
-  @index.prefetch_leaders(@layout, @grammar)
+  @index.prefetch_fusions(@index.leaders().map(id_of), @layout, @grammar)
+}
+
+fn Sequence.prefetch_rules(edit self, symbols: [Symbol]) {
+  claim @index.tiling == old @index.tiling
+
+  pairs = symbols.filter_map(symbol => @grammar.parts(symbol))
+  for pair in pairs { @grammar.prefetch(pair) }
+  @index.prefetch_fusions(@index.ids_of(pairs), @layout, @grammar)
 }
 
 // Returns the symbol that a pair fuses into, or none if the symbols have run out.
