@@ -2,9 +2,6 @@
 import ./grammar { Grammar }
 import ./symbols { Pair, Symbol }
 
-// A lookup's memory is asked for this many lookups early.
-const lookahead = 32
-
 // A rule goes by its fused symbol, and may be here more than once.
 pub type Agenda { symbols: Heap<Symbol> = Heap() }
 
@@ -12,10 +9,9 @@ internal fn Agenda.new() -> Agenda { Agenda {} }
 
 // Adds the rule of each pair that has one.
 internal fn Agenda.add<T: Key + Copy + Owned>(edit self, pairs: [Pair], grammar: Grammar<T>) {
-  for pair in pairs.first_items(lookahead) { grammar.prefetch_symbol(pair) }
+  for pair in pairs { grammar.prefetch_symbol(pair) }
 
-  for at, pair in pairs {
-    if pairs.get(at + lookahead) is some(later) { grammar.prefetch_symbol(later) }
+  for pair in pairs {
     if grammar.find(pair) is some(symbol) { @symbols.push(symbol, is_lower) }
   }
 }

@@ -23,6 +23,9 @@ type Glossary<T: Key + Copy + Owned> {
   packing: Packing,
   entries: List<Entry> = [],
   fused_symbols: PairTable,
+  // For each symbol, a bit for each pair whose newer symbol it is. Most pairs have no rule, and
+  // this can usually tell without a lookup in the table, which would miss the cache.
+  pair_bits: List<u64> = [],
   words: ProofOnly<List<List<Int>>> = proof_only([]),
 }
 
@@ -50,11 +53,16 @@ fn Glossary.size(self) -> Size { @entries.size }
 
 // Returns the symbol that a pair fuses into, if it has one.
 inline fn Glossary.find(self, pair: Pair) -> Symbol? {
-  // The newest symbol can't be a part of any other.
-  if pair.newer() >= @size() - 1 { return none }
+  if not @may_have(pair) { return none }
 
   Symbol(try @fused_symbols.find(pair, symbol => @entries[symbol].parts() == pair))
 }
+
+inline fn Glossary.may_have(self, pair: Pair) -> Bool {
+  @pair_bits.get(pair.newer()) is some(bits) and is_set(bits, bit_for(pair))
+}
+
+fn bit_for(pair: Pair) -> Int { Int((pair.bits() *% 0x9e37_79b9_7f4a_7c15) >> 58) }
 
 // Returns the items that it lacks, and each item's symbol if those take the next numbers. Returns
 // none if the numbers would run out.
@@ -101,11 +109,14 @@ fn Glossary.add_item(edit self, item: T) {
   number = @items.size
   @items[item] = Symbol(@size())
   @entries.push(Entry.of_item(number))
+  @pair_bits.push(0)
   @words = proof_only(@words + [[number]])
 }
 
 fn Glossary.add_rule(edit self, pair: Pair) {
   @fused_symbols.add(pair, u32(@size()))
   @entries.push(Entry.of_pair(pair, @entries[Int(pair.left)], @entries[Int(pair.right)], @packing))
+  @pair_bits[pair.newer()] = with_bit(@pair_bits[pair.newer()], bit_for(pair))
+  @pair_bits.push(0)
   @words = proof_only(@words + [@words[Int(pair.left)] + @words[Int(pair.right)]])
 }

@@ -5,6 +5,7 @@ part entries, glossary, proofs/spelling
 import ./numbering { keys_of }
 import ./pair_table { PairTable }
 import ./symbols { Pair, Symbol, max_input_size }
+import ./word_bits { is_set, with_bit }
 
 pub type Meaning<T> = item(T) | fused(Pair)
 
@@ -129,7 +130,7 @@ internal inline fn Grammar.prefetch(self, pair: Pair) {
 
 // Asks for the memory that `find` reads first.
 internal inline fn Grammar.prefetch_symbol(self, pair: Pair) {
-  if pair.newer() < @base.size() { @base.fused_symbols.prefetch(pair) }
+  if @base.may_have(pair) { @base.fused_symbols.prefetch(pair) }
   @rule_numbers.prefetch(pair)
 }
 

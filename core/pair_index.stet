@@ -281,6 +281,14 @@ internal inline fn PairIndex.settle(edit self, leaders: Size = 1) -> ignorable B
   settle_ranks(edit @ranking, @tallies, leaders)
 }
 
+// Keeps no ranks until the index is next settled, which saves work in a long series of edits.
+internal fn PairIndex.forget_ranks(edit self) {
+  proved require @is_valid()
+  claim @is_valid() and @stands_for_the_same_as(old self)
+
+  @ranking = Ranking.new()
+}
+
 // Tells the proofs how wide the symbols are, once there may be a new one.
 internal inline fn PairIndex.learn_widths(edit self, widths: ProofOnly<List<Int>>) {
   proved require @is_valid() and @tiling.widths.is_prefix_of(widths)

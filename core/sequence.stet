@@ -377,6 +377,7 @@ pub fn Sequence.apply_rules(edit self) -> ignorable Size {
   // A fusion only makes pairs that have its own symbol, and their rules come after its own. So no
   // rule is added once its turn has passed.
   var agenda = Agenda.new(), turns = 0
+  @index.forget_ranks()
   agenda.add(@index.pairs(), @grammar)
   while agenda.pop() is some(symbol) {
     made = @apply_rule(symbol)
