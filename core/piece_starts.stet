@@ -1,7 +1,7 @@
 // Lists where each symbol's pieces start. A start stays listed after its piece has gone.
 import ./symbols { Symbol }
 
-pub type PieceStarts { by_symbol: List<List<u32>> = [], pub readonly size: Size = 0 }
+pub type PieceStarts { by_symbol: Map<Symbol, List<u32>> = Map(), pub readonly size: Size = 0 }
 
 internal fn PieceStarts.new() -> PieceStarts { PieceStarts {} }
 
@@ -13,8 +13,7 @@ internal fn PieceStarts.add(edit self, symbol: Symbol, start: Size) {
     }
   }
 
-  @by_symbol.grow_to(Int(symbol) + 1, [])
-  @by_symbol[Int(symbol)].push(u32(start))
+  @by_symbol.get_or_insert(symbol, []).push(u32(start))
   @size += 1
 }
 
@@ -30,12 +29,12 @@ internal fn PieceStarts.remove_all(edit self, symbol: Symbol) -> List<u32> {
     }
   }
 
-  edit starts = @by_symbol.get(Int(symbol)) else return []
+  starts = @by_symbol.swap_remove(symbol) else return []
   @size -= starts.size
-  starts.take()
+  starts
 }
 
 internal spec fn PieceStarts.has(self, symbol: Symbol, start: Int) -> Bool {
   opaque
-  @by_symbol.get(Int(symbol)) is some(starts) and starts.any(each => each == start)
+  @by_symbol.get(symbol) is some(starts) and starts.any(each => each == start)
 }

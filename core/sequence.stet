@@ -760,7 +760,7 @@ fn Sequence.list_start(edit self, symbol: Symbol, start: Size) {
   if starts.size > most_starts { @starts = none }
 }
 
-fn Sequence.most_starts(self) -> Int { 2 * @input_size() + @alphabet_size() }
+fn Sequence.most_starts(self) -> Int { 2 * @input_size() }
 
 // Lists where each fused piece starts.
 fn Sequence.list_pieces(self) -> PieceStarts {

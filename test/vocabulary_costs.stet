@@ -1,0 +1,73 @@
+// Times what a vocabulary's users rely on being quick, each against a job that should take as long.
+import pairseq { Meaning, Pair, Sequence, Symbol, Vocabulary }
+import ./timing { least_time }
+
+// A job may take this many times as long as the one that it's compared with.
+const allowance = 3
+
+fn compare(name: Str, standard: fn() -> Int, job: fn() -> Int) {
+  budget = least_time(0s, standard) * allowance
+  time = least_time(budget, job)
+  Console.print("{name}: {time.micros()} us, and may take {budget.micros()} us")
+  if time > budget { panic("a job is too slow") }
+}
+
+fn fused(left: Int, right: Int) -> Meaning<Int> {
+  :fused(Pair { left: Symbol(left), right: Symbol(right) })
+}
+
+fn built(meanings: [Meaning<Int>]) -> Vocabulary<Int> {
+  Vocabulary<Int>.new(meanings) catch _ { panic("the list has no bad entry") }
+}
+
+fn started(vocabulary: Vocabulary<Int>, input: [Int]) -> Sequence<Int> {
+  Sequence<Int>.with_vocabulary(vocabulary, input) catch _ { panic("the input is short enough") }
+}
+
+// Has four rules for the items 0 and 1. Between each and the next come `padding` rules for the item
+// 2, and as many other items.
+fn padded(padding: Size) -> Vocabulary<Int> {
+  var meanings: List<Meaning<Int>> = [:item(0), :item(1), :item(2)], latest = 0, unrelated = 2
+  for _ in 0..4 {
+    for _ in 0..padding {
+      meanings.extend([fused(unrelated, 2), :item(meanings.size)])
+      unrelated = meanings.size - 2
+    }
+
+    meanings.push(fused(latest, 1))
+    latest = meanings.size - 1
+  }
+
+  built(meanings)
+}
+
+// Encodes a short input that has new items, and encodes it again after a split.
+fn encode_short_inputs(vocabulary: Vocabulary<Int>) -> Int {
+  for _ in 0..200 {
+    var sequence = started(vocabulary, [0, 1, 1, 1, 1, -1, 0, 1, 1, 1, 1, -2])
+    if sequence.apply_rules() != 8 or sequence.split_all(sequence.pieces()[0].symbol) != 2 {
+      panic("the rules weren't applied")
+    }
+
+    if sequence.apply_rules() != 2 { panic("the last rule wasn't applied again") }
+  }
+
+  0
+}
+
+// Each list has 100,000 entries. In the first they stand for two items each, and in the second for
+// over 2^30.
+fn time_hostile_list() {
+  items = List.filled_by(50_000, item => Meaning.item(item))
+  narrow = items + List.filled_by(50_000, item => fused(0, item))
+  doublings =
+    List.filled_by(30, n => if n == 0 { fused(0, 0) } else { fused(49_999 + n, 49_999 + n) })
+  wide = items + doublings + List.filled_by(49_970, item => fused(50_029, item))
+  compare("a list of wide symbols", () => built(narrow).size(), () => built(wide).size())
+}
+
+fn main() {
+  (small, large) = (padded(0), padded(100_000))
+  compare("a large vocabulary", () => encode_short_inputs(small), () => encode_short_inputs(large))
+  time_hostile_list()
+}
