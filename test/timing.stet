@@ -1,11 +1,9 @@
 // Helps the scripts time a call without depending on how fast or busy the machine is.
 import random
 
-// Only the quickest of this many tries counts, which a busy machine doesn't affect.
-const tries = 30
-
-// Times some work that's the same each time, and stops trying once it's been quick enough.
-pub fn least_time(quick_enough: Duration, work: fn() -> Int) -> Duration {
+// Times some work that's the same each time, and stops trying once it's been quick enough. Only the
+// quickest try counts, which a busy machine doesn't affect.
+pub fn least_time(quick_enough: Duration, work: fn() -> Int, tries: Size = 30) -> Duration {
   var least = 1h
   for _ in 0..tries {
     started = Clock.monotonic()
