@@ -29,28 +29,66 @@ fn main() {
 The items can be of any type that can be a Map's key and doesn't borrow. demo/main.stet finds
 phrases in a list of words.
 
+## Using what it learned on another input
+A `Vocabulary` has a sequence's symbols, and outlives it. This trains, saves, loads, encodes other
+text and decodes it.
+
+```stet
+import json { Json }
+import scope/pairseq { Meaning, Sequence, Vocabulary }
+
+data Saved is Json { meanings: List<Meaning<u8>> }
+
+fn main() {
+  var training = Sequence<u8>.new("abcabcabc".bytes)
+  while training.commonest() is some(top) and top.count > 1 { training.fuse_all(top.pair) }
+  saved = json.encode(Saved { meanings: training.vocabulary().meanings() })
+
+  vocabulary = Vocabulary<u8>.new(json.decode<Saved>(saved).meanings)
+  var sequence = Sequence<u8>.with_vocabulary(vocabulary, "cabcab".bytes)
+  sequence.apply_rules()  // Set any barriers before this.
+  symbols = sequence.pieces().map(piece => piece.symbol)
+  Console.print("{symbols} is {vocabulary.decode(symbols).utf8_lossy()}")
+}
+```
+```text
+[2, 4, 3] is cabcab
+```
+An item that the vocabulary lacks gets a symbol in that sequence alone, so only that sequence's own
+`vocabulary()` decodes it. Another sequence may give the same number to another item.
+
 ## Calls
 A `Symbol` stands for an item or for a fused `Pair { left, right }`. Symbols are numbered from 0:
-first the distinct items as they appear, and then each pair as it's first fused. So a symbol only
-has a meaning in its own sequence. A `Piece { symbol, start, end }` is a symbol in its place, and
-its range doesn't include `end`.
+first those of any vocabulary that the sequence is started from, then the other items as they
+appear, and then each new pair as it's first fused. A `Piece { symbol, start, end }` is a symbol in
+its place, and its range doesn't include `end`.
 
 | Call | What it does |
 |-|-|
 | `Sequence<T>.new(items)` | Makes one symbol of each item, of which there may be up to 2^31 - 1. |
+| `Sequence<T>.with_vocabulary(vocabulary, items)` | The same, but it starts with all of a vocabulary's symbols. Nothing is fused yet. |
 | `size`, `input_size()` | The number of pieces now, and of items in the input. |
 | `piece_at(position)`, `pieces()` | The piece that covers a position, or all the pieces in order. |
 | `count(pair)`, `occurrences(pair)` | How often a pair occurs, or where each occurrence starts. They go from left to right without overlaps, so `aaaaa` has `aa` at 0 and 2. |
 | `commonest()`, `ranked(limit)` | The top `PairCount { pair, count }`, or the top few. A tie goes to the lower symbols. |
 | `fuse_all(pair)` | Fuses every occurrence. Returns the fused symbol, or none if the pair doesn't occur. |
 | `fuse_at(position)` | Fuses the piece there with the next one, and returns the new piece. |
+| `apply_rules()` | Goes through the fused symbols from the lowest to the highest, and fuses each one's pair everywhere. Returns the number of fusions. |
 | `split_at(position)` | Splits the piece there into the two that made it, and returns them. |
 | `split_all(symbol)` | Splits every piece that has this symbol, and returns how many it split. |
 | `add_barrier(position)`, `remove_barrier(position)`, `has_barrier(position)` | A barrier stands just before its position, and can't go inside a fused symbol. |
 | `symbol_of(item)`, `meaning(symbol)`, `expand(symbol)` | An item's symbol, a symbol's `:item(…)` or `:fused(pair)`, and all of a symbol's items. |
 | `alphabet_size()` | The number of symbols so far. `meaning` and `expand` panic for any other. |
+| `vocabulary()` | All the symbols so far, in use or not. Later edits don't change it. |
 
 A call that can't be done, such as a fusion across a barrier, fails with a `Refusal` that says why.
+
+| A vocabulary's call | What it does |
+|-|-|
+| `Vocabulary<T>.new(meanings)` | Builds one from a list, in which items and pairs may be mixed. It fails with the first `BadEntry { number, reason }`. The reason is `:not_earlier` if that names a symbol that isn't earlier, `:repeat`, `:too_long` if it stands for over 2^31 - 1 items, or `:out_of_symbols` after 2^32 entries. |
+| `meanings()` | That list, in order of number. |
+| `size()`, `symbol_of(item)`, `meaning(symbol)` | The number of symbols, an item's symbol, and a symbol's meaning. `meaning` panics for a symbol that it lacks. |
+| `decode(symbols)` | Returns their items. It fails with `:unknown_symbol(place)` for the first that it lacks, or else with `:too_long` for over 2^31 - 1 items. Both are a `DecodeRefusal`. |
 
 ## Speed
 bench/jobs.stet times three jobs on a text file of your choice. These are their median times and
