@@ -1,12 +1,15 @@
 // Rules about several calls together, which are proved of the real calls.
-import ./pairseq { Sequence, Symbol }
+import ./core/sequence { searching_the_coverings }
+import ./pairseq { Sequence, Symbol, Vocabulary }
 
 // Splitting a fusion gives back the two pieces that went into it, and leaves the rest as it was.
 pub fn splitting_undoes_fusing(take sequence: Sequence<Int>, position: Int) -> ProofOnly<Bool> {
   claim succeeds and result
 
   spec before = sequence
-  _ = sequence.fuse_at(position) catch _ { return proof_only(true) }
+  fused = sequence.fuse_at(position) catch _ { return proof_only(true) }
+  prove sequence.covering(position) == fused
+  prove sequence.listed().get(Int(fused.symbol)) is some(:fused(_))
   sequence.split_at(position)
   proof_only(
     every at: Int {
@@ -45,4 +48,52 @@ pub fn a_pair_keeps_its_symbol(take sequence: Sequence<Int>, symbol: Symbol) -> 
   :fused(pair) = sequence.meaning(symbol) else return true
   again = (sequence.fuse_all(pair) catch _ { none }) else return true
   again == symbol
+}
+
+// A symbol has the same number and meaning in a sequence that's started from its vocabulary, also
+// after that has been saved and loaded.
+pub fn a_symbol_keeps_its_meaning(trained: Sequence<Int>, input: [Int], symbol: Symbol) -> Bool {
+  require Int(symbol) < trained.alphabet_size()
+  claim result
+
+  vocabulary = Vocabulary<Int>.new(trained.vocabulary().meanings()) catch _ { return false }
+  var sequence = Sequence<Int>.with_vocabulary(vocabulary, input) catch _ { return true }
+  sequence.apply_rules()
+  Int(symbol) < sequence.alphabet_size() and sequence.meaning(symbol) == trained.meaning(symbol)
+}
+
+// Decoding a sequence's pieces with its vocabulary gives back exactly its input.
+pub fn decoding_gives_the_input(sequence: Sequence<Int>) -> ProofOnly<Bool> {
+  claim succeeds and result
+
+  pieces = sequence.pieces()
+  vocabulary = sequence.vocabulary()
+  symbols = pieces.map(piece => piece.symbol)
+  prove every count in 0..pieces.size + 1 {
+    symbols[..count].flat_map(symbol => vocabulary.items_of(symbol))
+      == sequence.input()[..if count == 0 { 0 } else { pieces[count - 1].end }]
+  }
+
+  items = vocabulary.decode(symbols)
+  proof_only(items == sequence.input())
+}
+
+// Applying the rules gives just what fusing each rule's pair everywhere, in order, gives.
+pub fn applying_is_fusing_in_order(sequence: Sequence<Int>) -> ProofOnly<Bool> {
+  claim succeeds and result
+
+  var applied = sequence, by_hand = sequence
+  applied.apply_rules()
+  for number in 0..sequence.alphabet_size() {
+    invariant by_hand.coverings() == sequence.after_rules(number)
+    invariant by_hand.listed() == sequence.listed()
+    invariant every at: Int { by_hand.has_barrier(at) == sequence.has_barrier(at) }
+
+    if sequence.meaning(Symbol(number)) is :fused(pair) {
+      proof searching_the_coverings(sequence, by_hand, pair, 0)
+      by_hand.fuse_all(pair)
+    }
+  }
+
+  proof_only(every at: Int { applied.covering(at) == by_hand.covering(at) })
 }

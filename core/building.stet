@@ -28,7 +28,11 @@ internal fn PairIndex.new(
     tally_by_left_symbol(edit numbers, symbols.size)
   }
 
-  for edit tally in tallies {
+  spec numbered = tallies
+  for id, edit tally in tallies {
+    invariant tallies.size == numbered.size and tallies[id..] == numbered[id..]
+    invariant every done in 0..id { is_renamed(tallies[done].pair, numbered[done].pair, symbols) }
+
     tally.pair = Pair { left: symbols[Int(tally.pair.left)], right: symbols[Int(tally.pair.right)] }
   }
 
@@ -56,7 +60,7 @@ internal fn PairIndex.new(
 fn PairIndex.count_lists(edit self) {
   proved require @has_exact_lists() and @free_ids.is_empty() and has_distinct_pairs(@tallies)
   proved require @tiling.is_valid() and cells_have_pairs(@cells.values, @tallies, @tiling)
-  proved require every width in @tiling.widths { width == 1 }
+  proved require every tally in @tallies { @tiling.width(tally.pair.left) == 1 }
   claim @counts(@cells.values)
     and ids_are_free(@free_ids, @tallies)
     and has_same_lists(@tallies, old @tallies)

@@ -12,6 +12,8 @@ const spelling_bits = 127
 type Packing { bits: Int where 1 <= it <= 32, max_width: Int where it >= 1 }
 
 fn Packing.of(item_count: Size) -> Packing {
+  claim item_count <= 1 << result.bits
+
   bits = u32(max(item_count - 1, 1)).bit_width()
   Packing { bits, max_width: spelling_bits / bits }
 }

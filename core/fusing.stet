@@ -1,4 +1,4 @@
-// Fuses all of a pair's occurrences at once, into a symbol that has never been in the sequence. All
+// Fuses all of a pair's occurrences at once, into a symbol that no piece in the sequence has. All
 // the pairs that this makes are new, so none has to be looked up, and each list is written once.
 part of pair_index
 
@@ -47,13 +47,20 @@ internal fn PairIndex.fuse_all(
 ) -> Size {
   spec pair = old @pair_with_id(id)
   proved require @is_valid() and @matches(layout) and @has_id(pair, id)
-  proved require @is_unused(fused) and u32(fused) < wall and @tiling.widths.size == Int(fused) + 1
+  proved require @is_unused(fused) and Int(fused) < @tiling.widths.size <= wall
+  proved require not is_newest or @is_newest(fused)
   proved require widths.left == @tiling.width(pair.left)
     and widths.right == @tiling.width(pair.right)
   proved require @tiling.width(fused) == widths.left + widths.right
   claim @is_valid() and @matches(layout) and result == (old self).found(pair).size
   claim @tiling.has_fused(old @tiling, (old self).found(pair), pair, fused)
   claim every at: Int { layout.has_barrier(at) == (old layout).has_barrier(at) }
+  claim (made is none) == (old made is none)
+  claim if made is some(pairs) {
+    every at: Int {
+      if @counted_pair(at) is some(now) and now.has(fused) { pairs.has(now) }
+    }
+  }
 
   proof tallies_are_found(self, pair)
   count = Int(@tallies[id].count)
@@ -65,7 +72,15 @@ internal fn PairIndex.fuse_all(
   }
 
   fusion: ProofOnly<Fusion> = proof_only(
-    Fusion { id, pair, symbol: fused, cells: @cells.values, tiling: @tiling, tallies: @tallies }
+    Fusion {
+      id,
+      pair,
+      symbol: fused,
+      is_newest,
+      cells: @cells.values,
+      tiling: @tiling,
+      tallies: @tallies,
+    }
   )
   var plan: ProofOnly<Plan> =
     proof_only(Plan { tiling: @tiling, pairs: pairs_in_use(@tallies, @tallies.size) })
@@ -95,7 +110,7 @@ internal fn PairIndex.fuse_all(
     -1,
   )
   prove @is_moving(fusion, plan, fusion.before_moving(rights, between))
-  prove every each, planned in plan.pairs { planned.newer() < Int(fused) or @is_reserved(each) }
+  prove every each, planned in plan.pairs { not planned.has(fused) or @is_reserved(each) }
 
   // Where two occurrences touch, the seam moved on the right of one and then the left of the other.
   @move_groups(:right, fused, widths, is_newest, edit made, fusion, plan, proof_only(between))
@@ -130,7 +145,7 @@ inline fn PairIndex.rewrite(
   proved require @is_valid() and @matches(layout) and fusion.is_start_of(self) and fusion.is_valid()
   proved require id == fusion.id and fused == fusion.symbol and fusion.has_widths(widths)
   proved require plan.tiling == @tiling and fusion.has_taken(plan.pairs, @tallies, @free_ids)
-  proved require every _, pair in plan.pairs { pair.newer() < Int(fused) }
+  proved require every _, pair in plan.pairs { not pair.has(fused) }
   claim fusion.is_done_below(@cells.values.size, plan.tiling) and @tiling == plan.tiling
   claim fusion.has_reached(plan, @cells.values, @lefts, @rights, @tallies, @free_ids)
   claim has_edges_of(layout, @tiling) and has_same_barriers(layout, old layout)
@@ -436,6 +451,8 @@ inline fn PairIndex.move_groups(
     not fusion.is_made_on(side, pair) or @is_reserved(id)
   }
 
+  proved require is_newest == fusion.is_newest and are_made(@tallies, fused, made)
+  claim are_made(@tallies, fused, made) and (made is none) == (old made is none)
   claim @is_moving(fusion, plan, after) and @side(side).is_empty()
   claim @has_only_moved(side, old self, fusion, plan)
   claim every at, _ in neighbors.sources {
@@ -457,6 +474,7 @@ inline fn PairIndex.move_groups(
 
     invariant @is_moving(fusion, plan, fusion.before_moving(waiting, after))
     invariant @has_only_moved(side, old self, fusion, plan)
+    invariant are_made(@tallies, fused, made) and (made is none) == (old made is none)
     invariant waiting.is_written_to(@lists) and waiting.sources == neighbors.sources
     invariant every old_id: u32 {
       if waiting.group_of(old_id) is some(group) {
@@ -531,6 +549,7 @@ inline fn PairIndex.move_group(
   proved require fused == fusion.symbol
     and fusion.has_widths(widths)
     and @is_moving(fusion, plan, move.before)
+    and (fusion.is_newest or not is_logged)
   proved require 0 < group.size < linked
     and @lists.is_sound(group.list())
     and @has_room_for(group.list())
@@ -559,6 +578,10 @@ inline fn PairIndex.move_group(
     runs: @runs,
   })
 
+  claim every id, tally in @tallies {
+    id == group.new_id or tally.count == 0 or has_pair(old @tallies, u32(id), tally.pair)
+  }
+
   claim every id: u32 {
     if id != group.new_id and (old self).is_reserved(id) { @is_reserved(id) }
   }
@@ -577,7 +600,7 @@ inline fn PairIndex.move_group(
   prove group.old_id == fusion.id
     or (move.before[moved[0]] == group.old_id and @tallies[group.old_id].count > 0)
   old_pair = @tallies[group.old_id].pair
-  prove old_pair == plan.pairs[group.old_id] and old_pair.newer() <= Int(fused)
+  prove old_pair == plan.pairs[group.old_id] and old_pair.newer() < @tiling.widths.size
   pair = match side {
     :left => Pair { left: old_pair.left, right: fused }
     :right => Pair { left: fused, right: old_pair.right }

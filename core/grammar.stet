@@ -1,6 +1,6 @@
 // Numbers the symbols, and remembers what each stands for. A pair always fuses into the same
 // symbol, so a symbol alone says how to split it, and how many items it covers.
-part entries, glossary, proofs/spelling
+part entries, glossary, proofs/listing_steps, proofs/spelling
 
 import ./numbering { keys_of }
 import ./pair_table { PairTable }
@@ -29,18 +29,32 @@ pub type Grammar<T: Key + Copy + Owned> {
     rule.width > 1 and rule.describes(@first_rule() + number, @words, @packing)
   }
   claim every number, rule in @rules { @rule_numbers.id_of(rule.pair) is some(id) and id == number }
+  claim @base.agrees_with(@packing) and every item, _ in @items { not @base.items.has(item) }
+  claim every rule in @rules {
+    every entry in @base.entries { entry.parts() != rule.pair }
+  }
 
 internal fn Grammar.empty() -> Grammar<T> {
+  claim result.is_flat() and result.size() == 0
+
   Grammar<T>.over(Glossary<T> { packing: Packing.of(0), fused_symbols: PairTable.new(0) })
 }
 
 // Returns the grammar whose symbols have these meanings, and are all in its base.
 internal fn Grammar.listing(meanings: [Meaning<T>]) -> Grammar<T> fails BadEntry {
+  claim if succeeds {
+    result.is_flat() and result.listed() == meanings and are_sound_below(meanings, meanings.size)
+  }
+
+  claim if fails BadEntry(bad) { bad.is_first_in(meanings) }
+
   Grammar<T>.over(Glossary<T>.new(meanings))
 }
 
 // Returns a grammar that has the same symbols, all in its base.
 internal fn Grammar.flattened(self) -> Grammar<T> {
+  claim result.is_flat() and result.listed() == @listed()
+
   if @size() == @base.size() { return self }
 
   Grammar<T>.listing(@meanings()) catch _ { panic("a grammar has no bad entry") }
@@ -49,6 +63,20 @@ internal fn Grammar.flattened(self) -> Grammar<T> {
 // Returns a grammar that shares this one's base, and has symbols for some items too. Also returns
 // each of those items' symbols. Returns none if the numbers would run out.
 internal fn Grammar.with_items(self, take items: Map<T, ()>) -> (Grammar<T>, List<Symbol>)? {
+  proved require @is_flat()
+  claim if result is some((grammar, symbols)) {
+    @listed().is_prefix_of(grammar.listed())
+      and symbols.size == (old items).size
+      and (every number, symbol in symbols {
+        grammar.items_of(symbol) == [keys_of(old items)[number]]
+      })
+      and every number in @size()..grammar.size() {
+        grammar.listed()[number] is :item(item) and (old items).has(item)
+      }
+  } else {
+    @size() + (old items).size > 1 << 32
+  }
+
   (new_items, symbols) = try @base.symbols_for(items)
   packing = @base.packing_with(new_items.size)
   words: ProofOnly<List<List<Int>>> =
@@ -59,14 +87,23 @@ internal fn Grammar.with_items(self, take items: Map<T, ()>) -> (Grammar<T>, Lis
 internal fn Grammar.size(self) -> Size { @first_rule() + @rules.size }
 
 internal fn Grammar.symbol_of(self, item: T) -> Symbol? {
+  claim if result is some(symbol) { @items_of(symbol) == [item] }
+  claim every symbol: Symbol {
+    if @items_of(symbol) == [item] { result == symbol }
+  }
+
   @base.items.get(item) else Symbol(@base.size() + try @items.position(item))
 }
 
 internal fn Grammar.meaning(self, symbol: Symbol) -> Meaning<T> {
+  claim Int(symbol) < @size() and result == @meaning_of(symbol)
+
   if @parts(symbol) is some(pair) { :fused(pair) } else { :item(@item_at(Int(@spelling(symbol)))) }
 }
 
 internal fn Grammar.meanings(self) -> List<Meaning<T>> {
+  claim result == @listed()
+
   List.filled_by(@size(), number => @meaning(Symbol(number)))
 }
 
@@ -90,6 +127,8 @@ internal fn Grammar.left_width(self, symbol: Symbol) -> Size { @entry(symbol).le
 
 // Returns the symbol that a pair fuses into, if it has one yet.
 internal inline fn Grammar.find(self, pair: Pair) -> Symbol? {
+  claim every symbol: Symbol { @is_fusion_of(symbol, pair) == (result == symbol) }
+
   if @base.find(pair) is some(symbol) { return symbol }
 
   // The newest symbol can't be a part of any other.
@@ -111,7 +150,7 @@ internal fn Grammar.fuse(edit self, pair: Pair) -> Symbol? {
 
   claim @extends(old self)
   claim every symbol: Symbol {
-    if (old self).is_fusion_of(symbol, pair) { result == symbol }
+    if (old self).is_fusion_of(symbol, pair) { result == symbol and identical(self, old self) }
   }
 
   if @find(pair) is some(known) { return known }
@@ -153,9 +192,15 @@ internal inline fn Grammar.expand(self, symbol: Symbol) -> List<T> {
 
 // Returns the items that some symbols stand for, of which there are `width` in all.
 internal fn Grammar.expand_all(self, symbols: [Symbol], width: Size) -> List<T> {
+  claim result == symbols.flat_map(symbol => @items_of(symbol))
+
   var items = List<T>(), pending = List<Symbol>()
   items.reserve_exact(width)
-  for symbol in symbols { @push_items(edit items, symbol, edit pending) }
+  for at, symbol in symbols {
+    invariant pending.is_empty() and items == symbols[..at].flat_map(each => @items_of(each))
+
+    @push_items(edit items, symbol, edit pending)
+  }
 
   items
 }
@@ -167,6 +212,8 @@ fn Grammar.over(take base: Glossary<T>) -> Grammar<T> {
 fn Grammar.first_rule(self) -> Size { @base.size() + @items.size }
 
 inline fn Grammar.entry(self, symbol: Symbol) -> Entry {
+  claim result.describes(Int(symbol), @words, @packing) and result.parts() == @parts_of(symbol)
+
   if Int(symbol) >= @first_rule() { return @rules[Int(symbol) - @first_rule()] }
   if Int(symbol) < @base.size() { return @base.entries[Int(symbol)] }
 
@@ -181,6 +228,8 @@ inline fn Grammar.prefetch_entry(self, symbol: Symbol) {
 
 // Returns the item that has a number.
 inline fn Grammar.item_at(self, number: Int) -> read T {
+  claim @all_items().get(number) == result
+
   known = @base.items.size
   if number < known { @base.items.key_at(number) } else { @items.key_at(number - known) }
 }
@@ -201,8 +250,8 @@ fn Grammar.add_rule(edit self, pair: Pair) {
   claim @extends(old self) and @size() == (old self).size() + 1
   claim @is_fusion_of(Symbol((old self).size()), pair)
 
-  proof packed_join(@words[Int(pair.left)], @words[Int(pair.right)], @packing.bits)
   rule = Entry.of_pair(pair, @entry(pair.left), @entry(pair.right), @packing)
+  proof packed_join(@words[Int(pair.left)], @words[Int(pair.right)], @packing.bits)
   if @rule_numbers.is_full() { @rule_numbers = table_of(@rules) }
 
   @rule_numbers.add(pair, u32(@rules.size))
@@ -303,6 +352,23 @@ internal spec fn Grammar.items_of(self, symbol: Symbol) -> [T] {
   word = @words.get(Int(symbol)) else return []
   word.map(number => @item(number))
 }
+
+// All the symbols' meanings, in order of number.
+internal spec fn Grammar.listed(self) -> [Meaning<T>] {
+  claim result.size == @size()
+  claim every number, meaning in result { meaning == @meaning_of(Symbol(number)) }
+
+  range_list(0, @size()).map(number => @meaning_of(Symbol(number)))
+}
+
+internal spec fn Grammar.meaning_of(self, symbol: Symbol) -> Meaning<T> {
+  require Int(symbol) < @size()
+
+  if @parts_of(symbol) is some(pair) { :fused(pair) } else { :item(@item(@words[Int(symbol)][0])) }
+}
+
+// Whether all its symbols are in its base.
+internal spec fn Grammar.is_flat(self) -> Bool { @size() == @base.size() }
 
 internal spec fn Grammar.word_of(self, symbol: Symbol) -> [Int] { @words.get(Int(symbol)) else [] }
 

@@ -4,7 +4,7 @@ import ./large_lists { bounds_for_cores }
 
 // Returns the distinct items, and each item's position among those. The list has room for one more.
 internal fn number_items<T: Key + Copy + Owned>(input: [T]) -> (Map<T, ()>, List<u32>) {
-  claim are_numbers_of(result.1, input, result.0)
+  claim are_numbers_of(result.1, input, result.0) and result.0.size <= input.size
 
   var numbers = parallel.filled_by(input.size + 1, _ => u32(0))
   numbers.pop()
@@ -22,11 +22,14 @@ internal fn number_items<T: Key + Copy + Owned>(input: [T]) -> (Map<T, ()>, List
     }
   }
 
+  prove every place, part in parts { part.size <= bounds[place + 1] - bounds[place] }
+
   // The first part's numbers are right already, and the others' are translated.
   spec (own_numbers, own_items) = (numbers, parts)
   var items = parts.remove(0), translations = List<List<u32>>()
   for place, part in parts {
     invariant translations.size == place and keys_of(own_items[0]).is_prefix_of(keys_of(items))
+    invariant items.size <= bounds[place + 1]
     invariant every i in 0..place { are_numbers_of(translations[i], keys_of(parts[i]), items) }
 
     translations.push(merge(part, edit items))
@@ -44,7 +47,7 @@ internal fn number_items<T: Key + Copy + Owned>(input: [T]) -> (Map<T, ()>, List
 // Numbers a part of the input by itself, and returns its distinct items.
 fn number_part<T: Key + Copy + Owned>(input: [T], edit numbers: [u32]) -> Map<T, ()> {
   require numbers.size == input.size
-  claim are_numbers_of(numbers, input, result)
+  claim are_numbers_of(numbers, input, result) and result.size <= input.size
 
   var items = Map<T, ()>()
   for at, item in input { numbers[at] = u32(items.position_or_insert(item, ())) }
@@ -54,7 +57,7 @@ fn number_part<T: Key + Copy + Owned>(input: [T], edit numbers: [u32]) -> Map<T,
 
 // Adds a part's distinct items to the rest, and returns their positions there.
 fn merge<T: Key + Copy + Owned>(part: Map<T, ()>, edit items: Map<T, ()>) -> List<u32> {
-  claim keys_of(old items).is_prefix_of(keys_of(items))
+  claim keys_of(old items).is_prefix_of(keys_of(items)) and items.size <= old items.size + part.size
   claim are_numbers_of(result, keys_of(part), items)
 
   var numbers = List<u32>()

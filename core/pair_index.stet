@@ -137,12 +137,22 @@ internal fn PairIndex.ranked(self, limit: Size) -> List<PairCount> {
 
 // Returns all the pairs that occur, in no order.
 internal fn PairIndex.pairs(self) -> List<Pair> {
+  proved require @is_valid()
+  claim every at: Int {
+    if @counted_pair(at) is some(pair) { result.has(pair) }
+  }
+
   @tallies.filter_map(tally => if tally.count > 0 { tally.pair } else { none })
 }
 
 // Lists the pairs at both ends of some pieces, which each cover `width` items.
 internal fn PairIndex.list_pairs_around(self, starts: [Size], width: Size, edit pairs: List<Pair>) {
-  for start in starts {
+  proved require @is_valid()
+  claim every start in starts { @are_listed_around(start, width, pairs) }
+
+  for at, start in starts {
+    invariant every earlier in starts[..at] { @are_listed_around(earlier, width, pairs) }
+
     if @pair_at(start) is some(pair) { pairs.push(pair) }
     if @pair_at(start + width) is some(pair) { pairs.push(pair) }
   }
@@ -295,7 +305,9 @@ internal inline fn PairIndex.learn_widths(edit self, widths: ProofOnly<List<Int>
   claim @is_valid() and @tiling == Tiling { pieces: old @tiling.pieces, widths }
   claim @has_the_pairs_of(old self)
   claim every symbol: Symbol {
-    if Int(symbol) >= old @tiling.widths.size { @is_unused(symbol) }
+    if Int(symbol) >= old @tiling.widths.size {
+      @is_unused(symbol) and @logged_ids.next_symbol() <= Int(symbol)
+    }
   }
 
   @tiling = proof_only(Tiling { pieces: @tiling.pieces, widths })
@@ -514,6 +526,16 @@ internal spec fn PairIndex.has_pair_at(self, boundary: Int) -> Bool {
   is_seam(@cells.values, boundary)
 }
 
+// The pair that's counted at a boundary, if one is.
+internal spec fn PairIndex.counted_pair(self, boundary: Int) -> Pair? {
+  if @has_pair_at(boundary) { @tiling.pair_at(boundary) } else { none }
+}
+
+internal spec fn PairIndex.are_listed_around(self, start: Int, width: Int, pairs: [Pair]) -> Bool {
+  (if @counted_pair(start) is some(pair) { pairs.has(pair) })
+    and (if @counted_pair(start + width) is some(pair) { pairs.has(pair) })
+}
+
 // Whether a layout has the same ranges, and has a barrier wherever two pieces aren't a pair.
 internal spec fn PairIndex.matches(self, layout: Layout) -> Bool {
   @tiling.is_valid()
@@ -527,6 +549,11 @@ internal spec fn PairIndex.matches(self, layout: Layout) -> Bool {
 // Whether no piece has this symbol.
 internal spec fn PairIndex.is_unused(self, symbol: Symbol) -> Bool {
   every piece in @tiling.pieces { piece.symbol != symbol }
+}
+
+// Whether a symbol is the last that there is, and no pair has been logged with it.
+internal spec fn PairIndex.is_newest(self, symbol: Symbol) -> Bool {
+  @logged_ids.next_symbol() <= Int(symbol) and @tiling.widths.size == Int(symbol) + 1
 }
 
 // The seams of a pair's occurrences, taken from left to right without overlaps.

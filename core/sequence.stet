@@ -1,12 +1,12 @@
 // The sequence itself, with every call that a user can make and what each is proved to do.
-part proofs/sequence_steps
+part proofs/applying_steps, proofs/sequence_steps
 
 import ./agenda { Agenda }
 import ./counting { without_overlaps }
-import ./grammar { Grammar, Meaning, fusions_join_their_items }
+import ./grammar { Grammar, Meaning, fusions_join_their_items, meanings_decide_items }
 import ./layout { Layout }
-import ./numbering { number_items }
-import ./pair_index { PairIndex, Widths, found_are_pairs, widths_in }
+import ./numbering { keys_of, number_items }
+import ./pair_index { PairIndex, Widths, found_are_pairs, no_seam_is_missed, widths_in }
 import ./piece_starts { PieceStarts }
 import ./ranks { PairCount, id_of, pair_of }
 import ./symbols { Pair, Piece, Symbol, max_input_size }
@@ -55,6 +55,7 @@ pub type Sequence<T: Key + Copy + Owned> {
 }
   claim @index.is_valid() and @index.matches(@layout) and @index.tiling.widths == @grammar.widths()
   claim @size == @index.tiling.count_below(@layout.input_size)
+  claim @used.vocabulary_size <= @grammar.size()
   claim every piece in @index.tiling.pieces {
     piece.end - piece.start == 1 or @used.has(piece.symbol)
   }
@@ -98,6 +99,25 @@ pub fn Sequence.new(input: [T]) -> Sequence<T> fails Refusal {
 // that the vocabulary lacks take the next numbers, in the order that they appear.
 pub fn Sequence.with_vocabulary(vocabulary: Vocabulary<T>, input: [T]) -> Sequence<T>
     fails Refusal {
+  claim if input.size > max_input_size {
+    fails :input_too_long
+  } else {
+    succeeds or ((fails :out_of_symbols) and vocabulary.size() + input.size > 1 << 32)
+  }
+
+  claim if succeeds {
+    result.input() == input
+      and result.input_size() == input.size
+      and (every at: Int { result.is_edge(at) == (0 <= at <= input.size) })
+      and every at: Int { not result.has_barrier(at) }
+  }
+
+  // Each of the vocabulary's symbols keeps its number and its meaning, and the others are items'.
+  claim if succeeds {
+    vocabulary.listed().is_prefix_of(result.listed())
+      and every meaning in result.listed()[vocabulary.size()..] { meaning is :item(_) }
+  }
+
   if input.size > max_input_size { fail :input_too_long }
 
   (items, numbers) = number_items(input)
@@ -166,7 +186,19 @@ pub fn Sequence.pieces(self) -> List<Piece> {
 pub fn Sequence.alphabet_size(self) -> Size { @grammar.size() }
 
 // Returns all the symbols that have a meaning now. Later edits don't change it.
-pub fn Sequence.vocabulary(self) -> Vocabulary<T> { Vocabulary<T>.of(@grammar) }
+pub fn Sequence.vocabulary(self) -> Vocabulary<T> {
+  claim result.listed() == @listed()
+  claim every symbol: Symbol { result.items_of(symbol) == @items_of(symbol) }
+
+  vocabulary = Vocabulary<T>.of(@grammar)
+  prove every symbol: Symbol { vocabulary.items_of(symbol) == @items_of(symbol) } by {
+    if Int(symbol) < @alphabet_size() {
+      meanings_decide_items(@grammar, vocabulary.grammar, symbol)
+    }
+  }
+
+  vocabulary
+}
 
 // Returns an item's symbol, or none if neither the input nor its vocabulary had that item.
 pub fn Sequence.symbol_of(self, item: T) -> Symbol? {
@@ -181,6 +213,7 @@ pub fn Sequence.symbol_of(self, item: T) -> Symbol? {
 // Returns the item that a symbol stands for, or the pair that was fused into it.
 pub fn Sequence.meaning(self, symbol: Symbol) -> Meaning<T> {
   require Int(symbol) < @alphabet_size()
+  claim result == @listed()[Int(symbol)]
   claim match result {
     :item(item) => @items_of(symbol) == [item]
     :fused(pair) => @items_of(symbol) == @items_of(pair.left) + @items_of(pair.right)
@@ -349,6 +382,15 @@ pub fn Sequence.fuse_all(edit self, pair: Pair) -> ignorable Symbol? fails Refus
       }
   }
 
+  // If the pair has a symbol, that's just the step that `apply_rules` takes for it.
+  claim every known: Symbol {
+    if (old self).listed().get(Int(known)) == :fused(pair) {
+      succeeds
+        and @listed() == (old self).listed()
+        and @coverings() == fused_at(found, known, (old self).coverings())
+    }
+  }
+
   // A new symbol takes the next number.
   claim if succeeds and result is some(symbol) { @has_only_made(symbol, old self) }
 
@@ -365,6 +407,14 @@ pub fn Sequence.fuse_all(edit self, pair: Pair) -> ignorable Symbol? fails Refus
     found.has(seam - before.index.tiling.width(pair.left))
   }
 
+  proof fusing_is_as_described(
+    @index.tiling,
+    before.index.tiling,
+    before.index.found(pair),
+    found,
+    pair,
+    symbol,
+  )
   if @index.settle() { @prefetch_leaders() }
   symbol
 }
@@ -372,6 +422,17 @@ pub fn Sequence.fuse_all(edit self, pair: Pair) -> ignorable Symbol? fails Refus
 // Fuses all that it has symbols for, as if it went through the fused symbols from the lowest to the
 // highest, and fused each one's pair everywhere. Returns the number of fusions, counting each spot.
 pub fn Sequence.apply_rules(edit self) -> ignorable Size {
+  claim @coverings() == (old self).after_rules(@alphabet_size()) and result == old @size - @size
+
+  // Nothing has been split, and no rule's pair is left.
+  claim every at: Int {
+    if @is_edge(at) { (old self).is_edge(at) }
+  }
+
+  claim every symbol: Symbol {
+    if @grammar.parts_of(symbol) is some(pair) { @search(pair).is_empty() }
+  }
+
   earlier_size = @size
 
   // A fusion only makes pairs that have its own symbol, and their rules come after its own. So no
@@ -379,8 +440,23 @@ pub fn Sequence.apply_rules(edit self) -> ignorable Size {
   var agenda = Agenda.new(), turns = 0
   @index.forget_ranks()
   agenda.add(@index.pairs(), @grammar)
-  while agenda.pop() is some(symbol) {
+  spec var done = 0
+  loop {
+    invariant identical(@grammar, old @grammar)
+      and @original == old @original
+      and @has_barriers_of(old self)
+    invariant 0 <= done <= @alphabet_size() and @coverings() == (old self).after_rules(done)
+    invariant @has_rules_left(done, agenda)
+    invariant every at: Int {
+      if @is_edge(at) { (old self).is_edge(at) }
+    }
+
+    spec due = agenda
+    symbol = agenda.pop() else break
+    spec before = self
     made = @apply_rule(symbol)
+    proof taking_a_turn(old self, before, self, done, symbol)
+    spec done = max(done, Int(symbol) + 1)
     agenda.add(made, @grammar)
     turns += 1
     if turns % prefetched_rules == 0 and agenda.size() >= long_agenda {
@@ -389,6 +465,13 @@ pub fn Sequence.apply_rules(edit self) -> ignorable Size {
   }
 
   @index.settle()
+  proof skipping_rules(old self, self, done, @alphabet_size())
+  prove every symbol: Symbol {
+    if @grammar.parts_of(symbol) is some(pair) { @search(pair).is_empty() }
+  } by {
+    if @grammar.parts_of(symbol) is some(pair) { idle_rules_find_nothing(self, symbol, pair) }
+  }
+
   earlier_size - @size
 }
 
@@ -407,9 +490,9 @@ pub fn Sequence.split_at(edit self, position: Int) -> ignorable (Piece, Piece) f
   }
 
   // It only refuses a single item.
-  claim match (old self).piece_at(position) {
+  claim match (old self).covering(position) {
     none => fails :out_of_range
-    some(piece) if @meaning(piece.symbol) is :fused(_) => succeeds
+    some(piece) if (old self).listed().get(Int(piece.symbol)) is some(:fused(_)) => succeeds
     some(_) => fails :not_fused
   }
 
@@ -592,11 +675,17 @@ fn Sequence.prefetch_rules(edit self, symbols: [Symbol]) {
 inline fn Sequence.symbol_for(edit self, pair: Pair) -> Symbol? {
   claim @grammar.extends(old @grammar) and @index.has_the_pairs_of(old @index)
   claim @original == old @original and @has_barriers_of(old self)
+  claim every known: Symbol {
+    if (old @grammar).is_fusion_of(known, pair) {
+      result == known and identical(@grammar, old @grammar)
+    }
+  }
+
   claim if result is some(symbol) {
     @grammar.is_fusion_of(symbol, pair)
       and @has_only_made(symbol, old self)
       and (Int(symbol) < (old self).alphabet_size()
-        or (@index.is_unused(symbol) and @alphabet_size() == Int(symbol) + 1))
+        or (@index.is_unused(symbol) and @index.is_newest(symbol)))
   } else {
     identical(self, old self) and @alphabet_size() == 1 << 32
   }
@@ -608,10 +697,40 @@ inline fn Sequence.symbol_for(edit self, pair: Pair) -> Symbol? {
 
 // Fuses a symbol's pair everywhere, and returns the pairs that this makes.
 fn Sequence.apply_rule(edit self, symbol: Symbol) -> List<Pair> {
+  claim identical(@grammar, old @grammar)
+    and @original == old @original
+    and @has_barriers_of(old self)
+  claim @has_applied(symbol, old self)
+  claim every at: Int {
+    (if @is_edge(at) { (old self).is_edge(at) })
+      and if @index.counted_pair(at) is some(pair) {
+        not @grammar.is_fusion_of(symbol, pair)
+          and ((old @index).counted_pair(at) == pair or (pair.has(symbol) and result.has(pair)))
+      }
+  }
+
   pair = @grammar.parts(symbol) else panic("a rule's symbol is fused")
+  proof searching_finds_the_seams(self, pair)
+  proof fusions_join_their_items(@grammar, symbol, pair)
+  proof no_seam_is_missed(@index, pair)
   id = @index.id(pair) else return []
   var made: List<Pair>? = []
   @fuse_everywhere(id, pair, symbol, false, edit made)
+  proof fusing_is_as_described(
+    @index.tiling,
+    old @index.tiling,
+    (old @index).found(pair),
+    (old self).search(pair),
+    pair,
+    symbol,
+  )
+  proof fusions_remove_edges(
+    @index.tiling,
+    old @index.tiling,
+    (old @index).found(pair),
+    pair,
+    symbol,
+  )
   @index.tidy()
   made else []
 }
@@ -627,6 +746,21 @@ inline fn Sequence.fuse_everywhere(
   edit made: List<Pair>?,
 ) {
   spec found = (old self).search(pair)
+  proved require @index.has_id(pair, id) and @grammar.is_fusion_of(symbol, pair)
+  proved require not is_new
+    or (@index.is_unused(symbol) and @index.is_newest(symbol) and @used.has(symbol))
+  claim @index.tiling.has_fused(old @index.tiling, (old @index).found(pair), pair, symbol)
+  claim identical(@grammar, old @grammar)
+    and @original == old @original
+    and @has_barriers_of(old self)
+  claim (made is none) == (old made is none)
+  claim if made is some(pairs) {
+    every at: Int {
+      if @index.counted_pair(at) is some(now) {
+        (old @index).counted_pair(at) == now or pairs.has(now)
+      }
+    }
+  }
 
   is_unused = is_new or @used.add(symbol)
   spec before = self
@@ -675,7 +809,18 @@ inline fn Sequence.fuse_everywhere(
     if edit made is some(pairs) {
       @index.list_pairs_around(starts, @grammar.width(symbol), edit pairs)
     }
+
+    proof searching_finds_the_seams(before, pair)
+    prove every seam in before.index.found(pair) { starts.has(seam - widths.left) }
   }
+
+  proof pairs_change_beside_fusions(
+    @index.tiling,
+    before.index.tiling,
+    before.index.found(pair),
+    pair,
+    symbol,
+  )
 }
 
 // Fuses a pair's occurrences one at a time, given where they start.
@@ -688,7 +833,9 @@ inline fn Sequence.fuse_each(
 ) {
   spec before = old @index.tiling
   spec seams = (old @index).found(pair)
-  proved require @grammar.is_fusion_of(symbol, pair) and starts == @search(pair)
+  proved require @grammar.is_fusion_of(symbol, pair)
+    and @used.has(symbol)
+    and starts == @search(pair)
   proved require widths.left == before.width(pair.left) and widths.right == before.width(pair.right)
   claim @index.tiling.has_fused(before, seams, pair, symbol)
   claim identical(@grammar, old @grammar)
@@ -709,7 +856,7 @@ fn Sequence.fuse(edit self, fused: Piece, seam: Size, is_new: Bool = false) {
   proved require not @has_barrier(seam) and @index.tiling.can_fuse(fused, seam)
   proved require @index.tiling.pair_at(seam) is some(pair)
     and @grammar.is_fusion_of(fused.symbol, pair)
-  proved require not is_new or @index.is_unused(fused.symbol)
+  proved require @used.has(fused.symbol) and (not is_new or @index.is_unused(fused.symbol))
   claim @index.tiling == (old @index.tiling).with_piece(fused) and @has_barriers_of(old self)
 
   proof fusing_tiles(@index.tiling, fused, seam)
@@ -789,6 +936,12 @@ pub spec fn Sequence.input(self) -> [T] { @original.map(number => @grammar.item(
 // What `piece_at` returns.
 pub spec fn Sequence.covering(self, position: Int) -> Piece? { @index.tiling.pieces.get(position) }
 
+// What `piece_at` returns for each position in turn.
+pub spec fn Sequence.coverings(self) -> [Piece] { @index.tiling.pieces }
+
+// What `meaning` returns for each symbol in turn.
+pub spec fn Sequence.listed(self) -> [Meaning<T>] { @grammar.listed() }
+
 // What `expand` returns.
 pub spec fn Sequence.items_of(self, symbol: Symbol) -> [T] { @grammar.items_of(symbol) }
 
@@ -806,6 +959,44 @@ pub spec fn Sequence.search_from(self, from: Int, pair: Pair) -> [Int] {
   } else {
     @search_from(left.end, pair)
   }
+}
+
+// What would cover each position if I went through the symbols below `end`, from the lowest up, and
+// fused each fused one's pair everywhere.
+pub spec fn Sequence.after_rules(self, end: Int) -> [Piece] {
+  decreases max(end, 0)
+
+  if not 0 < end <= @alphabet_size() { return @coverings() }
+  (symbol, before) = (Symbol(end - 1), @after_rules(end - 1))
+  pair = @grammar.parts_of(symbol) else return before
+  fused_at(@search_in(before, 0, pair), symbol, before)
+}
+
+// What `search_from` would find if these pieces covered the positions.
+pub spec fn Sequence.search_in(self, coverings: [Piece], from: Int, pair: Pair) -> [Int] {
+  decreases max(coverings.size - from, 0)
+
+  left = coverings.get(from) else return []
+  right = coverings.get(left.end) else return []
+  if not from < left.end < right.end { return [] }
+  if left.symbol == pair.left and right.symbol == pair.right and not @has_barrier(left.end) {
+    [from] + @search_in(coverings, right.end, pair)
+  } else {
+    @search_in(coverings, left.end, pair)
+  }
+}
+
+// What covers each position once the piece at each of some starts has been fused with the next.
+pub spec fn fused_at(starts: [Int], symbol: Symbol, coverings: [Piece]) -> [Piece] {
+  coverings.map(piece => {
+    if starts.has(piece.start) and coverings.get(piece.end) is some(right) {
+      Piece { symbol, start: piece.start, end: right.end }
+    } else if coverings.get(piece.start - 1) is some(left) and starts.has(left.start) {
+      Piece { symbol, start: left.start, end: piece.end }
+    } else {
+      piece
+    }
+  })
 }
 
 // Whether these are the commonest `limit` of the pairs that occur, in order and with their counts.

@@ -19,3 +19,5 @@ internal fn Pair.newer(self) -> Int { Int(max(@left, @right)) }
 
 // Returns both symbols as one number.
 internal fn Pair.bits(self) -> u64 { u64(@left) | (u64(@right) << 32) }
+
+internal spec fn Pair.has(self, symbol: Symbol) -> Bool { @left == symbol or @right == symbol }

@@ -2,7 +2,7 @@
 // quickly as new ones. The sequence's own symbols were all used as they were made.
 import ./symbols { Symbol }
 
-pub type UsedSymbols { vocabulary_size: Size, symbols: Set<Symbol> = Set() }
+pub type UsedSymbols { pub readonly vocabulary_size: Size, symbols: Set<Symbol> = Set() }
 
 internal fn UsedSymbols.new(vocabulary_size: Size) -> UsedSymbols {
   UsedSymbols { vocabulary_size }

@@ -1,5 +1,5 @@
 // The vocabulary, with every call that a user can make and what each is proved to do.
-import ./grammar { BadEntry, Grammar, Meaning }
+import ./grammar { BadEntry, Grammar, Meaning, are_sound_below, flat_lists_are_sound }
 import ./symbols { Symbol, max_input_size }
 
 // Why some symbols weren't decoded. `unknown_symbol` has that symbol's place in the list, from 0.
@@ -15,10 +15,17 @@ DecodeRefusal is Shown {
 }
 
 // Some symbols, with their numbers and meanings. It never changes, and its copies share its memory.
-pub type Vocabulary<T: Key + Copy + Owned> { internal grammar: Grammar<T> }
+pub type Vocabulary<T: Key + Copy + Owned> { internal readonly grammar: Grammar<T> }
+  claim @grammar.is_flat()
 
 // Returns the vocabulary whose symbols have these meanings, in order of number.
 pub fn Vocabulary.new(meanings: [Meaning<T>]) -> Vocabulary<T> fails BadEntry {
+  claim if succeeds {
+    result.listed() == meanings and are_sound_below(meanings, meanings.size)
+  }
+
+  claim if fails BadEntry(bad) { bad.is_first_in(meanings) }
+
   Vocabulary { grammar: Grammar<T>.listing(meanings) }
 }
 
@@ -26,36 +33,80 @@ internal fn Vocabulary.empty() -> Vocabulary<T> { Vocabulary { grammar: Grammar<
 
 // Returns the vocabulary that has all of a grammar's symbols.
 internal fn Vocabulary.of(grammar: Grammar<T>) -> Vocabulary<T> {
+  claim result.listed() == grammar.listed()
+
   Vocabulary { grammar: grammar.flattened() }
 }
 
 // Returns the symbols' meanings in order of number, which is all that has to be saved.
-pub fn Vocabulary.meanings(self) -> List<Meaning<T>> { @grammar.meanings() }
+pub fn Vocabulary.meanings(self) -> List<Meaning<T>> {
+  claim result == @listed()
+
+  // The list is never refused when it's loaded.
+  claim are_sound_below(result, result.size)
+
+  proof flat_lists_are_sound(@grammar)
+  @grammar.meanings()
+}
 
 // Returns the number of symbols.
-pub fn Vocabulary.size(self) -> Size { @grammar.size() }
+pub fn Vocabulary.size(self) -> Size {
+  claim result == @listed().size
+
+  @grammar.size()
+}
 
 // Returns an item's symbol, or none if it has none.
-pub fn Vocabulary.symbol_of(self, item: T) -> Symbol? { @grammar.symbol_of(item) }
+pub fn Vocabulary.symbol_of(self, item: T) -> Symbol? {
+  claim every symbol: Symbol {
+    (result == symbol) == (@listed().get(Int(symbol)) == :item(item))
+  }
+
+  @grammar.symbol_of(item)
+}
 
 // Returns the item that a symbol stands for, or the pair that was fused into it.
 pub fn Vocabulary.meaning(self, symbol: Symbol) -> Meaning<T> {
   require Int(symbol) < @size()
+  claim result == @listed()[Int(symbol)]
+  claim match result {
+    :item(item) => @items_of(symbol) == [item]
+    :fused(pair) => @items_of(symbol) == @items_of(pair.left) + @items_of(pair.right)
+  }
 
   @grammar.meaning(symbol)
 }
 
 // Returns the items that some symbols stand for, in order.
 pub fn Vocabulary.decode(self, symbols: [Symbol]) -> List<T> fails DecodeRefusal {
+  spec items = symbols.flat_map(symbol => @items_of(symbol))
+  claim if symbols.find_where(symbol => Int(symbol) >= @size()) is some(first) {
+    fails :unknown_symbol(place) and place == first
+  } else if items.size >= 1 << 31 {
+    fails :too_long
+  } else {
+    succeeds and result == items
+  }
+
   if symbols.find_where(symbol => Int(symbol) >= @size()) is some(place) {
     fail :unknown_symbol(place)
   }
 
   var width: Size = 0
-  for symbol in symbols {
+  for at, symbol in symbols {
+    invariant width == symbols[..at].flat_map(each => @items_of(each)).size <= max_input_size
+
     width += @grammar.width(symbol)
     if width > max_input_size { fail :too_long }
   }
 
   @grammar.expand_all(symbols, width)
 }
+
+// The claims above are written in terms of these definitions.
+
+// What `meanings` returns.
+pub spec fn Vocabulary.listed(self) -> [Meaning<T>] { @grammar.listed() }
+
+// The items that a symbol stands for.
+pub spec fn Vocabulary.items_of(self, symbol: Symbol) -> [T] { @grammar.items_of(symbol) }

@@ -32,6 +32,10 @@ spec fn has_distinct_pairs(tallies: [Tally]) -> Bool {
   }
 }
 
+spec fn is_renamed(pair: Pair, numbers: Pair, symbols: [Symbol]) -> Bool {
+  symbols.get(Int(numbers.left)) == pair.left and symbols.get(Int(numbers.right)) == pair.right
+}
+
 spec fn has_same_lists(tallies: [Tally], earlier: [Tally]) -> Bool {
   tallies.size == earlier.size and every id, tally in tallies {
     tally.pair == earlier[id].pair and tally.seams == earlier[id].seams

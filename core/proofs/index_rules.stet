@@ -242,6 +242,35 @@ pub proof fn found_are_pairs(index: PairIndex, pair: Pair) {
   found_are_apart(index.tiling, 0, pair, index.cells.values)
 }
 
+// Each seam of a pair is found, unless its left piece belongs to the occurrence before.
+pub proof fn no_seam_is_missed(index: PairIndex, pair: Pair) {
+  require index.tiling.is_valid()
+  claim every at: Int {
+    if index.counted_pair(at) == pair {
+      index.found(pair).has(at) or index.found(pair).has(index.tiling.pieces[at - 1].start)
+    }
+  }
+
+  none_is_missed_from(index.tiling, pair, index.cells.values, 0)
+}
+
+proof fn none_is_missed_from(tiling: Tiling, pair: Pair, cells: [u32], position: Int) {
+  require tiling.is_valid(), tiling.is_edge(position)
+  decreases tiling.size() - position
+
+  spec found = tiling.found_from(position, pair, cells)
+  claim every at in position + 1..tiling.size() {
+    if is_seam(cells, at) and tiling.pair_at(at) == pair {
+      found.has(at) or found.has(tiling.pieces[at - 1].start)
+    }
+  }
+
+  if tiling.pieces.get(position) is some(left) and tiling.pieces.get(left.end) is some(right) {
+    none_is_missed_from(tiling, pair, cells, left.end)
+    none_is_missed_from(tiling, pair, cells, right.end)
+  }
+}
+
 proof fn nothing_is_found(tiling: Tiling, pair: Pair, cells: [u32], position: Int) {
   require every at in 0..cells.size { not (is_seam(cells, at) and tiling.pair_at(at) == pair) }
   decreases max(tiling.size() - position, 0)

@@ -91,10 +91,18 @@ spec fn PairIndex.is_moving(self, fusion: Fusion, plan: Plan, counted_cells: [u3
     and (every id, tally in @tallies {
       (tally.count == 0 and id != fusion.id) or plan.pairs.get(u32(id)) == tally.pair
     })
-    and @logged_ids.next_symbol() <= Int(fusion.symbol)
+    and @logged_ids.next_symbol() <= @tiling.widths.size - Int(fusion.is_newest)
     and every at in @logged_ids.finished()..@logged_ids.ids.size {
-      @logged_ids.pairs[at].newer() == Int(fusion.symbol)
+      fusion.is_newest and @logged_ids.pairs[at].newer() == Int(fusion.symbol)
     }
+}
+
+// Whether each pair that has a tally and has this symbol is listed, if there's a list.
+spec fn are_made(tallies: [Tally], symbol: Symbol, made: List<Pair>?) -> Bool {
+  pairs = made else return true
+  every tally in tallies {
+    tally.count == 0 or not tally.pair.has(symbol) or pairs.has(tally.pair)
+  }
 }
 
 // Whether an id has been taken for a pair that has no tally yet.

@@ -7,6 +7,7 @@ spec data Fusion {
   id: u32,
   pair: Pair,
   symbol: Symbol,
+  is_newest: Bool,
   cells: [u32],
   tiling: Tiling,
   tallies: [Tally],
@@ -25,10 +26,12 @@ spec fn Fusion.is_valid(self) -> Bool {
     and @tallies[@id].is_for(@pair)
     and @tiling.is_id_of(@pair, @id, @cells)
     and @cells.has(@id)
-    and (every piece in @tiling.pieces { piece.symbol < @symbol })
-    and (every tally in @tallies { tally.count == 0 or tally.pair.newer() < Int(@symbol) })
-    and u32(@symbol) < wall
-    and @tiling.widths.size == Int(@symbol) + 1
+    and (every piece in @tiling.pieces { piece.symbol != @symbol })
+    and (every tally in @tallies {
+      tally.count == 0 or (not tally.pair.has(@symbol) and tally.pair.newer() < @tiling.widths.size)
+    })
+    and Int(@symbol) < @tiling.widths.size <= wall
+    and (not @is_newest or @tiling.widths.size == Int(@symbol) + 1)
     and @tiling.width(@symbol) == @tiling.width(@pair.left) + @tiling.width(@pair.right)
 }
 
@@ -85,7 +88,8 @@ spec fn Fusion.is_named_by(self, pairs: SpecMap<u32, Pair>) -> Bool {
     and (every id, tally in @tallies { tally.count == 0 or pairs.get(u32(id)) == tally.pair })
     and (every id, pair in pairs {
       id < wall
-        and ((id < @tallies.size and @tallies[id].count > 0) or pair.newer() == Int(@symbol))
+        and pair.newer() < @tiling.widths.size
+        and ((id < @tallies.size and @tallies[id].count > 0) or pair.has(@symbol))
     })
     and every i, a in pairs {
       every j, b in pairs { i == j or a != b }
@@ -233,14 +237,14 @@ proof fn starting_a_fusion(index: PairIndex, fusion: Fusion) {
     fusion.is_start_of(index),
     is_id_for(fusion.id, fusion.pair, index.tallies)
   require index.is_unused(fusion.symbol),
-    u32(fusion.symbol) < wall,
-    index.tiling.widths.size == Int(fusion.symbol) + 1
+    Int(fusion.symbol) < index.tiling.widths.size <= wall,
+    not fusion.is_newest or index.is_newest(fusion.symbol)
   require index.tiling.width(fusion.symbol)
     == index.tiling.width(fusion.pair.left) + index.tiling.width(fusion.pair.right)
 
   spec pairs = pairs_in_use(index.tallies, index.tallies.size)
   claim fusion.is_valid() and fusion.has_taken(pairs, index.tallies, index.free_ids)
-  claim every _, pair in pairs { pair.newer() < Int(fusion.symbol) }
+  claim every _, pair in pairs { not pair.has(fusion.symbol) }
 
   every_tally_has_a_seam(index)
 }
