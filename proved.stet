@@ -87,7 +87,6 @@ pub fn applying_is_fusing_in_order(sequence: Sequence<Int>) -> ProofOnly<Bool> {
   for number in 0..sequence.alphabet_size() {
     invariant by_hand.coverings() == sequence.after_rules(number)
     invariant by_hand.listed() == sequence.listed()
-    invariant every at: Int { by_hand.has_barrier(at) == sequence.has_barrier(at) }
 
     if sequence.meaning(Symbol(number)) is :fused(pair) {
       proof searching_the_coverings(sequence, by_hand, pair, 0)

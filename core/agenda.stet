@@ -22,9 +22,6 @@ internal fn Agenda.add<T: Key + Copy + Owned>(edit self, pairs: [Pair], grammar:
 
   for at, pair in pairs {
     invariant @has_rules_of(pairs[..at], grammar)
-    invariant every symbol: Symbol {
-      if (old self).has(symbol) { @has(symbol) }
-    }
 
     if grammar.find(pair) is some(symbol) { @push(symbol) }
   }
@@ -50,13 +47,7 @@ internal fn Agenda.lowest(edit self, count: Size) -> List<Symbol> {
   }
 
   var lowest = List<Symbol>()
-  while lowest.size < count {
-    invariant every symbol: Symbol {
-      if (old self).has(symbol) { @has(symbol) or lowest.has(symbol) }
-    }
-
-    lowest.push(@pop() else break)
-  }
+  while lowest.size < count { lowest.push(@pop() else break) }
 
   for at, symbol in lowest {
     invariant every each: Symbol {

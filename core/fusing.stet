@@ -596,7 +596,6 @@ inline fn PairIndex.move_group(
     }
   }
 
-  prove move.after[moved[0]] == group.new_id
   prove group.old_id == fusion.id
     or (move.before[moved[0]] == group.old_id and @tallies[group.old_id].count > 0)
   old_pair = @tallies[group.old_id].pair
@@ -608,7 +607,6 @@ inline fn PairIndex.move_group(
 
   seams = SeamList.of(group.head, group.size)
   proof planned_ids_are_unique(fusion, plan, @cells.values, group.new_id)
-  proof seams_are_counted(move.after, group.new_id, @tiling.step(pair))
   proof if pair.is_twins() {
     count_is_kept(move.after, @cells.values, group.new_id, @tiling.step(pair))
   }

@@ -117,8 +117,6 @@ fn Glossary.symbols_for(self, take items: Map<T, ()>) -> (Map<T, ()>, List<Symbo
   symbols.reserve_exact(items.size)
   for number in 0..items.size {
     invariant symbols.size == number and lacked.size <= number and @size() + lacked.size <= 1 << 32
-    invariant every item, _ in lacked { items.has(item) and not @items.has(item) }
-    invariant every at, symbol in symbols { @gives(keys_of(items)[at], symbol, lacked) }
 
     item = items.key_at(number)
     symbols.push(@items.get(item) else try Symbol.of(@size() + lacked.position_or_insert(item, ())))

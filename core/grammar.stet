@@ -196,11 +196,7 @@ internal fn Grammar.expand_all(self, symbols: [Symbol], width: Size) -> List<T> 
 
   var items = List<T>(), pending = List<Symbol>()
   items.reserve_exact(width)
-  for at, symbol in symbols {
-    invariant pending.is_empty() and items == symbols[..at].flat_map(each => @items_of(each))
-
-    @push_items(edit items, symbol, edit pending)
-  }
+  for symbol in symbols { @push_items(edit items, symbol, edit pending) }
 
   items
 }
@@ -336,7 +332,6 @@ inline fn Grammar.push_spelled(self, edit items: List<T>, symbol: Symbol) {
   var rest = @spelling(symbol)
   for at in 0..@width(symbol) {
     invariant rest == packed(word[at..], @packing.bits)
-    invariant items == old items + @items_of(symbol)[..at]
 
     proof packed_front(word[at..], @packing.bits)
     items.push(@next_item(edit rest))

@@ -150,9 +150,7 @@ internal fn PairIndex.list_pairs_around(self, starts: [Size], width: Size, edit 
   proved require @is_valid()
   claim every start in starts { @are_listed_around(start, width, pairs) }
 
-  for at, start in starts {
-    invariant every earlier in starts[..at] { @are_listed_around(earlier, width, pairs) }
-
+  for start in starts {
     if @pair_at(start) is some(pair) { pairs.push(pair) }
     if @pair_at(start + width) is some(pair) { pairs.push(pair) }
   }

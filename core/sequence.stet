@@ -451,7 +451,6 @@ pub fn Sequence.apply_rules(edit self) -> ignorable Size {
       if @is_edge(at) { (old self).is_edge(at) }
     }
 
-    spec due = agenda
     symbol = agenda.pop() else break
     spec before = self
     made = @apply_rule(symbol)

@@ -30,17 +30,6 @@ proof fn fusing_is_as_described(
   require earlier.is_valid(), tiling.has_fused(earlier, seams, pair, symbol)
   require are_starts_of(starts, seams, earlier.width(pair.left))
   claim tiling.pieces == fused_at(starts, symbol, earlier.pieces)
-
-  prove every start: Int {
-    starts.has(start) == seams.has(start + earlier.width(pair.left))
-  }
-
-  prove every at, piece in tiling.pieces {
-    piece == fused_at(starts, symbol, earlier.pieces)[at]
-  } by {
-    was = earlier.pieces[at]
-    cases starts.has(was.start), was.start > 0 and starts.has(earlier.pieces[was.start - 1].start)
-  }
 }
 
 proof fn pairs_change_beside_fusions(
@@ -109,9 +98,6 @@ proof fn idle_rules_find_nothing<T: Key + Copy + Owned>(
   claim fused_at(sequence.search(pair), symbol, sequence.coverings()) == sequence.coverings()
 
   searching_finds_the_seams(sequence, pair)
-  if sequence.index.found(pair).first() is some(seam) {
-    prove sequence.index.counted_pair(seam) == pair
-  }
 }
 
 // Applying the lowest rule on the agenda brings the sequence up to that rule. If the rule was on

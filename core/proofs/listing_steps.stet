@@ -42,7 +42,6 @@ internal proof fn flat_lists_are_sound<T: Key + Copy + Owned>(grammar: Grammar<T
 
   prove every number in 0..grammar.size() { flaw_in(grammar.listed(), number) is none } by {
     widths_are_listed(grammar, Symbol(number))
-    prove every earlier in 0..number { grammar.listed()[earlier] != grammar.listed()[number] }
   }
 }
 
@@ -52,7 +51,6 @@ proof fn widths_are_listed<T: Key + Copy + Owned>(grammar: Grammar<T>, symbol: S
   claim width_in(grammar.listed(), Int(symbol)) == grammar.word_of(symbol).size
 
   if grammar.parts_of(symbol) is some(pair) {
-    fusions_join_their_items(grammar, symbol, pair)
     widths_are_listed(grammar, pair.left)
     widths_are_listed(grammar, pair.right)
   }

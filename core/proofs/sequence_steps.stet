@@ -40,11 +40,6 @@ proof fn pieces_stand_for_their_items<T: Key + Copy + Owned>(sequence: Sequence<
   claim sequence.items_of(piece.symbol) == sequence.input()[piece.start..piece.end]
 
   pieces_have_ranges(sequence, piece)
-  word = sequence.grammar.word_of(piece.symbol)
-  prove every offset, item in word {
-    sequence.covering(piece.start + offset) == piece
-      and item == sequence.original[piece.start + offset]
-  }
 }
 
 proof fn fusions_spell_the_same<T: Key + Copy + Owned>(
