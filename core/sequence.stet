@@ -203,6 +203,10 @@ pub fn Sequence.vocabulary(self) -> Vocabulary<T> {
 // Returns an item's symbol, or none if neither the input nor its vocabulary had that item.
 pub fn Sequence.symbol_of(self, item: T) -> Symbol? {
   claim if @input().has(item) { result is not none }
+  claim every symbol: Symbol {
+    (result == symbol) == (@listed().get(Int(symbol)) == :item(item))
+  }
+
   claim if result is some(symbol) {
     Int(symbol) < @alphabet_size() and @items_of(symbol) == [item]
   }
