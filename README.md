@@ -91,15 +91,19 @@ A call that can't be done, such as a fusion across a barrier, fails with a `Refu
 | `decode(symbols)` | Returns their items. It fails with `:unknown_symbol(place)` for the first that it lacks, or else with `:too_long` for over 2^31 - 1 items. Both are a `DecodeRefusal`. |
 
 ## Speed
-bench/jobs.stet times three jobs on a text file of your choice. These are their median times and
+bench/jobs.stet times some jobs on a text file of your choice. These are their median times and
 peak memory on 20 MB of licenses and source code, on a shared machine with four cores. They include
 the caller's own work and data, and reading out all the pieces.
 
 | Job | Time | Memory |
 |-|-|-|
-| `compress` fuses the bytes until no pair repeats, with 440,000 rules. | 1.3 s | 278 MB |
-| `train` sets a barrier before each space and line end, and fuses 32,000 pairs. | 1.1 s | 292 MB |
-| `phrases` fuses 2.5 million words, and then makes a million scattered lookups and edits. | 0.9 s | 226 MB |
+| `compress` fuses the bytes until no pair repeats, with 390,000 rules. | 0.8 s | 251 MB |
+| `train` sets a barrier before each space and line end, and fuses 32,000 pairs. | 0.6 s | 291 MB |
+| `phrases` fuses the words, and then makes a million scattered lookups and edits. | 0.6 s | 211 MB |
+
+Encoding that text with `train`'s vocabulary takes about as long as `train`, and with `compress`'s
+about a quarter longer than `compress`. A line at a time, it takes about 0.8 s for 100,000 lines.
+Saving and loading 390,000 symbols takes 30 ms, and decoding the 20 MB takes 0.1 s.
 
 `count` and `commonest` take constant time. A lookup or an edit at one spot takes logarithmic time
 (amortized), even in the middle of a long run. Now and then an edit also rebuilds a part of the
@@ -107,10 +111,15 @@ index, which takes tens of milliseconds at that size. The first edit in a run wa
 takes a few tenths of a second if the run is all 20 MB.
 - `ranked(k)` takes O(k log k) time on every call, whatever edits came before, and however many
   pairs there are or once were. The top two take under a microsecond, and the top 300 about ten.
-- `fuse_all` is fastest for a pair that has never been fused. Otherwise it makes one edit for each
-  occurrence, as `split_all` always does. The first `split_all` also lists all the pieces.
+- `fuse_all` and `apply_rules` are fastest for a pair that has never been fused in this sequence.
+  Otherwise they make one edit for each occurrence, as `split_all` always does, which is up to 20
+  times slower. The first `split_all` also lists all the pieces.
+- `with_vocabulary`, `apply_rules` and `pieces` take time that depends on the input's length, give
+  or take a logarithm, and not on the vocabulary's size. Sequences share their vocabulary's memory.
+- `Vocabulary.new` takes time and memory in proportion to its list, however many items the symbols
+  stand for. `vocabulary()` does too, unless the sequence has added no symbol to its vocabulary.
 - `occurrences` takes O(k log k) time for k occurrences, however common the pair once was.
-- `new` uses several cores for a long input, and no other call uses more than one.
+- `new` and `with_vocabulary` use several cores for a long input, and no other call does.
 
 test/large_inputs.stet times random bytes and one long run too, and takes the size as an argument.
 test/top_pairs.stet times jobs that pass over the commonest pairs.
@@ -134,25 +143,38 @@ These hold after any series of calls, for inputs of any size.
 - **Symbols.** No two symbols mean the same, so equal items have one symbol, which `symbol_of`
   finds, and a pair always fuses into the same one. Only a fusion adds one, with the next number.
 - **Refusals.** A refused edit changes nothing, each `Refusal` gives the true reason, and `new` only
-  refuses an input that's too long.
+  refuses an input that's too long. `with_vocabulary` may also run out of symbols, but only if the
+  vocabulary's size and the input's add up to over 2^32.
+- **Vocabularies.** A sequence's vocabulary has just its symbols, with their numbers and meanings.
+  So does one that's loaded from its list, which is never refused. A sequence that's started from
+  either has them too, under the same numbers. `Vocabulary.new` refuses just the lists that have a
+  bad entry, and gives the first one's number and true reason.
+- **Applying.** `apply_rules` leaves just the pieces that calling `fuse_all` for each rule in order
+  would, and returns how many fewer there are. It makes no symbol, splits nothing, and leaves no
+  rule's pair unfused.
+- **Decoding.** `decode` gives its symbols' items, and only refuses the first unknown symbol or a
+  result that's too long. A sequence's pieces decode to exactly its input with its own vocabulary.
 
-The claims are on the calls in core/sequence.stet, and proved.stet has those about several calls.
-They rest on a proof of the whole index. core/proofs/index_rules.stet says how its parts have to
-agree, and is the place to start before changing one.
+The claims are on the calls in core/sequence.stet and core/vocabulary.stet, and proved.stet has
+those about several calls. They rest on a proof of the whole index. core/proofs/index_rules.stet
+says how its parts have to agree, and is the place to start before changing one.
 
 Where the proofs stop:
 - They're about calls that return. That no call panics or runs forever is only tested.
-- Besides the usual guards on indexes and arithmetic, they rely on two checks at run time, which
-  would panic: that each rebuilt list fits the room that its count allows, and that there are at
-  most 2^31 ids for pairs.
+- Besides the usual guards on indexes and arithmetic, they rely on three checks at run time, which
+  would panic: that each rebuilt list fits the room that its count allows, that there are at most
+  2^31 ids for pairs, and that `vocabulary()` finds no bad entry among a sequence's symbols.
 - They're checked for items of type Int, and for bytes and Text in the calls that bench/ and demo/
   make. If one of your own claims relies on them, your release checks them for your type.
 - They don't limit a call's time or memory. Against hostile input, they only limit how far
   `fuse_all`'s own hash table puts an entry from its home, and how unevenly the ranking divides.
 
 ## What's only tested
-- That the items' symbols are numbered in the order that they appear, and that `symbol_of` finds
-  none for an item that the input lacks.
+- That new items' symbols are numbered in the order that they appear, and that `symbol_of` finds
+  none for an item that neither the input nor its vocabulary has.
+- What a vocabulary costs. test/vocabulary_costs.stet times a large one against a small one, and
+  wide symbols against narrow ones. test/encoding.stet times encoding against training, and checks
+  that a text gives the same pieces whole and by lines. It takes a text file as an argument.
 - What `ranked` costs, by timing it for 2 to 3,000 pairs throughout random jobs on long inputs.
   test/large_inputs.stet would also stall if an edit walked a long run.
 - What `occurrences` costs, by timing it for pairs that random jobs have made rare.
