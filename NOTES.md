@@ -16,6 +16,9 @@
    also after saving and loading.
 10. Decoding a sequence's pieces with that sequence's vocabulary gives back exactly its input.
 11. Applying the rules gives just what fusing each rule's pair everywhere, in order, would give.
+12. A piece that `fuse_range` gives me covers exactly my stretch, and stands for its items.
+13. When `fuse_range` gives me a piece, the sequence is just as its splits and fusions would have
+    left it, one at a time.
 
 ## Other rules
 - The sequence names a fused symbol, and a pair always fuses into the same one. A caller can't make
@@ -36,6 +39,12 @@
 - A symbol keeps its number and its meaning after its last piece is split, so the alphabet never
   shrinks.
 - `fuse_at` may fuse any two neighbors, even in a run where they aren't one of the counted pairs.
+- `fuse_range` refuses a stretch that has a barrier inside it, or that the symbols wouldn't last
+  for, and then splits and fuses nothing (rules 2 and 6). A barrier at either end is no obstacle.
+- A stretch that's wrong in several ways is refused for the first of these: it's empty or runs
+  backwards, it reaches outside the input, it has a barrier inside it.
+- On average, `fuse_range` takes time that depends on its number of splits and fusions, give or take
+  a logarithm, and not on the input's length. So a barrier is found quickly however far in it is.
 - A barrier may stand at either end of the input, where it has no effect. Adding one twice is the
   same as adding it once.
 - Removing a barrier makes its neighbors a pair again, and doesn't fuse them.
