@@ -1,27 +1,29 @@
 // Divides the input into the ranges that the current symbols cover, and keeps the barriers between
 // them. Boundary n lies just before the item at position n. A seam is a boundary between two
 // ranges.
-import bitset { BitSet }
 import ./position_set { PositionSet }
 
 pub type Layout {
   pub readonly input_size: Size,
   // The boundaries where a range starts or ends.
   edges: PositionSet,
-  barriers: BitSet,
+  // Many sequences never have a barrier, so this is made for the first one.
+  barriers: PositionSet? = none,
 }
   claim @input_size < @edges.capacity() and @edges.holds(0) and @edges.holds(@input_size)
   claim every boundary: Int {
     if @edges.holds(boundary) { boundary <= @input_size }
   }
   // No range has a barrier inside it.
-  claim every boundary: Int {
-    if @barriers.has(boundary) { @edges.holds(boundary) }
+  claim if @barriers is some(barriers) {
+    @input_size < barriers.capacity() and every boundary: Int {
+      if barriers.holds(boundary) { @edges.holds(boundary) }
+    }
   }
 
 // Returns a layout in which each item has a range of its own.
 internal fn Layout.new(input_size: Size) -> Layout {
-  Layout { input_size, edges: PositionSet.full(input_size), barriers: BitSet.new() }
+  Layout { input_size, edges: PositionSet.full(input_size) }
 }
 
 // Returns the start of the range that has this position.
@@ -58,7 +60,17 @@ internal inline fn Layout.are_edges(self, first: Size, second: Size) -> Bool {
 
 internal inline fn Layout.prefetch(self, boundary: Size) { @edges.prefetch(boundary) }
 
-internal fn Layout.has_barrier(self, boundary: Int) -> Bool { @barriers.has(boundary) }
+internal fn Layout.has_barrier(self, boundary: Int) -> Bool {
+  @barriers is some(barriers) and 0 <= boundary <= @input_size and barriers.has(boundary)
+}
+
+// Returns true if there's a barrier after `start` and before `end`.
+internal fn Layout.has_barrier_between(self, start: Size, end: Size) -> Bool {
+  require start <= @input_size
+  claim result == any boundary in start + 1..end { @has_barrier(boundary) }
+
+  @barriers is some(barriers) and barriers.after(start) is some(next) and next < end
+}
 
 // Makes one range of the two that meet at a seam. Callers prove that it has no barrier, since
 // looking for one here would cost a cache miss for each fusion.
@@ -79,7 +91,12 @@ internal fn Layout.cut(edit self, boundary: Size) {
 internal fn Layout.add_barrier(edit self, boundary: Size) {
   require @is_edge(boundary)
 
-  @barriers.add(boundary)
+  if @barriers is none { @barriers = PositionSet.empty(@input_size) }
+  if edit @barriers is some(barriers) { barriers.add(boundary) }
 }
 
-internal fn Layout.remove_barrier(edit self, boundary: Size) { @barriers.remove(boundary) }
+internal fn Layout.remove_barrier(edit self, boundary: Size) {
+  require boundary <= @input_size
+
+  if edit @barriers is some(barriers) { barriers.remove(boundary) }
+}

@@ -25,6 +25,20 @@ internal fn PositionSet.full(last: Size) -> PositionSet {
   PositionSet { words, summary: if last < 64 { none } else { Box.of(PositionSet.full(last / 64)) } }
 }
 
+// Returns an empty set that has room for the positions from 0 to `last`.
+// allow(deep-input): each level is 64 times smaller, so there are at most ten.
+internal fn PositionSet.empty(last: Size) -> PositionSet {
+  claim last < result.capacity()
+  claim every n: Int { not result.holds(n) }
+  claim terminates
+
+  words = List.filled(last / 64 + 1, u64(0))
+  PositionSet {
+    words,
+    summary: if last < 64 { none } else { Box.of(PositionSet.empty(last / 64)) },
+  }
+}
+
 internal fn PositionSet.has(self, position: Size) -> Bool {
   claim result == @holds(position)
 

@@ -8,6 +8,11 @@ fn empty_set(last: Size) -> PositionSet {
   set
 }
 
+test "a set that starts empty is like one that was emptied" {
+  last = each(landmarks)
+  expect PositionSet.empty(last) == empty_set(last)
+}
+
 const largest_empty_set = empty_set(262_144)
 
 type Landmark = Int where 0 <= it < 13
