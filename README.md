@@ -73,6 +73,7 @@ its place, and its range doesn't include `end`.
 | `commonest()`, `ranked(limit)` | The top `PairCount { pair, count }`, or the top few. A tie goes to the lower symbols. |
 | `fuse_all(pair)` | Fuses every occurrence. Returns the fused symbol, or none if the pair doesn't occur. |
 | `fuse_at(position)` | Fuses the piece there with the next one, and returns the new piece. |
+| `fuse_range(start, end)` | Makes one piece of that stretch, which doesn't include `end`, and returns it. For as long as either end falls inside a piece, it splits that piece. Then it fuses the stretch's pieces from the left. It fails with `:empty_range`, `:backward_range`, `:out_of_range`, or `:barrier` if there's one inside the stretch. |
 | `apply_rules()` | Goes through the fused symbols from the lowest to the highest, and fuses each one's pair everywhere. Returns the number of fusions. |
 | `split_at(position)` | Splits the piece there into the two that made it, and returns them. |
 | `split_all(symbol)` | Splits every piece that has this symbol, and returns how many it split. |

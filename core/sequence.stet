@@ -34,6 +34,8 @@ pub table Refusal | message: Str {
   barrier         | "there's a barrier between the two symbols"
   inside_symbol   | "a barrier can't go inside a fused symbol, so split that first"
   not_fused       | "the symbol is a single item, so it can't be split"
+  empty_range     | "the range is empty"
+  backward_range  | "the range ends before it starts"
 }
 
 Refusal is Shown {
@@ -69,7 +71,7 @@ pub type Sequence<T: Key + Copy + Owned> {
   // A symbol keeps its meaning.
   claim every pub method { @grammar.extends(old @grammar) }
   // Only a fusion makes a symbol.
-  claim every pub method except [fuse_at, fuse_all] {
+  claim every pub method except [fuse_at, fuse_range, fuse_all] {
     @alphabet_size() == (old self).alphabet_size()
   }
   // A fusion can't get past a barrier by moving it.
@@ -361,6 +363,23 @@ pub fn Sequence.fuse_at(edit self, position: Int) -> ignorable Piece fails Refus
   @fuse(fused, seam, Int(symbol) >= earlier_symbols)
   @index.settle(ready_ranks)
   fused
+}
+
+// Makes one piece of the input from `start` up to, but not including, `end`, and returns it. It
+// splits the pieces that either end falls inside, and then fuses the range's pieces from the left.
+pub fn Sequence.fuse_range(edit self, start: Int, end: Int) -> ignorable Piece fails Refusal {
+  if start == end { fail :empty_range }
+  if start > end { fail :backward_range }
+  if start < 0 or end > @input_size() { fail :out_of_range }
+  if @layout.has_barrier_between(start, end) { fail :barrier }
+  if @alphabet_size() + (end - start - 1) <= 1 << 32 { return @split_and_fuse(start, end) }
+
+  // The symbols could run out partway, and a refusal mustn't leave anything changed. It takes over
+  // 2^31 symbols to get here.
+  var trial = self
+  piece = trial.split_and_fuse(start, end)
+  self = trial
+  piece
 }
 
 // Fuses every occurrence of a pair, from left to right. Returns the fused symbol, or none if the
@@ -696,6 +715,21 @@ inline fn Sequence.symbol_for(edit self, pair: Pair) -> Symbol? {
   symbol = try @grammar.fuse(pair)
   @index.learn_widths(proof_only(@grammar.widths()))
   symbol
+}
+
+// Makes the edits of `fuse_range`. If the symbols run out, it leaves them half done.
+fn Sequence.split_and_fuse(edit self, start: Size, end: Size) -> Piece fails Refusal {
+  @make_edge(start)
+  @make_edge(end)
+  var piece = @piece_from(start, @end_of(start))
+  while piece.end < end { piece = @fuse_at(start) }
+
+  piece
+}
+
+// Splits the piece that a boundary falls inside, for as long as it falls inside one.
+fn Sequence.make_edge(edit self, boundary: Size) fails Refusal {
+  while not @layout.is_edge(boundary) { @split_at(boundary) }
 }
 
 // Fuses a symbol's pair everywhere, and returns the pairs that this makes.
