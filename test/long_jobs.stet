@@ -64,6 +64,16 @@ fn Plain.split_at(edit self, position: Size) -> ignorable Bool {
   true
 }
 
+fn Plain.fuse_range(edit self, start: Size, end: Size) -> Bool {
+  if end > @starting.size or @barriers[start + 1..end].has(true) { return false }
+
+  while @piece_at(start).start < start { @split_at(start) }
+  while @piece_at(end - 1).end > end { @split_at(end) }
+  while @piece_at(start).end < end { @fuse_at(start) }
+
+  true
+}
+
 fn Plain.add_barrier(edit self, position: Size) -> Bool {
   if @starting[position] is none { return false }
 
@@ -197,7 +207,7 @@ fn Job.split_all(edit self, symbol: Symbol) {
 }
 
 fn Job.edit_spot(edit self, position: Size) {
-  match @rng.below(32) {
+  match @rng.below(33) {
     0 => @add_barrier(position)
     1..=8 => {
       had_barrier = replace(edit @plain.barriers[position], false)
@@ -206,6 +216,13 @@ fn Job.edit_spot(edit self, position: Size) {
     9..=18 => {
       fused: Piece? = @sequence.fuse_at(position) catch _ { none }
       check_answer((fused is not none) == @plain.fuse_at(position))
+    }
+    19 => {
+      end = position + 1 + @rng.below(1 << @rng.below(8))
+      piece: Piece? = @sequence.fuse_range(position, end) catch _ { none }
+      check_answer(
+        piece == if @plain.fuse_range(position, end) { @plain.piece_at(position) } else { none }
+      )
     }
     else => {
       halves: (Piece, Piece)? = @sequence.split_at(position) catch _ { none }

@@ -6,6 +6,7 @@ import ./model { Model, Tree }
 // `fuse_all` and `split_all` name their pair or symbol by the position of one occurrence.
 type Step =
   | fuse_at(Int)
+  | fuse_range(Int, Int)
   | fuse_all(Int)
   | split_at(Int)
   | split_all(Int)
@@ -23,6 +24,10 @@ fn tree_of(sequence: Sequence<u8>, symbol: Symbol) -> Tree {
 fn take_step(edit sequence: Sequence<u8>, step: Step) -> Bool {
   match step {
     :fuse_at(position) => _ = sequence.fuse_at(position) catch _ { return false }
+    :fuse_range(start, end) => {
+      piece = sequence.fuse_range(start, end) catch _ { return false }
+      expect piece.start == start and piece.end == end and sequence.piece_at(start) == piece
+    }
     :fuse_all(position) => {
       left = sequence.piece_at(position) else return false
       right = sequence.piece_at(left.end) else return false
@@ -43,6 +48,7 @@ fn take_step(edit sequence: Sequence<u8>, step: Step) -> Bool {
 fn take_model_step(edit model: Model, step: Step) -> Bool {
   match step {
     :fuse_at(position) => model.fuse_at(position)
+    :fuse_range(start, end) => model.fuse_range(start, end)
     :fuse_all(position) => {
       index = model.index_at(position) else return false
       index + 1 < model.trees.size and model.fuse_all(model.trees[index], model.trees[index + 1])
@@ -126,12 +132,13 @@ fn repetitive_input(edit rng: random.Rng, size: Size) -> List<u8> {
 // Its position may be just outside the input.
 fn random_step(edit rng: random.Rng, input_size: Size) -> Step {
   position = rng.below(input_size + 3) - 1
-  match rng.below(8) {
+  match rng.below(9) {
     0..=1 => :fuse_at(position)
     2 => :fuse_all(position)
     3 => :split_at(position)
     4 => :split_all(position)
     5 => :add_barrier(position)
+    6 => :fuse_range(position, position - 1 + rng.below(12))
     else => :remove_barrier(position)
   }
 }

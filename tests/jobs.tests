@@ -1,6 +1,6 @@
 // Runs whole jobs on a sequence and on the plain version, at sizes where the index has to grow,
 // tidy its lists and rank its pairs afresh.
-import pairseq { Sequence, Symbol, Vocabulary }
+import pairseq { Piece, Sequence, Symbol, Vocabulary }
 import random
 import ./plain { Unindexed }
 
@@ -69,7 +69,7 @@ fn Both.fuse_down_to(edit self, least_count: Size) {
 fn Both.edit_at_random(edit self, edit rng: random.Rng, steps: Size) {
   for step in 0..steps {
     position = Size(rng.below(@input.size))
-    match rng.below(40) {
+    match rng.below(42) {
       0..=13 => {
         _ = @sequence.fuse_at(position) catch _ {}
         @plain.fuse_at(position)
@@ -87,6 +87,11 @@ fn Both.edit_at_random(edit self, edit rng: random.Rng, steps: Size) {
         top = @sequence.ranked(1 + rng.below(20)).last() else continue
         @sequence.fuse_all(top.pair)
         @plain.fuse_all(top.pair)
+      }
+      39..=40 => {
+        end = position + 1 + rng.below(1 << rng.below(7))
+        piece: Piece? = @sequence.fuse_range(position, end) catch _ { none }
+        expect piece == @plain.fuse_range(position, end)
       }
       else => {
         piece = @sequence.piece_at(position) else panic("it's inside the input")

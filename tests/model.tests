@@ -78,6 +78,24 @@ pub fn Model.split_all(edit self, tree: Tree) -> Bool {
   had_tree
 }
 
+pub fn Model.fuse_range(edit self, start: Int, end: Int) -> Bool {
+  if not 0 <= start < end <= @start(@trees.size) { return false }
+  if @barriers.any(barrier => start < barrier < end) { return false }
+
+  loop {
+    cut = [start, end].first_where(boundary => @is_inside_a_tree(boundary)) else break
+    _ = @split_at(cut)
+  }
+
+  while @index_at(start) != @index_at(end - 1) { _ = @fuse_at(start) }
+
+  true
+}
+
+fn Model.is_inside_a_tree(self, boundary: Int) -> Bool {
+  @index_at(boundary) is some(index) and @start(index) < boundary
+}
+
 pub fn Model.add_barrier(edit self, position: Int) -> Bool {
   for index in 0..=@trees.size {
     if @start(index) == position {

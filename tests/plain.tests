@@ -112,6 +112,17 @@ pub fn Unindexed.split_all(edit self, symbol: Symbol) {
   for piece in @pieces.filter(piece => piece.symbol == symbol) { @split_at(piece.start) }
 }
 
+// Returns the piece, or none if it isn't allowed.
+pub fn Unindexed.fuse_range(edit self, start: Size, end: Size) -> Piece? {
+  if end >= @barriers.size or @barriers[start + 1..end].has(true) { return none }
+
+  while @pieces[@index_at(end - 1)].end > end { @split_at(end) }
+  while @pieces[@index_at(start)].start < start { @split_at(start) }
+  for _ in @index_at(start)..@index_at(end - 1) { @fuse_at(start) }
+
+  @pieces[@index_at(start)]
+}
+
 pub fn Unindexed.add_barrier(edit self, position: Size) {
   if @pieces[@index_at(position)].start == position { @barriers[position] = true }
 }
