@@ -312,7 +312,7 @@ pub fn Sequence.occurrences(self, pair: Pair) -> List<Size> {
 pub fn Sequence.fuse_at(edit self, position: Int) -> ignorable Piece fails Refusal {
   claim if fails { identical(self, old self) }
   claim if fails :out_of_symbols { @alphabet_size() == 1 << 32 }
-  claim match (old self).piece_at(position) {
+  claim match (old self).covering(position) {
     none => fails :out_of_range
     some(piece) if piece.end == @input_size() => fails :no_neighbor
     some(piece) if @has_barrier(piece.end) => fails :barrier
@@ -368,6 +368,30 @@ pub fn Sequence.fuse_at(edit self, position: Int) -> ignorable Piece fails Refus
 // Makes one piece of the input from `start` up to, but not including, `end`, and returns it. It
 // splits the pieces that either end falls inside, and then fuses the range's pieces from the left.
 pub fn Sequence.fuse_range(edit self, start: Int, end: Int) -> ignorable Piece fails Refusal {
+  claim if fails { identical(self, old self) }
+  claim if start == end {
+    fails :empty_range
+  } else if start > end {
+    fails :backward_range
+  } else if start < 0 or end > @input_size() {
+    fails :out_of_range
+  } else if any inside in start + 1..end { (old self).has_barrier(inside) } {
+    fails :barrier
+  } else {
+    succeeds or ((fails :out_of_symbols) and @alphabet_size() + (end - start - 1) > 1 << 32)
+  }
+
+  // The piece covers exactly the range, and stands for its items.
+  claim if succeeds {
+    result.start == start
+      and result.end == end
+      and @covering(start) == result
+      and @items_of(result.symbol) == @input()[start..end]
+  }
+
+  // No piece changes unless it overlaps the range.
+  claim @has_only_changed(start, end, old self)
+
   if start == end { fail :empty_range }
   if start > end { fail :backward_range }
   if start < 0 or end > @input_size() { fail :out_of_range }
@@ -719,17 +743,58 @@ inline fn Sequence.symbol_for(edit self, pair: Pair) -> Symbol? {
 
 // Makes the edits of `fuse_range`. If the symbols run out, it leaves them half done.
 fn Sequence.split_and_fuse(edit self, start: Size, end: Size) -> Piece fails Refusal {
+  proved require start < end <= @input_size()
+  proved require every inside in start + 1..end { not @has_barrier(inside) }
+  claim @has_only_been_edited(old self) and @has_only_changed(start, end, old self)
+  claim if succeeds {
+    result.start == start
+      and result.end == end
+      and @covering(start) == result
+      and @items_of(result.symbol) == @input()[start..end]
+  } else {
+    (fails :out_of_symbols) and (old self).alphabet_size() + (end - start - 1) > 1 << 32
+  }
+
   @make_edge(start)
   @make_edge(end)
+  prove @is_edge(start) and @is_edge(end)
   var piece = @piece_from(start, @end_of(start))
-  while piece.end < end { piece = @fuse_at(start) }
+  while piece.end < end {
+    invariant @has_only_been_edited(old self) and @has_only_changed(start, end, old self)
+    invariant @covering(start) == piece
+      and piece.start == start
+      and piece.end <= end
+      and @is_edge(end)
+    invariant @alphabet_size() <= (old self).alphabet_size() + (piece.end - start - 1)
 
+    proof pieces_have_ranges(self, @index.tiling.pieces[piece.end])
+    piece = @fuse_at(start)
+  }
+
+  proof pieces_stand_for_their_items(self, piece)
   piece
 }
 
 // Splits the piece that a boundary falls inside, for as long as it falls inside one.
 fn Sequence.make_edge(edit self, boundary: Size) fails Refusal {
-  while not @layout.is_edge(boundary) { @split_at(boundary) }
+  proved require boundary <= @input_size()
+  claim succeeds
+    and @has_only_been_edited(old self)
+    and @alphabet_size() == (old self).alphabet_size()
+  claim @has_only_changed(boundary, boundary, old self)
+  claim every at: Int {
+    if at == boundary or (old self).is_edge(at) { @is_edge(at) }
+  }
+
+  while not @layout.is_edge(boundary) {
+    invariant @has_only_been_edited(old self) and @alphabet_size() == (old self).alphabet_size()
+    invariant @has_only_changed(boundary, boundary, old self)
+    invariant every at: Int {
+      if (old self).is_edge(at) { @is_edge(at) }
+    }
+
+    @split_at(boundary)
+  }
 }
 
 // Fuses a symbol's pair everywhere, and returns the pairs that this makes.
@@ -1057,6 +1122,15 @@ pub spec fn Sequence.has_only_split(self, symbol: Symbol, earlier: Sequence<T>) 
     @covering(at) is some(piece)
       and earlier.covering(at) is some(whole)
       and (piece == whole or (whole.symbol == symbol and @is_part_of(piece, whole)))
+  }
+}
+
+// Whether each piece that ended by `start`, or started from `end` on, is still there.
+pub spec fn Sequence.has_only_changed(self, start: Int, end: Int, earlier: Sequence<T>) -> Bool {
+  every at: Int {
+    if earlier.covering(at) is some(piece) and (piece.end <= start or piece.start >= end) {
+      @covering(at) == piece
+    }
   }
 }
 

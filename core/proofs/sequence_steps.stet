@@ -12,6 +12,14 @@ spec fn Sequence.has_barriers_of(self, other: Sequence<T>) -> Bool {
   every at: Int { @has_barrier(at) == other.has_barrier(at) }
 }
 
+// Whether it has an earlier one's input, barriers and meanings.
+spec fn Sequence.has_only_been_edited(self, earlier: Sequence<T>) -> Bool {
+  @input() == earlier.input()
+    and @input_size() == earlier.input_size()
+    and @has_barriers_of(earlier)
+    and @grammar.extends(earlier.grammar)
+}
+
 // Whether `split_all` would find a piece. It makes the lists afresh if there are none.
 spec fn is_listed<T: Key + Copy + Owned>(
   symbol: Symbol,
