@@ -1,5 +1,7 @@
 // Rules about several calls together, which are proved of the real calls.
-import ./core/sequence { searching_the_coverings }
+import ./core/sequence {
+  fusing_on_the_way, one_piece_is_the_end, searching_the_coverings, splitting_on_the_way,
+}
 import ./pairseq { Sequence, Symbol, Vocabulary }
 
 // Splitting a fusion gives back the two pieces that went into it, and leaves the rest as it was.
@@ -95,4 +97,58 @@ pub fn applying_is_fusing_in_order(sequence: Sequence<Int>) -> ProofOnly<Bool> {
   }
 
   proof_only(every at: Int { applied.covering(at) == by_hand.covering(at) })
+}
+
+// Making one piece of a stretch gives just what splitting and fusing it one call at a time gives.
+// The counts and the ranking follow from the pieces and the barriers.
+pub fn a_range_is_fused_as_if_by_hand(
+  sequence: Sequence<Int>,
+  start: Int,
+  end: Int,
+) -> ProofOnly<Bool> {
+  claim succeeds and result
+
+  var at_once = sequence, by_hand = sequence
+  piece = at_once.fuse_range(start, end) catch _ { return proof_only(true) }
+
+  while by_hand.piece_at(start) is some(whole) and whole.start < start {
+    invariant by_hand.would_end_like(sequence, start, end) and has_barriers_of(by_hand, sequence)
+
+    spec before = by_hand
+    prove by_hand.listed().get(Int(whole.symbol)) is some(:fused(_))
+    by_hand.split_at(start)
+    proof splitting_on_the_way(before, by_hand, start, end)
+  }
+
+  while by_hand.piece_at(end) is some(whole) and whole.start < end {
+    invariant by_hand.would_end_like(sequence, start, end) and has_barriers_of(by_hand, sequence)
+    invariant by_hand.is_edge(start)
+
+    spec before = by_hand
+    prove by_hand.listed().get(Int(whole.symbol)) is some(:fused(_))
+    by_hand.split_at(end)
+    proof splitting_on_the_way(before, by_hand, start, end)
+  }
+
+  while by_hand.piece_at(start) is some(first) and first.end < end {
+    invariant by_hand.would_end_like(sequence, start, end) and has_barriers_of(by_hand, sequence)
+    invariant by_hand.is_edge(start) and by_hand.is_edge(end)
+
+    spec before = by_hand
+    by_hand.fuse_at(start) catch :out_of_symbols { return proof_only(true) }
+    proof fusing_on_the_way(before, by_hand, start, end)
+  }
+
+  proof one_piece_is_the_end(by_hand, start, end)
+  proof_only(
+    by_hand.covering(start) == piece
+      and at_once.coverings() == by_hand.coverings()
+      and at_once.listed() == by_hand.listed()
+      and has_barriers_of(at_once, by_hand)
+  )
+}
+
+spec fn has_barriers_of(sequence: Sequence<Int>, other: Sequence<Int>) -> Bool {
+  sequence.input_size() == other.input_size()
+    and every at: Int { sequence.has_barrier(at) == other.has_barrier(at) }
 }

@@ -1,5 +1,5 @@
 // The sequence itself, with every call that a user can make and what each is proved to do.
-part proofs/applying_steps, proofs/sequence_steps
+part proofs/applying_steps, proofs/range_steps, proofs/sequence_steps
 
 import ./agenda { Agenda }
 import ./counting { without_overlaps }
@@ -7,6 +7,7 @@ import ./grammar { Grammar, Meaning, fusions_join_their_items, meanings_decide_i
 import ./layout { Layout }
 import ./numbering { keys_of, number_items }
 import ./pair_index { PairIndex, Widths, found_are_pairs, no_seam_is_missed, widths_in }
+import ./picture { Picture }
 import ./piece_starts { PieceStarts }
 import ./ranks { PairCount, id_of, pair_of }
 import ./symbols { Pair, Piece, Symbol, max_input_size }
@@ -340,6 +341,9 @@ pub fn Sequence.fuse_at(edit self, position: Int) -> ignorable Piece fails Refus
   // A new symbol takes the next number.
   claim if succeeds { @has_only_made(result.symbol, old self) }
 
+  // That's just the step that `fuse_range` takes for each fusion.
+  claim if succeeds { @picture() == (old self).picture().after_fusion(position) }
+
   if not 0 <= position < @input_size() { fail :out_of_range }
 
   // The layout is read first, since it's the likeliest to be in the cache.
@@ -391,6 +395,9 @@ pub fn Sequence.fuse_range(edit self, start: Int, end: Int) -> ignorable Piece f
 
   // No piece changes unless it overlaps the range.
   claim @has_only_changed(start, end, old self)
+
+  // It leaves what those splits and fusions would, one at a time.
+  claim if succeeds { @picture() == (old self).after_fusing_range(start, end) }
 
   if start == end { fail :empty_range }
   if start > end { fail :backward_range }
@@ -558,6 +565,9 @@ pub fn Sequence.split_at(edit self, position: Int) -> ignorable (Piece, Piece) f
           }
       }
   }
+
+  // That's just the step that `fuse_range` takes for each split.
+  claim if succeeds { @picture() == (old self).picture().after_split(position) }
 
   if not 0 <= position < @input_size() { fail :out_of_range }
 
@@ -746,6 +756,7 @@ fn Sequence.split_and_fuse(edit self, start: Size, end: Size) -> Piece fails Ref
   proved require start < end <= @input_size()
   proved require every inside in start + 1..end { not @has_barrier(inside) }
   claim @has_only_been_edited(old self) and @has_only_changed(start, end, old self)
+  claim if succeeds { @picture() == (old self).after_fusing_range(start, end) }
   claim if succeeds {
     result.start == start
       and result.end == end
@@ -766,6 +777,7 @@ fn Sequence.split_and_fuse(edit self, start: Size, end: Size) -> Piece fails Ref
       and piece.end <= end
       and @is_edge(end)
     invariant @alphabet_size() <= (old self).alphabet_size() + (piece.end - start - 1)
+    invariant @picture().after_fusions(start, end) == (old self).after_fusing_range(start, end)
 
     proof pieces_have_ranges(self, @index.tiling.pieces[piece.end])
     piece = @fuse_at(start)
@@ -782,6 +794,7 @@ fn Sequence.make_edge(edit self, boundary: Size) fails Refusal {
     and @has_only_been_edited(old self)
     and @alphabet_size() == (old self).alphabet_size()
   claim @has_only_changed(boundary, boundary, old self)
+  claim @picture() == (old self).picture().after_splits(boundary)
   claim every at: Int {
     if at == boundary or (old self).is_edge(at) { @is_edge(at) }
   }
@@ -789,6 +802,7 @@ fn Sequence.make_edge(edit self, boundary: Size) fails Refusal {
   while not @layout.is_edge(boundary) {
     invariant @has_only_been_edited(old self) and @alphabet_size() == (old self).alphabet_size()
     invariant @has_only_changed(boundary, boundary, old self)
+    invariant @picture().after_splits(boundary) == (old self).picture().after_splits(boundary)
     invariant every at: Int {
       if (old self).is_edge(at) { @is_edge(at) }
     }
@@ -1099,6 +1113,21 @@ pub spec fn fused_at(starts: [Int], symbol: Symbol, coverings: [Piece]) -> [Piec
       piece
     }
   })
+}
+
+spec fn Sequence.picture(self) -> Picture<T> {
+  Picture { coverings: @coverings(), listed: @listed(), widths: @grammar.widths() }
+}
+
+// What there would be if I split the pieces that either end of a range falls inside, and then fused
+// the range's pieces from the left.
+spec fn Sequence.after_fusing_range(self, start: Int, end: Int) -> Picture<T> {
+  @picture().after_splits(start).after_splits(end).after_fusions(start, end)
+}
+
+// Whether making one piece of a range would leave two sequences with the same pieces and symbols.
+pub spec fn Sequence.would_end_like(self, other: Sequence<T>, start: Int, end: Int) -> Bool {
+  @after_fusing_range(start, end) == other.after_fusing_range(start, end)
 }
 
 // Whether these are the commonest `limit` of the pairs that occur, in order and with their counts.
