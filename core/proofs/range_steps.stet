@@ -37,9 +37,6 @@ pub proof fn fusing_on_the_way<T: Key + Copy + Owned>(
   claim now.would_end_like(before, start, end)
 
   edges_need_no_splits(before, start)
-  edges_need_no_splits(before, end)
-  edges_need_no_splits(now, start)
-  edges_need_no_splits(now, end)
 }
 
 pub proof fn one_piece_is_the_end<T: Key + Copy + Owned>(
@@ -50,9 +47,6 @@ pub proof fn one_piece_is_the_end<T: Key + Copy + Owned>(
   require sequence.is_edge(start), sequence.is_edge(end)
   require sequence.covering(start) is some(piece) and piece.end >= end
   claim sequence.after_fusing_range(start, end) == sequence.picture()
-
-  edges_need_no_splits(sequence, start)
-  edges_need_no_splits(sequence, end)
 }
 
 proof fn edges_need_no_splits<T: Key + Copy + Owned>(sequence: Sequence<T>, boundary: Int) {
