@@ -45,6 +45,7 @@
   backwards, it reaches outside the input, it has a barrier inside it.
 - On average, `fuse_range` takes time that depends on its number of splits and fusions, give or take
   a logarithm, and not on the input's length. So a barrier is found quickly however far in it is.
+  With over 2^31 symbols it may take longer, to be sure that a refusal changes nothing.
 - A barrier may stand at either end of the input, where it has no effect. Adding one twice is the
   same as adding it once.
 - Removing a barrier makes its neighbors a pair again, and doesn't fuse them.

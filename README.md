@@ -110,6 +110,10 @@ Saving and loading 390,000 symbols takes 30 ms, and decoding the 20 MB takes 0.1
 (amortized), even in the middle of a long run. Now and then an edit also rebuilds a part of the
 index, which takes tens of milliseconds at that size. The first edit in a run walks it once, which
 takes a few tenths of a second if the run is all 20 MB.
+- `fuse_range` takes as long as its splits and fusions would at one spot each, and a million take
+  about half a second. Refusing a stretch, or returning one that's a piece already, takes
+  logarithmic time. The exception needs over 2^31 symbols: if a new one for each fusion of the
+  stretch's items wouldn't fit in 2^32, it works on a copy of the sequence, in case they run out.
 - `ranked(k)` takes O(k log k) time on every call, whatever edits came before, and however many
   pairs there are or once were. The top two take under a microsecond, and the top 300 about ten.
 - `fuse_all` and `apply_rules` are fastest for a pair that has never been fused in this sequence.
@@ -131,8 +135,8 @@ These hold after any series of calls, for inputs of any size.
   left to right, without overlaps and without crossing a barrier, even in a run.
 - **Ranking.** `commonest` and `ranked` give the true top pairs, in order and with their true
   counts. A tie goes to the lower symbols.
-- **Barriers.** No piece has a barrier inside it. `fuse_at` refuses to cross one, `add_barrier`
-  refuses to put one inside a piece, and only `add_barrier` and `remove_barrier` change one.
+- **Barriers.** No piece has a barrier inside it. `fuse_at` and `fuse_range` refuse to cross one,
+  `add_barrier` refuses to put one inside a piece, and only it and `remove_barrier` change one.
 - **Ranges.** The `size` ranges of `pieces()` cover the input exactly and in order, and `piece_at`
   finds the one that has a position. Each piece's symbol expands to the items in its range.
 - **Fusing.** `fuse_at` joins just the two pieces that it's asked to, and `fuse_all` just a pair's
@@ -141,6 +145,11 @@ These hold after any series of calls, for inputs of any size.
 - **Splitting.** `split_at` accepts every fused symbol, and gives back the two that went into it,
   each over its own items. `split_all` does that for every piece of its symbol, and says how many.
   No other piece changes.
+- **Stretches.** The piece that `fuse_range` returns covers exactly its stretch, and stands for its
+  items. It leaves just the pieces, symbols and barriers that its splits and fusions would, one at a
+  time, and so the same counts and ranking. No piece changes unless it overlaps the stretch. It
+  accepts every stretch of the input that isn't empty and has no barrier inside, unless it runs out
+  of symbols, which takes a stretch whose length and the alphabet's size add up to over 2^32.
 - **Symbols.** No two symbols mean the same, so equal items have one symbol, which `symbol_of`
   finds, and a pair always fuses into the same one. Only a fusion adds one, with the next number.
 - **Refusals.** A refused edit changes nothing, each `Refusal` gives the true reason, and `new` only
@@ -176,6 +185,8 @@ Where the proofs stop:
 - What a vocabulary costs. test/vocabulary_costs.stet times a large one against a small one, and
   wide symbols against narrow ones. test/encoding.stet times encoding against training, and checks
   that a text gives the same pieces whole and by lines. It takes a text file as an argument.
+- What `fuse_range` costs. test/range_costs.stet times it on a million items, and times the same
+  calls in a long input against a short one.
 - What `ranked` costs, by timing it for 2 to 3,000 pairs throughout random jobs on long inputs.
   test/large_inputs.stet would also stall if an edit walked a long run.
 - What `occurrences` costs, by timing it for pairs that random jobs have made rare.
