@@ -91,8 +91,17 @@ internal fn Layout.cut(edit self, boundary: Size) {
 internal fn Layout.add_barrier(edit self, boundary: Size) {
   require @is_edge(boundary)
 
-  if @barriers is none { @barriers = PositionSet.empty(@input_size) }
-  if edit @barriers is some(barriers) { barriers.add(boundary) }
+  edit barriers = @barriers else return @add_first_barrier(boundary)
+  barriers.add(boundary)
+}
+
+// This is a function of its own to keep `add_barrier` quick.
+fn Layout.add_first_barrier(edit self, boundary: Size) {
+  proved require @barriers is none and @is_edge(boundary)
+
+  var barriers = PositionSet.empty(@input_size)
+  barriers.add(boundary)
+  @barriers = barriers
 }
 
 internal fn Layout.remove_barrier(edit self, boundary: Size) {
