@@ -5,9 +5,12 @@ import ./timing { least_time }
 // A job may take this many times as long as the one that it's compared with.
 const allowance = 3
 
+// A busy machine pauses nearly every try of a job that takes a few milliseconds.
+const most_tries = 3000
+
 fn compare(name: Str, standard: fn() -> Int, job: fn() -> Int) {
   budget = least_time(0s, standard) * allowance
-  time = least_time(budget, job)
+  time = least_time(budget, job, most_tries)
   Console.print("{name}: {time.micros()} us, and may take {budget.micros()} us")
   if time > budget { panic("a job is too slow") }
 }
