@@ -136,32 +136,33 @@ These hold after any series of calls, for inputs of any size.
 - **Ranking.** `commonest` and `ranked` give the true top pairs, in order and with their true
   counts. A tie goes to the lower symbols.
 - **Barriers.** No piece has a barrier inside it. `fuse_at` and `fuse_range` refuse to cross one,
-  `add_barrier` refuses to put one inside a piece, and only it and `remove_barrier` change one.
-- **Ranges.** The `size` ranges of `pieces()` cover the input exactly and in order, and `piece_at`
-  finds the one that has a position. Each piece's symbol expands to the items in its range.
+  and `add_barrier` refuses to put one inside a piece. Only `add_barrier` and `remove_barrier`
+  change the barriers.
+- **Ranges.** The pieces cover the input exactly and in order, and `size` is their number.
+  `piece_at` finds the one at a position. Each piece's symbol expands to the items in its range.
 - **Fusing.** `fuse_at` joins just the two pieces that it's asked to, and `fuse_all` just a pair's
   occurrences. The symbol that they make means that pair, and a symbol's meaning never changes.
-  Neither refuses neighbors that have no barrier between them, unless all 2^32 symbols are used.
+  Both accept any neighbors that have no barrier between them, while there are symbols left.
 - **Splitting.** `split_at` accepts every fused symbol, and gives back the two that went into it,
   each over its own items. `split_all` does that for every piece of its symbol, and says how many.
   No other piece changes.
 - **Stretches.** The piece that `fuse_range` returns covers exactly its stretch, and stands for its
-  items. It leaves just the pieces, symbols and barriers that its splits and fusions would, one at a
-  time, and so the same counts and ranking. No piece changes unless it overlaps the stretch. It
-  accepts every stretch of the input that isn't empty and has no barrier inside, unless it runs out
-  of symbols, which takes a stretch whose length and the alphabet's size add up to over 2^32.
-- **Symbols.** No two symbols mean the same, so equal items have one symbol, which `symbol_of`
-  finds, and a pair always fuses into the same one. Only a fusion adds one, with the next number.
-- **Refusals.** A refused edit changes nothing, each `Refusal` gives the true reason, and `new` only
-  refuses an input that's too long. `with_vocabulary` may also run out of symbols, but only if the
-  vocabulary's size and the input's add up to over 2^32.
-- **Vocabularies.** A sequence's vocabulary has just its symbols, with their numbers and meanings.
-  So does one that's loaded from its list, which is never refused. A sequence that's started from
-  either has them too, under the same numbers. `Vocabulary.new` refuses just the lists that have a
-  bad entry, and gives the first one's number and true reason.
+  items. The sequence ends up just as if you'd made its splits and fusions one at a time, and no
+  piece changes unless it overlaps the stretch. While there are symbols left, it accepts every
+  stretch of the input that isn't empty and has no barrier inside.
+- **Symbols.** Equal items have one symbol, which `symbol_of` finds, and a pair always fuses into
+  the same symbol. Only a fusion adds a symbol, with the next number. A phrase can still have
+  several symbols, even from `fuse_range`: `ab` with `c` is a different pair from `a` with `bc`.
+- **Refusals.** A refused edit changes nothing, and each `Refusal` gives the true reason. While
+  there are symbols left, `new` and `with_vocabulary` only refuse an input that's too long.
+- **Vocabularies.** A sequence's vocabulary has just that sequence's symbols, with their numbers and
+  meanings. `Vocabulary.new` always accepts a vocabulary's `meanings()`, and gives the same symbols
+  back. A sequence that's started from a vocabulary has them too, under the same numbers.
+  `Vocabulary.new` refuses just the lists that have a bad entry, and gives the first one's number
+  and true reason.
 - **Applying.** `apply_rules` leaves just the pieces that calling `fuse_all` for each rule in order
-  would, and returns how many fewer there are. It makes no symbol, splits nothing, and leaves no
-  rule's pair unfused.
+  would, and returns the number of fusions. It makes no symbol and splits nothing, and afterward no
+  rule's pair occurs.
 - **Decoding.** `decode` gives its symbols' items, and only refuses the first unknown symbol or a
   result that's too long. A sequence's pieces decode to exactly its input with its own vocabulary.
 
@@ -171,17 +172,21 @@ says how its parts have to agree, and is the place to start before changing one.
 
 Where the proofs stop:
 - They're about calls that return. That no call panics or runs forever is only tested.
-- Besides the usual guards on indexes and arithmetic, they rely on three checks at run time, which
-  would panic: that each rebuilt list fits the room that its count allows, that there are at most
-  2^31 ids for pairs, and that `vocabulary()` finds no bad entry among a sequence's symbols.
-- They're checked for items of type Int, and for bytes and Text in the calls that bench/ and demo/
+- Some things are checked as the call runs, and would panic if they were wrong. `vocabulary()`
+  checks that a sequence's symbols have no bad entry, and the index checks that its lists and its
+  numbers for pairs fit. There are also the usual guards on indexes and arithmetic.
+- There can be 2^32 symbols. `fuse_at` and `fuse_all` only run out once all are used. For
+  `fuse_range` and `with_vocabulary`, it's only proved that they don't run out if there's a symbol
+  left for each item of the stretch or the input.
+- The proofs are for items of type Int, and for bytes and Text in the calls that bench/ and demo/
   make. If one of your own claims relies on them, your release checks them for your type.
-- They don't limit a call's time or memory. Against hostile input, they only limit how far
-  `fuse_all`'s own hash table puts an entry from its home, and how unevenly the ranking divides.
+- They don't limit a call's time or memory, even on hostile input. With a hostile vocabulary of 31
+  entries, `decode` can be made to build a billion items from one symbol.
 
 ## What's only tested
 - That new items' symbols are numbered in the order that they appear, and that `symbol_of` finds
   none for an item that neither the input nor its vocabulary has.
+- Saving a vocabulary's list as JSON and reading it back, which only the example above tests.
 - What a vocabulary costs. test/vocabulary_costs.stet times a large one against a small one, and
   wide symbols against narrow ones. test/encoding.stet times encoding against training, and checks
   that a text gives the same pieces whole and by lines. It takes a text file as an argument.
