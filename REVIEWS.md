@@ -37,3 +37,44 @@ Each of these follows the rules as they're written, but could hurt a user.
 4. **A new item decodes wrongly with another sequence's vocabulary.** Start `ax` and `ay` from the
    vocabulary of `ab`. The second's vocabulary decodes the first's pieces as `ay`, with no refusal.
    The README warns of it. Should there be a way to start a sequence that refuses unknown items?
+
+## 2027-01-09, a second review, of 663f622
+**No bug was found.** This one looked where the first didn't.
+
+### What was tried
+- **Time.** 6,000 random loops of two to seven calls, on 16 shapes of input in seven states, such as
+  trained, encoded or full of barriers. Each ran at 10,000 and 320,000 items, and the ten worst at
+  3.2 million. None panicked or grew quadratically. On 4 million items of each shape, encoding took
+  at most 1.6 times as long as training. It gave the same pieces, and so did undoing and redoing.
+- **Items that might hash alike.** 20 kinds of up to 128,000 each, such as shifted numbers, one text
+  cut in different places, nested lists and trees. None was slow.
+- **Other builds.** 2,204 random jobs gave the same answers natively, in a development build, in
+  JavaScript, in Wasm, on one core and inside a parallel loop. One also ran in a `const`. A release
+  passed for a program whose own claim relies on `fuse_range`, with records as its items.
+- **Saving.** 400,000 damaged or cut copies of a vocabulary, as JSON and as bytes. No cut one loaded,
+  and each that did load encoded a text and decoded it again. Ten million symbols loaded from JSON.
+- **One long run.** 2^31 - 1 equal items, with barriers at both ends and a stretch (70 s, 18 GB),
+  and 800 million fused until no pair repeats (164 s, 18 GB). The counts were right.
+- **Running out of symbols,** but only in a copy whose limits were cut to 511 items and 1,024
+  symbols. In 8,000 jobs, the counts, ranking and pieces were right, and none of 347,000 refusals
+  for lack of symbols changed the pieces or the number of symbols.
+- **Not seen at full size,** for lack of memory: in a run of almost exactly `max_input_size` items,
+  removing a barrier seems to take time in proportion to the run, again and again. In a copy whose
+  limit was 2^22 - 1, it took 42 ms each time at the limit, and 3.5 ms on average ten items below.
+
+### For the owner to decide
+These follow the rules too. The first review's four questions are still open.
+1. **Decoding lines that have new items can take minutes.** The README says that only the sequence's
+   own `vocabulary()` decodes a new item, and that call then rebuilds the whole vocabulary. With
+   400,000 symbols, a line of four items took 15 ms if one was new, and 2 µs if none was. That would
+   be 25 minutes for 100,000 lines. Calling `expand` on each piece took 2 µs. Should the README
+   point to that?
+2. **A fusion that was undone is still a rule.** In `abcbc`, call `fuse_at(0)` and `split_at(0)`, and
+   then train until no pair repeats. That leaves `a`, `bc`, `bc`, but its vocabulary encodes the same
+   text as `ab`, `c`, `bc`. Undone symbols also pile up: sliding a stretch of 1,000 along 20,000
+   distinct items, one at a time, made 19 million symbols and took 1.2 GB. Should there be a way to
+   drop the symbols that no piece uses?
+3. **Marking phrases before training doesn't settle the first review's question 2.** With no training
+   at all, make pieces of 0..3 and then 11..16 in `Ann Joanna JoAnn`. That vocabulary encodes the
+   same text with `JoAnn` as `Jo`, `Ann`, and also fuses the `Jo` of `Joanna`. So a warning would
+   have to say that one marked phrase can hide another.
