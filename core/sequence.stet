@@ -16,7 +16,7 @@ import ./tiling {
   one_piece_has_one_start, splitting_tiles,
 }
 import ./used_symbols { UsedSymbols }
-import ./vocabulary { Vocabulary }
+import ./vocabulary { DecodeRefusal, Vocabulary }
 
 // After a fusion or a split at one spot, `ranked` has at least this many pairs in order already.
 const ready_ranks = 16
@@ -235,6 +235,11 @@ pub fn Sequence.expand(self, symbol: Symbol) -> List<T> {
   claim result == @items_of(symbol)
 
   @grammar.expand(symbol)
+}
+
+// Returns the items that some symbols stand for, in order, just as its vocabulary would now.
+pub fn Sequence.decode(self, symbols: [Symbol]) -> List<T> fails DecodeRefusal {
+  @vocabulary().decode(symbols)
 }
 
 // Returns how often a pair occurs, counted from left to right without overlaps.

@@ -96,13 +96,17 @@ fn encode_what_was_trained_on(text: [u8]) {
   check(encoding <= training * allowance, "encoding is too slow")
 }
 
+// Trains on the whole numbers below `end`, twice.
+fn vocabulary_of_numbers(end: Size) -> Vocabulary<Int> {
+  var trained = Sequence<Int>.new(List.filled_by(2 * end, at => at % end))
+  while trained.commonest() is some(top) and top.count > 1 { trained.fuse_all(top.pair) }
+  check(trained.alphabet_size() == 2 * end - 1, "training left the wrong symbols")
+  trained.vocabulary()
+}
+
 fn encode_many_short_inputs() {
   started = Clock.monotonic()
-  var trained = Sequence<Int>.new(List.filled_by(200_000, at => at % 100_000))
-  while trained.commonest() is some(top) and top.count > 1 { trained.fuse_all(top.pair) }
-  vocabulary = trained.vocabulary()
-  check(vocabulary.size() == 199_999, "training left the wrong symbols")
-
+  vocabulary = vocabulary_of_numbers(100_000)
   expected = [
     Piece { symbol: Symbol(150_000), start: 0, end: 4 },
     Piece { symbol: Symbol(199_999), start: 4, end: 5 },
@@ -117,7 +121,23 @@ fn encode_many_short_inputs() {
   check(time < 5s, "short inputs are too slow")
 }
 
+fn decode_many_short_inputs() {
+  started = Clock.monotonic()
+  vocabulary = vocabulary_of_numbers(200_000)
+  for _ in 0..100_000 {
+    var sequence = Sequence<Int>.with_vocabulary(vocabulary, [0, 1, 2, 3, -1])
+    sequence.apply_rules()
+    symbols = sequence.pieces().map(piece => piece.symbol)
+    check(symbols == [300_000, 399_999], "an input was misencoded")
+    check(sequence.decode(symbols) == [0, 1, 2, 3, -1], "an input was misdecoded")
+    check(Clock.monotonic() - started < 5s, "decoding short inputs is too slow")
+  }
+
+  Console.print("100,000 short inputs, decoded too: {(Clock.monotonic() - started).ms()} ms")
+}
+
 fn main() {
   encode_many_short_inputs()
+  decode_many_short_inputs()
   encode_what_was_trained_on(if Env.args() is [file] { io.read("{file}") } else { sample_text() })
 }

@@ -206,6 +206,20 @@ test "training goes on after the rules, and its vocabulary is saved and loaded" 
   expect vocabulary.decode([3, 7]) fails :unknown_symbol(1)
 }
 
+test "a sequence decodes its own new items and fusions, which its first vocabulary lacks" {
+  vocabulary = abc_vocabulary()
+  var sequence = start(vocabulary, "xabyab")
+  sequence.apply_rules()
+  expect sequence.decode([5, 3, 6, 3]) == "xabyab".bytes
+  expect sequence.decode([4, 5]) == "abcx".bytes
+  expect sequence.decode([3, 7]) fails :unknown_symbol(1)
+
+  expect sequence.fuse_at(0).symbol == 7
+  expect sequence.decode([3, 7]) == "abxab".bytes
+  expect sequence.decode([3, 8, 9]) fails :unknown_symbol(1)
+  expect vocabulary.decode([5]) fails :unknown_symbol(0)
+}
+
 fn bc_before_ab() -> Vocabulary<u8> {
   Vocabulary<u8>.new(items("abc") + [fused(1, 2), fused(0, 1)])
 }
