@@ -2,8 +2,10 @@
 import random
 
 // Times some work that's the same each time, and stops trying once it's been quick enough. Only the
-// quickest try counts, which a busy machine doesn't affect.
+// quickest try counts, which a busy machine doesn't affect. It gives up after a minute, so that
+// work that's far too slow is soon reported.
 pub fn least_time(quick_enough: Duration, work: fn() -> Int, tries: Size = 30) -> Duration {
+  first_started = Clock.monotonic()
   var least = 1h
   for _ in 0..tries {
     started = Clock.monotonic()
@@ -12,7 +14,7 @@ pub fn least_time(quick_enough: Duration, work: fn() -> Int, tries: Size = 30) -
     }
 
     least = min(least, Clock.monotonic() - started)
-    if least <= quick_enough { break }
+    if least <= quick_enough or Clock.monotonic() - first_started > 1m { break }
   }
 
   least

@@ -1,5 +1,6 @@
 // Times what a vocabulary's users rely on being quick, each against a job that should take as long.
 import pairseq { Meaning, Pair, Sequence, Symbol, Vocabulary }
+import random
 import ./timing { least_time }
 
 // A job may take this many times as long as the one that it's compared with.
@@ -58,6 +59,62 @@ fn encode_short_inputs(vocabulary: Vocabulary<Int>) -> Int {
   0
 }
 
+// Every call on a sequence, except for `vocabulary()`, which has to list all the symbols.
+type Call =
+  | fuse_at
+  | fuse_range
+  | fuse_all
+  | apply_rules
+  | split_at
+  | split_all
+  | add_barrier
+  | remove_barrier
+  | read_pairs
+  | read_symbols
+  | decode
+  | refuse_to_decode
+
+fn make_call(edit sequence: Sequence<Int>, call: Call, position: Int) -> Int {
+  piece = sequence.piece_at(position) else panic("the position is inside the input")
+  top = sequence.commonest() else return 0
+  match call {
+    :fuse_at => sequence.fuse_at(position).end
+    :fuse_range => sequence.fuse_range(position / 2, position).end
+    :fuse_all => Int(sequence.fuse_all(top.pair) else 0)
+    :apply_rules => sequence.apply_rules()
+    :split_at => sequence.split_at(position).0.end
+    :split_all => sequence.split_all(piece.symbol)
+    :add_barrier => {
+      sequence.add_barrier(position)
+      0
+    }
+    :remove_barrier => Int(sequence.remove_barrier(position))
+    :read_pairs => sequence.ranked(3).sum(each => sequence.count(each.pair))
+      + sequence.occurrences(top.pair).size
+    :read_symbols => match sequence.meaning(piece.symbol) {
+      :item(item) => Int(sequence.symbol_of(item) else 0)
+      :fused(_) => sequence.expand(piece.symbol).size
+    }
+    :decode => sequence.decode(sequence.pieces().map(each => each.symbol)).size
+    :refuse_to_decode => sequence.decode([piece.symbol, Symbol(sequence.alphabet_size())]).size
+  }
+}
+
+// Makes drawn calls on drawn short inputs, most of which have new items.
+fn make_drawn_calls(vocabulary: Vocabulary<Int>) -> Int {
+  var rng = random.new(1), total = 0
+  for _ in 0..20 {
+    input = List.filled_by(2 + rng.below(20), _ => min(rng.below(6) - 2, 1))
+    var sequence = started(vocabulary, input)
+    for _ in 0..20 {
+      call = Call.all[rng.below(Call.all.size)]
+      total += make_call(edit sequence, call, rng.below(input.size)) catch _ { 0 }
+    }
+  }
+
+  total
+}
+
 // Each list has 100,000 entries. In the first they stand for two items each, and in the second for
 // over 2^30.
 fn time_hostile_list() {
@@ -72,5 +129,6 @@ fn time_hostile_list() {
 fn main() {
   (small, large) = (padded(0), padded(100_000))
   compare("a large vocabulary", () => encode_short_inputs(small), () => encode_short_inputs(large))
+  compare("drawn calls", () => make_drawn_calls(small), () => make_drawn_calls(large))
   time_hostile_list()
 }
