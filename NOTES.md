@@ -19,6 +19,7 @@
 12. A piece that `fuse_range` gives me covers exactly my stretch, and stands for its items.
 13. When `fuse_range` gives me a piece, the sequence is just as its splits and fusions would have
     left it, one at a time.
+14. A sequence decodes just as its vocabulary would.
 
 ## Other rules
 - The sequence names a fused symbol, and a pair always fuses into the same one. A caller can't make
@@ -36,6 +37,8 @@
 - Starting from a vocabulary, applying the rules and reading the pieces take time that depends on
   the input's length, give or take a logarithm, and not on the vocabulary's size, even if the input
   has new items. One long input encodes about as fast as it trains, or faster.
+- Decoding takes time that depends on the list and the result, give or take a logarithm, and not on
+  the number of symbols that the vocabulary or the sequence has.
 - A symbol keeps its number and its meaning after its last piece is split, so the alphabet never
   shrinks.
 - `fuse_at` may fuse any two neighbors, even in a run where they aren't one of the counted pairs.

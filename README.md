@@ -54,8 +54,10 @@ fn main() {
 ```text
 [2, 4, 3] is cabcab
 ```
-An item that the vocabulary lacks gets a symbol in that sequence alone, so only that sequence's own
-`vocabulary()` decodes it. Another sequence may give the same number to another item.
+An item that the vocabulary lacks gets a symbol in that sequence alone, and another sequence may
+give the same number to another item. So to decode a line that may have new items, call
+`sequence.decode(symbols)` on the sequence that encoded it. That sequence's `vocabulary()` would
+give the same answer, but has to copy all the symbols first.
 
 ## Calls
 A `Symbol` stands for an item or for a fused `Pair { left, right }`. Symbols are numbered from 0:
@@ -79,6 +81,7 @@ its place, and its range doesn't include `end`.
 | `split_all(symbol)` | Splits every piece that has this symbol, and returns how many it split. |
 | `add_barrier(position)`, `remove_barrier(position)`, `has_barrier(position)` | A barrier stands just before its position, and can't go inside a fused symbol. |
 | `symbol_of(item)`, `meaning(symbol)`, `expand(symbol)` | An item's symbol, a symbol's `:item(…)` or `:fused(pair)`, and all of a symbol's items. |
+| `decode(symbols)` | Returns their items, or refuses them, just as its vocabulary would at that moment. |
 | `alphabet_size()` | The number of symbols so far. `meaning` and `expand` panic for any other. |
 | `vocabulary()` | All the symbols so far, in use or not. Later edits don't change it. |
 
@@ -121,6 +124,8 @@ takes a few tenths of a second if the run is all 20 MB.
   times slower. The first `split_all` also lists all the pieces.
 - `with_vocabulary`, `apply_rules` and `pieces` take time that depends on the input's length, give
   or take a logarithm, and not on the vocabulary's size. Sequences share their vocabulary's memory.
+- `decode` takes time that depends on its list and its result, and not on the number of symbols that
+  the sequence or the vocabulary has.
 - `Vocabulary.new` takes time and memory in proportion to its list, however many items the symbols
   stand for. `vocabulary()` does too, unless the sequence has added no symbol to its vocabulary.
 - `occurrences` takes O(k log k) time for k occurrences, however common the pair once was.
@@ -164,7 +169,8 @@ These hold after any series of calls, for inputs of any size.
   would, and returns the number of fusions. It makes no symbol and splits nothing, and afterward no
   rule's pair occurs.
 - **Decoding.** `decode` gives its symbols' items, and only refuses the first unknown symbol or a
-  result that's too long. A sequence's pieces decode to exactly its input with its own vocabulary.
+  result that's too long. A sequence gives just the items and the refusals that its vocabulary
+  would, and its pieces decode to exactly its input.
 
 The claims are on the calls in core/sequence.stet and core/vocabulary.stet, and proved.stet has
 those about several calls. They rest on a proof of the whole index. core/proofs/index_rules.stet
@@ -187,9 +193,10 @@ Where the proofs stop:
 - That new items' symbols are numbered in the order that they appear, and that `symbol_of` finds
   none for an item that neither the input nor its vocabulary has.
 - Saving a vocabulary's list as JSON and reading it back, which only the example above tests.
-- What a vocabulary costs. test/vocabulary_costs.stet times a large one against a small one, and
-  wide symbols against narrow ones. test/encoding.stet times encoding against training, and checks
-  that a text gives the same pieces whole and by lines. It takes a text file as an argument.
+- What a vocabulary costs. test/vocabulary_costs.stet times a sequence's calls with a large one
+  against a small one, and wide symbols against narrow ones. test/encoding.stet times encoding
+  against training, and decoding many short inputs. It also checks that a text gives the same pieces
+  whole and by lines, and takes a text file as an argument.
 - What `fuse_range` costs. test/range_costs.stet times it on a million items, and times the same
   calls in a long input against a short one.
 - What `ranked` costs, by timing it for 2 to 3,000 pairs throughout random jobs on long inputs.

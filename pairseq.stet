@@ -24,7 +24,7 @@ pub type Meaning<T> = grammar.Meaning<T>
 pub type Vocabulary<T: Key + Copy + Owned> = vocabulary.Vocabulary<T>
 pub type BadEntry = grammar.BadEntry
 pub type Flaw = grammar.Flaw
-pub type DecodeRefusal = vocabulary.DecodeRefusal
+pub type DecodeRefusal = grammar.DecodeRefusal
 
 pub const max_input_size = symbols.max_input_size
 

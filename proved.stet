@@ -80,6 +80,18 @@ pub fn decoding_gives_the_input(sequence: Sequence<Int>) -> ProofOnly<Bool> {
   proof_only(items == sequence.input())
 }
 
+// A sequence decodes just as its vocabulary would, with the same items or the same refusal.
+pub fn a_sequence_decodes_as_its_vocabulary(sequence: Sequence<Int>, symbols: [Symbol]) -> Bool {
+  claim result
+
+  vocabulary = sequence.vocabulary()
+  own: Decoded = :items(sequence.decode(symbols)) catch refusal { :refused(refusal) }
+  its: Decoded = :items(vocabulary.decode(symbols)) catch refusal { :refused(refusal) }
+  own == its
+}
+
+type Decoded = items(List<Int>) | refused(pairseq.DecodeRefusal)
+
 // Applying the rules gives just what fusing each rule's pair everywhere, in order, gives.
 pub fn applying_is_fusing_in_order(sequence: Sequence<Int>) -> ProofOnly<Bool> {
   claim succeeds and result

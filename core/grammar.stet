@@ -1,6 +1,6 @@
 // Numbers the symbols, and remembers what each stands for. A pair always fuses into the same
 // symbol, so a symbol alone says how to split it, and how many items it covers.
-part entries, glossary, proofs/listing_steps, proofs/spelling
+part decoding, entries, glossary, proofs/listing_steps, proofs/spelling
 
 import ./numbering { keys_of }
 import ./pair_table { PairTable }
@@ -191,7 +191,7 @@ internal inline fn Grammar.expand(self, symbol: Symbol) -> List<T> {
 }
 
 // Returns the items that some symbols stand for, of which there are `width` in all.
-internal fn Grammar.expand_all(self, symbols: [Symbol], width: Size) -> List<T> {
+fn Grammar.expand_all(self, symbols: [Symbol], width: Size) -> List<T> {
   claim result == symbols.flat_map(symbol => @items_of(symbol))
 
   var items = List<T>(), pending = List<Symbol>()

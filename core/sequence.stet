@@ -3,7 +3,9 @@ part proofs/applying_steps, proofs/range_steps, proofs/sequence_steps
 
 import ./agenda { Agenda }
 import ./counting { without_overlaps }
-import ./grammar { Grammar, Meaning, fusions_join_their_items, meanings_decide_items }
+import ./grammar {
+  DecodeRefusal, Grammar, Meaning, fusions_join_their_items, meanings_decide_items,
+}
 import ./layout { Layout }
 import ./numbering { keys_of, number_items }
 import ./pair_index { PairIndex, Widths, found_are_pairs, no_seam_is_missed, widths_in }
@@ -16,7 +18,7 @@ import ./tiling {
   one_piece_has_one_start, splitting_tiles,
 }
 import ./used_symbols { UsedSymbols }
-import ./vocabulary { DecodeRefusal, Vocabulary }
+import ./vocabulary { Vocabulary }
 
 // After a fusion or a split at one spot, `ranked` has at least this many pairs in order already.
 const ready_ranks = 16
@@ -239,7 +241,16 @@ pub fn Sequence.expand(self, symbol: Symbol) -> List<T> {
 
 // Returns the items that some symbols stand for, in order, just as its vocabulary would now.
 pub fn Sequence.decode(self, symbols: [Symbol]) -> List<T> fails DecodeRefusal {
-  @vocabulary().decode(symbols)
+  spec items = symbols.flat_map(symbol => @items_of(symbol))
+  claim if symbols.find_where(symbol => Int(symbol) >= @alphabet_size()) is some(first) {
+    fails :unknown_symbol(place) and place == first
+  } else if items.size >= 1 << 31 {
+    fails :too_long
+  } else {
+    succeeds and result == items
+  }
+
+  @grammar.decode(symbols)
 }
 
 // Returns how often a pair occurs, counted from left to right without overlaps.

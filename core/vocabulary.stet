@@ -1,18 +1,8 @@
 // The vocabulary, with every call that a user can make and what each is proved to do.
-import ./grammar { BadEntry, Grammar, Meaning, are_sound_below, flat_lists_are_sound }
-import ./symbols { Symbol, max_input_size }
-
-// Why some symbols weren't decoded. `unknown_symbol` has that symbol's place in the list, from 0.
-pub type DecodeRefusal = unknown_symbol(Size) | too_long
-
-DecodeRefusal is Shown {
-  fn text(self) -> Text {
-    match self {
-      :unknown_symbol(place) => "the symbol at place {place} isn't in the vocabulary"
-      :too_long => "the symbols stand for more than max_input_size items"
-    }
-  }
+import ./grammar {
+  BadEntry, DecodeRefusal, Grammar, Meaning, are_sound_below, flat_lists_are_sound,
 }
+import ./symbols { Symbol }
 
 // Some symbols, with their numbers and meanings. It never changes, and its copies share its memory.
 pub type Vocabulary<T: Key + Copy + Owned> { internal readonly grammar: Grammar<T> }
@@ -88,19 +78,7 @@ pub fn Vocabulary.decode(self, symbols: [Symbol]) -> List<T> fails DecodeRefusal
     succeeds and result == items
   }
 
-  if symbols.find_where(symbol => Int(symbol) >= @size()) is some(place) {
-    fail :unknown_symbol(place)
-  }
-
-  var width: Size = 0
-  for at, symbol in symbols {
-    invariant width == symbols[..at].flat_map(each => @items_of(each)).size <= max_input_size
-
-    width += @grammar.width(symbol)
-    if width > max_input_size { fail :too_long }
-  }
-
-  @grammar.expand_all(symbols, width)
+  @grammar.decode(symbols)
 }
 
 // The claims above are written in terms of these definitions.

@@ -26,7 +26,8 @@ fn Both.expect_same(self) {
   pieces = @sequence.pieces()
   expect pieces == @plain.pieces and @sequence.size == pieces.size
   expect pieces.flat_map(piece => @sequence.expand(piece.symbol)) == @input
-  expect @sequence.vocabulary().decode(pieces.map(piece => piece.symbol)) == @input
+  symbols = pieces.map(piece => piece.symbol)
+  expect @sequence.decode(symbols) == @input and @sequence.vocabulary().decode(symbols) == @input
   expect @sequence.alphabet_size() == @plain.parts.size
 
   ranked = @plain.ranked()
