@@ -240,7 +240,9 @@ pub fn Sequence.expand(self, symbol: Symbol) -> List<T> {
 }
 
 // Returns the items that some symbols stand for, in order, just as its vocabulary would now.
-pub fn Sequence.decode(self, symbols: [Symbol]) -> List<T> fails DecodeRefusal {
+pub fn Sequence.decode(self, symbols: [Symbol], limit: Int = max_input_size) -> List<T>
+    fails DecodeRefusal {
+  require limit >= 0
   spec items = symbols.flat_map(symbol => @items_of(symbol))
   claim if symbols.find_where(symbol => Int(symbol) >= @alphabet_size()) is some(first) {
     fails :unknown_symbol(place) and place == first

@@ -2,7 +2,7 @@
 import ./grammar {
   BadEntry, DecodeRefusal, Grammar, Meaning, are_sound_below, flat_lists_are_sound,
 }
-import ./symbols { Symbol }
+import ./symbols { Symbol, max_input_size }
 
 // Some symbols, with their numbers and meanings. It never changes, and its copies share its memory.
 pub type Vocabulary<T: Key + Copy + Owned> { internal readonly grammar: Grammar<T> }
@@ -68,7 +68,9 @@ pub fn Vocabulary.meaning(self, symbol: Symbol) -> Meaning<T> {
 }
 
 // Returns the items that some symbols stand for, in order.
-pub fn Vocabulary.decode(self, symbols: [Symbol]) -> List<T> fails DecodeRefusal {
+pub fn Vocabulary.decode(self, symbols: [Symbol], limit: Int = max_input_size) -> List<T>
+    fails DecodeRefusal {
+  require limit >= 0
   spec items = symbols.flat_map(symbol => @items_of(symbol))
   claim if symbols.find_where(symbol => Int(symbol) >= @size()) is some(first) {
     fails :unknown_symbol(place) and place == first

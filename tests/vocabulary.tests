@@ -220,6 +220,44 @@ test "a sequence decodes its own new items and fusions, which its first vocabula
   expect vocabulary.decode([5]) fails :unknown_symbol(0)
 }
 
+test "a vocabulary and a sequence decode up to a limit, and refuse an unknown symbol first" {
+  vocabulary = abc_vocabulary()
+  expect vocabulary.decode([2, 4, 3], limit: 6) == "cabcab".bytes
+  expect vocabulary.decode([2, 4, 3], limit: 5) fails :too_long
+  expect vocabulary.decode([], limit: 0).is_empty()
+  expect vocabulary.decode([0], limit: 0) fails :too_long
+  expect vocabulary.decode([4, 4, 9], limit: 1) fails :unknown_symbol(2)
+
+  sequence = start(vocabulary, "ab")
+  expect sequence.decode([2, 4, 3], limit: 6) == "cabcab".bytes
+  expect sequence.decode([2, 4, 3], limit: 5) fails :too_long
+  expect sequence.decode([], limit: 0).is_empty()
+  expect sequence.decode([0], limit: 0) fails :too_long
+  expect sequence.decode([4, 4, 9], limit: 1) fails :unknown_symbol(2)
+}
+
+test "a limit keeps a tiny vocabulary from using all the memory" {
+  text = "x".repeat(34)
+  pairs = List.filled_by(30, n => Pair { left: Symbol(n), right: Symbol(n) })
+  vocabulary = Vocabulary<Text>.new([Meaning.item(text)] + pairs.map(pair => Meaning.fused(pair)))
+  expect vocabulary.decode([19], limit: 1_000_000) == List.filled(524_288, text)
+  expect vocabulary.decode([19, 19], limit: 1_000_000) fails :too_long
+  expect vocabulary.decode([30], limit: 1_000_000) fails :too_long
+}
+
+test "no limit allows more items than the longest input" {
+  vocabulary = Vocabulary<u8>.new(doublings(30))
+  limit = each(1 << 31, 1 << 40, Int.max_value())
+  expect vocabulary.decode([30, 30], limit) fails :too_long
+  expect start(vocabulary, "b").decode([30, 30], limit) fails :too_long
+  expect vocabulary.decode([1], limit) == "aa".bytes
+}
+
+test "a result that's too long is explained in words that are true of either limit" {
+  expect "{DecodeRefusal.too_long}"
+    == "the symbols stand for more items than the limit or max_input_size, whichever is lower"
+}
+
 fn bc_before_ab() -> Vocabulary<u8> {
   Vocabulary<u8>.new(items("abc") + [fused(1, 2), fused(0, 1)])
 }
