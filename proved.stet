@@ -81,12 +81,17 @@ pub fn decoding_gives_the_input(sequence: Sequence<Int>) -> ProofOnly<Bool> {
 }
 
 // A sequence decodes just as its vocabulary would, with the same items or the same refusal.
-pub fn a_sequence_decodes_as_its_vocabulary(sequence: Sequence<Int>, symbols: [Symbol]) -> Bool {
+pub fn a_sequence_decodes_as_its_vocabulary(
+  sequence: Sequence<Int>,
+  symbols: [Symbol],
+  limit: Int,
+) -> Bool {
+  require limit >= 0
   claim result
 
   vocabulary = sequence.vocabulary()
-  own: Decoded = :items(sequence.decode(symbols)) catch refusal { :refused(refusal) }
-  its: Decoded = :items(vocabulary.decode(symbols)) catch refusal { :refused(refusal) }
+  own: Decoded = :items(sequence.decode(symbols, limit)) catch refusal { :refused(refusal) }
+  its: Decoded = :items(vocabulary.decode(symbols, limit)) catch refusal { :refused(refusal) }
   own == its
 }
 

@@ -1,6 +1,7 @@
 // The sequence itself, with every call that a user can make and what each is proved to do.
 part proofs/applying_steps, proofs/range_steps, proofs/sequence_steps
 
+import cost
 import ./agenda { Agenda }
 import ./counting { without_overlaps }
 import ./grammar {
@@ -246,11 +247,15 @@ pub fn Sequence.decode(self, symbols: [Symbol], limit: Int = max_input_size) -> 
   spec items = symbols.flat_map(symbol => @items_of(symbol))
   claim if symbols.find_where(symbol => Int(symbol) >= @alphabet_size()) is some(first) {
     fails :unknown_symbol(place) and place == first
-  } else if items.size >= 1 << 31 {
+  } else if items.size > limit or items.size >= 1 << 31 {
     fails :too_long
   } else {
     succeeds and result == items
   }
+
+  // It never gives more items than the limit. A refusal builds none, and only reads the list.
+  claim if succeeds { result.size <= limit }
+  claim if fails { cost.memory() == 0 and cost.steps() <= 2 * symbols.size + 2 }
 
   @grammar.decode(symbols)
 }

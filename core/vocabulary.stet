@@ -1,4 +1,5 @@
 // The vocabulary, with every call that a user can make and what each is proved to do.
+import cost
 import ./grammar {
   BadEntry, DecodeRefusal, Grammar, Meaning, are_sound_below, flat_lists_are_sound,
 }
@@ -74,11 +75,15 @@ pub fn Vocabulary.decode(self, symbols: [Symbol], limit: Int = max_input_size) -
   spec items = symbols.flat_map(symbol => @items_of(symbol))
   claim if symbols.find_where(symbol => Int(symbol) >= @size()) is some(first) {
     fails :unknown_symbol(place) and place == first
-  } else if items.size >= 1 << 31 {
+  } else if items.size > limit or items.size >= 1 << 31 {
     fails :too_long
   } else {
     succeeds and result == items
   }
+
+  // It never gives more items than the limit. A refusal builds none, and only reads the list.
+  claim if succeeds { result.size <= limit }
+  claim if fails { cost.memory() == 0 and cost.steps() <= 2 * symbols.size + 2 }
 
   @grammar.decode(symbols)
 }

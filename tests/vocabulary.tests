@@ -258,6 +258,42 @@ test "a result that's too long is explained in words that are true of either lim
     == "the symbols stand for more items than the limit or max_input_size, whichever is lower"
 }
 
+// Returns a symbol's items, or none if it isn't in the list.
+fn spelled_out(meanings: [Meaning<u8>], symbol: Symbol) -> List<u8>? {
+  match try meanings.get(Int(symbol)) {
+    :item(item) => [item]
+    :fused(pair) => (try spelled_out(meanings, pair.left)) + (try spelled_out(meanings, pair.right))
+  }
+}
+
+// The sequence has from 12 to 16 symbols, so the highest few of these are unknown.
+type LowSymbol = Int where 0 <= it <= 16
+type FewSymbols = List<LowSymbol> where it.size <= 8
+type FusionCount = Int where 0 <= it <= 4
+
+test "any symbols are decoded if they fit the limit, and refused if they don't" (
+  numbers: FewSymbols,
+  fusions: FusionCount,
+) {
+  var sequence = start(Vocabulary<u8>.new(doublings(8)), "xayaz")
+  for _ in 0..fusions { sequence.fuse_at(0) }
+  vocabulary = sequence.vocabulary()
+  symbols = numbers.map(number => Symbol(number))
+  spellings = symbols.map(symbol => spelled_out(vocabulary.meanings(), symbol))
+  all = spellings.flat_map(spelling => spelling else [])
+  for limit in [0, max(all.size - 1, 0), all.size, all.size + 1, Int.max_value()] {
+    if spellings.find_where(spelling => spelling is none) is some(place) {
+      expect vocabulary.decode(symbols, limit) fails :unknown_symbol(place)
+      expect sequence.decode(symbols, limit) fails :unknown_symbol(place)
+    } else if all.size > limit {
+      expect vocabulary.decode(symbols, limit) fails :too_long
+      expect sequence.decode(symbols, limit) fails :too_long
+    } else {
+      expect vocabulary.decode(symbols, limit) == all and sequence.decode(symbols, limit) == all
+    }
+  }
+}
+
 fn bc_before_ab() -> Vocabulary<u8> {
   Vocabulary<u8>.new(items("abc") + [fused(1, 2), fused(0, 1)])
 }
