@@ -20,6 +20,8 @@
 13. When `fuse_range` gives me a piece, the sequence is just as its splits and fusions would have
     left it, one at a time.
 14. A sequence decodes just as its vocabulary would.
+15. Decoding never gives or builds more items than my limit, and refuses nothing as too long that
+    fits.
 
 ## Other rules
 - The sequence names a fused symbol, and a pair always fuses into the same one. A caller can't make
@@ -39,6 +41,8 @@
   has new items. One long input encodes about as fast as it trains, or faster.
 - Decoding takes time that depends on the list and the result, give or take a logarithm, and not on
   the number of symbols that the vocabulary or the sequence has.
+- A limit on decoding can't allow more items than the longest input. A result that's too long is
+  refused in time that depends only on the list's length.
 - A symbol keeps its number and its meaning after its last piece is split, so the alphabet never
   shrinks.
 - `fuse_at` may fuse any two neighbors, even in a run where they aren't one of the counted pairs.

@@ -48,7 +48,7 @@ fn main() {
   var sequence = Sequence<u8>.with_vocabulary(vocabulary, "cabcab".bytes)
   sequence.apply_rules()  // Set any barriers before this.
   symbols = sequence.pieces().map(piece => piece.symbol)
-  Console.print("{symbols} is {vocabulary.decode(symbols).utf8_lossy()}")
+  Console.print("{symbols} is {vocabulary.decode(symbols, limit: 1000).utf8_lossy()}")
 }
 ```
 ```text
@@ -58,6 +58,11 @@ An item that the vocabulary lacks gets a symbol in that sequence alone, and anot
 give the same number to another item. So to decode a line that may have new items, call
 `sequence.decode(symbols)` on the sequence that encoded it. That sequence's `vocabulary()` would
 give the same answer, but has to copy all the symbols first.
+
+**Give `decode` a limit if you don't trust the symbols or the vocabulary.** In a vocabulary of 31
+entries, one symbol can stand for a billion items. The limit is the most items that you'll accept,
+however large each is, and a longer result is refused before any of it is made. `expand` has no
+limit, so use `decode` for a single untrusted symbol too.
 
 ## Calls
 A `Symbol` stands for an item or for a fused `Pair { left, right }`. Symbols are numbered from 0:
@@ -81,7 +86,7 @@ its place, and its range doesn't include `end`.
 | `split_all(symbol)` | Splits every piece that has this symbol, and returns how many it split. |
 | `add_barrier(position)`, `remove_barrier(position)`, `has_barrier(position)` | A barrier stands just before its position, and can't go inside a fused symbol. |
 | `symbol_of(item)`, `meaning(symbol)`, `expand(symbol)` | An item's symbol, a symbol's `:item(…)` or `:fused(pair)`, and all of a symbol's items. |
-| `decode(symbols)` | Returns their items, or refuses them, just as its vocabulary would at that moment. |
+| `decode(symbols, limit)` | Returns their items, or refuses them, just as its vocabulary would at that moment. |
 | `alphabet_size()` | The number of symbols so far. `meaning` and `expand` panic for any other. |
 | `vocabulary()` | All the symbols so far, in use or not. Later edits don't change it. |
 
@@ -92,7 +97,7 @@ A call that can't be done, such as a fusion across a barrier, fails with a `Refu
 | `Vocabulary<T>.new(meanings)` | Builds one from a list, in which items and pairs may be mixed. It fails with the first `BadEntry { number, reason }`. The reason is `:not_earlier` if that names a symbol that isn't earlier, `:repeat`, `:too_long` if it stands for over 2^31 - 1 items, or `:out_of_symbols` after 2^32 entries. |
 | `meanings()` | That list, in order of number. |
 | `size()`, `symbol_of(item)`, `meaning(symbol)` | The number of symbols, an item's symbol, and a symbol's meaning. `meaning` panics for a symbol that it lacks. |
-| `decode(symbols)` | Returns their items. It fails with `:unknown_symbol(place)` for the first that it lacks, or else with `:too_long` for over 2^31 - 1 items. Both are a `DecodeRefusal`. |
+| `decode(symbols, limit)` | Returns their items. It fails with `:unknown_symbol(place)` for the first that it lacks, or else with `:too_long` for more items than the limit, or than 2^31 - 1. Both are a `DecodeRefusal`. The limit may be left out, and a negative one panics. |
 
 ## Speed
 bench/jobs.stet times some jobs on a text file of your choice. These are their median times and
@@ -125,7 +130,7 @@ takes a few tenths of a second if the run is all 20 MB.
 - `with_vocabulary`, `apply_rules` and `pieces` take time that depends on the input's length, give
   or take a logarithm, and not on the vocabulary's size. Sequences share their vocabulary's memory.
 - `decode` takes time that depends on its list and its result, and not on the number of symbols that
-  the sequence or the vocabulary has.
+  the sequence or the vocabulary has. A refusal only depends on the list.
 - `Vocabulary.new` takes time and memory in proportion to its list, however many items the symbols
   stand for. `vocabulary()` does too, unless the sequence has added no symbol to its vocabulary.
 - `occurrences` takes O(k log k) time for k occurrences, however common the pair once was.
@@ -169,8 +174,9 @@ These hold after any series of calls, for inputs of any size.
   would, and returns the number of fusions. It makes no symbol and splits nothing, and afterward no
   rule's pair occurs.
 - **Decoding.** `decode` gives its symbols' items, and only refuses the first unknown symbol or a
-  result that's too long. A sequence gives just the items and the refusals that its vocabulary
-  would, and its pieces decode to exactly its input.
+  result that's longer than your limit or than 2^31 - 1. It never gives more items than your limit.
+  A refusal allocates nothing, and takes steps in proportion to the list. A sequence gives just the
+  items and the refusals that its vocabulary would, and its pieces decode to exactly its input.
 
 The claims are on the calls in core/sequence.stet and core/vocabulary.stet, and proved.stet has
 those about several calls. They rest on a proof of the whole index. core/proofs/index_rules.stet
@@ -186,8 +192,7 @@ Where the proofs stop:
   left for each item of the stretch or the input.
 - The proofs are for items of type Int, and for bytes and Text in the calls that bench/ and demo/
   make. If one of your own claims relies on them, your release checks them for your type.
-- They don't limit a call's time or memory, even on hostile input. With a hostile vocabulary of 31
-  entries, `decode` can be made to build a billion items from one symbol.
+- Apart from `decode`'s refusals, they don't limit a call's time or memory, even on hostile input.
 
 ## What's only tested
 - That new items' symbols are numbered in the order that they appear, and that `symbol_of` finds

@@ -64,7 +64,7 @@ pub fn a_symbol_keeps_its_meaning(trained: Sequence<Int>, input: [Int], symbol: 
   Int(symbol) < sequence.alphabet_size() and sequence.meaning(symbol) == trained.meaning(symbol)
 }
 
-// Decoding a sequence's pieces with its vocabulary gives back exactly its input.
+// With no limit, both a sequence and its vocabulary decode its pieces to exactly its input.
 pub fn decoding_gives_the_input(sequence: Sequence<Int>) -> ProofOnly<Bool> {
   claim succeeds and result
 
@@ -77,7 +77,8 @@ pub fn decoding_gives_the_input(sequence: Sequence<Int>) -> ProofOnly<Bool> {
   }
 
   items = vocabulary.decode(symbols)
-  proof_only(items == sequence.input())
+  own_items = sequence.decode(symbols)
+  proof_only(items == sequence.input() and own_items == sequence.input())
 }
 
 // A sequence decodes just as its vocabulary would, with the same items or the same refusal.

@@ -8,17 +8,19 @@ DecodeRefusal is Shown {
   fn text(self) -> Text {
     match self {
       :unknown_symbol(place) => "the symbol at place {place} isn't in the vocabulary"
-      :too_long => "the symbols stand for more than max_input_size items"
+      :too_long =>
+        "the symbols stand for more items than the limit or max_input_size, whichever is lower"
     }
   }
 }
 
-// Returns the items that some symbols stand for, in order.
-internal fn Grammar.decode(self, symbols: [Symbol]) -> List<T> fails DecodeRefusal {
+// Returns the items that some symbols stand for, in order. It measures them before it builds any.
+internal fn Grammar.decode(self, symbols: [Symbol], limit: Int) -> List<T> fails DecodeRefusal {
+  proved require limit >= 0
   spec items = symbols.flat_map(symbol => @items_of(symbol))
   claim if symbols.find_where(symbol => Int(symbol) >= @size()) is some(first) {
     fails :unknown_symbol(place) and place == first
-  } else if items.size >= 1 << 31 {
+  } else if items.size > limit or items.size >= 1 << 31 {
     fails :too_long
   } else {
     succeeds and result == items
@@ -28,12 +30,13 @@ internal fn Grammar.decode(self, symbols: [Symbol]) -> List<T> fails DecodeRefus
     fail :unknown_symbol(place)
   }
 
+  most_items = min(limit, max_input_size)
   var width: Size = 0
   for at, symbol in symbols {
-    invariant width == symbols[..at].flat_map(each => @items_of(each)).size <= max_input_size
+    invariant width == symbols[..at].flat_map(each => @items_of(each)).size <= most_items
 
     width += @width(symbol)
-    if width > max_input_size { fail :too_long }
+    if width > most_items { fail :too_long }
   }
 
   @expand_all(symbols, width)

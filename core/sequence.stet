@@ -257,7 +257,7 @@ pub fn Sequence.decode(self, symbols: [Symbol], limit: Int = max_input_size) -> 
   claim if succeeds { result.size <= limit }
   claim if fails { cost.memory() == 0 and cost.steps() <= 2 * symbols.size + 2 }
 
-  @grammar.decode(symbols)
+  @grammar.decode(symbols, limit)
 }
 
 // Returns how often a pair occurs, counted from left to right without overlaps.

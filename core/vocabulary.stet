@@ -68,7 +68,8 @@ pub fn Vocabulary.meaning(self, symbol: Symbol) -> Meaning<T> {
   @grammar.meaning(symbol)
 }
 
-// Returns the items that some symbols stand for, in order.
+// Returns the items that some symbols stand for, in order. It refuses to make more than `limit` of
+// them, or more than `max_input_size`.
 pub fn Vocabulary.decode(self, symbols: [Symbol], limit: Int = max_input_size) -> List<T>
     fails DecodeRefusal {
   require limit >= 0
@@ -85,7 +86,7 @@ pub fn Vocabulary.decode(self, symbols: [Symbol], limit: Int = max_input_size) -
   claim if succeeds { result.size <= limit }
   claim if fails { cost.memory() == 0 and cost.steps() <= 2 * symbols.size + 2 }
 
-  @grammar.decode(symbols)
+  @grammar.decode(symbols, limit)
 }
 
 // The claims above are written in terms of these definitions.
