@@ -64,6 +64,59 @@ entries, one symbol can stand for a billion items. The limit is the most items t
 however large each is, and a longer result is refused before any of it is made. `expand` has no
 limit, so use `decode` for a single untrusted symbol too.
 
+## Keeping a phrase whole
+`apply_rules` doesn't look for phrases. It only fuses pairs, in the order that their rules were
+made, so an earlier rule can hide a phrase that you made one piece with `fuse_range`. If training
+has already fused `>y`, then `x<end>y` encodes as `x`, `<end`, `>y`, and the marker `<end>` is lost.
+It isn't enough to mark phrases before training, since marking `Ann` and then `JoAnn` gives a
+vocabulary that encodes `JoAnn` as `Jo`, `Ann`.
+
+The sure way is to find the phrase yourself in each input, before you train or apply the rules. Make
+it one piece, and set a barrier at each end.
+
+```stet
+import scope/pairseq { Sequence }
+
+const marker = "<end>"
+
+fn keep_markers_whole(edit sequence: Sequence<u8>, text: Str) {
+  var from = 0
+  while text.bytes[from..].find_bytes(marker) is some(offset) {
+    start = from + offset
+    end = start + marker.size
+    sequence.fuse_range(start, end)
+    sequence.add_barrier(start)
+    sequence.add_barrier(end)
+    from = end
+  }
+}
+
+fn main() {
+  sample = "x<end>y>y>y"
+  var training = Sequence<u8>.new(sample.bytes)
+  keep_markers_whole(edit training, sample)
+  while training.commonest() is some(top) and top.count > 1 { training.fuse_all(top.pair) }
+
+  line = "x<end>y>y<end>"
+  var sequence = Sequence<u8>.with_vocabulary(training.vocabulary(), line.bytes)
+  keep_markers_whole(edit sequence, line)
+  sequence.apply_rules()
+  for piece in sequence.pieces() {
+    Console.print("{piece.symbol} {line[piece.start..piece.end]}")
+  }
+}
+```
+```text
+0 x
+10 <end>
+6 y
+11 >y
+10 <end>
+```
+A fusion that was undone is still a rule, so a vocabulary may encode its own training text
+differently. In `abcbc`, fuse and split `ab`, and then train, which leaves `a`, `bc`, `bc`. Its
+vocabulary encodes the same text as `ab`, `c`, `bc`.
+
 ## Calls
 A `Symbol` stands for an item or for a fused `Pair { left, right }`. Symbols are numbered from 0:
 first those of any vocabulary that the sequence is started from, then the other items as they
@@ -81,7 +134,7 @@ its place, and its range doesn't include `end`.
 | `fuse_all(pair)` | Fuses every occurrence. Returns the fused symbol, or none if the pair doesn't occur. |
 | `fuse_at(position)` | Fuses the piece there with the next one, and returns the new piece. |
 | `fuse_range(start, end)` | Makes one piece of that stretch, which doesn't include `end`, and returns it. For as long as either end falls inside a piece, it splits that piece. Then it fuses the stretch's pieces from the left. It fails with `:empty_range`, `:backward_range`, `:out_of_range`, or `:barrier` if there's one inside the stretch. |
-| `apply_rules()` | Goes through the fused symbols from the lowest to the highest, and fuses each one's pair everywhere. Returns the number of fusions. |
+| `apply_rules()` | Goes through the fused symbols from the lowest to the highest, and fuses each one's pair everywhere. Returns the number of fusions. It doesn't look for phrases. |
 | `split_at(position)` | Splits the piece there into the two that made it, and returns them. |
 | `split_all(symbol)` | Splits every piece that has this symbol, and returns how many it split. |
 | `add_barrier(position)`, `remove_barrier(position)`, `has_barrier(position)` | A barrier stands just before its position, and can't go inside a fused symbol. |
@@ -197,6 +250,7 @@ Where the proofs stop:
 ## What's only tested
 - That new items' symbols are numbered in the order that they appear, and that `symbol_of` finds
   none for an item that neither the input nor its vocabulary has.
+- That a phrase which is marked in each input, as above, stays one piece and keeps its symbol.
 - Saving a vocabulary's list as JSON and reading it back, which only the example above tests.
 - What a vocabulary costs. test/vocabulary_costs.stet times a sequence's calls with a large one
   against a small one, and wide symbols against narrow ones. test/encoding.stet times encoding

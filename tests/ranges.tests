@@ -60,11 +60,62 @@ test "a stretch in the middle of a run leaves the counts right" {
   ]
 }
 
-test "a marker that was made one piece is found in the next input" {
+test "a marker that was made one piece is found in the next input, if no rule hides it" {
   var sequence = letters("x<end>y")
   expect sequence.fuse_range(1, 6) == piece(10, 1, 6)
   var next = Sequence<u8>.with_vocabulary(sequence.vocabulary(), "<end>xy<end>".bytes)
   expect next.apply_rules() == 8 and symbols_of(next) == [10, 0, 6, 10]
+}
+
+test "a rule from training can hide a marker" {
+  var sequence = letters("x<end>y>y>y")
+  while sequence.commonest() is some(top) and top.count > 1 { sequence.fuse_all(top.pair) }
+  sequence.fuse_range(1, 6)
+  var next = Sequence<u8>.with_vocabulary(sequence.vocabulary(), "x<end>y".bytes)
+  next.apply_rules()
+  expect symbols_of(next).map(symbol => next.expand(symbol).utf8_lossy()) == ["x", "<end", ">y"]
+}
+
+// Makes one piece of a phrase, and keeps it from fusing with its neighbors.
+fn mark(edit sequence: Sequence<u8>, start: Size, end: Size) -> ignorable Piece {
+  marked = sequence.fuse_range(start, end)
+  for position in [start, end] { sequence.add_barrier(position) }
+  marked
+}
+
+test "one phrase can hide another, unless they're marked in each input" {
+  var sequence = letters("Ann Joanna JoAnn")
+  expect sequence.fuse_range(0, 3).symbol == 7 and sequence.fuse_range(11, 16).symbol == 11
+
+  var unmarked = Sequence<u8>.with_vocabulary(sequence.vocabulary(), "JoAnn Ann".bytes)
+  expect unmarked.apply_rules() == 5 and symbols_of(unmarked) == [8, 7, 2, 7]
+
+  var marked = Sequence<u8>.with_vocabulary(sequence.vocabulary(), "JoAnn Ann".bytes)
+  mark(edit marked, 0, 5)
+  mark(edit marked, 6, 9)
+  expect marked.apply_rules() == 0 and symbols_of(marked) == [11, 2, 7]
+  expect marked.alphabet_size() == 12
+}
+
+// With only two letters, the rules often overlap the phrase.
+type Letter = u8 where 'a' <= it <= 'b'
+type Word = List<Letter> where 1 <= it.size <= 12
+
+test "a phrase that's marked in each input is one piece, and keeps its symbol" (
+  before: Word,
+  phrase: Word,
+  after: Word,
+) {
+  var training = Sequence<u8>.new((before + phrase + after).map(letter => u8(letter)))
+  marked = mark(edit training, before.size, before.size + phrase.size)
+  while training.commonest() is some(top) { training.fuse_all(top.pair) }
+  expect training.piece_at(before.size) == marked
+
+  input = (after + phrase + before).map(letter => u8(letter))
+  var next = Sequence<u8>.with_vocabulary(training.vocabulary(), input)
+  mark(edit next, after.size, after.size + phrase.size)
+  next.apply_rules()
+  expect next.piece_at(after.size) == piece(marked.symbol, after.size, after.size + phrase.size)
 }
 
 test "a stretch that's empty, runs backwards or reaches outside the input is refused" {

@@ -318,6 +318,18 @@ test "the rules fuse a run from the left" {
   expect symbols_of(sequence) == [2, 3] and ends_of(sequence) == [4, 7]
 }
 
+test "a fusion that was undone is still a rule, so the training text is encoded differently" {
+  var sequence = Sequence<u8>.new("abcbc".bytes)
+  sequence.fuse_at(0)
+  sequence.split_at(0)
+  while sequence.commonest() is some(top) and top.count > 1 { sequence.fuse_all(top.pair) }
+  expect symbols_of(sequence) == [0, 4, 4]
+
+  var again = start(sequence.vocabulary(), "abcbc")
+  again.apply_rules()
+  expect symbols_of(again) == [3, 2, 4]
+}
+
 test "a sequence applies the rules that it made itself" {
   var sequence = trained_on("abcabcabc")
   for symbol in [Symbol(4), Symbol(3)] { sequence.split_all(symbol) }
