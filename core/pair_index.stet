@@ -172,6 +172,9 @@ internal fn PairIndex.link(edit self, seam: Size, pair: Pair, width: Size, is_ne
     @has_pair_at(at) == (at == seam or (old self).has_pair_at(at))
   }
 
+  // An edit only goes through a pair's whole list when most of that is out of date.
+  claim before PairIndex.prune(index, id) { index.is_worth_pruning(id) }
+
   proof every_tally_has_a_seam(self)
   if not is_new and not @logged_ids.ids.is_empty() { @empty_log() }
   id = (if is_new { none } else { @find_in_table(pair) }) else @add_tally(pair)
@@ -266,6 +269,7 @@ internal fn PairIndex.split(edit self, left: Piece, right: Piece) {
 internal inline fn PairIndex.tidy(edit self) {
   proved require @is_valid()
   claim @is_valid() and @stands_for_the_same_as(old self)
+  claim before PairIndex.prune(index, id) { index.is_worth_pruning(id) }
 
   if @ids.is_full() { @rebuild_ids() }
 
@@ -542,6 +546,10 @@ internal spec fn PairIndex.matches(self, layout: Layout) -> Bool {
     and every at: Int {
       @has_pair_at(at) == (@tiling.pair_at(at) is not none and not layout.has_barrier(at))
     }
+}
+
+spec fn PairIndex.is_worth_pruning(self, id: u32) -> Bool {
+  @tallies.get(id) is some(tally) and tally.seams.is_worth_pruning(tally.count)
 }
 
 // Whether no piece has this symbol.

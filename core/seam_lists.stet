@@ -52,6 +52,8 @@ internal fn SeamList.length(self) -> u32 { @size & ~linked }
 // Returns true if a list that has grown should be pruned, given its pair's count. So editing one
 // spot again and again can't make it slow to read.
 internal fn SeamList.is_bloated(self, count: u32) -> Bool {
+  claim if result { @is_worth_pruning(count) }
+
   Int(@length()) >= min(8 * Int(count) + 64, Int(linked) - 1)
 }
 
@@ -76,6 +78,10 @@ internal fn SeamLists.seams_in_block(self, list: SeamList) -> [u32] {
 // Returns true if so much has been left behind that the lists should all be made again. That reads
 // every cell, so it has to free a fair part of their size.
 internal fn SeamLists.is_wasteful(self, seam_count: Size, cell_count: Size) -> Bool {
+  claim if result and seam_count <= cell_count <= 1 << 31 {
+    @links.size >= cell_count / 4 or @blocks.size >= seam_count + cell_count / 4
+  }
+
   @links.size > cell_count / 2 + 64
     or @blocks.size > min(2 * cell_count + 64, max_blocks_size)
     or @blocks.size > 5 * seam_count + cell_count / 4 + 64
@@ -311,6 +317,10 @@ internal spec fn SeamLists.keeps(self, earlier: SeamLists, list: SeamList) -> Bo
       and @seams(list) == earlier.seams(list)
       and @base(list) == earlier.base(list))
 }
+
+// Whether pruning would drop at least half of a list, so that the edits which left those seams
+// behind pay for it. A pair has at most two seams for each occurrence that's counted.
+internal spec fn SeamList.is_worth_pruning(self, count: u32) -> Bool { @length() >= 4 * Int(count) }
 
 internal spec fn list_of(head: u32, size: u32) -> SeamList { SeamList { head, size } }
 
