@@ -33,7 +33,8 @@
   sequence, or all the places where the pair used to be.
 - The input may come from someone hostile, so no choice of items may make a call's time or memory
   quadratic.
-- It's enough that an edit at one spot is quick on average.
+- It's enough that an edit at one spot is quick and small on average. It has to be as much so in the
+  longest input as in a shorter one.
 - A vocabulary's list may come from someone hostile too. Building takes time and memory in
   proportion to its length, however many items its symbols stand for.
 - Starting from a vocabulary, applying the rules and reading the pieces take time that depends on

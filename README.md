@@ -260,6 +260,8 @@ Where the proofs stop:
   calls in a long input against a short one.
 - What `ranked` costs, by timing it for 2 to 3,000 pairs throughout random jobs on long inputs.
   test/large_inputs.stet would also stall if an edit walked a long run.
+- That an edit at one spot is as quick and small in the longest run as in a shorter one.
+  slow/longest_run.stet times that, and is run by hand since it needs 20 GB.
 - What `occurrences` costs, by timing it for pairs that random jobs have made rare.
 - What `new` and `fuse_all` cost, on ordinary input and on two that were made to slow them down.
 

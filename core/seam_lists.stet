@@ -12,6 +12,10 @@ pub type SeamList { pub readonly head: u32 = 0, pub readonly size: u32 = 0 }
 
 pub const linked: u32 = 1 << 31
 
+// A list's length stops counting here, though the list can go on growing. That's more seams than
+// any pair has at one time, and `is_wasteful` still limits the links.
+const max_length: u32 = linked - 1
+
 type Link { seam: u32, rest: SeamList, chain: ProofOnly<Chain> }
 
 // What following a list's links leads to: their seams, and then a list that has no links.
@@ -46,7 +50,7 @@ internal fn SeamList.of(head: u32, size: u32) -> SeamList {
 // Returns true if the list has several seams, and they're all in its block.
 internal fn SeamList.is_block(self) -> Bool { 1 < @size < linked }
 
-// Returns the number of seams, including those that the pair has left.
+// Returns the number of seams, including those that the pair has left, up to `max_length`.
 internal fn SeamList.length(self) -> u32 { @size & ~linked }
 
 // Returns true if a list that has grown should be pruned, given its pair's count. So editing one
@@ -54,7 +58,7 @@ internal fn SeamList.length(self) -> u32 { @size & ~linked }
 internal fn SeamList.is_bloated(self, count: u32) -> Bool {
   claim if result { @is_worth_pruning(count) }
 
-  Int(@length()) >= min(8 * Int(count) + 64, Int(linked) - 1)
+  Int(@length()) >= 8 * Int(count) + 64
 }
 
 internal fn SeamLists.new(take blocks: List<u32>) -> SeamLists {
@@ -180,7 +184,10 @@ internal inline fn SeamLists.add(edit self, edit list: SeamList, seam: u32) {
     list = SeamList.of(seam, 1)
   } else {
     @links.push(Link { seam, rest: list, chain: proof_only(list.chain(@links).after(seam)) })
-    list = SeamList { head: u32(@links.size - 1), size: (list.length() + 1) | linked }
+    list = SeamList {
+      head: u32(@links.size - 1),
+      size: min(list.length() + 1, max_length) | linked,
+    }
   }
 }
 

@@ -14,10 +14,12 @@ fn main() {
   // The first edit walks the run.
   set_and_remove_a_barrier(edit sequence)
   started = Clock.monotonic()
+  var time = 0s
   for _ in 1..2000 {
     set_and_remove_a_barrier(edit sequence)
-    if Clock.monotonic() - started > 1s { panic("an edit of the longest run is too slow") }
+    time = Clock.monotonic() - started
+    if time > 1s { panic("an edit of the longest run is too slow") }
   }
 
-  Console.print("1,999 more barriers: {(Clock.monotonic() - started).micros()} us")
+  Console.print("1,999 more barriers: {time.micros()} us")
 }
