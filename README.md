@@ -228,8 +228,8 @@ These hold after any series of calls, for inputs of any size.
   rule's pair occurs.
 - **Decoding.** `decode` gives its symbols' items, and only refuses the first unknown symbol or a
   result that's longer than your limit or than 2^31 - 1. It never gives more items than your limit.
-  A refusal allocates nothing, and takes steps in proportion to the list. A sequence gives just the
-  items and the refusals that its vocabulary would, and its pieces decode to exactly its input.
+  When it refuses, it has expanded no symbol. A sequence gives just the items and the refusals that
+  its vocabulary would, and its pieces decode to exactly its input.
 
 The claims are on the calls in core/sequence.stet and core/vocabulary.stet, and proved.stet has
 those about several calls. They rest on a proof of the whole index. core/proofs/index_rules.stet
@@ -245,7 +245,7 @@ Where the proofs stop:
   left for each item of the stretch or the input.
 - The proofs are for items of type Int, and for bytes and Text in the calls that bench/ and demo/
   make. If one of your own claims relies on them, your release checks them for your type.
-- Apart from `decode`'s refusals, they don't limit a call's time or memory, even on hostile input.
+- They don't limit a call's time or memory, even on hostile input.
 
 ## What's only tested
 - That new items' symbols are numbered in the order that they appear, and that `symbol_of` finds
@@ -253,9 +253,9 @@ Where the proofs stop:
 - That a phrase which is marked in each input, as above, stays one piece and keeps its symbol.
 - Saving a vocabulary's list as JSON and reading it back, which only the example above tests.
 - What a vocabulary costs. test/vocabulary_costs.stet times a sequence's calls with a large one
-  against a small one, and wide symbols against narrow ones. test/encoding.stet times encoding
-  against training, and decoding many short inputs. It also checks that a text gives the same pieces
-  whole and by lines, and takes a text file as an argument.
+  against a small one, and loading or refusing wide symbols against narrow ones. test/encoding.stet
+  times encoding against training, and decoding many short inputs. It also checks that a text gives
+  the same pieces whole and by lines, and takes a text file as an argument.
 - What `fuse_range` costs. test/range_costs.stet times it on a million items, and times the same
   calls in a long input against a short one.
 - What `ranked` costs, by timing it for 2 to 3,000 pairs throughout random jobs on long inputs.

@@ -1,7 +1,6 @@
 // The sequence itself, with every call that a user can make and what each is proved to do.
 part proofs/applying_steps, proofs/range_steps, proofs/sequence_steps
 
-import cost
 import ./agenda { Agenda }
 import ./counting { without_overlaps }
 import ./grammar {
@@ -253,9 +252,11 @@ pub fn Sequence.decode(self, symbols: [Symbol], limit: Int = max_input_size) -> 
     succeeds and result == items
   }
 
-  // It never gives more items than the limit. A refusal builds none, and only reads the list.
+  // It never gives more items than the limit, and a refusal builds none.
   claim if succeeds { result.size <= limit }
-  claim if fails { cost.memory() == 0 and cost.steps() <= 2 * symbols.size + 2 }
+  claim if fails {
+    Grammar.expand_all never called and Grammar.next_item never called
+  }
 
   @grammar.decode(symbols, limit)
 }

@@ -1,5 +1,4 @@
 // The vocabulary, with every call that a user can make and what each is proved to do.
-import cost
 import ./grammar {
   BadEntry, DecodeRefusal, Grammar, Meaning, are_sound_below, flat_lists_are_sound,
 }
@@ -82,9 +81,11 @@ pub fn Vocabulary.decode(self, symbols: [Symbol], limit: Int = max_input_size) -
     succeeds and result == items
   }
 
-  // It never gives more items than the limit. A refusal builds none, and only reads the list.
+  // It never gives more items than the limit, and a refusal builds none.
   claim if succeeds { result.size <= limit }
-  claim if fails { cost.memory() == 0 and cost.steps() <= 2 * symbols.size + 2 }
+  claim if fails {
+    Grammar.expand_all never called and Grammar.next_item never called
+  }
 
   @grammar.decode(symbols, limit)
 }

@@ -126,9 +126,27 @@ fn time_hostile_list() {
   compare("a list of wide symbols", () => built(narrow).size(), () => built(wide).size())
 }
 
+// Each list is just over its limit. The first stands for 100,000 items, and the second for 100
+// million.
+fn time_refusals() {
+  vocabulary = built([Meaning.item(0)] + List.filled_by(10, n => fused(n, n)))
+  (narrow, wide) = (List.filled(100_000, Symbol(0)), List.filled(100_000, Symbol(10)))
+  compare(
+    "refusing wide symbols",
+    () => refuse(vocabulary, narrow, narrow.size - 1),
+    () => refuse(vocabulary, wide, (wide.size << 10) - 1),
+  )
+}
+
+fn refuse(vocabulary: Vocabulary<Int>, symbols: [Symbol], limit: Int) -> Int {
+  _ = vocabulary.decode(symbols, limit) catch _ { return 0 }
+  panic("the symbols should be over the limit")
+}
+
 fn main() {
   (small, large) = (padded(0), padded(100_000))
   compare("a large vocabulary", () => encode_short_inputs(small), () => encode_short_inputs(large))
   compare("drawn calls", () => make_drawn_calls(small), () => make_drawn_calls(large))
   time_hostile_list()
+  time_refusals()
 }
