@@ -1,4 +1,6 @@
 # Reviews
+The owner has settled all the questions in the two reviews below. README.md and NOTES.md say what
+holds today.
 
 ## 2027-01-09, of 693c119
 **No bug was found.** The package was called from a separate program that added it with `stet add`.
