@@ -1,23 +1,21 @@
 // Trains on a few megabytes, and checks and times encoding with the vocabulary. An argument names a
-// text file to use in place of the package's own source.
+// text file to use in place of the sample.
 import io
 import pairseq { Piece, Sequence, Symbol, Vocabulary }
 import parallel
 import ./timing { least_time }
 
-const sources = embed "../core/"
+const book: [u8] = embed "../tests/texts/opticks.txt"
 
 // Encoding may take this many times as long as training. Fusing a spot at a time takes over ten.
 const allowance = 3
 
-// Returns the source several times over, each time with its letters shifted further.
+// Returns the book several times over, each time with its letters shifted further.
 fn sample_text() -> List<u8> {
   var text = List<u8>()
   for shift in 0..10 {
-    for (_, source) in sources {
-      for byte in source {
-        text.push(if byte is 'a'..='z' { u8(97 + (byte - 97 + shift) % 26) } else { byte })
-      }
+    for byte in book {
+      text.push(if byte is 'a'..='z' { u8(97 + (byte - 97 + shift) % 26) } else { byte })
     }
   }
 

@@ -4,8 +4,11 @@ import pairseq { Piece, Sequence, Symbol, Vocabulary }
 import random
 import ./plain { Unindexed }
 
-const prose: [u8] = embed "../README.md"
-const source: [u8] = embed "agreement.tests"
+const book: [u8] = embed "texts/opticks.txt"
+const source: [u8] = embed "texts/code.txt"
+
+// The plain version would take too long over the whole book.
+const prose: [u8] = book[..18_000]
 
 type Both<T: Key + Copy + Owned> { input: List<T>, sequence: Sequence<T>, plain: Unindexed }
 
