@@ -1,4 +1,4 @@
-fn letters(text: Str) -> Sequence<u8> { Sequence<u8>.new(text.bytes) }
+import ./tests/helpers { letters }
 
 // Returns each symbol's letters, with spaces between the symbols.
 fn spelled(sequence: Sequence<u8>) -> Text {

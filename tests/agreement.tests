@@ -1,6 +1,7 @@
 // Makes the same calls on a sequence and on the model, and compares all that a caller can see.
 import pairseq { Pair, PairCount, Sequence, Symbol }
 import random
+import ./helpers { symbols_of }
 import ./model { Model, Tree }
 
 // `fuse_all` and `split_all` name their pair or symbol by the position of one occurrence.
@@ -84,7 +85,7 @@ fn expect_same_pieces(sequence: Sequence<u8>, model: Model, input: [u8]) {
 }
 
 fn neighbors(sequence: Sequence<u8>) -> List<Pair> {
-  symbols = sequence.pieces().map(piece => piece.symbol)
+  symbols = symbols_of(sequence)
   List.filled_by(max(symbols.size - 1, 0), at => Pair { left: symbols[at], right: symbols[at + 1] })
 }
 

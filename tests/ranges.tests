@@ -1,20 +1,6 @@
 // Makes one piece of a chosen stretch.
-import pairseq { Meaning, Pair, PairCount, Piece, Refusal, Sequence, Symbol }
-
-fn letters(text: Str) -> Sequence<u8> { Sequence<u8>.new(text.bytes) }
-
-// Its pieces are 4, 4, 4, and its vocabulary is a, b, c, (0, 1), (3, 2).
-fn trained() -> Sequence<u8> {
-  var sequence = letters("abcabcabc")
-  while sequence.commonest() is some(top) and top.count > 1 { sequence.fuse_all(top.pair) }
-  sequence
-}
-
-fn piece(symbol: Symbol, start: Size, end: Size) -> Piece { Piece { symbol, start, end } }
-
-fn fused(left: Symbol, right: Symbol) -> Meaning<u8> { :fused(Pair { left, right }) }
-
-fn symbols_of(sequence: Sequence<u8>) -> List<Symbol> { sequence.pieces().map(each => each.symbol) }
+import pairseq { Pair, PairCount, Piece, Sequence }
+import ./helpers { abc_vocabulary, fused, letters, piece, started, symbols_of, train, trained_abc }
 
 fn expect_unchanged(sequence: Sequence<u8>, earlier: Sequence<u8>) {
   expect sequence.pieces() == earlier.pieces() and sequence.ranked(99) == earlier.ranked(99)
@@ -29,22 +15,22 @@ test "a stretch is fused from the left, and only at its own spot" {
 }
 
 test "the pieces at a stretch's ends are split, and no further than they have to be" {
-  var sequence = trained()
+  var sequence = trained_abc()
   expect sequence.fuse_range(1, 5) == piece(6, 1, 5)
   expect sequence.pieces() == [piece(0, 0, 1), piece(6, 1, 5), piece(2, 5, 6), piece(4, 6, 9)]
   expect sequence.meaning(5) == fused(1, 2) and sequence.meaning(6) == fused(5, 3)
 }
 
 test "a stretch that's a piece already, or a part of one, makes no symbol" {
-  var sequence = trained()
+  var sequence = trained_abc()
   expect sequence.fuse_range(3, 6) == piece(4, 3, 6)
-  expect_unchanged(sequence, trained())
+  expect_unchanged(sequence, trained_abc())
   expect sequence.fuse_range(4, 5) == piece(1, 4, 5) and symbols_of(sequence) == [4, 0, 1, 2, 4]
   expect sequence.alphabet_size() == 5
 }
 
 test "a stretch's pairs fuse into a vocabulary's symbols" {
-  var sequence = Sequence<u8>.with_vocabulary(trained().vocabulary(), "cabcab".bytes)
+  var sequence = started(abc_vocabulary(), "cabcab")
   expect sequence.fuse_range(1, 4) == piece(4, 1, 4) and symbols_of(sequence) == [2, 4, 0, 1]
   expect sequence.alphabet_size() == 5
 }
@@ -63,15 +49,15 @@ test "a stretch in the middle of a run leaves the counts right" {
 test "a marker that was made one piece is found in the next input, if no rule hides it" {
   var sequence = letters("x<end>y")
   expect sequence.fuse_range(1, 6) == piece(10, 1, 6)
-  var next = Sequence<u8>.with_vocabulary(sequence.vocabulary(), "<end>xy<end>".bytes)
+  var next = started(sequence.vocabulary(), "<end>xy<end>")
   expect next.apply_rules() == 8 and symbols_of(next) == [10, 0, 6, 10]
 }
 
 test "a rule from training can hide a marker" {
   var sequence = letters("x<end>y>y>y")
-  while sequence.commonest() is some(top) and top.count > 1 { sequence.fuse_all(top.pair) }
+  train(edit sequence)
   sequence.fuse_range(1, 6)
-  var next = Sequence<u8>.with_vocabulary(sequence.vocabulary(), "x<end>y".bytes)
+  var next = started(sequence.vocabulary(), "x<end>y")
   next.apply_rules()
   expect symbols_of(next).map(symbol => next.expand(symbol).utf8_lossy()) == ["x", "<end", ">y"]
 }
@@ -87,10 +73,10 @@ test "one phrase can hide another, unless they're marked in each input" {
   var sequence = letters("Ann Joanna JoAnn")
   expect sequence.fuse_range(0, 3).symbol == 7 and sequence.fuse_range(11, 16).symbol == 11
 
-  var unmarked = Sequence<u8>.with_vocabulary(sequence.vocabulary(), "JoAnn Ann".bytes)
+  var unmarked = started(sequence.vocabulary(), "JoAnn Ann")
   expect unmarked.apply_rules() == 5 and symbols_of(unmarked) == [8, 7, 2, 7]
 
-  var marked = Sequence<u8>.with_vocabulary(sequence.vocabulary(), "JoAnn Ann".bytes)
+  var marked = started(sequence.vocabulary(), "JoAnn Ann")
   mark(edit marked, 0, 5)
   mark(edit marked, 6, 9)
   expect marked.apply_rules() == 0 and symbols_of(marked) == [11, 2, 7]
@@ -108,7 +94,7 @@ test "a phrase that's marked in each input is one piece, and keeps its symbol" (
 ) {
   var training = Sequence<u8>.new((before + phrase + after).map(letter => u8(letter)))
   marked = mark(edit training, before.size, before.size + phrase.size)
-  while training.commonest() is some(top) { training.fuse_all(top.pair) }
+  train(edit training, least_count: 1)
   expect training.piece_at(before.size) == marked
 
   input = (after + phrase + before).map(letter => u8(letter))
@@ -137,7 +123,7 @@ test "a stretch that's wrong in several ways is refused for the first" {
 }
 
 test "a barrier inside a stretch is refused before anything is split or fused" {
-  var sequence = trained()
+  var sequence = trained_abc()
   sequence.add_barrier(6)
   before = sequence
   expect sequence.fuse_range(each(0..6), each(7..=9)) fails :barrier

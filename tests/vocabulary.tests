@@ -2,12 +2,7 @@
 import pairseq {
   BadEntry, DecodeRefusal, Meaning, Pair, PairCount, Sequence, Symbol, Vocabulary, max_input_size,
 }
-
-fn fused(left: Int, right: Int) -> Meaning<u8> {
-  :fused(Pair { left: Symbol(left), right: Symbol(right) })
-}
-
-fn items(letters: Str) -> List<Meaning<u8>> { letters.bytes.map(letter => Meaning.item(letter)) }
+import ./helpers { abc_vocabulary, fused, items, letters, started, symbols_of, train, trained_abc }
 
 // Returns a, (0, 0), (1, 1) and so on, so that symbol n stands for 2^n items.
 fn doublings(last: Size) -> List<Meaning<u8>> {
@@ -93,17 +88,8 @@ test "any list is refused at its first bad entry, or else kept" (
   expect first_bad_entry(meanings) is none and vocabulary.meanings() == meanings
 }
 
-fn trained_on(text: Str) -> Sequence<u8> {
-  var sequence = Sequence<u8>.new(text.bytes)
-  while sequence.commonest() is some(top) and top.count > 1 { sequence.fuse_all(top.pair) }
-  sequence
-}
-
-// This is a, b, c, (0, 1), (3, 2).
-fn abc_vocabulary() -> Vocabulary<u8> { trained_on("abcabcabc").vocabulary() }
-
 test "a sequence's vocabulary has the symbols that are out of use too, and ignores later edits" {
-  var sequence = trained_on("abcabcabc")
+  var sequence = trained_abc()
   sequence.split_all(4)
   vocabulary = sequence.vocabulary()
   sequence.fuse_at(2)
@@ -133,25 +119,17 @@ test "a deeply nested symbol is loaded and decoded without overflowing the stack
   expect vocabulary.decode([200_000]) == List.filled(200_001, u8('a'))
 }
 
-fn start(vocabulary: Vocabulary<u8>, text: Str) -> Sequence<u8> {
-  Sequence<u8>.with_vocabulary(vocabulary, text.bytes)
-}
-
-fn symbols_of<T: Key + Copy + Owned>(sequence: Sequence<T>) -> List<Symbol> {
-  sequence.pieces().map(piece => piece.symbol)
-}
-
 test "a sequence starts with its vocabulary's symbols, and with nothing fused" {
-  sequence = start(abc_vocabulary(), "cabcab")
+  sequence = started(abc_vocabulary(), "cabcab")
   expect symbols_of(sequence) == [2, 0, 1, 2, 0, 1]
   expect sequence.vocabulary().meanings() == abc_vocabulary().meanings()
   expect sequence.expand(4) == "abc".bytes
-  expect start(abc_vocabulary(), "").symbol_of('c') == Symbol(2)
+  expect started(abc_vocabulary(), "").symbol_of('c') == Symbol(2)
 }
 
 test "new items take the next numbers, and new fusions follow those" {
   vocabulary = abc_vocabulary()
-  var sequence = start(vocabulary, "xabyab"), other = start(vocabulary, "yx")
+  var sequence = started(vocabulary, "xabyab"), other = started(vocabulary, "yx")
   expect symbols_of(sequence) == [5, 0, 1, 6, 0, 1] and sequence.symbol_of('c') == Symbol(2)
   expect sequence.fuse_all(Pair { left: 0, right: 1 }) == Symbol(3)
   expect sequence.fuse_at(0).symbol == 7 and sequence.expand(7) == "xab".bytes
@@ -160,13 +138,13 @@ test "new items take the next numbers, and new fusions follow those" {
 }
 
 test "a tie goes by the vocabulary's numbers, and not by the input's order" {
-  expect start(abc_vocabulary(), "xcba").commonest()?.pair == Pair { left: 1, right: 0 }
+  expect started(abc_vocabulary(), "xcba").commonest()?.pair == Pair { left: 1, right: 0 }
 }
 
 test "a symbol expands however many new items come with it" {
   vocabulary = Vocabulary<u8>.new(items("abc") + [fused(0, 1), fused(3, 2)])
   text = "abc" + "defghijk"[..each(1..=8)]
-  var sequence = start(vocabulary, text)
+  var sequence = started(vocabulary, text)
   while sequence.size > 1 { sequence.fuse_at(0) }
   expect sequence.expand(4) == "abc".bytes
     and sequence.expand(symbols_of(sequence)[0]) == text.bytes
@@ -177,14 +155,14 @@ fn ends_of<T: Key + Copy + Owned>(sequence: Sequence<T>) -> List<Size> {
 }
 
 test "applying the rules encodes new text, and a second time does nothing" {
-  var sequence = start(abc_vocabulary(), "cabcab")
+  var sequence = started(abc_vocabulary(), "cabcab")
   expect sequence.apply_rules() == 3
   expect symbols_of(sequence) == [2, 4, 3] and ends_of(sequence) == [1, 4, 6]
   expect sequence.apply_rules() == 0
 }
 
 test "no rule crosses a barrier until it's removed" {
-  var sequence = start(abc_vocabulary(), "cabcab")
+  var sequence = started(abc_vocabulary(), "cabcab")
   sequence.add_barrier(3)
   expect sequence.apply_rules() == 2 and symbols_of(sequence) == [2, 3, 2, 3]
   sequence.remove_barrier(3)
@@ -193,7 +171,7 @@ test "no rule crosses a barrier until it's removed" {
 
 test "training goes on after the rules, and its vocabulary is saved and loaded" {
   vocabulary = abc_vocabulary()
-  var sequence = start(vocabulary, "xabyab")
+  var sequence = started(vocabulary, "xabyab")
   sequence.apply_rules()
   expect symbols_of(sequence) == [5, 3, 6, 3]
   expect sequence.commonest() == PairCount { pair: Pair { left: 3, right: 6 }, count: 1 }
@@ -208,7 +186,7 @@ test "training goes on after the rules, and its vocabulary is saved and loaded" 
 
 test "a sequence decodes its own new items and fusions, which its first vocabulary lacks" {
   vocabulary = abc_vocabulary()
-  var sequence = start(vocabulary, "xabyab")
+  var sequence = started(vocabulary, "xabyab")
   sequence.apply_rules()
   expect sequence.decode([5, 3, 6, 3]) == "xabyab".bytes
   expect sequence.decode([4, 5]) == "abcx".bytes
@@ -228,7 +206,7 @@ test "a vocabulary and a sequence decode up to a limit, and refuse an unknown sy
   expect vocabulary.decode([0], limit: 0) fails :too_long
   expect vocabulary.decode([4, 4, 9], limit: 1) fails :unknown_symbol(2)
 
-  sequence = start(vocabulary, "ab")
+  sequence = started(vocabulary, "ab")
   expect sequence.decode([2, 4, 3], limit: 6) == "cabcab".bytes
   expect sequence.decode([2, 4, 3], limit: 5) fails :too_long
   expect sequence.decode([], limit: 0).is_empty()
@@ -249,7 +227,7 @@ test "no limit allows more items than the longest input" {
   vocabulary = Vocabulary<u8>.new(doublings(30))
   limit = each(1 << 31, 1 << 40, Int.max_value())
   expect vocabulary.decode([30, 30], limit) fails :too_long
-  expect start(vocabulary, "b").decode([30, 30], limit) fails :too_long
+  expect started(vocabulary, "b").decode([30, 30], limit) fails :too_long
   expect vocabulary.decode([1], limit) == "aa".bytes
 }
 
@@ -275,7 +253,7 @@ test "any symbols are decoded if they fit the limit, and refused if they don't" 
   numbers: FewSymbols,
   fusions: FusionCount,
 ) {
-  var sequence = start(Vocabulary<u8>.new(doublings(8)), "xayaz")
+  var sequence = started(Vocabulary<u8>.new(doublings(8)), "xayaz")
   for _ in 0..fusions { sequence.fuse_at(0) }
   vocabulary = sequence.vocabulary()
   symbols = numbers.map(number => Symbol(number))
@@ -299,13 +277,13 @@ fn bc_before_ab() -> Vocabulary<u8> {
 }
 
 test "the rules go by their numbers, and not by how common their pairs are" {
-  var sequence = start(bc_before_ab(), "ababc")
+  var sequence = started(bc_before_ab(), "ababc")
   sequence.apply_rules()
   expect symbols_of(sequence) == [4, 0, 3]
 }
 
 test "applying the rules splits nothing" {
-  var sequence = start(bc_before_ab(), "abc")
+  var sequence = started(bc_before_ab(), "abc")
   expect sequence.fuse_at(0).symbol == 4 and sequence.alphabet_size() == 5
   expect sequence.apply_rules() == 0
   sequence.split_at(0)
@@ -313,25 +291,25 @@ test "applying the rules splits nothing" {
 }
 
 test "the rules fuse a run from the left" {
-  var sequence = start(Vocabulary<u8>.new(doublings(2) + [fused(1, 0)]), "aaaaaaa")
+  var sequence = started(Vocabulary<u8>.new(doublings(2) + [fused(1, 0)]), "aaaaaaa")
   expect sequence.apply_rules() == 5
   expect symbols_of(sequence) == [2, 3] and ends_of(sequence) == [4, 7]
 }
 
 test "a fusion that was undone is still a rule, so the training text is encoded differently" {
-  var sequence = Sequence<u8>.new("abcbc".bytes)
+  var sequence = letters("abcbc")
   sequence.fuse_at(0)
   sequence.split_at(0)
-  while sequence.commonest() is some(top) and top.count > 1 { sequence.fuse_all(top.pair) }
+  train(edit sequence)
   expect symbols_of(sequence) == [0, 4, 4]
 
-  var again = start(sequence.vocabulary(), "abcbc")
+  var again = started(sequence.vocabulary(), "abcbc")
   again.apply_rules()
   expect symbols_of(again) == [3, 2, 4]
 }
 
 test "a sequence applies the rules that it made itself" {
-  var sequence = trained_on("abcabcabc")
+  var sequence = trained_abc()
   for symbol in [Symbol(4), Symbol(3)] { sequence.split_all(symbol) }
   expect sequence.apply_rules() == 6 and symbols_of(sequence) == [4, 4, 4]
 }
