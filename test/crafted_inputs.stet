@@ -2,16 +2,14 @@
 // long as an ordinary input of the same shape.
 import pairseq { Pair, Sequence }
 import random
-import ./timing { least_time }
+import ./timing { check_and_print_time, least_time }
 
 // A crafted input may take this many times as long as an ordinary one.
 const allowance = 8
 
 fn compare(name: Str, ordinary: [Int], crafted: [Int]) {
   budget = least_time(0s, () => index_and_fuse(ordinary)) * allowance
-  time = least_time(budget, () => index_and_fuse(crafted))
-  Console.print("{name}: {time.ms()} ms, and may take {budget.ms()} ms")
-  if time > budget { panic("a crafted input is too slow") }
+  check_and_print_time(name, budget, () => index_and_fuse(crafted))
 }
 
 fn index_and_fuse(input: [Int]) -> Size {

@@ -3,7 +3,7 @@
 import io
 import pairseq { Piece, Sequence, Symbol, Vocabulary }
 import parallel
-import ./timing { least_time }
+import ./timing { check_and_print_time, least_time }
 
 const book: [u8] = embed "../tests/texts/opticks.txt"
 
@@ -86,12 +86,8 @@ fn encode_what_was_trained_on(text: [u8]) {
 
   // Each try takes long enough for a few to do.
   training = least_time(0s, () => trained_on(text).size, 3)
-  encoding = least_time(training * allowance, () => encoded(vocabulary, text).size)
-  Console.print(
-    "{text.size} bytes, {vocabulary.size()} symbols: "
-      + "trained in {training.ms()} ms, encoded in {encoding.ms()} ms"
-  )
-  check(encoding <= training * allowance, "encoding is too slow")
+  Console.print("{text.size} bytes, {vocabulary.size()} symbols: trained in {training}")
+  check_and_print_time("encoding", training * allowance, () => encoded(vocabulary, text).size)
 }
 
 // Trains on the whole numbers below `end`, twice.
@@ -102,40 +98,26 @@ fn vocabulary_of_numbers(end: Size) -> Vocabulary<Int> {
   trained.vocabulary()
 }
 
-fn encode_many_short_inputs() {
+// Each input has an item that the vocabulary of `item_count` numbers lacks.
+fn encode_and_decode_short_inputs(item_count: Size) {
   started = Clock.monotonic()
-  vocabulary = vocabulary_of_numbers(100_000)
+  vocabulary = vocabulary_of_numbers(item_count)
+  input = [0, 1, 2, 3, -1]
   expected = [
-    Piece { symbol: Symbol(150_000), start: 0, end: 4 },
-    Piece { symbol: Symbol(199_999), start: 4, end: 5 },
+    Piece { symbol: Symbol(item_count * 3 / 2), start: 0, end: 4 },
+    Piece { symbol: Symbol(vocabulary.size()), start: 4, end: 5 },
   ]
   for _ in 0..100_000 {
-    var sequence = Sequence<Int>.with_vocabulary(vocabulary, [0, 1, 2, 3, -1])
+    var sequence = Sequence<Int>.with_vocabulary(vocabulary, input)
     check(sequence.apply_rules() == 3 and sequence.pieces() == expected, "an input was misencoded")
+    check(sequence.decode(expected.map(piece => piece.symbol)) == input, "an input was misdecoded")
+    check(Clock.monotonic() - started < 5s, "short inputs are too slow")
   }
 
-  time = Clock.monotonic() - started
-  Console.print("100,000 short inputs: {time.ms()} ms")
-  check(time < 5s, "short inputs are too slow")
-}
-
-fn decode_many_short_inputs() {
-  started = Clock.monotonic()
-  vocabulary = vocabulary_of_numbers(200_000)
-  for _ in 0..100_000 {
-    var sequence = Sequence<Int>.with_vocabulary(vocabulary, [0, 1, 2, 3, -1])
-    sequence.apply_rules()
-    symbols = sequence.pieces().map(piece => piece.symbol)
-    check(symbols == [300_000, 399_999], "an input was misencoded")
-    check(sequence.decode(symbols) == [0, 1, 2, 3, -1], "an input was misdecoded")
-    check(Clock.monotonic() - started < 5s, "decoding short inputs is too slow")
-  }
-
-  Console.print("100,000 short inputs, decoded too: {(Clock.monotonic() - started).ms()} ms")
+  Console.print("100,000 short inputs, {vocabulary.size()} symbols: {Clock.monotonic() - started}")
 }
 
 fn main() {
-  encode_many_short_inputs()
-  decode_many_short_inputs()
+  for item_count in [100_000, 200_000] { encode_and_decode_short_inputs(item_count) }
   encode_what_was_trained_on(if Env.args() is [file] { io.read("{file}") } else { sample_text() })
 }

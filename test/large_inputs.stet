@@ -1,6 +1,7 @@
 // Times the package on large inputs, and checks its answers. An argument sets their size.
-import pairseq { Pair, PairCount, Sequence, Symbol }
+import pairseq { Pair, Sequence, Symbol }
 import random
+import ./helpers { number_argument, recount }
 
 // Returns made-up words, of which a few are much commoner than the rest.
 fn prose(size: Size) -> List<u8> {
@@ -23,23 +24,6 @@ fn noise(size: Size) -> List<u8> {
 }
 
 fn long_run(size: Size) -> List<u8> { List.filled(size, u8('a')) }
-
-// Counts and ranks the pairs of a sequence that has no barriers, without using its index.
-fn recount(sequence: Sequence<u8>) -> List<PairCount> {
-  pieces = sequence.pieces()
-  if pieces.size != sequence.size { panic("the size is wrong") }
-
-  var counts = Map<Pair, Int>(), counted: Pair? = none
-  for at in 1..pieces.size {
-    pair = Pair { left: pieces[at - 1].symbol, right: pieces[at].symbol }
-    counted = if counted == pair { none } else { pair }
-    if counted is not none { counts.increment(pair) }
-  }
-
-  counts
-    .map((pair, count) => PairCount { pair, count })
-    .sorted_by(each => (-each.count, Int(each.pair.left), Int(each.pair.right)))
-}
 
 // Fuses until no pair repeats, and then splits it all back.
 fn time_round_trip(name: Str, input: [u8]) {
@@ -96,10 +80,7 @@ fn time_edits_in_a_run(size: Size) {
 }
 
 fn main() {
-  size = match Env.args() {
-    [argument] => Size(argument.to_int() else panic("the argument should be a size"))
-    else => 1_000_000
-  }
+  size = number_argument(usual: 1_000_000)
 
   time_round_trip("prose", prose(size))
   time_round_trip("noise", noise(size))

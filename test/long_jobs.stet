@@ -2,6 +2,7 @@
 // items, and compares all that a caller can see. An argument sets the number of jobs.
 import pairseq { Pair, PairCount, Piece, Sequence, Symbol }
 import random
+import ./helpers { number_argument }
 
 // A sequence that keeps no index. Unlike those in tests/, it edits a spot without moving the rest.
 type Plain {
@@ -238,10 +239,7 @@ fn check_answer(is_right: Bool) {
 }
 
 fn main() {
-  jobs = match Env.args() {
-    [argument] => argument.to_int() else panic("the argument should be a number of jobs")
-    else => 6
-  }
+  jobs = number_argument(usual: 6)
 
   for seed in 0..jobs {
     var job = Job.new(seed)

@@ -2,20 +2,17 @@
 // the pair has left. An argument sets the number of drawn jobs.
 import pairseq { Pair, Sequence }
 import random
-import ./timing { least_time, time_to_sort }
+import ./helpers { number_argument }
+import ./timing { check_time, time_to_sort }
 
 // Finding them may take this many times as long as sorting `count + overhead` numbers.
 const allowance = 20
 const overhead = 100
 
-fn check_time(sequence: Sequence<Int>, pair: Pair) {
+fn time_finding(sequence: Sequence<Int>, pair: Pair) {
   count = sequence.count(pair)
   budget = time_to_sort(count + overhead) * allowance
-  time = least_time(budget, () => sequence.occurrences(pair).size)
-  if time > budget {
-    Log.line("finding {count} occurrences took {time}, and may take {budget}")
-    panic("finding a pair's occurrences is too slow")
-  }
+  check_time("finding {count} occurrences", budget, () => sequence.occurrences(pair).size)
 }
 
 // Fusing `bc` in "abcd abcd … ab" takes away every `ab` but the last.
@@ -25,7 +22,7 @@ fn find_the_one_that_is_left() {
 
   pair = Pair { left: 0, right: 1 }
   if sequence.occurrences(pair) != [4_000_000] { panic("only the last occurrence should be left") }
-  check_time(sequence, pair)
+  time_finding(sequence, pair)
 }
 
 // The ways for a pair to lose an occurrence.
@@ -85,16 +82,13 @@ fn run_job(seed: Int) {
 
     // Timing a pair that's still common would take long, and show little.
     for pair in once_common {
-      if sequence.count(pair) <= 2000 { check_time(sequence, pair) }
+      if sequence.count(pair) <= 2000 { time_finding(sequence, pair) }
     }
   }
 }
 
 fn main() {
-  jobs = match Env.args() {
-    [argument] => argument.to_int() else panic("the argument should be a number of jobs")
-    else => 28
-  }
+  jobs = number_argument(usual: 28)
 
   for seed in 0..jobs { run_job(seed) }
   find_the_one_that_is_left()

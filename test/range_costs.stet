@@ -1,7 +1,8 @@
 // Checks `fuse_range` on a long input, and times it there against a short one. An argument sets
 // the long input's size, which has to be a multiple of 4.
 import pairseq { Piece, Sequence, Symbol }
-import ./timing { least_time }
+import ./helpers { number_argument }
+import ./timing { check_and_print_time, least_time }
 
 const short_size = 64
 
@@ -47,10 +48,7 @@ fn fuse_whole_and_in_parts(size: Size) -> Int {
 
 // A million items may take five seconds.
 fn time_long_input(size: Size) {
-  budget = 5us * size
-  time = least_time(budget, () => fuse_whole_and_in_parts(size), tries: 10)
-  Console.print("{size} items: {time.ms()} ms, and may take {budget.ms()} ms")
-  if time > budget { panic("a long input is too slow") }
+  check_and_print_time("{size} items", 5us * size, () => fuse_whole_and_in_parts(size), tries: 10)
 }
 
 // In each of these, a call makes the same number of splits and fusions whatever the input's size.
@@ -88,16 +86,11 @@ fn Job.run(self, edit sequence: Sequence<Int>) -> Int {
 fn Job.compare(self, size: Size) {
   var short = @prepare(short_size), long = @prepare(size)
   budget = max(least_time(0s, () => @run(edit short)), least_standard) * allowance
-  time = least_time(budget, () => @run(edit long))
-  Console.print("{@name}: {time.micros()} us, and may take {budget.micros()} us")
-  if time > budget { panic("the time depends on the input's length") }
+  check_and_print_time(@name, budget, () => @run(edit long))
 }
 
 fn main() {
-  size = match Env.args() {
-    [argument] => Size(argument.to_int() else panic("the argument should be a size"))
-    else => 1_000_000
-  }
+  size = number_argument(usual: 1_000_000)
 
   time_long_input(size)
   for job in Job.all { job.compare(size) }

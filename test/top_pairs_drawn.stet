@@ -1,9 +1,10 @@
 // Draws jobs that mix every kind of edit on long inputs. Whatever came before, asking for the top
 // pairs has to take about as long as sorting that many, and give the pairs that a recount finds.
 // An argument sets the number of jobs.
-import pairseq { Pair, PairCount, Sequence }
+import pairseq { Sequence }
 import random
-import ./timing { least_time, time_to_sort }
+import ./helpers { number_argument, recount }
+import ./timing { check_time, time_to_sort }
 
 const limits = [2, 10, 40, 300, 3000]
 
@@ -68,34 +69,12 @@ fn Job.take_step(edit self, habit: Habit, position: Int, passed_over: Size) {
 
 fn Job.check_times(self, budgets: [Duration]) {
   for at, limit in limits {
-    time = least_time(budgets[at], () => @sequence.ranked(limit).size)
-    if time > budgets[at] {
-      Log.line("job {@seed}: the top {limit} took {time}, and may take {budgets[at]}")
-      panic("asking for the top pairs is too slow")
-    }
+    check_time("job {@seed}'s top {limit}", budgets[at], () => @sequence.ranked(limit).size)
   }
-}
-
-// Counts and ranks the pairs without using the index.
-fn recount(sequence: Sequence<Int>) -> List<PairCount> {
-  pieces = sequence.pieces()
-  var counts = Map<Pair, Int>(), counted: Pair? = none
-  for at in 1..pieces.size {
-    pair = Pair { left: pieces[at - 1].symbol, right: pieces[at].symbol }
-    counted = if counted == pair or sequence.has_barrier(pieces[at].start) { none } else { pair }
-    if counted is not none { counts.increment(pair) }
-  }
-
-  counts
-    .map((pair, count) => PairCount { pair, count })
-    .sorted_by(each => (-each.count, Int(each.pair.left), Int(each.pair.right)))
 }
 
 fn main() {
-  jobs = match Env.args() {
-    [argument] => argument.to_int() else panic("the argument should be a number of jobs")
-    else => 20
-  }
+  jobs = number_argument(usual: 20)
 
   budgets = limits.map(limit => time_to_sort(limit + overhead) * allowance)
   for seed in 0..jobs {

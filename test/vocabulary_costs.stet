@@ -1,7 +1,7 @@
 // Times what a vocabulary's users rely on being quick, each against a job that should take as long.
 import pairseq { Meaning, Pair, Sequence, Symbol, Vocabulary }
 import random
-import ./timing { least_time }
+import ./timing { check_and_print_time, least_time }
 
 // A job may take this many times as long as the one that it's compared with.
 const allowance = 3
@@ -10,10 +10,7 @@ const allowance = 3
 const most_tries = 3000
 
 fn compare(name: Str, standard: fn() -> Int, job: fn() -> Int) {
-  budget = least_time(0s, standard) * allowance
-  time = least_time(budget, job, most_tries)
-  Console.print("{name}: {time.micros()} us, and may take {budget.micros()} us")
-  if time > budget { panic("a job is too slow") }
+  check_and_print_time(name, least_time(0s, standard) * allowance, job, most_tries)
 }
 
 fn fused(left: Int, right: Int) -> Meaning<Int> {
