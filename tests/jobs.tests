@@ -1,59 +1,59 @@
-// Runs whole jobs on a sequence and on the plain version, at sizes where the index has to grow,
+// Runs whole jobs on a sequence and on one with no index, at sizes where the index has to grow,
 // tidy its lists and rank its pairs afresh.
 import pairseq { Piece, Sequence, Symbol, Vocabulary }
 import random
-import ./plain { Unindexed }
+import ./unindexed { Unindexed }
 
 const book: [u8] = embed "texts/opticks.txt"
 const source: [u8] = embed "texts/code.txt"
 
-// The plain version would take too long over the whole book.
+// `Unindexed` would take too long over the whole book.
 const prose: [u8] = book[..18_000]
 
-type Both<T: Key + Copy + Owned> { input: List<T>, sequence: Sequence<T>, plain: Unindexed }
+type Both<T: Key + Copy + Owned> { input: List<T>, sequence: Sequence<T>, unindexed: Unindexed }
 
 fn Both.new(input: [T]) -> Both<T> {
-  Both { input, sequence: Sequence<T>.new(input), plain: Unindexed.new<T>([], input) }
+  Both { input, sequence: Sequence<T>.new(input), unindexed: Unindexed.new<T>([], input) }
 }
 
 // Starts on another input, with this one's vocabulary after it has been saved and loaded.
 fn Both.carried_to(self, input: [T]) -> Both<T> {
   saved = @sequence.vocabulary().meanings()
   sequence = Sequence<T>.with_vocabulary(Vocabulary<T>.new(saved), input)
-  expect saved == List.filled_by(@plain.parts.size, number => sequence.meaning(Symbol(number)))
-  expect saved == List.filled_by(@plain.parts.size, number => @sequence.meaning(Symbol(number)))
-  Both { input, sequence, plain: Unindexed.new(saved, input) }
+  expect saved == List.filled_by(@unindexed.parts.size, number => sequence.meaning(Symbol(number)))
+  expect saved == List.filled_by(@unindexed.parts.size, number => @sequence.meaning(Symbol(number)))
+  Both { input, sequence, unindexed: Unindexed.new(saved, input) }
 }
 
 fn Both.expect_same(self) {
   pieces = @sequence.pieces()
-  expect pieces == @plain.pieces and @sequence.size == pieces.size
+  expect pieces == @unindexed.pieces and @sequence.size == pieces.size
   expect pieces.flat_map(piece => @sequence.expand(piece.symbol)) == @input
   symbols = pieces.map(piece => piece.symbol)
   expect @sequence.decode(symbols) == @input and @sequence.vocabulary().decode(symbols) == @input
-  expect @sequence.alphabet_size() == @plain.parts.size
+  expect @sequence.alphabet_size() == @unindexed.parts.size
 
-  ranked = @plain.ranked()
+  ranked = @unindexed.ranked()
   expect @sequence.commonest() == ranked.first()
   for limit in [0, 1, 10, 100, 500, @input.size] {
     expect @sequence.ranked(limit) == ranked.first_items(limit)
   }
 
-  occurrences = @plain.occurrences()
+  occurrences = @unindexed.occurrences()
   for pair, starts in occurrences {
     expect @sequence.count(pair) == starts.size and @sequence.occurrences(pair) == starts
   }
 
-  for pair, _ in @plain.rules { expect (@sequence.count(pair) > 0) == occurrences.has(pair) }
+  for pair, _ in @unindexed.rules { expect (@sequence.count(pair) > 0) == occurrences.has(pair) }
 }
 
 fn Both.add_barrier(edit self, position: Size) {
   @sequence.add_barrier(position) catch _ {}
-  @plain.add_barrier(position)
+  @unindexed.add_barrier(position)
 }
 
 fn Both.apply_rules(edit self) {
-  expect @sequence.apply_rules() == @plain.apply_rules()
+  expect @sequence.apply_rules() == @unindexed.apply_rules()
   @expect_same()
 }
 
@@ -63,7 +63,7 @@ fn Both.fuse_down_to(edit self, least_count: Size) {
   while @sequence.commonest() is some(top) and top.count >= least_count {
     if fusions % 100 == 0 { @expect_same() }
     @sequence.fuse_all(top.pair)
-    @plain.fuse_all(top.pair)
+    @unindexed.fuse_all(top.pair)
     fusions += 1
   }
 
@@ -76,31 +76,31 @@ fn Both.edit_at_random(edit self, edit rng: random.Rng, steps: Size) {
     match rng.below(42) {
       0..=13 => {
         _ = @sequence.fuse_at(position) catch _ {}
-        @plain.fuse_at(position)
+        @unindexed.fuse_at(position)
       }
       14..=31 => {
         _ = @sequence.split_at(position) catch _ {}
-        @plain.split_at(position)
+        @unindexed.split_at(position)
       }
       32 => @add_barrier(position)
       33..=37 => {
         @sequence.remove_barrier(position)
-        @plain.remove_barrier(position)
+        @unindexed.remove_barrier(position)
       }
       38 => {
         top = @sequence.ranked(1 + rng.below(20)).last() else continue
         @sequence.fuse_all(top.pair)
-        @plain.fuse_all(top.pair)
+        @unindexed.fuse_all(top.pair)
       }
       39..=40 => {
         end = position + 1 + rng.below(1 << rng.below(7))
         piece: Piece? = @sequence.fuse_range(position, end) catch _ { none }
-        expect piece == @plain.fuse_range(position, end)
+        expect piece == @unindexed.fuse_range(position, end)
       }
       else => {
         piece = @sequence.piece_at(position) else panic("it's inside the input")
         @sequence.split_all(piece.symbol)
-        @plain.split_all(piece.symbol)
+        @unindexed.split_all(piece.symbol)
       }
     }
 
