@@ -33,22 +33,22 @@ internal fn PairIndex.can_fuse_all(self, id: u32, alphabet_size: Size) -> Bool {
     and @lists.has_room_for(2 * count)
 }
 
-// Returns the number of occurrences that it fused. `is_newest` says that the symbol has just been
-// made. The pairs that come of it are added to `made`, unless that's none.
+// Returns the number of occurrences that it fused. `is_just_made` says that the symbol has just
+// been made. The pairs that come of it are added to `made`, unless that's none.
 internal fn PairIndex.fuse_all(
   edit self,
   id: u32,
   fused: Symbol,
   widths: Widths,
   alphabet_size: Size,
-  is_newest: Bool,
+  is_just_made: Bool,
   edit layout: Layout,
   edit made: List<Pair>?,
 ) -> Size {
   spec pair = old @pair_with_id(id)
   proved require @is_valid() and @matches(layout) and @has_id(pair, id)
-  proved require @is_unused(fused) and Int(fused) < @tiling.widths.size <= wall
-  proved require not is_newest or @is_newest(fused)
+  proved require @has_no_piece_of(fused) and Int(fused) < @tiling.widths.size <= wall
+  proved require not is_just_made or @can_log_pairs_of(fused)
   proved require widths.left == @tiling.width(pair.left)
     and widths.right == @tiling.width(pair.right)
   proved require @tiling.width(fused) == widths.left + widths.right
@@ -76,7 +76,7 @@ internal fn PairIndex.fuse_all(
       id,
       pair,
       symbol: fused,
-      is_newest,
+      is_just_made,
       cells: @cells.values,
       tiling: @tiling,
       tallies: @tallies,
@@ -113,8 +113,8 @@ internal fn PairIndex.fuse_all(
   prove every each, planned in plan.pairs { not planned.has(fused) or @is_reserved(each) }
 
   // Where two occurrences touch, the seam moved on the right of one and then the left of the other.
-  @move_groups(:right, fused, widths, is_newest, edit made, fusion, plan, proof_only(between))
-  @move_groups(:left, fused, widths, is_newest, edit made, fusion, plan, proof_only(cells))
+  @move_groups(:right, fused, widths, is_just_made, edit made, fusion, plan, proof_only(between))
+  @move_groups(:left, fused, widths, is_just_made, edit made, fusion, plan, proof_only(cells))
   prove runs_are_marked(@runs, cells, @tiling)
   prove every at: Int {
     @has_pair_at(at) == ((old self).has_pair_at(at) and @tiling.pair_at(at) is not none)
@@ -127,7 +127,7 @@ internal fn PairIndex.fuse_all(
     prove fusion.has_changed_at(at, @tiling, cells.size)
   }
 
-  if is_newest { @logged_ids.finish(fused) }
+  if is_just_made { @logged_ids.finish(fused) }
   count
 }
 
@@ -435,7 +435,7 @@ inline fn PairIndex.move_groups(
   side: Side,
   fused: Symbol,
   widths: Widths,
-  is_newest: Bool,
+  is_just_made: Bool,
   edit made: List<Pair>?,
   fusion: ProofOnly<Fusion>,
   plan: ProofOnly<Plan>,
@@ -451,7 +451,7 @@ inline fn PairIndex.move_groups(
     not fusion.is_made_on(side, pair) or @is_reserved(id)
   }
 
-  proved require is_newest == fusion.is_newest and are_made(@tallies, fused, made)
+  proved require is_just_made == fusion.is_just_made and are_made(@tallies, fused, made)
   claim are_made(@tallies, fused, made) and (made is none) == (old made is none)
   claim @is_moving(fusion, plan, after) and @side(side).is_empty()
   claim @has_only_moved(side, old self, fusion, plan)
@@ -467,8 +467,8 @@ inline fn PairIndex.move_groups(
   prove fusion.before_moving(@side(side), after) == fusion.before_moving(neighbors, after)
 
   // The log finds a pair by its newer symbol, so it only takes those of the newest.
-  is_logged =
-    is_newest and (if side == :left { @lefts.size() } else { @rights.size() }) <= max_logged_pairs
+  is_logged = is_just_made
+    and (if side == :left { @lefts.size() } else { @rights.size() }) <= max_logged_pairs
   loop {
     spec waiting = @side(side)
 
@@ -480,7 +480,7 @@ inline fn PairIndex.move_groups(
       if waiting.group_of(old_id) is some(group) {
         neighbors.new_id_of(old_id) == group.new_id
           and @is_reserved(group.new_id)
-          and @has_room_for(group.list())
+          and @has_no_list_in(group.list())
       }
     }
 
@@ -496,7 +496,7 @@ inline fn PairIndex.move_groups(
     spec popped_from = @side(side)
     spec before = fusion.before_moving(popped_from, after)
     group = @pop_group(side, fusion, plan, proof_only(before)) else break
-    spec move = Move { before, after: fusion.before_moving(@side(side), after) }
+    spec change = CellChange { before, after: fusion.before_moving(@side(side), after) }
     proof popping_a_group(
       fusion,
       plan,
@@ -509,7 +509,7 @@ inline fn PairIndex.move_groups(
       after,
       @cells.values,
     )
-    @move_group(group, side, fused, widths, is_logged, fusion, plan, proof_only(move))
+    @move_group(group, side, fused, widths, is_logged, fusion, plan, proof_only(change))
     if edit made is some(pairs) { pairs.push(@tallies[group.new_id].pair) }
   }
 
@@ -543,29 +543,30 @@ inline fn PairIndex.move_group(
   is_logged: Bool,
   fusion: ProofOnly<Fusion>,
   plan: ProofOnly<Plan>,
-  move: ProofOnly<Move>,
+  change: ProofOnly<CellChange>,
 ) {
   spec moved = (old @lists).seams(group.list())
   proved require fused == fusion.symbol
     and fusion.has_widths(widths)
-    and @is_moving(fusion, plan, move.before)
-    and (fusion.is_newest or not is_logged)
+    and @is_moving(fusion, plan, change.before)
+    and (fusion.is_just_made or not is_logged)
   proved require 0 < group.size < linked
     and @lists.is_sound(group.list())
-    and @has_room_for(group.list())
+    and @has_no_list_in(group.list())
     and @is_reserved(group.new_id)
-  proved require fusion.is_move_of(move, group, moved) and move.before.size == @cells.values.size
-  proved require every at, cell in move.before { cell >= wall or is_seam(@cells.values, at) }
+  proved require fusion.is_change_of(change, group, moved)
+    and change.before.size == @cells.values.size
+  proved require every at, cell in change.before { cell >= wall or is_seam(@cells.values, at) }
   proved require plan.pairs.get(group.old_id) is some(was)
     and fusion.is_beside(side, was)
     and plan.pairs.get(group.new_id) == side.with_inner(was, fused)
     and (not side.with_inner(was, fused).is_twins()
-      or agree_on(group.new_id, move.after, @cells.values))
+      or agree_on(group.new_id, change.after, @cells.values))
     and (group.old_id == fusion.id
       or not was.is_twins()
-      or (agree_on(group.old_id, move.after, @cells.values)
+      or (agree_on(group.old_id, change.after, @cells.values)
         and fusion.shortens_runs(moved, side, was, @tiling)))
-  claim @is_moving(fusion, plan, move.after)
+  claim @is_moving(fusion, plan, change.after)
     and @tiling.keeps_marks(@runs, old @runs, @cells.values)
   claim identical(self, PairIndex {
     ..old self,
@@ -587,7 +588,9 @@ inline fn PairIndex.move_group(
   }
 
   claim every list: SeamList {
-    if (old self).has_room_for(list) and group.list().is_apart_from(list) { @has_room_for(list) }
+    if (old self).has_no_list_in(list) and group.list().is_apart_from(list) {
+      @has_no_list_in(list)
+    }
   }
 
   claim if plan.pairs.get(group.old_id) is some(was) and was.is_twins() {
@@ -597,7 +600,7 @@ inline fn PairIndex.move_group(
   }
 
   prove group.old_id == fusion.id
-    or (move.before[moved[0]] == group.old_id and @tallies[group.old_id].count > 0)
+    or (change.before[moved[0]] == group.old_id and @tallies[group.old_id].count > 0)
   old_pair = @tallies[group.old_id].pair
   prove old_pair == plan.pairs[group.old_id] and old_pair.newer() < @tiling.widths.size
   pair = match side {
@@ -608,7 +611,7 @@ inline fn PairIndex.move_group(
   seams = SeamList.of(group.head, group.size)
   proof planned_ids_are_unique(fusion, plan, @cells.values, group.new_id)
   proof if pair.is_twins() {
-    count_is_kept(move.after, @cells.values, group.new_id, @tiling.step(pair))
+    count_is_kept(change.after, @cells.values, group.new_id, @tiling.step(pair))
   }
 
   count = count_list(
@@ -619,7 +622,7 @@ inline fn PairIndex.move_group(
     proof_only(
       Counted {
         id: group.new_id,
-        cells: if pair.is_twins() { @cells.values } else { move.after },
+        cells: if pair.is_twins() { @cells.values } else { change.after },
         tiling: @tiling,
       }
     ),
@@ -627,9 +630,9 @@ inline fn PairIndex.move_group(
   @open_tally(group.new_id, Tally { pair, count, seams }, is_logged)
 
   proof if group.old_id != fusion.id {
-    moving_a_group(fusion, plan, move, group, moved, side, @cells.values)
+    moving_a_group(fusion, plan, change, group, moved, side, @cells.values)
     planned_ids_are_unique(fusion, plan, @cells.values, group.old_id)
-    seams_are_counted(move.after, group.old_id, @tiling.step(old_pair))
+    seams_are_counted(change.after, group.old_id, @tiling.step(old_pair))
   }
 
   // If the old pair is the one that was fused, it has no count left.
@@ -655,8 +658,8 @@ inline fn PairIndex.move_group(
   proof other_counts_are_kept(
     old self,
     self,
-    move.before,
-    move.after,
+    change.before,
+    change.after,
     group.new_id,
     if has_count { Int(group.old_id) } else { -1 },
   )
@@ -668,7 +671,7 @@ inline fn PairIndex.open_tally(edit self, id: u32, tally: Tally, is_logged: Bool
   proved require 0 < tally.count < linked and tally.pair.newer() < @tiling.widths.size
   proved require tally.seams.size < linked
     and @lists.is_sound(tally.seams)
-    and @has_room_for(tally.seams)
+    and @has_no_list_in(tally.seams)
   claim @is_consistent(-1) and @tallies == (old @tallies).with_item_at(id, tally)
   claim identical(self, PairIndex {
     ..old self,
@@ -704,13 +707,13 @@ inline fn PairIndex.write_lists(
   claim @side(side).is_written_to(@lists) and @side(side).sources == filled.sources
   claim every old_id: u32 { @side(side).new_id_of(old_id) == filled.new_id_of(old_id) }
   claim every old_id: u32 {
-    if @side(side).group_of(old_id) is some(group) { @has_room_for(group.list()) }
+    if @side(side).group_of(old_id) is some(group) { @has_no_list_in(group.list()) }
   }
 
   if side == :left { @lefts.write_lists(edit @lists) } else { @rights.write_lists(edit @lists) }
   proof extending_keeps_lists(@lists, old @lists)
   prove every old_id: u32 {
-    if @side(side).group_of(old_id) is some(group) { @has_room_for(group.list()) }
+    if @side(side).group_of(old_id) is some(group) { @has_no_list_in(group.list()) }
   } by {
     if @side(side).group_of(old_id) is some(group) { new_room_is_apart(old @lists, group.list()) }
   }

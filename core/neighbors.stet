@@ -13,6 +13,7 @@ pub data Group {
   next: u32 = 0,
 }
 
+// A seam that's moving to the new pair of the group in this slot.
 type Move { seam: u32, slot: u32 }
 
 const no_group = Group { old_id: wall, new_id: 0, size: 0, head: 0 }

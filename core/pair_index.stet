@@ -1,6 +1,6 @@
 // Holds the current symbols, and for each pair of neighbors, its count and the seams where it is.
 // Call `settle` after each edit, or each series of them, to keep the ranking quick to read.
-part building, fusing, prefetching
+part building, fusing, preparing
 part proofs/index_rules, proofs/building_steps, proofs/rewriting_steps, proofs/moving_steps
 
 import parallel
@@ -161,11 +161,18 @@ internal inline fn PairIndex.has_twins_at(self, boundary: Size) -> Bool {
 }
 
 // Counts the pair that now meets at a wall. `width` only matters if its symbols are twins, and is
-// the number of items that each covers. `is_new` says that the pair has never occurred.
-internal fn PairIndex.link(edit self, seam: Size, pair: Pair, width: Size, is_new: Bool = false) {
+// the number of items that each covers. `is_first_of_pair` says that the pair occurs nowhere else,
+// which saves looking it up.
+internal fn PairIndex.link(
+  edit self,
+  seam: Size,
+  pair: Pair,
+  width: Size,
+  is_first_of_pair: Bool = false,
+) {
   proved require @is_valid() and @tiling.pair_at(seam) == pair and not @has_pair_at(seam)
   proved require width == @tiling.width(pair.left) or not pair.is_twins()
-  proved require not is_new
+  proved require not is_first_of_pair
     or every at in 0..@tiling.size() { not (@has_pair_at(at) and @tiling.pair_at(at) == pair) }
   claim @is_valid() and @tiling == old @tiling
   claim every at: Int {
@@ -176,8 +183,8 @@ internal fn PairIndex.link(edit self, seam: Size, pair: Pair, width: Size, is_ne
   claim before PairIndex.prune(index, id) { index.is_worth_pruning(id) }
 
   proof every_tally_has_a_seam(self)
-  if not is_new and not @logged_ids.ids.is_empty() { @empty_log() }
-  id = (if is_new { none } else { @find_in_table(pair) }) else @add_tally(pair)
+  if not is_first_of_pair and not @logged_ids.ids.is_empty() { @empty_log() }
+  id = (if is_first_of_pair { none } else { @find_in_table(pair) }) else @add_tally(pair)
   spec opened = self
   prove @is_consistent(id) and @tallies[id].pair == pair and @counts(@cells.values)
   proof seams_are_counted(@cells.values, id, @tiling.step(pair))
@@ -218,11 +225,11 @@ internal inline fn PairIndex.unlink(edit self, seam: Size, width: Size) {
   proof other_counts_are_kept(old self, self, old @cells.values, @cells.values, id, id)
 }
 
-// Puts one symbol in place of the two that meet at a seam. `is_new` says that it has never been in
-// the sequence.
-internal fn PairIndex.fuse(edit self, fused: Piece, seam: Size, is_new: Bool) {
+// Puts one piece in place of the two that meet at a seam. `is_only_piece` says that no other piece
+// has its symbol, so the pairs that it makes occur nowhere else.
+internal fn PairIndex.fuse(edit self, fused: Piece, seam: Size, is_only_piece: Bool) {
   proved require @is_valid() and @tiling.can_fuse(fused, seam)
-  proved require not is_new or @is_unused(fused.symbol)
+  proved require not is_only_piece or @has_no_piece_of(fused.symbol)
   claim @is_valid() and @tiling == (old @tiling).with_piece(fused)
   claim every at: Int {
     @has_pair_at(at) == (at != seam and (old self).has_pair_at(at))
@@ -231,15 +238,20 @@ internal fn PairIndex.fuse(edit self, fused: Piece, seam: Size, is_new: Bool) {
   Piece { symbol, start, end } = fused
   before = @pair_at(start).map(pair => Pair { left: pair.left, right: symbol })
   after = @pair_at(end).map(pair => Pair { left: symbol, right: pair.right })
-  if not is_new { @prefetch_pairs([before, after]) }
+  if not is_only_piece { @prefetch_pairs([before, after]) }
 
   proof fusing_tiles(@tiling, fused, seam)
   @unlink(start, seam - start)
   @unlink(seam, end - seam)
   @unlink(end, end - seam)
   @label_fused(fused, seam)
-  if before is some(pair) { @link(start, pair, end - start, is_new) }
-  if after is some(pair) { @link(end, pair, end - start, is_new) }
+  if before is some(pair) {
+    @link(start, pair, end - start, is_first_of_pair: is_only_piece)
+  }
+
+  if after is some(pair) {
+    @link(end, pair, end - start, is_first_of_pair: is_only_piece)
+  }
 }
 
 // Puts a symbol's parts back in its place.
@@ -308,7 +320,7 @@ internal inline fn PairIndex.learn_widths(edit self, widths: ProofOnly<List<Int>
   claim @has_the_pairs_of(old self)
   claim every symbol: Symbol {
     if Int(symbol) >= old @tiling.widths.size {
-      @is_unused(symbol) and @logged_ids.next_symbol() <= Int(symbol)
+      @has_no_piece_of(symbol) and @logged_ids.next_symbol() <= Int(symbol)
     }
   }
 
@@ -552,13 +564,12 @@ spec fn PairIndex.is_worth_pruning(self, id: u32) -> Bool {
   @tallies.get(id) is some(tally) and tally.seams.is_worth_pruning(tally.count)
 }
 
-// Whether no piece has this symbol.
-internal spec fn PairIndex.is_unused(self, symbol: Symbol) -> Bool {
+internal spec fn PairIndex.has_no_piece_of(self, symbol: Symbol) -> Bool {
   every piece in @tiling.pieces { piece.symbol != symbol }
 }
 
 // Whether a symbol is the last that there is, and no pair has been logged with it.
-internal spec fn PairIndex.is_newest(self, symbol: Symbol) -> Bool {
+internal spec fn PairIndex.can_log_pairs_of(self, symbol: Symbol) -> Bool {
   @logged_ids.next_symbol() <= Int(symbol) and @tiling.widths.size == Int(symbol) + 1
 }
 

@@ -10,40 +10,40 @@ const bucket_capacity = 10
 // Buckets hold this many on average when the table is full, so that few of them overflow.
 const max_load = 7
 
-// An entry waits for this many later ones, which gives its bucket time to reach the cache.
+// An addition waits for this many later ones, which gives its bucket time to reach the cache.
 const queue_size = 16
 
 type Bucket { tags: [u16; bucket_capacity], size: u32, ids: [u32; bucket_capacity] }
 
 pub type PairTable {
   buckets: List<Bucket>,
-  // The entries whose buckets were full. Pairs that were chosen to collide only end up here.
+  // The additions whose buckets were full. Pairs that were chosen to collide only end up here.
   overflow: Map<Pair, u32> = Map(),
-  // A ring of the latest entries.
+  // A ring of the latest additions.
   queued_pairs: [Pair; queue_size] = [Pair { left: 0, right: 0 }; queue_size],
   queued_ids: [u32; queue_size] = [0; queue_size],
   added: Size = 0,
-  latest: ProofOnly<SpecMap<Pair, Entry>> = proof_only(SpecMap<Pair, Entry>()),
+  latest: ProofOnly<SpecMap<Pair, Addition>> = proof_only(SpecMap<Pair, Addition>()),
 }
   claim @buckets.size > 0
-  // Each pair's latest entry is still queued, or else it has been stored.
-  claim every pair, entry in @latest {
-    entry.number < @added
-      and if entry.number >= @added - queue_size {
-        @queued_pairs[entry.number % queue_size] == pair
-          and @queued_ids[entry.number % queue_size] == entry.id
+  // Each pair's latest addition is still queued, or else it has been stored.
+  claim every pair, addition in @latest {
+    addition.number < @added
+      and if addition.number >= @added - queue_size {
+        @queued_pairs[addition.number % queue_size] == pair
+          and @queued_ids[addition.number % queue_size] == addition.id
       } else {
-        is_stored(@buckets, @overflow, pair, entry.id)
+        is_stored(@buckets, @overflow, pair, addition.id)
       }
   }
   claim every number in max(@added - queue_size, 0)..@added {
-    @latest.get(@queued_pairs[number % queue_size]) is some(entry) and entry.number >= number
+    @latest.get(@queued_pairs[number % queue_size]) is some(addition) and addition.number >= number
   }
 
-// An entry's number says how many were added before it.
-type Entry { id: u32, number: Size }
+// The id that a pair was added with. `number` says how many additions came before this one.
+type Addition { id: u32, number: Size }
 
-// Returns a table that's full after about this many entries.
+// Returns a table that's full after about this many additions.
 internal fn PairTable.new(capacity: Size) -> PairTable {
   claim every pair: Pair { result.id_of(pair) is none }
 
@@ -83,7 +83,7 @@ internal inline fn PairTable.find(self, pair: Pair, has_pair: fn(u32) -> Bool) -
   if has_pair(id) { id } else { none }
 }
 
-// Adds an entry. Any id that the pair had before has to be out of use.
+// Adds a pair and its id. Any id that the pair had before has to be out of use.
 internal inline fn PairTable.add(edit self, pair: Pair, id: u32) {
   claim @id_of(pair) == id
   claim every other: Pair { other == pair or @id_of(other) == (old self).id_of(other) }
@@ -96,7 +96,7 @@ internal inline fn PairTable.add(edit self, pair: Pair, id: u32) {
 
   @queued_pairs[slot] = pair
   @queued_ids[slot] = id
-  @latest = proof_only(@latest.with_entry(pair, Entry { id, number: @added }))
+  @latest = proof_only(@latest.with_entry(pair, Addition { id, number: @added }))
   @added += 1
 }
 

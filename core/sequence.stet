@@ -11,21 +11,21 @@ import ./numbering { keys_of, number_items }
 import ./pair_index { PairIndex, Widths, found_are_pairs, no_seam_is_missed, widths_in }
 import ./picture { Picture }
 import ./piece_starts { PieceStarts }
+import ./placed_symbols { PlacedSymbols }
 import ./ranks { PairCount, id_of, pair_of }
 import ./symbols { Pair, Piece, Symbol, max_input_size }
 import ./tiling {
   Tiling, fusing_the_next, fusing_tiles, fusions_remove_edges, losing_edges,
   one_piece_has_one_start, splitting_tiles,
 }
-import ./used_symbols { UsedSymbols }
 import ./vocabulary { Vocabulary }
 
 // After a fusion or a split at one spot, `ranked` has at least this many pairs in order already.
 const ready_ranks = 16
 
-// `apply_rules` asks for the memory of this many rules at a time, if it has a long agenda. With a
-// shorter one, that's likely to be in the cache already.
-const prefetched_rules = 32
+// `apply_rules` prepares this many rules at a time, if it has a long agenda. With a shorter one,
+// their memory is likely to be in the cache already.
+const prepared_rules = 32
 const long_agenda = 1024
 
 // Why a call was refused. A call that's refused changes nothing.
@@ -52,7 +52,7 @@ pub type Sequence<T: Key + Copy + Owned> {
   grammar: Grammar<T>,
   layout: Layout,
   index: PairIndex,
-  used: UsedSymbols,
+  placed: PlacedSymbols,
   // Only `split_all` needs this, so it's made when that's first called.
   starts: PieceStarts? = none,
   // The numbers of the input's items.
@@ -60,9 +60,9 @@ pub type Sequence<T: Key + Copy + Owned> {
 }
   claim @index.is_valid() and @index.matches(@layout) and @index.tiling.widths == @grammar.widths()
   claim @size == @index.tiling.count_below(@layout.input_size)
-  claim @used.vocabulary_size <= @grammar.size()
+  claim @placed.vocabulary_size <= @grammar.size()
   claim every piece in @index.tiling.pieces {
-    piece.end - piece.start == 1 or @used.has(piece.symbol)
+    piece.end - piece.start == 1 or @placed.has(piece.symbol)
   }
   claim every piece in @index.tiling.pieces {
     is_listed(piece.symbol, piece.start, @starts, @grammar)
@@ -132,8 +132,8 @@ pub fn Sequence.with_vocabulary(vocabulary: Vocabulary<T>, input: [T]) -> Sequen
   layout = Layout.new(input.size)
   index = PairIndex.new(numbers, symbols, proof_only(grammar.widths()))
   prove every end in 0..input.size + 1 { index.tiling.count_below(end) == end }
-  used = UsedSymbols.new(vocabulary.size())
-  Sequence { size: input.size, grammar, layout, index, used, original }
+  placed = PlacedSymbols.new(vocabulary.size())
+  Sequence { size: input.size, grammar, layout, index, placed, original }
 }
 
 pub fn Sequence.input_size(self) -> Size { @layout.input_size }
@@ -387,8 +387,8 @@ pub fn Sequence.fuse_at(edit self, position: Int) -> ignorable Piece fails Refus
   symbol = @symbol_for(pair) else fail :out_of_symbols
 
   fused = Piece { symbol, start, end }
-  @used.add(symbol)
-  @fuse(fused, seam, Int(symbol) >= earlier_symbols)
+  @placed.add(symbol)
+  @fuse(fused, seam, is_only_piece: Int(symbol) >= earlier_symbols)
   @index.settle(ready_ranks)
   fused
 }
@@ -493,7 +493,7 @@ pub fn Sequence.fuse_all(edit self, pair: Pair) -> ignorable Symbol? fails Refus
     pair,
     symbol,
   )
-  if @index.settle() { @prefetch_leaders() }
+  if @index.settle() { @prepare_leaders() }
   symbol
 }
 
@@ -536,8 +536,8 @@ pub fn Sequence.apply_rules(edit self) -> ignorable Size {
     spec done = max(done, Int(symbol) + 1)
     agenda.add(made, @grammar)
     turns += 1
-    if turns % prefetched_rules == 0 and agenda.size() >= long_agenda {
-      @prefetch_rules(agenda.lowest(prefetched_rules))
+    if turns % prepared_rules == 0 and agenda.size() >= long_agenda {
+      @prepare_rules(agenda.lowest(prepared_rules))
     }
   }
 
@@ -736,19 +736,19 @@ inline fn Sequence.prefetch(self, position: Size) {
   @index.prefetch(position)
 }
 
-fn Sequence.prefetch_leaders(edit self) {
+fn Sequence.prepare_leaders(edit self) {
   claim @index.tiling == old @index.tiling
 
   for rank in @index.leaders() { @grammar.prefetch(pair_of(rank)) }
-  @index.prefetch_fusions(@index.leaders().map(id_of), @layout, @grammar)
+  @index.prepare_fusions(@index.leaders().map(id_of), @layout, @grammar)
 }
 
-fn Sequence.prefetch_rules(edit self, symbols: [Symbol]) {
+fn Sequence.prepare_rules(edit self, symbols: [Symbol]) {
   claim @index.tiling == old @index.tiling
 
   pairs = symbols.filter_map(symbol => @grammar.parts(symbol))
   for pair in pairs { @grammar.prefetch(pair) }
-  @index.prefetch_fusions(@index.ids_of(pairs), @layout, @grammar)
+  @index.prepare_fusions(@index.ids_of(pairs), @layout, @grammar)
 }
 
 // Returns the symbol that a pair fuses into, or none if the symbols have run out.
@@ -765,7 +765,7 @@ inline fn Sequence.symbol_for(edit self, pair: Pair) -> Symbol? {
     @grammar.is_fusion_of(symbol, pair)
       and @has_only_made(symbol, old self)
       and (Int(symbol) < (old self).alphabet_size()
-        or (@index.is_unused(symbol) and @index.is_newest(symbol)))
+        or (@index.has_no_piece_of(symbol) and @index.can_log_pairs_of(symbol)))
   } else {
     identical(self, old self) and @alphabet_size() == 1 << 32
   }
@@ -875,20 +875,20 @@ fn Sequence.apply_rule(edit self, symbol: Symbol) -> List<Pair> {
   made else []
 }
 
-// Fuses all the occurrences of the pair that has this id. `is_new` says that its symbol has just
-// been made. The pairs that come of it are added to `made`, unless that's none.
+// Fuses all the occurrences of the pair that has this id. `is_just_made` says that its symbol has
+// just been made. The pairs that come of it are added to `made`, unless that's none.
 inline fn Sequence.fuse_everywhere(
   edit self,
   id: u32,
   pair: Pair,
   symbol: Symbol,
-  is_new: Bool,
+  is_just_made: Bool,
   edit made: List<Pair>?,
 ) {
   spec found = (old self).search(pair)
   proved require @index.has_id(pair, id) and @grammar.is_fusion_of(symbol, pair)
-  proved require not is_new
-    or (@index.is_unused(symbol) and @index.is_newest(symbol) and @used.has(symbol))
+  proved require not is_just_made
+    or (@index.has_no_piece_of(symbol) and @index.can_log_pairs_of(symbol) and @placed.has(symbol))
   claim @index.tiling.has_fused(old @index.tiling, (old @index).found(pair), pair, symbol)
   claim identical(@grammar, old @grammar)
     and @original == old @original
@@ -902,11 +902,11 @@ inline fn Sequence.fuse_everywhere(
     }
   }
 
-  is_unused = is_new or @used.add(symbol)
+  was_never_placed = is_just_made or @placed.add(symbol)
   spec before = self
   proof fusions_join_their_items(@grammar, symbol, pair)
   widths = widths_in(@grammar, pair)
-  if is_unused and @index.can_fuse_all(id, @alphabet_size()) {
+  if was_never_placed and @index.can_fuse_all(id, @alphabet_size()) {
     proof searching_finds_the_seams(self, pair)
     if @starts is not none {
       for at, start in @occurrences(pair) {
@@ -916,7 +916,15 @@ inline fn Sequence.fuse_everywhere(
       }
     }
 
-    @size -= @index.fuse_all(id, symbol, widths, @alphabet_size(), is_new, edit @layout, edit made)
+    @size -= @index.fuse_all(
+      id,
+      symbol,
+      widths,
+      @alphabet_size(),
+      is_just_made,
+      edit @layout,
+      edit made,
+    )
     prove every seam in before.index.found(pair) {
       is_listed(symbol, seam - widths.left, @starts, @grammar)
     }
@@ -974,7 +982,7 @@ inline fn Sequence.fuse_each(
   spec before = old @index.tiling
   spec seams = (old @index).found(pair)
   proved require @grammar.is_fusion_of(symbol, pair)
-    and @used.has(symbol)
+    and @placed.has(symbol)
     and starts == @search(pair)
   proved require widths.left == before.width(pair.left) and widths.right == before.width(pair.right)
   claim @index.tiling.has_fused(before, seams, pair, symbol)
@@ -992,18 +1000,19 @@ inline fn Sequence.fuse_each(
 }
 
 // Puts a piece in place of the two that meet at a seam.
-fn Sequence.fuse(edit self, fused: Piece, seam: Size, is_new: Bool = false) {
+fn Sequence.fuse(edit self, fused: Piece, seam: Size, is_only_piece: Bool = false) {
   proved require not @has_barrier(seam) and @index.tiling.can_fuse(fused, seam)
   proved require @index.tiling.pair_at(seam) is some(pair)
     and @grammar.is_fusion_of(fused.symbol, pair)
-  proved require @used.has(fused.symbol) and (not is_new or @index.is_unused(fused.symbol))
+  proved require @placed.has(fused.symbol)
+    and (not is_only_piece or @index.has_no_piece_of(fused.symbol))
   claim @index.tiling == (old @index.tiling).with_piece(fused) and @has_barriers_of(old self)
 
   proof fusing_tiles(@index.tiling, fused, seam)
 
   @list_start(fused.symbol, fused.start)
   @layout.join(seam)
-  @index.fuse(fused, seam, is_new)
+  @index.fuse(fused, seam, is_only_piece)
   @size -= 1
   proof losing_edges(old @index.tiling, @index.tiling, [seam], @layout.input_size)
 }
@@ -1022,7 +1031,7 @@ fn Sequence.split(edit self, whole: Piece, parts: Pair) -> (Piece, Piece) {
   left = Piece { symbol: parts.left, start: whole.start, end: seam }
   right = Piece { symbol: parts.right, start: seam, end: whole.end }
   proof splitting_tiles(@index.tiling, left, right)
-  for symbol in [parts.left, parts.right] { @used.add(symbol) }
+  for symbol in [parts.left, parts.right] { @placed.add(symbol) }
   @list_start(parts.left, whole.start)
   @list_start(parts.right, seam)
   @layout.cut(seam)

@@ -1,5 +1,5 @@
-// A plain picture of the sequence, which has the piece that covers each position. It's all for
-// proofs, and none of it runs.
+// A tiling lists the piece that covers each position, and is what the index stands for. It's all
+// for proofs, and none of it runs.
 import ./cells { is_seam }
 import ./counting { are_spaced, counted, holds, is_counted, nothing_between }
 import ./runs { Runs, run_end, run_start }

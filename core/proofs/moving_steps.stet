@@ -91,9 +91,9 @@ spec fn PairIndex.is_moving(self, fusion: Fusion, plan: Plan, counted_cells: [u3
     and (every id, tally in @tallies {
       (tally.count == 0 and id != fusion.id) or plan.pairs.get(u32(id)) == tally.pair
     })
-    and @logged_ids.next_symbol() <= @tiling.widths.size - Int(fusion.is_newest)
+    and @logged_ids.next_symbol() <= @tiling.widths.size - Int(fusion.is_just_made)
     and every at in @logged_ids.finished()..@logged_ids.ids.size {
-      fusion.is_newest and @logged_ids.pairs[at].newer() == Int(fusion.symbol)
+      fusion.is_just_made and @logged_ids.pairs[at].newer() == Int(fusion.symbol)
     }
 }
 
@@ -110,7 +110,8 @@ spec fn PairIndex.is_reserved(self, id: u32) -> Bool {
   id < @tallies.size and @tallies[id].count == 0 and not @free_ids.has(id)
 }
 
-spec fn PairIndex.has_room_for(self, list: SeamList) -> Bool {
+// Whether no tally's block overlaps this list's.
+spec fn PairIndex.has_no_list_in(self, list: SeamList) -> Bool {
   every tally in @tallies {
     tally.count == 0 or @lists.base(tally.seams).is_apart_from(list)
   }
@@ -142,14 +143,14 @@ spec fn PairIndex.has_only_moved(
 }
 
 // The cells as the tallies count them before one group has moved, and after.
-spec data Move { before: [u32], after: [u32] }
+spec data CellChange { before: [u32], after: [u32] }
 
-// Whether a move is this group's, and its list has just the seams that change.
-spec fn Fusion.is_move_of(self, move: Move, group: Group, seams: [u32]) -> Bool {
-  move.before.size == move.after.size
-    and are_seams_of(seams, group.new_id, move.after)
-    and every at, cell in move.after {
-      move.before[at]
+// Whether this is what moving a group does, and its list has just the seams that change.
+spec fn Fusion.is_change_of(self, change: CellChange, group: Group, seams: [u32]) -> Bool {
+  change.before.size == change.after.size
+    and are_seams_of(seams, group.new_id, change.after)
+    and every at, cell in change.after {
+      change.before[at]
         == if cell != group.new_id {
           cell
         } else if group.old_id == @id {
@@ -186,23 +187,23 @@ proof fn popping_a_group(
     if waiting.group_of(old_id) is some(each) { all.new_id_of(old_id) == each.new_id }
   }
 
-  spec move = Move {
+  spec change = CellChange {
     before: fusion.before_moving(waiting, after),
     after: fusion.before_moving(left, after),
   }
 
-  claim fusion.is_move_of(move, group, lists.seams(group.list()))
-  claim every at, cell in move.after { (cell == group.new_id) == (after[at] == group.new_id) }
+  claim fusion.is_change_of(change, group, lists.seams(group.list()))
+  claim every at, cell in change.after { (cell == group.new_id) == (after[at] == group.new_id) }
   claim group.old_id == fusion.id
     or not plan.pairs[group.old_id].is_twins()
-    or agree_on(group.old_id, move.after, cells)
+    or agree_on(group.old_id, change.after, cells)
 
   prove group.is_written_to(lists, all.sources) and all.new_id_of(group.old_id) == group.new_id
   prove every seam in lists.seams(group.list()) {
     all.sources.get(seam) == group.old_id and seam < after.size
   }
 
-  prove every at, cell in move.after {
+  prove every at, cell in change.after {
     (cell == group.new_id) == (all.sources.get(at) == group.old_id)
   }
 }
@@ -211,29 +212,29 @@ proof fn popping_a_group(
 proof fn moving_a_group(
   fusion: Fusion,
   plan: Plan,
-  move: Move,
+  change: CellChange,
   group: Group,
   seams: [u32],
   side: Side,
   cells: [u32],
 ) {
   require fusion.has_planned(plan, cells),
-    fusion.is_move_of(move, group, seams),
+    fusion.is_change_of(change, group, seams),
     group.old_id != fusion.id,
     group.old_id != group.new_id
-  require plan.pairs.has(group.old_id), move.before.size == cells.size
-  require every at, cell in move.before { cell >= wall or is_seam(cells, at) }
+  require plan.pairs.has(group.old_id), change.before.size == cells.size
+  require every at, cell in change.before { cell >= wall or is_seam(cells, at) }
 
   spec pair = plan.pairs[group.old_id]
   spec step = plan.tiling.step(pair)
 
   require not pair.is_twins()
-    or (agree_on(group.old_id, move.after, cells)
+    or (agree_on(group.old_id, change.after, cells)
       and fusion.shortens_runs(seams, side, pair, plan.tiling)
       and fusion.is_beside(side, pair))
 
-  claim true_count(move.before, group.old_id, step)
-    == true_count(move.after, group.old_id, step)
+  claim true_count(change.before, group.old_id, step)
+    == true_count(change.after, group.old_id, step)
       + if pair.is_twins() {
         pairs_lost(cells, group.old_id, step, seams, side == :left)
       } else {
@@ -246,10 +247,10 @@ proof fn moving_a_group(
       not is_seam(cells, if side == :left { seam + step } else { seam - step })
     }
 
-    losing_seams(move.before, cells, group.old_id, step, seams, side == :left)
-    count_is_kept(move.after, cells, group.old_id, step)
+    losing_seams(change.before, cells, group.old_id, step, seams, side == :left)
+    count_is_kept(change.after, cells, group.old_id, step)
   } else {
-    losing_seams(move.before, move.after, group.old_id, 0, seams, true)
+    losing_seams(change.before, change.after, group.old_id, 0, seams, true)
   }
 }
 

@@ -7,7 +7,7 @@ spec data Fusion {
   id: u32,
   pair: Pair,
   symbol: Symbol,
-  is_newest: Bool,
+  is_just_made: Bool,
   cells: [u32],
   tiling: Tiling,
   tallies: [Tally],
@@ -31,7 +31,7 @@ spec fn Fusion.is_valid(self) -> Bool {
       tally.count == 0 or (not tally.pair.has(@symbol) and tally.pair.newer() < @tiling.widths.size)
     })
     and Int(@symbol) < @tiling.widths.size <= wall
-    and (not @is_newest or @tiling.widths.size == Int(@symbol) + 1)
+    and (not @is_just_made or @tiling.widths.size == Int(@symbol) + 1)
     and @tiling.width(@symbol) == @tiling.width(@pair.left) + @tiling.width(@pair.right)
 }
 
@@ -236,9 +236,9 @@ proof fn starting_a_fusion(index: PairIndex, fusion: Fusion) {
   require index.is_valid(),
     fusion.is_start_of(index),
     is_id_for(fusion.id, fusion.pair, index.tallies)
-  require index.is_unused(fusion.symbol),
+  require index.has_no_piece_of(fusion.symbol),
     Int(fusion.symbol) < index.tiling.widths.size <= wall,
-    not fusion.is_newest or index.is_newest(fusion.symbol)
+    not fusion.is_just_made or index.can_log_pairs_of(fusion.symbol)
   require index.tiling.width(fusion.symbol)
     == index.tiling.width(fusion.pair.left) + index.tiling.width(fusion.pair.right)
 

@@ -1,7 +1,7 @@
 // A rare pair's fusion is a chain of reads that each miss the cache: its tally, its list, its cells
 // and its neighbors' tallies. So when some pairs are likely to be fused next, such as the ranking's
-// new leaders, each step of that chain is started for all of them together. None of this changes an
-// answer.
+// new leaders, each step of that chain is started for all of them together. That shortens their
+// lists on the way, but changes no answer.
 part of pair_index
 
 // A pair with more seams than this has enough work of its own to hide the waits.
@@ -19,7 +19,9 @@ internal fn PairIndex.ids_of(self, pairs: [Pair]) -> List<u32> {
   pairs.filter_map(pair => @find(pair))
 }
 
-internal fn PairIndex.prefetch_fusions<T: Key + Copy + Owned>(
+// Drops the broken seams from these pairs' lists, as fusing them would, and asks for the memory
+// that their fusions will read.
+internal fn PairIndex.prepare_fusions<T: Key + Copy + Owned>(
   edit self,
   ids: [u32],
   layout: Layout,
