@@ -1,6 +1,6 @@
 import ./tests/helpers { letters }
 
-// Returns each symbol's letters, with spaces between the symbols.
+// Returns each piece's letters, with spaces between the pieces.
 fn spelled(sequence: Sequence<u8>) -> Text {
   sequence.pieces().map(piece => sequence.expand(piece.symbol).utf8_lossy()).join(" ")
 }
@@ -12,7 +12,7 @@ fn pair_of(sequence: Sequence<u8>, left: u8, right: u8) -> Pair {
   }
 }
 
-test "a fused symbol is found at each of its original positions" {
+test "a fused piece is found at each of its original positions" {
   var sequence = letters("banana")
   sequence.fuse_at(1)
   fused = sequence.fuse_at(2)
@@ -40,7 +40,7 @@ test "a position outside the input is refused" {
   expect sequence.split_at(position) fails :out_of_range
 }
 
-test "the last symbol can't fuse, and an item can't split" {
+test "the last piece can't fuse, and an item can't split" {
   var sequence = letters("ab")
   expect sequence.fuse_at(1) fails :no_neighbor
   expect sequence.split_at(0) fails :not_fused
@@ -66,7 +66,7 @@ test "nothing fuses across a barrier until it's removed" {
   expect spelled(sequence) == "abc d"
 }
 
-test "a barrier can't go inside a symbol, or outside the input" {
+test "a barrier can't go inside a piece, or outside the input" {
   var sequence = letters("abc")
   sequence.fuse_at(0)
   expect sequence.add_barrier(1) fails :inside_symbol

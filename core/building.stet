@@ -1,4 +1,4 @@
-// Builds the index from the input's symbols, and its lists and table from the cells and tallies.
+// Builds the index from the input's items, and its lists and table from the cells and tallies.
 part of pair_index
 
 // A loop that reads memory at random asks for it this many passes early.
@@ -6,8 +6,8 @@ const lookahead = 40
 
 const batch_size = 1024
 
-// Indexes a sequence of items, given each one's position in `symbols`. The pairs are tallied by
-// those positions, so that the time doesn't depend on how high the symbols are.
+// Indexes a sequence of items, given each one's number, which is its place in `symbols`. The pairs
+// are tallied by those numbers, so that the time doesn't depend on how high the symbols are.
 internal fn PairIndex.new(
   take numbers: List<u32>,
   symbols: [Symbol],
@@ -25,7 +25,7 @@ internal fn PairIndex.new(
   var tallies = if symbols.size <= 1024 and symbols.size * symbols.size <= input_size {
     tally_by_grid(edit numbers, symbols.size)
   } else {
-    tally_by_left_symbol(edit numbers, symbols.size)
+    tally_by_left(edit numbers, symbols.size)
   }
 
   spec numbered = tallies
@@ -114,13 +114,14 @@ inline fn count_list(
   }
 }
 
-// These two replace each symbol but the first with the id of the pair that it's the right of. They
-// return the pairs' tallies, in which overlapping occurrences are still counted. Those counts are
-// only used to size the lists.
+// These two take cells that hold the items' numbers, and replace each but the first with the id of
+// the pair that it's the right of. They return the pairs' tallies, whose pairs still hold numbers
+// in place of symbols. Overlapping occurrences are still counted too, but those counts are only
+// used to size the lists.
 
-// Has an id for every pair that the alphabet allows.
-fn tally_by_grid(edit cells: [u32], alphabet_size: Size) -> List<Tally> {
-  proved require alphabet_size <= 1024 and every symbol in cells { symbol < alphabet_size }
+// Has an id for every pair of numbers.
+fn tally_by_grid(edit cells: [u32], item_count: Size) -> List<Tally> {
+  proved require item_count <= 1024 and every number in cells { number < item_count }
   claim has_ids_of_pairs(cells, old cells, result)
 
   // The first cell isn't a seam, so each part starts one later.
@@ -131,17 +132,17 @@ fn tally_by_grid(edit cells: [u32], alphabet_size: Size) -> List<Tally> {
     invariant every at, cell in cells {
       cell
         == if 0 < at < bounds[place] {
-          grid_id((old cells)[at - 1], (old cells)[at], alphabet_size)
+          grid_id((old cells)[at - 1], (old cells)[at], item_count)
         } else {
           Int((old cells)[at])
         }
     }
 
-    number_by_grid(edit part, first_lefts[place], alphabet_size)
+    number_by_grid(edit part, first_lefts[place], item_count)
   })
 
-  tallies = List.filled_by(alphabet_size * alphabet_size, id => {
-    Tally { pair: grid_pair(id, alphabet_size), count: u32(part_counts.sum(counts => counts[id])) }
+  tallies = List.filled_by(item_count * item_count, id => {
+    Tally { pair: grid_pair(id, item_count), count: u32(part_counts.sum(counts => counts[id])) }
   })
 
   prove every at in 1..cells.size {
@@ -153,19 +154,19 @@ fn tally_by_grid(edit cells: [u32], alphabet_size: Size) -> List<Tally> {
   tallies
 }
 
-// Does one core's part, given the symbol before that. Returns how often it met each id.
-fn number_by_grid(edit cells: [u32], first_left: u32, alphabet_size: Size) -> List<u32> {
+// Does one core's part, given the item's number before that. Returns how often it met each id.
+fn number_by_grid(edit cells: [u32], first_left: u32, item_count: Size) -> List<u32> {
   claim every at, cell in cells {
     cell == grid_id(
       if at == 0 { first_left } else { (old cells)[at - 1] },
       (old cells)[at],
-      alphabet_size,
+      item_count,
     )
   }
 
-  var counts = List.filled(alphabet_size * alphabet_size, u32(0)), left = first_left
+  var counts = List.filled(item_count * item_count, u32(0)), left = first_left
   for edit cell in cells {
-    id = left * u32(alphabet_size) + cell
+    id = left * u32(item_count) + cell
     left = replace(edit cell, id)
     counts[id] += 1
   }
@@ -173,21 +174,22 @@ fn number_by_grid(edit cells: [u32], first_left: u32, alphabet_size: Size) -> Li
   counts
 }
 
-fn grid_pair(id: Int, alphabet_size: Size) -> Pair {
-  claim id == grid_id(u32(result.left), u32(result.right), alphabet_size)
+fn grid_pair(id: Int, item_count: Size) -> Pair {
+  claim id == grid_id(u32(result.left), u32(result.right), item_count)
 
-  Pair { left: Symbol(id / alphabet_size), right: Symbol(id % alphabet_size) }
+  Pair { left: Symbol(id / item_count), right: Symbol(id % item_count) }
 }
 
-// Takes the seams by their left symbols, and numbers the right symbols that each of those meets.
-fn tally_by_left_symbol(edit cells: [u32], alphabet_size: Size) -> List<Tally> {
+// Takes the seams by their left numbers, and gives an id to each right number that one of those
+// meets.
+fn tally_by_left(edit cells: [u32], item_count: Size) -> List<Tally> {
   proved require cells.size < wall
   claim has_ids_of_pairs(cells, old cells, result)
 
-  (seams, ends) = sort_by_left(cells[..cells.size - 1], alphabet_size)
+  (seams, ends) = sort_by_left(cells[..cells.size - 1], item_count)
 
-  // For each right symbol, this is the number of tallies that there were after its latest.
-  var tallies = List<Tally>(), latest = List.filled(alphabet_size, u32(0))
+  // For each right number, this is the number of tallies that there were after its latest.
+  var tallies = List<Tally>(), latest = List.filled(item_count, u32(0))
   for left, end in ends {
     spec from = start_of_group(ends, left)
 
@@ -226,23 +228,23 @@ fn tally_by_left_symbol(edit cells: [u32], alphabet_size: Size) -> List<Tally> {
   tallies
 }
 
-// Returns the seams in the order of their left symbols, and where each symbol's seams end.
-fn sort_by_left(lefts: [u32], alphabet_size: Size) -> (List<u32>, List<u32>) {
+// Returns the seams in the order of their left numbers, and where each number's seams end.
+fn sort_by_left(lefts: [u32], item_count: Size) -> (List<u32>, List<u32>) {
   claim are_sorted_by_left(result.0, result.1, lefts)
 
-  var ends = group_starts(lefts, alphabet_size), seams = large_lists.filled(lefts.size, u32(0))
+  var ends = group_starts(lefts, item_count), seams = large_lists.filled(lefts.size, u32(0))
   spec starts = ends
   for start, left in lefts {
-    invariant every symbol, end in ends {
-      end == starts[symbol] + count_below(lefts, symbol, start)
-        and end <= count_of_lower(lefts, symbol + 1)
+    invariant every number, end in ends {
+      end == starts[number] + count_below(lefts, number, start)
+        and end <= count_of_lower(lefts, number + 1)
     }
 
     invariant every each in 0..start { seams.get(sorted_place(lefts, each)) == each + 1 }
-    invariant every symbol, end in ends {
-      every at in starts[symbol]..end {
+    invariant every number, end in ends {
+      every at in starts[number]..end {
         0 < seams[at] <= start
-          and lefts[seams[at] - 1] == symbol
+          and lefts[seams[at] - 1] == number
           and sorted_place(lefts, seams[at] - 1) == at
       }
     }
@@ -253,20 +255,20 @@ fn sort_by_left(lefts: [u32], alphabet_size: Size) -> (List<u32>, List<u32>) {
     ends[left] += 1
   }
 
-  proof every_place_has_a_group(lefts, alphabet_size)
+  proof every_place_has_a_group(lefts, item_count)
   (seams, ends)
 }
 
-// Returns where each symbol would start if they were sorted.
-fn group_starts(symbols: [u32], alphabet_size: Size) -> List<u32> {
-  claim result.size == alphabet_size and every symbol in symbols { symbol < alphabet_size }
-  claim every symbol, start in result { start == count_of_lower(symbols, symbol) }
+// Returns where each number would start if they were sorted.
+fn group_starts(numbers: [u32], item_count: Size) -> List<u32> {
+  claim result.size == item_count and every number in numbers { number < item_count }
+  claim every number, start in result { start == count_of_lower(numbers, number) }
 
-  var starts = List.filled(alphabet_size, u32(0)), total: u32 = 0
-  for at, symbol in symbols {
-    invariant every each, count in starts { count == count_below(symbols, each, at) }
+  var starts = List.filled(item_count, u32(0)), total: u32 = 0
+  for at, number in numbers {
+    invariant every each, count in starts { count == count_below(numbers, each, at) }
 
-    starts[symbol] += 1
+    starts[number] += 1
   }
 
   for edit start in starts { total += replace(edit start, total) }

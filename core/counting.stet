@@ -9,7 +9,7 @@ internal spec fn holds(cells: [u32], at: Int, id: u32) -> Bool {
   0 <= at < cells.size and cells[at] == id
 }
 
-// The number of symbols in the run that ends at a boundary.
+// The number of pieces in the run that ends at a boundary.
 internal spec fn run_before(cells: [u32], id: u32, step: Int, end: Int) -> Int {
   decreases max(end, 0)
   claim result >= 1
@@ -21,7 +21,7 @@ internal spec fn run_before(cells: [u32], id: u32, step: Int, end: Int) -> Int {
   }
 }
 
-// The number of symbols in the run that starts at a boundary.
+// The number of pieces in the run that starts at a boundary.
 internal spec fn run_after(cells: [u32], id: u32, step: Int, start: Int) -> Int {
   decreases max(cells.size - start, 0)
   claim result >= 1
@@ -156,7 +156,7 @@ internal proof fn nothing_between(cells: [u32], id: u32, step: Int, from: Int, t
   if from < to { nothing_between(cells, id, step, from, to - 1) }
 }
 
-// A new seam joins two runs, which gain a pair if each had a symbol left over.
+// A new seam joins two runs, which gain a pair if each had a piece left over.
 internal proof fn joining_runs(apart: [u32], joined: [u32], id: u32, step: Int, seam: Int) {
   require adds_seam(seam, id, apart, joined)
   decreases apart.size - seam
@@ -228,7 +228,7 @@ internal proof fn only_starts_differ(a: [u32], b: [u32], id: u32, step: Int, sea
   if holds(b, seam + step, id) { only_starts_differ(a, b, id, step, seam + step) }
 }
 
-// How many pairs some runs lose, if each loses the symbol beyond one of these seams. `cells` is
+// How many pairs some runs lose, if each loses the piece beyond one of these seams. `cells` is
 // what they leave, and `are_ends` says which end of its run each seam was at.
 internal spec fn pairs_lost(cells: [u32], id: u32, step: Int, seams: [u32], are_ends: Bool) -> Int {
   claim 0 <= result <= seams.size and (step > 0 or result == seams.size)

@@ -187,7 +187,7 @@ inline fn PairIndex.rewrite(
   @tiling = proof_only(plan.tiling)
 }
 
-// Drops the seams whose symbols have since fused with others. The layout can tell, and is much
+// Drops the seams whose pieces have since fused with others. The layout can tell, and is much
 // smaller than the cells, so it's quicker to read at random.
 inline fn PairIndex.drop_broken_seams(edit self, id: u32, widths: Widths, layout: Layout) {
   spec was = (old @tallies)[id]
@@ -719,7 +719,7 @@ inline fn PairIndex.write_lists(
   }
 }
 
-// Marks some seams, at each of which a run has lost a symbol. Returns how many pairs that costs the
+// Marks some seams, at each of which a run has lost a piece. Returns how many pairs that costs the
 // id `twins`, if there is one.
 fn shorten_runs(
   edit runs: Runs,

@@ -1,4 +1,4 @@
-// Divides the input into the ranges that the current symbols cover, and keeps the barriers between
+// Divides the input into the ranges that the pieces cover, and keeps the barriers between
 // them. Boundary n lies just before the item at position n. A seam is a boundary between two
 // ranges.
 import ./position_set { PositionSet }

@@ -1,4 +1,4 @@
-// Holds the current symbols, and for each pair of neighbors, its count and the seams where it is.
+// Holds the pieces' symbols, and for each pair of neighbors, its count and the seams where it is.
 // Call `settle` after each edit, or each series of them, to keep the ranking quick to read.
 part building, fusing, preparing
 part proofs/index_rules, proofs/building_steps, proofs/rewriting_steps, proofs/moving_steps
@@ -254,7 +254,7 @@ internal fn PairIndex.fuse(edit self, fused: Piece, seam: Size, is_only_piece: B
   }
 }
 
-// Puts a symbol's parts back in its place.
+// Puts a piece's parts back in its place.
 internal fn PairIndex.split(edit self, left: Piece, right: Piece) {
   proved require @is_valid() and @tiling.can_split(left, right)
   claim @is_valid() and @tiling == (old @tiling).with_piece(left).with_piece(right)

@@ -1,11 +1,11 @@
 // Finds how a change to a run of one symbol changes the count of that symbol's pair with itself. A
-// run of n symbols has n / 2 pairs that don't overlap. Its symbols are equally wide, so its length
+// run of n pieces has n / 2 pairs that don't overlap. Its pieces are equally wide, so its length
 // follows from where it starts and ends.
 import ./counting { holds, run_after, run_before, without_overlaps }
 import ./position_set { PositionSet }
 
 pub type Runs {
-  // Has every boundary where a run starts or ends. A symbol with no twin beside it is a run of one.
+  // Has every boundary where a run starts or ends. A piece with no twin beside it is a run of one.
   // Fusions don't remove theirs. Instead a search removes those that it finds inside a run, so no
   // part of a run is walked twice.
   marks: PositionSet,
@@ -24,7 +24,7 @@ internal fn Runs.mark(edit self, boundary: Size) {
   @marks.add(boundary)
 }
 
-// Returns how many more pairs there are if the runs on either side of a seam are one. Their symbols
+// Returns how many more pairs there are if the runs on either side of a seam are one. Their pieces
 // each cover `width` items, and the cells between those hold the id `twins`.
 internal fn Runs.pairs_across(
   edit self,
@@ -44,7 +44,7 @@ internal fn Runs.pairs_across(
   pairs_gained(@length_before(seam, width, twins, cells), @length_after(seam, width, twins, cells))
 }
 
-// Returns the number of symbols in the run that ends at a boundary.
+// Returns the number of pieces in the run that ends at a boundary.
 internal fn Runs.length_before(
   edit self,
   end: Size,
@@ -69,7 +69,7 @@ internal fn Runs.length_before(
   }
 }
 
-// Returns the number of symbols in the run that starts at a boundary.
+// Returns the number of pieces in the run that starts at a boundary.
 internal fn Runs.length_after(
   edit self,
   start: Size,
@@ -120,7 +120,7 @@ internal fn count_twins(seams: [u32], width: Size) -> Size {
 }
 
 // Returns how many more pairs two runs have together than apart. They only gain one if each has a
-// symbol left over.
+// piece left over.
 fn pairs_gained(left_length: Size, right_length: Size) -> Size {
   claim result == (left_length + right_length) / 2 - left_length / 2 - right_length / 2
 

@@ -47,7 +47,7 @@ Refusal is Shown {
 
 // Every position that a method takes or returns is a position in the original input.
 pub type Sequence<T: Key + Copy + Owned> {
-  // The number of symbols that there are now.
+  // The number of pieces that there are now.
   pub readonly size: Size,
   grammar: Grammar<T>,
   layout: Layout,
@@ -82,7 +82,7 @@ pub type Sequence<T: Key + Copy + Owned> {
     every position: Int { @has_barrier(position) == (old self).has_barrier(position) }
   }
 
-// Returns a sequence that has one symbol for each item.
+// Returns a sequence that has one piece for each item.
 pub fn Sequence.new(input: [T]) -> Sequence<T> fails Refusal {
   claim if input.size > max_input_size { fails :input_too_long } else { succeeds }
   claim if succeeds {
@@ -157,7 +157,7 @@ pub fn Sequence.pieces(self) -> List<Piece> {
   claim covers_up_to(result, @input_size()) and result.size == @size
   claim every piece in result { @has_range_of(piece) and @covering(piece.start) == piece }
 
-  // Each symbol stands for the items in its range.
+  // Each piece's symbol stands for the items in its range.
   claim every piece in result { @items_of(piece.symbol) == @input()[piece.start..piece.end] }
 
   // Nothing has fused across a barrier.
@@ -187,7 +187,7 @@ pub fn Sequence.pieces(self) -> List<Piece> {
   pieces
 }
 
-// Returns the number of symbols that have a meaning, whether or not they're still in the sequence.
+// Returns the number of symbols that have a meaning, whether or not any piece has them.
 pub fn Sequence.alphabet_size(self) -> Size { @grammar.size() }
 
 // Returns all the symbols that have a meaning now. Later edits don't change it.
@@ -352,7 +352,7 @@ pub fn Sequence.fuse_at(edit self, position: Int) -> ignorable Piece fails Refus
       and every at: Int { @is_edge(at) == (at != piece.end and (old self).is_edge(at)) }
   }
 
-  // The new symbol means the two that it replaced, and no other piece changes.
+  // The new piece's symbol means the pair that it replaced, and no other piece changes.
   claim if succeeds {
     (old self).covering(position) is some(left)
       and (old self).covering(left.end) is some(right)
@@ -662,7 +662,7 @@ pub fn Sequence.split_all(edit self, symbol: Symbol) -> ignorable Size {
 // Returns true if there's a barrier just before this position.
 pub fn Sequence.has_barrier(self, position: Int) -> Bool { @layout.has_barrier(position) }
 
-// Puts a barrier just before a position, unless there's one already. The two symbols beside it are
+// Puts a barrier just before a position, unless there's one already. The two pieces beside it are
 // no longer a pair. It may be at either end of the input, where it has no effect.
 pub fn Sequence.add_barrier(edit self, position: Int) fails Refusal {
   claim succeeds == (old self).is_edge(position)

@@ -54,7 +54,7 @@ fn time_round_trip(name: Str, input: [u8]) {
   if sequence.ranked(input.size) != ranked { panic("splitting didn't restore the counts") }
 
   Console.print(
-    "{name}: {rules.size} rules leave {size} symbols. Indexed in "
+    "{name}: {rules.size} rules leave {size} pieces. Indexed in "
       + "{(indexed - started).ms()} ms, fused in {(fused - ranked_at).ms()} ms, "
       + "split in {(split - checked).ms()} ms"
   )

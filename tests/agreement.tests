@@ -121,7 +121,7 @@ fn expect_agreement(input: [u8], steps: [Step]) {
   }
 }
 
-// Returns runs of a few short phrases, so that fused symbols form runs too.
+// Returns runs of a few short phrases, so that fused pieces form runs too.
 fn repetitive_input(edit rng: random.Rng, size: Size) -> List<u8> {
   phrases = ["a", "a", "b", "c", "ab", "aab"]
   var input = List<u8>()
@@ -158,7 +158,7 @@ test "any edits of any input agree with the model" (input: ShortInput, steps: Fe
   expect_agreement(input, steps)
 }
 
-// Its runs and symbols are long enough to cross the 64-bit words that keep track of them.
+// Its runs and pieces are long enough to cross the 64-bit words that keep track of them.
 test "edits of long runs agree with the model" {
   set_time_limit(120s)
   var rng = random.new(each(0..4))

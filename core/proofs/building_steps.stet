@@ -42,49 +42,49 @@ spec fn has_same_lists(tallies: [Tally], earlier: [Tally]) -> Bool {
   }
 }
 
-// Whether each cell but the first has the id of the pair of symbols that meet there.
-spec fn has_ids_of_pairs(cells: [u32], symbols: [u32], tallies: [Tally]) -> Bool {
-  cells.size == symbols.size
-    and cells.first() == symbols.first()
+// Whether each cell but the first has the id of the pair of items' numbers that meet there.
+spec fn has_ids_of_pairs(cells: [u32], numbers: [u32], tallies: [Tally]) -> Bool {
+  cells.size == numbers.size
+    and cells.first() == numbers.first()
     and tallies.size <= wall
     and has_distinct_pairs(tallies)
-    and every at in 1..cells.size { has_id_at(at, cells, symbols, tallies) }
+    and every at in 1..cells.size { has_id_at(at, cells, numbers, tallies) }
 }
 
-spec fn has_id_at(at: Int, cells: [u32], symbols: [u32], tallies: [Tally]) -> Bool {
+spec fn has_id_at(at: Int, cells: [u32], numbers: [u32], tallies: [Tally]) -> Bool {
   0 < at < cells.size
-    and cells.size == symbols.size
+    and cells.size == numbers.size
     and cells[at] < tallies.size
     and tallies[cells[at]].pair
-      == Pair { left: Symbol(symbols[at - 1]), right: Symbol(symbols[at]) }
+      == Pair { left: Symbol(numbers[at - 1]), right: Symbol(numbers[at]) }
 }
 
-// The same, for the first few of some seams. The others' cells still have their symbols.
+// The same, for the first few of some seams. The others' cells still have their numbers.
 spec fn has_ids_up_to(
   count: Int,
   seams: [u32],
   cells: [u32],
-  symbols: [u32],
+  numbers: [u32],
   tallies: [Tally],
 ) -> Bool {
-  cells.size == symbols.size
-    and cells.first() == symbols.first()
+  cells.size == numbers.size
+    and cells.first() == numbers.first()
     and tallies.size <= count
     and has_distinct_pairs(tallies)
     and every at, seam in seams {
       if at < count {
-        has_id_at(seam, cells, symbols, tallies)
+        has_id_at(seam, cells, numbers, tallies)
       } else {
-        cells.get(seam) == symbols.get(seam)
+        cells.get(seam) == numbers.get(seam)
       }
     }
 }
 
-spec fn grid_id(left: u32, right: u32, alphabet_size: Int) -> Int { left * alphabet_size + right }
+spec fn grid_id(left: u32, right: u32, item_count: Int) -> Int { left * item_count + right }
 
-spec fn start_of_group(ends: [u32], symbol: Int) -> Int { Int(ends.get(symbol - 1) else 0) }
+spec fn start_of_group(ends: [u32], number: Int) -> Int { Int(ends.get(number - 1) else 0) }
 
-// Whether each seam is listed once, in the group of its left symbol.
+// Whether each seam is listed once, in the group of its left number.
 spec fn are_sorted_by_left(seams: [u32], ends: [u32], lefts: [u32]) -> Bool {
   seams.size == lefts.size
     and start_of_group(ends, ends.size) == seams.size
@@ -92,93 +92,91 @@ spec fn are_sorted_by_left(seams: [u32], ends: [u32], lefts: [u32]) -> Bool {
       0 < seam <= lefts.size and sorted_place(lefts, seam - 1) == at
     })
     and (every each in 0..lefts.size { seams.get(sorted_place(lefts, each)) == each + 1 })
-    and every symbol, end in ends {
-      start_of_group(ends, symbol) <= end <= seams.size
-        and every at in start_of_group(ends, symbol)..end { lefts.get(seams[at] - 1) == symbol }
+    and every number, end in ends {
+      start_of_group(ends, number) <= end <= seams.size
+        and every at in start_of_group(ends, number)..end { lefts.get(seams[at] - 1) == number }
     }
 }
 
-// How often a symbol comes before a position.
-spec fn count_below(symbols: [u32], symbol: Int, end: Int) -> Int {
+// How often a number comes before a position.
+spec fn count_below(numbers: [u32], number: Int, end: Int) -> Int {
   claim result >= 0
 
   if end <= 0 {
     0
   } else {
-    count_below(symbols, symbol, end - 1) + Int(symbols.get(end - 1) == symbol)
+    count_below(numbers, number, end - 1) + Int(numbers.get(end - 1) == number)
   }
 }
 
-// How many of the symbols are lower than this one.
-spec fn count_of_lower(symbols: [u32], symbol: Int) -> Int {
+// How many of the numbers are lower than this one.
+spec fn count_of_lower(numbers: [u32], number: Int) -> Int {
   claim result >= 0
 
-  if symbol <= 0 {
+  if number <= 0 {
     0
   } else {
-    count_of_lower(symbols, symbol - 1) + count_below(symbols, symbol - 1, symbols.size)
+    count_of_lower(numbers, number - 1) + count_below(numbers, number - 1, numbers.size)
   }
 }
 
-// Where a stable sort would put the symbol at a position.
-spec fn sorted_place(symbols: [u32], at: Int) -> Int {
-  symbol = symbols.get(at) else return -1
-  count_of_lower(symbols, symbol) + count_below(symbols, symbol, at)
+// Where a stable sort would put the number at a position.
+spec fn sorted_place(numbers: [u32], at: Int) -> Int {
+  number = numbers.get(at) else return -1
+  count_of_lower(numbers, number) + count_below(numbers, number, at)
 }
 
-// A symbol's place is in its own group, which is apart from the others, and after the earlier ones.
-proof fn places_are_distinct(symbols: [u32], at: Int) {
-  require 0 <= at < symbols.size
+// A number's place is in its own group, which is apart from the others, and after the earlier ones.
+proof fn places_are_distinct(numbers: [u32], at: Int) {
+  require 0 <= at < numbers.size
 
-  spec place = sorted_place(symbols, at)
-  claim place < count_of_lower(symbols, symbols[at] + 1)
+  spec place = sorted_place(numbers, at)
+  claim place < count_of_lower(numbers, numbers[at] + 1)
   claim every other: u32 {
-    other == symbols[at]
-      or place < count_of_lower(symbols, other)
-      or place >= count_of_lower(symbols, other + 1)
+    other == numbers[at]
+      or place < count_of_lower(numbers, other)
+      or place >= count_of_lower(numbers, other + 1)
   }
 }
 
-proof fn every_place_has_a_group(symbols: [u32], alphabet_size: Int) {
-  require alphabet_size >= 0, every symbol in symbols { symbol < alphabet_size }
-  claim count_of_lower(symbols, alphabet_size) == symbols.size
-  claim every symbol in 0..=alphabet_size { count_of_lower(symbols, symbol) <= symbols.size }
-  claim every at in 0..symbols.size { is_in_a_group(at, symbols, alphabet_size) }
+proof fn every_place_has_a_group(numbers: [u32], item_count: Int) {
+  require item_count >= 0, every number in numbers { number < item_count }
+  claim count_of_lower(numbers, item_count) == numbers.size
+  claim every number in 0..=item_count { count_of_lower(numbers, number) <= numbers.size }
+  claim every at in 0..numbers.size { is_in_a_group(at, numbers, item_count) }
 
-  prove every symbol in 0..alphabet_size + 1 {
-    count_of_lower(symbols, symbol) == symbols.count(each => each < symbol)
+  prove every number in 0..item_count + 1 {
+    count_of_lower(numbers, number) == numbers.count(each => each < number)
   } by {
-    counting_lower_symbols(symbols, symbol)
+    counting_lower_numbers(numbers, number)
   }
 
-  prove every at in 0..symbols.size { is_in_a_group(at, symbols, alphabet_size) } by {
-    some_group_has(at, symbols, alphabet_size)
-  }
-}
-
-spec fn is_in_a_group(at: Int, symbols: [u32], alphabet_size: Int) -> Bool {
-  any symbol in 0..alphabet_size {
-    count_of_lower(symbols, symbol) <= at < count_of_lower(symbols, symbol + 1)
+  prove every at in 0..numbers.size { is_in_a_group(at, numbers, item_count) } by {
+    some_group_has(at, numbers, item_count)
   }
 }
 
-proof fn some_group_has(at: Int, symbols: [u32], alphabet_size: Int) {
-  require 0 <= at < count_of_lower(symbols, alphabet_size)
-  claim is_in_a_group(at, symbols, alphabet_size)
-
-  if at < count_of_lower(symbols, alphabet_size - 1) {
-    some_group_has(at, symbols, alphabet_size - 1)
+spec fn is_in_a_group(at: Int, numbers: [u32], item_count: Int) -> Bool {
+  any number in 0..item_count {
+    count_of_lower(numbers, number) <= at < count_of_lower(numbers, number + 1)
   }
 }
 
-proof fn counting_lower_symbols(symbols: [u32], symbol: Int) {
-  claim count_of_lower(symbols, symbol) == symbols.count(each => each < symbol)
+proof fn some_group_has(at: Int, numbers: [u32], item_count: Int) {
+  require 0 <= at < count_of_lower(numbers, item_count)
+  claim is_in_a_group(at, numbers, item_count)
 
-  if symbol > 0 {
-    counting_lower_symbols(symbols, symbol - 1)
-    prove every end in 0..symbols.size + 1 {
-      symbols[..end].count(each => each < symbol)
-        == symbols[..end].count(each => each < symbol - 1) + count_below(symbols, symbol - 1, end)
+  if at < count_of_lower(numbers, item_count - 1) { some_group_has(at, numbers, item_count - 1) }
+}
+
+proof fn counting_lower_numbers(numbers: [u32], number: Int) {
+  claim count_of_lower(numbers, number) == numbers.count(each => each < number)
+
+  if number > 0 {
+    counting_lower_numbers(numbers, number - 1)
+    prove every end in 0..numbers.size + 1 {
+      numbers[..end].count(each => each < number)
+        == numbers[..end].count(each => each < number - 1) + count_below(numbers, number - 1, end)
     }
   }
 }

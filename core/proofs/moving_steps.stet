@@ -62,7 +62,7 @@ spec fn Fusion.can_move(
     }
 }
 
-// Whether the runs that an occurrence's symbols were in have a mark at their other ends.
+// Whether the runs that an occurrence's pieces were in have a mark at their other ends.
 spec fn Fusion.has_far_marks(self, runs: Runs, tiling: Tiling, cells: [u32]) -> Bool {
   @pair.is_twins() or every at in 0..=tiling.size() {
     if tiling.ends_run(at, cells)
