@@ -1,10 +1,8 @@
-// Builds the index from the input's items, and its lists and table from the cells and tallies.
+// Builds the index from the input's items.
 part of pair_index
 
 // A loop that reads memory at random asks for it this many passes early.
 const lookahead = 40
-
-const batch_size = 1024
 
 // Indexes a sequence of items, given each one's number, which is its place in `symbols`. The pairs
 // are tallied by those numbers, so that the time doesn't depend on how high the symbols are.
@@ -274,137 +272,6 @@ fn group_starts(numbers: [u32], item_count: Size) -> List<u32> {
   for edit start in starts { total += replace(edit start, total) }
 
   starts
-}
-
-// Gives each pair a new list that has just its current seams.
-fn PairIndex.rebuild_lists(edit self) {
-  proved require @tallies.size <= wall
-  claim @has_exact_lists() and self == PairIndex { ..old self, lists: @lists, tallies: @tallies }
-  claim @tallies.size == old @tallies.size and every id, was in old @tallies {
-    @tallies[id].pair == was.pair and @tallies[id].count == was.count
-  }
-
-  @lists = SeamLists.new([])
-
-  // A pair's seams are written from its start up, and `ends` says how far they've got.
-  var ends = List<u32>(), total: u32 = 0
-  ends.reserve_exact(@tallies.size)
-  for id, tally in @tallies {
-    invariant total == room_below(@tallies, id) and ends.size == id
-    invariant every each, end in ends { end == room_below(@tallies, each) }
-
-    ends.push(total)
-    total += tally.most_seams()
-  }
-
-  var blocks = large_lists.filled(total, u32(0), spare: total / 2)
-  spec starts = ends
-  scatter_seams(@cells.values, edit ends, edit blocks)
-  @lists = SeamLists.new(blocks)
-  assign_blocks(edit @tallies, @lists, ends)
-  proof room_only_grows(old @tallies, @tallies.size)
-  prove every id, tally in @tallies {
-    @lists.seams(tally.seams) == @lists.blocks[starts[id]..ends[id]]
-  }
-}
-
-// Gives each tally the list that has been written from the start of its room.
-inline fn assign_blocks(edit tallies: List<Tally>, lists: SeamLists, ends: [u32]) {
-  claim tallies.size == old tallies.size
-    and every id in 0..tallies.size { has_block(id, tallies, old tallies, lists, ends) }
-
-  var start: u32 = 0
-  for id, edit tally in tallies {
-    invariant start == room_below(old tallies, id) and tallies[id..] == (old tallies)[id..]
-
-    room = tally.most_seams()
-    if ends[id] - start > room { panic("a pair's count allows for all of its seams") }
-
-    tally.seams = lists.block(start, ends[id] - start)
-    start += room
-  }
-}
-
-// Writes each seam to `blocks`, at its pair's entry in `ends`, which then moves up.
-fn scatter_seams(cells: [u32], edit ends: [u32], edit blocks: [u32]) {
-  proved require ends.size <= wall
-  claim has_scattered(cells, cells.size, old ends, ends, blocks)
-
-  // The seams are picked out a batch at a time, so that walls cost no branch.
-  var seams = [u32(0); batch_size], start: Size = 0
-  while start < cells.size {
-    batch_end = min(start + batch_size, cells.size)
-    count = pick_seams(cells, start, batch_end, edit seams)
-    for at, seam in seams[..count] {
-      invariant has_scattered(
-        cells,
-        if at < count { Int(seams[at]) } else { batch_end },
-        old ends,
-        ends,
-        blocks,
-      )
-
-      edit end = ends[cells[seam]]
-      blocks.prefetch(Int(end) + 16)
-      blocks[end] = seam
-      end += 1
-    }
-
-    start = batch_end
-  }
-}
-
-// Lists the seams in a range of the cells, and returns how many there are.
-inline fn pick_seams(cells: [u32], start: Size, end: Size, edit seams: [u32; batch_size]) -> Size {
-  claim result <= batch_size and are_seams_between(seams[..result], start, end, cells)
-
-  var count: Size = 0
-  for offset, value in cells[start..end] {
-    seams[count] = u32(start + offset)
-    count += Int(value < wall)
-  }
-
-  count
-}
-
-// Each pair that's counted in a run may have one that overlaps it.
-fn Tally.most_seams(self) -> u32 {
-  if @pair.is_twins() { max(@count, min(2 * @count, @seams.length())) } else { @count }
-}
-
-// Makes a new table of the pairs that occur, with room for as many again.
-fn PairIndex.rebuild_ids(edit self) {
-  proved require @tallies.size <= wall and pairs_are_distinct(@tallies, -1)
-  claim are_findable(@ids, @logged_ids, @tallies, -1) and @logged_ids.is_fresh()
-  claim identical(self, PairIndex { ..old self, ids: @ids, logged_ids: @logged_ids })
-
-  @logged_ids = PairLog.new()
-  @ids = PairTable.new(0)
-  @ids = PairTable.new(2 * @tallies.size + 64)
-  for id, tally in @tallies {
-    if tally.count > 0 { @ids.add(tally.pair, u32(id)) }
-  }
-}
-
-// Moves the logged pairs to the table, where edits at one spot find them sooner.
-fn PairIndex.empty_log(edit self) {
-  proved require @is_consistent(-1)
-  claim @is_consistent(-1) and @logged_ids.is_fresh()
-  claim identical(self, PairIndex { ..old self, ids: @ids, logged_ids: @logged_ids })
-
-  if @logged_ids.ids.size > @tallies.size / 8 { return @rebuild_ids() }
-
-  for at, id in @logged_ids.ids {
-    invariant every each, tally in @tallies {
-      tally.count == 0
-        or is_in_table(@ids, tally.pair, each)
-        or any later in at..@logged_ids.ids.size { @logged_ids.ids[later] == each }
-    }
-
-    if @tallies[id].count > 0 { @ids.add(@tallies[id].pair, id) }
-  }
-
-  @logged_ids = PairLog.new()
 }
 
 // Has a piece for each item.

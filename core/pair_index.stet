@@ -1,6 +1,6 @@
 // Holds the pieces' symbols, and for each pair of neighbors, its count and the seams where it is.
 // Call `settle` after each edit, or each series of them, to keep the ranking quick to read.
-part building, fusing, preparing
+part building, fusing, preparing, upkeep
 part proofs/index_rules, proofs/building_steps, proofs/rewriting_steps, proofs/moving_steps
 
 import parallel
@@ -20,7 +20,9 @@ import ./rank_bags { is_read }
 import ./ranking { Ranking, ids_have_kept_ranks }
 import ./ranks { PairCount, Rank, id_of, least_rank, pair_count_of, pair_of, rank_of }
 import ./runs { Runs, count_twins }
-import ./seam_lists { SeamList, SeamLists, extending_keeps_lists, linked, new_room_is_apart }
+import ./seam_lists {
+  SeamList, SeamLists, extending_keeps_lists, linked, max_blocks_size, new_room_is_apart,
+}
 import ./symbols { Pair, Piece, Symbol }
 import ./tiling {
   Tiling, counted_are_found, counted_unless_taken, found_are_apart, fusing_the_next, fusing_tiles,
@@ -180,7 +182,7 @@ internal fn PairIndex.link(
   }
 
   // An edit only goes through a pair's whole list when most of that is out of date.
-  claim before PairIndex.prune(index, id) { index.is_worth_pruning(id) }
+  claim before PairIndex.prune(index, id) { index.tallies[id].is_worth_pruning() }
 
   proof every_tally_has_a_seam(self)
   if not is_first_of_pair and not @logged_ids.ids.is_empty() { @empty_log() }
@@ -197,7 +199,7 @@ internal fn PairIndex.link(
   @list_seam(id, u32(seam))
   @recount(id, gained)
   proof other_counts_are_kept(opened, self, opened.cells.values, @cells.values, id, id)
-  if @tallies[id].seams.is_bloated(@tallies[id].count) { @prune(id) }
+  if @tallies[id].is_bloated() { @prune(id) }
 }
 
 // Makes a wall of a boundary, and stops counting any pair that met there. `width` is as for `link`.
@@ -275,24 +277,6 @@ internal fn PairIndex.split(edit self, left: Piece, right: Piece) {
   if before is some(pair) { @link(start, pair, seam - start) }
   @link(seam, parts, end - seam)
   if after is some(pair) { @link(end, pair, end - seam) }
-}
-
-// Clears away what edits have left behind, if it has piled up.
-internal inline fn PairIndex.tidy(edit self) {
-  proved require @is_valid()
-  claim @is_valid() and @stands_for_the_same_as(old self)
-  claim before PairIndex.prune(index, id) { index.is_worth_pruning(id) }
-
-  if @ids.is_full() { @rebuild_ids() }
-
-  // Pruning takes room in the blocks, so their size is checked after each list.
-  loop {
-    invariant @is_valid() and @stands_for_the_same_as(old self)
-
-    if @lists.is_wasteful(@seam_count, @cells.values.size) { @rebuild_lists() }
-    id = @dwindled_ids.pop() else break
-    if @tallies[id].has_dwindled() { @prune(id) }
-  }
 }
 
 // Tidies, and brings the ranking up to date. Returns true if it had to choose more leaders, of
@@ -412,16 +396,6 @@ inline fn PairIndex.list_seam(edit self, id: u32, seam: u32) {
   proof extending_keeps_lists(@lists, old @lists)
 }
 
-// Leaves only the current seams in a pair's list.
-inline fn PairIndex.prune(edit self, id: u32) {
-  proved require @is_valid() and id < @tallies.size and @tallies[id].count > 0
-  claim @is_valid() and @only_changes_list(id, old self)
-
-  @lists.prune(edit @tallies[id].seams, id, @cells.values)
-  proof extending_keeps_lists(@lists, old @lists)
-  proof new_room_is_apart(old @lists, @tallies[id].seams)
-}
-
 inline fn PairIndex.pair_at(self, boundary: Size) -> Pair? {
   claim if @is_valid() {
     result == if @has_pair_at(boundary) { @tiling.pair_at(boundary) } else { none }
@@ -525,12 +499,6 @@ inline fn PairIndex.recount(edit self, id: u32, change: Int) {
   if tally.has_dwindled() { @dwindled_ids.push(id) }
 }
 
-// Returns true if a pair still occurs, but has left so many of its seams that finding it is slow.
-// The limit is looser than `is_bloated`, since pruning sooner would slow whole jobs.
-inline fn Tally.has_dwindled(self) -> Bool {
-  @count > 0 and Int(@seams.length()) > 32 * Int(@count) + 1024
-}
-
 inline fn Tally.is_for(self, pair: Pair) -> Bool { @pair == pair and @count > 0 }
 
 inline fn Tally.rank(self, id: u32) -> Rank { rank_of(@pair, @count, id) }
@@ -558,10 +526,6 @@ internal spec fn PairIndex.matches(self, layout: Layout) -> Bool {
     and every at: Int {
       @has_pair_at(at) == (@tiling.pair_at(at) is not none and not layout.has_barrier(at))
     }
-}
-
-spec fn PairIndex.is_worth_pruning(self, id: u32) -> Bool {
-  @tallies.get(id) is some(tally) and tally.seams.is_worth_pruning(tally.count)
 }
 
 internal spec fn PairIndex.has_no_piece_of(self, symbol: Symbol) -> Bool {

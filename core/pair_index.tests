@@ -1,3 +1,5 @@
+import ./symbols { max_input_size }
+
 fn index_of(numbers: [u32], alphabet_size: Size) -> PairIndex {
   PairIndex.new(numbers, List.filled_by(alphabet_size, number => Symbol(number)), proof_only([]))
 }
@@ -11,7 +13,7 @@ test "ids and lists don't pile up as a spot is edited again and again" {
     index.settle()
   }
 
-  expect index.tallies.size == 4 and not index.lists.is_wasteful(4, 6) and not index.ids.is_full()
+  expect index.tallies.size == 4 and not is_wasteful(index.lists, 4, 6) and not index.ids.is_full()
   expect index.seams(Pair { left: 1, right: 0 }) == [2, 4]
 }
 
@@ -38,4 +40,21 @@ test "the items' symbols may be as high as any" {
   index = PairIndex.new([0, 1, 0, 1], [0xffff_ffff, 7], proof_only([]))
   expect index.symbol(0, 1) == 0xffff_ffff and index.symbol(2, 3) == 0xffff_ffff
   expect index.seams(Pair { left: 0xffff_ffff, right: 7 }) == [1, 3]
+}
+
+// The list's block is never read here, so it needn't take its 8 GB.
+test "editing one spot of the longest run doesn't get its list pruned" {
+  run_length = u32(max_input_size - each(0, 1, 1000))
+  var lists = SeamLists.new([]), list = SeamList.of(0, run_length - 1)
+  for _ in 0..2000 {
+    lists.add(edit list, 1000)
+    expect not Tally {
+      pair: Pair { left: 0, right: 0 },
+      count: run_length / 2,
+      seams: list,
+    }.is_bloated()
+
+    // Rebuilding the lists relies on this to leave room for the run's seams.
+    expect list.length() >= run_length - 1
+  }
 }

@@ -2,7 +2,7 @@
 // block, from left to right, and any later ones are linked in front of that.
 //
 // A seam stays in its list when its pair has left it, and may be added again. Its cell says whether
-// it's still the pair's.
+// it's still the pair's. upkeep.stet says when those seams are cleared away.
 import ./counting { are_seams_of, holds, is_rising }
 import ./gaps { Gaps, least_gap }
 
@@ -22,7 +22,7 @@ type Link { seam: u32, rest: SeamList, chain: ProofOnly<Chain> }
 spec data Chain { seams: [u32], base: SeamList }
 
 // This leaves room below 2^32 for the lists that one edit prunes.
-const max_blocks_size = 3 << 30
+pub const max_blocks_size = 3 << 30
 
 pub type SeamLists {
   pub readonly blocks: List<u32> = [],
@@ -53,14 +53,6 @@ internal fn SeamList.is_block(self) -> Bool { 1 < @size < linked }
 // Returns the number of seams, including those that the pair has left, up to `max_length`.
 internal fn SeamList.length(self) -> u32 { @size & ~linked }
 
-// Returns true if a list that has grown should be pruned, given its pair's count. So editing one
-// spot again and again can't make it slow to read.
-internal fn SeamList.is_bloated(self, count: u32) -> Bool {
-  claim if result { @is_worth_pruning(count) }
-
-  Int(@length()) >= 8 * Int(count) + 64
-}
-
 internal fn SeamLists.new(take blocks: List<u32>) -> SeamLists {
   claim result.blocks == blocks and every at in 0..blocks.size { result.is_used(at) }
 
@@ -79,18 +71,9 @@ internal fn SeamLists.seams_in_block(self, list: SeamList) -> [u32] {
   @blocks[list.head..list.head + list.size]
 }
 
-// Returns true if so much has been left behind that the lists should all be made again. That reads
-// every cell, so it has to free a fair part of their size.
-internal fn SeamLists.is_wasteful(self, seam_count: Size, cell_count: Size) -> Bool {
-  claim if result and seam_count <= cell_count <= 1 << 31 {
-    @links.size >= cell_count / 4 or @blocks.size >= seam_count + cell_count / 4
-  }
+internal fn SeamLists.link_count(self) -> Size { @links.size }
 
-  @links.size > cell_count / 2 + 64
-    or @blocks.size > min(2 * cell_count + 64, max_blocks_size)
-    or @blocks.size > 5 * seam_count + cell_count / 4 + 64
-}
-
+// Returns true if the blocks may grow by this many seams.
 internal fn SeamLists.has_room_for(self, size: Size) -> Bool {
   @blocks.size + size <= max_blocks_size
 }
@@ -324,10 +307,6 @@ internal spec fn SeamLists.keeps(self, earlier: SeamLists, list: SeamList) -> Bo
       and @seams(list) == earlier.seams(list)
       and @base(list) == earlier.base(list))
 }
-
-// Whether pruning would drop at least half of a list, so that the edits which left those seams
-// behind pay for it. A pair has at most two seams for each occurrence that's counted.
-internal spec fn SeamList.is_worth_pruning(self, count: u32) -> Bool { @length() >= 4 * Int(count) }
 
 internal spec fn list_of(head: u32, size: u32) -> SeamList { SeamList { head, size } }
 
