@@ -93,7 +93,7 @@ inline fn Glossary.may_have(self, pair: Pair) -> Bool {
   @pair_bits.get(pair.newer()) is some(bits) and is_set(bits, bit_for(pair))
 }
 
-fn bit_for(pair: Pair) -> Int { Int((pair.bits() *% 0x9e37_79b9_7f4a_7c15) >> 58) }
+fn bit_for(pair: Pair) -> Int { Int((pair.bits() *% hash_multiplier) >> 58) }
 
 // Returns the items that it lacks, and each item's symbol if those take the next numbers. Returns
 // none if the numbers would run out.

@@ -2,6 +2,7 @@
 // symbol, so a symbol alone says how to split it, and how many items it covers.
 part decoding, entries, glossary, proofs/listing_steps, proofs/spelling
 
+import ./hashing { hash_multiplier }
 import ./numbering { keys_of }
 import ./pair_table { PairTable }
 import ./symbols { Pair, Symbol, max_input_size }

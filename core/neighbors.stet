@@ -2,6 +2,7 @@
 // is fused, each group moves to one new pair, so the index only changes once for each group.
 import ./cells { wall }
 import ./counting { is_rising }
+import ./hashing { hash_multiplier }
 import ./seam_lists { SeamList, SeamLists, linked, list_of }
 
 pub data Group {
@@ -154,10 +155,12 @@ internal inline fn Neighbors.pop(edit self) -> Group? {
   replace(edit @slots[slot], no_group)
 }
 
+// test/crafted_inputs.stet copies this hash, and the table's size from `prepare`, to find ids that
+// collide. If either changes alone, that script still passes, but tests nothing.
 inline fn home_of(old_id: u32, mask: u32) -> u32 {
   claim result <= mask
 
-  u32.wrap((u64(old_id) *% 0x9e37_79b9_7f4a_7c15) >> 32) & mask
+  u32.wrap((u64(old_id) *% hash_multiplier) >> 32) & mask
 }
 
 inline fn write_blocks(edit slots: List<Group>, used: [u32], moves: [Move], edit lists: SeamLists) {

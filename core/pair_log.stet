@@ -1,6 +1,7 @@
 // Lists the ids of the pairs that each new symbol made, in the order of the symbols. Adding one
 // here is much cheaper than adding it to a PairTable, and most pairs are gone before anyone looks
 // them up. Like the table, it only offers candidates.
+import ./hashing { hash_multiplier }
 import ./symbols { Pair, Symbol }
 
 // A lookup reads all of a symbol's tags, so a symbol shouldn't log more than this on each side.
@@ -63,7 +64,7 @@ internal inline fn PairLog.find(self, pair: Pair, has_pair: fn(u32) -> Bool) -> 
   none
 }
 
-fn tag_of(pair: Pair) -> u8 { u8((pair.bits() *% 0x9e37_79b9_7f4a_7c15) >> 56) }
+fn tag_of(pair: Pair) -> u8 { u8((pair.bits() *% hash_multiplier) >> 56) }
 
 // The number of entries whose symbol is known, which are the ones that `find` sees.
 internal spec fn PairLog.finished(self) -> Int { @ends.last() else 0 }

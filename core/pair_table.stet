@@ -2,6 +2,7 @@
 //
 // It keeps just a tag for each pair, and never removes one. So it only offers candidates, which its
 // owner checks against its own records. Once it's full, the owner fills a new one.
+import ./hashing { hash_multiplier }
 import ./large_lists
 import ./symbols { Pair }
 
@@ -156,7 +157,7 @@ inline fn store(edit buckets: List<Bucket>, edit overflow: Map<Pair, u32>, pair:
 fn home(hash: u64, bucket_count: Size) -> Int { Int(hash.mul_high(u64(bucket_count))) }
 
 fn hash_of(pair: Pair) -> u64 {
-  mixed = pair.bits() *% 0x9e37_79b9_7f4a_7c15
+  mixed = pair.bits() *% hash_multiplier
   (mixed ^ (mixed >> 32)) *% 0xd6e8_feb8_6659_fd93
 }
 

@@ -5,12 +5,16 @@ import random
 import ./ranks { Rank, has_distinct_ids, id_of, is_falling, is_greater }
 
 // A balanced bag has at most `small_bag` ranks, and `growth` more for each rank that's above it.
+// test/crafted_inputs.stet has a copy of `small_bag`.
 const small_bag = 64
 const growth = 4
 
 // The bags are balanced again once more than this many ranks have come or gone.
 const max_moves = 32
 
+// test/crafted_inputs.stet copies this and the way that `sampled_median` draws, to find
+// ranks that mislead the sample. If either changes alone, that script still passes, but tests
+// nothing.
 const sample_size = 7
 
 pub type RankBags {

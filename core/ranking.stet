@@ -220,6 +220,8 @@ inline fn Ranking.needs_refill(self, id_count: Size) -> Bool {
   @size() > id_count / 4 + 4096 or (@size() < id_count / 64 + 512 and @floor > least_rank)
 }
 
+// test/crafted_inputs.stet has the size of the bag that this makes of 400,000 pairs, so work that
+// out again if the numbers here or in `greatest_ranks` change.
 fn Ranking.refill(edit self, id_count: Size, rank_at: fn(Int) -> Rank) {
   proved require has_own_ids(id_count, rank_at)
   claim @tracks(id_count, rank_at)

@@ -1,5 +1,8 @@
 // Times inputs that were made to defeat the index's hash and its samples. Each has to take about as
 // long as an ordinary input of the same shape.
+//
+// To aim at them, it copies some numbers from core/hashing.stet, core/neighbors.stet,
+// core/ranking.stet and core/rank_bags.stet, and has to change when those do.
 import pairseq { Pair, Sequence }
 import random
 import ./timing { check_and_print_time, least_time }
