@@ -1,6 +1,8 @@
 // The sequence itself, with every call that a user can make and what each is proved to do.
-// sequence/terms.stet defines the terms that the claims use.
+// sequence/terms.stet defines the terms that the claims use, and the other files in that folder
+// have the private helpers.
 part sequence/terms
+part sequence/everywhere, sequence/lookahead, sequence/spots, sequence/starts, sequence/stretches
 part proofs/applying_steps, proofs/range_steps, proofs/sequence_steps
 
 import ./agenda { Agenda }
@@ -24,11 +26,6 @@ import ./vocabulary { Vocabulary }
 
 // After a fusion or a split at one spot, `ranked` has at least this many pairs in order already.
 const ready_ranks = 16
-
-// `apply_rules` prepares this many rules at a time, if it has a long agenda. With a shorter one,
-// their memory is likely to be in the cache already.
-const prepared_rules = 32
-const long_agenda = 1024
 
 // Why a call was refused. A call that's refused changes nothing.
 pub table Refusal | message: Str {
@@ -707,374 +704,4 @@ pub fn Sequence.remove_barrier(edit self, position: Int) -> ignorable Bool {
 
   @index.settle()
   true
-}
-
-inline fn Sequence.start_of(self, position: Size) -> Size {
-  claim @covering(position)?.start == result
-
-  start = @layout.start_of(position)
-  prove @is_edge(@index.tiling.pieces[position].start)
-  start
-}
-
-inline fn Sequence.end_of(self, position: Size) -> Size {
-  claim @covering(position)?.end == result
-
-  end = @layout.end_of(position)
-  proof pieces_have_ranges(self, @index.tiling.pieces[position])
-  end
-}
-
-inline fn Sequence.piece_from(self, start: Size, end: Size) -> Piece {
-  proved require @covering(start) is some(piece) and piece.start == start and piece.end == end
-  claim @covering(start) == result and @has_range_of(result)
-
-  proof pieces_have_ranges(self, @index.tiling.pieces[start])
-  Piece { symbol: @index.symbol(start, end), start, end }
-}
-
-inline fn Sequence.prefetch(self, position: Size) {
-  @layout.prefetch(position)
-  @index.prefetch(position)
-}
-
-fn Sequence.prepare_leaders(edit self) {
-  claim @index.tiling == old @index.tiling
-
-  for rank in @index.leaders() { @grammar.prefetch(pair_of(rank)) }
-  @index.prepare_fusions(@index.leaders().map(id_of), @layout, @grammar)
-}
-
-fn Sequence.prepare_rules(edit self, symbols: [Symbol]) {
-  claim @index.tiling == old @index.tiling
-
-  pairs = symbols.filter_map(symbol => @grammar.parts(symbol))
-  for pair in pairs { @grammar.prefetch(pair) }
-  @index.prepare_fusions(@index.ids_of(pairs), @layout, @grammar)
-}
-
-// Returns the symbol that a pair fuses into, or none if the symbols have run out.
-inline fn Sequence.symbol_for(edit self, pair: Pair) -> Symbol? {
-  claim @grammar.extends(old @grammar) and @index.has_the_pairs_of(old @index)
-  claim @original == old @original and @has_barriers_of(old self)
-  claim every known: Symbol {
-    if (old @grammar).is_fusion_of(known, pair) {
-      result == known and identical(@grammar, old @grammar)
-    }
-  }
-
-  claim if result is some(symbol) {
-    @grammar.is_fusion_of(symbol, pair)
-      and @has_only_made(symbol, old self)
-      and (Int(symbol) < (old self).alphabet_size()
-        or (@index.has_no_piece_of(symbol) and @index.can_log_pairs_of(symbol)))
-  } else {
-    identical(self, old self) and @alphabet_size() == 1 << 32
-  }
-
-  symbol = try @grammar.fuse(pair)
-  @index.learn_widths(proof_only(@grammar.widths()))
-  symbol
-}
-
-// Makes the edits of `fuse_range`. If the symbols run out, it leaves them half done.
-fn Sequence.split_and_fuse(edit self, start: Size, end: Size) -> Piece fails Refusal {
-  proved require start < end <= @input_size()
-  proved require every inside in start + 1..end { not @has_barrier(inside) }
-  claim @has_only_been_edited(old self) and @has_only_changed(start, end, old self)
-  claim if succeeds { @picture() == (old self).after_fusing_range(start, end) }
-  claim if succeeds {
-    result.start == start
-      and result.end == end
-      and @covering(start) == result
-      and @items_of(result.symbol) == @input()[start..end]
-  } else {
-    (fails :out_of_symbols) and (old self).alphabet_size() + (end - start - 1) > 1 << 32
-  }
-
-  @make_edge(start)
-  @make_edge(end)
-  prove @is_edge(start) and @is_edge(end)
-  var piece = @piece_from(start, @end_of(start))
-  while piece.end < end {
-    invariant @has_only_been_edited(old self) and @has_only_changed(start, end, old self)
-    invariant @covering(start) == piece
-      and piece.start == start
-      and piece.end <= end
-      and @is_edge(end)
-    invariant @alphabet_size() <= (old self).alphabet_size() + (piece.end - start - 1)
-    invariant @picture().after_fusions(start, end) == (old self).after_fusing_range(start, end)
-
-    proof pieces_have_ranges(self, @index.tiling.pieces[piece.end])
-    piece = @fuse_at(start)
-  }
-
-  proof pieces_stand_for_their_items(self, piece)
-  piece
-}
-
-// Splits the piece that a boundary falls inside, for as long as it falls inside one.
-fn Sequence.make_edge(edit self, boundary: Size) fails Refusal {
-  proved require boundary <= @input_size()
-  claim succeeds
-    and @has_only_been_edited(old self)
-    and @alphabet_size() == (old self).alphabet_size()
-  claim @has_only_changed(boundary, boundary, old self)
-  claim @picture() == (old self).picture().after_splits(boundary)
-  claim every at: Int {
-    if at == boundary or (old self).is_edge(at) { @is_edge(at) }
-  }
-
-  while not @layout.is_edge(boundary) {
-    invariant @has_only_been_edited(old self) and @alphabet_size() == (old self).alphabet_size()
-    invariant @has_only_changed(boundary, boundary, old self)
-    invariant @picture().after_splits(boundary) == (old self).picture().after_splits(boundary)
-    invariant every at: Int {
-      if (old self).is_edge(at) { @is_edge(at) }
-    }
-
-    @split_at(boundary)
-  }
-}
-
-// Fuses a symbol's pair everywhere, and returns the pairs that this makes.
-fn Sequence.apply_rule(edit self, symbol: Symbol) -> List<Pair> {
-  claim identical(@grammar, old @grammar)
-    and @original == old @original
-    and @has_barriers_of(old self)
-  claim @has_applied(symbol, old self)
-  claim every at: Int {
-    (if @is_edge(at) { (old self).is_edge(at) })
-      and if @index.counted_pair(at) is some(pair) {
-        not @grammar.is_fusion_of(symbol, pair)
-          and ((old @index).counted_pair(at) == pair or (pair.has(symbol) and result.has(pair)))
-      }
-  }
-
-  pair = @grammar.parts(symbol) else panic("a rule's symbol is fused")
-  proof searching_finds_the_seams(self, pair)
-  proof fusions_join_their_items(@grammar, symbol, pair)
-  proof no_seam_is_missed(@index, pair)
-  id = @index.id(pair) else return []
-  var made: List<Pair>? = []
-  @fuse_everywhere(id, pair, symbol, false, edit made)
-  proof fusing_is_as_described(
-    @index.tiling,
-    old @index.tiling,
-    (old @index).found(pair),
-    (old self).search(pair),
-    pair,
-    symbol,
-  )
-  proof fusions_remove_edges(
-    @index.tiling,
-    old @index.tiling,
-    (old @index).found(pair),
-    pair,
-    symbol,
-  )
-  @index.tidy()
-  made else []
-}
-
-// Fuses all the occurrences of the pair that has this id. `is_just_made` says that its symbol has
-// just been made. The pairs that come of it are added to `made`, unless that's none.
-inline fn Sequence.fuse_everywhere(
-  edit self,
-  id: u32,
-  pair: Pair,
-  symbol: Symbol,
-  is_just_made: Bool,
-  edit made: List<Pair>?,
-) {
-  spec found = (old self).search(pair)
-  proved require @index.has_id(pair, id) and @grammar.is_fusion_of(symbol, pair)
-  proved require not is_just_made
-    or (@index.has_no_piece_of(symbol) and @index.can_log_pairs_of(symbol) and @placed.has(symbol))
-  claim @index.tiling.has_fused(old @index.tiling, (old @index).found(pair), pair, symbol)
-  claim identical(@grammar, old @grammar)
-    and @original == old @original
-    and @has_barriers_of(old self)
-  claim (made is none) == (old made is none)
-  claim if made is some(pairs) {
-    every at: Int {
-      if @index.counted_pair(at) is some(now) {
-        (old @index).counted_pair(at) == now or pairs.has(now)
-      }
-    }
-  }
-
-  was_never_placed = is_just_made or @placed.add(symbol)
-  spec before = self
-  proof fusions_join_their_items(@grammar, symbol, pair)
-  widths = widths_in(@grammar, pair)
-  if was_never_placed and @index.can_fuse_all(id, @alphabet_size()) {
-    proof searching_finds_the_seams(self, pair)
-    if @starts is not none {
-      for at, start in @occurrences(pair) {
-        invariant every earlier in found[..at] { is_listed(symbol, earlier, @starts, @grammar) }
-
-        @list_start(symbol, start)
-      }
-    }
-
-    @size -= @index.fuse_all(
-      id,
-      symbol,
-      widths,
-      @alphabet_size(),
-      is_just_made,
-      edit @layout,
-      edit made,
-    )
-    prove every seam in before.index.found(pair) {
-      is_listed(symbol, seam - widths.left, @starts, @grammar)
-    }
-
-    proof fusions_remove_edges(
-      @index.tiling,
-      before.index.tiling,
-      before.index.found(pair),
-      pair,
-      symbol,
-    )
-    proof losing_edges(
-      before.index.tiling,
-      @index.tiling,
-      before.index.found(pair),
-      @layout.input_size,
-    )
-    proof fusions_spell_the_same(
-      @index.tiling,
-      before.index.tiling,
-      before.index.found(pair),
-      @grammar,
-      @original,
-      pair,
-      symbol,
-    )
-  } else {
-    starts = @occurrences(pair)
-    @fuse_each(starts, pair, symbol, widths)
-    if edit made is some(pairs) {
-      @index.list_pairs_around(starts, @grammar.width(symbol), edit pairs)
-    }
-
-    proof searching_finds_the_seams(before, pair)
-    prove every seam in before.index.found(pair) { starts.has(seam - widths.left) }
-  }
-
-  proof pairs_change_beside_fusions(
-    @index.tiling,
-    before.index.tiling,
-    before.index.found(pair),
-    pair,
-    symbol,
-  )
-}
-
-// Fuses a pair's occurrences one at a time, given where they start.
-inline fn Sequence.fuse_each(
-  edit self,
-  starts: [Size],
-  pair: Pair,
-  symbol: Symbol,
-  widths: Widths,
-) {
-  spec before = old @index.tiling
-  spec seams = (old @index).found(pair)
-  proved require @grammar.is_fusion_of(symbol, pair)
-    and @placed.has(symbol)
-    and starts == @search(pair)
-  proved require widths.left == before.width(pair.left) and widths.right == before.width(pair.right)
-  claim @index.tiling.has_fused(before, seams, pair, symbol)
-  claim identical(@grammar, old @grammar)
-    and @original == old @original
-    and @has_barriers_of(old self)
-
-  proof searching_finds_the_seams(self, pair)
-  for at, start in starts {
-    fused = Piece { symbol, start, end: start + widths.left + widths.right }
-    proof fusing_the_next(@index.tiling, before, seams[..at], pair, fused, seams[at])
-    @fuse(fused, start + widths.left)
-    @index.tidy()
-  }
-}
-
-// Puts a piece in place of the two that meet at a seam.
-fn Sequence.fuse(edit self, fused: Piece, seam: Size, is_only_piece: Bool = false) {
-  proved require not @has_barrier(seam) and @index.tiling.can_fuse(fused, seam)
-  proved require @index.tiling.pair_at(seam) is some(pair)
-    and @grammar.is_fusion_of(fused.symbol, pair)
-  proved require @placed.has(fused.symbol)
-    and (not is_only_piece or @index.has_no_piece_of(fused.symbol))
-  claim @index.tiling == (old @index.tiling).with_piece(fused) and @has_barriers_of(old self)
-
-  proof fusing_tiles(@index.tiling, fused, seam)
-
-  @list_start(fused.symbol, fused.start)
-  @layout.join(seam)
-  @index.fuse(fused, seam, is_only_piece)
-  @size -= 1
-  proof losing_edges(old @index.tiling, @index.tiling, [seam], @layout.input_size)
-}
-
-// Puts a piece's parts in its place, and returns them.
-fn Sequence.split(edit self, whole: Piece, parts: Pair) -> (Piece, Piece) {
-  proved require @covering(whole.start) == whole and @grammar.is_fusion_of(whole.symbol, parts)
-  claim old @starts is not none or @starts is none
-  claim @size == old @size + 1
-  claim result.0.symbol == parts.left and result.0.start == whole.start
-  claim result.1.symbol == parts.right and result.1.end == whole.end
-  claim (old @index.tiling).can_split(result.0, result.1) and @has_barriers_of(old self)
-  claim @index.tiling == (old @index.tiling).with_piece(result.0).with_piece(result.1)
-
-  seam = whole.start + @grammar.left_width(whole.symbol)
-  left = Piece { symbol: parts.left, start: whole.start, end: seam }
-  right = Piece { symbol: parts.right, start: seam, end: whole.end }
-  proof splitting_tiles(@index.tiling, left, right)
-  for symbol in [parts.left, parts.right] { @placed.add(symbol) }
-  @list_start(parts.left, whole.start)
-  @list_start(parts.right, seam)
-  @layout.cut(seam)
-  @index.split(left, right)
-  @size += 1
-  proof losing_edges(@index.tiling, old @index.tiling, [seam], @layout.input_size)
-  (left, right)
-}
-
-// Records a new piece for `split_all`. If most of what's listed is out of date, it's all dropped.
-fn Sequence.list_start(edit self, symbol: Symbol, start: Size) {
-  claim is_listed(symbol, start, @starts, @grammar) and (old @starts is not none or @starts is none)
-  claim every each: Symbol {
-    every at: Size {
-      if is_listed(each, at, old @starts, @grammar) { is_listed(each, at, @starts, @grammar) }
-    }
-  }
-
-  most_starts = @most_starts()
-  edit starts = @starts else return
-  if @grammar.parts(symbol) is not none { starts.add(symbol, start) }
-  if starts.size > most_starts { @starts = none }
-}
-
-fn Sequence.most_starts(self) -> Int { 2 * @input_size() }
-
-// Lists where each fused piece starts.
-fn Sequence.list_pieces(self) -> PieceStarts {
-  claim every piece in @index.tiling.pieces {
-    is_listed(piece.symbol, piece.start, result, @grammar)
-  }
-
-  var starts = PieceStarts.new()
-  pieces = @pieces()
-  for at, piece in pieces {
-    invariant every each in @index.tiling.pieces[..if at == 0 { 0 } else { pieces[at - 1].end }] {
-      is_listed(each.symbol, each.start, starts, @grammar)
-    }
-
-    if piece.end - piece.start > 1 { starts.add(piece.symbol, piece.start) }
-  }
-
-  starts
 }
