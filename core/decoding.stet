@@ -20,7 +20,7 @@ internal fn Grammar.decode(self, symbols: [Symbol], limit: Int) -> List<T> fails
   spec items = symbols.flat_map(symbol => @items_of(symbol))
   claim if symbols.find_where(symbol => Int(symbol) >= @size()) is some(first) {
     fails :unknown_symbol(place) and place == first
-  } else if items.size > limit or items.size >= 1 << 31 {
+  } else if items.size > limit or items.size > promised_items() {
     fails :too_long
   } else {
     succeeds and result == items

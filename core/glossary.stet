@@ -144,7 +144,7 @@ fn Glossary.flaw(self, meaning: Meaning<T>) -> Flaw? {
     :fused(pair) if pair.newer() >= @size() => :not_earlier
     :fused(pair) if @find(pair) is not none => :repeat
     :fused(pair) if @width(pair.left) + @width(pair.right) > max_input_size => :too_long
-    else => if @size() == 1 << 32 { :out_of_symbols } else { none }
+    else => if @size() == max_alphabet_size { :out_of_symbols } else { none }
   }
 }
 
@@ -196,9 +196,9 @@ internal spec fn flaw_in<T: Key + Copy + Owned>(meanings: [Meaning<T>], number: 
   }
 
   if any earlier in 0..number { meanings[earlier] == meaning } { return :repeat }
-  if width_in(meanings, number) >= 1 << 31 { return :too_long }
+  if width_in(meanings, number) > promised_items() { return :too_long }
 
-  if number >= 1 << 32 { :out_of_symbols } else { none }
+  if number >= promised_symbols() { :out_of_symbols } else { none }
 }
 
 internal spec fn are_sound_below<T: Key + Copy + Owned>(meanings: [Meaning<T>], end: Int) -> Bool {

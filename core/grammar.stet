@@ -5,7 +5,8 @@ part decoding, entries, glossary, proofs/listing_steps, proofs/spelling
 import ./hashing { hash_multiplier }
 import ./numbering { keys_of }
 import ./pair_table { PairTable }
-import ./symbols { Pair, Symbol, max_input_size }
+import ./promised_limits { promised_items, promised_symbols }
+import ./symbols { Pair, Symbol, max_alphabet_size, max_input_size }
 import ./word_bits { is_set, with_bit }
 
 pub type Meaning<T> = item(T) | fused(Pair)

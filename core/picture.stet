@@ -1,6 +1,7 @@
 // Says what splits and fusions at one spot do to a sequence's pieces and symbols. It's all for
 // claims, and none of it runs. An edit that can't be made leaves the picture as it is.
 import ./grammar { Meaning }
+import ./promised_limits { promised_symbols }
 import ./symbols { Pair, Piece, Symbol }
 
 // It has the piece that covers each position, and each symbol's meaning and number of items.
@@ -28,7 +29,7 @@ internal spec fn Picture.after_fusion(self, position: Int) -> Picture<T> {
   right = @coverings.get(left.end) else return self
   meaning: Meaning<T> = :fused(Pair { left: left.symbol, right: right.symbol })
   number = @listed.find(meaning) else @listed.size
-  if number >= 1 << 32 { return self }
+  if number >= promised_symbols() { return self }
 
   fused = @with_piece(Piece { symbol: Symbol(number), start: left.start, end: right.end })
   if number < @listed.size { return fused }

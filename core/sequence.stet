@@ -1,6 +1,8 @@
 // The sequence itself, with every call that a user can make and what each is proved to do.
-// sequence/terms.stet defines the terms that the claims use, and the other files in that folder
-// have the private helpers.
+//
+// The claims take their terms from sequence/terms.stet, and their limits from promised_limits.stet,
+// which says why those aren't the code's own. The other files in sequence/ have the private
+// helpers.
 part sequence/terms
 part sequence/everywhere, sequence/lookahead, sequence/spots, sequence/starts, sequence/stretches
 part proofs/applying_steps, proofs/range_steps, proofs/sequence_steps
@@ -16,8 +18,9 @@ import ./pair_index { PairIndex, Widths, found_are_pairs, no_seam_is_missed, wid
 import ./picture { Picture }
 import ./piece_starts { PieceStarts }
 import ./placed_symbols { PlacedSymbols }
+import ./promised_limits { promised_items, promised_symbols }
 import ./ranks { PairCount, id_of, pair_of }
-import ./symbols { Pair, Piece, Symbol, max_input_size }
+import ./symbols { Pair, Piece, Symbol, max_alphabet_size, max_input_size }
 import ./tiling {
   Tiling, fusing_the_next, fusing_tiles, fusions_remove_edges, losing_edges,
   one_piece_has_one_start, splitting_tiles,
@@ -83,7 +86,7 @@ pub type Sequence<T: Key + Copy + Owned> {
 
 // Returns a sequence that has one piece for each item.
 pub fn Sequence.new(input: [T]) -> Sequence<T> fails Refusal {
-  claim if input.size > max_input_size { fails :input_too_long } else { succeeds }
+  claim if input.size > promised_items() { fails :input_too_long } else { succeeds }
   claim if succeeds {
     result.input() == input and result.input_size() == input.size
   }
@@ -103,10 +106,10 @@ pub fn Sequence.new(input: [T]) -> Sequence<T> fails Refusal {
 // that the vocabulary lacks take the next numbers, in the order that they appear.
 pub fn Sequence.with_vocabulary(vocabulary: Vocabulary<T>, input: [T]) -> Sequence<T>
     fails Refusal {
-  claim if input.size > max_input_size {
+  claim if input.size > promised_items() {
     fails :input_too_long
   } else {
-    succeeds or ((fails :out_of_symbols) and vocabulary.size() + input.size > 1 << 32)
+    succeeds or ((fails :out_of_symbols) and vocabulary.size() + input.size > promised_symbols())
   }
 
   claim if succeeds {
@@ -245,7 +248,7 @@ pub fn Sequence.decode(self, symbols: [Symbol], limit: Int = max_input_size) -> 
   spec items = symbols.flat_map(symbol => @items_of(symbol))
   claim if symbols.find_where(symbol => Int(symbol) >= @alphabet_size()) is some(first) {
     fails :unknown_symbol(place) and place == first
-  } else if items.size > limit or items.size >= 1 << 31 {
+  } else if items.size > limit or items.size > promised_items() {
     fails :too_long
   } else {
     succeeds and result == items
@@ -335,7 +338,7 @@ pub fn Sequence.occurrences(self, pair: Pair) -> List<Size> {
 // Fuses the piece that covers a position with the next one, and returns the new piece.
 pub fn Sequence.fuse_at(edit self, position: Int) -> ignorable Piece fails Refusal {
   claim if fails { identical(self, old self) }
-  claim if fails :out_of_symbols { @alphabet_size() == 1 << 32 }
+  claim if fails :out_of_symbols { @alphabet_size() == promised_symbols() }
   claim match (old self).covering(position) {
     none => fails :out_of_range
     some(piece) if piece.end == @input_size() => fails :no_neighbor
@@ -405,7 +408,8 @@ pub fn Sequence.fuse_range(edit self, start: Int, end: Int) -> ignorable Piece f
   } else if any inside in start + 1..end { (old self).has_barrier(inside) } {
     fails :barrier
   } else {
-    succeeds or ((fails :out_of_symbols) and @alphabet_size() + (end - start - 1) > 1 << 32)
+    succeeds
+      or ((fails :out_of_symbols) and @alphabet_size() + (end - start - 1) > promised_symbols())
   }
 
   // The piece covers exactly the range, and stands for its items.
@@ -426,7 +430,9 @@ pub fn Sequence.fuse_range(edit self, start: Int, end: Int) -> ignorable Piece f
   if start > end { fail :backward_range }
   if start < 0 or end > @input_size() { fail :out_of_range }
   if @layout.has_barrier_between(start, end) { fail :barrier }
-  if @alphabet_size() + (end - start - 1) <= 1 << 32 { return @split_and_fuse(start, end) }
+  if @alphabet_size() + (end - start - 1) <= max_alphabet_size {
+    return @split_and_fuse(start, end)
+  }
 
   // The symbols could run out partway, and a refusal mustn't leave anything changed. It takes over
   // 2^31 symbols to get here.
@@ -441,7 +447,9 @@ pub fn Sequence.fuse_range(edit self, start: Int, end: Int) -> ignorable Piece f
 pub fn Sequence.fuse_all(edit self, pair: Pair) -> ignorable Symbol? fails Refusal {
   spec found = (old self).search(pair)
   claim if fails {
-    (fails :out_of_symbols) and identical(self, old self) and (old self).alphabet_size() == 1 << 32
+    (fails :out_of_symbols)
+      and identical(self, old self)
+      and (old self).alphabet_size() == promised_symbols()
   }
 
   claim if succeeds { (result is none) == found.is_empty() }

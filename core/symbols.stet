@@ -1,5 +1,6 @@
 // Positions, symbols and pairs are numbered in 32 bits, which halves the memory that they need.
 pub const max_input_size = (1 << 31) - 1
+pub const max_alphabet_size = 1 << 32
 
 // A symbol stands for one item of the input, or for a fused pair of symbols. A sequence numbers its
 // symbols from 0: first those of any vocabulary that it's started from, then the input's other

@@ -1,7 +1,9 @@
-// The vocabulary, with every call that a user can make and what each is proved to do.
+// The vocabulary, with every call that a user can make and what each is proved to do. The claims
+// take their limit from promised_limits.stet, which says why that isn't `max_input_size`.
 import ./grammar {
   BadEntry, DecodeRefusal, Grammar, Meaning, are_sound_below, flat_lists_are_sound,
 }
+import ./promised_limits { promised_items }
 import ./symbols { Symbol, max_input_size }
 
 // Some symbols, with their numbers and meanings. It never changes, and its copies share its memory.
@@ -75,7 +77,7 @@ pub fn Vocabulary.decode(self, symbols: [Symbol], limit: Int = max_input_size) -
   spec items = symbols.flat_map(symbol => @items_of(symbol))
   claim if symbols.find_where(symbol => Int(symbol) >= @size()) is some(first) {
     fails :unknown_symbol(place) and place == first
-  } else if items.size > limit or items.size >= 1 << 31 {
+  } else if items.size > limit or items.size > promised_items() {
     fails :too_long
   } else {
     succeeds and result == items

@@ -41,7 +41,7 @@ inline fn Sequence.symbol_for(edit self, pair: Pair) -> Symbol? {
       and (Int(symbol) < (old self).alphabet_size()
         or (@index.has_no_piece_of(symbol) and @index.can_log_pairs_of(symbol)))
   } else {
-    identical(self, old self) and @alphabet_size() == 1 << 32
+    identical(self, old self) and @alphabet_size() == promised_symbols()
   }
 
   symbol = try @grammar.fuse(pair)

@@ -13,7 +13,7 @@ fn Sequence.split_and_fuse(edit self, start: Size, end: Size) -> Piece fails Ref
       and @covering(start) == result
       and @items_of(result.symbol) == @input()[start..end]
   } else {
-    (fails :out_of_symbols) and (old self).alphabet_size() + (end - start - 1) > 1 << 32
+    (fails :out_of_symbols) and (old self).alphabet_size() + (end - start - 1) > promised_symbols()
   }
 
   @make_edge(start)
