@@ -346,28 +346,23 @@ pub fn Sequence.fuse_at(edit self, position: Int) -> ignorable Piece fails Refus
     some(_) => (succeeds or fails :out_of_symbols)
   }
 
-  // Only the edge between the two pieces goes.
+  // The two pieces become one, whose symbol means their pair, and no other piece changes.
   claim if succeeds {
-    (old self).piece_at(position) is some(piece)
-      and result.start == piece.start
-      and @has_range_of(result)
-      and every at: Int { @is_edge(at) == (at != piece.end and (old self).is_edge(at)) }
-  }
-
-  // The new piece's symbol means the pair that it replaced, and no other piece changes.
-  claim if succeeds {
-    (old self).covering(position) is some(left)
+    (old self).piece_at(position) is some(left)
       and (old self).covering(left.end) is some(right)
+      and result.start == left.start
+      and @has_range_of(result)
       and @meaning(result.symbol) == :fused(Pair { left: left.symbol, right: right.symbol })
-      and every at: Int {
+      and (every at: Int {
         @covering(at) == if left.start <= at < right.end { result } else { (old self).covering(at) }
-      }
+      })
+      and every at: Int { @is_edge(at) == (at != left.end and (old self).is_edge(at)) }
   }
 
   // A new symbol takes the next number.
   claim if succeeds { @has_only_made(result.symbol, old self) }
 
-  // That's just the step that `fuse_range` takes for each fusion.
+  // `fuse_range` is proved from this, which says the same of the whole picture.
   claim if succeeds { @picture() == (old self).picture().after_fusion(position) }
 
   if not 0 <= position < @input_size() { fail :out_of_range }
@@ -563,15 +558,6 @@ pub fn Sequence.apply_rules(edit self) -> ignorable Size {
 // them.
 pub fn Sequence.split_at(edit self, position: Int) -> ignorable (Piece, Piece) fails Refusal {
   claim if fails { identical(self, old self) }
-  claim if succeeds {
-    (old self).piece_at(position) is some(piece)
-      and @meaning(piece.symbol) is :fused(pair)
-      and result.0.symbol == pair.left
-      and result.1.symbol == pair.right
-      and result.0.start == piece.start
-      and result.0.end == result.1.start
-      and result.1.end == piece.end
-  }
 
   // It only refuses a single item.
   claim match (old self).covering(position) {
@@ -580,10 +566,15 @@ pub fn Sequence.split_at(edit self, position: Int) -> ignorable (Piece, Piece) f
     some(_) => fails :not_fused
   }
 
-  // Each part covers the items that it stands for, and no other piece changes.
+  // The piece becomes the two that made it, each over its own items, and no other piece changes.
   claim if succeeds {
     (left, right) = result
-    @items_of(left.symbol) == @input()[left.start..left.end]
+    (old self).piece_at(position) is some(whole)
+      and @meaning(whole.symbol) == :fused(Pair { left: left.symbol, right: right.symbol })
+      and left.start == whole.start
+      and left.end == right.start
+      and right.end == whole.end
+      and @items_of(left.symbol) == @input()[left.start..left.end]
       and @items_of(right.symbol) == @input()[right.start..right.end]
       and every at: Int {
         @covering(at)
@@ -597,7 +588,7 @@ pub fn Sequence.split_at(edit self, position: Int) -> ignorable (Piece, Piece) f
       }
   }
 
-  // That's just the step that `fuse_range` takes for each split.
+  // `fuse_range` is proved from this, which says the same of the whole picture.
   claim if succeeds { @picture() == (old self).picture().after_split(position) }
 
   if not 0 <= position < @input_size() { fail :out_of_range }
