@@ -83,3 +83,13 @@ internal spec fn Agenda.has_rules_of<T: Key + Copy + Owned>(
     if grammar.parts_of(symbol) is some(pair) and pairs.has(pair) { @has(symbol) }
   }
 }
+
+internal spec fn Agenda.has_rule_of<T: Key + Copy + Owned>(
+  self,
+  pair: Pair,
+  grammar: Grammar<T>,
+) -> Bool {
+  every symbol: Symbol {
+    if grammar.is_fusion_of(symbol, pair) { @has(symbol) }
+  }
+}

@@ -33,8 +33,8 @@ internal fn PairIndex.can_fuse_all(self, id: u32, alphabet_size: Size) -> Bool {
     and @lists.has_room_for(2 * count)
 }
 
-// Returns the number of occurrences that it fused. `is_just_made` says that the symbol has just
-// been made. The pairs that come of it are added to `made`, unless that's none.
+// Returns the number of occurrences that it fused, and leaves the pairs that come of it in
+// `made_pairs`. `is_just_made` says that the symbol has only now been made.
 internal fn PairIndex.fuse_all(
   edit self,
   id: u32,
@@ -43,7 +43,6 @@ internal fn PairIndex.fuse_all(
   alphabet_size: Size,
   is_just_made: Bool,
   edit layout: Layout,
-  edit made: List<Pair>?,
 ) -> Size {
   spec pair = old @pair_with_id(id)
   proved require @is_valid() and @matches(layout) and @has_id(pair, id)
@@ -55,14 +54,10 @@ internal fn PairIndex.fuse_all(
   claim @is_valid() and @matches(layout) and result == (old self).found(pair).size
   claim @tiling.has_fused(old @tiling, (old self).found(pair), pair, fused)
   claim every at: Int { layout.has_barrier(at) == (old layout).has_barrier(at) }
-  claim (made is none) == (old made is none)
-  claim if made is some(pairs) {
-    every at: Int {
-      if @counted_pair(at) is some(now) and now.has(fused) { pairs.has(now) }
-    }
-  }
+  claim @has_listed_pairs_of(fused)
 
   proof tallies_are_found(self, pair)
+  @made_pairs.clear()
   count = Int(@tallies[id].count)
   if not @tallies[id].seams.is_block() { @prune(id) }
   whole_block = @tallies[id].seams
@@ -113,8 +108,8 @@ internal fn PairIndex.fuse_all(
   prove every each, planned in plan.pairs { not planned.has(fused) or @is_reserved(each) }
 
   // Where two occurrences touch, the seam moved on the right of one and then the left of the other.
-  @move_groups(:right, fused, widths, is_just_made, edit made, fusion, plan, proof_only(between))
-  @move_groups(:left, fused, widths, is_just_made, edit made, fusion, plan, proof_only(cells))
+  @move_groups(:right, fused, widths, is_just_made, fusion, plan, proof_only(between))
+  @move_groups(:left, fused, widths, is_just_made, fusion, plan, proof_only(cells))
   prove runs_are_marked(@runs, cells, @tiling)
   prove every at: Int {
     @has_pair_at(at) == ((old self).has_pair_at(at) and @tiling.pair_at(at) is not none)
@@ -436,7 +431,6 @@ inline fn PairIndex.move_groups(
   fused: Symbol,
   widths: Widths,
   is_just_made: Bool,
-  edit made: List<Pair>?,
   fusion: ProofOnly<Fusion>,
   plan: ProofOnly<Plan>,
   after: ProofOnly<List<u32>>,
@@ -451,8 +445,8 @@ inline fn PairIndex.move_groups(
     not fusion.is_made_on(side, pair) or @is_reserved(id)
   }
 
-  proved require is_just_made == fusion.is_just_made and are_made(@tallies, fused, made)
-  claim are_made(@tallies, fused, made) and (made is none) == (old made is none)
+  proved require is_just_made == fusion.is_just_made and are_made(@tallies, fused, @made_pairs)
+  claim are_made(@tallies, fused, @made_pairs)
   claim @is_moving(fusion, plan, after) and @side(side).is_empty()
   claim @has_only_moved(side, old self, fusion, plan)
   claim every at, _ in neighbors.sources {
@@ -474,7 +468,7 @@ inline fn PairIndex.move_groups(
 
     invariant @is_moving(fusion, plan, fusion.before_moving(waiting, after))
     invariant @has_only_moved(side, old self, fusion, plan)
-    invariant are_made(@tallies, fused, made) and (made is none) == (old made is none)
+    invariant are_made(@tallies, fused, @made_pairs)
     invariant waiting.is_written_to(@lists) and waiting.sources == neighbors.sources
     invariant every old_id: u32 {
       if waiting.group_of(old_id) is some(group) {
@@ -510,7 +504,7 @@ inline fn PairIndex.move_groups(
       @cells.values,
     )
     @move_group(group, side, fused, widths, is_logged, fusion, plan, proof_only(change))
-    if edit made is some(pairs) { pairs.push(@tallies[group.new_id].pair) }
+    @made_pairs.push(@tallies[group.new_id].pair)
   }
 
   prove fusion.before_moving(@side(side), after) == after

@@ -50,6 +50,8 @@ pub type PairIndex {
   // Scratch space for `fuse_all`.
   lefts: Neighbors = Neighbors.new(),
   rights: Neighbors = Neighbors.new(),
+  // The pairs that the latest `fuse_all` made.
+  pub readonly made_pairs: List<Pair> = [],
   // What all of that stands for.
   pub readonly tiling: ProofOnly<Tiling>,
 }
@@ -147,15 +149,18 @@ internal fn PairIndex.pairs(self) -> List<Pair> {
   @tallies.filter_map(tally => if tally.count > 0 { tally.pair } else { none })
 }
 
-// Lists the pairs at both ends of some pieces, which each cover `width` items.
-internal fn PairIndex.list_pairs_around(self, starts: [Size], width: Size, edit pairs: List<Pair>) {
+// Returns the pairs at both ends of some pieces, which each cover `width` items.
+internal fn PairIndex.pairs_around(self, starts: [Size], width: Size) -> List<Pair> {
   proved require @is_valid()
-  claim every start in starts { @are_listed_around(start, width, pairs) }
+  claim every start in starts { @are_listed_around(start, width, result) }
 
+  var pairs = List<Pair>()
   for start in starts {
     if @pair_at(start) is some(pair) { pairs.push(pair) }
     if @pair_at(start + width) is some(pair) { pairs.push(pair) }
   }
+
+  pairs
 }
 
 internal inline fn PairIndex.has_twins_at(self, boundary: Size) -> Bool {
@@ -511,6 +516,13 @@ internal spec fn PairIndex.has_pair_at(self, boundary: Int) -> Bool {
 // The pair that's counted at a boundary, if one is.
 internal spec fn PairIndex.counted_pair(self, boundary: Int) -> Pair? {
   if @has_pair_at(boundary) { @tiling.pair_at(boundary) } else { none }
+}
+
+// Whether `made_pairs` has each pair that's counted and has this symbol.
+internal spec fn PairIndex.has_listed_pairs_of(self, symbol: Symbol) -> Bool {
+  every at: Int {
+    if @counted_pair(at) is some(pair) and pair.has(symbol) { @made_pairs.has(pair) }
+  }
 }
 
 internal spec fn PairIndex.are_listed_around(self, start: Int, width: Int, pairs: [Pair]) -> Bool {

@@ -480,21 +480,12 @@ pub fn Sequence.fuse_all(edit self, pair: Pair) -> ignorable Symbol? fails Refus
   symbol = @symbol_for(pair) else fail :out_of_symbols
 
   spec before = self
-  var made: List<Pair>? = none
-  @fuse_everywhere(id, pair, symbol, Int(symbol) >= earlier_symbols, edit made)
-  prove @index.tiling.has_fused(before.index.tiling, (old self).index.found(pair), pair, symbol)
+  @fuse_everywhere(id, pair, symbol, is_just_made: Int(symbol) >= earlier_symbols)
+  proof fusing_everywhere(before, self, pair, symbol)
   prove every seam in (old self).index.found(pair) {
     found.has(seam - before.index.tiling.width(pair.left))
   }
 
-  proof fusing_is_as_described(
-    @index.tiling,
-    before.index.tiling,
-    before.index.found(pair),
-    found,
-    pair,
-    symbol,
-  )
   if @index.settle() { @prepare_leaders() }
   symbol
 }
@@ -522,9 +513,7 @@ pub fn Sequence.apply_rules(edit self) -> ignorable Size {
   agenda.add(@index.pairs(), @grammar)
   spec var done = 0
   loop {
-    invariant identical(@grammar, old @grammar)
-      and @original == old @original
-      and @has_barriers_of(old self)
+    invariant @has_the_rest_of(old self)
     invariant 0 <= done <= @alphabet_size() and @coverings() == (old self).after_rules(done)
     invariant @has_rules_left(done, agenda)
     invariant every at: Int {
@@ -533,10 +522,9 @@ pub fn Sequence.apply_rules(edit self) -> ignorable Size {
 
     symbol = agenda.pop() else break
     spec before = self
-    made = @apply_rule(symbol)
+    @apply_rule(symbol, edit agenda)
     proof taking_a_turn(old self, before, self, done, symbol)
     spec done = max(done, Int(symbol) + 1)
-    agenda.add(made, @grammar)
     turns += 1
     if turns % prepared_rules == 0 and agenda.size() >= long_agenda {
       @prepare_rules(agenda.lowest(prepared_rules))

@@ -50,6 +50,53 @@ proof fn pairs_change_beside_fusions(
   }
 }
 
+// What's known of a rule's pair before it's fused.
+proof fn starting_a_rule<T: Key + Copy + Owned>(sequence: Sequence<T>, pair: Pair, symbol: Symbol) {
+  require sequence.grammar.is_fusion_of(symbol, pair)
+  claim if sequence.index.found(pair).is_empty() {
+    sequence.has_applied(symbol, sequence)
+      and every at: Int { sequence.index.counted_pair(at) != pair }
+  }
+
+  searching_finds_the_seams(sequence, pair)
+  no_seam_is_missed(sequence.index, pair)
+}
+
+// Fusing a pair everywhere leaves none of it, and each pair that it makes is at an end of a fused
+// piece.
+proof fn fusing_everywhere<T: Key + Copy + Owned>(
+  before: Sequence<T>,
+  now: Sequence<T>,
+  pair: Pair,
+  symbol: Symbol,
+) {
+  require before.grammar.is_fusion_of(symbol, pair), now.has_fused(pair, symbol, before)
+
+  spec starts = before.search(pair)
+  claim now.has_applied(symbol, before)
+  claim every at: Int {
+    if now.is_edge(at) { before.is_edge(at) }
+  }
+
+  claim every at: Int {
+    if now.index.counted_pair(at) is some(each) {
+      each != pair
+        and (before.index.counted_pair(at) == each
+          or (each.has(symbol)
+            and (starts.has(at) or starts.has(at - now.grammar.word_of(symbol).size))))
+    }
+  }
+
+  (tiling, earlier, seams) = (now.index.tiling, before.index.tiling, before.index.found(pair))
+  searching_finds_the_seams(before, pair)
+  fusions_join_their_items(before.grammar, symbol, pair)
+  no_seam_is_missed(before.index, pair)
+  fusing_is_as_described(tiling, earlier, seams, starts, pair, symbol)
+  fusions_remove_edges(tiling, earlier, seams, pair, symbol)
+  pairs_change_beside_fusions(tiling, earlier, seams, pair, symbol)
+  prove every seam in seams { starts.has(seam - earlier.width(pair.left)) }
+}
+
 pub proof fn searching_the_coverings<T: Key + Copy + Owned>(
   first: Sequence<T>,
   now: Sequence<T>,

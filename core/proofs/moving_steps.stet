@@ -97,9 +97,8 @@ spec fn PairIndex.is_moving(self, fusion: Fusion, plan: Plan, counted_cells: [u3
     }
 }
 
-// Whether each pair that has a tally and has this symbol is listed, if there's a list.
-spec fn are_made(tallies: [Tally], symbol: Symbol, made: List<Pair>?) -> Bool {
-  pairs = made else return true
+// Whether each pair that has a tally and has this symbol is listed.
+spec fn are_made(tallies: [Tally], symbol: Symbol, pairs: [Pair]) -> Bool {
   every tally in tallies {
     tally.count == 0 or not tally.pair.has(symbol) or pairs.has(tally.pair)
   }

@@ -20,6 +20,19 @@ spec fn Sequence.has_only_been_edited(self, earlier: Sequence<T>) -> Bool {
     and @grammar.extends(earlier.grammar)
 }
 
+// Whether it has an earlier one's input, barriers and symbols, so that only its pieces may differ.
+spec fn Sequence.has_the_rest_of(self, earlier: Sequence<T>) -> Bool {
+  identical(@grammar, earlier.grammar)
+    and @original == earlier.original
+    and @has_barriers_of(earlier)
+}
+
+// Whether it's an earlier one in which just a pair's occurrences have been fused.
+spec fn Sequence.has_fused(self, pair: Pair, symbol: Symbol, earlier: Sequence<T>) -> Bool {
+  @index.tiling.has_fused(earlier.index.tiling, earlier.index.found(pair), pair, symbol)
+    and @has_the_rest_of(earlier)
+}
+
 // Whether `split_all` would find a piece. It makes the lists afresh if there are none.
 spec fn is_listed<T: Key + Copy + Owned>(
   symbol: Symbol,
@@ -50,7 +63,8 @@ proof fn pieces_stand_for_their_items<T: Key + Copy + Owned>(sequence: Sequence<
   pieces_have_ranges(sequence, piece)
 }
 
-proof fn fusions_spell_the_same<T: Key + Copy + Owned>(
+// Fusing at some seams takes away just those edges, and the pieces still spell the input.
+proof fn fusions_keep_the_input<T: Key + Copy + Owned>(
   tiling: Tiling,
   earlier: Tiling,
   seams: [Int],
@@ -63,11 +77,22 @@ proof fn fusions_spell_the_same<T: Key + Copy + Owned>(
     earlier.widths == grammar.widths(),
     spells(earlier, grammar.words, input)
   require tiling.has_fused(earlier, seams, pair, symbol), grammar.is_fusion_of(symbol, pair)
+  require every j in 0..seams.size {
+    every i in 0..j { seams[i] < seams[j] }
+  }
+
   claim spells(tiling, grammar.words, input)
+  claim tiling.count_below(tiling.size()) + seams.size == earlier.count_below(tiling.size())
+  claim every at in 0..tiling.size() {
+    tiling.is_edge(at) == (earlier.is_edge(at) and not seams.has(at))
+  }
 
   prove every at, piece in tiling.pieces {
     grammar.word_of(piece.symbol).get(at - piece.start) == input[at]
   }
+
+  fusions_remove_edges(tiling, earlier, seams, pair, symbol)
+  losing_edges(earlier, tiling, seams, tiling.size())
 }
 
 // A search of the pieces finds the occurrences whose seams the index has.
