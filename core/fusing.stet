@@ -7,6 +7,19 @@ pub data Widths { left: u32, right: u32 }
 
 type Side = left | right
 
+// The pair that's being fused, which has this id, and the symbol that it's fused into.
+type Fusion {
+  id: u32,
+  symbol: Symbol,
+  widths: Widths,
+  is_just_made: Bool,
+  // The proofs also need the pair itself, and some of the index as it was.
+  pair: ProofOnly<Pair>,
+  cells: ProofOnly<List<u32>>,
+  tiling: ProofOnly<Tiling>,
+  tallies: ProofOnly<List<Tally>>,
+}
+
 internal inline fn widths_in<T: Key + Copy + Owned>(grammar: Grammar<T>, pair: Pair) -> Widths {
   claim result.left == grammar.widths()[Int(pair.left)]
     and result.right == grammar.widths()[Int(pair.right)]
@@ -66,22 +79,20 @@ internal fn PairIndex.fuse_all(
     each == id or tally.count == 0 or @lists.base(tally.seams).is_apart_from(whole_block)
   }
 
-  fusion: ProofOnly<Fusion> = proof_only(
-    Fusion {
-      id,
-      pair,
-      symbol: fused,
-      is_just_made,
-      cells: @cells.values,
-      tiling: @tiling,
-      tallies: @tallies,
-    }
-  )
-  var plan: ProofOnly<Plan> =
-    proof_only(Plan { tiling: @tiling, pairs: pairs_in_use(@tallies, @tallies.size) })
+  fusion = Fusion {
+    id,
+    symbol: fused,
+    widths,
+    is_just_made,
+    pair: proof_only(pair),
+    cells: proof_only(@cells.values),
+    tiling: @tiling,
+    tallies: proof_only(@tallies),
+  }
+
   proof starting_a_fusion(self, fusion)
   spec start = self
-  @rewrite(id, fused, widths, alphabet_size, edit layout, fusion, edit plan)
+  plan = @rewrite_cells(fusion, alphabet_size, edit layout)
   spec (lefts, rights, cells) = (@lefts, @rights, @cells.values)
   proof after_rewriting(fusion, plan, cells, lefts, rights)
   proof marks_after_rewriting(fusion, plan, cells, lefts, rights, @runs)
@@ -108,8 +119,8 @@ internal fn PairIndex.fuse_all(
   prove every each, planned in plan.pairs { not planned.has(fused) or @is_reserved(each) }
 
   // Where two occurrences touch, the seam moved on the right of one and then the left of the other.
-  @move_groups(:right, fused, widths, is_just_made, fusion, plan, proof_only(between))
-  @move_groups(:left, fused, widths, is_just_made, fusion, plan, proof_only(cells))
+  @move_groups(:right, fusion, plan, proof_only(between))
+  @move_groups(:left, fusion, plan, proof_only(cells))
   prove runs_are_marked(@runs, cells, @tiling)
   prove every at: Int {
     @has_pair_at(at) == ((old self).has_pair_at(at) and @tiling.pair_at(at) is not none)
@@ -124,62 +135,6 @@ internal fn PairIndex.fuse_all(
 
   if is_just_made { @logged_ids.finish(fused) }
   count
-}
-
-// Fuses the occurrences in the cells and the layout, and leaves the tallies as they were.
-inline fn PairIndex.rewrite(
-  edit self,
-  id: u32,
-  fused: Symbol,
-  widths: Widths,
-  alphabet_size: Size,
-  edit layout: Layout,
-  fusion: ProofOnly<Fusion>,
-  edit plan: ProofOnly<Plan>,
-) {
-  proved require @is_valid() and @matches(layout) and fusion.is_start_of(self) and fusion.is_valid()
-  proved require id == fusion.id and fused == fusion.symbol and fusion.has_widths(widths)
-  proved require plan.tiling == @tiling and fusion.has_taken(plan.pairs, @tallies, @free_ids)
-  proved require every _, pair in plan.pairs { not pair.has(fused) }
-  claim fusion.is_done_below(@cells.values.size, plan.tiling) and @tiling == plan.tiling
-  claim fusion.has_reached(plan, @cells.values, @lefts, @rights, @tallies, @free_ids)
-  claim has_edges_of(layout, @tiling) and has_same_barriers(layout, old layout)
-  claim @is_consistent(id) and @cells.has_only_low_symbols()
-  claim identical(self, PairIndex {
-    ..old self,
-    cells: @cells,
-    tallies: @tallies,
-    free_ids: @free_ids,
-    lefts: @lefts,
-    rights: @rights,
-    tiling: @tiling,
-  })
-
-  // Each group has a different neighbor.
-  count = Int(@tallies[id].count)
-  most_groups = min(count, alphabet_size)
-  @lefts.prepare(count, most_groups)
-  @rights.prepare(count, most_groups)
-  prove fusion.is_rewritten(plan.tiling, @cells.values, @lefts, @rights)
-  seams = @lists.seams_in_block(@tallies[id].seams)
-  prove seams == @lists.seams(@tallies[id].seams)
-    and @lists.lists_all(@tallies[id].seams, id, @cells.values)
-  rewrite_cells(
-    seams,
-    id,
-    wall | u32(fused),
-    widths,
-    edit @cells.values,
-    edit layout,
-    edit @lefts,
-    edit @rights,
-    @ranking,
-    edit @tallies,
-    edit @free_ids,
-    fusion,
-    edit plan,
-  )
-  @tiling = proof_only(plan.tiling)
 }
 
 // Drops the seams whose pieces have since fused with others. The layout can tell, and is much
@@ -226,217 +181,16 @@ inline fn PairIndex.drop_broken_seams(edit self, id: u32, widths: Widths, layout
   proof other_counts_are_kept(old self, self, @cells.values, @cells.values, id, -1)
 }
 
-// Fuses a pair's occurrences in the cells and the layout, and groups the seams on either side.
-fn rewrite_cells(
-  seams: [u32],
-  id: u32,
-  label: u32,
-  widths: Widths,
-  edit cells: [u32],
-  edit layout: Layout,
-  edit lefts: Neighbors,
-  edit rights: Neighbors,
-  ranking: Ranking,
-  edit tallies: List<Tally>,
-  edit free_ids: List<u32>,
-  fusion: ProofOnly<Fusion>,
-  edit plan: ProofOnly<Plan>,
-) {
-  proved require fusion.is_valid()
-    and id == fusion.id
-    and label == wall + u32(fusion.symbol)
-    and fusion.has_widths(widths)
-  proved require is_rising(seams) and every at, cell in fusion.cells {
-    cell != id or any seam in seams { seam == at }
-  }
-
-  proved require plan.tiling == fusion.tiling
-    and fusion.has_reached(plan, cells, lefts, rights, tallies, free_ids)
-  proved require has_edges_of(layout, plan.tiling)
-    and every at: Int { not (layout.has_barrier(at) and is_seam(fusion.cells, at)) }
-  claim fusion.is_done_below(cells.size, plan.tiling)
-    and fusion.has_reached(plan, cells, lefts, rights, tallies, free_ids)
-  claim has_edges_of(layout, plan.tiling) and has_same_barriers(layout, old layout)
-
-  for seam in seams.first_items(lookahead) { prefetch_occurrence(seam, widths, cells, layout) }
-
-  spec step = fusion.tiling.step(fusion.pair)
-  spec var reached = 0
-  for at, seam in seams {
-    invariant reached == (if at == 0 { 0 } else { seams[at - 1] + 1 }) and reached <= cells.size
-    invariant fusion.is_done_below(reached, plan.tiling)
-      and fusion.has_reached(plan, cells, lefts, rights, tallies, free_ids)
-    invariant has_edges_of(layout, plan.tiling) and has_same_barriers(layout, old layout)
-
-    if at + lookahead < seams.size {
-      prefetch_occurrence(seams[at + lookahead], widths, cells, layout)
-    }
-
-    is_current = cells[seam] == id
-    proof nothing_between(fusion.cells, id, step, reached, seam)
-    proof reaching_a_seam(fusion, plan.tiling, seam)
-    proof fusing_changes_pairs(fusion, plan.tiling, seam)
-    prove is_current == fusion.is_fused_at(seam)
-    spec reached = seam + 1
-    if not is_current { continue }
-
-    layout.join(seam)
-    rewrite_occurrence(
-      seam,
-      label,
-      widths,
-      edit cells,
-      edit lefts,
-      edit rights,
-      ranking,
-      edit tallies,
-      edit free_ids,
-      fusion,
-      edit plan,
-    )
-  }
-
-  proof nothing_between(fusion.cells, id, step, reached, cells.size)
-}
-
-// Labels one occurrence's piece, and moves the seams at its two ends.
-inline fn rewrite_occurrence(
-  seam: u32,
-  label: u32,
-  widths: Widths,
-  edit cells: [u32],
-  edit lefts: Neighbors,
-  edit rights: Neighbors,
-  ranking: Ranking,
-  edit tallies: List<Tally>,
-  edit free_ids: List<u32>,
-  fusion: ProofOnly<Fusion>,
-  edit plan: ProofOnly<Plan>,
-) {
-  proved require fusion.is_valid()
-    and label == wall + u32(fusion.symbol)
-    and fusion.has_widths(widths)
-  proved require fusion.is_fused_at(seam) and fusion.is_done_below(seam, plan.tiling)
-  proved require fusion.has_reached(plan, cells, lefts, rights, tallies, free_ids)
-  claim fusion.is_done_below(seam + 1, plan.tiling)
-    and fusion.has_reached(plan, cells, lefts, rights, tallies, free_ids)
-  claim every at: Int {
-    plan.tiling.is_edge(at) == (at != seam and (old plan).tiling.is_edge(at))
-  }
-
-  start = seam - widths.left
-  end = seam + widths.right
-  spec fused = Piece { symbol: fusion.symbol, start, end }
-  proof {
-    reaching_a_seam(fusion, plan.tiling, seam)
-    fusing_changes_pairs(fusion, plan.tiling, seam)
-    fusing_the_next(plan.tiling, fusion.tiling, fusion.seams_below(seam), fusion.pair, fused, seam)
-    fusing_tiles(plan.tiling, fused, seam)
-  }
-
-  prove every at, _ in lefts.sources { at < start }
-  prove every at, _ in rights.sources { at <= start }
-  before = cells[start]
-  cells[seam] = wall
-  cells[Int(start) + 1] = label
-  if before < wall {
-    cells[start] = move_seam(
-      :left,
-      start,
-      before,
-      edit lefts,
-      ranking,
-      edit tallies,
-      edit free_ids,
-      fusion,
-      edit plan,
-    )
-  }
-
-  proof groups_are_kept(fusion, :right, rights, plan.pairs, old plan.pairs)
-  spec middle = plan
-  after = cells[end]
-  if after < wall {
-    cells[end] = move_seam(
-      :right,
-      end,
-      after,
-      edit rights,
-      ranking,
-      edit tallies,
-      edit free_ids,
-      fusion,
-      edit plan,
-    )
-  }
-
-  proof groups_are_kept(fusion, :left, lefts, plan.pairs, middle.pairs)
-  plan = proof_only(Plan { tiling: plan.tiling.with_piece(fused), pairs: plan.pairs })
-  prove every at, cell in cells {
-    fusion.is_rewritten_at(at, cell, plan.tiling, lefts, rights)
-  } by {
-    prove fusion.is_rewritten_at(at, (old cells)[at], (old plan).tiling, old lefts, old rights)
-    cases at < start, at == start, at < end, at == end
-  }
-
-  prove fusion.is_rewritten(plan.tiling, cells, lefts, rights)
-}
-
-inline fn prefetch_occurrence(seam: Int, widths: Widths, cells: [u32], layout: Layout) {
-  cells.prefetch(seam - widths.left)
-  cells.prefetch(seam)
-  cells.prefetch(seam + widths.right)
-  layout.prefetch(seam)
-}
-
-// Adds a seam to its group, and returns the id of the pair that it's moving to.
-inline fn move_seam(
-  side: Side,
-  seam: u32,
-  old_id: u32,
-  edit neighbors: Neighbors,
-  ranking: Ranking,
-  edit tallies: List<Tally>,
-  edit free_ids: List<u32>,
-  fusion: ProofOnly<Fusion>,
-  edit plan: ProofOnly<Plan>,
-) -> u32 {
-  proved require fusion.is_valid() and fusion.has_taken(plan.pairs, tallies, free_ids)
-  proved require neighbors.is_filling() and fusion.has_groups(side, neighbors, plan.pairs)
-  proved require plan.pairs.get(old_id) is some(pair) and fusion.is_beside(side, pair)
-  proved require every earlier, _ in neighbors.sources { earlier < seam }
-  claim fusion.has_taken(plan.pairs, tallies, free_ids)
-    and fusion.has_groups(side, neighbors, plan.pairs)
-  claim plan.tiling == old plan.tiling and fusion.only_adds(side, plan.pairs, old plan.pairs)
-  claim neighbors.has_added(seam, old_id, result, old neighbors)
-  claim ((old neighbors).new_id_of(old_id) else result) == result
-
-  slot = neighbors.slot_for(old_id)
-  if not neighbors.is_vacant(slot) { return neighbors.add(slot, seam, old_id) }
-
-  spec new_pair = side.with_inner(plan.pairs[old_id], fusion.symbol)
-  prove every _, pair in plan.pairs { pair != new_pair }
-  tallies.prefetch(old_id)
-  ranking.prefetch(old_id)
-  new_id = take_id(edit tallies, edit free_ids)
-  neighbors.start_group(slot, seam, old_id, new_id)
-  plan = proof_only(Plan { tiling: plan.tiling, pairs: plan.pairs.with_entry(new_id, new_pair) })
-  new_id
-}
-
 // Moves each group on one side from its old pair to its new one.
 inline fn PairIndex.move_groups(
   edit self,
   side: Side,
-  fused: Symbol,
-  widths: Widths,
-  is_just_made: Bool,
-  fusion: ProofOnly<Fusion>,
+  fusion: Fusion,
   plan: ProofOnly<Plan>,
   after: ProofOnly<List<u32>>,
 ) {
   spec neighbors = (old self).side(side)
-  proved require fused == fusion.symbol and fusion.has_widths(widths) and neighbors.is_filling()
+  proved require neighbors.is_filling()
   proved require fusion.has_planned(plan, @cells.values) and @tiling == plan.tiling
   proved require @is_moving(fusion, plan, fusion.before_moving(neighbors, after))
   proved require fusion.can_move(side, neighbors, plan, after, @cells.values)
@@ -445,8 +199,8 @@ inline fn PairIndex.move_groups(
     not fusion.is_made_on(side, pair) or @is_reserved(id)
   }
 
-  proved require is_just_made == fusion.is_just_made and are_made(@tallies, fused, @made_pairs)
-  claim are_made(@tallies, fused, @made_pairs)
+  proved require are_made(@tallies, fusion.symbol, @made_pairs)
+  claim are_made(@tallies, fusion.symbol, @made_pairs)
   claim @is_moving(fusion, plan, after) and @side(side).is_empty()
   claim @has_only_moved(side, old self, fusion, plan)
   claim every at, _ in neighbors.sources {
@@ -461,14 +215,14 @@ inline fn PairIndex.move_groups(
   prove fusion.before_moving(@side(side), after) == fusion.before_moving(neighbors, after)
 
   // The log finds a pair by its newer symbol, so it only takes those of the newest.
-  is_logged = is_just_made
+  is_logged = fusion.is_just_made
     and (if side == :left { @lefts.size() } else { @rights.size() }) <= max_logged_pairs
   loop {
     spec waiting = @side(side)
 
     invariant @is_moving(fusion, plan, fusion.before_moving(waiting, after))
     invariant @has_only_moved(side, old self, fusion, plan)
-    invariant are_made(@tallies, fused, @made_pairs)
+    invariant are_made(@tallies, fusion.symbol, @made_pairs)
     invariant waiting.is_written_to(@lists) and waiting.sources == neighbors.sources
     invariant every old_id: u32 {
       if waiting.group_of(old_id) is some(group) {
@@ -503,7 +257,7 @@ inline fn PairIndex.move_groups(
       after,
       @cells.values,
     )
-    @move_group(group, side, fused, widths, is_logged, fusion, plan, proof_only(change))
+    @move_group(group, side, is_logged, fusion, plan, proof_only(change))
     @made_pairs.push(@tallies[group.new_id].pair)
   }
 
@@ -513,7 +267,7 @@ inline fn PairIndex.move_groups(
 inline fn PairIndex.pop_group(
   edit self,
   side: Side,
-  fusion: ProofOnly<Fusion>,
+  fusion: Fusion,
   plan: ProofOnly<Plan>,
   counted_cells: ProofOnly<List<u32>>,
 ) -> Group? {
@@ -532,18 +286,13 @@ inline fn PairIndex.move_group(
   edit self,
   group: Group,
   side: Side,
-  fused: Symbol,
-  widths: Widths,
   is_logged: Bool,
-  fusion: ProofOnly<Fusion>,
+  fusion: Fusion,
   plan: ProofOnly<Plan>,
   change: ProofOnly<CellChange>,
 ) {
   spec moved = (old @lists).seams(group.list())
-  proved require fused == fusion.symbol
-    and fusion.has_widths(widths)
-    and @is_moving(fusion, plan, change.before)
-    and (fusion.is_just_made or not is_logged)
+  proved require @is_moving(fusion, plan, change.before) and (fusion.is_just_made or not is_logged)
   proved require 0 < group.size < linked
     and @lists.is_sound(group.list())
     and @has_no_list_in(group.list())
@@ -553,8 +302,8 @@ inline fn PairIndex.move_group(
   proved require every at, cell in change.before { cell >= wall or is_seam(@cells.values, at) }
   proved require plan.pairs.get(group.old_id) is some(was)
     and fusion.is_beside(side, was)
-    and plan.pairs.get(group.new_id) == side.with_inner(was, fused)
-    and (not side.with_inner(was, fused).is_twins()
+    and plan.pairs.get(group.new_id) == side.with_inner(was, fusion.symbol)
+    and (not side.with_inner(was, fusion.symbol).is_twins()
       or agree_on(group.new_id, change.after, @cells.values))
     and (group.old_id == fusion.id
       or not was.is_twins()
@@ -598,8 +347,8 @@ inline fn PairIndex.move_group(
   old_pair = @tallies[group.old_id].pair
   prove old_pair == plan.pairs[group.old_id] and old_pair.newer() < @tiling.widths.size
   pair = match side {
-    :left => Pair { left: old_pair.left, right: fused }
-    :right => Pair { left: fused, right: old_pair.right }
+    :left => Pair { left: old_pair.left, right: fusion.symbol }
+    :right => Pair { left: fusion.symbol, right: old_pair.right }
   }
 
   seams = SeamList.of(group.head, group.size)
@@ -612,7 +361,7 @@ inline fn PairIndex.move_group(
     @lists,
     seams,
     pair,
-    widths.left + widths.right,
+    fusion.widths.left + fusion.widths.right,
     proof_only(
       Counted {
         id: group.new_id,
@@ -632,7 +381,7 @@ inline fn PairIndex.move_group(
   // If the old pair is the one that was fused, it has no count left.
   has_count = @tallies[group.old_id].count > 0
   lost = if old_pair.is_twins() {
-    width = if side == :left { widths.left } else { widths.right }
+    width = if side == :left { fusion.widths.left } else { fusion.widths.right }
     shorten_runs(
       edit @runs,
       @lists,
@@ -689,7 +438,7 @@ inline fn PairIndex.open_tally(edit self, id: u32, tally: Tally, is_logged: Bool
 inline fn PairIndex.write_lists(
   edit self,
   side: Side,
-  fusion: ProofOnly<Fusion>,
+  fusion: Fusion,
   plan: ProofOnly<Plan>,
   counted_cells: ProofOnly<List<u32>>,
 ) {

@@ -2,17 +2,6 @@
 // later.
 part of pair_index
 
-// The pair that's being fused, and the index as it was.
-spec data Fusion {
-  id: u32,
-  pair: Pair,
-  symbol: Symbol,
-  is_just_made: Bool,
-  cells: [u32],
-  tiling: Tiling,
-  tallies: [Tally],
-}
-
 // `pairs` has the pair of each id that was in use or has been taken since.
 spec data Plan { tiling: Tiling, pairs: SpecMap<u32, Pair> }
 
@@ -32,11 +21,9 @@ spec fn Fusion.is_valid(self) -> Bool {
     })
     and Int(@symbol) < @tiling.widths.size <= wall
     and (not @is_just_made or @tiling.widths.size == Int(@symbol) + 1)
-    and @tiling.width(@symbol) == @tiling.width(@pair.left) + @tiling.width(@pair.right)
-}
-
-spec fn Fusion.has_widths(self, widths: Widths) -> Bool {
-  widths.left == @tiling.width(@pair.left) and widths.right == @tiling.width(@pair.right)
+    and @widths.left == @tiling.width(@pair.left)
+    and @widths.right == @tiling.width(@pair.right)
+    and @tiling.width(@symbol) == @widths.left + @widths.right
 }
 
 spec fn Fusion.is_fused_at(self, seam: Int) -> Bool {
@@ -183,21 +170,31 @@ spec fn Fusion.is_rewritten_at(
 }
 
 // All that holds between one occurrence and the next.
-spec fn Fusion.has_reached(
-  self,
-  plan: Plan,
-  cells: [u32],
-  lefts: Neighbors,
-  rights: Neighbors,
-  tallies: [Tally],
-  free_ids: [u32],
-) -> Bool {
-  @has_taken(plan.pairs, tallies, free_ids)
-    and lefts.is_filling()
-    and rights.is_filling()
-    and @has_groups(:left, lefts, plan.pairs)
-    and @has_groups(:right, rights, plan.pairs)
-    and @is_rewritten(plan.tiling, cells, lefts, rights)
+spec fn PairIndex.has_reached(self, fusion: Fusion, plan: Plan) -> Bool {
+  fusion.has_taken(plan.pairs, @tallies, @free_ids)
+    and @lefts.is_filling()
+    and @rights.is_filling()
+    and fusion.has_groups(:left, @lefts, plan.pairs)
+    and fusion.has_groups(:right, @rights, plan.pairs)
+    and fusion.is_rewritten(plan.tiling, @cells.values, @lefts, @rights)
+}
+
+// Whether it's the index `start`, once all of the occurrences have been rewritten.
+spec fn PairIndex.has_rewritten(self, start: PairIndex, fusion: Fusion, plan: Plan) -> Bool {
+  fusion.is_done_below(@cells.values.size, plan.tiling)
+    and @tiling == plan.tiling
+    and @has_reached(fusion, plan)
+    and @is_consistent(fusion.id)
+    and @cells.has_only_low_symbols()
+    and identical(self, PairIndex {
+      ..start,
+      cells: @cells,
+      tallies: @tallies,
+      free_ids: @free_ids,
+      lefts: @lefts,
+      rights: @rights,
+      tiling: @tiling,
+    })
 }
 
 spec fn has_edges_of(layout: Layout, tiling: Tiling) -> Bool {
@@ -239,12 +236,10 @@ proof fn starting_a_fusion(index: PairIndex, fusion: Fusion) {
   require index.has_no_piece_of(fusion.symbol),
     Int(fusion.symbol) < index.tiling.widths.size <= wall,
     not fusion.is_just_made or index.can_log_pairs_of(fusion.symbol)
-  require index.tiling.width(fusion.symbol)
-    == index.tiling.width(fusion.pair.left) + index.tiling.width(fusion.pair.right)
-
-  spec pairs = pairs_in_use(index.tallies, index.tallies.size)
-  claim fusion.is_valid() and fusion.has_taken(pairs, index.tallies, index.free_ids)
-  claim every _, pair in pairs { not pair.has(fusion.symbol) }
+  require fusion.widths.left == index.tiling.width(fusion.pair.left),
+    fusion.widths.right == index.tiling.width(fusion.pair.right),
+    index.tiling.width(fusion.symbol) == fusion.widths.left + fusion.widths.right
+  claim fusion.is_valid()
 
   every_tally_has_a_seam(index)
 }
