@@ -1,6 +1,6 @@
 // Holds the pieces' symbols, and for each pair of neighbors, its count and the seams where it is.
 // Call `settle` after each edit, or each series of them, to keep the ranking quick to read.
-part building, fusing, preparing, rewriting, upkeep
+part building, fusing, moving, preparing, rewriting, upkeep
 part proofs/index_rules, proofs/building_steps, proofs/rewriting_steps, proofs/moving_steps
 
 import parallel

@@ -165,6 +165,124 @@ spec fn Fusion.shortens_runs(self, seams: [u32], side: Side, twins: Pair, tiling
   every seam in seams { tiling.pair_at(seam) == side.with_inner(twins, @symbol) }
 }
 
+// Whether a group has just been taken off those that are waiting, and `change` is what moving it
+// does.
+spec fn PairIndex.can_move_group(
+  self,
+  group: Group,
+  side: Side,
+  fusion: Fusion,
+  plan: Plan,
+  change: CellChange,
+) -> Bool {
+  seams = @lists.seams(group.list())
+  was = plan.pairs.get(group.old_id) else return false
+  @is_moving(fusion, plan, change.before)
+    and 0 < group.size < linked
+    and @lists.is_sound(group.list())
+    and @has_no_list_in(group.list())
+    and @is_reserved(group.new_id)
+    and fusion.is_change_of(change, group, seams)
+    and change.before.size == @cells.values.size
+    and (every at, cell in change.before { cell >= wall or is_seam(@cells.values, at) })
+    and fusion.is_beside(side, was)
+    and plan.pairs.get(group.new_id) == side.with_inner(was, fusion.symbol)
+    and (not side.with_inner(was, fusion.symbol).is_twins()
+      or agree_on(group.new_id, change.after, @cells.values))
+    and (group.old_id == fusion.id
+      or not was.is_twins()
+      or (agree_on(group.old_id, change.after, @cells.values)
+        and fusion.shortens_runs(seams, side, was, @tiling)))
+}
+
+// Whether moving a group has marked the runs that it shortened, and left alone all that the other
+// groups rely on.
+spec fn PairIndex.has_moved_group(self, group: Group, plan: Plan, earlier: PairIndex) -> Bool {
+  identical(self, PairIndex {
+    ..earlier,
+    tallies: @tallies,
+    free_ids: @free_ids,
+    ids: @ids,
+    logged_ids: @logged_ids,
+    dwindled_ids: @dwindled_ids,
+    ranking: @ranking,
+    runs: @runs,
+  })
+    and @tallies.size <= wall
+    and @tiling.keeps_marks(@runs, earlier.runs, @cells.values)
+    and (every id, tally in @tallies {
+      id == group.new_id or tally.count == 0 or has_pair(earlier.tallies, u32(id), tally.pair)
+    })
+    and (every id: u32 {
+      if id != group.new_id and earlier.is_reserved(id) { @is_reserved(id) }
+    })
+    and (every list: SeamList {
+      if earlier.has_no_list_in(list) and group.list().is_apart_from(list) { @has_no_list_in(list) }
+    })
+    and if plan.pairs.get(group.old_id) is some(was) and was.is_twins() {
+      every seam in earlier.lists.seams(group.list()) {
+        if @tiling.ends_run(seam, @cells.values) { @runs.has_mark(seam) }
+      }
+    }
+}
+
+// The cells that a group's new pair is counted in. Twins are counted in the real ones, since their
+// count depends on the pieces.
+spec fn PairIndex.counted_for(self, group: Group, pair: Pair, change: CellChange) -> Counted {
+  cells = if pair.is_twins() { @cells.values } else { change.after }
+  Counted { id: group.new_id, cells, tiling: @tiling }
+}
+
+// What a group's move does to the true counts of its new pair and its old one.
+proof fn starting_a_move(
+  index: PairIndex,
+  group: Group,
+  side: Side,
+  fusion: Fusion,
+  plan: Plan,
+  change: CellChange,
+) {
+  require index.can_move_group(group, side, fusion, plan, change)
+
+  spec (cells, tiling) = (index.cells.values, index.tiling)
+  spec seams = index.lists.seams(group.list())
+  spec was = plan.pairs[group.old_id]
+  spec pair = side.with_inner(was, fusion.symbol)
+  claim index.tallies.get(group.old_id)?.pair == was and was.newer() < tiling.widths.size
+  claim (index.tallies[group.old_id].count > 0) == (group.old_id != fusion.id)
+  claim tiling.is_id_of(pair, group.new_id, cells) and tiling.is_id_of(was, group.old_id, cells)
+  claim if pair.is_twins() {
+    true_count(change.after, group.new_id, tiling.step(pair))
+      == true_count(cells, group.new_id, tiling.step(pair))
+  }
+
+  claim if group.old_id != fusion.id {
+    step = tiling.step(was)
+    left = true_count(change.after, group.old_id, step)
+    lost = if was.is_twins() {
+      pairs_lost(cells, group.old_id, step, seams, side == :left)
+    } else {
+      seams.size
+    }
+
+    true_count(change.before, group.old_id, step) == left + lost
+      and (left > 0) == change.after.has(group.old_id)
+  }
+
+  prove group.old_id == fusion.id
+    or (change.before[seams[0]] == group.old_id and index.tallies[group.old_id].count > 0)
+  planned_ids_are_unique(fusion, plan, cells, group.new_id)
+  planned_ids_are_unique(fusion, plan, cells, group.old_id)
+  if pair.is_twins() {
+    count_is_kept(change.after, cells, group.new_id, tiling.step(pair))
+  }
+
+  if group.old_id != fusion.id {
+    moving_a_group(fusion, plan, change, group, seams, side, cells)
+    seams_are_counted(change.after, group.old_id, tiling.step(was))
+  }
+}
+
 // Taking a group off those that are waiting makes its move. `all` are the groups that there were.
 proof fn popping_a_group(
   fusion: Fusion,
