@@ -1,5 +1,6 @@
 // Fuses all of a pair's occurrences at once, into a symbol that no piece in the sequence has. All
 // the pairs that this makes are new, so none has to be looked up, and each list is written once.
+// It has two halves, which are in rewriting.stet and moving.stet.
 part of pair_index
 
 // The numbers of items that a pair's symbols cover.
@@ -70,71 +71,44 @@ internal fn PairIndex.fuse_all(
   claim @has_listed_pairs_of(fused)
 
   proof tallies_are_found(self, pair)
-  @made_pairs.clear()
   count = Int(@tallies[id].count)
-  if not @tallies[id].seams.is_block() { @prune(id) }
-  whole_block = @tallies[id].seams
-  @drop_broken_seams(id, widths, layout)
-  prove every each, tally in @tallies {
-    each == id or tally.count == 0 or @lists.base(tally.seams).is_apart_from(whole_block)
-  }
+  block = @trim_list(id, widths, layout)
+  @made_pairs.clear()
 
-  fusion = Fusion {
-    id,
-    symbol: fused,
-    widths,
-    is_just_made,
-    pair: proof_only(pair),
-    cells: proof_only(@cells.values),
-    tiling: @tiling,
-    tallies: proof_only(@tallies),
-  }
-
-  proof starting_a_fusion(self, fusion)
   spec start = self
+  fusion = @fusion_of(id, fused, widths, is_just_made)
+  proof starting_a_fusion(self, fusion)
   plan = @rewrite_cells(fusion, alphabet_size, edit layout)
-  spec (lefts, rights, cells) = (@lefts, @rights, @cells.values)
-  proof after_rewriting(fusion, plan, cells, lefts, rights)
-  proof marks_after_rewriting(fusion, plan, cells, lefts, rights, @runs)
-  proof labels_after_rewriting(fusion, plan.tiling, start.cells, @cells, lefts, rights)
 
-  @seam_count -= count
-  @recount(id, -count)
-  spec recounted = self
-  @lists.release(whole_block)
-  prove every tally in @tallies {
-    tally.count == 0 or @lists.keeps(recounted.lists, tally.seams)
-  }
-
-  spec between = fusion.before_moving(lefts, cells)
-  proof other_counts_are_kept(
-    start,
-    self,
-    fusion.cells,
-    fusion.before_moving(rights, between),
-    id,
-    -1,
-  )
-  prove @is_moving(fusion, plan, fusion.before_moving(rights, between))
-  prove every each, planned in plan.pairs { not planned.has(fused) or @is_reserved(each) }
+  spec rewritten = self
+  @drop_tally(id, block)
+  proof between_the_halves(start, rewritten, self, fusion, plan)
 
   // Where two occurrences touch, the seam moved on the right of one and then the left of the other.
-  @move_groups(:right, fusion, plan, proof_only(between))
-  @move_groups(:left, fusion, plan, proof_only(cells))
-  prove runs_are_marked(@runs, cells, @tiling)
+  @move_groups(:right, fusion, plan)
+  @move_groups(:left, fusion, plan)
+  prove runs_are_marked(@runs, @cells.values, @tiling)
   prove every at: Int {
     @has_pair_at(at) == ((old self).has_pair_at(at) and @tiling.pair_at(at) is not none)
   }
 
-  proof fusing_changes_pairs(fusion, @tiling, cells.size)
-  prove every at in 0..cells.size {
-    @tiling.pair_at(at) is none or fusion.tiling.pair_at(at) is not none
-  } by {
-    prove fusion.has_changed_at(at, @tiling, cells.size)
-  }
-
   if is_just_made { @logged_ids.finish(fused) }
   count
+}
+
+// Makes a block of a pair's list, without its broken seams. Returns all the room that the block
+// has.
+inline fn PairIndex.trim_list(edit self, id: u32, widths: Widths, layout: Layout) -> SeamList {
+  spec was = (old @tallies)[id]
+  proved require @is_valid() and @matches(layout) and id < @tallies.size and was.count > 0
+  proved require widths.left == @tiling.width(was.pair.left)
+    and widths.right == @tiling.width(was.pair.right)
+  claim @is_valid() and @only_changes_list(id, old self) and @owns_block(id, result)
+
+  if not @tallies[id].seams.is_block() { @prune(id) }
+  block = @tallies[id].seams
+  @drop_broken_seams(id, widths, layout)
+  block
 }
 
 // Drops the seams whose pieces have since fused with others. The layout can tell, and is much
@@ -181,6 +155,40 @@ inline fn PairIndex.drop_broken_seams(edit self, id: u32, widths: Widths, layout
   proof other_counts_are_kept(old self, self, @cells.values, @cells.values, id, -1)
 }
 
+inline fn PairIndex.fusion_of(
+  self,
+  id: u32,
+  symbol: Symbol,
+  widths: Widths,
+  is_just_made: Bool,
+) -> Fusion {
+  Fusion {
+    id,
+    symbol,
+    widths,
+    is_just_made,
+    pair: proof_only(@pair_with_id(id)),
+    cells: proof_only(@cells.values),
+    tiling: @tiling,
+    tallies: proof_only(@tallies),
+  }
+}
+
+// Takes away all of the fused pair's count, and frees its block.
+inline fn PairIndex.drop_tally(edit self, id: u32, block: SeamList) {
+  proved require @is_consistent(id) and id < @tallies.size and @owns_block(id, block)
+  claim @has_dropped(id, old self)
+
+  count = Int(@tallies[id].count)
+  @seam_count -= count
+  @recount(id, -count)
+  spec recounted = self
+  @lists.release(block)
+  prove every tally in @tallies {
+    tally.count == 0 or @lists.keeps(recounted.lists, tally.seams)
+  }
+}
+
 // The claims above are written in terms of these definitions.
 
 internal spec fn PairIndex.has_id(self, pair: Pair, id: u32) -> Bool {
@@ -189,4 +197,11 @@ internal spec fn PairIndex.has_id(self, pair: Pair, id: u32) -> Bool {
 
 internal spec fn PairIndex.pair_with_id(self, id: u32) -> Pair {
   @tallies.get(id)?.pair else Pair { left: 0, right: 0 }
+}
+
+// Whether a block is in use, and no tally but this id's has any of it.
+spec fn PairIndex.owns_block(self, id: u32, block: SeamList) -> Bool {
+  @lists.has_block_of(block) and every each, tally in @tallies {
+    each == id or tally.count == 0 or @lists.base(tally.seams).is_apart_from(block)
+  }
 }

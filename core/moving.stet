@@ -3,14 +3,9 @@
 part of pair_index
 
 // Moves each group on one side from its old pair to its new one.
-inline fn PairIndex.move_groups(
-  edit self,
-  side: Side,
-  fusion: Fusion,
-  plan: ProofOnly<Plan>,
-  after: ProofOnly<List<u32>>,
-) {
+inline fn PairIndex.move_groups(edit self, side: Side, fusion: Fusion, plan: ProofOnly<Plan>) {
   spec neighbors = (old self).side(side)
+  spec after = (old self).after_moving(side, fusion)
   proved require neighbors.is_filling()
   proved require fusion.has_planned(plan, @cells.values) and @tiling == plan.tiling
   proved require @is_moving(fusion, plan, fusion.before_moving(neighbors, after))

@@ -17,6 +17,11 @@ spec fn Fusion.cell_before_moving(self, at: Int, neighbors: Neighbors, cell: u32
   if neighbors.new_id_of(old_id) is none { cell } else if old_id == @id { wall } else { old_id }
 }
 
+// The cells as the tallies count them once a side's groups have moved. The right side's go first.
+spec fn PairIndex.after_moving(self, side: Side, fusion: Fusion) -> [u32] {
+  if side == :right { fusion.before_moving(@lefts, @cells.values) } else { @cells.values }
+}
+
 // Whether each cell's id is that of its pair.
 spec fn Fusion.has_planned(self, plan: Plan, cells: [u32]) -> Bool {
   @is_valid()
@@ -374,6 +379,77 @@ proof fn moving_a_group(
 proof fn planned_ids_are_unique(fusion: Fusion, plan: Plan, cells: [u32], id: u32) {
   require fusion.has_planned(plan, cells), plan.pairs.has(id)
   claim plan.tiling.is_id_of(plan.pairs[id], id, cells)
+}
+
+// Whether it's an earlier index in which one id has lost its count and its block.
+spec fn PairIndex.has_dropped(self, id: u32, earlier: PairIndex) -> Bool {
+  @is_consistent(-1)
+    and @tallies.size == earlier.tallies.size
+    and (every each, was in earlier.tallies {
+      if each == id {
+        @tallies[each].pair == was.pair and @tallies[each].count == 0
+      } else {
+        @tallies[each] == was and (was.count == 0 or @lists.keeps(earlier.lists, was.seams))
+      }
+    })
+    and (every free in @free_ids { free == id or earlier.free_ids.has(free) })
+    and identical(self, PairIndex {
+      ..earlier,
+      tallies: @tallies,
+      free_ids: @free_ids,
+      seam_count: @seam_count,
+      lists: @lists,
+      dwindled_ids: @dwindled_ids,
+      ranking: @ranking,
+    })
+}
+
+// Rewriting the cells and dropping the fused pair's tally leaves the groups ready to move. It also
+// leaves all that moving them doesn't touch as it has to be in the end.
+proof fn between_the_halves(
+  start: PairIndex,
+  rewritten: PairIndex,
+  now: PairIndex,
+  fusion: Fusion,
+  plan: Plan,
+) {
+  require start.is_valid(), fusion.is_start_of(start), fusion.is_valid()
+  require not fusion.is_just_made or start.can_log_pairs_of(fusion.symbol)
+  require rewritten.has_rewritten(start, fusion, plan), now.has_dropped(fusion.id, rewritten)
+
+  spec (lefts, rights, cells) = (now.lefts, now.rights, now.cells.values)
+  spec between = fusion.before_moving(lefts, cells)
+  claim now.is_moving(fusion, plan, fusion.before_moving(rights, between))
+  claim fusion.has_planned(plan, cells)
+  claim fusion.can_move(:right, rights, plan, between, cells)
+  claim fusion.can_move(:left, lefts, plan, cells, cells)
+  claim every at, cell in between { cell >= wall or is_seam(cells, at) }
+  claim every id, pair in plan.pairs { not pair.has(fusion.symbol) or now.is_reserved(id) }
+  claim every tally in now.tallies { tally.count == 0 or not tally.pair.has(fusion.symbol) }
+
+  claim walls_have_labels(now.cells, plan.tiling)
+  claim every at: Int {
+    is_seam(cells, at) == (is_seam(fusion.cells, at) and plan.tiling.pair_at(at) is not none)
+  }
+
+  claim every at in 0..cells.size {
+    plan.tiling.pair_at(at) is none or fusion.tiling.pair_at(at) is not none
+  } by {
+    fusing_changes_pairs(fusion, plan.tiling, cells.size)
+    prove fusion.has_changed_at(at, plan.tiling, cells.size)
+  }
+
+  claim every at in 0..cells.size {
+    if plan.tiling.ends_run(at, cells) {
+      now.runs.has_mark(at) or plan.was_in_a_run(at, lefts) or plan.was_in_a_run(at, rights)
+    }
+  }
+
+  after_rewriting(fusion, plan, cells, lefts, rights)
+  marks_after_rewriting(fusion, plan, cells, lefts, rights, now.runs)
+  labels_after_rewriting(fusion, plan.tiling, start.cells, now.cells, lefts, rights)
+  counted_cells = fusion.before_moving(rights, between)
+  other_counts_are_kept(start, now, fusion.cells, counted_cells, fusion.id, -1)
 }
 
 // Once the cells are rewritten, moving the right side's groups and then the left's leads from the
