@@ -1,9 +1,40 @@
 # pairseq
-A sequence that indexes every adjacent pair of symbols, for phrase finders and grammar compressors.
-Ask it for the commonest pair, fuse that everywhere or at one spot without scanning, set barriers
-that nothing may cross, and split any fusion back. Every position is one in the original input.
+pairseq is a Stet package for programs that look for repeats, such as phrase finders, tokenizers and
+grammar compressors. Those programs keep replacing the commonest two neighbors in their input with
+one. This package keeps count of all the neighbors as you do that, so it finds them without scanning
+the input again. You can undo any replacement, and ask which part of the input each one covers.
 
-Add it to a program with `stet add DIR scope/pairseq`, where DIR is this folder.
+To get started, read the next two sections and [Warnings and limits](#warnings-and-limits). The rest
+is there to look things up in.
+
+## The words that it uses
+- An **item** is one element of your input, such as a byte or a word. A **position** is an item's
+  place in the input, from 0, and it never changes.
+- A **sequence** divides the input into **pieces**. At first each item is a piece of its own. To
+  **fuse** two neighboring pieces is to make one of them, and to **split** a piece is to undo that.
+- A **symbol** is a number that says what a piece holds. Equal items have the same symbol, and a
+  **pair** is the symbols of two neighboring pieces.
+- A **rule** says which symbol a pair fuses into. The first time that you fuse a pair, the sequence
+  makes a new symbol for it, and keeps that rule from then on.
+- A **barrier** stands between two pieces, and nothing fuses across it.
+- A **vocabulary** lists a sequence's symbols, each with its item or its rule, for use on other
+  inputs.
+
+In `abab`, for example, the four pieces have the symbols 0, 1, 0, 1. Fusing the pair (0, 1)
+everywhere makes the rule that it becomes symbol 2, and leaves two pieces that both have that
+symbol.
+
+## Finding repeats
+Make a program and add the package to it, where DIR is the folder that this file is in.
+
+```sh
+stet new repeats tool empty
+cd repeats
+stet add DIR scope/pairseq
+```
+
+Put this in src/main.stet, and run it with `stet run src/main.stet`. It fuses the commonest pair
+until no pair repeats, which is called training, and prints each piece's range and items.
 
 ```stet
 import scope/pairseq { Sequence }
@@ -12,7 +43,7 @@ fn main() {
   var sequence = Sequence<u8>.new("abcabcabc".bytes)
   sequence.add_barrier(7)  // The last "a" can't fuse with the "b" after it.
   while sequence.commonest() is some(top) and top.count > 1 { sequence.fuse_all(top.pair) }
-  sequence.split_at(4)  // This splits whichever symbol covers position 4.
+  sequence.split_at(4)  // This splits whichever piece covers position 4.
 
   for piece in sequence.pieces() {
     Console.print("{piece.start}..{piece.end} {sequence.expand(piece.symbol).utf8_lossy()}")
@@ -30,8 +61,9 @@ The items can be of any type that can be a Map's key and doesn't borrow. demo/ma
 phrases in a list of words.
 
 ## Using what it learned on another input
-A `Vocabulary` has a sequence's symbols, and outlives it. This trains, saves, loads, encodes other
-text and decodes it.
+To encode another input, start a sequence from a vocabulary and apply its rules. The pieces' symbols
+are then the encoding. This example trains, saves and loads the vocabulary, encodes other text, and
+decodes it.
 
 ```stet
 import json { Json }
@@ -54,15 +86,25 @@ fn main() {
 ```text
 [2, 4, 3] is cabcab
 ```
-An item that the vocabulary lacks gets a symbol in that sequence alone, and another sequence may
-give the same number to another item. So to decode a line that may have new items, call
-`sequence.decode(symbols)` on the sequence that encoded it. That sequence's `vocabulary()` would
-give the same answer, but has to copy all the symbols first.
 
-**Give `decode` a limit if you don't trust the symbols or the vocabulary.** In a vocabulary of 31
-entries, one symbol can stand for a billion items. The limit is the most items that you'll accept,
-however large each is, and a longer result is refused before any of it is made. `expand` has no
-limit, so use `decode` for a single untrusted symbol too.
+## Warnings and limits
+- **An input can have up to 2^31 - 1 items,** which is `max_input_size`, and there can be up to 2^32
+  symbols. A symbol keeps its number even after its last piece is split, so they only pile up.
+- **Give `decode` a limit if you don't trust the symbols or the vocabulary.** In a vocabulary of 31
+  entries, one symbol can stand for a billion items. The limit is the most items that you'll accept,
+  however large each is, and a longer result is refused before any of it is made. `expand` has no
+  limit, so use `decode` for a single untrusted symbol too.
+- **Decode a new item with the sequence that encoded it.** An item that the vocabulary lacks gets a
+  symbol in that sequence alone, and another sequence may give the same number to another item. So
+  call `sequence.decode(symbols)`. That sequence's `vocabulary()` would give the same answer, but
+  has to copy all the symbols first.
+- **One phrase can have several symbols,** even from `fuse_range`, since `ab` with `c` is a
+  different pair from `a` with `bc`. You can't make two pairs fuse into one symbol.
+- **A fusion that was undone is still a rule,** so a vocabulary may encode its own training text
+  differently. In `abcbc`, fuse and split `ab`, and then train, which leaves `a`, `bc`, `bc`. Its
+  vocabulary encodes the same text as `ab`, `c`, `bc`.
+- **One rule can hide a phrase that you made one piece.** The next section shows how to prevent
+  that.
 
 ## Keeping a phrase whole
 `apply_rules` doesn't look for phrases. It only fuses pairs, in the order that their rules were
@@ -113,31 +155,28 @@ fn main() {
 11 >y
 10 <end>
 ```
-A fusion that was undone is still a rule, so a vocabulary may encode its own training text
-differently. In `abcbc`, fuse and split `ab`, and then train, which leaves `a`, `bc`, `bc`. Its
-vocabulary encodes the same text as `ab`, `c`, `bc`.
 
 ## Calls
-A `Symbol` stands for an item or for a fused `Pair { left, right }`. Symbols are numbered from 0:
-first those of any vocabulary that the sequence is started from, then the other items as they
-appear, and then each new pair as it's first fused. A `Piece { symbol, start, end }` is a symbol in
-its place, and its range doesn't include `end`.
+A piece is a `Piece { symbol, start, end }`, whose range doesn't include `end`, and a pair is a
+`Pair { left, right }`. Each `Symbol` is numbered from 0: first come those of any vocabulary that
+the sequence is started from, then the other items as they appear, and then each new pair as it's
+first fused.
 
 | Call | What it does |
 |-|-|
-| `Sequence<T>.new(items)` | Makes one symbol of each item, of which there may be up to 2^31 - 1. |
+| `Sequence<T>.new(items)` | Makes one piece of each item. |
 | `Sequence<T>.with_vocabulary(vocabulary, items)` | The same, but it starts with all of a vocabulary's symbols. Nothing is fused yet. |
 | `size`, `input_size()` | The number of pieces now, and of items in the input. |
 | `piece_at(position)`, `pieces()` | The piece that covers a position, or all the pieces in order. |
 | `count(pair)`, `occurrences(pair)` | How often a pair occurs, or where each occurrence starts. They go from left to right without overlaps, so `aaaaa` has `aa` at 0 and 2. |
-| `commonest()`, `ranked(limit)` | The top `PairCount { pair, count }`, or the top few. A tie goes to the lower symbols. |
+| `commonest()`, `ranked(limit)` | The top `PairCount { pair, count }`, or the top few. A tie goes to the lower left symbol, and then to the lower right one. |
 | `fuse_all(pair)` | Fuses every occurrence. Returns the fused symbol, or none if the pair doesn't occur. |
 | `fuse_at(position)` | Fuses the piece there with the next one, and returns the new piece. |
 | `fuse_range(start, end)` | Makes one piece of that stretch, which doesn't include `end`, and returns it. For as long as either end falls inside a piece, it splits that piece. Then it fuses the stretch's pieces from the left. It fails with `:empty_range`, `:backward_range`, `:out_of_range`, or `:barrier` if there's one inside the stretch. |
-| `apply_rules()` | Goes through the fused symbols from the lowest to the highest, and fuses each one's pair everywhere. Returns the number of fusions. It doesn't look for phrases. |
+| `apply_rules()` | Goes through the rules from the lowest symbol to the highest, and fuses each one's pair everywhere. Returns the number of fusions. It doesn't look for phrases. |
 | `split_at(position)` | Splits the piece there into the two that made it, and returns them. |
 | `split_all(symbol)` | Splits every piece that has this symbol, and returns how many it split. |
-| `add_barrier(position)`, `remove_barrier(position)`, `has_barrier(position)` | A barrier stands just before its position, and can't go inside a fused symbol. |
+| `add_barrier(position)`, `remove_barrier(position)`, `has_barrier(position)` | A barrier stands just before its position, and is refused inside a piece until you split that. |
 | `symbol_of(item)`, `meaning(symbol)`, `expand(symbol)` | An item's symbol, a symbol's `:item(…)` or `:fused(pair)`, and all of a symbol's items. |
 | `decode(symbols, limit)` | Returns their items, or refuses them, just as its vocabulary would at that moment. |
 | `alphabet_size()` | The number of symbols so far. `meaning` and `expand` panic for any other. |
@@ -153,47 +192,35 @@ A call that can't be done, such as a fusion across a barrier, fails with a `Refu
 | `decode(symbols, limit)` | Returns their items. It fails with `:unknown_symbol(place)` for the first that it lacks, or else with `:too_long` for more items than the limit, or than 2^31 - 1. Both are a `DecodeRefusal`. The limit may be left out, and a negative one panics. |
 
 ## Speed
-bench/jobs.stet times some jobs on a text file of your choice. These are their median times and
-peak memory on 20 MB of licenses and source code, on a shared machine with four cores. They include
-the caller's own work and data, and reading out all the pieces.
+Training on 20 MB of text has taken from under one second to three on shared machines with four
+cores, and under 300 MB. Encoding that text takes about as long, or a quarter longer with 390,000
+rules. You only need the rest of this section if a call is in your inner loop.
 
-| Job | Time | Memory |
-|-|-|-|
-| `compress` fuses the bytes until no pair repeats, with 390,000 rules. | 0.8 s | 251 MB |
-| `train` sets a barrier before each space and line end, and fuses 32,000 pairs. | 0.6 s | 291 MB |
-| `phrases` fuses the words, and then makes a million scattered lookups and edits. | 0.6 s | 211 MB |
+| Call | Its time depends on |
+|-|-|
+| `count`, `commonest` | Nothing, since it's constant. |
+| A lookup or an edit at one spot | The logarithm of the input's length, on average, even in the longest run of one symbol. |
+| `fuse_range` | The number of its splits and fusions, each of which is an edit at one spot. Refusing a stretch costs one lookup. |
+| `ranked(k)`, `occurrences` | The number of answers, as O(k log k), whatever edits came before. |
+| `with_vocabulary`, `apply_rules`, `pieces` | The input's length, give or take a logarithm, and not the vocabulary's size, even if the input has new items. |
+| `decode` | Its list and its result, and not the number of symbols that there are. A refusal only depends on the list. |
+| `Vocabulary.new`, `vocabulary()` | The number of symbols, however many items they stand for. So does their memory. `vocabulary()` copies nothing if the sequence has added no symbol. |
 
-Encoding that text with `train`'s vocabulary takes about as long as `train`, and with `compress`'s
-about a quarter longer than `compress`. A line at a time, it takes about 0.8 s for 100,000 lines.
-Saving and loading 390,000 symbols takes 30 ms, and decoding the 20 MB takes 0.1 s.
-
-`count` and `commonest` take constant time. A lookup or an edit at one spot takes logarithmic time
-(amortized), even in the middle of a long run. Now and then an edit also rebuilds a part of the
-index, which takes tens of milliseconds at that size. The first edit in a run walks it once, which
-takes a few tenths of a second if the run is all 20 MB.
-- `fuse_range` takes as long as its splits and fusions would at one spot each, and a million take
-  about half a second. Refusing a stretch, or returning one that's a piece already, takes
-  logarithmic time. The exception needs over 2^31 symbols: if a new one for each fusion of the
-  stretch's items wouldn't fit in 2^32, it works on a copy of the sequence, in case they run out.
-- `ranked(k)` takes O(k log k) time on every call, whatever edits came before, and however many
-  pairs there are or once were. The top two take under a microsecond, and the top 300 about ten.
+Some calls can take longer than you'd expect.
+- Now and then an edit rebuilds a part of the index, which takes tens of milliseconds at 20 MB. The
+  first edit in a run walks it once, which takes a few tenths of a second if the run is all 20 MB.
 - `fuse_all` and `apply_rules` are fastest for a pair that has never been fused in this sequence.
   Otherwise they make one edit for each occurrence, as `split_all` always does, which is up to 20
   times slower. The first `split_all` also lists all the pieces.
-- `with_vocabulary`, `apply_rules` and `pieces` take time that depends on the input's length, give
-  or take a logarithm, and not on the vocabulary's size. Sequences share their vocabulary's memory.
-- `decode` takes time that depends on its list and its result, and not on the number of symbols that
-  the sequence or the vocabulary has. A refusal only depends on the list.
-- `Vocabulary.new` takes time and memory in proportion to its list, however many items the symbols
-  stand for. `vocabulary()` does too, unless the sequence has added no symbol to its vocabulary.
-- `occurrences` takes O(k log k) time for k occurrences, however common the pair once was.
-- `new` and `with_vocabulary` use several cores for a long input, and no other call does.
+- With over 2^31 symbols, `fuse_range` may work on a copy of the sequence, in case they run out.
 
-test/large_inputs.stet times random bytes and one long run too, and takes the size as an argument.
-test/top_pairs.stet times jobs that pass over the commonest pairs.
+Sequences share their vocabulary's memory. `new` and `with_vocabulary` use several cores for a long
+input, and no other call does. bench/jobs.stet times some whole jobs on a text file of your choice.
 
 ## What's proved
-These hold after any series of calls, for inputs of any size.
+In short, the answers are proved to be right whenever a call returns, after any series of calls and
+for inputs of any size. Speed, memory and the absence of panics are only tested. This list says
+just what you can rely on.
 - **Counts.** `count` and `occurrences` give just what you'd find by going through the pieces from
   left to right, without overlaps and without crossing a barrier, even in a run.
 - **Ranking.** `commonest` and `ranked` give the true top pairs, in order and with their true
@@ -201,12 +228,12 @@ These hold after any series of calls, for inputs of any size.
 - **Barriers.** No piece has a barrier inside it. `fuse_at` and `fuse_range` refuse to cross one,
   and `add_barrier` refuses to put one inside a piece. Only `add_barrier` and `remove_barrier`
   change the barriers.
-- **Ranges.** The pieces cover the input exactly and in order, and `size` is their number.
+- **Pieces.** The pieces cover the input exactly and in order, and `size` is their number.
   `piece_at` finds the one at a position. Each piece's symbol expands to the items in its range.
 - **Fusing.** `fuse_at` joins just the two pieces that it's asked to, and `fuse_all` just a pair's
   occurrences. The symbol that they make means that pair, and a symbol's meaning never changes.
   Both accept any neighbors that have no barrier between them, while there are symbols left.
-- **Splitting.** `split_at` accepts every fused symbol, and gives back the two that went into it,
+- **Splitting.** `split_at` accepts every fused piece, and gives back the two that went into it,
   each over its own items. `split_all` does that for every piece of its symbol, and says how many.
   No other piece changes.
 - **Stretches.** The piece that `fuse_range` returns covers exactly its stretch, and stands for its
@@ -214,8 +241,7 @@ These hold after any series of calls, for inputs of any size.
   piece changes unless it overlaps the stretch. While there are symbols left, it accepts every
   stretch of the input that isn't empty and has no barrier inside.
 - **Symbols.** Equal items have one symbol, which `symbol_of` finds, and a pair always fuses into
-  the same symbol. Only a fusion adds a symbol, with the next number. A phrase can still have
-  several symbols, even from `fuse_range`: `ab` with `c` is a different pair from `a` with `bc`.
+  the same symbol. Only a fusion adds a symbol, with the next number.
 - **Refusals.** A refused edit changes nothing, and each `Refusal` gives the true reason. While
   there are symbols left, `new` and `with_vocabulary` only refuse an input that's too long.
 - **Vocabularies.** A sequence's vocabulary has just that sequence's symbols, with their numbers and
@@ -231,42 +257,45 @@ These hold after any series of calls, for inputs of any size.
   When it refuses, it has expanded no symbol. A sequence gives just the items and the refusals that
   its vocabulary would, and its pieces decode to exactly its input.
 
-The claims are on the calls in core/sequence.stet and core/vocabulary.stet, and proved.stet has
-those about several calls. They rest on a proof of the whole index. core/proofs/index_rules.stet
-says how its parts have to agree, and is the place to start before changing one.
-
-Where the proofs stop:
-- They're about calls that return. That no call panics or runs forever is only tested.
+The proofs stop short in these places, which matter most if your own claims rely on them.
+- They're for items of type Int, and for bytes and Text in the calls that bench/ and demo/ make. If
+  one of your own claims relies on them, your release checks them for your type.
+- `fuse_at` and `fuse_all` only run out of symbols once all 2^32 are used. For `fuse_range` and
+  `with_vocabulary`, it's only proved that they don't run out if there's a symbol left for each item
+  of the stretch or the input.
 - Some things are checked as the call runs, and would panic if they were wrong. `vocabulary()`
   checks that a sequence's symbols have no bad entry, and the index checks that its lists and its
   numbers for pairs fit. There are also the usual guards on indexes and arithmetic.
-- There can be 2^32 symbols. `fuse_at` and `fuse_all` only run out once all are used. For
-  `fuse_range` and `with_vocabulary`, it's only proved that they don't run out if there's a symbol
-  left for each item of the stretch or the input.
-- The proofs are for items of type Int, and for bytes and Text in the calls that bench/ and demo/
-  make. If one of your own claims relies on them, your release checks them for your type.
-- They don't limit a call's time or memory, even on hostile input.
 
 ## What's only tested
-- That new items' symbols are numbered in the order that they appear, and that `symbol_of` finds
-  none for an item that neither the input nor its vocabulary has.
-- That a phrase which is marked in each input, as above, stays one piece and keeps its symbol.
-- Saving a vocabulary's list as JSON and reading it back, which only the example above tests.
-- What a vocabulary costs. test/vocabulary_costs.stet times a sequence's calls with a large one
-  against a small one, and loading or refusing wide symbols against narrow ones. test/encoding.stet
-  times encoding against training, and decoding many short inputs. It also checks that a text gives
-  the same pieces whole and by lines, and takes a text file as an argument.
-- What `fuse_range` costs. test/range_costs.stet times it on a million items, and times the same
-  calls in a long input against a short one.
-- What `ranked` costs, by timing it for 2 to 3,000 pairs throughout random jobs on long inputs.
-  test/large_inputs.stet would also stall if an edit walked a long run.
-- That an edit at one spot is as quick and small in the longest run as in a shorter one.
-  slow/longest_run.stet times that, and is run by hand since it needs 20 GB.
-- What `occurrences` costs, by timing it for pairs that random jobs have made rare.
-- What `new` and `fuse_all` cost, on ordinary input and on two that were made to slow them down.
+- No call panics or runs forever.
+- The calls are as quick as [Speed](#speed) says. `new` and `fuse_all` are also timed on two inputs
+  that were made to slow them down. Nothing is proved about time or memory, even on hostile input.
+- New items' symbols are numbered in the order that they appear, and `symbol_of` finds none for an
+  item that neither the input nor its vocabulary has.
+- A phrase that's marked in each input, as above, stays one piece and keeps its symbol.
+- A vocabulary's list can be saved as JSON and read back, which only the example above tests.
 
-The tests also go over what's proved, without using the claims. The package is compared with a plain
-list of trees after each of many random edits, and with a version that has no index over whole jobs
-on real and generated input. test/long_jobs.stet does that on inputs of up to about 400,000 items,
-for the pieces, the barriers, the counts, the occurrences and the ranking. No test runs out of the
-2^32 symbols, or has a sequence with over 2^31 of them.
+The tests also go over what's proved, without using the claims. They compare the package with three
+slow and plain versions, on real and generated inputs of up to about 400,000 items. No test runs out
+of the 2^32 symbols, or has a sequence with over 2^31 of them.
+
+## Working on the package
+Run these from this folder. A change has to pass the last two, which .ci/run runs.
+
+| Command | What it does |
+|-|-|
+| `stet test` | Runs the .tests files, in some seconds. |
+| `stet prove --thorough` | Proves the claims, which takes some minutes the first time. Commit what it saves in proofs/. |
+| `stet test --thorough --scripts` | Tests harder, and runs the scripts in test/ too, in a minute or two. |
+
+- **tests/** has the tests of whole calls, and the texts that they read. pairseq.tests has the
+  simplest ones, and core/ has tests beside its modules.
+- **test/** has scripts, which are built as programs to time the calls or try large inputs. One of
+  them runs the examples in this file.
+- **slow/** has a script that needs 20 GB, so it's only run by hand. It times edits in the longest
+  run, and says at its top how to build it.
+
+The calls and their claims are in core/sequence.stet and core/vocabulary.stet, and proved.stet has
+the claims about several calls. They rest on a proof of the whole index. Before you change a part of
+that, read core/proofs/index_rules.stet, which says how the parts have to agree.
