@@ -88,9 +88,6 @@ internal fn PairIndex.fuse_all(
   @move_groups(:right, fusion, plan)
   @move_groups(:left, fusion, plan)
   prove runs_are_marked(@runs, @cells.values, @tiling)
-  prove every at: Int {
-    @has_pair_at(at) == ((old self).has_pair_at(at) and @tiling.pair_at(at) is not none)
-  }
 
   if is_just_made { @logged_ids.finish(fused) }
   count
@@ -137,9 +134,6 @@ inline fn PairIndex.drop_broken_seams(edit self, id: u32, widths: Widths, layout
     later => layout.prefetch(later),
     seam => layout.are_edges(seam - widths.left, seam + widths.right),
   )
-  prove every seam in (old @lists).seams(was.seams) {
-    not holds(@cells.values, seam, id) or @lists.seams(@tallies[id].seams).has(seam)
-  }
 
   proof keeping_the_current_seams(
     (old @lists).seams(was.seams),
@@ -147,12 +141,8 @@ inline fn PairIndex.drop_broken_seams(edit self, id: u32, widths: Widths, layout
     id,
     @cells.values,
   )
-  prove every each, other in old @tallies {
-    each == id or other.count == 0 or @lists.keeps(old @lists, other.seams)
-  }
 
   prove lists_are_apart(@lists, @tallies, -1)
-  proof other_counts_are_kept(old self, self, @cells.values, @cells.values, id, -1)
 }
 
 inline fn PairIndex.fusion_of(
@@ -182,11 +172,7 @@ inline fn PairIndex.drop_tally(edit self, id: u32, block: SeamList) {
   count = Int(@tallies[id].count)
   @seam_count -= count
   @recount(id, -count)
-  spec recounted = self
   @lists.release(block)
-  prove every tally in @tallies {
-    tally.count == 0 or @lists.keeps(recounted.lists, tally.seams)
-  }
 }
 
 // The claims above are written in terms of these definitions.

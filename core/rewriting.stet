@@ -16,17 +16,14 @@ fn PairIndex.rewrite_cells(
   var plan: ProofOnly<Plan> =
     proof_only(Plan { tiling: @tiling, pairs: pairs_in_use(@tallies, @tallies.size) })
   prove fusion.has_taken(plan.pairs, @tallies, @free_ids)
-  prove every _, pair in plan.pairs { not pair.has(fusion.symbol) }
 
   // Each group has a different neighbor.
   count = Int(@tallies[fusion.id].count)
   most_groups = min(count, alphabet_size)
   @lefts.prepare(count, most_groups)
   @rights.prepare(count, most_groups)
-  prove fusion.is_rewritten(plan.tiling, @cells.values, @lefts, @rights)
 
   list = @tallies[fusion.id].seams
-  prove @lists.lists_all(list, fusion.id, @cells.values)
   @rewrite_list(list, fusion, edit layout, edit plan)
   @tiling = proof_only(plan.tiling)
   plan

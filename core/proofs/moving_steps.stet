@@ -274,10 +274,7 @@ proof fn starting_a_move(
       and (left > 0) == change.after.has(group.old_id)
   }
 
-  prove group.old_id == fusion.id
-    or (change.before[seams[0]] == group.old_id and index.tallies[group.old_id].count > 0)
   planned_ids_are_unique(fusion, plan, cells, group.new_id)
-  planned_ids_are_unique(fusion, plan, cells, group.old_id)
   if pair.is_twins() {
     count_is_kept(change.after, cells, group.new_id, tiling.step(pair))
   }

@@ -54,14 +54,11 @@ inline fn Sequence.fuse_everywhere(
     :one_by_one(starts) => starts == (old self).search(pair)
   }
 
-  spec before = self
   was_never_placed = is_just_made or @placed.add(symbol)
   if was_never_placed and @index.can_fuse_all(id, @alphabet_size()) {
     @fuse_at_once(id, pair, symbol, is_just_made)
     :at_once
   } else {
-    proof searching_finds_the_seams(before, pair)
-    proof searching_finds_the_seams(self, pair)
     starts = @occurrences(pair)
     @fuse_one_by_one(starts, pair, symbol)
     :one_by_one(starts)
@@ -84,7 +81,6 @@ inline fn Sequence.fuse_at_once(
     and (not is_just_made or @index.can_log_pairs_of(symbol))
   claim @has_fused(pair, symbol, old self) and @index.has_listed_pairs_of(symbol)
 
-  proof fusions_join_their_items(@grammar, symbol, pair)
   proof searching_finds_the_seams(self, pair)
   if @starts is not none { @list_starts(symbol, @occurrences(pair)) }
 

@@ -21,11 +21,7 @@ inline fn Sequence.list_starts(edit self, symbol: Symbol, starts: [Size]) {
   claim every start in starts { is_listed(symbol, start, @starts, @grammar) }
   claim identical(self, Sequence { ..old self, starts: @starts })
 
-  for at, start in starts {
-    invariant every earlier in starts[..at] { is_listed(symbol, earlier, @starts, @grammar) }
-
-    @list_start(symbol, start)
-  }
+  for start in starts { @list_start(symbol, start) }
 }
 
 // With more starts than this, most are out of date, since there's at most one piece for each item.
