@@ -4,7 +4,7 @@
 // which says why those aren't the code's own. The other files in sequence/ have the private
 // helpers.
 part sequence/terms
-part sequence/everywhere, sequence/lookahead, sequence/spots, sequence/starts, sequence/stretches
+part sequence/everywhere, sequence/preparing, sequence/spots, sequence/starts, sequence/stretches
 part proofs/applying_steps, proofs/range_steps, proofs/sequence_steps
 
 import ./agenda { Agenda }
@@ -14,7 +14,7 @@ import ./grammar {
 }
 import ./layout { Layout }
 import ./numbering { keys_of, number_items }
-import ./pair_index { PairIndex, Widths, found_are_pairs, no_seam_is_missed, widths_in }
+import ./pair_index { PairIndex, found_are_pairs, no_seam_is_missed, widths_in }
 import ./picture { Picture }
 import ./piece_starts { PieceStarts }
 import ./placed_symbols { PlacedSymbols }
