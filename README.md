@@ -218,9 +218,9 @@ Sequences share their vocabulary's memory. `new` and `with_vocabulary` use sever
 input, and no other call does. bench/jobs.stet times some whole jobs on a text file of your choice.
 
 ## What's proved
-In short, the answers are proved to be right whenever a call returns, after any series of calls and
-for inputs of any size. Speed, memory and the absence of panics are only tested. This list says
-just what you can rely on.
+In short, nearly every answer is proved to be right, but speed, memory and the absence of panics are
+only tested. The list below says just what's proved. It holds whenever a call returns, after any
+series of calls and for inputs of any size.
 - **Counts.** `count` and `occurrences` give just what you'd find by going through the pieces from
   left to right, without overlaps and without crossing a barrier, even in a run.
 - **Ranking.** `commonest` and `ranked` give the true top pairs, in order and with their true
